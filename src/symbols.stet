@@ -1,0 +1,58 @@
+// Takes apart a function's name as Go's runtime prints it, such as shop/cart.(*Cart).Total.func1.
+
+pub type Kind =
+  | declared   // a function or a method that has a name in the source
+  | closure    // a function literal, or the compiler's wrapper for a `go` or a `defer`
+  | loop_body  // the body of a loop that ranges over a function
+
+// `names` is what follows the package, as in ["Cart", "Total", "func1"]. A closure's names include
+// the function that it's written in. If that was inlined, they start with the function that it was
+// inlined into, and `package` is that function's too.
+pub data Symbol { package: Text, names: List<Text>, kind: Kind }
+
+// Returns none if the text isn't a function's name.
+pub fn parse(printed: Str) -> Symbol? {
+  if printed == "panic" {
+    return Symbol { package: "runtime", names: ["panic"], kind: :declared }
+  }
+
+  text = printed.replace("[...]", "")
+  last_element = if text.find_last('/') is some(slash) { slash + 1 } else { 0 }
+  dot = last_element + try text[last_element..].find('.')
+  package = text[..dot]
+  rest = text[dot + 1..]
+  if package.is_empty() or package.has(' ') or rest.is_empty() { return none }
+
+  names = split_names(rest)
+  kind: Kind = if rest.contains("-range") {
+    :loop_body
+  } else if names.find_last_where(name => is_closure_name(name)) is some(at) and at > 0 {
+    :closure
+  } else {
+    :declared
+  }
+
+  // The linker escapes a dot in the last element, as in gopkg.in/yaml%2ev3.
+  Symbol { package: package.percent_decode() else package, names, kind }
+}
+
+// Whatever runs as a package starts, in an init function or in a variable's initializer, is "init".
+fn split_names(text: Str) -> List<Text> {
+  var names = List<Text>()
+  for part in text.replace("glob..", "init.").replace("map.init.", "init.").split('.') {
+    name = part.trim_prefix("(*").trim_suffix(")").cut('-').0
+    if not is_number(name) { names.push(name) }
+  }
+
+  names
+}
+
+const closure_prefixes: List<Text> = ["func", "gowrap", "deferwrap"]
+
+fn is_closure_name(name: Str) -> Bool {
+  closure_prefixes.any(prefix => name.strip_prefix(prefix) is some(rest) and is_number(rest))
+}
+
+fn is_number(text: Str) -> Bool {
+  not text.is_empty() and text.bytes.all(byte => byte.is_digit())
+}

@@ -1,0 +1,31 @@
+fn reads_as(printed: Str, package: Str, names: Str, kind: Kind) -> Bool {
+  parse(printed) == Symbol { package, names: names.words().map(name => "{name}"), kind }
+}
+
+test "functions and methods" {
+  expect reads_as("main.main", "main", "main", :declared)
+  expect reads_as("a.io/shop/cart.(*Cart).Total", "a.io/shop/cart", "Cart Total", :declared)
+  expect reads_as("shop.Cart.Total-fm", "shop", "Cart Total", :declared)
+  expect reads_as("shop.(*Set[...]).Add", "shop", "Set Add", :declared)
+  expect reads_as("gopkg.in/yaml%2ev3.Marshal", "gopkg.in/yaml.v3", "Marshal", :declared)
+  expect reads_as("shop.func1", "shop", "func1", :declared)
+  expect reads_as("panic", "runtime", "panic", :declared)
+}
+
+test "closures and loop bodies" {
+  expect reads_as("shop.Run.func1.2", "shop", "Run func1", :closure)
+  expect reads_as("shop.Run.gowrap1", "shop", "Run gowrap1", :closure)
+  expect reads_as("main.main.(*Cart).All.func3", "main", "main Cart All func3", :closure)
+  expect reads_as("shop.Sum[...]-range1", "shop", "Sum", :loop_body)
+}
+
+test "what runs at the start is init" {
+  expect reads_as("shop.init.0", "shop", "init", :declared)
+  expect reads_as("shop.map.init.1", "shop", "init", :declared)
+  expect reads_as("shop.init.0.func1", "shop", "init func1", :closure)
+  expect reads_as("shop.glob..func1", "shop", "init func1", :closure)
+}
+
+test "other text isn't a name" {
+  expect parse(each("", "exit", "shop.", ".Total", "a.io/shop", "called shop.Total")) is none
+}
