@@ -1,0 +1,191 @@
+// Finds Go's tracebacks in a log, a line at a time.
+import ./symbols { Symbol }
+
+pub data Frame {
+  function: Text,  // as it was printed
+  symbol: Symbol,
+  file: Text,
+  line: Int,
+
+  // True if this frame called or started the one before it. It's false at the top of a goroutine,
+  // and after a gap, where frames may be missing.
+  calls_previous: Bool,
+}
+
+// Everything that one process printed as it crashed.
+pub data Trace {
+  log_line: Int,  // where its first frame is in the log
+  message: Text,  // such as "panic: oops", or empty
+
+  // The goroutine that crashed comes first, and each goroutine has its innermost frame first.
+  frames: List<Frame>,
+  crashed_count: Size,  // how many of the frames are from the goroutine that crashed
+} where 1 <= crashed_count <= frames.size
+
+// What the reader is in the middle of.
+type Place =
+  | outside
+  | message(indent: Size)    // a panic's message, whose later lines are indented further
+  | heading(is_crash: Bool)  // just after "goroutine 7 [running]:"
+  | goroutine
+  | bare_frames  // frames that have no such heading
+  | skipped      // a stack that says nothing about the app
+
+type FunctionLine { name: Text, is_creator: Bool }
+
+pub type Reader {
+  place: Place = :outside,
+  line_number: Int = 0,
+  message: Text = "",              // for the next trace
+  function: FunctionLine? = none,  // the line before this one, if it could begin a frame
+  trace: Trace? = none,
+  can_continue: Bool = false,  // only blank lines have come since the trace's last goroutine
+  has_gap: Bool = false,       // something has come since the last frame
+  offsets: Offsets = :none_seen,
+}
+
+// Whether the trace's frames end in an offset, as in "cart.go:42 +0x1d".
+type Offsets = none_seen | on_last_frame | missing_from_last_frame
+
+pub fn Reader.new() -> Reader { Reader {} }
+
+// Returns a trace once this line shows that it has ended. `has_line_end` is false if the log stops
+// in the middle of the line.
+pub fn Reader.add_line(edit self, raw_line: Str, has_line_end: Bool) -> Trace? {
+  @line_number += 1
+  line = raw_line.trim()
+  indent = raw_line.size - raw_line.trim_start().size
+  if @place is :message(message_indent) {
+    if indent > message_indent { return none }
+    @place = :outside
+  }
+
+  if @function.take() is some(function) {
+    if parse_location(line) is some(location) and symbols.parse(function.name) is some(symbol) {
+      if location.has_offset or has_line_end { return @add_frame(function, symbol, location) }
+    }
+
+    @skip_other_text()
+  }
+
+  if is_crash_message(line) {
+    @place = :message(Size(indent))
+    @message = line
+    return @finish()
+  }
+
+  if line.is_empty() {
+    @place = :outside
+  } else if is_irrelevant_stack(line) {
+    @place = :skipped
+  } else if goroutine_state(line) is some(state) {
+    @place = :heading(state.starts_with("running") or not @can_continue)
+  } else {
+    @function = parse_function(line)
+    if @function is none { @skip_other_text() }
+  }
+
+  none
+}
+
+// Returns the trace that's still open. Call it at the end of the log.
+pub fn Reader.finish(edit self) -> Trace? {
+  @can_continue = false
+  trace = try @trace.take()
+  if replace(edit @offsets, :none_seen) != :missing_from_last_frame { return trace }
+
+  // A whole trace ends in an offset. This one was cut short, perhaps within a line number.
+  size = trace.frames.size - 1
+  Trace { ..trace, frames: trace.frames[..size], crashed_count: min(trace.crashed_count, size) }
+}
+
+fn Reader.skip_other_text(edit self) {
+  @has_gap = true
+  if @place is :bare_frames { @place = :outside }
+  if @place is :outside { @can_continue = false }
+}
+
+fn Reader.add_frame(
+  edit self,
+  function: FunctionLine,
+  take symbol: Symbol,
+  at: Location,
+) -> Trace? {
+  if @place is :skipped { return none }
+
+  is_in_stack = @place is :goroutine | :bare_frames
+  calls_previous = is_in_stack and not @has_gap
+  frame = Frame { function: function.name, symbol, file: at.file, line: at.line, calls_previous }
+
+  var ended: Trace? = none
+  if (is_in_stack or @place is :heading(false)) and edit @trace is some(trace) {
+    has_crashed = is_in_stack and trace.crashed_count == trace.frames.size
+    trace.frames.push(frame)
+    if has_crashed { trace.crashed_count += 1 }
+  } else {
+    ended = @finish()
+    message = replace(edit @message, "")
+    @trace = Trace { log_line: @line_number - 1, message, frames: [frame], crashed_count: 1 }
+  }
+
+  @can_continue = true
+  @has_gap = false
+  if at.has_offset {
+    @offsets = :on_last_frame
+  } else if @offsets is :on_last_frame {
+    @offsets = :missing_from_last_frame
+  }
+
+  @place = if function.is_creator {
+    :outside
+  } else if @place is :heading(_) | :goroutine {
+    :goroutine
+  } else {
+    :bare_frames
+  }
+
+  ended
+}
+
+fn is_crash_message(line: Str) -> Bool {
+  (label, some(_)) = line.cut_text(": ") else return false
+  is_signal = label.starts_with("SIG") and label.bytes.all(byte => byte is 'A'..='Z')
+  label == "panic" or label == "fatal error" or is_signal
+}
+
+// These are the runtime's own stack, a goroutine whose frames weren't printed, and an ancestor.
+fn is_irrelevant_stack(line: Str) -> Bool {
+  line == "runtime stack:"
+    or line.starts_with("goroutine 0 ")
+    or line.starts_with("goroutine running on other thread")
+    or line.starts_with("[originating from goroutine ")
+}
+
+// Reads a line such as "goroutine 7 [chan receive]:".
+fn goroutine_state(line: Str) -> Str? {
+  rest = try line.strip_prefix("goroutine ")
+  (try rest.strip_suffix("]:")).cut('[').1
+}
+
+// Reads a line such as "cart.(*Cart).Total(0x1, ...)" or "created by cart.Start in goroutine 1".
+fn parse_function(line: Str) -> FunctionLine? {
+  if line.strip_prefix("created by ") is some(rest) {
+    return FunctionLine { name: rest.cut(' ').0, is_creator: true }
+  }
+
+  (name, some(_)) = (try line.strip_suffix(")")).cut_last('(') else return none
+  FunctionLine { name, is_creator: false }
+}
+
+type Location { file: Str, line: Int, has_offset: Bool }
+
+// Reads a line such as "/build/cart/cart.go:42 +0x1d".
+fn parse_location(line: Str) -> Location? {
+  (file, some(rest)) = line.cut_last(':') else return none
+  (digits, offset) = rest.cut(' ')
+  if offset is some(text) and not text.starts_with("+") and not text.starts_with("fp=") {
+    return none
+  }
+
+  Location { file, line: try Int.of(try digits.parse_digits(10)), has_offset: offset is not none }
+}

@@ -1,0 +1,108 @@
+import ./fixtures { read_traces }
+
+// Shows each trace on a line. A "<" stands before a frame that called the one on its left, and the
+// goroutines that didn't crash come after a "+".
+fn outline(log: Str) -> Text {
+  var lines = List<Text>()
+  for trace in read_traces(log) {
+    var line = ""
+    for at, frame in trace.frames {
+      if at == trace.crashed_count { line.add(" +") }
+      if at > 0 {
+        line.add(if frame.calls_previous { " < " } else { " " })
+      }
+
+      line.add("{frame.function}:{frame.line}")
+    }
+
+    lines.push(line)
+  }
+
+  lines.join("\n")
+}
+
+fn frame(name: Str, line: Int) -> Text { "{name}(0x1)\n\t/src/a.go:{line} +0x1d\n" }
+
+const running = "goroutine 1 [running]:\n"
+const waiting = "goroutine 2 [chan receive, 3 minutes]:\n"
+
+const crash = """
+  12:00:01 starting
+  panic: runtime error: invalid memory address or nil pointer dereference
+  [signal SIGSEGV: segmentation violation code=0x1 addr=0x0 pc=0x47]
+
+  goroutine 7 gp=0xc0 m=0 mp=0x5 [running]:
+  shop/cart.(*Cart).Total(...)
+  \tC:/My Code/cart/cart.go:42
+  shop/cart.Pay(\{0xc000, 0x3}, 0x0?)
+  \tC:/My Code/cart/pay.go:7 +0x1d fp=0xc0 sp=0xc0 pc=0x47
+  created by main.main in goroutine 1
+  \tC:/My Code/main.go:9 +0x25
+  exit status 2
+  """
+
+test "a crash among other lines, however it's indented and its lines end" {
+  log = crash.replace("\n", each("\n", "\r\n", "\n    ")).replace("\t", each("\t", "  "))
+  expect outline(log) == "shop/cart.(*Cart).Total:42 < shop/cart.Pay:7 < main.main:9"
+
+  trace = read_traces(log)[0]
+  expect trace.log_line == 6 and trace.frames[0].file == "C:/My Code/cart/cart.go"
+  expect trace.message == "panic: runtime error: invalid memory address or nil pointer dereference"
+}
+
+test "each message or running goroutine begins a trace" {
+  between =
+    each(running, "\n{running}", "\npanic: b\n\n{waiting}", "SIGQUIT: quit\n{waiting}", "\n")
+  expect outline("{running}{frame("a.f", 1)}{between}{frame("a.g", 2)}") == "a.f:1\na.g:2"
+}
+
+test "a crash's other goroutines are part of its trace" {
+  elsewhere = "goroutine 3 [running]:\n\tgoroutine running on other thread; stack unavailable\n"
+    + "created by a.h\n\t/src/a.go:9 +0x1\n"
+
+  log = "{running}{frame("a.f", 1)}\n{elsewhere}\n{waiting}{frame("a.g", 2)}{frame("a.h", 3)}"
+  expect outline(log) == "a.f:1 + a.g:2 < a.h:3"
+}
+
+test "a goroutine that comes after other text may be another process's" {
+  expect outline("{running}{frame("a.f", 1)}\nnext\n{waiting}{frame("a.g", 2)}") == "a.f:1\na.g:2"
+}
+
+test "frames on each side of a gap aren't taken for a call" {
+  gap = each("...96 frames elided...\n", "a line from another thread\n", "a.lost(0x1)\n")
+  expect outline("{running}{frame("a.f", 1)}{gap}{frame("a.g", 2)}") == "a.f:1 a.g:2"
+}
+
+test "other text ends frames that have no heading" {
+  expect outline("{frame("a.f", 1)}{frame("a.g", 2)}---\n{frame("a.h", 3)}")
+    == "a.f:1 < a.g:2\na.h:3"
+}
+
+test "the runtime's own stack is passed over" {
+  own = "{each("runtime stack:", "goroutine 0 [idle]:")}\n{frame("runtime.throw", 5)}"
+  traces = read_traces("fatal error: stack overflow\n\n{own}\n{running}{frame("a.f", 1)}")
+  expect traces.map(trace => (trace.message, trace.frames.size))
+    == [("fatal error: stack overflow", 1)]
+}
+
+test "a trace that's quoted in a message isn't another crash" {
+  quoted = "\n{running}{frame("a.f", 1)}".replace("\n", "\n\t")
+  expect outline("panic: it failed{quoted}\n\n{running}{frame("a.g", 2)}") == "a.g:2"
+}
+
+test "a line number that may have been cut short isn't used" {
+  expect outline("{running}{frame("a.f", 1)}a.g(0x1)\n\t/src/a.go:4{each("", "\n")}") == "a.f:1"
+}
+
+test "a log that's cut off anywhere gives only frames that are really in it" {
+  whole = read_traces(crash)[0].frames
+  for trace in read_traces(crash[..each(0..crash.size)]) {
+    expect trace.frames == whole[..trace.frames.size]
+  }
+}
+
+test "a damaged log is still read" (position: u16, byte: u8) {
+  var bytes = copy crash.bytes
+  bytes[Int(position) % crash.size] = byte
+  expect read_traces(bytes.utf8_lossy()).sum(trace => trace.frames.size) <= 3
+}
