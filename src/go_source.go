@@ -1,0 +1,286 @@
+// The Go side of go_source.stet. stet adds its types and a main function to this package.
+package main
+
+import (
+	"go/ast"
+	"go/parser"
+	"go/scanner"
+	"go/token"
+	"sort"
+	"strings"
+)
+
+func Parse(source []byte) (SourceFile, error) {
+	files := token.NewFileSet()
+	tree, err := parser.ParseFile(files, "", source, parser.ParseComments)
+	if err != nil {
+		return SourceFile{}, InvalidSource{Message: strings.ToValidUTF8(err.Error(), "?")}
+	}
+
+	file := files.File(tree.Pos())
+	index := &indexer{file: file, words: scanWords(file, source)}
+	index.result.PackageName = tree.Name.Name
+	index.result.Lines = make([][]Code, file.LineCount())
+	for _, declaration := range tree.Decls {
+		index.addDeclaration(declaration)
+	}
+	index.result.RenumbersLines = index.renumbersLines()
+	return index.result, nil
+}
+
+type indexer struct {
+	file   *token.File
+	words  []word
+	result SourceFile
+
+	// For each statement of the current function, the line that it starts on and how many
+	// function literals it's inside.
+	starts []statementStart
+}
+
+type statementStart struct{ line, depth int }
+
+// A word is one of the file's tokens, with the innermost statement that it's in.
+type word struct {
+	pos       token.Pos
+	text      string
+	statement int
+	isClosure bool
+	isShown   bool // it's part of the statement's text, which the braces of an if's body aren't
+	isFirst   bool // it begins a statement
+}
+
+func scanWords(file *token.File, source []byte) []word {
+	// The scanner records lines in the file that it's given, so it gets one of its own.
+	var reader scanner.Scanner
+	reader.Init(token.NewFileSet().AddFile("", file.Base(), len(source)), source, nil, 0)
+	var words []word
+	for pos, kind, text := reader.Scan(); kind != token.EOF; pos, kind, text = reader.Scan() {
+		if text == "" {
+			text = kind.String()
+		}
+		if text != "\n" {
+			words = append(words, word{pos: pos, text: text})
+		}
+	}
+	return words
+}
+
+func (index *indexer) wordsIn(node ast.Node) []word {
+	from := func(pos token.Pos) int {
+		return sort.Search(len(index.words), func(at int) bool { return index.words[at].pos >= pos })
+	}
+	return index.words[from(node.Pos()):from(node.End())]
+}
+
+func (index *indexer) line(pos token.Pos) int { return index.file.PositionFor(pos, false).Line }
+
+// A //line directive that names a grammar or a template doesn't count, since frames in those files
+// aren't checked.
+func (index *indexer) renumbersLines() bool {
+	for _, word := range index.words {
+		reported := index.file.Position(word.pos)
+		if strings.HasSuffix(reported.Filename, ".go") ||
+			reported.Filename == "" && reported.Line != index.line(word.pos) {
+			return true
+		}
+	}
+	return false
+}
+
+func (index *indexer) addDeclaration(declaration ast.Decl) {
+	switch declaration := declaration.(type) {
+	case *ast.FuncDecl:
+		function := Function{Name: declaration.Name.Name}
+		if declaration.Recv.NumFields() > 0 {
+			function.Receiver = typeName(declaration.Recv.List[0].Type)
+		}
+		index.addFunction(function, declaration)
+	case *ast.GenDecl:
+		if declaration.Tok == token.VAR {
+			for _, spec := range declaration.Specs {
+				index.addFunction(Function{Name: "init"}, spec)
+			}
+		}
+	}
+}
+
+// typeName returns T for a receiver such as T, *T or *T[K, V].
+func typeName(expression ast.Expr) string {
+	if name, isName := unwrap(expression).(*ast.Ident); isName {
+		return name.Name
+	}
+	return ""
+}
+
+// unwrap removes parentheses, stars and indexes, which may be type arguments.
+func unwrap(expression ast.Expr) ast.Expr {
+	for {
+		switch outer := expression.(type) {
+		case *ast.ParenExpr:
+			expression = outer.X
+		case *ast.StarExpr:
+			expression = outer.X
+		case *ast.IndexExpr:
+			expression = outer.X
+		case *ast.IndexListExpr:
+			expression = outer.X
+		default:
+			return expression
+		}
+	}
+}
+
+func (index *indexer) addFunction(function Function, node ast.Node) {
+	index.starts = nil
+	ast.Walk(scope{index: index}, node)
+
+	words := index.wordsIn(node)
+	for _, word := range words {
+		index.mark(index.line(word.pos), word.isClosure, word.statement)
+	}
+	function.Statements = statementTexts(words, len(index.starts))
+	index.result.Functions = append(index.result.Functions, function)
+}
+
+// mark records that the current function has code on a line. The line goes to the statement that
+// starts last, which is the innermost.
+func (index *indexer) mark(line int, isClosure bool, statement int) *Code {
+	function := len(index.result.Functions)
+	codes := &index.result.Lines[line-1]
+	for at := range *codes {
+		if code := &(*codes)[at]; code.Function == function && code.IsClosure == isClosure {
+			code.Statement = max(code.Statement, statement)
+			return code
+		}
+	}
+	*codes = append(*codes, Code{Function: function, Statement: statement, IsClosure: isClosure})
+	return &(*codes)[len(*codes)-1]
+}
+
+// A scope says where the walk of a function has got to.
+type scope struct {
+	index     *indexer
+	parent    ast.Node
+	statement int
+	depth     int // how many function literals it's inside
+}
+
+func (s scope) Visit(node ast.Node) ast.Visitor {
+	if node == nil {
+		return nil
+	}
+	if s.parent == nil || isStatement(node, s.parent) {
+		s.beginStatement(node)
+	}
+	if literal, isLiteral := node.(*ast.FuncLit); isLiteral {
+		s.beginLiteral(literal)
+	}
+	s.parent = node
+	return s
+}
+
+// isStatement leaves out what's in the heading of an if, a for, a switch or a case.
+func isStatement(node, parent ast.Node) bool {
+	switch node.(type) {
+	case *ast.BlockStmt, *ast.LabeledStmt, *ast.EmptyStmt, ast.Expr:
+		return false
+	}
+	switch parent := parent.(type) {
+	case *ast.BlockStmt, *ast.LabeledStmt, *ast.CaseClause:
+		return true
+	case *ast.CommClause:
+		return node != parent.Comm
+	case *ast.IfStmt:
+		return node == parent.Else
+	}
+	return false
+}
+
+func (s *scope) beginStatement(node ast.Node) {
+	// A trace can't tell apart statements that start on one line, so they count as one.
+	start := statementStart{s.index.line(node.Pos()), s.depth}
+	if count := len(s.index.starts); count <= 1 || s.index.starts[count-1] != start {
+		s.index.starts = append(s.index.starts, start)
+	}
+	s.statement = len(s.index.starts) - 1
+
+	words, end := s.index.wordsIn(node), headingEnd(node)
+	for at := range words {
+		words[at].statement = s.statement
+		words[at].isShown = words[at].pos < end
+		words[at].isFirst = at == 0
+	}
+}
+
+func (s *scope) beginLiteral(literal *ast.FuncLit) {
+	// The function around the literal has code here too, which makes the closure.
+	s.index.mark(s.index.line(literal.Pos()), s.depth > 0, s.statement)
+	s.depth++
+	words := s.index.wordsIn(literal)
+	for at := range words {
+		words[at].isClosure = true
+	}
+}
+
+// headingEnd returns where a statement's body begins, or its end if it has none.
+func headingEnd(node ast.Node) token.Pos {
+	switch node := node.(type) {
+	case *ast.FuncDecl:
+		return node.Type.End()
+	case *ast.IfStmt:
+		return node.Body.Pos()
+	case *ast.ForStmt:
+		return node.Body.Pos()
+	case *ast.RangeStmt:
+		return node.Body.Pos()
+	case *ast.SwitchStmt:
+		return node.Body.Pos()
+	case *ast.TypeSwitchStmt:
+		return node.Body.Pos()
+	case *ast.SelectStmt:
+		return node.Body.Pos()
+	case *ast.CaseClause:
+		return node.Colon
+	case *ast.CommClause:
+		return node.Colon
+	}
+	return node.End()
+}
+
+// statementTexts spells each statement as it would be if it weren't wrapped over several lines.
+func statementTexts(words []word, count int) []string {
+	texts := make([]strings.Builder, count)
+	previous := make([]word, count)
+	for at, word := range words {
+		isLastComma := word.text == "," && at+1 < len(words) && isClosing(words[at+1].text)
+		if !word.isShown || isLastComma {
+			continue
+		}
+		texts[word.statement].WriteString(separator(previous[word.statement], word))
+		texts[word.statement].WriteString(word.text)
+		previous[word.statement] = word
+	}
+
+	statements := make([]string, count)
+	for at := range texts {
+		statements[at] = texts[at].String()
+	}
+	return statements
+}
+
+func separator(before, after word) string {
+	switch {
+	case before.text == "":
+		return ""
+	case after.isFirst:
+		return "; "
+	case before.pos+token.Pos(len(before.text)) == after.pos, isClosing(after.text):
+		return ""
+	case before.text == "(", before.text == "[", before.text == "{", before.text == ".":
+		return ""
+	}
+	return " "
+}
+
+func isClosing(text string) bool { return text == ")" || text == "]" || text == "}" }

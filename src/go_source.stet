@@ -1,0 +1,40 @@
+// What Go's own parser finds in one file. go_source.go answers the port.
+
+pub data SourceFile {
+  package_name: Text,
+  functions: List<Function>,
+
+  // The code on each line, with line 1 first. A blank line or a comment has none.
+  lines: List<List<Code>>,
+
+  // True if a //line directive has the compiler report some of its code as other lines of Go.
+  renumbers_lines: Bool,
+} where lines.all(line => line.all(code => code.is_within(functions)))
+
+// A function or a method, with the literals inside it. The initializers of a package's variables
+// are each a function named "init", as they are in a trace.
+pub data Function {
+  receiver: Text,  // the name of a method's type, or empty
+  name: Text,
+
+  // In the order of the source, starting with the signature. Each is on one line, without its
+  // comments or the statements that are nested in it, as in "if total > limit".
+  statements: List<Text>,
+}
+
+// The part of a line that belongs to one function's own body, or to the literals inside it.
+pub data Code {
+  function: Size,   // an index in the file's functions
+  statement: Size,  // an index in that function's statements
+  is_closure: Bool,
+}
+
+fn Code.is_within(self, functions: [Function]) -> Bool {
+  functions.get(@function) is some(function) and @statement < function.statements.size
+}
+
+pub data InvalidSource { message: Text }
+
+pub port GoSource {
+  parse(source: [u8]) readonly -> SourceFile fails InvalidSource
+}
