@@ -6,6 +6,8 @@ import (
 	"go/parser"
 	"go/scanner"
 	"go/token"
+	"path"
+	"slices"
 	"sort"
 	"strings"
 )
@@ -18,20 +20,30 @@ func Parse(source []byte) (SourceFile, error) {
 	}
 
 	file := files.File(tree.Pos())
-	index := &indexer{file: file, words: scanWords(file, source)}
+	index := &indexer{
+		file:       file,
+		tree:       tree,
+		words:      scanWords(file, source),
+		imports:    importsByName(tree),
+		notAsValue: map[*ast.Ident]bool{},
+	}
 	index.result.PackageName = tree.Name.Name
 	index.result.Lines = make([][]Code, file.LineCount())
 	for _, declaration := range tree.Decls {
 		index.addDeclaration(declaration)
 	}
+	index.addNames()
 	index.result.RenumbersLines = index.renumbersLines()
 	return index.result, nil
 }
 
 type indexer struct {
-	file   *token.File
-	words  []word
-	result SourceFile
+	file       *token.File
+	tree       *ast.File
+	words      []word
+	imports    map[string]string
+	notAsValue map[*ast.Ident]bool // names where they're called or declared
+	result     SourceFile
 
 	// For each statement of the current function, the line that it starts on and how many
 	// function literals it's inside.
@@ -95,10 +107,16 @@ func (index *indexer) addDeclaration(declaration ast.Decl) {
 		if declaration.Recv.NumFields() > 0 {
 			function.Receiver = typeName(declaration.Recv.List[0].Type)
 		}
+		index.notAsValue[declaration.Name] = true
+		if declaration.Body == nil {
+			index.result.Variables = append(index.result.Variables, function.Name)
+		}
 		index.addFunction(function, declaration)
 	case *ast.GenDecl:
 		if declaration.Tok == token.VAR {
 			for _, spec := range declaration.Specs {
+				spec := spec.(*ast.ValueSpec)
+				index.addVariables(spec.Names, spec.Type)
 				index.addFunction(Function{Name: "init"}, spec)
 			}
 		}
@@ -133,7 +151,7 @@ func unwrap(expression ast.Expr) ast.Expr {
 
 func (index *indexer) addFunction(function Function, node ast.Node) {
 	index.starts = nil
-	ast.Walk(scope{index: index}, node)
+	ast.Walk(scope{index: index, body: &body{}}, node)
 
 	words := index.wordsIn(node)
 	for _, word := range words {
@@ -164,6 +182,13 @@ type scope struct {
 	parent    ast.Node
 	statement int
 	depth     int // how many function literals it's inside
+	body      *body
+}
+
+// A body is that of a declared function or of one literal.
+type body struct {
+	deferred []Call
+	exits    []token.Pos // where the deferred calls may be made
 }
 
 func (s scope) Visit(node ast.Node) ast.Visitor {
@@ -173,11 +198,40 @@ func (s scope) Visit(node ast.Node) ast.Visitor {
 	if s.parent == nil || isStatement(node, s.parent) {
 		s.beginStatement(node)
 	}
-	if literal, isLiteral := node.(*ast.FuncLit); isLiteral {
-		s.beginLiteral(literal)
-	}
 	s.parent = node
+	switch node := node.(type) {
+	case *ast.FuncDecl:
+		if node.Body != nil {
+			s.walkBody(node.Body)
+		}
+		return nil
+	case *ast.FuncLit:
+		s.beginLiteral(node)
+		s.walkBody(node.Body)
+		return nil
+	case *ast.CallExpr:
+		s.addCallExpression(node)
+	case *ast.GoStmt:
+		s.addWrappedCall(node.Pos(), node.Call)
+	case *ast.DeferStmt:
+		s.addWrappedCall(node.Pos(), node.Call)
+		s.body.deferred = append(s.body.deferred, s.index.classify(node.Call))
+	case *ast.ReturnStmt:
+		s.body.exits = append(s.body.exits, node.Pos())
+	case *ast.RangeStmt:
+		// It may range over a function. A return from such a loop is finished after the loop.
+		s.addCall(CallValue{}, s.depth > 0, node.For, node.Range)
+		s.body.exits = append(s.body.exits, node.For, node.Body.Rbrace)
+	}
 	return s
+}
+
+func (s scope) walkBody(block *ast.BlockStmt) {
+	s.body = &body{exits: []token.Pos{block.Lbrace, block.Rbrace}}
+	ast.Walk(s, block)
+	for _, call := range s.body.deferred {
+		s.addCall(call, s.depth > 0, s.body.exits...)
+	}
 }
 
 // isStatement leaves out what's in the heading of an if, a for, a switch or a case.
@@ -246,6 +300,120 @@ func headingEnd(node ast.Node) token.Pos {
 		return node.Colon
 	}
 	return node.End()
+}
+
+func (s scope) addCall(call Call, isClosure bool, places ...token.Pos) {
+	for _, pos := range places {
+		// The line's statement is settled later, from its words.
+		code := s.index.mark(s.index.line(pos), isClosure, 0)
+		if !slices.Contains(code.Calls, call) {
+			code.Calls = append(code.Calls, call)
+		}
+	}
+}
+
+// The compiler reports a call that's spread over several lines at its opening parenthesis.
+func (s scope) addCallExpression(expression *ast.CallExpr) {
+	call := s.index.classify(expression)
+	if imported, isImported := call.(CallImported); isImported && imported.Package == "C" {
+		// cgo rewrites the call, and may move it and its arguments into a closure.
+		for line := s.index.line(expression.Pos()); line <= s.index.line(expression.Rparen); line++ {
+			s.addCall(CallValue{}, s.depth > 0, s.index.file.LineStart(line))
+			s.addCall(CallValue{}, true, s.index.file.LineStart(line))
+		}
+		return
+	}
+	s.addCall(call, s.depth > 0, expression.Lparen)
+}
+
+// The compiler moves the call of a go or a defer statement into a closure of its own.
+func (s scope) addWrappedCall(keyword token.Pos, expression *ast.CallExpr) {
+	call := s.index.classify(expression)
+	s.addCall(call, s.depth > 0, keyword)
+	s.addCall(call, true, keyword, expression.Lparen)
+}
+
+func (index *indexer) classify(call *ast.CallExpr) Call {
+	switch target := unwrap(call.Fun).(type) {
+	case *ast.Ident:
+		index.notAsValue[target] = true
+		if target.Obj == nil && index.imports["."] != "" {
+			return CallMember{Name: target.Name}
+		}
+		if target.Obj == nil || target.Obj == index.tree.Scope.Lookup(target.Name) {
+			return CallPlain{Name: target.Name}
+		}
+	case *ast.SelectorExpr:
+		index.notAsValue[target.Sel] = true
+		if owner, isName := target.X.(*ast.Ident); isName && owner.Obj == nil {
+			if importPath, isImport := index.imports[owner.Name]; isImport {
+				return CallImported{Package: importPath, Name: target.Sel.Name}
+			}
+		}
+		return CallMember{Name: target.Sel.Name}
+	}
+	return CallValue{}
+}
+
+// A package whose name isn't the last part of its path is missed, so its calls count as members.
+func importsByName(tree *ast.File) map[string]string {
+	imports := map[string]string{}
+	for _, spec := range tree.Imports {
+		importPath := strings.Trim(spec.Path.Value, "\"`")
+		if spec.Name != nil {
+			imports[spec.Name.Name] = importPath
+		} else if name := path.Base(importPath); imports[name] == "" {
+			imports[name] = importPath
+		}
+	}
+	return imports
+}
+
+// addNames has to come after the functions, since it relies on knowing which names are called.
+func (index *indexer) addNames() {
+	result := &index.result
+	ast.Inspect(index.tree, func(node ast.Node) bool {
+		switch node := node.(type) {
+		case *ast.InterfaceType:
+			return false
+		case *ast.StructType:
+			for _, field := range node.Fields.List {
+				index.addVariables(field.Names, field.Type)
+				if field.Names == nil {
+					index.addVariables([]*ast.Ident{embeddedName(field.Type)}, field.Type)
+				}
+			}
+		case *ast.TypeSpec:
+			if node.Assign.IsValid() {
+				result.Aliases = append(result.Aliases, node.Name.Name)
+			}
+		case *ast.Ident:
+			if !index.notAsValue[node] && (node.Obj == nil || node.Obj.Kind == ast.Fun) {
+				result.Mentions = append(result.Mentions, node.Name)
+			}
+		}
+		return true
+	})
+	slices.Sort(result.Mentions)
+	result.Mentions = slices.Compact(result.Mentions)
+}
+
+func embeddedName(expression ast.Expr) *ast.Ident {
+	if selector, isSelector := unwrap(expression).(*ast.SelectorExpr); isSelector {
+		return selector.Sel
+	}
+	return ast.NewIdent(typeName(expression))
+}
+
+var neverCalled = []string{"bool", "byte", "error", "float64", "int", "int64", "string", "uint64"}
+
+func (index *indexer) addVariables(names []*ast.Ident, declaredType ast.Expr) {
+	if name, isName := declaredType.(*ast.Ident); isName && slices.Contains(neverCalled, name.Name) {
+		return
+	}
+	for _, name := range names {
+		index.result.Variables = append(index.result.Variables, name.Name)
+	}
 }
 
 // statementTexts spells each statement as it would be if it weren't wrapped over several lines.

@@ -7,6 +7,16 @@ pub data SourceFile {
   // The code on each line, with line 1 first. A blank line or a comment has none.
   lines: List<List<Code>>,
 
+  // Names whose calls may land somewhere else: package variables, struct fields, and functions that
+  // have no body.
+  variables: List<Text>,
+
+  // Names that it uses without calling them, as it would to pass a function on.
+  mentions: List<Text>,
+
+  // Types that it declares as another name for a type.
+  aliases: List<Text>,
+
   // True if a //line directive has the compiler report some of its code as other lines of Go.
   renumbers_lines: Bool,
 } where lines.all(line => line.all(code => code.is_within(functions)))
@@ -27,7 +37,17 @@ pub data Code {
   function: Size,   // an index in the file's functions
   statement: Size,  // an index in that function's statements
   is_closure: Bool,
+
+  // These include the function's deferred calls, on each line where it can return.
+  calls: List<Call>,
 }
+
+// What the syntax says about a call. Whether a name is a variable may depend on other files.
+pub type Call =
+  | plain(name: Text)                    // f(), where f isn't a local variable
+  | imported(package: Text, name: Text)  // strings.Cut()
+  | member(name: Text)                   // x.f(), or any other f whose package isn't known
+  | value                                // a local variable, a literal or another call's result
 
 fn Code.is_within(self, functions: [Function]) -> Bool {
   functions.get(@function) is some(function) and @statement < function.statements.size

@@ -55,6 +55,63 @@ test "a literal's lines aren't those of the function around it" {
 
 test "types and constants aren't code" { expect describe("type T int\nconst c = 1") == ["", ""] }
 
+// Returns the calls that a function's own body has on each line, apart from the package clause.
+fn calls_by_line(body: Str) -> List<List<Call>> {
+  file = GoSource.parse("package shop\n{body}")
+  file.lines[1..].map(line => line.filter(code => not code.is_closure).flat_map(code => code.calls))
+}
+
+test "each form of call" {
+  cases: List<(Str, Call)> = [
+    ("total()", :plain("total")),
+    ("Map[int, string](nil)", :plain("Map")),
+    ("rand.Int()", :imported("math/rand", "Int")),
+    ("text.Cut()", :imported("strings", "Cut")),
+    ("os.Exit()", :member("Exit")),
+    ("cart.items[0].Price()", :member("Price")),
+    ("visit()", :value),
+    ("func() \{ hidden() }()", :value),
+    ("for range cart \{}", :value),
+  ]
+
+  for (code, call) in cases {
+    imports = `import ("math/rand"; "os"; text "strings")`
+    expect calls_by_line("{imports}\nfunc f(visit func(), os T) \{ {code} }")[1] == [call]
+  }
+}
+
+test "a plain name may come from a dot import" {
+  expect calls_by_line("import . \"fmt\"\nfunc f() \{ Println() }")[1] == [:member("Println")]
+}
+
+test "each call of a chain is on its own line" {
+  expect calls_by_line("func f() \{\n  a().\n  b(\n  c(),\n)\n}")
+    == [[], [:plain("a")], [:member("b")], [:plain("c")], [], []]
+}
+
+test "a deferred call is made wherever the function returns" {
+  close: List<Call> = [:plain("close")]
+  expect calls_by_line("func f() \{\n  defer close()\n  x++\n  return\n}")
+    == [close, close, [], close, close]
+}
+
+test "the names that may hold or be a function's value" {
+  file = GoSource.parse("""
+    package shop
+    type Cart struct \{ onPay func(); count int; http.HandlerFunc }
+    type Basket = Cart
+    type Payer interface \{ Pay() }
+    var hook = refund
+    func inAssembly()
+    func run(c Cart) \{ c.Pay(); later(c.Close, run) }
+    """)
+
+  expect file.variables.sorted() == ["HandlerFunc", "hook", "inAssembly", "onPay"]
+  expect file.aliases == ["Basket"]
+  expect file.mentions.has(each("refund", "Close", "run"))
+  expect not file.mentions.has(each("Pay", "later", "inAssembly"))
+}
+
 test "a //line directive is noticed if it names Go source" {
   for (directive, renumbers) in [("a.go:7", true), (":7:1", true), ("grammar.y:7", false)] {
     file = GoSource.parse("package shop\n//line {directive}\nfunc f() \{}")
