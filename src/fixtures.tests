@@ -1,4 +1,7 @@
 // Helpers that several modules' tests share.
+import ./go_mod { GoMod }
+import ./go_source { GoSource }
+import ./releases { Release }
 import ./traces { Trace }
 
 pub fn read_traces(log: Str) -> List<Trace> {
@@ -10,4 +13,11 @@ pub fn read_traces(log: Str) -> List<Trace> {
 
   if reader.finish() is some(trace) { found.push(trace) }
   found
+}
+
+// Each file is a path and its source.
+pub fn release_of(name: Str, files: [(Str, Str)], module: Str = "a.io/shop") -> Release {
+  var release = Release.new(name, GoMod { module })
+  for (path, source) in files { release.add_file(path, Frozen.of(GoSource.parse(source))) }
+  release
 }

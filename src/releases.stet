@@ -1,0 +1,109 @@
+// The index of one release's source. A path is relative to the release's folder, as in
+// "cart/cart.go", and the folder itself is "".
+import ./go_mod { GoMod }
+import ./go_source { SourceFile }
+
+pub type Release {
+  pub readonly name: Text,
+  module: Text,
+  required: Set<Text>,
+  files: Map<Text, Frozen<SourceFile>> = Map(),
+
+  skipped: Set<Text> = Set(),     // files and folders that weren't indexed
+  renumbered: Set<Text> = Set(),  // folders in which //line directives move code about
+  has_unread_file: Bool = false,
+
+  // These are the files' lists of the same names, put together.
+  variables: Set<Text> = Set(),
+  mentions: Set<Text> = Set(),
+  aliases: Set<Text> = Set(),
+}
+
+pub fn Release.new(name: Str, go_mod: GoMod) -> Release {
+  Release { name, module: go_mod.module, required: Set.of(go_mod.required) }
+}
+
+pub fn Release.add_file(edit self, path: Str, take file: Frozen<SourceFile>) {
+  @variables.extend(file.variables)
+  @mentions.extend(file.mentions)
+  @aliases.extend(file.aliases)
+  if file.renumbers_lines { @renumbered.add(parent(path)) }
+  @files[path] = file
+}
+
+// Records a file of the release's whose source couldn't be had. It might declare anything.
+pub fn Release.add_unread_file(edit self, path: Str) {
+  @skipped.add(path)
+  @has_unread_file = true
+}
+
+// Records a folder whose code is treated as someone else's.
+pub fn Release.skip_folder(edit self, path: Str) { @skipped.add(path) }
+
+pub fn Release.may_be_variable(self, name: Str) -> Bool { @has_unread_file or @variables.has(name) }
+pub fn Release.may_mention(self, name: Str) -> Bool { @has_unread_file or @mentions.has(name) }
+pub fn Release.is_alias(self, name: Str) -> Bool { @aliases.has(name) }
+
+// Where a release gets a package from.
+pub type Supplier =
+  | own(folder: Str)  // it's in that folder, if the release has it at all
+  | other             // a module that it requires, or a folder that was skipped
+  | unknown           // the standard library, or a module that it doesn't use
+
+// As in Go, the module with the longest path wins.
+pub fn Release.supplier(self, package: Str) -> Supplier {
+  var prefix = package
+  while not prefix.is_empty() {
+    if prefix == @module {
+      folder = package[prefix.size..].trim_prefix("/")
+      return if @is_skipped(folder) { :other } else { :own(folder) }
+    }
+
+    if @required.has(prefix) { return :other }
+    prefix = parent(prefix)
+  }
+
+  :unknown
+}
+
+pub fn Release.owns(self, package: Str) -> Bool { @supplier(package) is :own(_) }
+
+pub fn Release.file(self, path: Str) -> read SourceFile? { (try @files.get(path)).value }
+
+// Returns false if the index can't say what's on the lines of this file, or whether it exists.
+pub fn Release.can_check(self, path: Str) -> Bool {
+  folder = parent(path)
+  @owns(if folder.is_empty() { @module } else { "{@module}/{folder}" })
+    and not @skipped.has(path)
+    and not @renumbered.has(folder)
+}
+
+fn Release.is_skipped(self, folder: Str) -> Bool {
+  var prefix = folder
+  while not prefix.is_empty() {
+    if @skipped.has(prefix) { return true }
+    prefix = parent(prefix)
+  }
+
+  false
+}
+
+fn parent(path: Str) -> Str {
+  if path.find_last('/') is some(slash) { path[..slash] } else { "" }
+}
+
+pub fn file_name(path: Str) -> Str { path.cut_last('/').1 else path }
+
+// Returns true for the Go files that go into a program. cgo's own files begin with an underscore.
+pub fn is_source_file(path: Str) -> Bool {
+  name = file_name(path)
+  name.ends_with(".go") and not name.ends_with("_test.go") and not is_hidden(name)
+}
+
+// Returns true for the folders that Go leaves out of "./...".
+pub fn is_ignored_folder(path: Str) -> Bool {
+  name = file_name(path)
+  name == "vendor" or name == "testdata" or is_hidden(name)
+}
+
+fn is_hidden(name: Str) -> Bool { name.starts_with(".") or name.starts_with("_") }
