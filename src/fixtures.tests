@@ -15,6 +15,15 @@ pub fn read_traces(log: Str) -> List<Trace> {
   found
 }
 
+// Writes a trace from lines such as "main.main /build/main.go:7", with the innermost frame first.
+pub fn log_of(frames: [Str]) -> Text {
+  var log = "goroutine 1 [running]:\n"
+  for frame in frames { log.add("{frame.replace(" ", "()\n\t")} +0x1d\n") }
+  log
+}
+
+pub fn trace_of(frames: [Str]) -> Trace { read_traces(log_of(frames))[0] }
+
 // Each file is a path and its source.
 pub fn release_of(name: Str, files: [(Str, Str)], module: Str = "a.io/shop") -> Release {
   var release = Release.new(name, GoMod { module })

@@ -36,6 +36,11 @@ pub fn parse(printed: Str) -> Symbol? {
   Symbol { package: package.percent_decode() else package, names, kind }
 }
 
+// The name of the declared function that the code is written in, without its receiver.
+pub fn Symbol.function_name(self) -> Str {
+  @names.last_where(name => @kind is :declared or not is_closure_name(name)) else ""
+}
+
 // Whatever runs as a package starts, in an init function or in a variable's initializer, is "init".
 fn split_names(text: Str) -> List<Text> {
   var names = List<Text>()

@@ -26,6 +26,8 @@ test "what runs at the start is init" {
   expect reads_as("shop.glob..func1", "shop", "init func1", :closure)
 }
 
+expect parse(each("shop.Pay", "shop.Cart.Pay", "main.main.Pay.func1"))?.function_name() == "Pay"
+
 test "other text isn't a name" {
   expect parse(each("", "exit", "shop.", ".Total", "a.io/shop", "called shop.Total")) is none
 }

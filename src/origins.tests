@@ -1,0 +1,66 @@
+import ./fixtures { release_of, trace_of }
+
+fn shop() -> Release {
+  release_of("v1", [
+    ("main.go", "package main\nfunc main() \{}"),
+    ("iter.go", "package main\nfunc walk() \{}"),
+    ("cmd/till/main.go", "package main\nfunc main() \{}"),
+    ("cart/cart.go", "package cart\nfunc Pay() \{}"),
+  ])
+}
+
+// Returns what the first release has for each frame.
+fn lookups(all: [Release], lines: [Str]) -> List<Lookup> {
+  frames = trace_of(lines).frames
+  origins = find(all, frames)
+  List.filled_by(frames.size, at => look_up(all[0], frames[at], origins[at]))
+}
+
+test "files are found wherever the app was built" {
+  root = each("/build/", "/", "", "C:/work/shop/", "a.io/shop@v1.2.0/")
+  expect lookups(
+    [shop()],
+    [
+      "a.io/shop/cart.Pay {root}cart/cart.go:2",
+      "main.main.Pay.func1 {root}cart/cart.go:2",
+      "main.main {root}cmd/till/main.go:2",
+    ],
+  ) == [:found("cart/cart.go"), :found("cart/cart.go"), :found("cmd/till/main.go")]
+}
+
+test "main and closures are found with no other frame to go by" {
+  expect lookups([shop()], ["main.main /b/cmd/till/main.go:2"]) == [:found("cmd/till/main.go")]
+  expect lookups([shop()], ["main.main /b/main.go:2"]) == [:found("main.go")]
+  expect lookups([shop()], ["a.io/shop/cart.Pay.func1 /b/cart/cart.go:2"])
+    == [:found("cart/cart.go")]
+}
+
+test "other people's code isn't taken for the app's" {
+  frame = each(
+    "b.io/cart.Pay /mod/b.io/cart/cart.go:2",
+    "b.io/cart.Pay.func1 /mod/b.io/cart/cart.go:2",
+    "main.walk.Values.func1 /go/src/slices/iter.go:2",
+    "a.io/shop/cart.(*Cart).Pay <autogenerated>:1",
+    "a.io/shop/cart.sum /b/cart/sum_amd64.s:9",
+    "a.io/shop/cart._Cfunc_sum _cgo_gotypes.go:9",
+  )
+
+  expect lookups([shop()], [frame]) == [:unchecked]
+}
+
+test "the main of a program that embeds the app isn't the app's" {
+  expect lookups([shop()], ["a.io/shop/cart.Pay /b/cart/cart.go:2", "main.main /host/main.go:9"])
+    == [:found("cart/cart.go"), :unchecked]
+}
+
+test "a file or a package that the release lacks is missing" {
+  later = release_of("v2", [("extra.go", "package main")], module: "a.io/shop2")
+  frame = each(
+    "a.io/shop/cart.Refund /b/cart/refund.go:2",
+    "a.io/shop/tax.Add /b/tax/tax.go:2",
+    "a.io/shop2/cart.Pay /b/cart/cart.go:2",
+    "main.extra /b/extra.go:2",
+  )
+
+  expect lookups([shop(), later], [frame]) == [:missing]
+}
