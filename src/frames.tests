@@ -1,0 +1,50 @@
+import ./fixtures { release_of, trace_of }
+
+const cart = """
+  package cart
+
+  func (c *Cart) Total() int \{
+    // Line 4 is a comment.
+    return sum(c.items, func(item Item) int \{
+      return item.price
+    })
+  }
+
+  func (o Order) Total() int \{ return 0 }
+  func Total() int \{ return 0 }
+
+  type Basket = Cart
+  func (b *Basket) Clear() \{}
+  func (c *Cart) func1() \{}
+  var empty = build()
+  """
+
+fn fit_of(function: Str, line: Int) -> Fit {
+  frame = trace_of(["a.io/shop/cart.{function} /b/cart/cart.go:{line}"]).frames[0]
+  check(release_of("v1", [("cart/cart.go", cart)]), frame, :path("cart/cart.go"))
+}
+
+test "a frame fits the lines of its own function" {
+  expect fit_of("(*Cart).Total", each(3, 8)) == :fits("cart/cart.go", 0, 0)
+  expect fit_of("(*Cart).Total", each(5, 7)) == :fits("cart/cart.go", 0, 1)
+  expect fit_of(each("(*Cart).Total.func1", "Pay.(*Cart).Total.func7"), 6)
+    == :fits("cart/cart.go", 0, 2)
+  expect fit_of("(*Cart).Total-range1", 5) is :fits(..)
+  expect fit_of("Order.Total", 10) is :fits(..)
+  expect fit_of("(*Cart).Clear", 14) is :fits(..)
+  expect fit_of("(*Cart).func1", 15) is :fits(..)
+  expect fit_of("init", 16) is :fits(..)
+}
+
+test "a line with no code contradicts it" {
+  expect fit_of("(*Cart).Total", each(0, 1, 2, 4, 13, 17, Int.max_value()))
+    == :contradicts(:no_code)
+}
+
+test "so does a line of another function" {
+  expect fit_of("(*Cart).Total", 6) == :contradicts(:other_function("a closure in Cart.Total"))
+  expect fit_of("(*Cart).Total.func1", 3) == :contradicts(:other_function("Cart.Total"))
+  expect fit_of(each("(*Cart).Total", "Total"), 10) == :contradicts(:other_function("Order.Total"))
+  expect fit_of("(*Cart).Total", 11) == :contradicts(:other_function("Total"))
+  expect fit_of("Pay.func1", 6) is :contradicts(:other_function(_))
+}
