@@ -1,4 +1,5 @@
 // Checks one frame of a trace against one release's source.
+import ./calls { Callee }
 import ./go_source { Code, Function, SourceFile }
 import ./origins { Origin }
 import ./releases { Release }
@@ -10,28 +11,39 @@ pub type Mismatch =
   | no_file
   | no_code                     // the line is blank, a comment, a type, or past the end
   | other_function(name: Text)  // the line belongs to this one
+  | no_call(callee: Text)       // nothing on the line could have called the next frame
 
 pub type Fit =
   | unchecked  // the release's source has nothing to say about this frame
   | fits(path: Text, function: Size, statement: Size)
   | contradicts(Mismatch)
 
-pub fn check(release: Release, frame: Frame, origin: Origin) -> Fit {
-  path = match origins.look_up(release, frame, origin) {
+// Checks the frame at index `at`. `found` has the origin of each frame.
+pub fn check(release: Release, frames: [Frame], found: [Origin], at: Size) -> Fit {
+  require at < frames.size and found.size == frames.size
+
+  frame = frames[at]
+  path = match origins.look_up(release, frame, found[at]) {
     :unchecked => return :unchecked
     :missing => return :contradicts(:no_file)
-    :found(found) => found
+    :found(known) => known
   }
 
   file = release.file(path) else panic("a file that was found is in the release")
-  check_line(release, file, path, frame)
-}
-
-fn check_line(release: Release, file: SourceFile, path: Str, frame: Frame) -> Fit {
   line = code_on(file, frame.line)
   first = line.first() else return :contradicts(:no_code)
-  code = line.first_where(each_code => is_code_of(release, file, each_code, frame.symbol))
+  code = line.first_where(part => is_code_of(release, file, part, frame.symbol))
     else return :contradicts(:other_function(owner_name(file.functions[first.function], first)))
+
+  if frame.calls_previous and at > 0 {
+    callee = Callee { frame: frames[at - 1], origin: found[at - 1] }
+    has_call = line.any(part => {
+      is_code_of(release, file, part, frame.symbol)
+        and calls.could_call(release, path, part.calls, callee)
+    })
+
+    if not has_call { return :contradicts(:no_call(callee.frame.function)) }
+  }
 
   :fits(path, code.function, code.statement)
 }

@@ -20,8 +20,14 @@ const cart = """
   """
 
 fn fit_of(function: Str, line: Int) -> Fit {
-  frame = trace_of(["a.io/shop/cart.{function} /b/cart/cart.go:{line}"]).frames[0]
-  check(release_of("v1", [("cart/cart.go", cart)]), frame, :path("cart/cart.go"))
+  check_last(trace_of([frame_at(function, line)]).frames)
+}
+
+fn frame_at(function: Str, line: Int) -> Text { "a.io/shop/cart.{function} /b/cart/cart.go:{line}" }
+
+fn check_last(frames: [Frame]) -> Fit {
+  found = frames.map(_ => Origin.path("cart/cart.go"))
+  check(release_of("v1", [("cart/cart.go", cart)]), frames, found, frames.size - 1)
 }
 
 test "a frame fits the lines of its own function" {
@@ -47,4 +53,15 @@ test "so does a line of another function" {
   expect fit_of(each("(*Cart).Total", "Total"), 10) == :contradicts(:other_function("Order.Total"))
   expect fit_of("(*Cart).Total", 11) == :contradicts(:other_function("Total"))
   expect fit_of("Pay.func1", 6) is :contradicts(:other_function(_))
+}
+
+test "a caller's line has to have a call that could reach the next frame" {
+  callee = frame_at("sum", 1)
+  expect check_last(trace_of([callee, frame_at("(*Cart).Total", 5)]).frames) is :fits(..)
+
+  var frames = trace_of([callee, frame_at("(*Cart).Total", 7)]).frames
+  expect check_last(frames) == :contradicts(:no_call("a.io/shop/cart.sum"))
+
+  frames[1].calls_previous = false
+  expect check_last(frames) is :fits(..)
 }

@@ -70,12 +70,19 @@ pub fn Release.owns(self, package: Str) -> Bool { @supplier(package) is :own(_) 
 
 pub fn Release.file(self, path: Str) -> read SourceFile? { (try @files.get(path)).value }
 
+// Returns the package of one of its files, as a trace would print it.
+pub fn Release.package_of(self, path: Str) -> Text {
+  if @file(path)?.package_name == "main" { "main" } else { @import_path(parent(path)) }
+}
+
+fn Release.import_path(self, folder: Str) -> Text {
+  if folder.is_empty() { @module } else { "{@module}/{folder}" }
+}
+
 // Returns false if the index can't say what's on the lines of this file, or whether it exists.
 pub fn Release.can_check(self, path: Str) -> Bool {
   folder = parent(path)
-  @owns(if folder.is_empty() { @module } else { "{@module}/{folder}" })
-    and not @skipped.has(path)
-    and not @renumbered.has(folder)
+  @owns(@import_path(folder)) and not @skipped.has(path) and not @renumbered.has(folder)
 }
 
 fn Release.is_skipped(self, folder: Str) -> Bool {

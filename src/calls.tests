@@ -1,0 +1,50 @@
+import ./fixtures { release_of, trace_of }
+
+const cart = """
+  package cart
+  type Cart struct \{ onPay func() }
+  var Hook = passed
+  """
+
+// A name that starts with a slash is in the app.
+fn reaches(call: Call, function: Str) -> Bool {
+  all = [release_of("v1", [("cart/cart.go", cart), ("tax/tax.go", "package tax")])]
+  name = if function.starts_with("/") { "a.io/shop{function}" } else { "{function}" }
+  file = if function.starts_with("/tax") { "tax/tax.go" } else { "cart/cart.go" }
+  frames = trace_of(["{name} /b/{file}:1"]).frames
+  found = origins.find(all, frames)
+  could_call(all[0], "cart/cart.go", [call], Callee { frame: frames[0], origin: found[0] })
+}
+
+test "a declared function's name reaches only that function" {
+  expect reaches(:plain("Sum"), "/cart.Sum[...]")
+  expect reaches(:imported("a.io/shop/tax", "Sum"), "/tax.Sum")
+  expect reaches(:imported("strings", "Sum"), "strings.Sum")
+
+  call: Call = each(:plain("Sum"), :imported("a.io/shop/cart", "Sum"), :imported("math", "Sum"))
+  other =
+    each("/cart.Add", "/tax.Sum", "/cart.Cart.Sum", "/cart.Sum.func1", "/cart.passed", "os.Sum")
+  expect not reaches(call, other)
+}
+
+test "a member reaches any method of that name" {
+  expect reaches(:member("Sum"), each("/cart.(*Cart).Sum", "/tax.Rate.Sum", "b.io/x.T.Sum"))
+  expect not reaches(:member("Sum"), "/cart.(*Cart).Add")
+  expect not reaches(:member("sum"), each("/cart.(*Cart).add", "/cart.Pay.func1", "b.io/x.Add"))
+}
+
+test "a variable reaches whatever could be stored in it" {
+  call: Call = each(:value, :plain("Hook"), :member("onPay"), :imported("a.io/shop/cart", "Hook"))
+  expect reaches(call, each("/cart.Pay.func1", "/cart.passed", "/tax.Add", "b.io/x.add"))
+  expect not reaches(call, "/cart.neverPassed")
+}
+
+test "another module's name may be a variable" {
+  call: Call = each(:member("Run"), :imported("b.io/x", "Run"), :imported("flag", "Usage"))
+  expect reaches(call, each("/cart.Pay.func1", "/cart.passed", "b.io/x.add"))
+  expect not reaches(call, each("/cart.neverPassed", "/tax.Add"))
+}
+
+test "the runtime can be entered from any line" {
+  expect reaches(:plain("sum"), each("panic", "runtime.mapassign", "internal/runtime/maps.fatal"))
+}
