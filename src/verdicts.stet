@@ -1,0 +1,98 @@
+// Decides which releases could have produced a trace.
+import ./frames { Mismatch }
+import ./origins { Origin }
+import ./releases { Release }
+import ./traces { Frame }
+
+pub type Verdict =
+  | fits       // at least one frame fits its source, and none contradicts it
+  | unchecked  // its source has nothing to say about any of the frames
+  | ruled_out(frame: Size, why: Mismatch)
+
+// Returns a verdict for each release. `found` has the origin of each frame.
+pub fn judge_all(all: [Release], stack: [Frame], found: [Origin]) -> List<Verdict> {
+  require found.size == stack.size
+  claim result.size == all.size
+
+  // A release is ruled out only with a named frame that contradicts its source.
+  claim every index in 0..all.size {
+    if result[index] is :ruled_out(at, why) {
+      at < stack.size and frames.check(all[index], stack, found, at) == :contradicts(why)
+    }
+  }
+
+  // Any frame that contradicts a release rules it out.
+  claim every index in 0..all.size {
+    if result[index] is not :ruled_out(..) {
+      every at in 0..stack.size {
+        frames.check(all[index], stack, found, at) is not :contradicts(_)
+      }
+    }
+  }
+
+  all.map(release => judge(release, stack, found))
+}
+
+fn judge(release: Release, stack: [Frame], found: [Origin]) -> Verdict {
+  require found.size == stack.size
+  claim match result {
+    :ruled_out(at, why) =>
+      at < stack.size and frames.check(release, stack, found, at) == :contradicts(why)
+    else => every at in 0..stack.size {
+      frames.check(release, stack, found, at) is not :contradicts(_)
+    }
+  }
+
+  claim if result is :fits {
+    any at in 0..stack.size { frames.check(release, stack, found, at) is :fits(..) }
+  }
+
+  var has_fit = false
+  for at in 0..stack.size {
+    match frames.check(release, stack, found, at) {
+      :contradicts(why) => return :ruled_out(at, why)
+      :fits(..) => has_fit = true
+      :unchecked => {}
+    }
+  }
+
+  if has_fit { :fits } else { :unchecked }
+}
+
+pub type Certainty = certain | ambiguous | unmatched
+
+// The releases that could have produced a trace, as indexes in the list of releases.
+pub data Candidates { certainty: Certainty, releases: List<Size> }
+
+pub fn candidates(verdicts: [Verdict]) -> Candidates {
+  // Every release that isn't ruled out is listed, and no other.
+  claim every index in 0..verdicts.size {
+    result.releases.has(index) == (verdicts[index] is not :ruled_out(..))
+  }
+
+  claim every index in result.releases { index < verdicts.size }
+  claim (result.certainty is :unmatched) == result.releases.is_empty()
+  claim (result.certainty is :certain) == (result.releases is [only] and verdicts[only] is :fits)
+
+  // Nobody is told that a trace is certain while a second release could have produced it.
+  claim if result.certainty is :certain {
+    every first in 0..verdicts.size {
+      every second in 0..first {
+        verdicts[first] is :ruled_out(..) or verdicts[second] is :ruled_out(..)
+      }
+    }
+  }
+
+  var possible = List<Size>()
+  for index, verdict in verdicts {
+    if verdict is not :ruled_out(..) { possible.push(index) }
+  }
+
+  certainty: Certainty = match possible[..] {
+    [] => :unmatched
+    [only] if verdicts[only] is :fits => :certain
+    else => :ambiguous
+  }
+
+  Candidates { certainty, releases: possible }
+}
