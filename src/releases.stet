@@ -79,10 +79,14 @@ fn Release.import_path(self, folder: Str) -> Text {
   if folder.is_empty() { @module } else { "{@module}/{folder}" }
 }
 
+// Returns true if a file at this path would be part of the release's own code.
+pub fn Release.has_place_for(self, path: Str) -> Bool {
+  is_source_file(path) and @owns(@import_path(parent(path)))
+}
+
 // Returns false if the index can't say what's on the lines of this file, or whether it exists.
 pub fn Release.can_check(self, path: Str) -> Bool {
-  folder = parent(path)
-  @owns(@import_path(folder)) and not @skipped.has(path) and not @renumbered.has(folder)
+  @has_place_for(path) and not @skipped.has(path) and not @renumbered.has(parent(path))
 }
 
 fn Release.is_skipped(self, folder: Str) -> Bool {
