@@ -45,6 +45,11 @@ test "another module's name may be a variable" {
   expect not reaches(call, each("/cart.neverPassed", "/tax.Add"))
 }
 
+test "a wrapper reaches only closures" {
+  expect reaches(:wrapper, each("/cart.Pay.deferwrap1", "/cart.Pay.gowrap2", "/cart.Pay.func1"))
+  expect not reaches(:wrapper, "/cart.passed")
+}
+
 test "the runtime can be entered from any line" {
   expect reaches(:plain("sum"), each("panic", "runtime.mapassign", "internal/runtime/maps.fatal"))
 }

@@ -35,7 +35,7 @@ pub fn check(release: Release, frames: [Frame], found: [Origin], at: Size) -> Fi
   code = line.first_where(part => is_code_of(release, file, part, frame.symbol))
     else return :contradicts(:other_function(owner_name(file.functions[first.function], first)))
 
-  if frame.calls_previous and at > 0 {
+  if frame.calls_previous and at > 0 and not may_be_generic_wrapper(frame, frames[at - 1]) {
     callee = Callee { frame: frames[at - 1], origin: found[at - 1] }
     has_call = line.any(part => {
       is_code_of(release, file, part, frame.symbol)
@@ -46,6 +46,11 @@ pub fn check(release: Release, frames: [Frame], found: [Origin], at: Size) -> Fi
   }
 
   :fits(path, code.function, code.statement)
+}
+
+// The compiler gives a generic function a wrapper that has the same name, and calls the real one.
+fn may_be_generic_wrapper(frame: Frame, callee: Frame) -> Bool {
+  frame.function == callee.function and frame.function.contains("[...]")
 }
 
 fn code_on(file: SourceFile, line: Int) -> [Code] {

@@ -65,3 +65,10 @@ test "a caller's line has to have a call that could reach the next frame" {
   frames[1].calls_previous = false
   expect check_last(frames) is :fits(..)
 }
+
+test "only a generic function can call itself from a line with no call" {
+  generic = frame_at("(*Cart[...]).Total", 3)
+  plain = frame_at("(*Cart).Total", 3)
+  expect check_last(trace_of([generic, generic]).frames) is :fits(..)
+  expect check_last(trace_of([plain, plain]).frames) is :contradicts(:no_call(_))
+}

@@ -215,7 +215,7 @@ func (s scope) Visit(node ast.Node) ast.Visitor {
 		s.addWrappedCall(node.Pos(), node.Call)
 	case *ast.DeferStmt:
 		s.addWrappedCall(node.Pos(), node.Call)
-		s.body.deferred = append(s.body.deferred, s.index.classify(node.Call))
+		s.body.deferred = append(s.body.deferred, s.index.classify(node.Call), CallWrapper{})
 	case *ast.ReturnStmt:
 		s.body.exits = append(s.body.exits, node.Pos())
 	case *ast.RangeStmt:
@@ -330,6 +330,7 @@ func (s scope) addCallExpression(expression *ast.CallExpr) {
 func (s scope) addWrappedCall(keyword token.Pos, expression *ast.CallExpr) {
 	call := s.index.classify(expression)
 	s.addCall(call, s.depth > 0, keyword)
+	s.addCall(CallWrapper{}, s.depth > 0, keyword)
 	s.addCall(call, true, keyword, expression.Lparen)
 }
 

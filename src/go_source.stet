@@ -44,10 +44,11 @@ pub data Code {
 
 // What the syntax says about a call. Whether a name is a variable may depend on other files.
 pub type Call =
-  | plain(name: Text)                    // f(), where f isn't a local variable
+  | plain(name: Text)  // f(), where f isn't a local variable
   | imported(package: Text, name: Text)  // strings.Cut()
-  | member(name: Text)                   // x.f(), or any other f whose package isn't known
-  | value                                // a local variable, a literal or another call's result
+  | member(name: Text)  // x.f(), or any other f whose package isn't known
+  | wrapper  // the closure that the compiler makes for a `go` or a `defer`
+  | value  // a local variable, a literal or another call's result
 
 fn Code.is_within(self, functions: [Function]) -> Bool {
   functions.get(@function) is some(function) and @statement < function.statements.size

@@ -90,7 +90,7 @@ test "each call of a chain is on its own line" {
 }
 
 test "a deferred call is made wherever the function returns" {
-  close: List<Call> = [:plain("close")]
+  close: List<Call> = [:plain("close"), :wrapper]
   expect calls_by_line("func f() \{\n  defer close()\n  x++\n  return\n}")
     == [close, close, [], close, close]
 }
