@@ -22,6 +22,15 @@ pub type Fit =
 pub fn check(release: Release, frames: [Frame], found: [Origin], at: Size) -> Fit {
   require at < frames.size and found.size == frames.size
 
+  // Go can put the line of an inlined function on an instruction of its caller's, such as padding.
+  // Those can't fault or call, so it only shows if a signal stops a goroutine there.
+  fit = compare(release, frames, found, at)
+  if frames[at].is_interrupted and fit is :contradicts(_) { :unchecked } else { fit }
+}
+
+fn compare(release: Release, frames: [Frame], found: [Origin], at: Size) -> Fit {
+  require at < frames.size and found.size == frames.size
+
   frame = frames[at]
   path = match origins.look_up(release, frame, found[at]) {
     :unchecked => return :unchecked

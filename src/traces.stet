@@ -10,6 +10,9 @@ pub data Frame {
   // True if this frame called or started the one before it. It's false at the top of a goroutine,
   // and after a gap, where frames may be missing.
   calls_previous: Bool,
+
+  // True if a signal may have stopped it at any instruction, and not at a call or a fault.
+  is_interrupted: Bool,
 }
 
 // Everything that one process printed as it crashed.
@@ -25,8 +28,8 @@ pub data Trace {
 // What the reader is in the middle of.
 type Place =
   | outside
-  | message(indent: Size)    // a panic's message, whose later lines are indented further
-  | heading(is_crash: Bool)  // just after "goroutine 7 [running]:"
+  | message(indent: Size)  // a panic's message, whose later lines are indented further
+  | heading(is_crash: Bool, is_interrupted: Bool)  // just after "goroutine 7 [running]:"
   | goroutine
   | bare_frames  // frames that have no such heading
   | skipped      // a stack that says nothing about the app
@@ -79,7 +82,10 @@ pub fn Reader.add_line(edit self, raw_line: Str, has_line_end: Bool) -> Trace? {
   } else if is_irrelevant_stack(line) {
     @place = :skipped
   } else if goroutine_state(line) is some(state) {
-    @place = :heading(state.starts_with("running") or not @can_continue)
+    is_running = state.starts_with("running")
+    was_running = state.starts_with("runnable") or state.starts_with("preempted")
+    is_interrupted = was_running or (is_running and @message.starts_with("SIG"))
+    @place = :heading(is_running or not @can_continue, is_interrupted)
   } else {
     @function = parse_function(line)
     if @function is none { @skip_other_text() }
@@ -115,10 +121,20 @@ fn Reader.add_frame(
 
   is_in_stack = @place is :goroutine | :bare_frames
   calls_previous = is_in_stack and not @has_gap
-  frame = Frame { function: function.name, symbol, file: at.file, line: at.line, calls_previous }
+  is_interrupted = @place is :heading(_, true)
+    or (calls_previous and @trace?.frames.last()?.function == "runtime.asyncPreempt")
+
+  frame = Frame {
+    function: function.name,
+    symbol,
+    file: at.file,
+    line: at.line,
+    calls_previous,
+    is_interrupted,
+  }
 
   var ended: Trace? = none
-  if (is_in_stack or @place is :heading(false)) and edit @trace is some(trace) {
+  if (is_in_stack or @place is :heading(false, _)) and edit @trace is some(trace) {
     has_crashed = is_in_stack and trace.crashed_count == trace.frames.size
     trace.frames.push(frame)
     if has_crashed { trace.crashed_count += 1 }
@@ -138,7 +154,7 @@ fn Reader.add_frame(
 
   @place = if function.is_creator {
     :outside
-  } else if @place is :heading(_) | :goroutine {
+  } else if @place is :heading(..) | :goroutine {
     :goroutine
   } else {
     :bare_frames

@@ -85,6 +85,18 @@ test "the runtime's own stack is passed over" {
     == [("fatal error: stack overflow", 1)]
 }
 
+fn interruptions(log: Str) -> List<Bool> {
+  read_traces(log)[0].frames.map(each_frame => each_frame.is_interrupted)
+}
+
+test "the frames that a signal stopped" {
+  two = frame("a.f", 1) + frame("a.g", 2)
+  expect interruptions("panic: a\n{running}{two}\n{waiting}{two}") == [false, false, false, false]
+  expect interruptions("SIGQUIT: quit\n{running}{two}") == [true, false]
+  expect interruptions("goroutine 3 [runnable]:\n{two}") == [true, false]
+  expect interruptions("{waiting}{frame("runtime.asyncPreempt", 1)}{two}") == [false, true, false]
+}
+
 test "a trace that's quoted in a message isn't another crash" {
   quoted = "\n{running}{frame("a.f", 1)}".replace("\n", "\n\t")
   expect outline("panic: it failed{quoted}\n\n{running}{frame("a.g", 2)}") == "a.g:2"
