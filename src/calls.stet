@@ -26,7 +26,7 @@ fn needs_no_call(callee: Frame) -> Bool {
 fn could_reach(release: Release, path: Str, call: Call, callee: Callee) -> Bool {
   symbol = callee.frame.symbol
   match call {
-    :wrapper => symbol.kind is :closure
+    :closure => symbol.kind is :closure
     :value => may_be_a_value(release, callee)
     :plain(name) => (is_function(symbol, name) and symbol.package == release.package_of(path))
       or may_be_in_variable(release, name, callee)

@@ -45,9 +45,9 @@ test "another module's name may be a variable" {
   expect not reaches(call, each("/cart.neverPassed", "/tax.Add"))
 }
 
-test "a wrapper reaches only closures" {
-  expect reaches(:wrapper, each("/cart.Pay.deferwrap1", "/cart.Pay.gowrap2", "/cart.Pay.func1"))
-  expect not reaches(:wrapper, "/cart.passed")
+test "a literal or a wrapper reaches only closures" {
+  expect reaches(:closure, each("/cart.Pay.deferwrap1", "/cart.Pay.gowrap2", "/cart.Pay.func1"))
+  expect not reaches(:closure, "/cart.passed")
 }
 
 test "the runtime can be entered from any line" {

@@ -22,39 +22,68 @@ pub type Fit =
 pub fn check(release: Release, frames: [Frame], found: [Origin], at: Size) -> Fit {
   require at < frames.size and found.size == frames.size
 
+  frame = frames[at]
+  fit = place(release, frame, found[at])
+
   // Go can put the line of an inlined function on an instruction of its caller's, such as padding.
   // Those can't fault or call, so it only shows if a signal stops a goroutine there.
-  fit = compare(release, frames, found, at)
-  if frames[at].is_interrupted and fit is :contradicts(_) { :unchecked } else { fit }
+  if frame.is_interrupted {
+    return if fit is :contradicts(_) { :unchecked } else { fit }
+  }
+
+  :fits(path, _, _) = fit else return fit
+  if at == 0 or not frame.calls_previous { return fit }
+
+  callee = Callee { frame: frames[at - 1], origin: found[at - 1] }
+  could_call = line_could_call(release, path, frame, callee)
+    or may_be_generic_wrapper(frame, callee.frame)
+    or may_follow_recover(release, frames[at..], found[at..], callee)
+
+  if could_call { fit } else { :contradicts(:no_call(callee.frame.function)) }
 }
 
-fn compare(release: Release, frames: [Frame], found: [Origin], at: Size) -> Fit {
-  require at < frames.size and found.size == frames.size
-
-  frame = frames[at]
-  path = match origins.look_up(release, frame, found[at]) {
+// Finds the statement that a frame points to, without looking at any other frame.
+fn place(release: Release, frame: Frame, origin: Origin) -> Fit {
+  path = match origins.look_up(release, frame, origin) {
     :unchecked => return :unchecked
     :missing => return :contradicts(:no_file)
     :found(known) => known
   }
 
-  file = release.file(path) else panic("a file that was found is in the release")
+  file = found_file(release, path)
   line = code_on(file, frame.line)
   first = line.first() else return :contradicts(:no_code)
   code = line.first_where(part => is_code_of(release, file, part, frame.symbol))
     else return :contradicts(:other_function(owner_name(file.functions[first.function], first)))
 
-  if frame.calls_previous and at > 0 and not may_be_generic_wrapper(frame, frames[at - 1]) {
-    callee = Callee { frame: frames[at - 1], origin: found[at - 1] }
-    has_call = line.any(part => {
-      is_code_of(release, file, part, frame.symbol)
-        and calls.could_call(release, path, part.calls, callee)
-    })
+  :fits(path, code.function, code.statement)
+}
 
-    if not has_call { return :contradicts(:no_call(callee.frame.function)) }
+fn found_file(release: Release, path: Str) -> read SourceFile {
+  release.file(path) else panic("a file that was found is in the release")
+}
+
+fn line_could_call(release: Release, path: Str, frame: Frame, callee: Callee) -> Bool {
+  file = found_file(release, path)
+  code_on(file, frame.line).any(code => {
+    is_code_of(release, file, code, frame.symbol)
+      and calls.could_call(release, path, code.calls, callee)
+  })
+}
+
+// After a recover, Go reports a function's remaining deferred calls at whichever line it compiled
+// last. That may be any of the function's lines, or a line of something that was inlined into it.
+fn may_follow_recover(release: Release, callers: [Frame], found: [Origin], callee: Callee) -> Bool {
+  for at, frame in callers {
+    if place(release, frame, found[at]) is :fits(path, function, _) {
+      deferred = found_file(release, path).functions[function].after_recover
+      if calls.could_call(release, path, deferred, callee) { return true }
+    }
+
+    if not frame.is_inlined { break }
   }
 
-  :fits(path, code.function, code.statement)
+  false
 }
 
 // The compiler gives a generic function a wrapper that has the same name, and calls the real one.

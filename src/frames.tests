@@ -17,6 +17,11 @@ const cart = """
   func (b *Basket) Clear() \{}
   func (c *Cart) func1() \{}
   var empty = build()
+  func Close() \{
+    defer flush()
+    defer rescue()
+    Total()
+  }
   """
 
 fn fit_of(function: Str, line: Int) -> Fit {
@@ -25,9 +30,11 @@ fn fit_of(function: Str, line: Int) -> Fit {
 
 fn frame_at(function: Str, line: Int) -> Text { "a.io/shop/cart.{function} /b/cart/cart.go:{line}" }
 
-fn check_last(frames: [Frame]) -> Fit {
+fn check_last(frames: [Frame]) -> Fit { check_at(frames, frames.size - 1) }
+
+fn check_at(frames: [Frame], at: Int) -> Fit {
   found = frames.map(_ => Origin.path("cart/cart.go"))
-  check(release_of("v1", [("cart/cart.go", cart)]), frames, found, frames.size - 1)
+  check(release_of("v1", [("cart/cart.go", cart)]), frames, found, at)
 }
 
 test "a frame fits the lines of its own function" {
@@ -43,7 +50,7 @@ test "a frame fits the lines of its own function" {
 }
 
 test "a line with no code contradicts it" {
-  expect fit_of("(*Cart).Total", each(0, 1, 2, 4, 13, 17, Int.max_value()))
+  expect fit_of("(*Cart).Total", each(0, 1, 2, 4, 13, 22, Int.max_value()))
     == :contradicts(:no_code)
 }
 
@@ -77,4 +84,15 @@ test "a frame that a signal stopped contradicts nothing" {
   var frames = trace_of([frame_at("(*Cart).Total", 11)]).frames
   frames[0].is_interrupted = true
   expect check_last(frames) == :unchecked
+}
+
+test "after a recover, a deferred call is made from any line, even an inlined one" {
+  (flush, total, close) = (frame_at("flush", 1), frame_at("Total", 11), frame_at("Close", 20))
+  expect check_last(trace_of([flush, close]).frames) is :fits(..)
+  expect check_last(trace_of([frame_at("sum", 1), close]).frames) is :contradicts(:no_call(_))
+
+  var frames = trace_of([flush, total, close]).frames
+  expect check_at(frames, 1) is :contradicts(:no_call(_))
+  frames[1].is_inlined = true
+  expect check_at(frames, 1) is :fits(..)
 }

@@ -48,6 +48,8 @@ type indexer struct {
 	// For each statement of the current function, the line that it starts on and how many
 	// function literals it's inside.
 	starts []statementStart
+
+	afterRecover []Call // for the current function
 }
 
 type statementStart struct{ line, depth int }
@@ -150,13 +152,14 @@ func unwrap(expression ast.Expr) ast.Expr {
 }
 
 func (index *indexer) addFunction(function Function, node ast.Node) {
-	index.starts = nil
+	index.starts, index.afterRecover = nil, nil
 	ast.Walk(scope{index: index, body: &body{}}, node)
 
 	words := index.wordsIn(node)
 	for _, word := range words {
 		index.mark(index.line(word.pos), word.isClosure, word.statement)
 	}
+	function.AfterRecover = index.afterRecover
 	function.Statements = statementTexts(words, len(index.starts))
 	index.result.Functions = append(index.result.Functions, function)
 }
@@ -215,7 +218,7 @@ func (s scope) Visit(node ast.Node) ast.Visitor {
 		s.addWrappedCall(node.Pos(), node.Call)
 	case *ast.DeferStmt:
 		s.addWrappedCall(node.Pos(), node.Call)
-		s.body.deferred = append(s.body.deferred, s.index.classify(node.Call), CallWrapper{})
+		s.body.deferred = append(s.body.deferred, s.index.classify(node.Call))
 	case *ast.ReturnStmt:
 		s.body.exits = append(s.body.exits, node.Pos())
 	case *ast.RangeStmt:
@@ -229,8 +232,15 @@ func (s scope) Visit(node ast.Node) ast.Visitor {
 func (s scope) walkBody(block *ast.BlockStmt) {
 	s.body = &body{exits: []token.Pos{block.Lbrace, block.Rbrace}}
 	ast.Walk(s, block)
-	for _, call := range s.body.deferred {
+	if len(s.body.deferred) == 0 {
+		return
+	}
+	calls := append(s.body.deferred, CallClosure{})
+	for _, call := range calls {
 		s.addCall(call, s.depth > 0, s.body.exits...)
+	}
+	if len(s.body.deferred) > 1 {
+		s.index.afterRecover = append(s.index.afterRecover, calls...)
 	}
 }
 
@@ -330,7 +340,7 @@ func (s scope) addCallExpression(expression *ast.CallExpr) {
 func (s scope) addWrappedCall(keyword token.Pos, expression *ast.CallExpr) {
 	call := s.index.classify(expression)
 	s.addCall(call, s.depth > 0, keyword)
-	s.addCall(CallWrapper{}, s.depth > 0, keyword)
+	s.addCall(CallClosure{}, s.depth > 0, keyword)
 	s.addCall(call, true, keyword, expression.Lparen)
 }
 
@@ -352,6 +362,8 @@ func (index *indexer) classify(call *ast.CallExpr) Call {
 			}
 		}
 		return CallMember{Name: target.Sel.Name}
+	case *ast.FuncLit:
+		return CallClosure{}
 	}
 	return CallValue{}
 }

@@ -30,6 +30,9 @@ pub data Function {
   // In the order of the source, starting with the signature. Each is on one line, without its
   // comments or the statements that are nested in it, as in "if total > limit".
   statements: List<Text>,
+
+  // Deferred calls that may be made after another one has recovered from a panic.
+  after_recover: List<Call>,
 }
 
 // The part of a line that belongs to one function's own body, or to the literals inside it.
@@ -47,8 +50,8 @@ pub type Call =
   | plain(name: Text)  // f(), where f isn't a local variable
   | imported(package: Text, name: Text)  // strings.Cut()
   | member(name: Text)  // x.f(), or any other f whose package isn't known
-  | wrapper  // the closure that the compiler makes for a `go` or a `defer`
-  | value  // a local variable, a literal or another call's result
+  | closure  // a literal, or the wrapper that the compiler makes for a `go` or a `defer`
+  | value  // a local variable or another call's result
 
 fn Code.is_within(self, functions: [Function]) -> Bool {
   functions.get(@function) is some(function) and @statement < function.statements.size

@@ -70,7 +70,7 @@ test "each form of call" {
     ("os.Exit()", :member("Exit")),
     ("cart.items[0].Price()", :member("Price")),
     ("visit()", :value),
-    ("func() \{ hidden() }()", :value),
+    ("func() \{ hidden() }()", :closure),
     ("for range cart \{}", :value),
   ]
 
@@ -90,7 +90,7 @@ test "each call of a chain is on its own line" {
 }
 
 test "a deferred call is made wherever the function returns" {
-  close: List<Call> = [:plain("close"), :wrapper]
+  close: List<Call> = [:plain("close"), :closure]
   expect calls_by_line("func f() \{\n  defer close()\n  x++\n  return\n}")
     == [close, close, [], close, close]
 }

@@ -11,6 +11,9 @@ pub data Frame {
   // and after a gap, where frames may be missing.
   calls_previous: Bool,
 
+  // True if it has no offset, and so may have been inlined into the frame after it.
+  is_inlined: Bool,
+
   // True if a signal may have stopped it at any instruction, and not at a call or a fault.
   is_interrupted: Bool,
 }
@@ -130,6 +133,7 @@ fn Reader.add_frame(
     file: at.file,
     line: at.line,
     calls_previous,
+    is_inlined: not at.has_offset,
     is_interrupted,
   }
 

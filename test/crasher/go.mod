@@ -1,0 +1,3 @@
+module example.com/crasher.v1
+
+go 1.23

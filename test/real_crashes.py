@@ -1,0 +1,50 @@
+#!/usr/bin/env python3
+# Builds test/crasher with Go, crashes it in every way that it knows, and gives $PROGRAM the traces.
+# There are two releases, whose only difference is that every line has moved.
+import collections
+import os
+import pathlib
+import re
+import shutil
+import subprocess
+
+source = pathlib.Path(__file__).resolve().parent / "crasher"
+go_env = {"GOCACHE": os.path.abspath("cache"), **os.environ, "GOFLAGS": "-buildvcs=false"}
+builds = [[], ["-trimpath"], ["-gcflags=example.com/...=-N -l"]]
+levels = ["single", "all", "system"]
+
+
+def make_release(name, shift):
+    shutil.copytree(source, name)
+    for file in pathlib.Path(name).rglob("*.go"):
+        file.write_text("\n" * shift + file.read_text())
+
+
+def crash_every_way(release, log):
+    for flags in builds:
+        build = ["go", "build", *flags, "-o", "../crasher", "./cmd/crasher"]
+        subprocess.run(build, cwd=release, env=go_env, check=True)
+        ways = subprocess.check_output(["./crasher"], text=True).splitlines()
+        for way in ways:
+            for level in levels:
+                subprocess.run(["./crasher", way], env={"GOTRACEBACK": level}, stderr=log)
+    return len(ways)
+
+
+def identify(*arguments):
+    return subprocess.check_output([os.environ["PROGRAM"], *arguments, "v1", "v2"], text=True)
+
+
+make_release("v1", 0)
+make_release("v2", 1)
+os.mkdir("logs")
+for release in ["v1", "v2"]:
+    with open(f"logs/{release}", "w") as log:
+        ways = crash_every_way(release, log)
+
+    # Only the crash in init is ambiguous: it has one frame, and there's code on the lines beside it.
+    output = identify(f"logs/{release}")
+    verdicts = re.findall(r"^logs/\S+ (.*)$", output, re.M)
+    runs = len(builds) * len(levels)
+    expected = {f"certain: {release}": (ways - 1) * runs, "ambiguous: v1, v2": runs}
+    assert collections.Counter(verdicts) == expected, output
