@@ -50,7 +50,7 @@ fn place(release: Release, frame: Frame, origin: Origin) -> Fit {
     :found(known) => known
   }
 
-  file = found_file(release, path)
+  file = release.indexed_file(path)
   line = code_on(file, frame.line)
   first = line.first() else return :contradicts(:no_code)
   code = line.first_where(part => is_code_of(release, file, part, frame.symbol))
@@ -59,12 +59,8 @@ fn place(release: Release, frame: Frame, origin: Origin) -> Fit {
   :fits(path, code.function, code.statement)
 }
 
-fn found_file(release: Release, path: Str) -> read SourceFile {
-  release.file(path) else panic("a file that was found is in the release")
-}
-
 fn line_could_call(release: Release, path: Str, frame: Frame, callee: Callee) -> Bool {
-  file = found_file(release, path)
+  file = release.indexed_file(path)
   code_on(file, frame.line).any(code => {
     is_code_of(release, file, code, frame.symbol)
       and calls.could_call(release, path, code.calls, callee)
@@ -76,7 +72,7 @@ fn line_could_call(release: Release, path: Str, frame: Frame, callee: Callee) ->
 fn may_follow_recover(release: Release, callers: [Frame], found: [Origin], callee: Callee) -> Bool {
   for at, frame in callers {
     if place(release, frame, found[at]) is :fits(path, function, _) {
-      deferred = found_file(release, path).functions[function].after_recover
+      deferred = release.indexed_file(path).functions[function].after_recover
       if calls.could_call(release, path, deferred, callee) { return true }
     }
 
@@ -113,6 +109,5 @@ fn is_code_of(release: Release, file: SourceFile, code: Code, symbol: Symbol) ->
 }
 
 fn owner_name(function: Function, code: Code) -> Text {
-  receiver = if function.receiver.is_empty() { "" } else { "{function.receiver}." }
-  "{if code.is_closure { "a closure in " } else { "" }}{receiver}{function.name}"
+  "{if code.is_closure { "a closure in " } else { "" }}{function.full_name()}"
 }

@@ -35,6 +35,10 @@ pub data Function {
   after_recover: List<Call>,
 }
 
+pub fn Function.full_name(self) -> Text {
+  if @receiver.is_empty() { @name } else { "{@receiver}.{@name}" }
+}
+
 // The part of a line that belongs to one function's own body, or to the literals inside it.
 pub data Code {
   function: Size,   // an index in the file's functions

@@ -8,6 +8,7 @@ pub type Release {
   module: Text,
   required: Set<Text>,
   files: Map<Text, Frozen<SourceFile>> = Map(),
+  paths_by_folder: Map<Text, List<Text>> = Map(),
 
   skipped: Set<Text> = Set(),     // files and folders that weren't indexed
   renumbered: Set<Text> = Set(),  // folders in which //line directives move code about
@@ -28,6 +29,7 @@ pub fn Release.add_file(edit self, path: Str, take file: Frozen<SourceFile>) {
   @mentions.extend(file.mentions)
   @aliases.extend(file.aliases)
   if file.renumbers_lines { @renumbered.add(parent(path)) }
+  @paths_by_folder.get_or_insert(parent(path), []).push(path)
   @files[path] = file
 }
 
@@ -70,6 +72,15 @@ pub fn Release.owns(self, package: Str) -> Bool { @supplier(package) is :own(_) 
 
 pub fn Release.file(self, path: Str) -> read SourceFile? { (try @files.get(path)).value }
 
+// Returns a file that's known to be there.
+pub fn Release.indexed_file(self, path: Str) -> read SourceFile {
+  @file(path) else panic("a path that came from a release is in it")
+}
+
+pub fn Release.paths_in(self, folder: Str) -> [Text] {
+  if @paths_by_folder.get(folder) is some(paths) { paths[..] } else { [] }
+}
+
 // Returns the package of one of its files, as a trace would print it.
 pub fn Release.package_of(self, path: Str) -> Text {
   if @file(path)?.package_name == "main" { "main" } else { @import_path(parent(path)) }
@@ -99,7 +110,7 @@ fn Release.is_skipped(self, folder: Str) -> Bool {
   false
 }
 
-fn parent(path: Str) -> Str {
+pub fn parent(path: Str) -> Str {
   if path.find_last('/') is some(slash) { path[..slash] } else { "" }
 }
 

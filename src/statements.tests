@@ -1,0 +1,61 @@
+import ./fixtures { release_of }
+
+fn shop(path: Str, body: Str) -> Release {
+  release_of("v", [(path, "package shop\nfunc Pay() \{\n{body}\n}")])
+}
+
+// The statement at index 0 is the signature.
+fn id_in(all: [Release], index: Int, statement: Int, path: Str = "a.go") -> StatementId {
+  identify(all, all[index], path, 0, statement)
+}
+
+test "a statement is the same when it's moved, wrapped or formatted" {
+  all = [shop("a.go", "f(a+b, c)"), shop("b.go", "g()\n// Why.\nf(\na + b,\nc, // c\n)")]
+  expect id_in(all, 0, 1) == id_in(all, 1, 2, "b.go")
+  expect id_in(all, 0, 1) != id_in(all, 1, 1, "b.go")
+}
+
+test "the same words in another package or function are another statement" {
+  source = "package p\nfunc (A) F() \{ f() }\nfunc (B) F() \{ f() }\nfunc (B) G() \{ f() }"
+  all = [release_of("v", [("a/a.go", source), ("a/a_windows.go", source), ("b/a.go", source)])]
+  var ids = Set<StatementId>()
+  for path in ["a/a.go", "a/a_windows.go", "b/a.go"] {
+    for function in 0..3 { ids.add(identify(all, all[0], path, function, 1)) }
+  }
+
+  expect ids.size == 9
+}
+
+test "a repeated statement stays itself when another like it is added" {
+  all = [
+    shop("a.go", "load()\npanic(err)"),
+    shop("a.go", "open()\npanic(err)\nload()\npanic(err)\nsave()\npanic(err)"),
+  ]
+
+  expect id_in(all, 0, 2) == id_in(all, 1, 4)
+  expect id_in(all, 0, 2) != id_in(all, 1, each(2, 6))
+}
+
+type Word = a | b | c | d
+
+fn texts(words: [Word]) -> List<Text> { words.map(word => "{word.name}") }
+
+test "no two statements of a function get one name" (words: List<Word>, other: List<Word>) {
+  body = texts(words)
+  bodies = [texts(other), body]
+  names = List.filled_by(body.size, at => (body[at], repeat_of(bodies, body, at)))
+  expect Set.of(names).size == body.size
+}
+
+test "a new statement doesn't rename any other" (words: List<Word>, position: u8) {
+  before = texts(words)
+  added_at = Int(position) % (before.size + 1)
+  var after = copy before
+  after.insert(added_at, "new")
+
+  bodies = [before, after]
+  for at in 0..before.size {
+    moved_to = if at < added_at { at } else { at + 1 }
+    expect repeat_of(bodies, before, at) == repeat_of(bodies, after, moved_to)
+  }
+}
