@@ -1,0 +1,43 @@
+import ./fixtures { release_of, trace_of }
+
+fn shop(body: Str) -> Release {
+  release_of("v", [("a.go", "package shop\nfunc Pay() \{\n{body}\n}\nfunc rescue() \{ panic(1) }")])
+}
+
+fn finding_of(all: [Release], lines: [Str]) -> Finding { examine(all, "log", trace_of(lines)) }
+
+fn pay(line: Int) -> Text { "a.io/shop.Pay /b/a.go:{line}" }
+
+test "traces of one statement have one site, whichever releases fit them" {
+  all = [shop("f()"), shop("f()"), shop("\n\n\nf()")]
+  (ambiguous, certain) = (finding_of(all, [pay(3)]), finding_of(all, [pay(6)]))
+  expect ambiguous.candidates.releases == [0, 1] and certain.candidates.releases == [2]
+  expect ambiguous.sites == certain.sites and certain.statement_texts == ["f()"]
+  expect certain.objections.map(objection => objection.release) == [0, 1]
+}
+
+test "a line that's a different statement in each release has both sites" {
+  all = [shop("f()\ng()"), shop("g()\nf()")]
+  finding = finding_of(all, [pay(3)])
+  expect finding.statement_texts == ["f()", "g()"]
+  expect finding.sites.size == 2 and finding.sites == finding_of(all, [pay(4)]).sites
+}
+
+test "the crash is at the app's innermost frame below any panic" {
+  above: List<Text> = each(
+    ["strings.Repeat /go/strings.go:9"],
+    ["a.io/shop.rescue /b/a.go:5", "panic /go/panic.go:9"],
+  )
+
+  expect finding_of([shop("strings.Repeat()")], above + [pay(3)]).statement_texts
+    == ["strings.Repeat()"]
+}
+
+test "with no source to go by, the site is the frame, wherever it was built" {
+  all = [shop("f()")]
+  expect finding_of(all, [pay(99)]).sites == [:frame("a.io/shop.Pay", "a.go", 99)]
+  expect finding_of(all, [
+    "runtime.throw /go/panic.go:1",
+    "b.io/x.Run {each("/a", "/b")}/x.go:7",
+  ]).sites == [:frame("b.io/x.Run", "x.go", 7)]
+}
