@@ -1,0 +1,78 @@
+// Groups traces into crashes, and counts them.
+import ./findings { Finding, Site }
+import ./verdicts { Candidates, Certainty }
+
+// The traces of one crash that the same releases fit.
+pub data Row { count: Int, examples: List<Finding> }
+
+pub type Crash { pub readonly rows: Map<Candidates, Row> = Map() }
+
+pub fn Crash.count(self) -> Int {
+  claim result == traces_in(self)
+
+  @rows.values().sum(row => row.count)
+}
+
+pub fn Crash.count_of(self, certainty: Certainty) -> Int {
+  claim result == traces_with(self, certainty)
+
+  @rows.entry_list().sum(row => if row.key.certainty == certainty { row.value.count } else { 0 })
+}
+
+pub type Tally {
+  pub readonly crashes: Map<List<Site>, Crash> = Map(),
+  pub readonly trace_count: Int = 0,
+  keeps_every_trace: Bool,  // otherwise a row's only example is its first trace
+}
+  // The crashes' counts add up to the number of traces.
+  claim @trace_count == @crashes.values().sum(crash => traces_in(crash))
+
+pub fn Tally.new(keeps_every_trace: Bool) -> Tally {
+  claim result.trace_count == 0 and result.crashes.is_empty()
+
+  Tally { keeps_every_trace }
+}
+
+pub fn Tally.add(edit self, finding: Finding) {
+  claim @trace_count == old @trace_count + 1
+
+  // A trace is counted once, under its own crash and its own releases, and no other count changes.
+  claim every sites: List<Site> {
+    every candidates: Candidates {
+      is_own = sites == finding.sites and candidates == finding.candidates
+      count_in(self, sites, candidates)
+        == count_in(old self, sites, candidates) + if is_own { 1 } else { 0 }
+    }
+  }
+
+  edit crash = @crashes.get_or_insert(finding.sites, Crash {})
+  crash.add(finding, @keeps_every_trace)
+  @trace_count += 1
+}
+
+fn Crash.add(edit self, finding: Finding, keeps_every_trace: Bool) {
+  claim traces_in(self) == traces_in(old self) + 1
+
+  // A trace adds only to the count for its own certainty, so an ambiguous one is never certain.
+  claim every certainty: Certainty {
+    traces_with(self, certainty)
+      == traces_with(old self, certainty)
+        + if certainty == finding.candidates.certainty { 1 } else { 0 }
+  }
+
+  edit row = @rows.get_or_insert(finding.candidates, Row { count: 0, examples: [] })
+  row.count += 1
+  if keeps_every_trace or row.examples.is_empty() { row.examples.push(finding) }
+}
+
+spec fn count_in(tally: Tally, sites: List<Site>, candidates: Candidates) -> Int {
+  crash = tally.crashes.get(sites) else return 0
+  crash.rows.get(candidates)?.count else 0
+}
+
+spec fn traces_in(crash: Crash) -> Int { crash.rows.values().sum(row => row.count) }
+
+spec fn traces_with(crash: Crash, certainty: Certainty) -> Int {
+  crash.rows.entry_list()
+    .sum(row => if row.key.certainty == certainty { row.value.count } else { 0 })
+}

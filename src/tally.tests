@@ -1,0 +1,31 @@
+import ./fixtures { trace_of }
+
+type Line = Int where 1 <= it <= 3
+
+fn finding_at(line: Int, certainty: Certainty, log_line: Int) -> Finding {
+  Finding {
+    ..findings.examine([], "log", trace_of(["a.f /a.go:{line}"])),
+    log_line,
+    candidates: Candidates { certainty, releases: [] },
+  }
+}
+
+test "the counts and examples match a plain count" (
+  seen: List<(Line, Certainty)>,
+  keeps_all: Bool,
+) {
+  var tally = Tally.new(keeps_all)
+  for at, (line, certainty) in seen { tally.add(finding_at(line, certainty, at)) }
+
+  expect tally.crashes.size == Set.of(seen.map(trace => trace.0)).size
+  for sites, crash in tally.crashes {
+    [:frame(_, _, line)] = sites[..] else panic("there's no source")
+    expect crash.count() == seen.count(trace => trace.0 == line)
+    for candidates, row in crash.rows {
+      is_own = List.filled_by(seen.size, at => seen[at] == (line, candidates.certainty))
+      expect crash.count_of(candidates.certainty) == is_own.count(own => own)
+      expect row.examples[0].log_line == is_own.find(true)
+      expect row.examples.size == if keeps_all { row.count } else { 1 }
+    }
+  }
+}
