@@ -2,17 +2,18 @@
 import cli
 import io
 import system
+import ./findings
 import ./inputs { BadRelease }
-import ./origins
 import ./releases { Release }
 import ./report
-import ./verdicts
+import ./tally { Tally }
 
 // Works out which releases of a Go app could have produced each stack trace.
 data Options {
   traces: cli.FileOrDash,  // a log, a folder of logs, or - for standard input
   folders: Folders,        // the source of each release
   module: Text?,           // the module path of any release that has no go.mod
+  every_trace: Bool,       // list every trace, and not just the first of each kind
 }
 
 type Folders = List<cli.File> where it.size > 0
@@ -42,13 +43,12 @@ fn label(argument: Str) -> Str { argument.trim_suffix("/") }
 
 fn analyze(options: Options) -> Text {
   all = read_releases(options)
-  var output = ""
+  var counted = Tally.new(keeps_every_trace: options.every_trace)
   inputs.each_trace(options.traces.path(), label(options.traces.text()), (log, trace) => {
-    judged = verdicts.judge_all(all, trace.frames, origins.find(all, trace.frames))
-    output.add(report.describe_trace(all, log, trace, judged))
+    counted.add(findings.examine(all, log, trace))
   })
 
-  output
+  report.render(all, counted)
 }
 
 fn main() -> u8 {

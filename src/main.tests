@@ -5,10 +5,10 @@ import ./fixtures { log_of }
 const go_mod = "module a.io/shop\n"
 const pay = "func Pay(prices []int) int \{\n\treturn prices[0]\n}\n"
 
-// The statement is on line 3 in v1 and v2, and on line 4 in v3.
+// The statement is on line 3 in v1 and v2, and on line 6 in v3.
 fn with_shop(scene: fn()) {
   scenarios.run(main, autostart: false, () => {
-    for (name, comment) in [("v1", ""), ("v2", ""), ("v3", "// Pay pays.\n")] {
+    for (name, comment) in [("v1", ""), ("v2", ""), ("v3", "\n\n// Pay pays.\n")] {
       write_file("{name}/go.mod", go_mod)
       write_file("{name}/pay.go", "package shop\n{comment}{pay}")
     }
@@ -25,16 +25,61 @@ fn refusal(message: Str) -> CommandResult {
   CommandResult { exit_code: 2, stderr: "crash-release: {message}\n" }
 }
 
-test "each trace's releases, and the frame that rules out each other one" with scenarios {
+test "each crash, with its counts and its possible releases" with scenarios {
   with_shop(() => {
+    input = [9, 3, 6, 6].map(line => crash_at(line)).join("")
     stdout = """
-      -:4: certain: v3
-        not v1: a.io/shop.Pay at /b/pay.go:5: that line isn't code of any function
-      -:9: ambiguous: v1, v3
+      4 traces in 2 crashes (2 certain, 1 ambiguous, 1 unmatched)
+
+      Crash 1: 3 traces (2 certain, 1 ambiguous, 0 unmatched)
+        in a.io/shop.Pay
+        at return prices[0]
+        possible releases: v1, v2, v3
+        2 certain: v3
+          -:14: pay.go:6: panic: oops
+            not v1: a.io/shop.Pay at pay.go:6: that line isn't code of any function
+            not v2: a.io/shop.Pay at pay.go:6: that line isn't code of any function
+          and 1 more
+        1 ambiguous: v1, v2
+          -:9: pay.go:3: panic: oops
+            not v3: a.io/shop.Pay at pay.go:3: that line isn't code of any function
+
+      Crash 2: 1 trace (0 certain, 0 ambiguous, 1 unmatched)
+        in a.io/shop.Pay
+        at a line with no source to go by
+        possible releases: none
+        1 unmatched: none
+          -:4: pay.go:9: panic: oops
+            not v1: a.io/shop.Pay at pay.go:9: that line isn't code of any function
+            not v2: a.io/shop.Pay at pay.go:9: that line isn't code of any function
+            not v3: a.io/shop.Pay at pay.go:9: that line isn't code of any function
 
       """
 
-    expect run_command("- v1 v3/", input: crash_at(5) + crash_at(3)) == CommandResult { stdout }
+    expect run_command("- v1 v2 v3/", input: input) == CommandResult { stdout }
+  })
+}
+
+test "--every-trace lists them all" with scenarios {
+  with_shop(() => {
+    expect run_command("--every-trace - v1", input: crash_at(3).repeat(2)).stdout
+      .ends_with("2 certain: v1\n    -:4: pay.go:3: panic: oops\n    -:9: pay.go:3: panic: oops\n")
+  })
+}
+
+test "a line that's a different statement in each release shows both" with scenarios {
+  with_shop(() => {
+    write_file("v2/pay.go", "package shop\n{pay.replace("[0]", "[1]")}")
+    expect run_command("- v1 v2", input: crash_at(3)).stdout
+      .contains("  at return prices[0]\n  or return prices[1]\n  possible releases: v1, v2\n")
+  })
+}
+
+test "a message can't control the terminal, or fill it" with scenarios {
+  with_shop(() => {
+    input = crash_at(3).replace("oops", "\x1b[2J{"é".repeat(999)}")
+    expect run_command("- v1", input: input).stdout
+      .ends_with("panic: \u{fffd}[2J{"é".repeat(74)}...\n")
   })
 }
 
@@ -44,7 +89,8 @@ test "a folder of logs" with scenarios {
     write_file("logs/2.txt", concat([[0xff], " nothing here\n"]))
     write_file("logs/.hidden", crash_at(3))
     result = run_command("logs v1")
-    expect result.stdout == "logs/a/1.txt:4: certain: v1\n"
+    expect result.stdout.starts_with("1 trace in 1 crash ")
+    expect result.stdout.ends_with("  1 certain: v1\n    logs/a/1.txt:4: pay.go:3: panic: oops\n")
     expect result.stderr == "crash-release: warning: logs/2.txt has no trace\n"
   })
 }

@@ -35,6 +35,13 @@ def identify(*arguments):
     return subprocess.check_output([os.environ["PROGRAM"], *arguments, "v1", "v2"], text=True)
 
 
+def count_rows(report):
+    counts = collections.Counter()
+    for count, verdict in re.findall(r"^  (\d+) (.*)$", report, re.M):
+        counts[verdict] += int(count)
+    return counts
+
+
 make_release("v1", 0)
 make_release("v2", 1)
 os.mkdir("logs")
@@ -43,8 +50,15 @@ for release in ["v1", "v2"]:
         ways = crash_every_way(release, log)
 
     # Only the crash in init is ambiguous: it has one frame, and there's code on the lines beside it.
-    output = identify(f"logs/{release}")
-    verdicts = re.findall(r"^logs/\S+ (.*)$", output, re.M)
+    report = identify(f"logs/{release}")
     runs = len(builds) * len(levels)
     expected = {f"certain: {release}": (ways - 1) * runs, "ambiguous: v1, v2": runs}
-    assert collections.Counter(verdicts) == expected, output
+    assert count_rows(report) == expected, report
+
+# Each way is a crash of its own, with the traces of both releases.
+report = identify("logs")
+crashes = collections.Counter(re.findall(r"^Crash \d+: (.*)$", report, re.M))
+assert crashes == {
+    f"{2 * runs} traces ({2 * runs} certain, 0 ambiguous, 0 unmatched)": ways - 1,
+    f"{2 * runs} traces (0 certain, {2 * runs} ambiguous, 0 unmatched)": 1,
+}, report

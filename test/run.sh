@@ -15,8 +15,8 @@ ln -s ../v1/_shared/pay.go v2/pay.go
 ln -s v1 current
 
 printf 'a.io/shop.Pay()\n\t/b/pay.go:9 +0x1\n' | "$PROGRAM" /dev/stdin current v2 > out 2> err
-expect_text out "not current: a.io/shop.Pay at /b/pay.go:9"
-expect_text out "ambiguous"
+expect_text out "not current: a.io/shop.Pay at pay.go:9"
+expect_text out "1 ambiguous: v2"
 expect_text err "v2/pay.go is skipped"
 
 "$PROGRAM" --help > out
