@@ -314,8 +314,7 @@ func headingEnd(node ast.Node) token.Pos {
 
 func (s scope) addCall(call Call, isClosure bool, places ...token.Pos) {
 	for _, pos := range places {
-		// The line's statement is settled later, from its words.
-		code := s.index.mark(s.index.line(pos), isClosure, 0)
+		code := s.index.mark(s.index.line(pos), isClosure, s.statement)
 		if !slices.Contains(code.Calls, call) {
 			code.Calls = append(code.Calls, call)
 		}

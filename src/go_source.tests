@@ -53,6 +53,10 @@ test "a literal's lines aren't those of the function around it" {
   ]
 }
 
+test "the wrapper of a go statement belongs to that statement" {
+  expect describe("func f() \{\n  go run(1)\n}")[1] == ".f: go run(1) | .f closure: go run(1)"
+}
+
 test "types and constants aren't code" { expect describe("type T int\nconst c = 1") == ["", ""] }
 
 // Returns the calls that a function's own body has on each line, apart from the package clause.
