@@ -1,15 +1,24 @@
 // Reads the releases and the traces from the disk.
 import io
+import sha256
 import system
 import ./go_mod { GoMod }
-import ./go_source { GoSource, InvalidSource }
+import ./go_source { GoSource, InvalidSource, SourceFile }
 import ./releases { Release }
 import ./traces { Trace }
 
 pub type BadRelease = no_module(name: Text) | no_source(name: Text)
 
+// Files by the hash of their source. Most are the same in every release, so they're parsed once.
+pub type ParsedFiles = Map<[u8; 32], Frozen<SourceFile>>
+
 // `default_module` is for a folder that has no go.mod.
-pub fn read_release(folder: Path, name: Str, default_module: Str?) -> Release {
+pub fn read_release(
+  folder: Path,
+  name: Str,
+  default_module: Str?,
+  edit parsed: ParsedFiles,
+) -> Release {
   entries = io.walk(folder, below => not releases.is_ignored_folder(below))
   go_mod = if entries.any(entry => entry.name == "go.mod") {
     go_mod.parse(io.read_text("{folder}/go.mod"))
@@ -31,7 +40,7 @@ pub fn read_release(folder: Path, name: Str, default_module: Str?) -> Release {
   })
 
   if sources.is_empty() { fail BadRelease.no_source(name) }
-  for entry in sources { add_source(edit release, entry) }
+  for entry in sources { add_source(edit release, entry, edit parsed) }
   release
 }
 
@@ -42,17 +51,22 @@ fn is_skipped_folder(entry: io.WalkEntry) -> Bool {
 }
 
 // A file that the compiler never saw, such as a template, mustn't stop the run.
-fn add_source(edit release: Release, entry: io.WalkEntry) {
+fn add_source(edit release: Release, entry: io.WalkEntry, edit parsed: ParsedFiles) {
   source = io.read(entry.path) catch e {
     if entry.stat.kind is not :link { fail e }
     return skip_source(edit release, entry.name, "the link can't be followed")
   }
 
-  file = GoSource.parse(source) catch InvalidSource(invalid) {
-    return skip_source(edit release, entry.name, invalid.message)
+  hash = sha256.sha256(source)
+  if not parsed.has(hash) {
+    file = GoSource.parse(source) catch InvalidSource(invalid) {
+      return skip_source(edit release, entry.name, invalid.message)
+    }
+
+    parsed[hash] = Frozen.of(file)
   }
 
-  release.add_file(entry.name, Frozen.of(file))
+  release.add_file(entry.name, parsed[hash])
 }
 
 fn skip_source(edit release: Release, path: Str, reason: Str) {

@@ -25,10 +25,10 @@ Options is cli.Cli {
 type GivenTwice { name: Text }
 
 fn read_releases(options: Options) -> List<Release> {
-  var all = List<Release>()
+  var all = List<Release>(), parsed: inputs.ParsedFiles = Map()
   for at, folder in options.folders {
     name = label(folder.text())
-    all.push(inputs.read_release(folder.path(), name, options.module))
+    all.push(inputs.read_release(folder.path(), name, options.module, edit parsed))
 
     // No trace of such a release could ever be certain.
     for earlier in options.folders[..at] {
