@@ -2,7 +2,7 @@
 import ./frames { Mismatch }
 import ./origins { Origin }
 import ./releases { Release }
-import ./statements { StatementId }
+import ./statements { Names, Position, StatementId }
 import ./traces { Frame, Trace }
 import ./verdicts { Candidates }
 
@@ -28,7 +28,7 @@ pub data Finding {
   objections: List<Objection>,  // one for each release that's ruled out
 }
 
-pub fn examine(all: [Release], log: Str, trace: Trace) -> Finding {
+pub fn examine(all: [Release], log: Str, trace: Trace, edit names: Names) -> Finding {
   stack = trace.frames
   found = origins.find(all, stack)
   judged = verdicts.judge_all(all, stack, found)
@@ -51,7 +51,7 @@ pub fn examine(all: [Release], log: Str, trace: Trace) -> Finding {
       continue
     }
 
-    site = Site.statement(statements.identify(all, release, path, function, statement))
+    site = Site.statement(names.of(all, Position { release: index, path, function, statement }))
     if not sites.has(site) {
       sites.push(site)
       statement_texts.push(release.indexed_file(path).functions[function].statements[statement])

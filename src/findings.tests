@@ -4,7 +4,10 @@ fn shop(body: Str) -> Release {
   release_of("v", [("a.go", "package shop\nfunc Pay() \{\n{body}\n}\nfunc rescue() \{ panic(1) }")])
 }
 
-fn finding_of(all: [Release], lines: [Str]) -> Finding { examine(all, "log", trace_of(lines)) }
+fn finding_of(all: [Release], lines: [Str]) -> Finding {
+  var names = Names.new()
+  examine(all, "log", trace_of(lines), edit names)
+}
 
 fn pay(line: Int) -> Text { "a.io/shop.Pay /b/a.go:{line}" }
 

@@ -6,6 +6,7 @@ import ./findings
 import ./inputs { BadRelease }
 import ./releases { Release }
 import ./report
+import ./statements
 import ./tally { Tally }
 
 // Works out which releases of a Go app could have produced each stack trace.
@@ -43,9 +44,9 @@ fn label(argument: Str) -> Str { argument.trim_suffix("/") }
 
 fn analyze(options: Options) -> Text {
   all = read_releases(options)
-  var counted = Tally.new(keeps_every_trace: options.every_trace)
+  var counted = Tally.new(keeps_every_trace: options.every_trace), names = statements.Names.new()
   inputs.each_trace(options.traces.path(), label(options.traces.text()), (log, trace) => {
-    counted.add(findings.examine(all, log, trace))
+    counted.add(findings.examine(all, log, trace, edit names))
   })
 
   report.render(all, counted)

@@ -22,7 +22,7 @@ pub fn render(all: [Release], counted: Tally) -> Text {
 }
 
 fn by_certainty(count_of: fn(Certainty) -> Int) -> Text {
-  Certainty.all.map(certainty => "{count_of(certainty)} {certainty.name}").join(", ")
+  Certainty.all.map(certainty => "{count_of(certainty).with_commas()} {certainty.name}").join(", ")
 }
 
 fn describe_crash(all: [Release], number: Int, crash: Crash) -> List<Text> {
@@ -47,10 +47,12 @@ fn describe_crash(all: [Release], number: Int, crash: Crash) -> List<Text> {
 
   rows = crash.rows.entry_list().sorted_by(row => (Int(row.key.certainty), row.key.releases[..]))
   for row in rows {
-    lines.push("  {row.value.count} {row.key.certainty.name}: {names(all, row.key.releases)}")
+    lines.push(
+      "  {row.value.count.with_commas()} {row.key.certainty.name}: {names(all, row.key.releases)}"
+    )
     for example in row.value.examples { lines += describe_trace(all, example) }
     unlisted = row.value.count - row.value.examples.size
-    if unlisted > 0 { lines.push("    and {unlisted} more") }
+    if unlisted > 0 { lines.push("    and {unlisted.with_commas()} more") }
   }
 
   lines

@@ -16,13 +16,21 @@ pub data StatementId {
 pub data Repeat { landmark: Text?, number: Int }
 
 // `function` and `statement` are indexes in the file at `path`.
-pub fn identify(
-  all: [Release],
-  release: Release,
-  path: Str,
-  function: Size,
-  statement: Size,
-) -> StatementId {
+pub data Position { release: Size, path: Text, function: Size, statement: Size }
+
+// Naming a statement means searching its package in every release, and a log has the same few
+// statements over and over, so the names are kept. It's only for one list of releases.
+pub type Names { known: Map<Position, StatementId> = Map() }
+
+pub fn Names.new() -> Names { Names {} }
+
+pub fn Names.of(edit self, all: [Release], position: Position) -> StatementId {
+  @known.get_or_insert_by(position, () => identify(all, position))
+}
+
+fn identify(all: [Release], position: Position) -> StatementId {
+  Position { path, function, statement, .. } = position
+  release = all[position.release]
   declared = release.indexed_file(path).functions[function]
   folder = releases.parent(path)
   var at = statement

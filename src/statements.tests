@@ -6,7 +6,7 @@ fn shop(path: Str, body: Str) -> Release {
 
 // The statement at index 0 is the signature.
 fn id_in(all: [Release], index: Int, statement: Int, path: Str = "a.go") -> StatementId {
-  identify(all, all[index], path, 0, statement)
+  identify(all, Position { release: index, path, function: 0, statement })
 }
 
 test "a statement is the same when it's moved, wrapped or formatted" {
@@ -18,9 +18,11 @@ test "a statement is the same when it's moved, wrapped or formatted" {
 test "the same words in another package or function are another statement" {
   source = "package p\nfunc (A) F() \{ f() }\nfunc (B) F() \{ f() }\nfunc (B) G() \{ f() }"
   all = [release_of("v", [("a/a.go", source), ("a/a_windows.go", source), ("b/a.go", source)])]
-  var ids = Set<StatementId>()
+  var ids = Set<StatementId>(), names = Names.new()
   for path in ["a/a.go", "a/a_windows.go", "b/a.go"] {
-    for function in 0..3 { ids.add(identify(all, all[0], path, function, 1)) }
+    for function in 0..3 {
+      ids.add(names.of(all, Position { release: 0, path, function, statement: 1 }))
+    }
   }
 
   expect ids.size == 9

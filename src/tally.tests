@@ -1,10 +1,12 @@
 import ./fixtures { trace_of }
+import ./statements
 
 type Line = Int where 1 <= it <= 3
 
 fn finding_at(line: Int, certainty: Certainty, log_line: Int) -> Finding {
+  var names = statements.Names.new()
   Finding {
-    ..findings.examine([], "log", trace_of(["a.f /a.go:{line}"])),
+    ..findings.examine([], "log", trace_of(["a.f /a.go:{line}"]), edit names),
     log_line,
     candidates: Candidates { certainty, releases: [] },
   }
