@@ -44,6 +44,8 @@ pub fn check(release: Release, frames: [Frame], found: [Origin], at: Size) -> Fi
 
 // Finds the statement that a frame points to, without looking at any other frame.
 fn place(release: Release, frame: Frame, origin: Origin) -> Fit {
+  if release.is_linked(frame.symbol.function_name()) { return :unchecked }
+
   path = match origins.look_up(release, frame, origin) {
     :unchecked => return :unchecked
     :missing => return :contradicts(:no_file)

@@ -22,6 +22,7 @@ const cart = """
     defer rescue()
     Total()
   }
+  func definedElsewhere()
   """
 
 fn fit_of(function: Str, line: Int) -> Fit {
@@ -50,7 +51,7 @@ test "a frame fits the lines of its own function" {
 }
 
 test "a line with no code contradicts it" {
-  expect fit_of("(*Cart).Total", each(0, 1, 2, 4, 13, 22, Int.max_value()))
+  expect fit_of("(*Cart).Total", each(0, 1, 2, 4, 13, 23, Int.max_value()))
     == :contradicts(:no_code)
 }
 
@@ -95,4 +96,8 @@ test "after a recover, a deferred call is made from any line, even an inlined on
   expect check_at(frames, 1) is :contradicts(:no_call(_))
   frames[1].is_inlined = true
   expect check_at(frames, 1) is :fits(..)
+}
+
+test "a function that the linker supplies may be on any line" {
+  expect fit_of("definedElsewhere", each(1, 11)) == :unchecked
 }

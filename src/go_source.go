@@ -33,6 +33,7 @@ func Parse(source []byte) (SourceFile, error) {
 		index.addDeclaration(declaration)
 	}
 	index.addNames()
+	index.addLinknames()
 	index.result.RenumbersLines = index.renumbersLines()
 	return index.result, nil
 }
@@ -111,7 +112,7 @@ func (index *indexer) addDeclaration(declaration ast.Decl) {
 		}
 		index.notAsValue[declaration.Name] = true
 		if declaration.Body == nil {
-			index.result.Variables = append(index.result.Variables, function.Name)
+			index.result.Linked = append(index.result.Linked, function.Name)
 		}
 		index.addFunction(function, declaration)
 	case *ast.GenDecl:
@@ -387,7 +388,11 @@ func (index *indexer) addNames() {
 	ast.Inspect(index.tree, func(node ast.Node) bool {
 		switch node := node.(type) {
 		case *ast.InterfaceType:
-			return false
+			for _, method := range node.Methods.List {
+				for _, name := range method.Names {
+					index.notAsValue[name] = true
+				}
+			}
 		case *ast.StructType:
 			for _, field := range node.Fields.List {
 				index.addVariables(field.Names, field.Type)
@@ -408,6 +413,18 @@ func (index *indexer) addNames() {
 	})
 	slices.Sort(result.Mentions)
 	result.Mentions = slices.Compact(result.Mentions)
+}
+
+func (index *indexer) addLinknames() {
+	for _, group := range index.tree.Comments {
+		for _, comment := range group.List {
+			if names, isLinkname := strings.CutPrefix(comment.Text, "//go:linkname "); isLinkname {
+				for _, name := range strings.Fields(names) {
+					index.result.Linked = append(index.result.Linked, name[strings.LastIndex(name, ".")+1:])
+				}
+			}
+		}
+	}
 }
 
 func embeddedName(expression ast.Expr) *ast.Ident {

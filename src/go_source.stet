@@ -7,9 +7,12 @@ pub data SourceFile {
   // The code on each line, with line 1 first. A blank line or a comment has none.
   lines: List<List<Code>>,
 
-  // Names whose calls may land somewhere else: package variables, struct fields, and functions that
-  // have no body.
+  // Package variables and struct fields that might hold a function.
   variables: List<Text>,
+
+  // Functions that the linker may join to code of another name: those that have no body, and both
+  // sides of a //go:linkname.
+  linked: List<Text>,
 
   // Names that it uses without calling them, as it would to pass a function on.
   mentions: List<Text>,

@@ -107,10 +107,12 @@ test "the names that may hold or be a function's value" {
     type Payer interface \{ Pay() }
     var hook = refund
     func inAssembly()
+    //go:linkname run a.io/shop/till.start
     func run(c Cart) \{ c.Pay(); later(c.Close, run) }
     """)
 
-  expect file.variables.sorted() == ["HandlerFunc", "hook", "inAssembly", "onPay"]
+  expect file.variables.sorted() == ["HandlerFunc", "hook", "onPay"]
+  expect file.linked == ["inAssembly", "run", "start"]
   expect file.aliases == ["Basket"]
   expect file.mentions.has(each("refund", "Close", "run"))
   expect not file.mentions.has(each("Pay", "later", "inAssembly"))

@@ -16,6 +16,7 @@ pub type Release {
 
   // These are the files' lists of the same names, put together.
   variables: Set<Text> = Set(),
+  linked: Set<Text> = Set(),
   mentions: Set<Text> = Set(),
   aliases: Set<Text> = Set(),
 }
@@ -25,8 +26,9 @@ pub fn Release.new(name: Str, go_mod: GoMod) -> Release {
 }
 
 pub fn Release.add_file(edit self, path: Str, take file: Frozen<SourceFile>) {
-  @variables.extend(file.variables)
-  @mentions.extend(file.mentions)
+  @variables.extend(file.variables + file.linked)
+  @linked.extend(file.linked)
+  @mentions.extend(file.mentions + file.linked)
   @aliases.extend(file.aliases)
   if file.renumbers_lines { @renumbered.add(parent(path)) }
   @paths_by_folder.get_or_insert(parent(path), []).push(path)
@@ -44,6 +46,7 @@ pub fn Release.skip_folder(edit self, path: Str) { @skipped.add(path) }
 
 pub fn Release.may_be_variable(self, name: Str) -> Bool { @has_unread_file or @variables.has(name) }
 pub fn Release.may_mention(self, name: Str) -> Bool { @has_unread_file or @mentions.has(name) }
+pub fn Release.is_linked(self, name: Str) -> Bool { @linked.has(name) }
 pub fn Release.is_alias(self, name: Str) -> Bool { @aliases.has(name) }
 
 // Where a release gets a package from.
