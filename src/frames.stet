@@ -3,7 +3,6 @@ import ./calls { Callee }
 import ./go_source { Code, Function, SourceFile }
 import ./origins { Origin }
 import ./releases { Release }
-import ./symbols { Symbol }
 import ./traces { Frame }
 
 // How a frame contradicts a release's source.
@@ -55,7 +54,7 @@ fn place(release: Release, frame: Frame, origin: Origin) -> Fit {
   file = release.indexed_file(path)
   line = code_on(file, frame.line)
   first = line.first() else return :contradicts(:no_code)
-  code = line.first_where(part => is_code_of(release, file, part, frame.symbol))
+  code = line.first_where(part => is_code_of(release, file, part, frame))
     else return :contradicts(:other_function(owner_name(file.functions[first.function], first)))
 
   :fits(path, code.function, code.statement)
@@ -64,8 +63,7 @@ fn place(release: Release, frame: Frame, origin: Origin) -> Fit {
 fn line_could_call(release: Release, path: Str, frame: Frame, callee: Callee) -> Bool {
   file = release.indexed_file(path)
   code_on(file, frame.line).any(code => {
-    is_code_of(release, file, code, frame.symbol)
-      and calls.could_call(release, path, code.calls, callee)
+    is_code_of(release, file, code, frame) and calls.could_call(release, path, code.calls, callee)
   })
 }
 
@@ -86,15 +84,18 @@ fn may_follow_recover(release: Release, callers: [Frame], found: [Origin], calle
 
 // The compiler gives a generic function a wrapper that has the same name, and calls the real one.
 fn may_be_generic_wrapper(frame: Frame, callee: Frame) -> Bool {
-  frame.function == callee.function and frame.function.contains("[...]")
+  frame.function == callee.function and is_generic(frame)
 }
+
+fn is_generic(frame: Frame) -> Bool { frame.function.contains("[...]") }
 
 fn code_on(file: SourceFile, line: Int) -> [Code] {
   if 1 <= line <= file.lines.size { file.lines[line - 1][..] } else { [] }
 }
 
 // Closures are numbered differently wherever they're inlined, so their numbers aren't compared.
-fn is_code_of(release: Release, file: SourceFile, code: Code, symbol: Symbol) -> Bool {
+fn is_code_of(release: Release, file: SourceFile, code: Code, frame: Frame) -> Bool {
+  symbol = frame.symbol
   function = file.functions[code.function]
 
   // A method that's declared on an alias is printed with the type that the alias stands for.
@@ -103,7 +104,11 @@ fn is_code_of(release: Release, file: SourceFile, code: Code, symbol: Symbol) ->
   is_whole_name = symbol.names.last() == function.name
     and symbol.names.size == if function.receiver.is_empty() { 1 } else { 2 }
 
-  has_names and match symbol.kind {
+  // Go prints [...] for all from the first bracket to the last. If a closure's function was inlined
+  // into a generic one, that can swallow its name.
+  may_hide_names = symbol.kind is not :declared and is_generic(frame)
+
+  (has_names or may_hide_names) and match symbol.kind {
     :declared => is_whole_name and not code.is_closure
     :closure => is_whole_name or code.is_closure  // A method can be named func1.
     :loop_body => true

@@ -44,6 +44,7 @@ test "a frame fits the lines of its own function" {
   expect fit_of(each("(*Cart).Total.func1", "Pay.(*Cart).Total.func7"), 6)
     == :fits("cart/cart.go", 0, 2)
   expect fit_of("(*Cart).Total-range1", 5) is :fits(..)
+  expect fit_of("Pay[...].func1", 6) is :fits(..)
   expect fit_of("Order.Total", 10) is :fits(..)
   expect fit_of("(*Cart).Clear", 14) is :fits(..)
   expect fit_of("(*Cart).func1", 15) is :fits(..)
@@ -60,6 +61,7 @@ test "so does a line of another function" {
   expect fit_of("(*Cart).Total.func1", 3) == :contradicts(:other_function("Cart.Total"))
   expect fit_of(each("(*Cart).Total", "Total"), 10) == :contradicts(:other_function("Order.Total"))
   expect fit_of("(*Cart).Total", 11) == :contradicts(:other_function("Total"))
+  expect fit_of(each("Pay[...]", "Pay[...].func1"), 3) is :contradicts(:other_function(_))
   expect fit_of("Pay.func1", 6) is :contradicts(:other_function(_))
 }
 
