@@ -11,6 +11,9 @@ pub data Callee { frame: read Frame, origin: read Origin }
 
 // `calls` are those on one line of the file at `path`.
 pub fn could_call(release: Release, path: Str, calls: [Call], callee: Callee) -> Bool {
+  // A line that calls a method by its name is never said to be unable to call it.
+  claim if callee.frame.symbol.names.last() is some(name) and calls.has(:member(name)) { result }
+
   needs_no_call(callee.frame) or calls.any(call => could_reach(release, path, call, callee))
 }
 

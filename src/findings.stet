@@ -4,7 +4,7 @@ import ./origins { Origin }
 import ./releases { Release }
 import ./statements { Names, Position, StatementId }
 import ./traces { Frame, Trace }
-import ./verdicts { Candidates }
+import ./verdicts { Candidates, Verdict }
 
 // Where a trace crashed.
 pub type Site =
@@ -29,10 +29,56 @@ pub data Finding {
 }
 
 pub fn examine(all: [Release], log: Str, trace: Trace, edit names: Names) -> Finding {
+  // A release is listed exactly when no frame contradicts it.
+  claim every index in 0..all.size {
+    result.candidates.releases.has(index) == every at in 0..trace.frames.size {
+      frames.check(all[index], trace.frames, origins.find(all, trace.frames), at)
+        is not :contradicts(_)
+    }
+  }
+
+  // No release is dropped in silence, and the frame that's named against one is the one at fault.
+  claim every index in 0..all.size {
+    result.candidates.releases.has(index)
+      != result.objections.any(objection => objection.release == index)
+  }
+
+  claim every objection in result.objections {
+    objection.release < all.size and any at in 0..trace.frames.size {
+      trace.frames[at] == objection.frame
+        and frames.check(all[objection.release], trace.frames, origins.find(all, trace.frames), at)
+          == :contradicts(objection.why)
+    }
+  }
+
   stack = trace.frames
   found = origins.find(all, stack)
   judged = verdicts.judge_all(all, stack, found)
   candidates = verdicts.candidates(judged)
+  crashed_at = crash_frame_index(stack[..trace.crashed_count], found)
+  (sites, statement_texts) = sites_in(all, candidates, stack, found, crashed_at, edit names)
+  Finding {
+    log,
+    log_line: trace.log_line,
+    message: trace.message,
+    crash_frame: stack[crashed_at],
+    sites,
+    statement_texts,
+    candidates,
+    objections: objections_in(judged, stack),
+  }
+}
+
+fn objections_in(judged: [Verdict], stack: [Frame]) -> List<Objection> {
+  claim every index in 0..judged.size {
+    (judged[index] is :ruled_out(..)) == result.any(objection => objection.release == index)
+  }
+
+  claim every objection in result {
+    judged.get(objection.release) is some(:ruled_out(at, why))
+      and stack.get(at) == objection.frame
+      and why == objection.why
+  }
 
   var objections = List<Objection>()
   for release, verdict in judged {
@@ -41,35 +87,36 @@ pub fn examine(all: [Release], log: Str, trace: Trace, edit names: Names) -> Fin
     }
   }
 
-  crashed_at = crash_frame_index(stack[..trace.crashed_count], found)
-  crash_frame = stack[crashed_at]
-  var sites = List<Site>(), statement_texts = List<Text>()
-  for index in candidates.releases {
-    release = all[index]
-    :fits(path, function, statement) = frames.check(release, stack, found, crashed_at) else {
-      sites.push_unique(site_of_frame(crash_frame))
+  objections
+}
+
+// Returns what the frame at `crashed_at` points to in the possible releases, and how each of those
+// statements is written.
+fn sites_in(
+  all: [Release],
+  candidates: Candidates,
+  stack: [Frame],
+  found: [Origin],
+  crashed_at: Size,
+  edit names: Names,
+) -> (List<Site>, List<Text>) {
+  var sites = List<Site>(), texts = List<Text>()
+  for release in candidates.releases {
+    :fits(path, function, statement) = frames.check(all[release], stack, found, crashed_at) else {
+      sites.push_unique(site_of_frame(stack[crashed_at]))
       continue
     }
 
-    site = Site.statement(names.of(all, Position { release: index, path, function, statement }))
+    site = Site.statement(names.of(all, Position { release, path, function, statement }))
     if not sites.has(site) {
       sites.push(site)
-      statement_texts.push(release.indexed_file(path).functions[function].statements[statement])
+      texts.push(all[release].indexed_file(path).functions[function].statements[statement])
     }
   }
 
-  if sites.is_empty() { sites.push(site_of_frame(crash_frame)) }
+  if sites.is_empty() { sites.push(site_of_frame(stack[crashed_at])) }
   sites.sort_by(site => "{site}")
-  Finding {
-    log,
-    log_line: trace.log_line,
-    message: trace.message,
-    crash_frame,
-    sites,
-    statement_texts,
-    candidates,
-    objections,
-  }
+  (sites, texts)
 }
 
 fn site_of_frame(frame: Frame) -> Site {

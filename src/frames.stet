@@ -21,6 +21,10 @@ pub type Fit =
 pub fn check(release: Release, frames: [Frame], found: [Origin], at: Size) -> Fit {
   require at < frames.size and found.size == frames.size
 
+  // Code that isn't the app's never rules a release out, and nor does a gap in the trace.
+  claim if found[at] is :outside { result is :unchecked }
+  claim if result is :contradicts(:no_call(_)) { at > 0 and frames[at].calls_previous }
+
   frame = frames[at]
   fit = place(release, frame, found[at])
 
