@@ -2,9 +2,18 @@
 
 ## Open questions
 - SPEC.md doesn't say what language the traces are in. The releases are Go, so they're taken to be
-  the tracebacks that Go's runtime prints.
+  the tracebacks that Go 1.21 or later prints. Lines may be indented, but a prefix on each, such as
+  a timestamp, has to be removed first.
 - SPEC.md doesn't say whether "ambiguous" is about the release or the statement. Here it's about the
-  release: a trace is certain when exactly one release fits it.
+  release. A trace whose line is a different statement in each possible release goes in a group of
+  its own, which lists those statements, and isn't added to any of theirs.
+- Rule 1 can't be had from syntax alone without ruling out almost nothing. Are these assumptions
+  acceptable?
+  - Another module's variable or field holds one of the app's named functions only if the app's own
+    source uses that name as a value somewhere.
+  - If a trace's only frames in the app are closures or in package main, its file is the longest
+    ending of its path that some release has.
+  - A module whose path lies below the app's is required in its go.mod, or is inside its folder.
 
 ## Rules that must always hold
 1. The release that really crashed is never ruled out.
@@ -14,3 +23,34 @@
 5. A trace that several releases fit is never counted as certain.
 6. Crashes at the same statement are one group though its line has moved, and crashes at different
    statements are not.
+
+## Other rules
+Traces
+- A trace begins after a panic, a fatal error or a signal, at a running goroutine, or at frames that
+  have no heading. Other goroutines that follow it, with only blank lines between, are more evidence
+  for the same trace.
+- A last frame with no "+0x" offset is dropped if an earlier frame had one, or if the log stops on
+  that line, since its line number may have been cut short.
+- A folder of logs is read at every depth, apart from names that begin with a dot. A log with no
+  trace gets a warning.
+
+Releases
+- A release is one module. Nothing is ruled out by a frame in a test, in assembly, in a dependency, in
+  a nested module, behind a link to a folder, or in a folder named vendor, testdata, `.*` or `_*`.
+- Nor is anything ruled out by a frame that a signal stopped, a function with a //go:linkname or no
+  body, or a package that has a //line directive which names a Go file.
+- A Go file that can't be parsed gets a warning, and rules nothing out. Since it might declare
+  anything, that release's calls are checked less strictly.
+- Build tags are ignored, and so are types: `x.Total()` could call any method named Total.
+- The same folder can't be given twice.
+
+Groups
+- The crash is at the app's innermost frame, passing over those that were handling a panic. The
+  callers and the message don't affect the group.
+- A statement is known by its folder, its function and its text, without spaces or comments. So one
+  that's edited, or whose function is renamed, is another crash.
+- Statements that read the same in one function are told apart by counting from the nearest
+  statement above that each release has just once. Statements that start on one line count as one.
+- A trace with no statement to go by is grouped by its frame's function, file name and line.
+- The commonest crash comes first. Statements and messages are shown up to 160 bytes, with control
+  characters replaced.
