@@ -78,15 +78,35 @@ fn skip_source(edit release: Release, path: Str, reason: Str) {
 // none for standard input.
 pub fn each_trace<E>(logs: Path?, name: Str, handle: fn(Str, Trace) fails E) {
   if logs is some(folder) and io.stat(folder)?.kind == :folder {
-    for entry in io.walk(folder, below => not is_hidden(below)) {
-      if entry.stat.kind is :file | :link and not is_hidden(entry.name) {
-        read_log(io.reader(entry.path), "{name}/{entry.name}", handle)
-      }
+    for entry in logs_in(folder) {
+      read_log(io.reader(entry.path), "{name}/{entry.name}", handle)
     }
   } else {
     read_log(io.reader_or_stdin(logs), name, handle)
   }
 }
+
+// Loggers often keep a link to their newest log beside it. That's left out, or the log's traces
+// would be counted twice.
+fn logs_in(folder: Path) -> List<io.WalkEntry> {
+  entries = io
+    .walk(folder, below => not is_hidden(below))
+    .filter(entry => entry.stat.kind is :file | :link and not is_hidden(entry.name))
+
+  var listed = Set.of(entries.map(entry => identity(entry.stat))), logs = List<io.WalkEntry>()
+  for entry in take entries {
+    if entry.stat.kind is :link and io.stat(entry.path) is some(target) {
+      if listed.has(identity(target)) { continue }
+      listed.add(identity(target))
+    }
+
+    logs.push(entry)
+  }
+
+  logs
+}
+
+fn identity(stat: io.Stat) -> (Int, Int) { (stat.device, stat.inode) }
 
 fn is_hidden(path: Str) -> Bool { releases.file_name(path).starts_with(".") }
 

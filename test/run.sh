@@ -19,5 +19,16 @@ expect_text out "not current: a.io/shop.Pay at pay.go:9"
 expect_text out "1 ambiguous: v2"
 expect_text err "v2/pay.go is skipped"
 
+# A log is read once, however many links lead to it.
+mkdir -p logs/.data
+printf 'a.io/shop.Pay()\n\t/b/pay.go:2 +0x1\n' | tee logs/monday.log > logs/.data/tuesday.log
+ln -s monday.log logs/current.log
+ln -s .data/tuesday.log logs/newest.log
+ln -s .data/tuesday.log logs/tuesday.log
+"$PROGRAM" --every-trace logs v1 > out
+expect_text out "2 traces in 1 crash ("
+expect_text out "logs/monday.log:1:"
+expect_text out "logs/newest.log:1:"
+
 "$PROGRAM" --help > out
 expect_text out usage
