@@ -46,7 +46,8 @@ Releases
 
 Groups
 - The crash is at the app's innermost frame, passing over those that were handling a panic. The
-  callers and the message don't affect the group.
+  callers and the message don't affect the group. Go reports a stack overflow at the function's
+  signature, which counts as a statement.
 - A statement is known by its folder, its function and its text, without spaces or comments. So one
   that's edited, or whose function is renamed, is another crash.
 - Statements that read the same in one function are told apart by counting from the nearest

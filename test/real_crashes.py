@@ -8,27 +8,13 @@ import re
 import shutil
 import subprocess
 
-source = pathlib.Path(__file__).resolve().parent / "crasher"
-go_env = {"GOCACHE": os.path.abspath("cache"), **os.environ, "GOFLAGS": "-buildvcs=false"}
-builds = [[], ["-trimpath"], ["-gcflags=example.com/...=-N -l"]]
-levels = ["single", "all", "system"]
+from crashing import crash_every_way, runs, source
 
 
 def make_release(name, shift):
     shutil.copytree(source, name)
     for file in pathlib.Path(name).rglob("*.go"):
         file.write_text("\n" * shift + file.read_text())
-
-
-def crash_every_way(release, log):
-    for flags in builds:
-        build = ["go", "build", *flags, "-o", "../crasher", "./cmd/crasher"]
-        subprocess.run(build, cwd=release, env=go_env, check=True)
-        ways = subprocess.check_output(["./crasher"], text=True).splitlines()
-        for way in ways:
-            for level in levels:
-                subprocess.run(["./crasher", way], env={"GOTRACEBACK": level}, stderr=log)
-    return len(ways)
 
 
 def identify(*arguments):
@@ -46,12 +32,12 @@ make_release("v1", 0)
 make_release("v2", 1)
 os.mkdir("logs")
 for release in ["v1", "v2"]:
-    with open(f"logs/{release}", "w") as log:
-        ways = crash_every_way(release, log)
+    printed = list(crash_every_way(release))
+    pathlib.Path(f"logs/{release}").write_bytes(b"".join(text for _, text in printed))
+    ways = len({way for way, _ in printed})
 
     # Only the crash in init is ambiguous: it has one frame, and there's code on the lines beside it.
     report = identify(f"logs/{release}")
-    runs = len(builds) * len(levels)
     expected = {f"certain: {release}": (ways - 1) * runs, "ambiguous: v1, v2": runs}
     assert count_rows(report) == expected, report
 
