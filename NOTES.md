@@ -51,7 +51,8 @@ Groups
 - A statement is known by its folder, its function and its text, without spaces or comments. So one
   that's edited, or whose function is renamed, is another crash.
 - Statements that read the same in one function are told apart by counting from the nearest
-  statement above that each release has just once. Statements that start on one line count as one.
+  statement above that each release has just once. A release that has too few of them there has no
+  say in that. Statements that start on one line count as one.
 - A trace with no statement to go by is grouped by its frame's function, file name and line.
 - The commonest crash comes first. Statements and messages are shown up to 160 bytes, with control
   characters replaced.

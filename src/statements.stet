@@ -12,7 +12,7 @@ pub data StatementId {
 
 // Tells apart statements that read the same in one function, such as panic(err). Counting from the
 // top would give them all new numbers when one is added. So they're counted from the nearest
-// landmark above, which is a statement that every release has exactly once.
+// landmark above, which is a statement that occurs exactly once in each release that has this one.
 pub data Repeat { landmark: Text?, number: Int }
 
 // `function` and `statement` are indexes in the file at `path`.
@@ -67,20 +67,43 @@ fn body_of(release: Release, folder: Str, like: Function) -> List<Text> {
 // `bodies` has the function's statements in each release, and `body` is one of them.
 fn repeat_of(bodies: [List<Text>], body: [Text], at: Size) -> Repeat? {
   text = body[at]
-  tallies = bodies.filter(other => other.has(text)).map(other => count_each(other))
-  if tallies.all(tally => tally.get(text) == 1) { return none }
+  var others = bodies.filter(other => other.has(text) and other[..] != body)
+  loop {
+    landmarks = landmarks_of(body, others)
+    if landmarks.has(text) { return none }
 
-  var number = 1
-  for above in body[..at].reversed() {
-    if tallies.all(tally => tally.get(above) == 1) { return Repeat { landmark: above, number } }
-    if above == text { number += 1 }
+    // A release that lacks this repeat may lack the landmarks that are nearest to it, too. So that
+    // release is left out, and the statement is named again.
+    repeat = count_from_landmark(landmarks, body, at)
+    if others.all(other => has_repeat(landmarks, other, text, repeat)) { return repeat }
+    others.retain(other => has_repeat(landmarks, other, text, repeat))
   }
-
-  Repeat { landmark: none, number }
 }
 
-fn count_each(body: [Text]) -> Map<Text, Int> {
+fn landmarks_of(body: [Text], others: [List<Text>]) -> Set<Text> {
+  var landmarks = Set.of(body)
+  keep_singles(edit landmarks, body)
+  for other in others { keep_singles(edit landmarks, other) }
+  landmarks
+}
+
+fn keep_singles(edit texts: Set<Text>, body: [Text]) {
   var counts = Map<Text, Int>()
   for text in body { counts.increment(text) }
-  counts
+  texts.retain(text => counts.get(text) == 1)
+}
+
+fn count_from_landmark(landmarks: Set<Text>, body: [Text], at: Size) -> Repeat {
+  start = body[..at].find_last_where(above => landmarks.has(above))
+  Repeat {
+    landmark: start.map(index => body[index]),
+    number: body[(start else 0)..=at].count(text => text == body[at]),
+  }
+}
+
+fn has_repeat(landmarks: Set<Text>, body: [Text], text: Text, repeat: Repeat) -> Bool {
+  start = body.find_where(above => above == repeat.landmark)
+  below = if start is some(at) { body[at + 1..] } else { body }
+  end = below.find_where(next => landmarks.has(next)) else below.size
+  below[..end].count(other => other == text) >= repeat.number
 }

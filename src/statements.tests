@@ -61,3 +61,36 @@ test "a new statement doesn't rename any other" (words: List<Word>, position: u8
     expect repeat_of(bodies, before, at) == repeat_of(bodies, after, moved_to)
   }
 }
+
+test "a release that lacks a repeated statement doesn't mix it up in those that have it" {
+  all = [
+    shop("a.go", "load()\npanic(err)"),
+    shop("a.go", "load()\npanic(err)\nsave()\npanic(err)"),
+    shop("a.go", "load()\npanic(err)\ncheck()\npanic(err)\nsave()\npanic(err)"),
+  ]
+
+  expect id_in(all, 1, 4) == id_in(all, 2, 6)
+  expect id_in(all, 1, 4) != id_in(all, 2, 4)
+}
+
+type Age = Int where 0 <= it <= 3
+type Ages = List<Age> where it.size <= 8
+
+// Each step is a call and then a panic, and its age is the first release that has it.
+test "as releases add steps, each step's panic keeps a name of its own" (ages: Ages) {
+  bodies = List.filled_by(4, release => {
+    var body = List<Text>()
+    for step, age in ages {
+      if age <= release { body += ["step{step}()", "panic(err)"] }
+    }
+
+    body
+  })
+
+  var named = Set<(Text, Repeat?)>()
+  for body in bodies {
+    for at in 1..body.size by 2 { named.add((body[at - 1], repeat_of(bodies, body, at))) }
+  }
+
+  expect named.size == ages.size and Set.of(named.map(pair => pair.1)).size == ages.size
+}
