@@ -53,6 +53,8 @@ Groups
 - Statements that read the same in one function are told apart by counting from the nearest
   statement above that each release has just once. A release that has too few of them there has no
   say in that. Statements that start on one line count as one.
+- Functions of one name in one folder, such as inits or one for each platform, are taken as one
+  function. Their repeats are also told apart by their file's name, while that stays the same.
 - A trace with no statement to go by is grouped by its frame's function, file name and line.
 - The commonest crash comes first. Statements and messages are shown up to 160 bytes, with control
   characters replaced.

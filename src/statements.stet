@@ -29,39 +29,56 @@ pub fn Names.of(edit self, all: [Release], position: Position) -> StatementId {
 }
 
 fn identify(all: [Release], position: Position) -> StatementId {
-  Position { path, function, statement, .. } = position
-  release = all[position.release]
-  declared = release.indexed_file(path).functions[function]
+  Position { release, path, function, statement } = position
+  declared = all[release].indexed_file(path).functions[function]
   folder = releases.parent(path)
-  var at = statement
-  each_namesake(release, folder, declared, (other_path, index, other) => {
-    if (other_path, index) < (path, function) { at += other.statements.size }
-  })
+  entries = entries_of(all[release], folder, declared)
+  at = entries.find_where(entry => entry == :statement(path, function, statement))
+    else panic("a release's files are listed under their folders")
 
-  body = body_of(release, folder, declared)
-  repeat = repeat_of(all.map(other => body_of(other, folder, declared)), body, at)
+  bodies = all.map(other => body_of(other, folder, declared))
+  body = bodies[release]
+  repeat = repeat_of(bodies, body, at)
   StatementId { folder, function: declared.full_name(), text: body[at], repeat }
 }
 
 // A package may have several functions of one name: its inits, or one for each platform. They're
-// taken as one.
-fn each_namesake(release: Release, folder: Str, like: Function, visit: fn(Str, Int, Function)) {
-  for path in release.paths_in(folder).sorted() {
-    for index, function in release.indexed_file(path).functions {
-      if function.name == like.name and function.receiver == like.receiver {
-        visit(path, index, function)
+// taken as one body. Each file's name comes before its part of that, so that it can be a landmark.
+type Entry = file(path: Str) | statement(path: Str, function: Size, statement: Size)
+
+fn entries_of(release: Release, folder: Str, like: Function) -> List<Entry> {
+  from release, folder
+
+  var entries = List<Entry>()
+  for path in release.paths_in(folder).map(path => path[..]).sorted() {
+    functions = release.indexed_file(path).functions
+    if functions.any(function => is_namesake(function, like)) { entries.push(:file(path)) }
+    for index, function in functions {
+      if not is_namesake(function, like) { continue }
+      for statement in 0..function.statements.size {
+        entries.push(:statement(path, index, statement))
       }
     }
   }
+
+  entries
+}
+
+fn is_namesake(function: Function, like: Function) -> Bool {
+  function.name == like.name and function.receiver == like.receiver
 }
 
 fn body_of(release: Release, folder: Str, like: Function) -> List<Text> {
-  var body = List<Text>()
-  each_namesake(release, folder, like, (_, _, function) => {
-    for text in function.statements { body.push(text.replace(" ", "")) }
-  })
+  entries_of(release, folder, like).map(entry => text_of(release, entry))
+}
 
-  body
+// A file's text has a space in it, so no statement reads the same.
+fn text_of(release: Release, entry: Entry) -> Text {
+  match entry {
+    :file(path) => "file {path}"
+    :statement(path, function, statement) =>
+      release.indexed_file(path).functions[function].statements[statement].replace(" ", "")
+  }
 }
 
 // `bodies` has the function's statements in each release, and `body` is one of them.

@@ -38,6 +38,28 @@ test "a repeated statement stays itself when another like it is added" {
   expect id_in(all, 0, 2) != id_in(all, 1, each(2, 6))
 }
 
+test "a platform's statement stays itself when a copy is made for another platform" {
+  source = "package p\nfunc Open() \{\nf()\n}"
+  all = [
+    release_of("v1", [("a_linux.go", source)]),
+    release_of("v2", [("a_linux.go", source), ("a_darwin.go", source)]),
+  ]
+
+  statement = each(0, 1)
+  expect id_in(all, 0, statement, "a_linux.go") == id_in(all, 1, statement, "a_linux.go")
+  expect id_in(all, 0, statement, "a_linux.go") != id_in(all, 1, statement, "a_darwin.go")
+}
+
+test "repeats keep their names when their function moves and its signature changes" {
+  all = [
+    shop("a.go", "f()\nf()"),
+    release_of("v", [("b.go", "package shop\nfunc Pay(n int) \{\nf()\nf()\n}")]),
+  ]
+
+  statement = each(1, 2)
+  expect id_in(all, 0, statement) == id_in(all, 1, statement, "b.go")
+}
+
 type Word = a | b | c | d
 
 fn texts(words: [Word]) -> List<Text> { words.map(word => "{word.name}") }
