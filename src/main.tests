@@ -1,6 +1,7 @@
 // These tests run the real main, with the real Go parser, on a simulated machine.
 import server/scenarios { CommandResult, run_command, write_file }
 import ./fixtures { log_of }
+import ./model
 
 const go_mod = "module a.io/shop\n"
 const pay = "func Pay(prices []int) int \{\n\treturn prices[0]\n}\n"
@@ -136,5 +137,50 @@ test "input that can't be used" with scenarios {
     expect run_command("- v9") == refusal("\"v9\": no such file or folder")
     expect run_command("log v1") == refusal("\"log\": no such file or folder")
     expect run_command("-").exit_code == 2
+  })
+}
+
+type Edits = List<model.Edit> where it.size <= 3
+type Version = Int where 0 <= it <= 2
+
+// A trace that's `damaged` has its outermost frame a line too low, so it may fit no release.
+data Run { release: Version, function: model.Name, step: u8, is_damaged: Bool }
+type Runs = List<Run> where it.size <= 10
+
+test "the whole report matches a plain model" (
+  history: [Edits; 2],
+  logs: [Runs; 2],
+  lists_every_trace: Bool,
+) with scenarios {
+  var apps: List<model.App> = [model.App.first()]
+  for edits in history {
+    var app = copy apps[apps.size - 1]
+    for change in edits { app.apply(change) }
+    apps.push(app)
+  }
+
+  scenarios.run(main, autostart: false, () => {
+    for at, app in apps {
+      write_file("v{at}/go.mod", go_mod)
+      for file in app.files() { write_file("v{at}/{file}", app.source(file)) }
+    }
+
+    var traces = List<model.Trace>()
+    for at, runs in logs {
+      var log = ""
+      for run in runs {
+        var frames = apps[run.release].crash(run.function, run.step)
+        if run.is_damaged { frames[frames.size - 1].line += 1 }
+        traces.push(model.Trace { place: "logs/{at}:{log.count("\n") + 2}", frames })
+        lines = frames.map(frame => frame.text())
+        log += log_of(lines)
+      }
+
+      write_file("logs/{at}", log)
+    }
+
+    result = run_command("{if lists_every_trace { "--every-trace " } else { "" }}logs v0 v1 v2")
+    expect result.exit_code == 0
+    expect result.stdout == model.report(apps, traces, lists_every_trace)
   })
 }
