@@ -15,6 +15,21 @@ pub type Origin =
 pub fn find(all: [Release], frames: [Frame]) -> List<Origin> {
   claim result.size == frames.size
 
+  // A path is always an ending of the one that the frame printed.
+  claim every at, frame in frames {
+    if result[at] is :path(path) { frame.file.ends_with(path) }
+  }
+
+  // A declared function in a package of the app's is never passed over as someone else's.
+  claim every at, frame in frames {
+    symbol = frame.symbol
+    (result[at] is :package)
+      == (symbol.kind is :declared
+        and symbol.package != "main"
+        and releases.is_source_file(frame.file)
+        and all.any(release => release.owns(symbol.package)))
+  }
+
   root = build_root(all, frames)
   frames.map(frame => origin_of(all, frame, root))
 }
@@ -23,6 +38,26 @@ pub fn find(all: [Release], frames: [Frame]) -> List<Origin> {
 pub type Lookup = unchecked | missing | found(path: Text)
 
 pub fn look_up(release: Release, frame: Frame, origin: Origin) -> Lookup {
+  claim if result is :found(path) {
+    names_file(release, frame, origin, path) and release.file(path) is not none
+  }
+
+  // A file is only said to be missing if the release has none of that name, read or unread.
+  claim if result is :missing {
+    every path: Text {
+      if names_file(release, frame, origin, path) {
+        release.can_check(path) and release.file(path) is none
+      }
+    }
+  }
+
+  // A file that the frame names, and that the index can speak for, is looked up.
+  claim every path: Text {
+    if names_file(release, frame, origin, path) and is_checkable(release, frame, origin, path) {
+      if release.file(path) is none { result is :missing } else { result == :found(path) }
+    }
+  }
+
   path: Text = match origin {
     :outside => return :unchecked
     :path(known) => known
@@ -35,6 +70,26 @@ pub fn look_up(release: Release, frame: Frame, origin: Origin) -> Lookup {
 
   if not release.can_check(path) { return :unchecked }
   if release.file(path) is none { :missing } else { :found(path) }
+}
+
+// A package's path is its module's and then its folder's.
+pub spec fn names_file(release: Release, frame: Frame, origin: Origin, path: Str) -> Bool {
+  match origin {
+    :outside => false
+    :path(known) => path == known
+    :package => not release.module.is_empty()
+      and not frame.symbol.package.ends_with("/")
+      and release.module + "/" + path == frame.symbol.package + "/" + releases.file_name(frame.file)
+  }
+}
+
+spec fn is_checkable(release: Release, frame: Frame, origin: Origin, path: Str) -> Bool {
+  release.can_check(path)
+    and if origin is :package {
+      release.owns(frame.symbol.package) and frame.file.ends_with("/" + path)
+    } else {
+      true
+    }
 }
 
 fn origin_of(all: [Release], frame: Frame, root: Str?) -> Origin {

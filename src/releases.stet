@@ -5,7 +5,7 @@ import ./go_source { SourceFile }
 
 pub type Release {
   pub readonly name: Text,
-  module: Text,
+  pub readonly module: Text,
   required: Set<Text>,
   files: Map<Text, Frozen<SourceFile>> = Map(),
   paths_by_folder: Map<Text, List<Text>> = Map(),
@@ -20,12 +20,22 @@ pub type Release {
   mentions: Set<Text> = Set(),
   aliases: Set<Text> = Set(),
 }
+  // Whatever one of its files declares or mentions is known to the whole release.
+  claim every _, file in @files {
+    file.variables.all(name => @variables.has(name))
+      and file.linked.all(name => @linked.has(name))
+      and file.mentions.all(name => @mentions.has(name))
+      and file.aliases.all(name => @aliases.has(name))
+  }
 
 pub fn Release.new(name: Str, go_mod: GoMod) -> Release {
   Release { name, module: go_mod.module, required: Set.of(go_mod.required) }
 }
 
 pub fn Release.add_file(edit self, path: Str, take file: Frozen<SourceFile>) {
+  claim @file(path) == (old file).value
+  claim every other: Text { other == path or @file(other) == (old self).file(other) }
+
   @variables.extend(file.variables + file.linked)
   @linked.extend(file.linked)
   @mentions.extend(file.mentions + file.linked)
@@ -37,6 +47,9 @@ pub fn Release.add_file(edit self, path: Str, take file: Frozen<SourceFile>) {
 
 // Records a file of the release's whose source couldn't be had. It might declare anything.
 pub fn Release.add_unread_file(edit self, path: Str) {
+  claim not @can_check(path)
+  claim every name: Text { @may_be_variable(name) and @may_mention(name) }
+
   @skipped.add(path)
   @has_unread_file = true
 }
@@ -57,8 +70,28 @@ pub type Supplier =
 
 // As in Go, the module with the longest path wins.
 pub fn Release.supplier(self, package: Str) -> Supplier {
+  claim if result is :own(folder) {
+    package == if folder.is_empty() { @module } else { @module + "/" + folder }
+  }
+
+  claim if result is :unknown and not @module.is_empty() and not package.ends_with("/") {
+    not is_within(package.bytes, @module.bytes)
+  }
+
+  // A package of the module's is only passed over for a longer module path or a skipped folder.
+  claim if result is :other and is_within(package.bytes, @module.bytes) and not @module.is_empty() {
+    (any other in @required {
+      other.size > @module.size and is_within(package.bytes, other.bytes)
+    }) or any folder in @skipped { is_within(package.bytes[@module.size + 1..], folder.bytes) }
+  }
+
+  if package.ends_with("/") { return :unknown }
+
   var prefix = package
   while not prefix.is_empty() {
+    invariant is_within(package.bytes, prefix.bytes) or prefix.is_empty()
+    invariant if is_within(package.bytes, @module.bytes) { @module.size <= prefix.size }
+
     if prefix == @module {
       folder = package[prefix.size..].trim_prefix("/")
       return if @is_skipped(folder) { :other } else { :own(folder) }
@@ -69,6 +102,10 @@ pub fn Release.supplier(self, package: Str) -> Supplier {
   }
 
   :unknown
+}
+
+pub spec fn is_within(path: [u8], folder: [u8]) -> Bool {
+  folder.is_prefix_of(path) and (path.size == folder.size or path[folder.size] == '/')
 }
 
 pub fn Release.owns(self, package: Str) -> Bool { @supplier(package) is :own(_) }
@@ -104,8 +141,17 @@ pub fn Release.can_check(self, path: Str) -> Bool {
 }
 
 fn Release.is_skipped(self, folder: Str) -> Bool {
+  claim result == any above in @skipped {
+    not above.is_empty() and is_within(folder.bytes, above.bytes)
+  }
+
   var prefix = folder
   while not prefix.is_empty() {
+    invariant is_within(folder.bytes, prefix.bytes) or prefix.is_empty()
+    invariant every above in @skipped {
+      if not above.is_empty() and is_within(folder.bytes, above.bytes) { above.size <= prefix.size }
+    }
+
     if @skipped.has(prefix) { return true }
     prefix = parent(prefix)
   }
@@ -117,7 +163,12 @@ pub fn parent(path: Str) -> Str {
   if path.find_last('/') is some(slash) { path[..slash] } else { "" }
 }
 
-pub fn file_name(path: Str) -> Str { path.cut_last('/').1 else path }
+pub fn file_name(path: Str) -> Str {
+  claim not result.has('/')
+  claim path == result or path == parent(path) + "/" + result
+
+  path.cut_last('/').1 else path
+}
 
 // Returns true for the Go files that go into a program. cgo's own files begin with an underscore.
 pub fn is_source_file(path: Str) -> Bool {

@@ -8,7 +8,7 @@ test "the module with the longest path supplies a package" {
   expect release.supplier("a.io/shop/cart/items") == :own("cart/items")
   expect release.supplier("a.io/shop/taxi") == :own("taxi")
   expect release.supplier(each("a.io/shop/tax/eu", "a.io/shopping", "a.io/shop/tools/x")) == :other
-  expect release.supplier(each("fmt", "b.io/shop", "", "/")) == :unknown
+  expect release.supplier(each("fmt", "b.io/shop", "", "/", "a.io/shop/")) == :unknown
 }
 
 test "files that weren't read, and renumbered folders, can't be checked" {
