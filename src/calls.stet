@@ -14,7 +14,79 @@ pub fn could_call(release: Release, path: Str, calls: [Call], callee: Callee) ->
   // A line that calls a method by its name is never said to be unable to call it.
   claim if callee.frame.symbol.names.last() is some(name) and calls.has(:member(name)) { result }
 
+  // Nor is one that calls it in any other way that Go has, or that the compiler adds a call to.
+  claim if calls.any(call => leads_to(release, path, call, callee.frame.symbol)) { result }
+  claim if is_implicit(callee.frame) { result }
+
+  // Otherwise a line needs a call, and a call of some other function that's declared won't do.
+  claim if calls.all(call => leads_elsewhere(release, call, callee.frame.symbol)) {
+    result == is_implicit(callee.frame)
+  }
+
+  // No call at all will do for a function that can't be in a variable, unless it has that name.
+  claim if result and is_only_called_by_name(release, callee) {
+    is_implicit(callee.frame)
+      or calls.any(call => name_of(call) == callee.frame.symbol.names.last())
+  }
+
   needs_no_call(callee.frame) or calls.any(call => could_reach(release, path, call, callee))
+}
+
+// The call names the function, or goes through a variable that the function could be put in.
+pub spec fn leads_to(release: Release, path: Str, call: Call, symbol: Symbol) -> Bool {
+  is_passed = symbol.kind is not :declared or release.may_mention(symbol.function_name())
+  is_value = is_passed or is_exported(symbol.function_name())
+  match call {
+    :closure => symbol.kind is :closure
+    :value => is_value
+    :plain(name) => (symbol.names == [name] and symbol.package == release.package_of(path))
+      or (release.may_be_variable(name) and is_value)
+
+    :imported(package, name) => (symbol.names == [name] and symbol.package == package)
+      or (release.owns(package) and release.may_be_variable(name) and is_value)
+
+    :member(name) => symbol.names.last() == name
+      or (release.may_be_variable(name) and is_value)
+      or (is_exported(name) and is_passed)
+  }
+}
+
+// The call is of another name in the app's own source, which has no variable or field of that name.
+pub spec fn leads_elsewhere(release: Release, call: Call, symbol: Symbol) -> Bool {
+  name_of(call) != symbol.names.last() and match call {
+    :plain(name) => not release.may_be_variable(name)
+    :imported(package, name) => release.owns(package) and not release.may_be_variable(name)
+    :member(name) => not is_exported(name) and not release.may_be_variable(name)
+    :closure | :value => false
+  }
+}
+
+pub spec fn is_only_called_by_name(release: Release, callee: Callee) -> Bool {
+  callee.frame.symbol.kind is :declared
+    and callee.frame.symbol.names.last() is some(name)
+    and not is_exported(name)
+    and not release.may_mention(name)
+    and origins.look_up(release, callee.frame, callee.origin) is :found(_)
+}
+
+// Code that runs with no call of it in the source.
+pub spec fn is_implicit(frame: Frame) -> Bool {
+  frame.symbol.package == "runtime"
+    or frame.symbol.package.starts_with("internal/")
+    or frame.file == "<autogenerated>"
+    or frame.symbol.names == ["init"]
+}
+
+spec fn name_of(call: Call) -> Text? {
+  match call {
+    :plain(name) | :imported(_, name) | :member(name) => name
+    :closure | :value => none
+  }
+}
+
+// A name that doesn't begin with an ASCII letter or an underscore counts as exported.
+spec fn is_exported(name: Str) -> Bool {
+  name.is_empty() or not ('a' <= name[0] <= 'z' or name[0] == '_')
 }
 
 // The compiler adds these calls itself: to panic, allocate, compare values or fill a large map.

@@ -25,6 +25,67 @@ pub fn check(release: Release, frames: [Frame], found: [Origin], at: Size) -> Fi
   claim if found[at] is :outside { result is :unchecked }
   claim if result is :contradicts(:no_call(_)) { at > 0 and frames[at].calls_previous }
 
+  spec lookup = origins.look_up(release, frames[at], found[at])
+  spec codes = codes_at(release, lookup, frames[at].line)
+  spec is_trusted =
+    not frames[at].is_interrupted and not release.is_linked(frames[at].symbol.function_name())
+
+  // Any other frame is checked, unless a signal stopped it or the linker may have renamed it.
+  claim if is_trusted { (result is :unchecked) == (lookup is :unchecked) }
+  claim if not is_trusted { result is not :contradicts(_) }
+
+  // "No such file" and "isn't code" are said exactly when they're so.
+  claim (result is :contradicts(:no_file)) == (is_trusted and lookup is :missing)
+  claim (result is :contradicts(:no_code))
+    == (is_trusted and lookup is :found(_) and codes.is_empty())
+
+  // "That line is in X" names a function on the line, and the frame's own function isn't there.
+  claim if result is :contradicts(:other_function(name)) {
+    lookup is :found(path)
+      and codes.all(code => not is_surely_in(release, path, code, frames[at]))
+      and any code in codes {
+        function = owner(release, path, code).full_name()
+        name == if code.is_closure { "a closure in " + function } else { function }
+      }
+  }
+
+  // A frame only gets past that if its line has code that may be its function's.
+  claim if result is :fits(..) | :contradicts(:no_call(_)) {
+    lookup is :found(path) and any code in codes {
+      may_be_in(release, path, code, frames[at])
+        and if result is :fits(..) { result == :fits(path, code.function, code.statement) }
+    }
+  }
+
+  // "Can't call X" names the next frame, which none of the function's calls on the line leads to.
+  claim if result is :contradicts(:no_call(name)) {
+    next = frames[at - 1]
+    name == next.function
+      and not calls.is_implicit(next)
+      and lookup is :found(path)
+      and every code in codes {
+        if is_surely_in(release, path, code, frames[at]) {
+          not code.calls.any(call => calls.leads_to(release, path, call, next.symbol))
+        }
+      }
+  }
+
+  // A caller only fits if its line, or a call that its function has deferred, could call the next
+  // frame. If it was inlined, another function may have deferred that. A generic function's wrapper
+  // needs no call.
+  claim if result is :fits(path, function, _) and at > 0 and frames[at].calls_previous {
+    callee = Callee { frame: frames[at - 1], origin: found[at - 1] }
+    deferred = release.indexed_file(path).functions[function].after_recover
+    frames[at].is_interrupted
+      or (frames[at].is_inlined and is_deferred_somewhere(release, callee))
+      or (frames[at].function == callee.frame.function and frames[at].function.contains("[...]"))
+      or calls.could_call(release, path, deferred, callee)
+      or codes.any(code => {
+        may_be_in(release, path, code, frames[at])
+          and calls.could_call(release, path, code.calls, callee)
+      })
+  }
+
   frame = frames[at]
   fit = place(release, frame, found[at])
 
@@ -43,6 +104,59 @@ pub fn check(release: Release, frames: [Frame], found: [Origin], at: Size) -> Fi
     or may_follow_recover(release, frames[at..], found[at..], callee)
 
   if could_call { fit } else { :contradicts(:no_call(callee.frame.function)) }
+}
+
+spec fn codes_at(release: Release, lookup: origins.Lookup, line: Int) -> [Code] {
+  :found(path) = lookup else return []
+  file = release.file(path) else return []
+  if line < 1 or line > file.lines.size { [] } else { file.lines[line - 1][..] }
+}
+
+spec fn owner(release: Release, path: Str, code: Code) -> Function {
+  release.indexed_file(path).functions[code.function]
+}
+
+spec fn is_deferred_somewhere(release: Release, callee: Callee) -> Bool {
+  any path: Text {
+    release.file(path) is some(file)
+      and file.functions.any(
+        function => calls.could_call(release, path, function.after_recover, callee)
+      )
+  }
+}
+
+// The frame has the name that Go gives this code. A closure's name may have others before it.
+spec fn is_surely_in(release: Release, path: Str, code: Code, frame: Frame) -> Bool {
+  Function { receiver, name, .. } = owner(release, path, code)
+  names = frame.symbol.names
+  has_names = names.has(name) and (receiver.is_empty() or names.has(receiver))
+  match frame.symbol.kind {
+    :declared if receiver.is_empty() => not code.is_closure and names == [name]
+    :declared => not code.is_closure
+      and names is [printed, method]
+      and method == name
+      and (printed == receiver or release.is_alias(receiver))
+
+    :closure => code.is_closure and has_names
+    :loop_body => has_names
+  }
+}
+
+// The frame has the function's name and its receiver's, unless brackets may hide them. It isn't
+// taken for the function around a closure, or the other way round.
+spec fn may_be_in(release: Release, path: Str, code: Code, frame: Frame) -> Bool {
+  Function { receiver, name, .. } = owner(release, path, code)
+  names = frame.symbol.names
+  has_receiver = receiver.is_empty() or names.has(receiver) or release.is_alias(receiver)
+  if frame.symbol.kind is :declared {
+    not code.is_closure
+      and names.last() == name
+      and has_receiver
+      and (names.size == 1) == receiver.is_empty()
+  } else {
+    ((names.has(name) and has_receiver) or frame.function.contains("[...]"))
+      and (code.is_closure or frame.symbol.kind is :loop_body or names.last() == name)
+  }
 }
 
 // Finds the statement that a frame points to, without looking at any other frame.
@@ -74,7 +188,20 @@ fn line_could_call(release: Release, path: Str, frame: Frame, callee: Callee) ->
 // After a recover, Go reports a function's remaining deferred calls at whichever line it compiled
 // last. That may be any of the function's lines, or a line of something that was inlined into it.
 fn may_follow_recover(release: Release, callers: [Frame], found: [Origin], callee: Callee) -> Bool {
+  claim if result { is_deferred_somewhere(release, callee) }
+  claim if result and not callers[0].is_inlined {
+    place(release, callers[0], found[0]) is :fits(path, function, _)
+      and calls.could_call(
+        release,
+        path,
+        release.indexed_file(path).functions[function].after_recover,
+        callee,
+      )
+  }
+
   for at, frame in callers {
+    invariant at == 0 or callers[0].is_inlined
+
     if place(release, frame, found[at]) is :fits(path, function, _) {
       deferred = release.indexed_file(path).functions[function].after_recover
       if calls.could_call(release, path, deferred, callee) { return true }
