@@ -29,6 +29,9 @@ pub data Finding {
 }
 
 pub fn examine(all: [Release], log: Str, trace: Trace, edit names: Names) -> Finding {
+  proved require statements.is_for(names, all)
+  claim statements.is_for(names, all)
+
   // A release is listed exactly when no frame contradicts it.
   claim every index in 0..all.size {
     result.candidates.releases.has(index) == every at in 0..trace.frames.size {
@@ -100,8 +103,13 @@ fn sites_in(
   crashed_at: Size,
   edit names: Names,
 ) -> (List<Site>, List<Text>) {
+  proved require statements.is_for(names, all)
+  claim statements.is_for(names, all)
+
   var sites = List<Site>(), texts = List<Text>()
   for release in candidates.releases {
+    invariant statements.is_for(names, all)
+
     :fits(path, function, statement) = frames.check(all[release], stack, found, crashed_at) else {
       sites.push_unique(site_of_frame(stack[crashed_at]))
       continue

@@ -46,6 +46,8 @@ fn analyze(options: Options) -> Text {
   all = read_releases(options)
   var counted = Tally.new(keeps_every_trace: options.every_trace), names = statements.Names.new()
   inputs.each_trace(options.traces.path(), label(options.traces.text()), (log, trace) => {
+    invariant statements.is_for(names, all)
+
     counted.add(findings.examine(all, log, trace, edit names))
   })
 

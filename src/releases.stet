@@ -28,6 +28,15 @@ pub type Release {
       and file.aliases.all(name => @aliases.has(name))
   }
 
+  // Each file is listed once, under its own folder.
+  claim every path, _ in @files {
+    @paths_by_folder.get(parent(path)) is some(paths) and paths.has(path)
+  }
+  claim every folder, paths in @paths_by_folder {
+    paths.all_distinct(path => path)
+      and paths.all(path => @files.has(path) and parent(path) == folder)
+  }
+
 pub fn Release.new(name: Str, go_mod: GoMod) -> Release {
   Release { name, module: go_mod.module, required: Set.of(go_mod.required) }
 }
@@ -41,7 +50,7 @@ pub fn Release.add_file(edit self, path: Str, take file: Frozen<SourceFile>) {
   @mentions.extend(file.mentions + file.linked)
   @aliases.extend(file.aliases)
   if file.renumbers_lines { @renumbered.add(parent(path)) }
-  @paths_by_folder.get_or_insert(parent(path), []).push(path)
+  if not @files.has(path) { @paths_by_folder.get_or_insert(parent(path), []).push(path) }
   @files[path] = file
 }
 
@@ -118,6 +127,11 @@ pub fn Release.indexed_file(self, path: Str) -> read SourceFile {
 }
 
 pub fn Release.paths_in(self, folder: Str) -> [Text] {
+  claim result.all_distinct(path => path)
+  claim every path: Text {
+    result.has(path) == (@file(path) is not none and parent(path) == folder)
+  }
+
   if @paths_by_folder.get(folder) is some(paths) { paths[..] } else { [] }
 }
 
