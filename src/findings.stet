@@ -2,9 +2,11 @@
 import ./frames { Mismatch }
 import ./origins { Origin }
 import ./releases { Release }
-import ./statements { Names, Position, StatementId }
+import ./statements { Names, Position, Repeat, StatementId }
 import ./traces { Frame, Trace }
 import ./verdicts { Candidates, Verdict }
+
+part proofs/findings
 
 // Where a trace crashed.
 pub type Site =
@@ -53,6 +55,29 @@ pub fn examine(all: [Release], log: Str, trace: Trace, edit names: Names) -> Fin
           == :contradicts(objection.why)
     }
   }
+
+  // A trace is certain exactly when one release is left, and some frame was found in its source.
+  spec possible = result.candidates.releases
+  claim possible.strictly_sorted((a, b) => a < b) and possible.all(release => release < all.size)
+  claim (result.candidates.certainty is :unmatched) == possible.is_empty()
+  claim (result.candidates.certainty is :certain)
+    == (possible is [only] and any at in 0..trace.frames.size {
+      frames.check(all[only], trace.frames, origins.find(all, trace.frames), at) is :fits(..)
+    })
+
+  // Its sites are what its crash frame points to in the possible releases, each once and in order.
+  spec crash_at =
+    crash_frame_index(trace.frames[..trace.crashed_count], origins.find(all, trace.frames))
+  claim result.crash_frame == trace.frames[crash_at]
+  claim are_sites_of(
+    result.sites,
+    all,
+    possible,
+    trace.frames,
+    origins.find(all, trace.frames),
+    crash_at,
+  )
+  claim result.log == log and result.log_line == trace.log_line and result.message == trace.message
 
   stack = trace.frames
   found = origins.find(all, stack)
@@ -104,11 +129,24 @@ fn sites_in(
   edit names: Names,
 ) -> (List<Site>, List<Text>) {
   proved require statements.is_for(names, all)
+  proved require every release in candidates.releases { release < all.size }
+  proved require crashed_at < stack.size and found.size == stack.size
   claim statements.is_for(names, all)
+  claim are_sites_of(result.0, all, candidates.releases, stack, found, crashed_at)
 
   var sites = List<Site>(), texts = List<Text>()
-  for release in candidates.releases {
+  for at, release in candidates.releases {
     invariant statements.is_for(names, all)
+    invariant sites.all_distinct(site => site)
+    invariant every site in sites {
+      any done in 0..at {
+        site == site_in(all, candidates.releases[done], stack, found, crashed_at)
+      }
+    }
+
+    invariant every done in 0..at {
+      sites.has(site_in(all, candidates.releases[done], stack, found, crashed_at))
+    }
 
     :fits(path, function, statement) = frames.check(all[release], stack, found, crashed_at) else {
       sites.push_unique(site_of_frame(stack[crashed_at]))
@@ -123,8 +161,58 @@ fn sites_in(
   }
 
   if sites.is_empty() { sites.push(site_of_frame(stack[crashed_at])) }
-  sites.sort_by(site => "{site}")
+  sites.sort_by(site => sort_key(site))
   (sites, texts)
+}
+
+// No two sites have one key, so the same sites always come in the same order.
+fn sort_key(site: Site) -> (Int, Str, Str, Str, Str, Str, Int) {
+  match site {
+    :frame(function, file_name, line) => (0, function, file_name, "", "", "", line)
+    :statement(StatementId { scope, text, repeat }) => {
+      (kind, landmark, number): (Int, Str, Int) = match repeat {
+        none => (1, "", 0)
+        some(Repeat { landmark: none, number }) => (2, "", number)
+        some(Repeat { landmark: some(above), number }) => (3, above, number)
+      }
+
+      (kind, scope.folder, scope.receiver, scope.function, text, landmark, number)
+    }
+  }
+}
+
+spec fn are_sites_of(
+  sites: [Site],
+  all: [Release],
+  possible: [Size],
+  stack: [Frame],
+  found: [Origin],
+  at: Size,
+) -> Bool {
+  if possible.is_empty() { return sites == [frame_site(stack[at])] }
+
+  is_in_order(sites)
+    and (every site in sites {
+      any release in possible { site == site_in(all, release, stack, found, at) }
+    })
+    and every release in possible { sites.has(site_in(all, release, stack, found, at)) }
+}
+
+spec fn is_in_order(sites: [Site]) -> Bool {
+  sites.all_distinct(site => site) and sites.sorted((a, b) => sort_key(a) < sort_key(b))
+}
+
+// What the frame at index `at` points to in one release.
+spec fn site_in(all: [Release], release: Size, stack: [Frame], found: [Origin], at: Size) -> Site {
+  match frames.check(all[release], stack, found, at) {
+    :fits(path, function, statement) =>
+      :statement(statements.identify(all, Position { release, path, function, statement }))
+    else => frame_site(stack[at])
+  }
+}
+
+spec fn frame_site(frame: Frame) -> Site {
+  :frame(frame.function, releases.file_name(frame.file), frame.line)
 }
 
 fn site_of_frame(frame: Frame) -> Site {
@@ -135,6 +223,17 @@ fn site_of_frame(frame: Frame) -> Site {
 // comes second. Otherwise every crash would be the statement that logs it or panics again.
 fn crash_frame_index(stack: [Frame], found: [Origin]) -> Size {
   require 1 <= stack.size <= found.size
+  claim result < stack.size
+
+  // If the app has a frame below every panic, it's the innermost of those.
+  claim every at in 0..stack.size {
+    if found[at] is not :outside and is_below_panics(stack, at) {
+      result <= at and found[result] is not :outside and is_below_panics(stack, result)
+    }
+  }
+
+  // It's never someone else's frame while the app has one.
+  claim if found[result] is :outside { found[..stack.size].all(origin => origin is :outside) }
 
   start = if stack.find_last_where(frame => frame.function == "panic") is some(at) {
     at + 1
@@ -155,4 +254,8 @@ fn crash_frame_index(stack: [Frame], found: [Origin]) -> Size {
   }
 
   0
+}
+
+spec fn is_below_panics(stack: [Frame], at: Int) -> Bool {
+  stack[at..].all(frame => frame.function != "panic")
 }

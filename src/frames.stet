@@ -57,6 +57,12 @@ pub fn check(release: Release, frames: [Frame], found: [Origin], at: Size) -> Fi
     }
   }
 
+  claim if result is :fits(path, function, statement) {
+    release.file(path) is some(file)
+      and file.functions.get(function) is some(declared)
+      and statement < declared.statements.size
+  }
+
   // "Can't call X" names the next frame, which none of the function's calls on the line leads to.
   claim if result is :contradicts(:no_call(name)) {
     next = frames[at - 1]

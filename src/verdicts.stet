@@ -30,6 +30,14 @@ pub fn judge_all(all: [Release], stack: [Frame], found: [Origin]) -> List<Verdic
     }
   }
 
+  // A release that's left only counts as fitting if one of the frames was found in its source.
+  claim every index in 0..all.size {
+    if result[index] is not :ruled_out(..) {
+      (result[index] is :fits)
+        == any at in 0..stack.size { frames.check(all[index], stack, found, at) is :fits(..) }
+    }
+  }
+
   all.map(release => judge(release, stack, found))
 }
 
@@ -43,8 +51,9 @@ fn judge(release: Release, stack: [Frame], found: [Origin]) -> Verdict {
     }
   }
 
-  claim if result is :fits {
-    any at in 0..stack.size { frames.check(release, stack, found, at) is :fits(..) }
+  claim if result is not :ruled_out(..) {
+    (result is :fits)
+      == any at in 0..stack.size { frames.check(release, stack, found, at) is :fits(..) }
   }
 
   var has_fit = false
@@ -71,6 +80,7 @@ pub fn candidates(verdicts: [Verdict]) -> Candidates {
   }
 
   claim every index in result.releases { index < verdicts.size }
+  claim result.releases.strictly_sorted((a, b) => a < b)
   claim (result.certainty is :unmatched) == result.releases.is_empty()
   claim (result.certainty is :certain) == (result.releases is [only] and verdicts[only] is :fits)
 
