@@ -74,15 +74,15 @@ fn skip_source(edit release: Release, path: Str, reason: Str) {
   release.add_unread_file(path)
 }
 
-// Passes each trace to `handle`, with the name of its log. `logs` is a file or a folder of them, or
-// none for standard input.
-pub fn each_trace<E>(logs: Path?, name: Str, handle: fn(Str, Trace) fails E) {
-  if logs is some(folder) and io.stat(folder)?.kind == :folder {
-    for entry in logs_in(folder) {
-      read_log(io.reader(entry.path), "{name}/{entry.name}", handle)
-    }
+// `path` is none for standard input.
+pub data LogFile { name: Text, path: Path? }
+
+// `path` is a log or a folder of them, or none for standard input.
+pub fn find_logs(path: Path?, name: Str) -> List<LogFile> {
+  if path is some(folder) and io.stat(folder)?.kind == :folder {
+    logs_in(folder).map(entry => LogFile { name: "{name}/{entry.name}", path: entry.path })
   } else {
-    read_log(io.reader_or_stdin(logs), name, handle)
+    [LogFile { name, path }]
   }
 }
 
@@ -110,21 +110,64 @@ fn identity(stat: io.Stat) -> (Int, Int) { (stat.device, stat.inode) }
 
 fn is_hidden(path: Str) -> Bool { releases.file_name(path).starts_with(".") }
 
-fn read_log<E>(take input: io.Reader, name: Str, handle: fn(Str, Trace) fails E) {
-  var reader = traces.Reader.new(), has_trace = false
+pub type OpenLog {
+  name: Text,
+  input: io.Reader,
+  reader: traces.Reader,
+  has_trace: Bool = false,
+  pub readonly has_ended: Bool = false,
+}
+
+pub fn open(log: LogFile) -> OpenLog {
+  claim if succeeds { not result.has_ended }
+
+  OpenLog { name: log.name, input: io.reader_or_stdin(log.path), reader: traces.Reader.new() }
+}
+
+// Returns none once there are no more.
+pub fn OpenLog.next_trace(edit self) -> Trace? {
+  // It returns each trace that's found, and it doesn't stop before the log does.
+  claim if succeeds { traces_found() == Int(result is not none) }
+  claim if succeeds and result is some(trace) { was_just_found(trace) }
+  claim if succeeds and result is none { @has_ended }
+  claim if succeeds and @has_ended and not old @has_ended {
+    last io.Reader.read_until returned none and traces.Reader.finish called
+  }
+
+  // No line is passed over.
+  claim if succeeds { traces.Reader.add_line.calls.size == lines_read() }
+
+  if @has_ended { return none }
   loop {
-    start = input.position()
-    line = input.read_until('\n') else break
-    has_line_end = input.position() - start > line.size
+    invariant traces_found() == 0 and traces.Reader.add_line.calls.size == lines_read()
+
+    start = @input.position()
+    line = @input.read_until('\n') else break
+    has_line_end = @input.position() - start > line.size
     text = line.utf8_lossy()
-    if reader.add_line(text.trim_prefix("\u{feff}"), has_line_end) is some(trace) {
-      has_trace = true
-      handle(name, trace)
+    if @reader.add_line(text.trim_prefix("\u{feff}"), has_line_end) is some(trace) {
+      @has_trace = true
+      return trace
     }
   }
 
-  if reader.finish() is some(trace) { return handle(name, trace) }
-  if not has_trace { warn("{name} has no trace") }
+  @has_ended = true
+  last = @reader.finish()
+  if last is none and not @has_trace { warn("{@name} has no trace") }
+  last
+}
+
+pub spec fn traces_found() -> Int {
+  traces.Reader.add_line.calls.count(call => call.result is some(some(_)))
+    + traces.Reader.finish.calls.count(call => call.result is some(some(_)))
+}
+
+pub spec fn was_just_found(trace: Trace) -> Bool {
+  last traces.Reader.add_line returned some(trace) or last traces.Reader.finish returned some(trace)
+}
+
+spec fn lines_read() -> Int {
+  io.Reader.read_until.calls.count(call => call.result is some(some(_)))
 }
 
 fn warn(message: Str) {

@@ -43,15 +43,65 @@ fn read_releases(options: Options) -> List<Release> {
 fn label(argument: Str) -> Str { argument.trim_suffix("/") }
 
 fn analyze(options: Options) -> Text {
+  // The report is on all the releases, and on a tally of all the logs.
+  claim if succeeds {
+    last read_releases returned all
+      and last inputs.find_logs returned logs
+      and last count_traces(given, read) returned counted
+      and identical(given, all)
+      and identical(read, logs)
+      and result == report.render(all, counted)
+  }
+
   all = read_releases(options)
-  var counted = Tally.new(keeps_every_trace: options.every_trace), names = statements.Names.new()
-  inputs.each_trace(options.traces.path(), label(options.traces.text()), (log, trace) => {
-    invariant statements.is_for(names, all)
+  logs = inputs.find_logs(options.traces.path(), label(options.traces.text()))
+  report.render(all, count_traces(all, logs, options.every_trace))
+}
 
-    counted.add(findings.examine(all, log, trace, edit names))
-  })
+fn count_traces(all: [Release], logs: [inputs.LogFile], keeps_every_trace: Bool) -> Tally {
+  // The logs are opened in turn, and each is read to its end.
+  claim before inputs.open(log) { identical(logs.get(inputs.open.calls.size), some(log)) }
+  claim if succeeds {
+    inputs.open.calls.size == logs.size and logs_ended() == logs.size
+  }
 
-  report.render(all, counted)
+  // Each trace that's found is examined against all the releases, and added once to the result.
+  claim before findings.examine(given, _, trace, _) {
+    identical(given, all) and last inputs.OpenLog.next_trace returned some(trace)
+  }
+
+  claim before Tally.add(_, finding) {
+    last findings.examine returned finding
+      and Tally.add.calls.size + 1 == inputs.traces_found()
+      and findings.examine.calls.size == inputs.traces_found()
+  }
+
+  claim if succeeds { result.trace_count == inputs.traces_found() }
+
+  var counted = Tally.new(keeps_every_trace), names = statements.Names.new()
+  for at, log in logs {
+    invariant statements.is_for(names, all) and counted.trace_count == inputs.traces_found()
+    invariant Tally.add.calls.size == counted.trace_count
+      and findings.examine.calls.size == counted.trace_count
+    invariant inputs.open.calls.size == at and logs_ended() == at
+
+    var input = inputs.open(log)
+    loop {
+      invariant statements.is_for(names, all) and counted.trace_count == inputs.traces_found()
+      invariant Tally.add.calls.size == counted.trace_count
+        and findings.examine.calls.size == counted.trace_count
+      invariant inputs.open.calls.size == at + 1 and logs_ended() == at
+
+      trace = input.next_trace() else break
+      counted.add(findings.examine(all, log.name, trace, edit names))
+    }
+  }
+
+  counted
+}
+
+spec fn logs_ended() -> Int {
+  inputs.OpenLog.next_trace.calls.count(call => call.result is some(none))
 }
 
 fn main() -> u8 {

@@ -58,6 +58,19 @@ pub fn Reader.new() -> Reader { Reader {} }
 // Returns a trace once this line shows that it has ended. `has_line_end` is false if the log stops
 // in the middle of the line.
 pub fn Reader.add_line(edit self, raw_line: Str, has_line_end: Bool) -> Trace? {
+  claim @line_number == old @line_number + 1
+
+  // The open trace is either returned or still open, and never both.
+  claim if result is some(ended) {
+    old @trace is some(open)
+      and is_part_of(ended, open)
+      and (@trace is none or @trace?.log_line == old @line_number)
+  }
+
+  claim if result is none and old @trace is some(open) {
+    @trace is some(grown) and is_part_of(open, grown)
+  }
+
   @line_number += 1
   line = raw_line.trim()
   indent = raw_line.size - raw_line.trim_start().size
@@ -77,7 +90,7 @@ pub fn Reader.add_line(edit self, raw_line: Str, has_line_end: Bool) -> Trace? {
   if is_crash_message(line) {
     @place = :message(Size(indent))
     @message = line
-    return @finish()
+    return @end_trace()
   }
 
   if line.is_empty() {
@@ -99,6 +112,20 @@ pub fn Reader.add_line(edit self, raw_line: Str, has_line_end: Bool) -> Trace? {
 
 // Returns the trace that's still open. Call it at the end of the log.
 pub fn Reader.finish(edit self) -> Trace? {
+  claim @trace is none and (result is none) == (old @trace is none)
+  claim if result is some(ended) { old @trace is some(open) and is_part_of(ended, open) }
+
+  @end_trace()
+}
+
+// They're one trace, though `part` may lack its last frames.
+spec fn is_part_of(part: Trace, whole: Trace) -> Bool {
+  part.log_line == whole.log_line
+    and part.message == whole.message
+    and part.frames.is_prefix_of(whole.frames)
+}
+
+fn Reader.end_trace(edit self) -> Trace? {
   @can_continue = false
   trace = try @trace.take()
   if replace(edit @offsets, :none_seen) != :missing_from_last_frame { return trace }
@@ -143,7 +170,7 @@ fn Reader.add_frame(
     trace.frames.push(frame)
     if has_crashed { trace.crashed_count += 1 }
   } else {
-    ended = @finish()
+    ended = @end_trace()
     message = replace(edit @message, "")
     @trace = Trace { log_line: @line_number - 1, message, frames: [frame], crashed_count: 1 }
   }
