@@ -19,6 +19,8 @@ pub fn read_release(
   default_module: Str?,
   edit parsed: ParsedFiles,
 ) -> Release {
+  claim if succeeds { result.name == name }
+
   entries = io.walk(folder, below => not releases.is_ignored_folder(below))
   go_mod = if entries.any(entry => entry.name == "go.mod") {
     go_mod.parse(io.read_text("{folder}/go.mod"))

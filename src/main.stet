@@ -26,6 +26,11 @@ Options is cli.Cli {
 type GivenTwice { name: Text }
 
 fn read_releases(options: Options) -> List<Release> {
+  // Every folder that's given is a release, under its own name.
+  claim if succeeds {
+    result.map(release => release.name) == options.folders.map(folder => "{label(folder.text())}")
+  }
+
   var all = List<Release>(), parsed: inputs.ParsedFiles = Map()
   for at, folder in options.folders {
     name = label(folder.text())
@@ -105,6 +110,11 @@ spec fn logs_ended() -> Int {
 }
 
 fn main() -> u8 {
+  // After an analysis, it only exits with 0 if it has printed the whole report, and nothing else.
+  claim every analyze(_) returned report {
+    if result == 0 { io.printed() == report.bytes }
+  }
+
   options = cli.read<Options>("crash-release") catch e { return cli.report(e) }
   output = analyze(options) catch e {
     message: Text = match e {

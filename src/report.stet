@@ -3,22 +3,55 @@ import printf
 import ./findings { Finding }
 import ./frames { Mismatch }
 import ./releases { Release }
-import ./tally { Crash, Tally }
+import ./tally { Crash, Row, Tally }
 import ./traces { Frame }
 import ./verdicts { Candidates, Certainty }
 
-// The commonest crash comes first. A tie keeps the order of the logs.
 pub fn render(all: [Release], counted: Tally) -> Text {
-  crashes = counted.crashes.values().sorted_by(crash => -crash.count())
-  totals = by_certainty(certainty => crashes.sum(crash => crash.count_of(certainty)))
-  trace_count = counted.trace_count.with_noun("trace", "traces")
-  var lines: List<Text> = [
-    "{trace_count} in {crashes.size.with_noun("crash", "crashes")} ({totals})",
-  ]
-  for at, crash in crashes { lines += describe_crash(all, at + 1, crash) }
+  // The totals come first, and then each crash, once. No line is left out.
+  spec wanted = [describe_totals(counted)] + describe_crashes(all, ranked(counted))
+  claim result == wanted.map(line => printable(line)).join("")
 
-  // Anyone who can crash the app can choose what's in a trace, so control characters are replaced.
-  lines.map(line => "{printf.replace_control_chars(line)}\n").join("")
+  var lines: List<Text> = [describe_totals(counted)]
+  lines += describe_crashes(all, ranked(counted))
+  lines.map(line => printable(line)).join("")
+}
+
+// Anyone who can crash the app can choose what's in a trace, so control characters are replaced.
+fn printable(line: Str) -> Text { "{printf.replace_control_chars(line)}\n" }
+
+fn describe_totals(counted: Tally) -> Text {
+  // The numbers are the tally's.
+  spec totals = counts_text(
+    tally.total_with(counted, :certain),
+    tally.total_with(counted, :ambiguous),
+    tally.total_with(counted, :unmatched),
+  )
+  spec traces = with_noun(counted.trace_count, "trace", "traces")
+  claim result
+    == traces + " in " + with_noun(counted.crashes.size, "crash", "crashes") + " (" + totals + ")"
+
+  counts = by_certainty(certainty => counted.count_of(certainty))
+  prove counts == totals
+  trace_count = counted.trace_count.with_noun("trace", "traces")
+  "{trace_count} in {counted.crashes.size.with_noun("crash", "crashes")} ({counts})"
+}
+
+fn describe_crashes(all: [Release], crashes: [Crash]) -> List<Text> {
+  claim result
+    == range_list(0, crashes.size).flat_map(at => describe_crash(all, at + 1, crashes[at]))
+
+  var lines = List<Text>()
+  for at, crash in crashes { lines += describe_crash(all, at + 1, crash) }
+  lines
+}
+
+// The commonest crash comes first. A tie keeps the order of the logs.
+fn ranked(counted: Tally) -> List<Crash> {
+  claim is_permutation(result, counted.crashes.values())
+  claim result.sorted((a, b) => tally.traces_in(a) > tally.traces_in(b))
+
+  counted.crashes.values().sorted_by(crash => -crash.count())
 }
 
 fn by_certainty(count_of: fn(Certainty) -> Int) -> Text {
@@ -26,14 +59,34 @@ fn by_certainty(count_of: fn(Certainty) -> Int) -> Text {
 }
 
 fn describe_crash(all: [Release], number: Int, crash: Crash) -> List<Text> {
+  // It begins with the crash's own counts.
+  spec traces = with_noun(tally.traces_in(crash), "trace", "traces")
+  spec totals = counts_text(
+    tally.traces_with(crash, :certain),
+    tally.traces_with(crash, :ambiguous),
+    tally.traces_with(crash, :unmatched),
+  )
+  claim result[1] == "Crash {number}: " + traces + " (" + totals + ")"
+
+  // After its statement come its possible releases, and then each of its rows, once.
+  claim result[2..]
+    == describe_site(crash)
+      + ["  possible releases: {names(all, possible_releases(crash))}"]
+      + rows_of(crash).flat_map(row => describe_row(all, row.key, row.value))
+
   counts = by_certainty(certainty => crash.count_of(certainty))
-  first = crash.rows.values()[0].examples[0]
   var lines: List<Text> = [
     "",
     "Crash {number}: {crash.count().with_noun("trace", "traces")} ({counts})",
-    "  in {first.crash_frame.function}",
   ]
+  lines += describe_site(crash)
+  lines.push("  possible releases: {names(all, possible_releases(crash))}")
+  lines + rows_of(crash).flat_map(row => describe_row(all, row.key, row.value))
+}
 
+fn describe_site(crash: Crash) -> List<Text> {
+  first = crash.rows.values()[0].examples[0]
+  var lines: List<Text> = ["  in {first.crash_frame.function}"]
   for at, text in first.statement_texts {
     lines.push("  {if at == 0 { "at" } else { "or" }} {shortened(text)}")
   }
@@ -42,23 +95,50 @@ fn describe_crash(all: [Release], number: Int, crash: Crash) -> List<Text> {
     lines.push("  {if first.sites.size == 1 { "at" } else { "or" }} a line with no source to go by")
   }
 
-  possible = crash.rows.keys().flat_map(candidates => candidates.releases)
-  lines.push("  possible releases: {names(all, Set.of(possible).keys().sorted())}")
+  lines
+}
 
-  rows = crash.rows.entry_list().sorted_by(row => (Int(row.key.certainty), row.key.releases[..]))
-  for row in rows {
-    lines.push(
-      "  {row.value.count.with_commas()} {row.key.certainty.name}: {names(all, row.key.releases)}"
-    )
-    for example in row.value.examples { lines += describe_trace(all, example) }
-    unlisted = row.value.count - row.value.examples.size
-    if unlisted > 0 { lines.push("    and {unlisted.with_commas()} more") }
+fn possible_releases(crash: Crash) -> List<Size> {
+  // A release is listed, once, exactly when it could have produced one of the crash's traces.
+  claim result.all_distinct(release => release)
+  claim every release: Size {
+    result.has(release) == any candidates, _ in crash.rows { candidates.releases.has(release) }
   }
 
+  Set.of(crash.rows.keys().flat_map(candidates => candidates.releases)).keys().sorted()
+}
+
+fn rows_of(crash: Crash) -> List<MapEntry<Candidates, Row>> {
+  claim is_permutation(result, crash.rows.entry_list())
+
+  crash.rows.entry_list().sorted_by(row => (Int(row.key.certainty), row.key.releases[..]))
+}
+
+fn describe_row(all: [Release], candidates: Candidates, row: Row) -> List<Text> {
+  // It has its own count, certainty and releases, and then its examples.
+  spec listed = names(all, candidates.releases)
+  claim result[0] == "  {row.count.with_commas()} {word_for(candidates.certainty)}: {listed}"
+  claim row.examples.flat_map(example => describe_trace(all, example)).is_prefix_of(result[1..])
+
+  var lines: List<Text> = [
+    "  {row.count.with_commas()} {candidates.certainty.name}: {names(all, candidates.releases)}",
+  ]
+  lines += row.examples.flat_map(example => describe_trace(all, example))
+  unlisted = row.count - row.examples.size
+  if unlisted > 0 { lines.push("    and {unlisted.with_commas()} more") }
   lines
 }
 
 fn describe_trace(all: [Release], finding: Finding) -> List<Text> {
+  // Each release that's ruled out is named, with the frame that contradicts it.
+  claim result.size == finding.objections.size + 1
+  claim every at, objection in finding.objections {
+    Frame { function, file, line, .. } = objection.frame
+    (release, file_name) = (all[objection.release].name, releases.file_name(file))
+    result[at + 1]
+      == "      not {release}: {function} at {file_name}:{line}: {reason(objection.why)}"
+  }
+
   message = if finding.message.is_empty() { "" } else { ": {shortened(finding.message)}" }
   heading = "    {finding.log}:{finding.log_line}: {location(finding.crash_frame)}{message}"
   [heading] + finding.objections.map(objection => {
@@ -68,6 +148,8 @@ fn describe_trace(all: [Release], finding: Finding) -> List<Text> {
 }
 
 fn names(all: [Release], indexes: [Size]) -> Text {
+  claim if not indexes.is_empty() { result == indexes.map(index => all[index].name).join(", ") }
+
   if indexes.is_empty() { "none" } else { indexes.map(index => "{all[index].name}").join(", ") }
 }
 
@@ -86,4 +168,26 @@ const max_shown_bytes = 160
 
 fn shortened(text: Str) -> Text {
   if text.size <= max_shown_bytes { text } else { "{text.first_bytes(max_shown_bytes)}..." }
+}
+
+// These are for claims, whose numbers have no limit.
+spec fn with_noun(count: Int, one: Str, many: Str) -> [u8] {
+  decimal_with_commas(count) + " " + if count == 1 { one } else { many }
+}
+
+spec fn counts_text(certain: Int, ambiguous: Int, unmatched: Int) -> [u8] {
+  decimal_with_commas(certain)
+    + " certain, "
+    + decimal_with_commas(ambiguous)
+    + " ambiguous, "
+    + decimal_with_commas(unmatched)
+    + " unmatched"
+}
+
+spec fn word_for(certainty: Certainty) -> Str {
+  match certainty {
+    :certain => "certain"
+    :ambiguous => "ambiguous"
+    :unmatched => "unmatched"
+  }
 }

@@ -6,6 +6,11 @@ import ./verdicts { Candidates, Certainty }
 pub data Row { count: Int, examples: List<Finding> }
 
 pub type Crash { pub readonly rows: Map<Candidates, Row> = Map() }
+  // A row is never empty, and its examples are traces that it counts.
+  claim every candidates, row in @rows {
+    1 <= row.examples.size <= row.count
+      and row.examples.all(example => example.candidates == candidates)
+  }
 
 pub fn Crash.count(self) -> Int {
   claim result == traces_in(self)
@@ -27,14 +32,36 @@ pub type Tally {
   // The crashes' counts add up to the number of traces.
   claim @trace_count == @crashes.values().sum(crash => traces_in(crash))
 
+  // What's shown of a crash comes from its own traces.
+  claim every sites, crash in @crashes {
+    crash.rows.size > 0 and every _, row in crash.rows {
+      row.examples.all(example => example.sites == sites)
+        and row.examples.size == if @keeps_every_trace { row.count } else { 1 }
+    }
+  }
+
 pub fn Tally.new(keeps_every_trace: Bool) -> Tally {
   claim result.trace_count == 0 and result.crashes.is_empty()
 
   Tally { keeps_every_trace }
 }
 
+pub fn Tally.count_of(self, certainty: Certainty) -> Int {
+  claim result == total_with(self, certainty)
+
+  var total = 0
+  for _, crash in @crashes { total += crash.count_of(certainty) }
+  total
+}
+
 pub fn Tally.add(edit self, finding: Finding) {
   claim @trace_count == old @trace_count + 1
+
+  // The totals count a trace as certain only if its finding is.
+  claim every certainty: Certainty {
+    total_with(self, certainty)
+      == total_with(old self, certainty) + Int(certainty == finding.candidates.certainty)
+  }
 
   // A trace is counted once, under its own crash and its own releases, and no other count changes.
   claim every sites: List<Site> {
@@ -52,6 +79,10 @@ pub fn Tally.add(edit self, finding: Finding) {
 
 fn Crash.add(edit self, finding: Finding, keeps_every_trace: Bool) {
   claim traces_in(self) == traces_in(old self) + 1
+  claim every candidates: Candidates {
+    (@rows.get(candidates)?.count else 0)
+      == ((old @rows).get(candidates)?.count else 0) + Int(candidates == finding.candidates)
+  }
 
   // A trace adds only to the count for its own certainty, so an ambiguous one is never certain.
   claim every certainty: Certainty {
@@ -70,9 +101,13 @@ spec fn count_in(tally: Tally, sites: List<Site>, candidates: Candidates) -> Int
   crash.rows.get(candidates)?.count else 0
 }
 
-spec fn traces_in(crash: Crash) -> Int { crash.rows.values().sum(row => row.count) }
+pub spec fn total_with(tally: Tally, certainty: Certainty) -> Int {
+  tally.crashes.values().sum(crash => traces_with(crash, certainty))
+}
 
-spec fn traces_with(crash: Crash, certainty: Certainty) -> Int {
+pub spec fn traces_in(crash: Crash) -> Int { crash.rows.values().sum(row => row.count) }
+
+pub spec fn traces_with(crash: Crash, certainty: Certainty) -> Int {
   crash.rows.entry_list()
     .sum(row => if row.key.certainty == certainty { row.value.count } else { 0 })
 }
