@@ -41,7 +41,8 @@ Releases
   body, or a package that has a //line directive which names a Go file.
 - A Go file that can't be parsed gets a warning, and rules nothing out. Since it might declare
   anything, that release's calls are checked less strictly.
-- Build tags are ignored, and so are types: `x.Total()` could call any method named Total.
+- Build tags are ignored, and so are types: `x.Total()` could call any method named Total. So
+  could `log.Total()`, unless the import that ends in /log is known to be named log.
 - The same folder can't be given twice.
 
 Groups

@@ -44,6 +44,7 @@ pub spec fn leads_to(release: Release, path: Str, call: Call, symbol: Symbol) ->
 
     :imported(package, name) => (symbol.names == [name] and symbol.package == package)
       or (release.owns(package) and release.may_be_variable(name) and is_value)
+      or (symbol.names.last() == name and not is_named_as_its_folder(release, package))
 
     :member(name) => symbol.names.last() == name
       or (release.may_be_variable(name) and is_value)
@@ -55,7 +56,9 @@ pub spec fn leads_to(release: Release, path: Str, call: Call, symbol: Symbol) ->
 pub spec fn leads_elsewhere(release: Release, call: Call, symbol: Symbol) -> Bool {
   name_of(call) != symbol.names.last() and match call {
     :plain(name) => not release.may_be_variable(name)
-    :imported(package, name) => release.owns(package) and not release.may_be_variable(name)
+    :imported(package, name) => release.owns(package)
+      and is_named_as_its_folder(release, package)
+      and not release.may_be_variable(name)
     :member(name) => not is_exported(name) and not release.may_be_variable(name)
     :closure | :value => false
   }
@@ -106,18 +109,48 @@ fn could_reach(release: Release, path: Str, call: Call, callee: Callee) -> Bool 
     :plain(name) => (is_function(symbol, name) and symbol.package == release.package_of(path))
       or may_be_in_variable(release, name, callee)
 
-    :imported(package, name) => (is_function(symbol, name) and is_package(symbol, package))
-      or if release.owns(package) {
-        may_be_in_variable(release, name, callee)
-      } else {
-        may_be_their_variable(release, package, name) and may_be_handed_out(release, callee)
-      }
+    :imported(package, name) => import_could_reach(release, package, name, callee)
+      or (member_could_reach(release, name, callee)
+        and not is_named_as_its_folder(release, package))
 
-    // An exported name may be a field of another module's type.
-    :member(name) => symbol.names.last() == name
-      or may_be_in_variable(release, name, callee)
-      or (may_be_exported(name) and may_be_handed_out(release, callee))
+    :member(name) => member_could_reach(release, name, callee)
   }
+}
+
+fn import_could_reach(release: Release, package: Str, name: Str, callee: Callee) -> Bool {
+  symbol = callee.frame.symbol
+  (is_function(symbol, name) and is_package(symbol, package))
+    or if release.owns(package) {
+      may_be_in_variable(release, name, callee)
+    } else {
+      may_be_their_variable(release, package, name) and may_be_handed_out(release, callee)
+    }
+}
+
+// An exported name may be a field of another module's type.
+fn member_could_reach(release: Release, name: Str, callee: Callee) -> Bool {
+  callee.frame.symbol.names.last() == name
+    or may_be_in_variable(release, name, callee)
+    or (may_be_exported(name) and may_be_handed_out(release, callee))
+}
+
+// The index takes log.Print() for a call into the import whose path ends in /log. If that package
+// has another name, log is something else, such as a variable in another file.
+fn is_named_as_its_folder(release: Release, package: Str) -> Bool {
+  name = releases.file_name(package)
+  :own(folder) = release.supplier(package) else {
+    return is_standard(release, package) and name != "v2"  // as in math/rand/v2
+  }
+
+  // A generator in package main may share the folder.
+  release.paths_in(folder).all(path => {
+    declared = release.indexed_file(path).package_name
+    declared == name or declared == "main"
+  })
+}
+
+fn is_standard(release: Release, package: Str) -> Bool {
+  release.supplier(package) is :unknown and not package.cut('/').0.has('.')
 }
 
 fn is_function(symbol: Symbol, name: Str) -> Bool { symbol.names is [only] and only == name }
@@ -133,8 +166,7 @@ fn may_be_in_variable(release: Release, name: Str, callee: Callee) -> Bool {
 
 // flag.Usage is the only variable that the standard library exports for calling.
 fn may_be_their_variable(release: Release, package: Str, name: Str) -> Bool {
-  is_standard = release.supplier(package) is :unknown and not package.cut('/').0.has('.')
-  not is_standard or (package == "flag" and name == "Usage")
+  not is_standard(release, package) or (package == "flag" and name == "Usage")
 }
 
 // Returns true if one of the release's variables could hold the callee. The program that uses the

@@ -8,7 +8,13 @@ const cart = """
 
 // A name that starts with a slash is in the app.
 fn reaches(call: Call, function: Str) -> Bool {
-  all = [release_of("v1", [("cart/cart.go", cart), ("tax/tax.go", "package tax")])]
+  all = [
+    release_of("v1", [
+      ("cart/cart.go", cart),
+      ("tax/tax.go", "package tax"),
+      ("log/log.go", "package applog"),
+    ]),
+  ]
   name = if function.starts_with("/") { "a.io/shop{function}" } else { "{function}" }
   file = if function.starts_with("/tax") { "tax/tax.go" } else { "cart/cart.go" }
   frames = trace_of(["{name} /b/{file}:1"]).frames
@@ -43,6 +49,13 @@ test "another module's name may be a variable" {
   call: Call = each(:member("Run"), :imported("b.io/x", "Run"), :imported("flag", "Usage"))
   expect reaches(call, each("/cart.Pay.func1", "/cart.passed", "b.io/x.add"))
   expect not reaches(call, each("/cart.neverPassed", "/tax.Add"))
+}
+
+test "an import that goes by another name leaves its folder's name free for a variable" {
+  call = Call.imported(each("a.io/shop/log", "b.io/log", "math/rand/v2"), "print")
+  expect reaches(call, "/cart.logger.print")
+  expect not reaches(call, "/cart.logger.flush")
+  expect not reaches(:imported(each("a.io/shop/tax", "log"), "print"), "/cart.logger.print")
 }
 
 test "a literal or a wrapper reaches only closures" {
