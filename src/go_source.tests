@@ -44,6 +44,50 @@ test "each line belongs to its innermost statement" {
   ]
 }
 
+test "each statement in a loop, a switch or a select is one of its own, and so is each heading" {
+  source = """
+    func f() \{
+    again:
+      for at := 0; at < n; at++ \{
+        switch kind := kinds[at]; kind \{
+        case 1, 2:
+          a()
+          b()
+        }
+        switch x.(type) \{
+        default:
+          c()
+        }
+        select \{
+        case jobs <-
+          next():
+          d()
+        }
+      }
+      for range xs \{
+        e()
+      }
+    }
+    """
+
+  expect GoSource.parse("package shop\n{source}").functions[0].statements == [
+    "func f()",
+    "for at := 0; at < n; at++",
+    "switch kind := kinds[at]; kind",
+    "case 1, 2",
+    "a()",
+    "b()",
+    "switch x.(type)",
+    "default",
+    "c()",
+    "select",
+    "case jobs <- next()",
+    "d()",
+    "for range xs",
+    "e()",
+  ]
+}
+
 test "a literal's lines aren't those of the function around it" {
   expect describe("var hook = wrap(func() \{\n  run()\n})\nfunc one() int \{ return 1 }") == [
     ".init: hook = wrap(func() \{}) | .init closure: hook = wrap(func() \{})",
@@ -69,6 +113,8 @@ test "each form of call" {
   cases: List<(Str, Call)> = [
     ("total()", :plain("total")),
     ("Map[int, string](nil)", :plain("Map")),
+    ("(total)()", :plain("total")),
+    ("(*Cart).Price(cart)", :member("Price")),
     ("rand.Int()", :imported("math/rand", "Int")),
     ("text.Cut()", :imported("strings", "Cut")),
     ("os.Exit()", :member("Exit")),
@@ -84,6 +130,11 @@ test "each form of call" {
   }
 }
 
+test "an import's own name comes before another's folder" {
+  expect calls_by_line("import (log \"b.io/zap\"; \"b.io/log\")\nfunc f() \{ log.Print() }")[1]
+    == [:imported("b.io/zap", "Print")]
+}
+
 test "a plain name may come from a dot import" {
   expect calls_by_line("import . \"fmt\"\nfunc f() \{ Println() }")[1] == [:member("Println")]
 }
@@ -97,6 +148,28 @@ test "a deferred call is made wherever the function returns" {
   close: List<Call> = [:plain("close"), :closure]
   expect calls_by_line("func f() \{\n  defer close()\n  x++\n  return\n}")
     == [close, close, [], close, close]
+}
+
+test "a loop may range over a function, and finish a return after its body" {
+  close: List<Call> = [:plain("close"), :closure]
+  expect calls_by_line("func f() \{\ndefer close()\nfor x :=\nrange xs \{\nx++\n}\n}")[2..6]
+    == [[:value, :plain("close"), :closure], [:value], [], close]
+}
+
+fn closure_calls_by_line(body: Str) -> List<List<Call>> {
+  file = GoSource.parse("package shop\n{body}")
+  file.lines[1..].map(line => line.filter(code => code.is_closure).flat_map(code => code.calls))
+}
+
+test "a wrapper may make its call at the keyword or at the parenthesis" {
+  expect closure_calls_by_line("func f() \{\n{each("go", "defer")} cart.\nPay(1)\n}")
+    == [[], [:member("Pay")], [:member("Pay")], []]
+}
+
+test "cgo may turn any line of a call into C into any call, or a closure's" {
+  source = "import \"C\"\nfunc f() \{\nC.sum(\n1,\n)\n}"
+  expected: List<List<Call>> = [[], [], [:value], [:value], [:value], []]
+  expect calls_by_line(source) == expected and closure_calls_by_line(source) == expected
 }
 
 test "the names that may hold or be a function's value" {

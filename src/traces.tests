@@ -68,6 +68,28 @@ test "a goroutine that comes after other text may be another process's" {
   expect outline("{running}{frame("a.f", 1)}\nnext\n{waiting}{frame("a.g", 2)}") == "a.f:1\na.g:2"
 }
 
+test "a goroutine ends at the line that started it" {
+  log = "{running}{frame("a.f", 1)}created by a.g\n\t/src/a.go:2 +0x1\n{frame("a.h", 3)}"
+  expect outline(log) == "a.f:1 < a.g:2\na.h:3"
+}
+
+test "a goroutine's ancestors aren't more traces, or its callers" {
+  ancestor = "[originating from goroutine 1]:\na.h(...)\n\t/src/a.go:3 +0x1\n"
+  expect outline("{running}{frame("a.f", 1)}created by a.g\n\t/src/a.go:2 +0x1\n{ancestor}")
+    == "a.f:1 < a.g:2"
+}
+
+test "a message belongs only to the trace that follows it" {
+  traces = read_traces("SIGQUIT: quit\n{running}{frame("a.f", 1)}\n{running}{frame("a.g", 2)}")
+  expect traces.map(trace => (trace.message, trace.frames[0].is_interrupted))
+    == [("SIGQUIT: quit", true), ("", false)]
+}
+
+test "only a frame with nothing after its line number may have been inlined" {
+  log = "{running}a.f(...)\n\t/a.go:1\na.g()\n\t/a.go:2 fp=0xc0 sp=0xc0 pc=0x4\n{frame("a.h", 3)}"
+  expect read_traces(log)[0].frames.map(found => found.is_inlined) == [true, false, false]
+}
+
 test "frames on each side of a gap aren't taken for a call" {
   gap = each("...96 frames elided...\n", "a line from another thread\n", "a.lost(0x1)\n")
   expect outline("{running}{frame("a.f", 1)}{gap}{frame("a.g", 2)}") == "a.f:1 a.g:2"
@@ -93,7 +115,7 @@ test "the frames that a signal stopped" {
   two = frame("a.f", 1) + frame("a.g", 2)
   expect interruptions("panic: a\n{running}{two}\n{waiting}{two}") == [false, false, false, false]
   expect interruptions("SIGQUIT: quit\n{running}{two}") == [true, false]
-  expect interruptions("goroutine 3 [runnable]:\n{two}") == [true, false]
+  expect interruptions("goroutine 3 [{each("runnable", "preempted")}]:\n{two}") == [true, false]
   expect interruptions("{waiting}{frame("runtime.asyncPreempt", 1)}{two}") == [false, true, false]
 }
 
