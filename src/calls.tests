@@ -4,6 +4,8 @@ const cart = """
   package cart
   type Cart struct \{ onPay func() }
   var Hook = passed
+  //go:linkname run a.io/shop/tax.start
+  func run()
   """
 
 // A name that starts with a slash is in the app.
@@ -31,6 +33,24 @@ test "a declared function's name reaches only that function" {
   other =
     each("/cart.Add", "/tax.Sum", "/cart.Cart.Sum", "/cart.Sum.func1", "/cart.passed", "os.Sum")
   expect not reaches(call, other)
+}
+
+test "an import reaches a vendored copy of its package, and no other that ends the same" {
+  expect reaches(:imported("strings", "Cut"), each("vendor/strings.Cut", "cmd/vendor/strings.Cut"))
+  expect not reaches(:imported("strings", "Cut"), each("b.io/strings.Cut", "mystrings.Cut"))
+}
+
+test "in package main, a plain name reaches main's function, whatever the folder is" {
+  all = [release_of("v1", [("cmd/till/main.go", "package main\nfunc pay() \{}")])]
+  frames = trace_of(["main.pay /b/cmd/till/main.go:2"]).frames
+  found = origins.find(all, frames)
+  callee = Callee { frame: frames[0], origin: found[0] }
+  expect could_call(all[0], "cmd/till/main.go", [:plain("pay")], callee)
+}
+
+test "a linked function reaches the one that it's linked to" {
+  expect reaches(:plain("run"), "/tax.start")
+  expect not reaches(:plain("run"), "/tax.stop")
 }
 
 test "a member reaches any method of that name" {

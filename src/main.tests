@@ -1,5 +1,5 @@
 // These tests run the real main, with the real Go parser, on a simulated machine.
-import server/scenarios { CommandResult, run_command, write_file }
+import server/scenarios { CommandResult, main_host, run_command, write_file }
 import ./fixtures { log_of }
 import ./model
 
@@ -84,11 +84,20 @@ test "a message can't control the terminal, or fill it" with scenarios {
   })
 }
 
+test "a last line number is only used if its line is whole" with scenarios {
+  with_shop(() => {
+    input = "{crash_at(3)}\npanic: oops\n\na.io/shop.Pay(...)\n\t/b/pay.go:3"
+    expect run_command("- v1", input: input).stdout.starts_with("1 trace in 1 crash ")
+    expect run_command("- v1", input: "{input}\n").stdout.starts_with("2 traces in 1 crash ")
+  })
+}
+
 test "a folder of logs" with scenarios {
   with_shop(() => {
     write_file("logs/a/1.txt", "\u{feff}{crash_at(3)}")
     write_file("logs/2.txt", concat([[0xff], " nothing here\n"]))
     write_file("logs/.hidden", crash_at(3))
+    write_file("logs/.old/3.txt", crash_at(3))
     result = run_command("logs v1")
     expect result.stdout.starts_with("1 trace in 1 crash ")
     expect result.stdout.ends_with("  1 certain: v1\n    logs/a/1.txt:4: pay.go:3: panic: oops\n")
@@ -101,6 +110,7 @@ test "a file that isn't Go rules nothing out" with scenarios {
     write_file("v2/pay.go", "package shop\n\{\{.Body}}")
     result = run_command("- v1 v2", input: crash_at(3))
     expect result.stdout.contains("ambiguous: v1, v2")
+    expect result.stdout.contains("  at return prices[0]\n  or a line with no source to go by\n")
     expect result.stderr.starts_with("crash-release: warning: v2/pay.go is skipped")
   })
 }
@@ -126,6 +136,16 @@ test "a release with no go.mod needs --module" with scenarios {
 
     expect run_command("--module a.io/shop - bare", input: crash_at(3)).stdout
       .contains("certain: bare")
+  })
+}
+
+test "a release or a folder of logs that can't all be listed stops the run, with no report"
+    with scenarios {
+  with_shop(() => {
+    for name in ["a", "b"] { write_file("logs/{name}", crash_at(3)) }
+    (folder, file) = each(("v2", "pay.go"), ("logs", "b"))
+    main_host().edit_disk((edit disk) => disk.denied = ["{folder}/{file}"])
+    expect run_command("logs v1 v2") == refusal("\"{folder}\": access is denied")
   })
 }
 

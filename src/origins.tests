@@ -48,6 +48,21 @@ test "other people's code isn't taken for the app's" {
   expect lookups([shop()], [frame]) == [:unchecked]
 }
 
+test "nor is code in a folder whose name only ends as the package's does" {
+  expect lookups([shop()], ["a.io/shop/cart.Pay /b/gocart/cart.go:2"]) == [:unchecked]
+}
+
+test "nor is a library's closure that was inlined, though the library is below the app's folder" {
+  expect lookups(
+    [shop()],
+    ["a.io/shop/cart.Pay.Values.func1 /go/slices/iter.go:2", "a.io/shop/cart.Pay /cart/cart.go:2"],
+  ) == [:unchecked, :found("cart/cart.go")]
+}
+
+test "package main isn't looked for in another package's file" {
+  expect lookups([shop()], ["main.main /host/cart/cart.go:2"]) == [:unchecked]
+}
+
 test "the main of a program that embeds the app isn't the app's" {
   expect lookups([shop()], ["a.io/shop/cart.Pay /b/cart/cart.go:2", "main.main /host/main.go:9"])
     == [:found("cart/cart.go"), :unchecked]

@@ -60,6 +60,16 @@ test "repeats keep their names when their function moves and its signature chang
   expect id_in(all, 0, statement) == id_in(all, 1, statement, "b.go")
 }
 
+test "the order in which files were read doesn't change a name" {
+  source = "package p\nfunc Open() \{\nf()\n}"
+  all = [
+    release_of("v1", [("a.go", source), ("b.go", source)]),
+    release_of("v2", [("d.go", source), ("c.go", source)]),
+  ]
+
+  expect id_in(all, 0, 1, "a.go") == id_in(all, 1, 1, "c.go")
+}
+
 type Word = a | b | c | d
 
 fn texts(words: [Word]) -> List<Text> { words.map(word => "{word.name}") }

@@ -19,6 +19,11 @@ expect_text out "not current: a.io/shop.Pay at pay.go:9"
 expect_text out "1 ambiguous: v2"
 expect_text err "v2/pay.go is skipped"
 
+# A package behind a link to a folder isn't indexed, so it isn't said to be missing.
+ln -s _shared v1/till
+printf 'a.io/shop/till.Pay()\n\t/b/till/pay.go:2 +0x1\n' | "$PROGRAM" - v1 > out
+expect_text out "1 ambiguous: v1"
+
 # A log is read once, however many links lead to it.
 mkdir -p logs/.data
 printf 'a.io/shop.Pay()\n\t/b/pay.go:2 +0x1\n' | tee logs/monday.log > logs/.data/tuesday.log
