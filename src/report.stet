@@ -75,6 +75,7 @@ fn describe_crash(all: [Release], number: Int, crash: Crash) -> List<Text> {
       + rows_of(crash).flat_map(row => describe_row(all, row.key, row.value))
 
   counts = by_certainty(certainty => crash.count_of(certainty))
+  prove counts == totals  // Without this step, the proof takes a long search.
   var lines: List<Text> = [
     "",
     "Crash {number}: {crash.count().with_noun("trace", "traces")} ({counts})",

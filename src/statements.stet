@@ -128,7 +128,6 @@ fn entries_in(file: File, scope: Scope) -> List<Entry> {
 
   var entries: List<Entry> = [:file(file.path)]
   for index, function in file.functions {
-    invariant entries.all_distinct(entry => entry)
     invariant every entry in entries {
       is_entry_of(entry, file, scope) and if entry is :statement(_, done, _) { done < index }
     }
@@ -228,12 +227,8 @@ fn count_from_landmark(landmarks: Set<Text>, body: [Text], at: Size) -> Repeat {
   start = body[..at].find_last_where(above => landmarks.has(above))
   prove if start is some(index) and is_single(body, body[index]) {
     body.find_where(text => text == body[index]) == index
-  } by {
-    single_is_only_at(body, start else 0)
   }
 
-  prove body[(start else 0)..=at].count(text => text == body[at])
-    == body[(start else 0)..=at].count_of(body[at])
   Repeat {
     landmark: start.map(index => body[index]),
     number: body[(start else 0)..=at].count(text => text == body[at]),

@@ -39,7 +39,6 @@ pub proof fn one_statement_is_one_crash(
     }
 
     prove sites.has(site_in(all, possible[0], stack, found, at))
-    prove every site in sites { site == :statement(id) }
     prove if sites.size > 1 { sites[0] == sites[1] }
     prove sites.size == 1
   }
@@ -51,12 +50,6 @@ pub proof fn the_same_sites_are_one_crash(first: [Site], second: [Site]) {
   require is_in_order(first), is_in_order(second)
   require first.all(site => second.has(site)), second.all(site => first.has(site))
   claim first == second
-
-  prove every a: Site {
-    every b: Site {
-      if sort_key(a) == sort_key(b) { a == b }
-    }
-  }
 
   same_members_sorted(first, second, (a, b) => sort_key(a) < sort_key(b))
 }

@@ -53,7 +53,6 @@ proof fn texts_agree(one: Release, other: Release, scope: Scope) {
   entries = entries_of(files, scope)
   prove identical(files, files_in(other, scope.folder))
   prove every file in files { one.paths_in(scope.folder).has(file.path) }
-  prove body_of(one, scope).size == entries.size and body_of(other, scope).size == entries.size
   prove every at, entry in entries { body_of(one, scope)[at] == body_of(other, scope)[at] } by {
     prove if entry is :statement(path, _, _) { one.paths_in(scope.folder).has(path) }
     prove text_of(one, entry) == text_of(other, entry)
@@ -105,20 +104,8 @@ proof fn picks_out_one(repeat: Repeat?, body: [Text], a: Int, b: Int) {
   require picks_out(repeat, body, a), picks_out(repeat, body, b)
   claim a == b
 
-  if repeat is some(Repeat { landmark, .. }) {
-    start = body.find_where(text => text == landmark) else 0
-    count_of_concat(body[start..=min(a, b)], body[min(a, b) + 1..=max(a, b)], body[a])
-    count_of_positive(body[min(a, b) + 1..max(a, b) + 1], body[a])
-  } else {
-    single_is_only_at(body, a)
-  }
-}
-
-proof fn single_is_only_at(body: [Text], at: Int) {
-  require 0 <= at < body.size, is_single(body, body[at])
-  claim every other, text in body {
-    if text == body[at] { other == at }
-  }
+  // The later one would have a higher number, since it counts itself as well as the earlier one.
+  count_of_positive(body[min(a, b) + 1..max(a, b) + 1], body[a])
 }
 
 proof fn counts_at_most_one(body: [Text], text: Text) {
@@ -145,7 +132,6 @@ proof fn unrepeated_in_body(all: [Release], position: Position, release: Size, b
     every i in 0..j { body[i] != text or body[j] != text }
   } by {
     if body[i] == text and body[j] == text {
-      prove entries[i] is :statement(..) and entries[j] is :statement(..)
       if entries[i] is :statement(path, function, statement)
           and entries[j] is :statement(other_path, other_function, other_statement) {
         a = Position { release, path, function, statement }
