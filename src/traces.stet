@@ -49,6 +49,8 @@ pub type Reader {
   has_gap: Bool = false,       // something has come since the last frame
   offsets: Offsets = :none_seen,
 }
+  // The open trace began on an earlier line, so one that begins now is another trace.
+  claim if @trace is some(open) { open.log_line < @line_number }
 
 // Whether the trace's frames end in an offset, as in "cart.go:42 +0x1d".
 type Offsets = none_seen | on_last_frame | missing_from_last_frame
