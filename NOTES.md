@@ -14,6 +14,10 @@
   - If a trace's only frames in the app are closures or in package main, its file is the longest
     ending of its path that some release has.
   - A module whose path lies below the app's is required in its go.mod, or is inside its folder.
+- Rule 6 can't always be kept for a statement that's repeated in its function, such as `panic(err)`.
+  If a release replaces the step above one, that looks the same as an edit to the step, so their
+  crashes are one group. If it reorders the statements above one, its crashes may be two groups. Is
+  that acceptable?
 
 ## Rules that must always hold
 1. The release that really crashed is never ruled out.

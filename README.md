@@ -39,21 +39,63 @@ It exits with 0 after a report, with 2 for input that it can't use, and with 3 i
 NOTES.md has the finer rules.
 
 ## What's proved
-These start from the traces and the index as they were read, and end before the report is worded.
+The proofs start from the frames that were parsed from a log, and from the index that Go's parser
+gave for each file. They cover runs that don't panic.
+
+**Ruling a release out**
 - A release is listed for a trace exactly when the check of each frame finds no contradiction. Every
   other release comes with a frame that the check does find to contradict it.
+- Each reason is true of the release's index. It has no file of that name, or the line has no code,
+  or the line is in the function that's named and not in the frame's. Or else none of the function's
+  calls on that line names the next frame, or goes through a variable that the index says could
+  hold it.
+- A missing file, a line with no code, or a line with only functions of other names always rules the
+  release out, if the frame's path ends in that file's and the index can speak for it. That leaves
+  out a frame that a signal stopped, a linked function, and for the last of those a closure whose
+  name is hidden by `[...]`.
+- So does a caller's line that has no call, or only calls other names of the app's that aren't
+  variables. That leaves out calls that the compiler adds, a generic function's wrapper, and deferred
+  calls after a recover.
 - A frame that's found to be outside the app never rules a release out, and nor does a call across
-  a gap in the trace.
-- A trace is never certain while a second release is listed for it.
-- Each trace that's added is counted once, under one crash and its own certainty, and the crashes'
-  counts add up to the number of traces.
+  a gap in the trace. A declared function in one of the app's packages other than main is never
+  found to be outside it, unless its file isn't Go source that goes into a program.
+- A trace is certain exactly when one release is left and one of the frames was found in its source.
+  It's unmatched exactly when none is left.
+
+**Grouping**
+- The crash is at the app's innermost frame below any panic, if it has one. A trace's group depends
+  only on what that frame points to in its possible releases.
+- Traces that point to one statement in all their possible releases are one group, on whatever line
+  and in whatever file of its folder each release has it. That's if no release has it twice in its
+  function. A repeated statement is proved to stay the same only when nothing in its folder has
+  changed but line numbers.
+- Two statements in one release's index are never taken for the same statement. Nor are statements
+  in two releases whose folder, function or text differs, apart from spaces.
+
+**Counting and printing**
+- Each log that was found is read to its end, and each trace that the reader begins is examined
+  against all the releases and counted once, under one crash and its own certainty.
+- The totals, each crash's counts and possible releases, and each row's count and releases are
+  printed as the tally has them. Every crash and row is printed once, and each trace that's shown
+  comes with the frame that rules out each other release. Replacing control characters is only
+  proved to leave a line of plain ASCII as it is.
+- Given a valid command line, it exits with 0 only if it has printed that whole report.
 
 ## What's only tested
-- That the check of a frame is right, so that the true release is never ruled out.
+- That the index and the frames are true to Go, and so that the true release is never ruled out.
   test/real_crashes.py crashes a real program in 27 ways, under three kinds of build.
-  slow/every_call.sh tries every direct call in Go's own compiler, linker and go command. Only Go
-  1.26 on x86-64 has been tried.
-- Finding the traces in a log, indexing the source, telling which frames are the app's, recognizing
-  a statement in another release, and wording the report.
-- Size. test/large.py has 100,000 traces and five releases of 100,000 lines, which take about 3
-  seconds and 70 MB.
+  test/edited_releases.py does that for five releases whose code was reordered, moved to other files
+  and edited, and checks every trace's releases, reasons and group. slow/every_call.sh tries every
+  direct call in Go's own compiler, linker and go command. Only Go 1.26 on x86-64 has been tried.
+- Finding the logs and the source files, where a trace begins and which frames it has, and taking a
+  function's name apart.
+- Which file a closure or a frame in package main is in, which files the index can speak for, and
+  whether an import goes by its folder's name.
+- Which other calls rule a release out, such as those through a variable or into another module.
+- Recognizing a repeated statement after the code around it was edited. That's a guess, which can be
+  wrong (see NOTES.md).
+- The rest of the report's wording, such as the statement and the message that are shown. A test
+  compares the whole report with that of a plain model, src/model.tests, on generated releases and
+  logs.
+- Size. test/large.py has 100,000 traces and five releases of 100,000 lines, which take under 3
+  seconds and about 70 MB.

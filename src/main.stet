@@ -115,6 +115,8 @@ fn main() -> u8 {
     if result == 0 { io.printed() == report.bytes }
   }
 
+  claim if result == 0 { analyze returned _ or cli.read failed }
+
   options = cli.read<Options>("crash-release") catch e { return cli.report(e) }
   output = analyze(options) catch e {
     message: Text = match e {

@@ -18,7 +18,11 @@ pub fn render(all: [Release], counted: Tally) -> Text {
 }
 
 // Anyone who can crash the app can choose what's in a trace, so control characters are replaced.
-fn printable(line: Str) -> Text { "{printf.replace_control_chars(line)}\n" }
+fn printable(line: Str) -> Text {
+  claim if line.bytes.all(byte => ' ' <= byte <= '~') { result == line + "\n" }
+
+  "{printf.replace_control_chars(line)}\n"
+}
 
 fn describe_totals(counted: Tally) -> Text {
   // The numbers are the tally's.
