@@ -44,3 +44,16 @@ test "with no source to go by, the site is the frame, wherever it was built" {
     "b.io/x.Run {each("/a", "/b")}/x.go:7",
   ]).sites == [:frame("b.io/x.Run", "x.go", 7)]
 }
+
+// Returns the statements that real frames point to in their own source, which is the file at
+// `path`. There are none if they rule it out.
+fn statements_in(source: Str, lines: [Str], path: Str = "a.go") -> List<Text> {
+  finding_of([release_of("v", [(path, source)])], lines).statement_texts
+}
+
+test "a closure in a loop over a function, whatever name inlining has given it" {
+  source = "package shop\nfunc Pay() \{\nfor range all \{\nfunc() \{\nf()\n}()\n}\n}"
+  name = each("Pay.Pay.All.func2.Pay-range1.func3", "Run.func5.Pay-range1.3", "Run.func5.1")
+  expect statements_in(source, ["a.io/shop.{name} /b/a.go:5", "a.io/shop.Pay-range1 /b/a.go:6"])
+    == ["f()"]
+}
