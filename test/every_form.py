@@ -1,0 +1,105 @@
+#!/usr/bin/env python3
+# Writes a Go program with each form of call in each kind of place, and crashes it through them all.
+# Every trace came from that source, so $PROGRAM has to find it there, at the one statement.
+import itertools
+import os
+import pathlib
+import re
+import subprocess
+
+from crashing import go_env
+
+helpers = """
+type doer interface{ do() }
+type cart struct{ hook func() }
+
+func (cart) do()         { boom() }
+func boomWith[T any](T)  { boom() }
+func boom()              { panic("boom") }
+func twice(yield func() bool) { _ = yield() && yield() }
+"""
+
+# Each has to get to boom. It may use v, which is a doer of type T.
+forms = [
+    "boom()",
+    "v.do()",
+    "doer(v).\ndo()",
+    "boomWith(\nv,\n)",
+    "cart{hook: boom}.hook()",
+    "func() {\nboom()\n}()",
+    "func() {\nfunc() {\nboom()\n}()\n}()",
+    "f := boom\nf()",
+    "lib.Apply(func(T) {\nboom()\n}, v)",
+    "lib.Wrap(boom)()",
+    "defer boomWith(v)",
+    "defer func() {\nboom()\n}()",
+    "func() {\ndefer func() { boom() }()\nv = *new(T)\n}()",
+    "go func() {\nboom()\n}()\nselect {}",
+]
+
+# Each declares run@, and has the form in place of $.
+places = [
+    "func run@(v T) {\n$\n}",
+    "func run@(v T) {\nlib.Wrap(func() {\n$\n})()\n}",
+    "func run@(v T) {\nfor range lib.Once() {\n$\n}\n}",
+    "func run@(v T) {\nfor range twice {\nfor range lib.Once() {\n$\n}\n}\n}",
+    "func run@(v T) { till@{}.pay(v) }\ntype till@ struct{}\nfunc (till@) pay(v T) {\n$\n}",
+    "var run@ = func(v T) {\n$\n}",
+]
+
+lib = """package lib
+
+func Apply[T any](f func(T), v T) { f(v) }
+func Wrap(f func()) func()        { return func() { f() } }
+func Once() func(func() bool)     { return func(yield func() bool) { yield() } }
+"""
+
+main = """package main
+
+import (
+	"os"
+
+	"a.io/shop/core"
+)
+
+func main() { core.Ways[os.Args[1]]() }
+"""
+
+builds = [[], ["-gcflags=a.io/...=-N -l"], ["-gcflags=a.io/...=-l=4"]]
+cases = [place.replace("$", form) for place, form in itertools.product(places, forms)]
+
+
+def write(path, text):
+    pathlib.Path(path).parent.mkdir(parents=True, exist_ok=True)
+    pathlib.Path(path).write_text(text)
+
+
+def write_release():
+    core = f'package core\nimport "a.io/shop/lib"\ntype T = cart\n{helpers}'
+    core += "".join(case.replace("@", str(at)) + "\n" for at, case in enumerate(cases))
+    core += "var Ways = map[string]func(){\n"
+    core += "".join(f'"{at}": func() {{ run{at}(cart{{}}) }},\n' for at in range(len(cases)))
+    write("v1/core/core.go", core + "}\n")
+    write("v1/lib/lib.go", lib)
+    write("v1/main.go", main)
+    write("v1/go.mod", "module a.io/shop\ngo 1.23\n")
+
+
+def write_logs():
+    for build, flags in enumerate(builds):
+        subprocess.run(["go", "build", *flags, "-o", "../shop"], cwd="v1", env=go_env, check=True)
+        for at, level in itertools.product(range(len(cases)), ["single", "system"]):
+            env = {"GOTRACEBACK": level}
+            run = subprocess.run(["./shop", str(at)], env=env, capture_output=True, text=True)
+            write(f"logs/{at},{build},{level}", run.stderr)
+
+
+write_release()
+write_logs()
+report = subprocess.check_output([os.environ["PROGRAM"], "--every-trace", "logs", "v1"], text=True)
+wrong = re.findall(r"^    logs/(\d+),.*\n      (not .*)", report, re.M)
+examples = "".join(f"\n{cases[int(at)]!r}\n  {why}" for at, why in list(dict(wrong).items())[:5])
+assert not wrong, f"{len(wrong)} traces rule out their own release:{examples}"
+
+count = f"{len(os.listdir('logs')):,}"
+assert report.startswith(f"{count} traces in 1 crash ({count} certain, "), report[:999]
