@@ -148,7 +148,7 @@ spec fn is_surely_in(release: Release, path: Str, code: Code, frame: Frame) -> B
   }
 }
 
-// The frame has the function's name and its receiver's, unless brackets may hide them. It isn't
+// The frame has the function's name and its receiver's, unless Go may leave them out. It isn't
 // taken for the function around a closure, or the other way round.
 spec fn may_be_in(release: Release, path: Str, code: Code, frame: Frame) -> Bool {
   Function { receiver, name, .. } = owner(release, path, code)
@@ -160,7 +160,7 @@ spec fn may_be_in(release: Release, path: Str, code: Code, frame: Frame) -> Bool
       and has_receiver
       and (names.size == 1) == receiver.is_empty()
   } else {
-    ((names.has(name) and has_receiver) or frame.function.contains("[...]"))
+    ((names.has(name) and has_receiver) or frame.function.contains("[...]") or code.is_in_loop)
       and (code.is_closure or frame.symbol.kind is :loop_body or names.last() == name)
   }
 }
@@ -242,8 +242,9 @@ fn is_code_of(release: Release, file: SourceFile, code: Code, frame: Frame) -> B
     and symbol.names.size == if function.receiver.is_empty() { 1 } else { 2 }
 
   // Go prints [...] for all from the first bracket to the last. If a closure's function was inlined
-  // into a generic one, that can swallow its name.
-  may_hide_names = symbol.kind is not :declared and is_generic(frame)
+  // into a generic one, that can swallow its name. A closure in a loop over a function is named
+  // only for whatever the loop was inlined into.
+  may_hide_names = symbol.kind is not :declared and (is_generic(frame) or code.is_in_loop)
 
   (has_names or may_hide_names) and match symbol.kind {
     :declared => is_whole_name and not code.is_closure

@@ -50,7 +50,8 @@ type indexer struct {
 	// function literals it's inside.
 	starts []statementStart
 
-	afterRecover []Call // for the current function
+	afterRecover []Call           // for the current function
+	loopBodies   []*ast.BlockStmt // of its range loops
 }
 
 type statementStart struct{ line, depth int }
@@ -153,12 +154,15 @@ func unwrap(expression ast.Expr) ast.Expr {
 }
 
 func (index *indexer) addFunction(function Function, node ast.Node) {
-	index.starts, index.afterRecover = nil, nil
+	index.starts, index.afterRecover, index.loopBodies = nil, nil, nil
 	ast.Walk(scope{index: index, body: &body{}}, node)
 
 	words := index.wordsIn(node)
 	for _, word := range words {
 		index.mark(index.line(word.pos), word.isClosure, word.statement)
+	}
+	for _, loop := range index.loopBodies {
+		index.markClosuresIn(loop)
 	}
 	function.AfterRecover = index.afterRecover
 	function.Statements = statementTexts(words, len(index.starts))
@@ -178,6 +182,14 @@ func (index *indexer) mark(line int, isClosure bool, statement int) *Code {
 	}
 	*codes = append(*codes, Code{Function: function, Statement: statement, IsClosure: isClosure})
 	return &(*codes)[len(*codes)-1]
+}
+
+func (index *indexer) markClosuresIn(loop *ast.BlockStmt) {
+	for _, codes := range index.result.Lines[index.line(loop.Lbrace)-1 : index.line(loop.Rbrace)] {
+		for at := range codes {
+			codes[at].IsInLoop = codes[at].IsClosure
+		}
+	}
 }
 
 // A scope says where the walk of a function has got to.
@@ -226,6 +238,7 @@ func (s scope) Visit(node ast.Node) ast.Visitor {
 		// It may range over a function. A return from such a loop is finished after the loop.
 		s.addCall(CallValue{}, s.depth > 0, node.For, node.Range)
 		s.body.exits = append(s.body.exits, node.For, node.Body.Rbrace)
+		s.index.loopBodies = append(s.index.loopBodies, node.Body)
 	}
 	return s
 }

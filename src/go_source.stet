@@ -48,6 +48,9 @@ pub data Code {
   statement: Size,  // an index in that function's statements
   is_closure: Bool,
 
+  // True for a closure inside a loop that may range over a function.
+  is_in_loop: Bool,
+
   // These include the function's deferred calls, on each line where it can return.
   calls: List<Call>,
 }

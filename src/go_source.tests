@@ -209,3 +209,8 @@ test "damaged source is parsed or refused" (position: u8, byte: u8) {
   source[Int(position) % source.size] = byte
   _ = GoSource.parse(source) catch InvalidSource(_) { return }
 }
+
+test "only the closures inside a range loop are said to be in one" {
+  file = GoSource.parse("package p\nfunc f() \{\nfor range xs \{\na()\ngo b()\n}\ngo c()\n}")
+  expect file.lines.map(line => line.count(code => code.is_in_loop)) == [0, 0, 0, 0, 1, 0, 0, 0]
+}

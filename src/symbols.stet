@@ -24,9 +24,10 @@ pub fn parse(printed: Str) -> Symbol? {
   if package.is_empty() or package.has(' ') or rest.is_empty() { return none }
 
   names = split_names(rest)
-  kind: Kind = if rest.contains("-range") {
+  kind: Kind = if (rest.cut_last('.').1 else rest).contains("-range") {
     :loop_body
-  } else if names.find_last_where(name => is_closure_name(name)) is some(at) and at > 0 {
+  } else if rest.contains("-range")
+      or (names.find_last_where(name => is_closure_name(name)) is some(at) and at > 0) {
     :closure
   } else {
     :declared
