@@ -57,3 +57,10 @@ test "a closure in a loop over a function, whatever name inlining has given it" 
   expect statements_in(source, ["a.io/shop.{name} /b/a.go:5", "a.io/shop.Pay-range1 /b/a.go:6"])
     == ["f()"]
 }
+
+test "a function that a generic one uses as a value is called from the line that names it" {
+  source =
+    "package shop\nfunc Pay[T any](v T) \{\nf := add[T]\nf(v)\n}\nfunc add[T any](T) \{ g() }"
+  caller = "a.io/shop.{each("Pay[...].func1", "Pay[...]", "Run")} /b/a.go:3"
+  expect statements_in(source, ["a.io/shop.add[...] /b/a.go:6", caller]) == ["g()"]
+}
