@@ -12,7 +12,9 @@ from crashing import go_env
 helpers = """
 type doer interface{ do() }
 type cart struct{ hook func() }
+type box[T any] struct{}
 
+func (box[T]) open()     { boom() }
 func (cart) do()         { boom() }
 func boomWith[T any](T)  { boom() }
 func boom()              { panic("boom") }
@@ -29,6 +31,12 @@ forms = [
     "func() {\nboom()\n}()",
     "func() {\nfunc() {\nboom()\n}()\n}()",
     "f := boom\nf()",
+    "f := boomWith[T]\nf(v)",
+    "f := v.\ndo\nf()",
+    "f := T.do\nf(v)",
+    "f := box[T]{}.\nopen\nlib.Wrap(f)()",
+    "lib.Apply(\nbox[T].open,\nbox[T]{},\n)",
+    "lib.Apply(\nboomWith,\nv,\n)",
     "lib.Apply(func(T) {\nboom()\n}, v)",
     "lib.Wrap(boom)()",
     "defer boomWith(v)",
@@ -44,6 +52,9 @@ places = [
     "func run@(v T) {\nfor range lib.Once() {\n$\n}\n}",
     "func run@(v T) {\nfor range twice {\nfor range lib.Once() {\n$\n}\n}\n}",
     "func run@(v T) { till@{}.pay(v) }\ntype till@ struct{}\nfunc (till@) pay(v T) {\n$\n}",
+    "func run@[T doer](v T) {\n$\n}",
+    "func run@[T doer](v T) {\nlib.Wrap(func() {\n$\n})()\n}",
+    "func run@(v T) { t@[T](0).pay(v) }\ntype t@[T doer] int\nfunc (t@[T]) pay(v T) {\n$\n}",
     "var run@ = func(v T) {\n$\n}",
 ]
 
