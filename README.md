@@ -51,7 +51,8 @@ gave for each file. They cover runs that don't panic.
   hold it.
 - A missing file, a line with no code, or a line with only functions of other names always rules the
   release out, if the frame's path ends in that file's and the index can speak for it. That leaves
-  out a frame that a signal stopped, a linked function, and for the last of those a closure that
+  out a frame that a signal stopped, a linked function, a line where generic code names a value,
+  and for the last of those a closure that
   may have lost its name, to `[...]` or by being in a range loop.
 - So does a caller's line that has no call, or only calls other names of the app's that aren't
   variables. That leaves out calls that the compiler adds, a generic function's wrapper, and deferred

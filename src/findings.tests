@@ -64,3 +64,9 @@ test "a function that a generic one uses as a value is called from the line that
   caller = "a.io/shop.{each("Pay[...].func1", "Pay[...]", "Run")} /b/a.go:3"
   expect statements_in(source, ["a.io/shop.add[...] /b/a.go:6", caller]) == ["g()"]
 }
+
+test "that line can't stand for a call of any other function" {
+  source = "package shop\nfunc Pay[T any]() \{\nf := add[T]\n}\nfunc sum() \{ g() }"
+  caller = "a.io/shop.{each("Pay[...].func1", "Pay[...]", "Run")} /b/a.go:3"
+  expect statements_in(source, ["a.io/shop.sum /b/a.go:5", caller]) == []
+}

@@ -27,10 +27,12 @@ pub fn check(release: Release, frames: [Frame], found: [Origin], at: Size) -> Fi
 
   spec lookup = origins.look_up(release, frames[at], found[at])
   spec codes = codes_at(release, lookup, frames[at].line)
-  spec is_trusted =
-    not frames[at].is_interrupted and not release.is_linked(frames[at].symbol.function_name())
+  spec is_trusted = not frames[at].is_interrupted
+    and not release.is_linked(frames[at].symbol.function_name())
+    and not could_be_wrapper(codes, frames, at)
 
-  // Any other frame is checked, unless a signal stopped it or the linker may have renamed it.
+  // Any other frame is checked, unless a signal stopped it, the linker may have renamed it, or it
+  // may be the wrapper of a function value.
   claim if is_trusted { (result is :unchecked) == (lookup is :unchecked) }
   claim if not is_trusted { result is not :contradicts(_) }
 
@@ -83,6 +85,7 @@ pub fn check(release: Release, frames: [Frame], found: [Origin], at: Size) -> Fi
     callee = Callee { frame: frames[at - 1], origin: found[at - 1] }
     deferred = release.indexed_file(path).functions[function].after_recover
     frames[at].is_interrupted
+      or could_be_wrapper(codes, frames, at)
       or (frames[at].is_inlined and is_deferred_somewhere(release, callee))
       or (frames[at].function == callee.frame.function and frames[at].function.contains("[...]"))
       or calls.could_call(release, path, deferred, callee)
@@ -97,7 +100,7 @@ pub fn check(release: Release, frames: [Frame], found: [Origin], at: Size) -> Fi
 
   // Go can put the line of an inlined function on an instruction of its caller's, such as padding.
   // Those can't fault or call, so it only shows if a signal stops a goroutine there.
-  if frame.is_interrupted {
+  if frame.is_interrupted or may_be_value_wrapper(release, frames, found[at], at) {
     return if fit is :contradicts(_) { :unchecked } else { fit }
   }
 
@@ -116,6 +119,18 @@ spec fn codes_at(release: Release, lookup: origins.Lookup, line: Int) -> [Code] 
   :found(path) = lookup else return []
   file = release.file(path) else return []
   if line < 1 or line > file.lines.size { [] } else { file.lines[line - 1][..] }
+}
+
+// Generic code names a value on the line, and nothing shows that the frame called something else.
+spec fn could_be_wrapper(codes: [Code], frames: [Frame], at: Size) -> Bool {
+  codes.any(code => {
+    code.wrapped.any(name => {
+      at == 0
+        or not frames[at].calls_previous
+        or frames[at - 1].symbol.package == "runtime"
+        or frames[at - 1].symbol.names.last() == name
+    })
+  })
 }
 
 spec fn owner(release: Release, path: Str, code: Code) -> Function {
@@ -217,6 +232,21 @@ fn may_follow_recover(release: Release, callers: [Frame], found: [Origin], calle
   }
 
   false
+}
+
+// The wrapper of a function value is on the line that names the function. If it's inlined, Go
+// prints that line with the name of any function that it has ended up in.
+fn may_be_value_wrapper(release: Release, frames: [Frame], origin: Origin, at: Size) -> Bool {
+  frame = frames[at]
+  :found(path) = origins.look_up(release, frame, origin) else return false
+  line = code_on(release.indexed_file(path), frame.line)
+
+  // The wrapper itself can fault, on a nil receiver.
+  if at == 0 or not frame.calls_previous or frames[at - 1].symbol.package == "runtime" {
+    return line.any(code => not code.wrapped.is_empty())
+  }
+
+  line.any(code => code.wrapped.any(name => frames[at - 1].symbol.names.last() == name))
 }
 
 // The compiler gives a generic function a wrapper that has the same name, and calls the real one.

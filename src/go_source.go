@@ -199,6 +199,7 @@ type scope struct {
 	statement int
 	depth     int // how many function literals it's inside
 	body      *body
+	isGeneric bool
 }
 
 // A body is that of a declared function or of one literal.
@@ -218,6 +219,7 @@ func (s scope) Visit(node ast.Node) ast.Visitor {
 	switch node := node.(type) {
 	case *ast.FuncDecl:
 		if node.Body != nil {
+			s.isGeneric = isGeneric(node)
 			s.walkBody(node.Body)
 		}
 		return nil
@@ -227,6 +229,10 @@ func (s scope) Visit(node ast.Node) ast.Visitor {
 		return nil
 	case *ast.CallExpr:
 		s.addCallExpression(node)
+	case *ast.Ident:
+		s.addValue(node, node.Pos())
+	case *ast.SelectorExpr:
+		s.addValue(node.Sel, node.X.End()) // where the dot is
 	case *ast.GoStmt:
 		s.addWrappedCall(node.Pos(), node.Call)
 	case *ast.DeferStmt:
@@ -241,6 +247,21 @@ func (s scope) Visit(node ast.Node) ast.Visitor {
 		s.index.loopBodies = append(s.index.loopBodies, node.Body)
 	}
 	return s
+}
+
+// A generic method's receiver has brackets, as in *List[T].
+func isGeneric(function *ast.FuncDecl) bool {
+	found := function.Type.TypeParams != nil
+	if function.Recv != nil {
+		ast.Inspect(function.Recv, func(node ast.Node) bool {
+			switch node.(type) {
+			case *ast.IndexExpr, *ast.IndexListExpr:
+				found = true
+			}
+			return true
+		})
+	}
+	return found
 }
 
 func (s scope) walkBody(block *ast.BlockStmt) {
@@ -335,6 +356,21 @@ func (s scope) addCall(call Call, isClosure bool, places ...token.Pos) {
 	}
 }
 
+// A call is visited before the name in it, so it's known by now whether the name is called.
+func (s scope) addValue(name *ast.Ident, pos token.Pos) {
+	if !s.isGeneric || !s.index.mayBeFunctionValue(name) {
+		return
+	}
+	code := s.index.mark(s.index.line(pos), s.depth > 0, s.statement)
+	if !slices.Contains(code.Wrapped, name.Name) {
+		code.Wrapped = append(code.Wrapped, name.Name)
+	}
+}
+
+func (index *indexer) mayBeFunctionValue(name *ast.Ident) bool {
+	return !index.notAsValue[name] && (name.Obj == nil || name.Obj.Kind == ast.Fun)
+}
+
 // The compiler reports a call that's spread over several lines at its opening parenthesis.
 func (s scope) addCallExpression(expression *ast.CallExpr) {
 	call := s.index.classify(expression)
@@ -418,7 +454,7 @@ func (index *indexer) addNames() {
 				result.Aliases = append(result.Aliases, node.Name.Name)
 			}
 		case *ast.Ident:
-			if !index.notAsValue[node] && (node.Obj == nil || node.Obj.Kind == ast.Fun) {
+			if index.mayBeFunctionValue(node) {
 				result.Mentions = append(result.Mentions, node.Name)
 			}
 		}

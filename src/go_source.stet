@@ -53,6 +53,9 @@ pub data Code {
 
   // These include the function's deferred calls, on each line where it can return.
   calls: List<Call>,
+
+  // Names that generic code uses as values here. If one is a function, Go may wrap it in a closure.
+  wrapped: List<Text>,
 }
 
 // What the syntax says about a call. Whether a name is a variable may depend on other files.

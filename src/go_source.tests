@@ -214,3 +214,10 @@ test "only the closures inside a range loop are said to be in one" {
   file = GoSource.parse("package p\nfunc f() \{\nfor range xs \{\na()\ngo b()\n}\ngo c()\n}")
   expect file.lines.map(line => line.count(code => code.is_in_loop)) == [0, 0, 0, 0, 1, 0, 0, 0]
 }
+
+test "only generic code wraps the values that it names" {
+  (heading, wraps) =
+    each(("f[T any]", true), ("(*L[K, V]) f", true), ("(L) f", false), ("f", false))
+  file = GoSource.parse("package p\nfunc {heading}(v L) \{\ng(h, v.\nm)\n}")
+  expect file.lines[2].flat_map(code => code.wrapped) == if wraps { ["h", "m"] } else { [] }
+}
