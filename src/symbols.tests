@@ -32,3 +32,5 @@ expect parse(each("shop.Pay", "shop.Cart.Pay", "main.main.Pay.func1"))?.function
 test "other text isn't a name" {
   expect parse(each("", "exit", "shop.", ".Total", "a.io/shop", "called shop.Total")) is none
 }
+
+expect reads_as("shop.bitmap.init.func1", "shop", "bitmap init func1", :closure)
