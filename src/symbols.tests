@@ -34,3 +34,19 @@ test "other text isn't a name" {
 }
 
 expect reads_as("shop.bitmap.init.func1", "shop", "bitmap init func1", :closure)
+
+const lookalikes: List<Text> = ["bitmap", "glob", "init", "func1st", "arrange", "gowrapper", "x1"]
+
+test "the programmer's names are kept, however like the compiler's they are" {
+  (receiver, method) = (each(lookalikes), each(lookalikes))
+  printed = "shop.{each("{receiver}", "(*{receiver})", "{receiver}[...]")}.{method}"
+  (suffix, added, kind): (Str, Str, Kind) = each(
+    ("", "", :declared),
+    ("-fm", "", :declared),
+    (".func1", " func1", :closure),
+    (".func1.2", " func1", :closure),
+    ("-range1", "", :loop_body),
+  )
+
+  expect reads_as("{printed}{suffix}", "shop", "{receiver} {method}{added}", kind)
+}
