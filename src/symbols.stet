@@ -45,7 +45,8 @@ pub fn Symbol.function_name(self) -> Str {
 // Whatever runs as a package starts, in an init function or in a variable's initializer, is "init".
 fn split_names(text: Str) -> List<Text> {
   var names = List<Text>()
-  for part in text.replace("glob..", "init.").replace("map.init.", "init.").split('.') {
+  dotted = ".{text}".replace(".glob..", ".init.").replace(".map.init.", ".init.")
+  for part in dotted[1..].split('.') {
     name = part.trim_prefix("(*").trim_suffix(")").cut('-').0
     if not is_number(name) { names.push(name) }
   }
