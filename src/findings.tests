@@ -70,3 +70,9 @@ test "that line can't stand for a call of any other function" {
   caller = "a.io/shop.{each("Pay[...].func1", "Pay[...]", "Run")} /b/a.go:3"
   expect statements_in(source, ["a.io/shop.sum /b/a.go:5", caller]) == []
 }
+
+test "a deferred call into C is made where its function returns" {
+  source = "package shop\nimport \"C\"\nfunc Pay() \{\ndefer C.run()\n}"
+  lines: List<Text> = ["a.io/shop._Cfunc_run _cgo_gotypes.go:46", pay(5)]
+  expect statements_in(source, lines) == ["func Pay()"]
+}
