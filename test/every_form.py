@@ -10,6 +10,9 @@ import subprocess
 from crashing import go_env
 
 helpers = """
+//export back
+func back() { boom() }
+
 type doer interface{ do() }
 type cart struct{ hook func() }
 type box[T any] struct{}
@@ -43,6 +46,12 @@ forms = [
     "defer func() {\nboom()\n}()",
     "func() {\ndefer func() { boom() }()\nv = *new(T)\n}()",
     "go func() {\nboom()\n}()\nselect {}",
+    "C.run()",
+    "_, _ = C.run()",
+    "C.keep(\nunsafe.Pointer(new(int)),\n)",
+    "defer C.run()",
+    "defer C.keep(unsafe.Pointer(new(int)))",
+    "go C.run()\nselect {}",
 ]
 
 # Each declares run@, and has the form in place of $.
@@ -57,6 +66,16 @@ places = [
     "func run@(v T) { t@[T](0).pay(v) }\ntype t@[T doer] int\nfunc (t@[T]) pay(v T) {\n$\n}",
     "var run@ = func(v T) {\n$\n}",
 ]
+
+imports = """
+// void run(void);
+// void keep(void *);
+import "C"
+import "unsafe"
+import "a.io/shop/lib"
+"""
+
+c_source = "void back(void);\nvoid run(void) { back(); }\nvoid keep(void *p) { back(); }\n"
 
 lib = """package lib
 
@@ -86,11 +105,12 @@ def write(path, text):
 
 
 def write_release():
-    core = f'package core\nimport "a.io/shop/lib"\ntype T = cart\n{helpers}'
+    core = f"package core\n{imports}\ntype T = cart\n{helpers}"
     core += "".join(case.replace("@", str(at)) + "\n" for at, case in enumerate(cases))
     core += "var Ways = map[string]func(){\n"
     core += "".join(f'"{at}": func() {{ run{at}(cart{{}}) }},\n' for at in range(len(cases)))
     write("v1/core/core.go", core + "}\n")
+    write("v1/core/run.c", c_source)
     write("v1/lib/lib.go", lib)
     write("v1/main.go", main)
     write("v1/go.mod", "module a.io/shop\ngo 1.23\n")
