@@ -236,8 +236,7 @@ func (s scope) Visit(node ast.Node) ast.Visitor {
 	case *ast.GoStmt:
 		s.addWrappedCall(node.Pos(), node.Call)
 	case *ast.DeferStmt:
-		s.addWrappedCall(node.Pos(), node.Call)
-		s.body.deferred = append(s.body.deferred, s.index.classify(node.Call))
+		s.body.deferred = append(s.body.deferred, s.addWrappedCall(node.Pos(), node.Call))
 	case *ast.ReturnStmt:
 		s.body.exits = append(s.body.exits, node.Pos())
 	case *ast.RangeStmt:
@@ -374,7 +373,7 @@ func (index *indexer) mayBeFunctionValue(name *ast.Ident) bool {
 // The compiler reports a call that's spread over several lines at its opening parenthesis.
 func (s scope) addCallExpression(expression *ast.CallExpr) {
 	call := s.index.classify(expression)
-	if imported, isImported := call.(CallImported); isImported && imported.Package == "C" {
+	if isIntoC(call) {
 		// cgo rewrites the call, and may move it and its arguments into a closure.
 		for line := s.index.line(expression.Pos()); line <= s.index.line(expression.Rparen); line++ {
 			s.addCall(CallValue{}, s.depth > 0, s.index.file.LineStart(line))
@@ -385,12 +384,22 @@ func (s scope) addCallExpression(expression *ast.CallExpr) {
 	s.addCall(call, s.depth > 0, expression.Lparen)
 }
 
+// cgo gives the function another name, so it could be any.
+func isIntoC(call Call) bool {
+	imported, isImported := call.(CallImported)
+	return isImported && imported.Package == "C"
+}
+
 // The compiler moves the call of a go or a defer statement into a closure of its own.
-func (s scope) addWrappedCall(keyword token.Pos, expression *ast.CallExpr) {
+func (s scope) addWrappedCall(keyword token.Pos, expression *ast.CallExpr) Call {
 	call := s.index.classify(expression)
+	if isIntoC(call) {
+		call = CallValue{}
+	}
 	s.addCall(call, s.depth > 0, keyword)
 	s.addCall(CallClosure{}, s.depth > 0, keyword)
 	s.addCall(call, true, keyword, expression.Lparen)
+	return call
 }
 
 func (index *indexer) classify(call *ast.CallExpr) Call {
