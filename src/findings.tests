@@ -76,3 +76,9 @@ test "a deferred call into C is made where its function returns" {
   lines: List<Text> = ["a.io/shop._Cfunc_run _cgo_gotypes.go:46", pay(5)]
   expect statements_in(source, lines) == ["func Pay()"]
 }
+
+test "a plugin's package main goes by its import path" {
+  source = "package main\nfunc Pay() \{\nadd()\n}\nfunc add() \{ g() }"
+  lines: List<Text> = ["a.io/shop/plug.add /b/plug/a.go:5", "a.io/shop/plug.Pay /b/plug/a.go:3"]
+  expect statements_in(source, lines, "plug/a.go") == ["g()"]
+}
