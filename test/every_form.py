@@ -6,6 +6,7 @@ import os
 import pathlib
 import re
 import subprocess
+import tempfile
 
 from crashing import go_env
 
@@ -86,16 +87,25 @@ func Once() func(func() bool)     { return func(yield func() bool) { yield() } }
 
 main = """package main
 
-import (
-	"os"
-
-	"a.io/shop/core"
-)
+import "os"
+import "a.io/shop/core"
 
 func main() { core.Ways[os.Args[1]]() }
 """
 
-builds = [[], ["-gcflags=a.io/...=-N -l"], ["-gcflags=a.io/...=-l=4"]]
+plugin_host = """package main
+
+import "os"
+import "plugin"
+
+func main() {
+	core, _ := plugin.Open("core.so")
+	ways, _ := core.Lookup("Ways")
+	(*ways.(*map[string]func()))[os.Args[1]]()
+}
+"""
+
+levels = ["single", "system"]
 cases = [place.replace("$", form) for place, form in itertools.product(places, forms)]
 
 
@@ -104,33 +114,46 @@ def write(path, text):
     pathlib.Path(path).write_text(text)
 
 
-def write_release():
-    core = f"package core\n{imports}\ntype T = cart\n{helpers}"
+def write_release(name, package, main):
+    core = f"package {package}\n{imports}\ntype T = cart\n{helpers}"
     core += "".join(case.replace("@", str(at)) + "\n" for at, case in enumerate(cases))
     core += "var Ways = map[string]func(){\n"
     core += "".join(f'"{at}": func() {{ run{at}(cart{{}}) }},\n' for at in range(len(cases)))
-    write("v1/core/core.go", core + "}\n")
-    write("v1/core/run.c", c_source)
-    write("v1/lib/lib.go", lib)
-    write("v1/main.go", main)
-    write("v1/go.mod", "module a.io/shop\ngo 1.23\n")
+    write(f"{name}/core/core.go", core + "}\n")
+    write(f"{name}/core/run.c", c_source)
+    write(f"{name}/lib/lib.go", lib)
+    write(f"{name}/main.go", main)
+    write(f"{name}/go.mod", "module a.io/shop\ngo 1.23\n")
 
 
-def write_logs():
-    for build, flags in enumerate(builds):
-        subprocess.run(["go", "build", *flags, "-o", "../shop"], cwd="v1", env=go_env, check=True)
-        for at, level in itertools.product(range(len(cases)), ["single", "system"]):
-            env = {"GOTRACEBACK": level}
-            run = subprocess.run(["./shop", str(at)], env=env, capture_output=True, text=True)
-            write(f"logs/{at},{build},{level}", run.stderr)
+def build(release, *arguments):
+    subprocess.run(["go", "build", *arguments], cwd=release, env=go_env, check=True)
 
 
-write_release()
-write_logs()
-report = subprocess.check_output([os.environ["PROGRAM"], "--every-trace", "logs", "v1"], text=True)
-wrong = re.findall(r"^    logs/(\d+),.*\n      (not .*)", report, re.M)
-examples = "".join(f"\n{cases[int(at)]!r}\n  {why}" for at, why in list(dict(wrong).items())[:5])
-assert not wrong, f"{len(wrong)} traces rule out their own release:{examples}"
+def check_every_case(release):
+    logs = tempfile.mkdtemp(dir=".")
+    for at, level in itertools.product(range(len(cases)), levels):
+        env = {"GOTRACEBACK": level}
+        run = subprocess.run(["./shop", str(at)], env=env, capture_output=True, text=True)
+        write(f"{logs}/{at},{level}", run.stderr)
 
-count = f"{len(os.listdir('logs')):,}"
-assert report.startswith(f"{count} traces in 1 crash ({count} certain, "), report[:999]
+    command = [os.environ["PROGRAM"], "--every-trace", logs, release]
+    report = subprocess.check_output(command, text=True)
+    wrong = re.findall(r"^    \S+/(\d+),.*\n      (not .*)", report, re.M)
+    examples = "".join(f"\n{cases[int(at)]!r}\n  {why}" for at, why in wrong[:5])
+    assert not wrong, f"{len(wrong)} traces rule out their own release:{examples}"
+
+    count = f"{len(cases) * len(levels):,}"
+    assert report.startswith(f"{count} traces in 1 crash ({count} certain, "), report[:999]
+
+
+# -l=4 inlines about as much as a build that's guided by a profile may.
+write_release("program", "core", main)
+for flags in ["", "-N -l", "-l=4"]:
+    build("program", f"-gcflags=a.io/...={flags}", "-o", "../shop")
+    check_every_case("program")
+
+write_release("plugin", "main", plugin_host)
+build("plugin", "-o", "../shop")
+build("plugin", "-buildmode=plugin", "-o", "../core.so", "./core")
+check_every_case("plugin")
