@@ -39,7 +39,7 @@ pub spec fn leads_to(release: Release, path: Str, call: Call, symbol: Symbol) ->
   match call {
     :closure => symbol.kind is :closure
     :value => is_value
-    :plain(name) => (symbol.names == [name] and symbol.package == release.package_of(path))
+    :plain(name) => (symbol.names == [name] and release.is_package_of(path, symbol.package))
       or (release.may_be_variable(name) and is_value)
 
     :imported(package, name) => (symbol.names == [name] and symbol.package == package)
@@ -106,7 +106,7 @@ fn could_reach(release: Release, path: Str, call: Call, callee: Callee) -> Bool 
   match call {
     :closure => symbol.kind is :closure
     :value => may_be_a_value(release, callee)
-    :plain(name) => (is_function(symbol, name) and symbol.package == release.package_of(path))
+    :plain(name) => (is_function(symbol, name) and release.is_package_of(path, symbol.package))
       or may_be_in_variable(release, name, callee)
 
     :imported(package, name) => import_could_reach(release, package, name, callee)

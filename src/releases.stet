@@ -135,9 +135,11 @@ pub fn Release.paths_in(self, folder: Str) -> [Text] {
   if @paths_by_folder.get(folder) is some(paths) { paths[..] } else { [] }
 }
 
-// Returns the package of one of its files, as a trace would print it.
-pub fn Release.package_of(self, path: Str) -> Text {
-  if @file(path)?.package_name == "main" { "main" } else { @import_path(parent(path)) }
+// Returns true if a trace may print this package for one of its files. Package main goes by its
+// import path if it's built as a plugin.
+pub fn Release.is_package_of(self, path: Str, package: Str) -> Bool {
+  package == @import_path(parent(path))
+    or (package == "main" and @file(path)?.package_name == "main")
 }
 
 fn Release.import_path(self, folder: Str) -> Text {
