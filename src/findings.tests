@@ -82,3 +82,9 @@ test "a plugin's package main goes by its import path" {
   lines: List<Text> = ["a.io/shop/plug.add /b/plug/a.go:5", "a.io/shop/plug.Pay /b/plug/a.go:3"]
   expect statements_in(source, lines, "plug/a.go") == ["g()"]
 }
+
+test "an unaligned atomic operation, as Go 1.21 prints it on a 32-bit processor" {
+  source = "package shop\nimport \"sync/atomic\"\nfunc Pay() \{\natomic.AddInt64(n, 1)\n}"
+  lines: List<Text> = ["runtime/internal/atomic.Xadd64 /go/atomic_arm.s:258", pay(4)]
+  expect statements_in(source, lines) == ["atomic.AddInt64(n, 1)"]
+}
