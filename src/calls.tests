@@ -86,3 +86,9 @@ test "a literal or a wrapper reaches only closures" {
 test "the runtime can be entered from any line" {
   expect reaches(:plain("sum"), each("panic", "runtime.mapassign", "internal/runtime/maps.fatal"))
 }
+
+test "so can the runtime's inner packages, wherever Go has kept them, but not its public ones" {
+  inner = each("internal/runtime", "runtime/internal")
+  expect reaches(:plain("sum"), "{inner}/{each("atomic", "math", "sys", "syscall")}.Run")
+  expect not reaches(:plain("sum"), "runtime/{each("debug", "pprof", "internals")}.Run")
+}
