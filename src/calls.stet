@@ -76,6 +76,7 @@ pub spec fn is_only_called_by_name(release: Release, callee: Callee) -> Bool {
 pub spec fn is_implicit(frame: Frame) -> Bool {
   frame.symbol.package == "runtime"
     or frame.symbol.package.starts_with("internal/")
+    or frame.symbol.package.starts_with("runtime/internal/")
     or frame.file == "<autogenerated>"
     or frame.symbol.names == ["init"]
 }
@@ -97,6 +98,7 @@ fn needs_no_call(callee: Frame) -> Bool {
   package = callee.symbol.package
   package == "runtime"
     or package.starts_with("internal/")
+    or package.starts_with("runtime/internal/")  // before Go 1.23
     or callee.file == "<autogenerated>"
     or is_function(callee.symbol, "init")
 }
