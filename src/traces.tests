@@ -140,3 +140,8 @@ test "a damaged log is still read" (position: u16, byte: u8) {
   bytes[Int(position) % crash.size] = byte
   expect read_traces(bytes.utf8_lossy()).sum(trace => trace.frames.size) <= 3
 }
+
+test "a stack that's logged straight after a crash is another trace" {
+  log = "panic: a\n\n{running}{frame("main.main", 1)}2027/01/08 12:00:01 {running}{frame("a.g", 2)}"
+  expect outline(log) == "main.main:1\na.g:2"
+}
