@@ -145,3 +145,56 @@ test "a stack that's logged straight after a crash is another trace" {
   log = "panic: a\n\n{running}{frame("main.main", 1)}2027/01/08 12:00:01 {running}{frame("a.g", 2)}"
   expect outline(log) == "main.main:1\na.g:2"
 }
+
+// What a Go program may write to its log in one go.
+type Printout =
+  | chatter
+  | blank_line
+  | panic_in_main
+  | panic_in_init
+  | panic_in_goroutine
+  | panic_with_others
+  | overflow
+  | signal
+  | logged_stack
+  | logged_deep_stack
+  | logged_dump
+  | logged_frames
+
+// Returns its text, and the message and the outline of its trace, if it has one.
+fn Printout.example(self) -> (Text, (Text, Text)?) {
+  (top, main) = (frame("a.f", 1), frame("main.main", 2))
+  creator = "created by a.g in goroutine 1\n\t/src/a.go:3 +0x1\n"
+  elsewhere = "{running}\tgoroutine running on other thread; stack unavailable\n{creator}"
+  deep = "{running}{top}...96 frames elided...\n{main}"
+  quit = "SIGQUIT: quit\nPC=0x4 m=0 sigcode=0\n\ngoroutine 0 [idle]:\n{frame("runtime.futex", 4)}"
+  match self {
+    :chatter => ("12:00:01 serving\n", none)
+    :blank_line => ("\n", none)
+    :panic_in_main => ("panic: a\n\n{running}{top}{main}", ("panic: a", "a.f:1 < main.main:2"))
+    :panic_in_init => ("panic: b\n\n{running}{frame("a.init.0", 1)}", ("panic: b", "a.init.0:1"))
+    :panic_in_goroutine => ("panic: c\n\n{running}{top}{creator}", ("panic: c", "a.f:1 < a.g:3"))
+    :panic_with_others => (
+      "panic: d\n\n{running}{main}\n{waiting}{top}{creator}\n{elsewhere}",
+      ("panic: d", "main.main:2 + a.f:1 < a.g:3"),
+    )
+    :overflow => (
+      "fatal error: e\n\nruntime stack:\n{top}\n{deep}{frame("runtime.goexit", 5)}",
+      ("fatal error: e", "a.f:1 main.main:2 < runtime.goexit:5"),
+    )
+    :signal => ("{quit}\n{waiting}{main}\nrax 0x0\n", ("SIGQUIT: quit", "main.main:2"))
+    :logged_stack => ("12:00:01 {running}{top}{main}", ("", "a.f:1 < main.main:2"))
+    :logged_deep_stack => ("12:00:01 recovered: {deep}", ("", "a.f:1 main.main:2"))
+    :logged_dump =>
+      ("12:00:01 {waiting}{top}{creator}\n{waiting}{main}", ("", "a.f:1 < a.g:3 + main.main:2"))
+    :logged_frames => ("12:00:01 stack:\n{top}{main}", ("", "a.f:1 < main.main:2"))
+  }
+}
+
+test "each printout is read as itself, whatever comes before and after it" {
+  examples = [each(Printout.all), each(Printout.all), each(Printout.all)].map(it => it.example())
+  log = examples.map(example => example.0).join("")
+  expected = examples.filter_map(example => example.1)
+  expect outline(log) == expected.map(trace => trace.1).join("\n")
+  expect read_traces(log).map(trace => trace.message) == expected.map(trace => trace.0)
+}
