@@ -32,7 +32,8 @@
 Traces
 - A trace begins after a panic, a fatal error or a signal, at a running goroutine, or at frames that
   have no heading. Other goroutines that follow it, with only blank lines between, are more evidence
-  for the same trace.
+  for the same trace. A heading with text before it on its line always begins a trace.
+- Other text among a goroutine's frames is passed over, until main.main, an init or its creator.
 - A last frame with no "+0x" offset is dropped if an earlier frame had one, or if the log stops on
   that line, since its line number may have been cut short.
 - A folder of logs is read at every depth, apart from names that begin with a dot. A link to a log

@@ -99,11 +99,11 @@ pub fn Reader.add_line(edit self, raw_line: Str, has_line_end: Bool) -> Trace? {
     @place = :outside
   } else if is_irrelevant_stack(line) {
     @place = :skipped
-  } else if goroutine_state(line) is some(state) {
+  } else if parse_heading(line) is some(Heading { state, has_prefix }) {
     is_running = state.starts_with("running")
     was_running = state.starts_with("runnable") or state.starts_with("preempted")
     is_interrupted = was_running or (is_running and @message.starts_with("SIG"))
-    @place = :heading(is_running or not @can_continue, is_interrupted)
+    @place = :heading(is_running or has_prefix or not @can_continue, is_interrupted)
   } else {
     @function = parse_function(line)
     if @function is none { @skip_other_text() }
@@ -139,8 +139,14 @@ fn Reader.end_trace(edit self) -> Trace? {
 
 fn Reader.skip_other_text(edit self) {
   @has_gap = true
-  if @place is :bare_frames { @place = :outside }
+  is_whole = @place is :goroutine and @trace?.frames.last() is some(last) and is_outermost(last)
+  if is_whole or @place is :bare_frames { @place = :outside }
   if @place is :outside { @can_continue = false }
+}
+
+// The main goroutine has no "created by" line to show where it ends.
+fn is_outermost(frame: Frame) -> Bool {
+  frame.function is "main.main" | "runtime.goexit" or frame.symbol.names is ["init"]
 }
 
 fn Reader.add_frame(
@@ -149,7 +155,10 @@ fn Reader.add_frame(
   take symbol: Symbol,
   at: Location,
 ) -> Trace? {
-  if @place is :skipped { return none }
+  if @place is :skipped {
+    if function.is_creator { @place = :outside }
+    return none
+  }
 
   is_in_stack = @place is :goroutine | :bare_frames
   calls_previous = is_in_stack and not @has_gap
@@ -210,10 +219,13 @@ fn is_irrelevant_stack(line: Str) -> Bool {
     or line.starts_with("[originating from goroutine ")
 }
 
+// A logger that's given a whole stack puts its own text, such as the time, before the heading.
+type Heading { state: Str, has_prefix: Bool }
+
 // Reads a line such as "goroutine 7 [chan receive]:".
-fn goroutine_state(line: Str) -> Str? {
-  rest = try line.strip_prefix("goroutine ")
-  (try rest.strip_suffix("]:")).cut('[').1
+fn parse_heading(line: Str) -> Heading? {
+  (prefix, rest) = (try line.strip_suffix("]:")).cut_text("goroutine ")
+  Heading { state: try (try rest).cut('[').1, has_prefix: not prefix.is_empty() }
 }
 
 // Reads a line such as "cart.(*Cart).Total(0x1, ...)" or "created by cart.Start in goroutine 1".
