@@ -198,3 +198,13 @@ test "each printout is read as itself, whatever comes before and after it" {
   expect outline(log) == expected.map(trace => trace.1).join("\n")
   expect read_traces(log).map(trace => trace.message) == expected.map(trace => trace.0)
 }
+
+fn relayed(stack: Str) -> Text {
+  "\n-----\n\nSIGQUIT: quit\nPC=0x4 m=1 sigcode=0\n{stack}\nrax 0x0\n"
+}
+
+test "the threads that GOTRACEBACK=crash prints in turn are one trace" {
+  first = "SIGSEGV: segmentation violation\nPC=0x4\n\n{running}{frame("a.f", 1)}\nrax 0x0\n"
+  log = first + relayed("\ngoroutine 9 [syscall]:\n{frame("a.g", 2)}")
+  expect outline(log) == "a.f:1 + a.g:2"
+}
