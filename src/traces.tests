@@ -156,6 +156,10 @@ type Printout =
   | panic_with_others
   | overflow
   | signal
+  | relayed_signal
+  | idly_relayed_signal
+  | plain_stack
+  | rule
   | logged_stack
   | logged_deep_stack
   | logged_dump
@@ -167,7 +171,9 @@ fn Printout.example(self) -> (Text, (Text, Text)?) {
   creator = "created by a.g in goroutine 1\n\t/src/a.go:3 +0x1\n"
   elsewhere = "{running}\tgoroutine running on other thread; stack unavailable\n{creator}"
   deep = "{running}{top}...96 frames elided...\n{main}"
-  quit = "SIGQUIT: quit\nPC=0x4 m=0 sigcode=0\n\ngoroutine 0 [idle]:\n{frame("runtime.futex", 4)}"
+  idle = "\ngoroutine 0 [idle]:\n{frame("runtime.futex", 4)}"
+  quit = "SIGQUIT: quit\nPC=0x4 m=0 sigcode=0\n{idle}\n{waiting}{main}\nrax 0x0\n"
+  threads = [idle, "\n{running}{top}", "signal arrived during cgo execution\n\n{waiting}{top}"]
   match self {
     :chatter => ("12:00:01 serving\n", none)
     :blank_line => ("\n", none)
@@ -182,7 +188,14 @@ fn Printout.example(self) -> (Text, (Text, Text)?) {
       "fatal error: e\n\nruntime stack:\n{top}\n{deep}{frame("runtime.goexit", 5)}",
       ("fatal error: e", "a.f:1 main.main:2 < runtime.goexit:5"),
     )
-    :signal => ("{quit}\n{waiting}{main}\nrax 0x0\n", ("SIGQUIT: quit", "main.main:2"))
+    :signal => (quit, ("SIGQUIT: quit", "main.main:2"))
+    :relayed_signal => (
+      quit + threads.map(thread => relayed(thread)).join("") + relayed("{idle}{running}{top}"),
+      ("SIGQUIT: quit", "main.main:2 + a.f:1 a.f:1 a.f:1"),
+    )
+    :idly_relayed_signal => (quit + relayed(idle), ("SIGQUIT: quit", "main.main:2"))
+    :plain_stack => ("{running}{top}{main}", ("", "a.f:1 < main.main:2"))
+    :rule => ("-----\n", none)
     :logged_stack => ("12:00:01 {running}{top}{main}", ("", "a.f:1 < main.main:2"))
     :logged_deep_stack => ("12:00:01 recovered: {deep}", ("", "a.f:1 main.main:2"))
     :logged_dump =>

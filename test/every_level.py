@@ -1,0 +1,52 @@
+#!/usr/bin/env python3
+# Ends a Go program that has busy threads in several ways, under each setting of GOTRACEBACK.
+# However much that prints, $PROGRAM has to count one death as one trace.
+import itertools
+import os
+import pathlib
+import resource
+import subprocess
+
+from crashing import go_env
+
+source = """package main
+
+// static void fault(void) { *(volatile int *)0 = 0; }
+// #include <unistd.h>
+import "C"
+import "os"
+import "syscall"
+import "time"
+
+func main() {
+	var pipe [2]int
+	syscall.Pipe(pipe[:])
+	go syscall.Read(pipe[0], make([]byte, 1))
+	go C.sleep(60)
+	go func() {
+		for {
+		}
+	}()
+	time.Sleep(50 * time.Millisecond)
+	switch os.Args[1] {
+	case "panic":
+		panic("oops")
+	case "fault":
+		C.fault()
+	case "quit":
+		syscall.Kill(os.Getpid(), syscall.SIGQUIT)
+	}
+	time.Sleep(time.Minute)
+}
+"""
+
+os.mkdir("v1")
+pathlib.Path("v1/go.mod").write_text("module a.io/shop\ngo 1.23\n")
+pathlib.Path("v1/main.go").write_text(source)
+subprocess.run(["go", "build", "-o", "../shop"], cwd="v1", env=go_env, check=True)
+
+resource.setrlimit(resource.RLIMIT_CORE, (0, 0))
+for way, level in itertools.product(["panic", "fault", "quit"], ["single", "all", "system", "crash"]):
+    log = subprocess.run(["./shop", way], env={"GOTRACEBACK": level}, capture_output=True).stderr
+    report = subprocess.check_output([os.environ["PROGRAM"], "-", "v1"], input=log * 2).decode()
+    assert report.startswith("2 traces in 1 crash (2 certain, "), (way, level, report, log)
