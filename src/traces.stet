@@ -48,12 +48,17 @@ pub type Reader {
   can_continue: Bool = false,  // only blank lines have come since the trace's last goroutine
   has_gap: Bool = false,       // something has come since the last frame
   offsets: Offsets = :none_seen,
+  relay: Relay = :unseen,
 }
   // The open trace began on an earlier line, so one that begins now is another trace.
   claim if @trace is some(open) { open.log_line < @line_number }
 
 // Whether the trace's frames end in an offset, as in "cart.go:42 +0x1d".
 type Offsets = none_seen | on_last_frame | missing_from_last_frame
+
+// Under GOTRACEBACK=crash, a fatal signal is relayed to each of the other threads, which prints a
+// divider and then a SIGQUIT with its own stack. This is how much of that has just been read.
+type Relay = unseen | blank_line | dashes | divider | signal
 
 pub fn Reader.new() -> Reader { Reader {} }
 
@@ -89,7 +94,9 @@ pub fn Reader.add_line(edit self, raw_line: Str, has_line_end: Bool) -> Trace? {
     @skip_other_text()
   }
 
-  if is_crash_message(line) {
+  is_relayed = @relay is :signal
+  @relay = @relay_after(line)
+  if is_crash_message(line) and @relay is not :signal {
     @place = :message(Size(indent))
     @message = line
     return @end_trace()
@@ -97,13 +104,17 @@ pub fn Reader.add_line(edit self, raw_line: Str, has_line_end: Bool) -> Trace? {
 
   if line.is_empty() {
     @place = :outside
+  } else if is_register(line) {
+    @place = :outside
+    @skip_other_text()
   } else if is_irrelevant_stack(line) {
     @place = :skipped
   } else if parse_heading(line) is some(Heading { state, has_prefix }) {
     is_running = state.starts_with("running")
     was_running = state.starts_with("runnable") or state.starts_with("preempted")
-    is_interrupted = was_running or (is_running and @message.starts_with("SIG"))
-    @place = :heading(is_running or has_prefix or not @can_continue, is_interrupted)
+    is_interrupted = was_running or (is_running and (is_relayed or is_signal(@message)))
+    is_crash = not is_relayed and (is_running or has_prefix or not @can_continue)
+    @place = :heading(is_crash, is_interrupted)
   } else {
     @function = parse_function(line)
     if @function is none { @skip_other_text() }
@@ -135,6 +146,21 @@ fn Reader.end_trace(edit self) -> Trace? {
   // A whole trace ends in an offset. This one was cut short, perhaps within a line number.
   size = trace.frames.size - 1
   Trace { ..trace, frames: trace.frames[..size], crashed_count: min(trace.crashed_count, size) }
+}
+
+fn Reader.relay_after(self, line: Str) -> Relay {
+  if not (@trace is some(open) and is_signal(open.message)) { return :unseen }
+
+  is_skipped_stack = is_irrelevant_stack(line) or (@place is :skipped and line.ends_with(")"))
+  match (@relay, line) {
+    (:blank_line, "-----") => :dashes
+    (:dashes, "") => :divider
+    (:divider, "SIGQUIT: quit") => :signal
+    (:signal, "" | "signal arrived during cgo execution") => :signal
+    (:signal, _) if line.starts_with("PC=") or is_skipped_stack => :signal
+    (_, "") => :blank_line
+    else => :unseen
+  }
 }
 
 fn Reader.skip_other_text(edit self) {
@@ -207,8 +233,18 @@ fn Reader.add_frame(
 
 fn is_crash_message(line: Str) -> Bool {
   (label, some(_)) = line.cut_text(": ") else return false
-  is_signal = label.starts_with("SIG") and label.bytes.all(byte => byte is 'A'..='Z')
-  label == "panic" or label == "fatal error" or is_signal
+  label == "panic"
+    or label == "fatal error"
+    or (is_signal(label) and label.bytes.all(byte => byte is 'A'..='Z'))
+}
+
+fn is_signal(message: Str) -> Bool { message.starts_with("SIG") }
+
+// A signal's last stack is followed by lines such as "rax    0x0".
+fn is_register(line: Str) -> Bool {
+  line.cut(' ').1 is some(value)
+    and value.trim_start().strip_prefix("0x") is some(digits)
+    and digits.bytes.all(byte => byte.to_digit(16) is not none)
 }
 
 // These are the runtime's own stack, a goroutine whose frames weren't printed, and an ancestor.

@@ -115,6 +115,8 @@ test "the frames that a signal stopped" {
   two = frame("a.f", 1) + frame("a.g", 2)
   expect interruptions("panic: a\n{running}{two}\n{waiting}{two}") == [false, false, false, false]
   expect interruptions("SIGQUIT: quit\n{running}{two}") == [true, false]
+  expect interruptions("SIGQUIT: quit\n{waiting}{two}{relayed("\n{running}{two}")}")
+    == [false, false, true, false]
   expect interruptions("goroutine 3 [{each("runnable", "preempted")}]:\n{two}") == [true, false]
   expect interruptions("{waiting}{frame("runtime.asyncPreempt", 1)}{two}") == [false, true, false]
 }
@@ -213,7 +215,7 @@ test "each printout is read as itself, whatever comes before and after it" {
 }
 
 fn relayed(stack: Str) -> Text {
-  "\n-----\n\nSIGQUIT: quit\nPC=0x4 m=1 sigcode=0\n{stack}\nrax 0x0\n"
+  "\n-----\n\nSIGQUIT: quit\nPC=0x4 m=1 sigcode=0\n{stack}rax 0x0\n"
 }
 
 test "the threads that GOTRACEBACK=crash prints in turn are one trace" {
