@@ -223,3 +223,8 @@ test "the threads that GOTRACEBACK=crash prints in turn are one trace" {
   log = first + relayed("\ngoroutine 9 [syscall]:\n{frame("a.g", 2)}")
   expect outline(log) == "a.f:1 + a.g:2"
 }
+
+test "the app's own line about a signal isn't the message of a later trace" {
+  traces = read_traces("SIGHUP: reloading\n12:00:01 serving\n{running}{frame("a.f", 1)}")
+  expect traces[0].message == "" and not traces[0].frames[0].is_interrupted
+}
