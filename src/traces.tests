@@ -151,6 +151,7 @@ test "a stack that's logged straight after a crash is another trace" {
 // What a Go program may write to its log in one go.
 type Printout =
   | chatter
+  | lookalike_chatter
   | blank_line
   | panic_in_main
   | panic_in_init
@@ -167,6 +168,18 @@ type Printout =
   | logged_dump
   | logged_frames
 
+const lookalikes: List<Text> = [
+  "SIGNUP: a new user",
+  "SIGTERM: draining",
+  "SIGINT: interrupt",
+  "SIGHUP: reloading",
+  "SIGUSR1: reopening",
+  "panics: 0",
+  "error: retrying",
+  "goroutine count: 12",
+  "calling a.f(1)",
+]
+
 // Returns its text, and the message and the outline of its trace, if it has one.
 fn Printout.example(self) -> (Text, (Text, Text)?) {
   (top, main) = (frame("a.f", 1), frame("main.main", 2))
@@ -178,6 +191,7 @@ fn Printout.example(self) -> (Text, (Text, Text)?) {
   threads = [idle, "\n{running}{top}", "signal arrived during cgo execution\n\n{waiting}{top}"]
   match self {
     :chatter => ("12:00:01 serving\n", none)
+    :lookalike_chatter => (lookalikes.join("\n") + "\n", none)
     :blank_line => ("\n", none)
     :panic_in_main => ("panic: a\n\n{running}{top}{main}", ("panic: a", "a.f:1 < main.main:2"))
     :panic_in_init => ("panic: b\n\n{running}{frame("a.init.0", 1)}", ("panic: b", "a.init.0:1"))
@@ -227,4 +241,9 @@ test "the threads that GOTRACEBACK=crash prints in turn are one trace" {
 test "the app's own line about a signal isn't the message of a later trace" {
   traces = read_traces("SIGHUP: reloading\n12:00:01 serving\n{running}{frame("a.f", 1)}")
   expect traces[0].message == "" and not traces[0].frames[0].is_interrupted
+}
+
+test "each signal that Go dies of with a trace is that trace's message" {
+  name = each("ABRT", "BUS", "EMT", "FPE", "ILL", "QUIT", "SEGV", "STKFLT", "SYS", "TRAP")
+  expect read_traces("SIG{name}: why\n{running}{frame("a.f", 1)}")[0].message == "SIG{name}: why"
 }
