@@ -30,9 +30,10 @@
 
 ## Other rules
 Traces
-- A trace begins after a panic, a fatal error or a signal, at a running goroutine, or at frames that
-  have no heading. Other goroutines that follow it, with only blank lines between, are more evidence
-  for the same trace. A heading with text before it on its line always begins a trace.
+- A trace begins after a panic, a fatal error or a fatal signal, at a running goroutine, or at
+  frames that have no heading. Other goroutines that follow it, with only blank lines between, are
+  more evidence for the same trace. A heading with text before it on its line
+  always begins a trace.
 - Under GOTRACEBACK=crash, each thread's SIGQUIT that follows a fatal signal is part of its trace. Go
   marks one by five dashes between blank lines, so dumps that are pasted together mustn't use that.
 - Other text among a goroutine's frames is passed over, until main.main, an init or its creator.

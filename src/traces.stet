@@ -233,10 +233,14 @@ fn Reader.add_frame(
 
 fn is_crash_message(line: Str) -> Bool {
   (label, some(_)) = line.cut_text(": ") else return false
-  label == "panic"
-    or label == "fatal error"
-    or (is_signal(label) and label.bytes.all(byte => byte is 'A'..='Z'))
+  label == "panic" or label == "fatal error" or fatal_signals.has(label)
 }
+
+// Go prints a trace for no others, so a line such as "SIGHUP: reloading" is the app's own.
+const fatal_signals: List<Text> = [
+  "SIGABRT", "SIGBUS", "SIGEMT", "SIGFPE", "SIGILL", "SIGQUIT", "SIGSEGV", "SIGSTKFLT", "SIGSYS",
+  "SIGTRAP",
+]
 
 fn is_signal(message: Str) -> Bool { message.starts_with("SIG") }
 
