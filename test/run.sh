@@ -35,5 +35,15 @@ expect_text out "2 traces in 1 crash ("
 expect_text out "logs/monday.log:1:"
 expect_text out "logs/newest.log:1:"
 
+# That goes for a hard link too, and for a link to a folder of logs.
+mkdir -p days/monday
+cp logs/monday.log days/monday/a.log
+ln days/monday/a.log days/current.log
+"$PROGRAM" days v1 > out
+expect_text out "1 trace in 1 crash ("
+ln -s monday days/latest
+"$PROGRAM" days v1 > out
+expect_text out "1 trace in 1 crash ("
+
 "$PROGRAM" --help > out
 expect_text out usage
