@@ -88,20 +88,26 @@ pub fn find_logs(path: Path?, name: Str) -> List<LogFile> {
   }
 }
 
-// Loggers often keep a link to their newest log beside it. That's left out, or the log's traces
-// would be counted twice.
+// Loggers often keep a link to their newest log, or to its folder, beside it. That's left out, or
+// the log's traces would be counted twice.
 fn logs_in(folder: Path) -> List<io.WalkEntry> {
-  entries = io
-    .walk(folder, below => not is_hidden(below))
-    .filter(entry => entry.stat.kind is :file | :link and not is_hidden(entry.name))
+  entries =
+    io.walk(folder, below => not is_hidden(below)).filter(entry => not is_hidden(entry.name))
 
-  var listed = Set.of(entries.map(entry => identity(entry.stat))), logs = List<io.WalkEntry>()
+  // These are read under their own names, so no symbolic link has to stand for them.
+  var listed = Set.of(entries.map(entry => identity(entry.stat)))
+  if io.stat(folder) is some(top) { listed.add(identity(top)) }
+
+  var chosen = Set<(Int, Int)>(), logs = List<io.WalkEntry>()
   for entry in take entries {
-    if entry.stat.kind is :link and io.stat(entry.path) is some(target) {
-      if listed.has(identity(target)) { continue }
-      listed.add(identity(target))
-    }
+    if entry.stat.kind is not :file | :link { continue }
 
+    target = identity(io.stat(entry.path) else entry.stat)
+    is_listed_elsewhere =
+      entry.stat.kind is :link and target != identity(entry.stat) and listed.has(target)
+    if is_listed_elsewhere or chosen.has(target) { continue }
+
+    chosen.add(target)
     logs.push(entry)
   }
 
