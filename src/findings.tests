@@ -88,3 +88,16 @@ test "an unaligned atomic operation, as Go 1.21 prints it on a 32-bit processor"
   lines: List<Text> = ["runtime/internal/atomic.Xadd64 /go/atomic_arm.s:258", pay(4)]
   expect statements_in(source, lines) == ["atomic.AddInt64(n, 1)"]
 }
+
+// Returns two releases in which Cart.Add has moved. Each has the other file too.
+fn moved_beside(path: Str, source: Str) -> List<Release> {
+  ["", "\n\n\n"].map(gap => {
+    release_of("v", [("a.go", "package shop\n{gap}func (Cart) Add() \{\nf()\n}"), (path, source)])
+  })
+}
+
+test "a function in assembly has no bearing on a method of the same name" {
+  all = moved_beside("simd/a.go", "package simd\nfunc Add()")
+  findings = [3, 6].map(line => finding_of(all, ["a.io/shop.Cart.Add /b/a.go:{line}"]))
+  expect findings[0].sites == findings[1].sites and findings[0].candidates.releases == [0]
+}
