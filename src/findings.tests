@@ -101,3 +101,20 @@ test "a function in assembly has no bearing on a method of the same name" {
   findings = [3, 6].map(line => finding_of(all, ["a.io/shop.Cart.Add /b/a.go:{line}"]))
   expect findings[0].sites == findings[1].sites and findings[0].candidates.releases == [0]
 }
+
+test "no declaration of another function changes what's found for a frame" {
+  (path, package) = each(("b.go", "shop"), ("simd/a.go", "simd"), ("cmd/a.go", "main"))
+  declaration = each(
+    "func Add() \{}",
+    "func Add()",
+    "func (Order) Add()",
+    "//go:linkname Add\nfunc Add() \{}",
+    "//go:linkname sum b.io/x.Add\nfunc sum()",
+    "//go:linkname sum b.io/x.Cart.Add\nfunc sum() \{}",
+    "//go:linkname sum a.io/shop.(*Order).Add\nfunc sum() \{}",
+  )
+
+  frame = "a.io/shop.Cart.Add /b/a.go:{each(2..=7)}"
+  expect finding_of(moved_beside(path, "package {package}\n{declaration}"), [frame])
+    == finding_of(moved_beside(path, "package {package}"), [frame])
+}
