@@ -28,7 +28,7 @@ pub fn check(release: Release, frames: [Frame], found: [Origin], at: Size) -> Fi
   spec lookup = origins.look_up(release, frames[at], found[at])
   spec codes = codes_at(release, lookup, frames[at].line)
   spec is_trusted = not frames[at].is_interrupted
-    and not release.is_linked(frames[at].symbol.function_name())
+    and not release.is_linked(frames[at].symbol)
     and not could_be_wrapper(codes, frames, at)
 
   // Any other frame is checked, unless a signal stopped it, the linker may have renamed it, or it
@@ -182,7 +182,7 @@ spec fn may_be_in(release: Release, path: Str, code: Code, frame: Frame) -> Bool
 
 // Finds the statement that a frame points to, without looking at any other frame.
 fn place(release: Release, frame: Frame, origin: Origin) -> Fit {
-  if release.is_linked(frame.symbol.function_name()) { return :unchecked }
+  if release.is_linked(frame.symbol) { return :unchecked }
 
   path = match origins.look_up(release, frame, origin) {
     :unchecked => return :unchecked

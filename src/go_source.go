@@ -477,8 +477,12 @@ func (index *indexer) addLinknames() {
 	for _, group := range index.tree.Comments {
 		for _, comment := range group.List {
 			if names, isLinkname := strings.CutPrefix(comment.Text, "//go:linkname "); isLinkname {
-				for _, name := range strings.Fields(names) {
-					index.result.Linked = append(index.result.Linked, name[strings.LastIndex(name, ".")+1:])
+				for at, name := range strings.Fields(names) {
+					if at == 0 {
+						index.result.Linked = append(index.result.Linked, name)
+					} else {
+						index.result.LinkTargets = append(index.result.LinkTargets, name)
+					}
 				}
 			}
 		}

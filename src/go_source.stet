@@ -10,9 +10,12 @@ pub data SourceFile {
   // Package variables and struct fields that might hold a function.
   variables: List<Text>,
 
-  // Functions that the linker may join to code of another name: those that have no body, and both
-  // sides of a //go:linkname.
+  // Its functions that the linker may join to code of another name: those that have no body, and
+  // those that have a //go:linkname.
   linked: List<Text>,
+
+  // The other side of each //go:linkname, such as shop/cart.(*Cart).Total.
+  link_targets: List<Text>,
 
   // Names that it uses without calling them, as it would to pass a function on.
   mentions: List<Text>,

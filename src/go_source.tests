@@ -185,7 +185,7 @@ test "the names that may hold or be a function's value" {
     """)
 
   expect file.variables.sorted() == ["HandlerFunc", "hook", "onPay"]
-  expect file.linked == ["inAssembly", "run", "start"]
+  expect file.linked == ["inAssembly", "run"] and file.link_targets == ["a.io/shop/till.start"]
   expect file.aliases == ["Basket"]
   expect file.mentions.has(each("refund", "Close", "run"))
   expect not file.mentions.has(each("Pay", "later", "inAssembly"))

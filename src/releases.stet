@@ -2,6 +2,7 @@
 // "cart/cart.go", and the folder itself is "".
 import ./go_mod { GoMod }
 import ./go_source { SourceFile }
+import ./symbols { Symbol }
 
 pub type Release {
   pub readonly name: Text,
@@ -14,16 +15,18 @@ pub type Release {
   renumbered: Set<Text> = Set(),  // folders in which //line directives move code about
   has_unread_file: Bool = false,
 
+  // The package and the names of each function that the linker may join to other code.
+  linked: Set<(Text, List<Text>)> = Set(),
+
   // These are the files' lists of the same names, put together.
   variables: Set<Text> = Set(),
-  linked: Set<Text> = Set(),
   mentions: Set<Text> = Set(),
   aliases: Set<Text> = Set(),
 }
   // Whatever one of its files declares or mentions is known to the whole release.
   claim every _, file in @files {
     file.variables.all(name => @variables.has(name))
-      and file.linked.all(name => @linked.has(name))
+      and file.linked.all(name => @variables.has(name) and @mentions.has(name))
       and file.mentions.all(name => @mentions.has(name))
       and file.aliases.all(name => @aliases.has(name))
   }
@@ -45,9 +48,15 @@ pub fn Release.add_file(edit self, path: Str, take file: Frozen<SourceFile>) {
   claim @file(path) == (old file).value
   claim every other: Text { other == path or @file(other) == (old self).file(other) }
 
-  @variables.extend(file.variables + file.linked)
-  @linked.extend(file.linked)
-  @mentions.extend(file.mentions + file.linked)
+  targets = file.link_targets.filter_map(target => symbols.parse(target))
+  @linked.extend(targets.map(target => (target.package, target.names)))
+  @linked.extend(file.linked.map(name => (@import_path(parent(path)), [name])))
+  if file.package_name == "main" { @linked.extend(file.linked.map(name => ("main", [name]))) }
+
+  // A call of one of these may reach any other.
+  joined = file.linked + targets.map(target => "{target.function_name()}")
+  @variables.extend(file.variables + joined)
+  @mentions.extend(file.mentions + joined)
   @aliases.extend(file.aliases)
   if file.renumbers_lines { @renumbered.add(parent(path)) }
   if not @files.has(path) { @paths_by_folder.get_or_insert(parent(path), []).push(path) }
@@ -68,8 +77,15 @@ pub fn Release.skip_folder(edit self, path: Str) { @skipped.add(path) }
 
 pub fn Release.may_be_variable(self, name: Str) -> Bool { @has_unread_file or @variables.has(name) }
 pub fn Release.may_mention(self, name: Str) -> Bool { @has_unread_file or @mentions.has(name) }
-pub fn Release.is_linked(self, name: Str) -> Bool { @linked.has(name) }
 pub fn Release.is_alias(self, name: Str) -> Bool { @aliases.has(name) }
+
+// A closure counts as the function that it's written in.
+pub fn Release.is_linked(self, symbol: Symbol) -> Bool {
+  if @linked.is_empty() { return false }
+
+  names: List<Text> = if symbol.kind is :declared { symbol.names } else { [symbol.function_name()] }
+  @linked.has((symbol.package, names))
+}
 
 // Where a release gets a package from.
 pub type Supplier =

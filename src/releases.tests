@@ -24,3 +24,11 @@ test "files that weren't read, and renumbered folders, can't be checked" {
 expect is_source_file(each("main.go", "cart/cart_linux.go"))
 expect not is_source_file(each("cart/cart_test.go", "_cgo_gotypes.go", "sum.s", "<autogenerated>"))
 expect is_ignored_folder(each("vendor", "cart/testdata", ".git")) and not is_ignored_folder("cart")
+
+test "both sides of a //go:linkname are linked, and so is a function with no body" {
+  source = "package main\nfunc sum()\n//go:linkname run a.io/shop.(*Cart).Pay\nfunc run() \{}"
+  release = release_of("v1", [("cmd/a.go", source)])
+  name =
+    each("main.sum", "main.run", "main.run.func1", "a.io/shop/cmd.sum", "a.io/shop.(*Cart).Pay")
+  expect release.is_linked(symbols.parse(name) else panic("it's a name"))
+}
