@@ -79,3 +79,12 @@ test "a file or a package that the release lacks is missing" {
 
   expect lookups([shop(), later], [frame]) == [:missing]
 }
+
+fn version(module: Str) -> Release {
+  release_of("v", [("cart/cart.go", "package cart\nfunc Pay() \{}")], module)
+}
+
+test "a release lacks the packages of its next major version" {
+  all = [version("a.io/shop"), version("a.io/shop/v2")]
+  expect lookups(all, ["a.io/shop/v2/cart.Pay /b/cart/cart.go:2"]) == [:missing]
+}
