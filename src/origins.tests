@@ -88,3 +88,16 @@ test "a release lacks the packages of its next major version" {
   all = [version("a.io/shop"), version("a.io/shop/v2")]
   expect lookups(all, ["a.io/shop/v2/cart.Pay /b/cart/cart.go:2"]) == [:missing]
 }
+
+test "of two module paths, only the frame's has its file, wherever it was built" {
+  modules: List<Text> = ["a.io/shop", "a.io/shop/v2", "a.io/shop/v10", "a.io/shop2", "shop"]
+  (own, other) = (each(modules), each(modules))
+  root = each("/b/", "", "{own}/", "{own}@v2.0.0/")
+  expect lookups([version(other), version(own)], ["{own}/cart.Pay {root}cart/cart.go:2"])
+    == [if own == other { :found("cart/cart.go") } else { :missing }]
+}
+
+test "a module that's below the app's and isn't required may still be a dependency" {
+  folder = each("sdk", "v", "vault")
+  expect lookups([shop()], ["a.io/shop/{folder}.Pay /mod/{folder}@v1.0.0/a.go:2"]) == [:unchecked]
+}
