@@ -62,7 +62,16 @@ pub fn look_up(release: Release, frame: Frame, origin: Origin) -> Lookup {
     :outside => return :unchecked
     :path(known) => known
     :package => match release.supplier(frame.symbol.package) {
-      :own(folder) => path_in(folder, frame) else return :unchecked
+      :own(folder) => {
+        own = path_in(folder, frame)
+
+        // Generated code may not be in a folder of its package's name.
+        if not has_ending(frame.file, own) and not is_other_version(release, folder) {
+          return :unchecked
+        }
+
+        own
+      }
       :other => return :unchecked
       :unknown => return :missing  // Another release has this package, under another module path.
     }
@@ -111,12 +120,19 @@ fn is_named_by_package(frame: Frame) -> Bool {
   frame.symbol.kind is :declared and frame.symbol.package != "main"
 }
 
-// Returns none if the frame's file isn't in a folder of that name, as generated code may not be.
-fn path_in(folder: Str, frame: Frame) -> Text? {
+fn path_in(folder: Str, frame: Frame) -> Text {
   name = releases.file_name(frame.file)
-  path: Text = if folder.is_empty() { name } else { "{folder}/{name}" }
-  above = try frame.file.strip_suffix(path)
-  if above.is_empty() or above.ends_with("/") { path } else { none }
+  if folder.is_empty() { name } else { "{folder}/{name}" }
+}
+
+fn has_ending(file: Str, path: Str) -> Bool {
+  file.strip_suffix(path) is some(above) and (above.is_empty() or above.ends_with("/"))
+}
+
+// The module a.io/shop/v2 looks like a folder of a.io/shop, but its files needn't be in one.
+fn is_other_version(release: Release, folder: Str) -> Bool {
+  folder.cut('/').0.strip_prefix("v")?.parse_digits(10) is not none
+    and release.paths_in(folder).is_empty()
 }
 
 // Returns the folder that the app was built in, with its last slash, as in "/build/shop/".
