@@ -118,3 +118,34 @@ test "no declaration of another function changes what's found for a frame" {
   expect finding_of(moved_beside(path, "package {package}\n{declaration}"), [frame])
     == finding_of(moved_beside(path, "package {package}"), [frame])
 }
+
+test "main.go that's built in /app isn't taken for another release's app/main.go" {
+  all = [
+    release_of("v1", [("main.go", "package main\nfunc main() \{\nf()\n}")]),
+    release_of("v2", [("app/main.go", "package main\n\n\nfunc main() \{\nf()\n}")]),
+  ]
+
+  finding = finding_of(all, ["main.main /app/main.go:3"])
+  expect finding.candidates.releases == [0] and finding.statement_texts == ["f()"]
+}
+
+test "a nested module's main.go isn't taken for the release's" {
+  var release = release_of("v1", [("main.go", "package main\nfunc main() \{}")])
+  release.skip_folder("tools")
+  finding = finding_of([release], ["main.main /b/tools/main.go:9"])
+  expect finding.candidates == Candidates { certainty: :ambiguous, releases: [0] }
+}
+
+test "a library's closure isn't taken for the app's, though its file and function are named alike" {
+  source = "package main\nfunc StripPrefix() \{}\nfunc main() \{\nh.ServeHTTP()\n}"
+  lines: List<Text> = [
+    "main.main.StripPrefix.func1 /go/net/http/server.go:2339",
+    "main.main /b/server.go:4",
+  ]
+  expect statements_in(source, lines, "server.go") == ["h.ServeHTTP()"]
+}
+
+test "a library's wrapper that's inlined into the module's top package isn't a missing file" {
+  lines: List<Text> = ["a.io/shop.rescue /b/a.go:5", "a.io/shop.Pay /mod/b.io/x/x.go:48"]
+  expect finding_of([shop("x.Run()")], lines).statement_texts == ["panic(1)"]
+}
