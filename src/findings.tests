@@ -1,4 +1,5 @@
 import ./fixtures { release_of, trace_of }
+import ./go_source { GoSource }
 
 fn shop(body: Str) -> Release {
   release_of("v", [("a.go", "package shop\nfunc Pay() \{\n{body}\n}\nfunc rescue() \{ panic(1) }")])
@@ -148,4 +149,34 @@ test "a library's closure isn't taken for the app's, though its file and functio
 test "a library's wrapper that's inlined into the module's top package isn't a missing file" {
   lines: List<Text> = ["a.io/shop.rescue /b/a.go:5", "a.io/shop.Pay /mod/b.io/x/x.go:48"]
   expect finding_of([shop("x.Run()")], lines).statement_texts == ["panic(1)"]
+}
+
+const main_paths: List<Text> = ["main.go", "app/main.go", "cmd/app/main.go"]
+
+// Each of the files that's kept has its statement on a line that no other has code on.
+fn with_mains(kept: [Bool; 3], shift: Int) -> Release {
+  var release = release_of("v", [])
+  for at, path in main_paths {
+    source =
+      "package main{"\n".repeat(shift + at * 10)}func main() \{\nrun(func() \{\nf({at})\n})\n}"
+    if kept[at] { release.add_file(path, Frozen.of(GoSource.parse(source))) }
+  }
+
+  release
+}
+
+test "wherever the app is built and keeps its mains, a crash is found in its own release" (
+  own: [Bool; 3],
+  other: [Bool; 3],
+) {
+  (at, root) = (each(0..3), each("/b/", "/app/", "/cmd/", "/cmd/app/", "a.io/shop/", ""))
+  var kept = own
+  kept[at] = true
+
+  (file, line) = ("{root}{main_paths[at]}", 3 + at * 10)
+  frame = each("main.main {file}:{line}", "main.main.func1 {file}:{line + 1}")
+  finding = finding_of([with_mains(other, 100), with_mains(kept, 1)], [frame])
+  expect finding.candidates == Candidates { certainty: :certain, releases: [1] }
+  expect finding.statement_texts
+    == [if frame.contains("func1") { "f({at})" } else { "run(func() \{})" }]
 }
