@@ -20,7 +20,7 @@ fn reaches(call: Call, function: Str) -> Bool {
   name = if function.starts_with("/") { "a.io/shop{function}" } else { "{function}" }
   file = if function.starts_with("/tax") { "tax/tax.go" } else { "cart/cart.go" }
   frames = trace_of(["{name} /b/{file}:1"]).frames
-  found = origins.find(all, frames)
+  found = origins.readings_of(all, frames)[0]
   could_call(all[0], "cart/cart.go", [call], Callee { frame: frames[0], origin: found[0] })
 }
 
@@ -43,7 +43,7 @@ test "an import reaches a vendored copy of its package, and no other that ends t
 test "in package main, a plain name reaches main's function, whatever the folder is" {
   all = [release_of("v1", [("cmd/till/main.go", "package main\nfunc pay() \{}")])]
   frames = trace_of(["main.pay /b/cmd/till/main.go:2"]).frames
-  found = origins.find(all, frames)
+  found = origins.readings_of(all, frames)[0]
   callee = Callee { frame: frames[0], origin: found[0] }
   expect could_call(all[0], "cmd/till/main.go", [:plain("pay")], callee)
 }

@@ -1,6 +1,6 @@
 // Puts together all that's known of one trace: where it crashed, and which releases fit it.
 import ./frames { Mismatch }
-import ./origins { Origin }
+import ./origins { Origin, Reading }
 import ./releases { Release }
 import ./statements { Names, Position, Repeat, StatementId }
 import ./traces { Frame, Trace }
@@ -34,11 +34,12 @@ pub fn examine(all: [Release], log: Str, trace: Trace, edit names: Names) -> Fin
   proved require statements.is_for(names, all)
   claim statements.is_for(names, all)
 
+  spec ways = origins.readings_of(all, trace.frames)
+
   // A release is listed exactly when no frame contradicts it.
   claim every index in 0..all.size {
     result.candidates.releases.has(index) == every at in 0..trace.frames.size {
-      frames.check(all[index], trace.frames, origins.find(all, trace.frames), at)
-        is not :contradicts(_)
+      verdicts.check(all[index], trace.frames, ways, at) is not :contradicts(_)
     }
   }
 
@@ -51,7 +52,7 @@ pub fn examine(all: [Release], log: Str, trace: Trace, edit names: Names) -> Fin
   claim every objection in result.objections {
     objection.release < all.size and any at in 0..trace.frames.size {
       trace.frames[at] == objection.frame
-        and frames.check(all[objection.release], trace.frames, origins.find(all, trace.frames), at)
+        and verdicts.check(all[objection.release], trace.frames, ways, at)
           == :contradicts(objection.why)
     }
   }
@@ -62,29 +63,25 @@ pub fn examine(all: [Release], log: Str, trace: Trace, edit names: Names) -> Fin
   claim (result.candidates.certainty is :unmatched) == possible.is_empty()
   claim (result.candidates.certainty is :certain)
     == (possible is [only] and any at in 0..trace.frames.size {
-      frames.check(all[only], trace.frames, origins.find(all, trace.frames), at) is :fits(..)
+      verdicts.check(all[only], trace.frames, ways, at) is :fits(..)
     })
 
   // Its sites are what its crash frame points to in the possible releases, each once and in order.
-  spec crash_at =
-    crash_frame_index(trace.frames[..trace.crashed_count], origins.find(all, trace.frames))
-  claim result.crash_frame == trace.frames[crash_at]
-  claim are_sites_of(
-    result.sites,
-    all,
-    possible,
-    trace.frames,
-    origins.find(all, trace.frames),
-    crash_at,
+  spec crash_at = crash_frame_index(
+    trace.frames[..trace.crashed_count],
+    leading_reading(all, possible, trace.frames, ways),
   )
+  claim result.crash_frame == trace.frames[crash_at]
+  claim are_sites_of(result.sites, all, possible, trace.frames, ways, crash_at)
   claim result.log == log and result.log_line == trace.log_line and result.message == trace.message
 
   stack = trace.frames
-  found = origins.find(all, stack)
-  judged = verdicts.judge_all(all, stack, found)
+  readings = origins.readings_of(all, stack)
+  judged = verdicts.judge_all(all, stack, readings)
   candidates = verdicts.candidates(judged)
+  found = leading_reading(all, candidates.releases, stack, readings)
   crashed_at = crash_frame_index(stack[..trace.crashed_count], found)
-  (sites, statement_texts) = sites_in(all, candidates, stack, found, crashed_at, edit names)
+  (sites, statement_texts) = sites_in(all, candidates, stack, readings, crashed_at, edit names)
   Finding {
     log,
     log_line: trace.log_line,
@@ -95,6 +92,21 @@ pub fn examine(all: [Release], log: Str, trace: Trace, edit names: Names) -> Fin
     candidates,
     objections: objections_in(judged, stack),
   }
+}
+
+// Returns the reading that says which frame crashed.
+fn leading_reading(
+  all: [Release],
+  possible: [Size],
+  stack: [Frame],
+  readings: [Reading],
+) -> [Origin] {
+  from readings
+  require verdicts.are_readings_of(readings, stack)
+  claim result.size == stack.size
+
+  first = possible.first() else return readings[0]
+  verdicts.reading_for(all[first], stack, readings)
 }
 
 fn objections_in(judged: [Verdict], stack: [Frame]) -> List<Objection> {
@@ -124,15 +136,15 @@ fn sites_in(
   all: [Release],
   candidates: Candidates,
   stack: [Frame],
-  found: [Origin],
+  readings: [Reading],
   crashed_at: Size,
   edit names: Names,
 ) -> (List<Site>, List<Text>) {
   proved require statements.is_for(names, all)
   proved require every release in candidates.releases { release < all.size }
-  proved require crashed_at < stack.size and found.size == stack.size
+  proved require crashed_at < stack.size and verdicts.are_readings_of(readings, stack)
   claim statements.is_for(names, all)
-  claim are_sites_of(result.0, all, candidates.releases, stack, found, crashed_at)
+  claim are_sites_of(result.0, all, candidates.releases, stack, readings, crashed_at)
 
   var sites = List<Site>(), texts = List<Text>()
   for at, release in candidates.releases {
@@ -140,14 +152,15 @@ fn sites_in(
     invariant sites.all_distinct(site => site)
     invariant every site in sites {
       any done in 0..at {
-        site == site_in(all, candidates.releases[done], stack, found, crashed_at)
+        site == site_in(all, candidates.releases[done], stack, readings, crashed_at)
       }
     }
 
     invariant every done in 0..at {
-      sites.has(site_in(all, candidates.releases[done], stack, found, crashed_at))
+      sites.has(site_in(all, candidates.releases[done], stack, readings, crashed_at))
     }
 
+    found = verdicts.reading_for(all[release], stack, readings)
     :fits(path, function, statement) = frames.check(all[release], stack, found, crashed_at) else {
       sites.push_unique(site_of_frame(stack[crashed_at]))
       continue
@@ -186,16 +199,16 @@ spec fn are_sites_of(
   all: [Release],
   possible: [Size],
   stack: [Frame],
-  found: [Origin],
+  readings: [Reading],
   at: Size,
 ) -> Bool {
   if possible.is_empty() { return sites == [frame_site(stack[at])] }
 
   is_in_order(sites)
     and (every site in sites {
-      any release in possible { site == site_in(all, release, stack, found, at) }
+      any release in possible { site == site_in(all, release, stack, readings, at) }
     })
-    and every release in possible { sites.has(site_in(all, release, stack, found, at)) }
+    and every release in possible { sites.has(site_in(all, release, stack, readings, at)) }
 }
 
 spec fn is_in_order(sites: [Site]) -> Bool {
@@ -203,8 +216,14 @@ spec fn is_in_order(sites: [Site]) -> Bool {
 }
 
 // What the frame at index `at` points to in one release.
-spec fn site_in(all: [Release], release: Size, stack: [Frame], found: [Origin], at: Size) -> Site {
-  match frames.check(all[release], stack, found, at) {
+spec fn site_in(
+  all: [Release],
+  release: Size,
+  stack: [Frame],
+  readings: [Reading],
+  at: Size,
+) -> Site {
+  match verdicts.check(all[release], stack, readings, at) {
     :fits(path, function, statement) =>
       :statement(statements.identify(all, Position { release, path, function, statement }))
     else => frame_site(stack[at])

@@ -3,6 +3,7 @@
 // A declared function's name gives its package, and so its folder. That isn't so for package main,
 // which can be in any folder, or for a closure, which takes the package of any function that it was
 // inlined into. Those are found by their file's path, below the folder that the app was built in.
+// A trace doesn't say which folder that was, so there's a reading of it for each that it could be.
 import ./releases { Release }
 import ./traces { Frame }
 
@@ -11,27 +12,36 @@ pub type Origin =
   | package     // the folder of the function's package
   | path(Text)  // this path in each release
 
-// Returns the origin of each frame.
-pub fn find(all: [Release], frames: [Frame]) -> List<Origin> {
-  claim result.size == frames.size
+// The origin of each of a trace's frames, if the app was built in one particular folder.
+pub type Reading = List<Origin>
 
-  // A path is always an ending of the one that the frame printed.
-  claim every at, frame in frames {
-    if result[at] is :path(path) { frame.file.ends_with(path) }
+// The likeliest comes first.
+pub fn readings_of(all: [Release], frames: [Frame]) -> List<Reading> {
+  claim not result.is_empty() and result.all(reading => reading.size == frames.size)
+  claim every reading in result {
+    every at, frame in frames { is_plausible(all, frame, reading[at]) }
   }
 
-  // A declared function in a package of the app's is never passed over as someone else's.
-  claim every at, frame in frames {
-    symbol = frame.symbol
-    (result[at] is :package)
-      == (symbol.kind is :declared
-        and symbol.package != "main"
-        and releases.is_source_file(frame.file)
-        and all.any(release => release.owns(symbol.package)))
-  }
+  roots = build_roots(all, frames)
+  if roots.is_empty() { return [frames.map(frame => origin_of(all, frame, none))] }
+  roots.map(root => frames.map(frame => origin_of(all, frame, root)))
+}
 
-  root = build_root(all, frames)
-  frames.map(frame => origin_of(all, frame, root))
+// A path is always an ending of the one that the frame printed. A declared function in a package
+// below the app's top folder is never passed over as someone else's.
+spec fn is_plausible(all: [Release], frame: Frame, origin: Origin) -> Bool {
+  package = frame.symbol.package
+  is_declared_in_app = frame.symbol.kind is :declared
+    and package != "main"
+    and releases.is_source_file(frame.file)
+    and all.any(release => release.owns(package))
+
+  match origin {
+    :path(path) => frame.file.ends_with(path) and not is_declared_in_app
+    :package => is_declared_in_app
+    :outside => not is_declared_in_app
+      or all.all(release => release.module == package or not release.owns(package))
+  }
 }
 
 // What one release has for a frame's file.
@@ -102,8 +112,12 @@ spec fn is_checkable(release: Release, frame: Frame, origin: Origin, path: Str) 
 }
 
 fn origin_of(all: [Release], frame: Frame, root: Str?) -> Origin {
+  claim is_plausible(all, frame, result)
+
   if not may_be_in_app(all, frame) { return :outside }
-  if is_named_by_package(frame) { return :package }
+  if is_named_by_package(frame) {
+    return if is_astray(all, frame, root) { :outside } else { :package }
+  }
 
   // Go itself, or its dependencies, may be below the root too.
   path = frame.file.strip_prefix(root else return :outside) else return :outside
@@ -118,6 +132,14 @@ fn may_be_in_app(all: [Release], frame: Frame) -> Bool {
 
 fn is_named_by_package(frame: Frame) -> Bool {
   frame.symbol.kind is :declared and frame.symbol.package != "main"
+}
+
+// An inlined wrapper can give a function a line of another package's file. In most packages, the
+// file's folder shows that. The top one's folder has no name of its own, so it takes the root.
+fn is_astray(all: [Release], frame: Frame, root: Str?) -> Bool {
+  package = frame.symbol.package
+  root != frame.file.trim_suffix(releases.file_name(frame.file))
+    and all.all(release => release.module == package or not release.owns(package))
 }
 
 fn path_in(folder: Str, frame: Frame) -> Text {
@@ -135,37 +157,61 @@ fn is_other_version(release: Release, folder: Str) -> Bool {
     and release.paths_in(folder).is_empty()
 }
 
-// Returns the folder that the app was built in, with its last slash, as in "/build/shop/".
-fn build_root(all: [Release], frames: [Frame]) -> Str? {
+// Returns the folders that the app may have been built in, each with its last slash, as in
+// "/build/shop/". A frame that's named by its package is the better witness.
+fn build_roots(all: [Release], frames: [Frame]) -> List<Text> {
+  var roots = Set<Text>()
   for frame in frames {
-    if is_named_by_package(frame) and root_by_package(all, frame) is some(root) { return root }
+    if not is_named_by_package(frame) { continue }
+
+    // Releases of one module all give the same root, if they give any.
+    var answered = ""
+    for release in all {
+      if release.module == answered { continue }
+      root = root_by_package(release, frame) else continue
+      roots.add(root)
+      answered = release.module
+    }
   }
 
+  if roots.is_empty() { roots_by_path(all, frames) } else { roots.keys() }
+}
+
+fn root_by_package(release: Release, frame: Frame) -> Str? {
+  from frame
+
+  :own(folder) = release.supplier(frame.symbol.package) else return none
+  path = path_in(folder, frame)
+  may_have =
+    release.file(path) is not none or (release.has_place_for(path) and not release.can_check(path))
+  if may_have and has_ending(frame.file, path) { frame.file.trim_suffix(path) } else { none }
+}
+
+// Tries each ending of each frame's path, the longest first.
+fn roots_by_path(all: [Release], frames: [Frame]) -> List<Text> {
+  // A closure may be a library's, so it only points into a skipped folder if nothing else can.
+  has_declared = frames.any(frame => is_declared_in_main(frame))
+  var roots = Set<Text>()
   for frame in frames {
     if is_named_by_package(frame) or not may_be_in_app(all, frame) { continue }
-    if root_by_path(all, frame) is some(root) { return root }
+
+    may_be_skipped = is_declared_in_main(frame) or not has_declared
+    var path: Str = frame.file
+    loop {
+      is_held = all.any(release => {
+        could_hold(release, path, frame) or (may_be_skipped and release.is_skipped(path))
+      })
+
+      if is_held { roots.add(frame.file.trim_suffix(path)) }
+      path = path.cut('/').1 else break
+    }
   }
 
-  none
+  roots.keys()
 }
 
-fn root_by_package(all: [Release], frame: Frame) -> Str? {
-  from frame
-
-  for release in all {
-    if look_up(release, frame, :package) is :found(path) { return frame.file.trim_suffix(path) }
-  }
-
-  none
-}
-
-// Takes as much of the frame's path as some release has.
-fn root_by_path(all: [Release], frame: Frame) -> Str? {
-  from frame
-
-  var path: Str = frame.file
-  while not all.any(release => could_hold(release, path, frame)) { path = try path.cut('/').1 }
-  frame.file.trim_suffix(path)
+fn is_declared_in_main(frame: Frame) -> Bool {
+  frame.symbol.kind is :declared and frame.symbol.package == "main"
 }
 
 fn could_hold(release: Release, path: Str, frame: Frame) -> Bool {

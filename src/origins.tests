@@ -9,10 +9,10 @@ fn shop() -> Release {
   ])
 }
 
-// Returns what the first release has for each frame.
+// Returns what the first release has for each frame, under the likeliest reading.
 fn lookups(all: [Release], lines: [Str]) -> List<Lookup> {
   frames = trace_of(lines).frames
-  origins = find(all, frames)
+  origins = readings_of(all, frames)[0]
   List.filled_by(frames.size, at => look_up(all[0], frames[at], origins[at]))
 }
 

@@ -172,16 +172,16 @@ pub fn Release.can_check(self, path: Str) -> Bool {
   @has_place_for(path) and not @skipped.has(path) and not @renumbered.has(parent(path))
 }
 
-fn Release.is_skipped(self, folder: Str) -> Bool {
-  claim result == any above in @skipped {
-    not above.is_empty() and is_within(folder.bytes, above.bytes)
-  }
+// Returns true if the file or the folder, or one above it, wasn't indexed.
+pub fn Release.is_skipped(self, path: Str) -> Bool {
+  claim result
+    == any above in @skipped { not above.is_empty() and is_within(path.bytes, above.bytes) }
 
-  var prefix = folder
+  var prefix = path
   while not prefix.is_empty() {
-    invariant is_within(folder.bytes, prefix.bytes) or prefix.is_empty()
+    invariant is_within(path.bytes, prefix.bytes) or prefix.is_empty()
     invariant every above in @skipped {
-      if not above.is_empty() and is_within(folder.bytes, above.bytes) { above.size <= prefix.size }
+      if not above.is_empty() and is_within(path.bytes, above.bytes) { above.size <= prefix.size }
     }
 
     if @skipped.has(prefix) { return true }

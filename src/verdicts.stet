@@ -1,6 +1,6 @@
 // Decides which releases could have produced a trace.
 import ./frames { Mismatch }
-import ./origins { Origin }
+import ./origins { Origin, Reading }
 import ./releases { Release }
 import ./traces { Frame }
 
@@ -9,15 +9,47 @@ pub type Verdict =
   | unchecked  // its source has nothing to say about any of the frames
   | ruled_out(frame: Size, why: Mismatch)
 
-// Returns a verdict for each release. `found` has the origin of each frame.
-pub fn judge_all(all: [Release], stack: [Frame], found: [Origin]) -> List<Verdict> {
-  require found.size == stack.size
+// Returns the first reading that doesn't rule the release out, or else the likeliest.
+pub fn reading_for(release: Release, stack: [Frame], readings: [Reading]) -> [Origin] {
+  from readings
+  require are_readings_of(readings, stack)
+  claim result.size == stack.size and readings.any(reading => reading[..] == result)
+
+  // A wrong guess at the build folder can't rule a release out.
+  claim if readings.any(reading => is_clear(release, stack, reading)) {
+    is_clear(release, stack, result)
+  }
+
+  if readings.size == 1 { return readings[0] }
+  readings[
+    readings.find_where(reading => judge(release, stack, reading) is not :ruled_out(..)) else 0
+  ]
+}
+
+pub fn are_readings_of(readings: [Reading], stack: [Frame]) -> Bool {
+  not readings.is_empty() and readings.all(reading => reading.size == stack.size)
+}
+
+spec fn is_clear(release: Release, stack: [Frame], found: [Origin]) -> Bool {
+  every at in 0..stack.size {
+    frames.check(release, stack, found, at) is not :contradicts(_)
+  }
+}
+
+// How a frame fits a release, under the reading that the release is judged by.
+pub spec fn check(release: Release, stack: [Frame], readings: [Reading], at: Size) -> frames.Fit {
+  frames.check(release, stack, reading_for(release, stack, readings), at)
+}
+
+// Returns a verdict for each release.
+pub fn judge_all(all: [Release], stack: [Frame], readings: [Reading]) -> List<Verdict> {
+  require are_readings_of(readings, stack)
   claim result.size == all.size
 
   // A release is ruled out only with a named frame that contradicts its source.
   claim every index in 0..all.size {
     if result[index] is :ruled_out(at, why) {
-      at < stack.size and frames.check(all[index], stack, found, at) == :contradicts(why)
+      at < stack.size and check(all[index], stack, readings, at) == :contradicts(why)
     }
   }
 
@@ -25,7 +57,7 @@ pub fn judge_all(all: [Release], stack: [Frame], found: [Origin]) -> List<Verdic
   claim every index in 0..all.size {
     if result[index] is not :ruled_out(..) {
       every at in 0..stack.size {
-        frames.check(all[index], stack, found, at) is not :contradicts(_)
+        check(all[index], stack, readings, at) is not :contradicts(_)
       }
     }
   }
@@ -34,11 +66,11 @@ pub fn judge_all(all: [Release], stack: [Frame], found: [Origin]) -> List<Verdic
   claim every index in 0..all.size {
     if result[index] is not :ruled_out(..) {
       (result[index] is :fits)
-        == any at in 0..stack.size { frames.check(all[index], stack, found, at) is :fits(..) }
+        == any at in 0..stack.size { check(all[index], stack, readings, at) is :fits(..) }
     }
   }
 
-  all.map(release => judge(release, stack, found))
+  all.map(release => judge(release, stack, reading_for(release, stack, readings)))
 }
 
 fn judge(release: Release, stack: [Frame], found: [Origin]) -> Verdict {

@@ -10,7 +10,7 @@ fn shop(blank_lines: Int, callee: Str) -> Release {
 
 fn verdicts_on(all: [Release], lines: [Str]) -> List<Verdict> {
   stack = trace_of(lines).frames
-  judge_all(all, stack, origins.find(all, stack))
+  judge_all(all, stack, origins.readings_of(all, stack))
 }
 
 test "each release gets its own verdict" {

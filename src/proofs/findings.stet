@@ -9,15 +9,21 @@ pub proof fn one_statement_is_one_crash(
   all: [Release],
   possible: [Size],
   stack: [Frame],
-  found: [Origin],
+  readings: [Reading],
   at: Size,
   crashed: Position,
 ) {
-  require at < stack.size, found.size == stack.size, possible.all(release => release < all.size)
-  require not possible.is_empty(), are_sites_of(sites, all, possible, stack, found, at)
+  require at < stack.size,
+    verdicts.are_readings_of(readings, stack),
+    possible.all(release => release < all.size)
+  require every release in possible {
+    verdicts.reading_for(all[release], stack, readings) returns _
+  }
+
+  require not possible.is_empty(), are_sites_of(sites, all, possible, stack, readings, at)
   require statements.is_position(all, crashed), statements.is_unrepeated(all, crashed)
   require every release in possible {
-    frames.check(all[release], stack, found, at) is :fits(path, function, statement)
+    verdicts.check(all[release], stack, readings, at) is :fits(path, function, statement)
       and statements.read_the_same(all, crashed, Position { release, path, function, statement })
       and statements.identify(all, Position { release, path, function, statement }) returns _
   }
@@ -26,9 +32,9 @@ pub proof fn one_statement_is_one_crash(
 
   if statements.identify(all, crashed) returns id {
     prove every release in possible {
-      site_in(all, release, stack, found, at) == :statement(id)
+      site_in(all, release, stack, readings, at) == :statement(id)
     } by {
-      if frames.check(all[release], stack, found, at) is :fits(path, function, statement) {
+      if verdicts.check(all[release], stack, readings, at) is :fits(path, function, statement) {
         statements.a_moved_statement_is_the_same(all, crashed, Position {
           release,
           path,
@@ -38,7 +44,7 @@ pub proof fn one_statement_is_one_crash(
       }
     }
 
-    prove sites.has(site_in(all, possible[0], stack, found, at))
+    prove sites.has(site_in(all, possible[0], stack, readings, at))
     prove if sites.size > 1 { sites[0] == sites[1] }
     prove sites.size == 1
   }
