@@ -50,8 +50,8 @@ type indexer struct {
 	// function literals it's inside.
 	starts []statementStart
 
-	afterRecover []Call           // for the current function
-	loopBodies   []*ast.BlockStmt // of its range loops
+	afterRecover []Call     // for the current function
+	inLoops      []ast.Node // what becomes a closure inside one of its range loops
 }
 
 type statementStart struct{ line, depth int }
@@ -154,15 +154,15 @@ func unwrap(expression ast.Expr) ast.Expr {
 }
 
 func (index *indexer) addFunction(function Function, node ast.Node) {
-	index.starts, index.afterRecover, index.loopBodies = nil, nil, nil
+	index.starts, index.afterRecover, index.inLoops = nil, nil, nil
 	ast.Walk(scope{index: index, body: &body{}}, node)
 
 	words := index.wordsIn(node)
 	for _, word := range words {
 		index.mark(index.line(word.pos), word.isClosure, word.statement)
 	}
-	for _, loop := range index.loopBodies {
-		index.markClosuresIn(loop)
+	for _, closure := range index.inLoops {
+		index.markInLoop(closure)
 	}
 	function.AfterRecover = index.afterRecover
 	function.Statements = statementTexts(words, len(index.starts))
@@ -184,8 +184,8 @@ func (index *indexer) mark(line int, isClosure bool, statement int) *Code {
 	return &(*codes)[len(*codes)-1]
 }
 
-func (index *indexer) markClosuresIn(loop *ast.BlockStmt) {
-	for _, codes := range index.result.Lines[index.line(loop.Lbrace)-1 : index.line(loop.Rbrace)] {
+func (index *indexer) markInLoop(closure ast.Node) {
+	for _, codes := range index.result.Lines[index.line(closure.Pos())-1 : index.line(closure.End()-1)] {
 		for at := range codes {
 			codes[at].IsInLoop = codes[at].IsClosure
 		}
@@ -200,6 +200,7 @@ type scope struct {
 	depth     int // how many function literals it's inside
 	body      *body
 	isGeneric bool
+	isInLoop  bool
 }
 
 // A body is that of a declared function or of one literal.
@@ -216,6 +217,9 @@ func (s scope) Visit(node ast.Node) ast.Visitor {
 		s.beginStatement(node)
 	}
 	s.parent = node
+	if s.isInLoop && s.index.makesClosure(node) {
+		s.index.inLoops = append(s.index.inLoops, node)
+	}
 	switch node := node.(type) {
 	case *ast.FuncDecl:
 		if node.Body != nil {
@@ -243,9 +247,19 @@ func (s scope) Visit(node ast.Node) ast.Visitor {
 		// It may range over a function. A return from such a loop is finished after the loop.
 		s.addCall(CallValue{}, s.depth > 0, node.For, node.Range)
 		s.body.exits = append(s.body.exits, node.For, node.Body.Rbrace)
-		s.index.loopBodies = append(s.index.loopBodies, node.Body)
+		s.isInLoop = true
 	}
 	return s
+}
+
+func (index *indexer) makesClosure(node ast.Node) bool {
+	switch node := node.(type) {
+	case *ast.FuncLit, *ast.GoStmt, *ast.DeferStmt:
+		return true
+	case *ast.CallExpr:
+		return isIntoC(index.classify(node))
+	}
+	return false
 }
 
 // A generic method's receiver has brackets, as in *List[T].

@@ -221,3 +221,8 @@ test "only generic code wraps the values that it names" {
   file = GoSource.parse("package p\nfunc {heading}(v L) \{\ng(h, v.\nm)\n}")
   expect file.lines[2].flat_map(code => code.wrapped) == if wraps { ["h", "m"] } else { [] }
 }
+
+test "a closure that only has a loop in it isn't in one" {
+  file = GoSource.parse("package p\nvar f = func() \{\nfor range xs \{\na()\n}\n}")
+  expect file.lines.all(line => line.all(code => not code.is_in_loop))
+}
