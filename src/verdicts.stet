@@ -21,9 +21,8 @@ pub fn reading_for(release: Release, stack: [Frame], readings: [Reading]) -> [Or
   }
 
   if readings.size == 1 { return readings[0] }
-  readings[
-    readings.find_where(reading => judge(release, stack, reading) is not :ruled_out(..)) else 0
-  ]
+  clear = readings.find_where(reading => judge(release, stack, reading) is not :ruled_out(..))
+  readings[clear else 0]
 }
 
 pub fn are_readings_of(readings: [Reading], stack: [Frame]) -> Bool {

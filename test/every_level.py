@@ -46,7 +46,8 @@ pathlib.Path("v1/main.go").write_text(source)
 subprocess.run(["go", "build", "-o", "../shop"], cwd="v1", env=go_env, check=True)
 
 resource.setrlimit(resource.RLIMIT_CORE, (0, 0))
-for way, level in itertools.product(["panic", "fault", "quit"], ["single", "all", "system", "crash"]):
+ways, levels = ["panic", "fault", "quit"], ["single", "all", "system", "crash"]
+for way, level in itertools.product(ways, levels):
     log = subprocess.run(["./shop", way], env={"GOTRACEBACK": level}, capture_output=True).stderr
     report = subprocess.check_output([os.environ["PROGRAM"], "-", "v1"], input=log * 2).decode()
     assert report.startswith("2 traces in 1 crash (2 certain, "), (way, level, report, log)

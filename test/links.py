@@ -25,4 +25,5 @@ for pair in itertools.product(links, repeat=2):
         make(logs / target if make is os.link else target, logs / name)
 
     run = subprocess.run([os.environ["PROGRAM"], logs, "v1"], capture_output=True, text=True)
-    assert run.stdout.startswith("11 traces in 2 crashes (11 certain") and not run.stderr, (pair, run)
+    assert run.stdout.startswith("11 traces in 2 crashes (11 certain"), (pair, run)
+    assert not run.stderr, (pair, run)
