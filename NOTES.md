@@ -10,14 +10,23 @@
 - Rule 1 can't be had from syntax alone without ruling out almost nothing. Are these assumptions
   acceptable?
   - Another module's variable or field holds one of the app's named functions only if the app's own
-    source uses that name as a value somewhere.
-  - If a trace's only frames in the app are closures or in package main, its file is the longest
-    ending of its path that some release has.
+    source uses that name as a value somewhere. So if the host sets `lib.Hook = shop.Log`, and the
+    app calls `lib.Hook()`, a crash in Log rules out the true release.
   - A module whose path lies below the app's is required in its go.mod, or is inside its folder.
 - Rule 6 can't always be kept for a statement that's repeated in its function, such as `panic(err)`.
   If a release replaces the step above one, that looks the same as an edit to the step, so their
   crashes are one group. If it reorders the statements above one, its crashes may be two groups. Is
   that acceptable?
+- Should a frame in the app's assembly, or in a grammar or template that a //line directive names,
+  be a crash of its own? Here it's passed over as a dependency's is, so all the crashes in a
+  generated parser are one group, at the Go statement that called it. Grouping by that file's line
+  would part them, but would also split a crash whose line had moved.
+- Is a report from the race detector a trace? Here each of its stacks is counted as one, so a race
+  is usually four traces in two crashes. It could be one trace, or none.
+- Lines that are indented further than the "panic:" line above them are its message, since Go
+  quotes stacks that way. So a whole trace that someone has indented under that line isn't counted,
+  with no warning if the log has other traces. Should it be, at the cost of counting some quoted
+  stacks twice?
 
 ## Rules that must always hold
 1. The release that really crashed is never ruled out.
@@ -32,11 +41,12 @@
 Traces
 - A trace begins after a panic, a fatal error or a fatal signal, at a running goroutine, or at
   frames that have no heading. Other goroutines that follow it, with only blank lines between, are
-  more evidence for the same trace. A heading with text before it on its line
-  always begins a trace.
-- Under GOTRACEBACK=crash, each thread's SIGQUIT that follows a fatal signal is part of its trace. Go
-  marks one by five dashes between blank lines, so dumps that are pasted together mustn't use that.
-- Other text among a goroutine's frames is passed over, until main.main, an init or its creator.
+  more evidence for the same trace. A heading with text before it on its line always begins a trace.
+- A trace's message is the last panic, fatal error or fatal signal since the trace before it.
+- Under GOTRACEBACK=crash, each thread's SIGQUIT that follows a fatal signal is part of its trace.
+  Go marks one by five dashes between blank lines, so dumps that are pasted together can't use that.
+- Other text among a goroutine's frames is passed over, until main.main, an init or its creator. So
+  frames with no heading that follow a goroutine which was cut short need a blank line before them.
 - A last frame with no "+0x" offset is dropped if an earlier frame had one, or if the log stops on
   that line, since its line number may have been cut short.
 - A folder of logs is read at every depth, apart from names that begin with a dot. A link to a log
@@ -48,6 +58,12 @@ Releases
   a nested module, behind a link to a folder, or in a folder named vendor, testdata, `.*` or `_*`.
 - Nor is anything ruled out by a frame that a signal stopped, a function with a //go:linkname or no
   body, or a package that has a //line directive which names a Go file.
+- The folder that the app was built in is worked out from each trace. If it could be several, a
+  release is ruled out only if it's contradicted under each. So /b/cmd/till/main.go alone may be any
+  release's cmd/till/main.go, till/main.go or main.go.
+- A function in the module's top package is checked only if its file is in that folder.
+- A line on which generic code names a value may be printed under any function's name, and a closure
+  in a range loop under any closure's, since Go does that when it inlines them.
 - A Go file that can't be parsed gets a warning, and rules nothing out. Since it might declare
   anything, that release's calls are checked less strictly.
 - Build tags are ignored, and so are types: `x.Total()` could call any method named Total. So

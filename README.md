@@ -43,23 +43,23 @@ The proofs start from the frames that were parsed from a log, and from the index
 gave for each file. They cover runs that don't panic.
 
 **Ruling a release out**
-- A release is listed for a trace exactly when the check of each frame finds no contradiction. Every
-  other release comes with a frame that the check does find to contradict it.
+- A release is listed for a trace exactly when the check of each frame finds no contradiction, for
+  one of the folders that the app may have been built in. Every other release comes with a frame
+  that the check does find to contradict it. The rules below are for one such folder.
 - Each reason is true of the release's index. It has no file of that name, or the line has no code,
   or the line is in the function that's named and not in the frame's. Or else none of the function's
   calls on that line names the next frame, or goes through a variable that the index says could
   hold it.
 - A missing file, a line with no code, or a line with only functions of other names always rules the
   release out, if the frame's path ends in that file's and the index can speak for it. That leaves
-  out a frame that a signal stopped, a linked function, a line where generic code names a value,
-  and for the last of those a closure that
-  may have lost its name, to `[...]` or by being in a range loop.
+  out a frame that a signal stopped, a linked function, and a line where generic code names a value.
+  A closure's name isn't checked if it has `[...]` in it, or if the closure is in a range loop.
 - So does a caller's line that has no call, or only calls other names of the app's that aren't
   variables. That leaves out calls that the compiler adds, a generic function's wrapper, and deferred
   calls after a recover.
 - A frame that's found to be outside the app never rules a release out, and nor does a call across
-  a gap in the trace. A declared function in one of the app's packages other than main is never
-  found to be outside it, unless its file isn't Go source that goes into a program.
+  a gap in the trace. A declared function of the app's is never found to be outside it, unless it's
+  in package main or the module's top package, or its file isn't Go source that goes into a program.
 - A trace is certain exactly when one release is left and one of the frames was found in its source.
   It's unmatched exactly when none is left.
 
@@ -86,17 +86,20 @@ gave for each file. They cover runs that don't panic.
 - That the index and the frames are true to Go, and so that the true release is never ruled out.
   test/real_crashes.py crashes a real program in 27 ways, under three kinds of build.
   test/edited_releases.py does that for five releases whose code was reordered, moved to other files
-  and edited, and checks every trace's releases, reasons and group. slow/every_call.sh tries every
-  direct call in Go's own compiler, linker and go command. Only Go 1.26 on x86-64 has been tried.
+  and edited, and checks every trace's releases, reasons and group. test/every_form.py crashes
+  through each form of call in each kind of place, with generics, cgo and plugins.
+  slow/every_call.sh tries every direct call in Go's own compiler, linker and go command. These have
+  only been run with Go 1.26 on x86-64.
 - Finding the logs and the source files, where a trace begins and which frames it has, and taking a
   function's name apart.
-- Which file a closure or a frame in package main is in, which files the index can speak for, and
-  whether an import goes by its folder's name.
+- Which folders the app may have been built in, and so which file a closure or a frame in package
+  main or the top package is in. Which files the index can speak for, which functions are linked,
+  which frames a signal stopped, and whether an import goes by its folder's name.
 - Which other calls rule a release out, such as those through a variable or into another module.
 - Recognizing a repeated statement after the code around it was edited. That's a guess, which can be
   wrong (see NOTES.md).
 - The rest of the report's wording, such as the statement and the message that are shown. A test
   compares the whole report with that of a plain model, src/model.tests, on generated releases and
   logs.
-- Size. test/large.py has 100,000 traces and five releases of 100,000 lines, which take under 3
+- Size. test/large.py has 100,000 traces and five releases of 100,000 lines, which take about 3
   seconds and about 70 MB.
