@@ -102,4 +102,4 @@ gave for each file. They cover runs that don't panic.
   compares the whole report with that of a plain model, src/model.tests, on generated releases and
   logs.
 - Size. test/large.py has 100,000 traces and five releases of 100,000 lines, which take about 3
-  seconds and about 70 MB.
+  seconds and about 80 MB.
