@@ -204,3 +204,59 @@ test "the whole report matches a plain model" (
     expect result.stdout == model.report(apps, traces, lists_every_trace)
   })
 }
+
+// Each file is a path and its text. Every release is of the one module.
+fn expect_report(command: Str, files: [(Str, Str)], stdout: Str, module: Str = "a.io/shop") {
+  scenarios.run(main, autostart: false, () => {
+    for (path, text) in files {
+      if path.cut('/') is (release, some(_)) { write_file("{release}/go.mod", "module {module}\n") }
+      write_file(path, text)
+    }
+
+    expect run_command(command) == CommandResult { stdout: "{stdout}\n" }
+  })
+}
+
+test "a trace that's indented under its message is counted" with scenarios {
+  source = "package main\n\nfunc main() \{\n\tpanic(\"x\")\n}\n"
+  stack = "\n\ngoroutine 1 [running]:\nmain.main()\n\t/b/shop/main.go:4 +0x25"
+  log = "panic: first{stack.replace("\n", "\n    ")}\n\nIt happened again today:\n"
+    + "panic: second{stack}\n"
+
+  report = """
+    2 traces in 1 crash (2 certain, 0 ambiguous, 0 unmatched)
+
+    Crash 1: 2 traces (2 certain, 0 ambiguous, 0 unmatched)
+      in main.main
+      at panic("x")
+      possible releases: v1
+      2 certain: v1
+        a.log:4: main.go:4: panic: first
+        a.log:11: main.go:4: panic: second
+    """
+
+  expect_report("--every-trace a.log v1", [("v1/main.go", source), ("a.log", log)], report)
+}
+
+test "a stack that's quoted in a message isn't" with scenarios {
+  source = "package main\n\nimport \"runtime/debug\"\n\n"
+    + "func main() \{\n\ts := string(debug.Stack())\n\tpanic(\"wrapped\\n\" + s)\n}\n"
+
+  quote =
+    log_of(["runtime/debug.Stack /go/src/runtime/debug/stack.go:26", "main.main /b/shop/main.go:6"])
+
+  message = "panic: wrapped\n{quote}".replace("\n", "\n\t")
+  log = "{message}\n\n{log_of(["main.main /b/shop/main.go:7"])}"
+  report = """
+    1 trace in 1 crash (1 certain, 0 ambiguous, 0 unmatched)
+
+    Crash 1: 1 trace (1 certain, 0 ambiguous, 0 unmatched)
+      in main.main
+      at panic("wrapped\\n" + s)
+      possible releases: v1
+      1 certain: v1
+        a.log:10: main.go:7: panic: wrapped
+    """
+
+  expect_report("--every-trace a.log v1", [("v1/main.go", source), ("a.log", log)], report)
+}
