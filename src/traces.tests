@@ -157,6 +157,8 @@ type Printout =
   | panic_in_init
   | panic_in_goroutine
   | panic_with_others
+  | quoting_panic
+  | quoting_fault
   | overflow
   | signal
   | relayed_signal
@@ -189,6 +191,7 @@ fn Printout.example(self) -> (Text, (Text, Text)?) {
   idle = "\ngoroutine 0 [idle]:\n{frame("runtime.futex", 4)}"
   quit = "SIGQUIT: quit\nPC=0x4 m=0 sigcode=0\n{idle}\n{waiting}{main}\nrax 0x0\n"
   threads = [idle, "\n{running}{top}", "signal arrived during cgo execution\n\n{waiting}{top}"]
+  quote = "\n  Its stack was:\n{running}{frame("a.h", 6)}\npanic: g".replace("\n", "\n\t")
   match self {
     :chatter => ("12:00:01 serving\n", none)
     :lookalike_chatter => (lookalikes.join("\n") + "\n", none)
@@ -199,6 +202,11 @@ fn Printout.example(self) -> (Text, (Text, Text)?) {
     :panic_with_others => (
       "panic: d\n\n{running}{main}\n{waiting}{top}{creator}\n{elsewhere}",
       ("panic: d", "main.main:2 + a.f:1 < a.g:3"),
+    )
+    :quoting_panic => ("panic: f{quote}\n\n{running}{main}", ("panic: f", "main.main:2"))
+    :quoting_fault => (
+      "panic: h{quote}\n[signal SIGBUS: bus error]\n\n{running}{main}",
+      ("panic: h", "main.main:2"),
     )
     :overflow => (
       "fatal error: e\n\nruntime stack:\n{top}\n{deep}{frame("runtime.goexit", 5)}",
@@ -223,9 +231,46 @@ fn Printout.example(self) -> (Text, (Text, Text)?) {
 test "each printout is read as itself, whatever comes before and after it" {
   examples = [each(Printout.all), each(Printout.all), each(Printout.all)].map(it => it.example())
   log = examples.map(example => example.0).join("")
-  expected = examples.filter_map(example => example.1)
+  expect_traces(log, examples.filter_map(example => example.1))
+}
+
+// Each of the expected traces is a message and an outline.
+fn expect_traces(log: Str, expected: [(Text, Text)]) {
   expect outline(log) == expected.map(trace => trace.1).join("\n")
   expect read_traces(log).map(trace => trace.message) == expected.map(trace => trace.0)
+}
+
+// Indents all but the first line, and perhaps strips the spaces from the ends of the lines.
+fn hanging(text: Str, margin: Str, is_stripped: Bool) -> Text {
+  lines = text.trim_suffix("\n").replace("\n", "\n{margin}")
+  lines.split('\n').map(line => "{if is_stripped { line.trim_end() } else { line }}\n").join("")
+}
+
+test "each printout is read as itself, however it's indented" {
+  (first, second) = (each(Printout.all), each(Printout.all))
+  ((text, trace), (next_text, next_trace)) = (first.example(), second.example())
+  (margin, is_whole) = (each("\t", "    "), each(false, true))
+  log = "{if is_whole { margin } else { "" }}{hanging(text, margin, each(false, true))}{next_text}"
+
+  // This is just how Go prints a stack that's quoted in a message.
+  if not is_whole and second is :plain_stack and trace is some((message, _)) and message != "" {
+    return expect_traces(log, [(message, "a.f:1 < main.main:2")])
+  }
+
+  expect_traces(log, [trace, next_trace].filter_map(it => it))
+}
+
+test "traces that are each indented under the one before are all read" {
+  var log = ""
+  for depth in 0..3 {
+    log += hanging(
+      "{" ".repeat(depth)}panic: a\n\n{running}{frame("a.f", depth)}",
+      " ".repeat(depth + 1),
+      false,
+    )
+  }
+
+  expect outline(log + each("", "panic: b", "exit status 2\n")) == "a.f:0\na.f:1\na.f:2"
 }
 
 fn relayed(stack: Str) -> Text {
