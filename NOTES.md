@@ -23,10 +23,6 @@
   would part them, but would also split a crash whose line had moved.
 - Is a report from the race detector a trace? Here each of its stacks is counted as one, so a race
   is usually four traces in two crashes. It could be one trace, or none.
-- Lines that are indented further than the "panic:" line above them are its message, since Go
-  quotes stacks that way. So a whole trace that someone has indented under that line isn't counted,
-  with no warning if the log has other traces. Should it be, at the cost of counting some quoted
-  stacks twice?
 
 ## Rules that must always hold
 1. The release that really crashed is never ruled out.
@@ -43,6 +39,9 @@ Traces
   frames that have no heading. Other goroutines that follow it, with only blank lines between, are
   more evidence for the same trace. A heading with text before it on its line always begins a trace.
 - A trace's message is the last panic, fatal error or fatal signal since the trace before it.
+- Indented lines under a message are part of it only if the next text that's indented less is its own
+  stack, or Go's "[signal" line. Otherwise they're read like any others. Its own stack begins with
+  "runtime stack:" or a heading with no text before it, and for a panic, it's a running goroutine.
 - Under GOTRACEBACK=crash, each thread's SIGQUIT that follows a fatal signal is part of its trace.
   Go marks one by five dashes between blank lines, so dumps that are pasted together can't use that.
 - Other text among a goroutine's frames is passed over, until main.main, an init or its creator. So

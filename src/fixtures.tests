@@ -1,14 +1,19 @@
 // Helpers that several modules' tests share.
 import ./go_mod { GoMod }
 import ./go_source { GoSource }
+import ./quotes
 import ./releases { Release }
 import ./traces { Trace }
 
 pub fn read_traces(log: Str) -> List<Trace> {
-  var reader = traces.Reader.new(), found = List<Trace>()
+  var reader = traces.Reader.new(), waiting = Deque<quotes.Line>(), found = List<Trace>()
   lines = log.split('\n').list()
-  for at, line in lines {
-    if reader.add_line(line, at < lines.size - 1) is some(trace) { found.push(trace) }
+  for at, text in lines {
+    is_last = at == lines.size - 1
+    waiting.push_back(quotes.Line { text, has_end: not is_last })
+    while quotes.next_line(edit waiting, is_last) is some(line) {
+      if reader.add_line(line.text, line.has_end) is some(trace) { found.push(trace) }
+    }
   }
 
   if reader.finish() is some(trace) { found.push(trace) }

@@ -4,6 +4,7 @@ import sha256
 import system
 import ./go_mod { GoMod }
 import ./go_source { GoSource, InvalidSource, SourceFile }
+import ./quotes
 import ./releases { Release }
 import ./traces { Trace }
 
@@ -121,6 +122,8 @@ fn is_hidden(path: Str) -> Bool { releases.file_name(path).starts_with(".") }
 pub type OpenLog {
   name: Text,
   input: io.Reader,
+  waiting: Deque<quotes.Line> = Deque(),  // read from the input, but not yet given to the reader
+  is_read: Bool = false,
   reader: traces.Reader,
   has_trace: Bool = false,
   pub readonly has_ended: Bool = false,
@@ -139,30 +142,46 @@ pub fn OpenLog.next_trace(edit self) -> Trace? {
   claim if succeeds and result is some(trace) { was_just_found(trace) }
   claim if succeeds and result is none { @has_ended }
   claim if succeeds and @has_ended and not old @has_ended {
-    last io.Reader.read_until returned none and traces.Reader.finish called
+    @is_read and @waiting.is_empty() and traces.Reader.finish called
   }
 
+  claim if succeeds and @is_read and not old @is_read { last io.Reader.read_until returned none }
+
   // No line is passed over.
-  claim if succeeds { traces.Reader.add_line.calls.size == lines_read() }
+  claim if succeeds {
+    traces.Reader.add_line.calls.size + @waiting.size == lines_read() + old @waiting.size
+  }
 
   if @has_ended { return none }
   loop {
-    invariant traces_found() == 0 and traces.Reader.add_line.calls.size == lines_read()
+    invariant traces_found() == 0
+      and traces.Reader.add_line.calls.size + @waiting.size == lines_read() + old @waiting.size
+    invariant if @is_read and not old @is_read { last io.Reader.read_until returned none }
 
-    start = @input.position()
-    line = @input.read_until('\n') else break
-    has_line_end = @input.position() - start > line.size
-    text = line.utf8_lossy()
-    if @reader.add_line(text.trim_prefix("\u{feff}"), has_line_end) is some(trace) {
+    if quotes.next_line(edit @waiting, @is_read) is some(line) {
+      trace = @reader.add_line(line.text, line.has_end) else continue
       @has_trace = true
       return trace
     }
+
+    if @is_read { break }
+    @read_line()
   }
 
   @has_ended = true
   last = @reader.finish()
   if last is none and not @has_trace { warn("{@name} has no trace") }
   last
+}
+
+fn OpenLog.read_line(edit self) {
+  start = @input.position()
+  if @input.read_until('\n') is some(line) {
+    has_end = @input.position() - start > line.size
+    @waiting.push_back(quotes.Line { text: line.utf8_lossy().trim_prefix("\u{feff}"), has_end })
+  } else {
+    @is_read = true
+  }
 }
 
 pub spec fn traces_found() -> Int {

@@ -31,7 +31,6 @@ pub data Trace {
 // What the reader is in the middle of.
 type Place =
   | outside
-  | message(indent: Size)  // a panic's message, whose later lines are indented further
   | heading(is_crash: Bool, is_interrupted: Bool)  // just after "goroutine 7 [running]:"
   | goroutine
   | bare_frames  // frames that have no such heading
@@ -63,7 +62,7 @@ type Relay = unseen | blank_line | dashes | divider | signal
 pub fn Reader.new() -> Reader { Reader {} }
 
 // Returns a trace once this line shows that it has ended. `has_line_end` is false if the log stops
-// in the middle of the line.
+// in the middle of the line. Lines have to come by way of quotes.next_line.
 pub fn Reader.add_line(edit self, raw_line: Str, has_line_end: Bool) -> Trace? {
   claim @line_number == old @line_number + 1
 
@@ -80,12 +79,6 @@ pub fn Reader.add_line(edit self, raw_line: Str, has_line_end: Bool) -> Trace? {
 
   @line_number += 1
   line = raw_line.trim()
-  indent = raw_line.size - raw_line.trim_start().size
-  if @place is :message(message_indent) {
-    if indent > message_indent { return none }
-    @place = :outside
-  }
-
   if @function.take() is some(function) {
     if parse_location(line) is some(location) and symbols.parse(function.name) is some(symbol) {
       if location.has_offset or has_line_end { return @add_frame(function, symbol, location) }
@@ -97,7 +90,7 @@ pub fn Reader.add_line(edit self, raw_line: Str, has_line_end: Bool) -> Trace? {
   is_relayed = @relay is :signal
   @relay = @relay_after(line)
   if is_crash_message(line) and @relay is not :signal {
-    @place = :message(Size(indent))
+    @place = :outside
     @message = line
     return @end_trace()
   }
@@ -231,7 +224,17 @@ fn Reader.add_frame(
   ended
 }
 
-fn is_crash_message(line: Str) -> Bool {
+pub fn indent_of(line: Str) -> Int { line.size - line.trim_start().size }
+
+// Returns true for the lines that Go may begin this crash's own stack with.
+pub fn may_follow_message(line: Str, message: Str) -> Bool {
+  if line.starts_with("[signal ") or line == "runtime stack:" { return true }
+
+  Heading { state, has_prefix } = parse_heading(line) else return false
+  not has_prefix and (state.starts_with("running") or not message.starts_with("panic"))
+}
+
+pub fn is_crash_message(line: Str) -> Bool {
   (label, some(_)) = line.cut_text(": ") else return false
   label == "panic" or label == "fatal error" or fatal_signals.has(label)
 }
