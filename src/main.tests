@@ -260,3 +260,51 @@ test "a stack that's quoted in a message isn't" with scenarios {
 
   expect_report("--every-trace a.log v1", [("v1/main.go", source), ("a.log", log)], report)
 }
+
+test "a data race is one trace, and all its stacks are evidence" with scenarios {
+  source = "package main\n\nvar n int\n\nfunc bump() \{\n\tn++\n}\n\n"
+    + "func main() \{\n\tgo bump()\n\tgo bump()\n\tselect \{}\n}\n"
+
+  race = """
+    ==================
+    WARNING: DATA RACE
+    Read at 0x0000005ce450 by goroutine 7:
+      main.bump()
+          /b/shop/main.go:6 +0x24
+
+    Previous write at 0x0000005ce450 by goroutine 6:
+      main.bump()
+          /b/shop/main.go:6 +0x3c
+
+    Goroutine 7 (running) created at:
+      main.main()
+          /b/shop/main.go:11 +0x30
+
+    Goroutine 6 (finished) created at:
+      main.main()
+          /b/shop/main.go:10 +0x24
+    ==================
+
+    """
+
+  report = """
+    2 traces in 1 crash (2 certain, 0 ambiguous, 0 unmatched)
+
+    Crash 1: 2 traces (2 certain, 0 ambiguous, 0 unmatched)
+      in main.bump
+      at n++
+      possible releases: v1
+      2 certain: v1
+        race.log:4: main.go:6: WARNING: DATA RACE
+          not v2: main.main at main.go:10: that line isn't code of any function
+        race.log:22: main.go:6: WARNING: DATA RACE
+          not v2: main.main at main.go:10: that line isn't code of any function
+    """
+
+  later = source.replace("main() \{\n", "main() \{\n\t// Count twice.\n")
+  expect_report(
+    "--every-trace race.log v1 v2",
+    [("v1/main.go", source), ("v2/main.go", later), ("race.log", race.repeat(2))],
+    report,
+  )
+}
