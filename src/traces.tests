@@ -148,6 +148,29 @@ test "a stack that's logged straight after a crash is another trace" {
   expect outline(log) == "main.main:1\na.g:2"
 }
 
+const warning = "WARNING: DATA RACE"
+const race = """
+  ==================
+  WARNING: DATA RACE
+  Write at 0x00c000124010 by main goroutine:
+    a.f()
+        /src/a.go:1 +0x24
+    main.main()
+        /src/a.go:2 +0x24
+
+  Previous read at 0x00c000124010 by goroutine 6:
+    a.g()
+        /src/a.go:3 +0x3c
+
+  Goroutine 6 (finished) created at:
+    a.h()
+        /src/a.go:4 +0x24
+    main.main()
+        /src/a.go:5 +0x24
+  ==================
+
+  """
+
 // What a Go program may write to its log in one go.
 type Printout =
   | chatter
@@ -169,6 +192,10 @@ type Printout =
   | logged_deep_stack
   | logged_dump
   | logged_frames
+  | race
+  | race_amid_chatter
+  | cut_race
+  | race_cut_before_any_frame
 
 const lookalikes: List<Text> = [
   "SIGNUP: a new user",
@@ -225,6 +252,13 @@ fn Printout.example(self) -> (Text, (Text, Text)?) {
     :logged_dump =>
       ("12:00:01 {waiting}{top}{creator}\n{waiting}{main}", ("", "a.f:1 < a.g:3 + main.main:2"))
     :logged_frames => ("12:00:01 stack:\n{top}{main}", ("", "a.f:1 < main.main:2"))
+    :race => (race, (warning, "a.f:1 < main.main:2 + a.g:3 a.h:4 < main.main:5"))
+    :race_amid_chatter => (
+      race.replace("\n  main.main", "\nserving\n  main.main").replace("\n\n", "\n\nserving\n"),
+      (warning, "a.f:1 main.main:2 + a.g:3 a.h:4 main.main:5"),
+    )
+    :cut_race => (race.cut_text("  a.g").0, (warning, "a.f:1 < main.main:2"))
+    :race_cut_before_any_frame => (race.cut_text("  a.f").0, none)
   }
 }
 
@@ -253,8 +287,10 @@ test "each printout is read as itself, however it's indented" {
   log = "{if is_whole { margin } else { "" }}{hanging(text, margin, each(false, true))}{next_text}"
 
   // This is just how Go prints a stack that's quoted in a message.
-  if not is_whole and second is :plain_stack and trace is some((message, _)) and message != "" {
-    return expect_traces(log, [(message, "a.f:1 < main.main:2")])
+  if not is_whole and second is :plain_stack and trace is some((message, _)) {
+    if is_crash_message(message) {
+      return expect_traces(log, [(message, "a.f:1 < main.main:2")])
+    }
   }
 
   expect_traces(log, [trace, next_trace].filter_map(it => it))
@@ -271,6 +307,34 @@ test "traces that are each indented under the one before are all read" {
   }
 
   expect outline(log + each("", "panic: b", "exit status 2\n")) == "a.f:0\na.f:1\na.f:2"
+}
+
+test "a race that's cut off anywhere is one trace, and takes in nothing that follows" {
+  size = each(0..race.size)
+  (text, next) = each(Printout.all).example()
+  log = "{race[..size]}\n{text}"
+  traces = read_traces(log)
+  own = traces[..traces.size - Int(next is not none)]
+
+  // It's counted once it has a frame.
+  expect own.size == Int(race[..size].contains(".go:1"))
+  expect own.all(trace => trace.message == warning)
+  expect own.is_empty() or outline(race).starts_with(outline(log).cut('\n').0)
+  expect traces[own.size..].map(trace => (trace.message, trace.frames))
+    == read_traces(text).map(trace => (trace.message, trace.frames))
+}
+
+test "a race is one trace, though a crash is printed between two of its stacks" {
+  before = race.cut_text(each("\nPrevious", "\nGoroutine")).0
+  log = "{before}panic: a\n\n{running}{frame("a.k", 9)}{race[before.size..]}"
+  expect read_traces(log).map(trace => trace.message) == [warning, "panic: a"]
+  expect outline(log).ends_with("\na.k:9")
+}
+
+test "a race is one trace, though it has lost its start or its indentation" {
+  log = each(race[race.cut_text("Previous").0.size..], race.replace("  ", ""))
+  expect read_traces(log).map(trace => trace.message) == [warning]
+  expect outline(log).ends_with(" a.h:4 < main.main:5")
 }
 
 fn relayed(stack: Str) -> Text {

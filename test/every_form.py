@@ -1,6 +1,7 @@
 #!/usr/bin/env python3
 # Writes a Go program with each form of call in each kind of place, and crashes it through them all.
-# Every trace came from that source, so $PROGRAM has to find it there, at the one statement.
+# It races through them all too. Every trace came from that source, so $PROGRAM has to find it
+# there, at the one statement.
 import itertools
 import os
 import pathlib
@@ -21,8 +22,42 @@ type box[T any] struct{}
 func (box[T]) open()     { boom() }
 func (cart) do()         { boom() }
 func boomWith[T any](T)  { boom() }
-func boom()              { panic("boom") }
 func twice(yield func() bool) { _ = yield() && yield() }
+"""
+
+panicking = 'func boom() { panic("boom") }\n'
+
+# A sleep orders nothing, so this races with the write in init. The detector keeps the frames that
+# a recovered panic has unwound, and prints them in later stacks.
+racing = """
+var shared int
+
+func init() {
+	go func() { shared = 1 }()
+	time.Sleep(20 * time.Millisecond)
+}
+
+func boom() {
+	survive()
+	bump()
+}
+
+//go:noinline
+func bump() { shared++ }
+
+//go:noinline
+func survive() {
+	defer func() { recover() }()
+	fall(2)
+}
+
+//go:noinline
+func fall(depth int) {
+	if depth == 0 {
+		panic("fall")
+	}
+	fall(depth - 1)
+}
 """
 
 # Each has to get to boom. It may use v, which is a doer of type T.
@@ -43,6 +78,7 @@ forms = [
     "lib.Apply(\nboomWith,\nv,\n)",
     "lib.Apply(func(T) {\nboom()\n}, v)",
     "lib.Wrap(boom)()",
+    "lib.Reflected(boom)()",
     "defer boomWith(v)",
     "defer func() {\nboom()\n}()",
     "func() {\ndefer func() { boom() }()\nv = *new(T)\n}()",
@@ -72,13 +108,23 @@ imports = """
 // void run(void);
 // void keep(void *);
 import "C"
+import "time"
 import "unsafe"
 import "a.io/shop/lib"
+
+var _ time.Time
 """
 
 c_source = "void back(void);\nvoid run(void) { back(); }\nvoid keep(void *p) { back(); }\n"
 
 lib = """package lib
+
+import "reflect"
+
+func Reflected(f func()) func() {
+	call := func([]reflect.Value) []reflect.Value { f(); return nil }
+	return reflect.MakeFunc(reflect.TypeOf(f), call).Interface().(func())
+}
 
 func Apply[T any](f func(T), v T) { f(v) }
 func Wrap(f func()) func()        { return func() { f() } }
@@ -105,7 +151,6 @@ func main() {
 }
 """
 
-levels = ["single", "system"]
 cases = [place.replace("$", form) for place, form in itertools.product(places, forms)]
 
 
@@ -114,8 +159,8 @@ def write(path, text):
     pathlib.Path(path).write_text(text)
 
 
-def write_release(name, package, main):
-    core = f"package {package}\n{imports}\ntype T = cart\n{helpers}"
+def write_release(name, package, main, boom=panicking):
+    core = f"package {package}\n{imports}\ntype T = cart\n{helpers}{boom}"
     core += "".join(case.replace("@", str(at)) + "\n" for at, case in enumerate(cases))
     core += "var Ways = map[string]func(){\n"
     core += "".join(f'"{at}": func() {{ run{at}(cart{{}}) }},\n' for at in range(len(cases)))
@@ -130,10 +175,10 @@ def build(release, *arguments):
     subprocess.run(["go", "build", *arguments], cwd=release, env=go_env, check=True)
 
 
-def check_every_case(release):
+def check_every_case(release, levels=("single", "system")):
     logs = tempfile.mkdtemp(dir=".")
     for at, level in itertools.product(range(len(cases)), levels):
-        env = {"GOTRACEBACK": level}
+        env = {"GOTRACEBACK": level, "GORACE": "halt_on_error=1"}
         run = subprocess.run(["./shop", str(at)], env=env, capture_output=True, text=True)
         write(f"{logs}/{at},{level}", run.stderr)
 
@@ -152,6 +197,11 @@ write_release("program", "core", main)
 for flags in ["", "-N -l", "-l=4"]:
     build("program", f"-gcflags=a.io/...={flags}", "-o", "../shop")
     check_every_case("program")
+
+write_release("racer", "core", main, racing)
+for flags in ["", "-l=4"]:
+    build("racer", "-race", f"-gcflags=a.io/...={flags}", "-o", "../shop")
+    check_every_case("racer", levels=["single"])
 
 write_release("plugin", "main", plugin_host)
 build("plugin", "-o", "../shop")
