@@ -21,8 +21,6 @@
   be a crash of its own? Here it's passed over as a dependency's is, so all the crashes in a
   generated parser are one group, at the Go statement that called it. Grouping by that file's line
   would part them, but would also split a crash whose line had moved.
-- Is a report from the race detector a trace? Here each of its stacks is counted as one, so a race
-  is usually four traces in two crashes. It could be one trace, or none.
 
 ## Rules that must always hold
 1. The release that really crashed is never ruled out.
@@ -44,6 +42,11 @@ Traces
   "runtime stack:" or a heading with no text before it, and for a panic, it's a running goroutine.
 - Under GOTRACEBACK=crash, each thread's SIGQUIT that follows a fatal signal is part of its trace.
   Go marks one by five dashes between blank lines, so dumps that are pasted together can't use that.
+- A race detector's report is one trace, whose message is "WARNING: DATA RACE". Its first stack is
+  the one that crashed, and the others are more evidence. One that's cut short counts once it has a
+  frame, and takes in nothing that follows. If a crash interrupts it, its later stacks are dropped.
+- A race's stacks may have gaps, so the call of a function in assembly isn't checked there, and nor
+  is that of a function which is in the stack twice. Type arguments are shown as `[...]`.
 - Other text among a goroutine's frames is passed over, until main.main, an init or its creator. So
   frames with no heading that follow a goroutine which was cut short need a blank line before them.
 - A last frame with no "+0x" offset is dropped if an earlier frame had one, or if the log stops on

@@ -1,4 +1,5 @@
-// Finds Go's tracebacks in a log, a line at a time.
+// Finds Go's tracebacks and race reports in a log, a line at a time.
+import ./races
 import ./symbols { Symbol }
 
 pub data Frame {
@@ -14,11 +15,12 @@ pub data Frame {
   // True if it has no offset, and so may have been inlined into the frame after it.
   is_inlined: Bool,
 
-  // True if a signal may have stopped it at any instruction, and not at a call or a fault.
+  // True if a signal may have stopped it at any instruction, and not at a call or a fault. A race's
+  // frame that has lost its offset, and perhaps some of its line number, is trusted as little.
   is_interrupted: Bool,
 }
 
-// Everything that one process printed as it crashed.
+// Everything that one process printed as it crashed, or one report of a race.
 pub data Trace {
   log_line: Int,  // where its first frame is in the log
   message: Text,  // such as "panic: oops", or empty
@@ -33,8 +35,9 @@ type Place =
   | outside
   | heading(is_crash: Bool, is_interrupted: Bool)  // just after "goroutine 7 [running]:"
   | goroutine
-  | bare_frames  // frames that have no such heading
-  | skipped      // a stack that says nothing about the app
+  | bare_frames                                // frames that have no such heading
+  | race_stack(indent: Int, has_frames: Bool)  // below a heading in a race's report
+  | skipped                                    // a stack that says nothing about the app
 
 type FunctionLine { name: Text, is_creator: Bool }
 
@@ -48,6 +51,7 @@ pub type Reader {
   has_gap: Bool = false,       // something has come since the last frame
   offsets: Offsets = :none_seen,
   relay: Relay = :unseen,
+  is_race_counted: Bool = false,  // a race's report has begun a trace, and hasn't been closed
 }
   // The open trace began on an earlier line, so one that begins now is another trace.
   claim if @trace is some(open) { open.log_line < @line_number }
@@ -69,7 +73,7 @@ pub fn Reader.add_line(edit self, raw_line: Str, has_line_end: Bool) -> Trace? {
   // The open trace is either returned or still open, and never both.
   claim if result is some(ended) {
     old @trace is some(open)
-      and is_part_of(ended, open)
+      and is_part_of(ended, with_gaps(open))
       and (@trace is none or @trace?.log_line == old @line_number)
   }
 
@@ -79,9 +83,17 @@ pub fn Reader.add_line(edit self, raw_line: Str, has_line_end: Bool) -> Trace? {
 
   @line_number += 1
   line = raw_line.trim()
-  if @function.take() is some(function) {
-    if parse_location(line) is some(location) and symbols.parse(function.name) is some(symbol) {
-      if location.has_offset or has_line_end { return @add_frame(function, symbol, location) }
+  if @function.take() is some(printed) {
+    if parse_location(line) is some(location) and (location.has_offset or has_line_end) {
+      var function = printed
+      if @place is :race_stack(indent, _) {
+        function.name = races.traceback_name(function.name)
+        if not races.is_location_indent(indent_of(raw_line), indent) { @place = :outside }
+      }
+
+      if symbols.parse(function.name) is some(symbol) {
+        return @add_frame(function, symbol, location)
+      }
     }
 
     @skip_other_text()
@@ -102,6 +114,14 @@ pub fn Reader.add_line(edit self, raw_line: Str, has_line_end: Bool) -> Trace? {
     @skip_other_text()
   } else if is_irrelevant_stack(line) {
     @place = :skipped
+  } else if races.begins_or_ends_report(line) {
+    @is_race_counted = false
+    if @place is :race_stack(..) | :skipped { @place = :outside }
+    @skip_other_text()
+  } else if races.is_heading(line) {
+    // If a crash was printed in the middle of the report, the rest isn't another trace.
+    is_interrupted = @is_race_counted and @trace?.message != races.warning
+    @place = if is_interrupted { :skipped } else { :race_stack(indent_of(raw_line), false) }
   } else if parse_heading(line) is some(Heading { state, has_prefix }) {
     is_running = state.starts_with("running")
     was_running = state.starts_with("runnable") or state.starts_with("preempted")
@@ -119,7 +139,9 @@ pub fn Reader.add_line(edit self, raw_line: Str, has_line_end: Bool) -> Trace? {
 // Returns the trace that's still open. Call it at the end of the log.
 pub fn Reader.finish(edit self) -> Trace? {
   claim @trace is none and (result is none) == (old @trace is none)
-  claim if result is some(ended) { old @trace is some(open) and is_part_of(ended, open) }
+  claim if result is some(ended) {
+    old @trace is some(open) and is_part_of(ended, with_gaps(open))
+  }
 
   @end_trace()
 }
@@ -133,12 +155,17 @@ spec fn is_part_of(part: Trace, whole: Trace) -> Bool {
 
 fn Reader.end_trace(edit self) -> Trace? {
   @can_continue = false
-  trace = try @trace.take()
+  trace = with_gaps(try @trace.take())
   if replace(edit @offsets, :none_seen) != :missing_from_last_frame { return trace }
 
   // A whole trace ends in an offset. This one was cut short, perhaps within a line number.
   size = trace.frames.size - 1
   Trace { ..trace, frames: trace.frames[..size], crashed_count: min(trace.crashed_count, size) }
+}
+
+fn with_gaps(take trace: Trace) -> Trace {
+  if trace.message == races.warning { races.mark_gaps(edit trace.frames) }
+  trace
 }
 
 fn Reader.relay_after(self, line: Str) -> Relay {
@@ -179,10 +206,12 @@ fn Reader.add_frame(
     return none
   }
 
-  is_in_stack = @place is :goroutine | :bare_frames
+  is_race = @place is :race_stack(..)
+  is_in_stack = @place is :goroutine | :bare_frames | :race_stack(_, true)
   calls_previous = is_in_stack and not @has_gap
   is_interrupted = @place is :heading(_, true)
     or (calls_previous and @trace?.frames.last()?.function == "runtime.asyncPreempt")
+    or (is_race and not at.has_offset)
 
   frame = Frame {
     function: function.name,
@@ -195,17 +224,19 @@ fn Reader.add_frame(
   }
 
   var ended: Trace? = none
-  if (is_in_stack or @place is :heading(false, _)) and edit @trace is some(trace) {
+  is_more_evidence = @place is :heading(false, _) or (is_race and @is_race_counted)
+  if (is_in_stack or is_more_evidence) and edit @trace is some(trace) {
     has_crashed = is_in_stack and trace.crashed_count == trace.frames.size
     trace.frames.push(frame)
     if has_crashed { trace.crashed_count += 1 }
   } else {
     ended = @end_trace()
+    if is_race { (@message, @is_race_counted) = (races.warning, true) }
     message = replace(edit @message, "")
     @trace = Trace { log_line: @line_number - 1, message, frames: [frame], crashed_count: 1 }
   }
 
-  @can_continue = true
+  @can_continue = not is_race
   @has_gap = false
   if at.has_offset {
     @offsets = :on_last_frame
@@ -215,6 +246,8 @@ fn Reader.add_frame(
 
   @place = if function.is_creator {
     :outside
+  } else if @place is :race_stack(indent, _) {
+    :race_stack(indent, true)
   } else if @place is :heading(..) | :goroutine {
     :goroutine
   } else {

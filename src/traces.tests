@@ -326,15 +326,32 @@ test "a race that's cut off anywhere is one trace, and takes in nothing that fol
 
 test "a race is one trace, though a crash is printed between two of its stacks" {
   before = race.cut_text(each("\nPrevious", "\nGoroutine")).0
-  log = "{before}panic: a\n\n{running}{frame("a.k", 9)}{race[before.size..]}"
-  expect read_traces(log).map(trace => trace.message) == [warning, "panic: a"]
-  expect outline(log).ends_with("\na.k:9")
+  log = "{before}panic: a\n\n{running}{frame("a.k", 9)}{race[before.size..]}{frame("a.m", 8)}"
+  expect read_traces(log).map(trace => trace.message) == [warning, "panic: a", ""]
+  expect outline(log).ends_with("\na.k:9\na.m:8")
 }
 
 test "a race is one trace, though it has lost its start or its indentation" {
   log = each(race[race.cut_text("Previous").0.size..], race.replace("  ", ""))
   expect read_traces(log).map(trace => trace.message) == [warning]
   expect outline(log).ends_with(" a.h:4 < main.main:5")
+}
+
+test "a race's frames are named as a traceback's are" {
+  log = race.replace("a.f()", "a.box[go.shape.struct \{ b.io/x.c [2]func(int) }].f()")
+  expect outline(log).starts_with("a.box[...].f:1 < main.main:2 +")
+}
+
+test "a race's stack has a gap after assembly, and after a function that's in it twice" {
+  expect outline(race.replace("a.go:1", "a.s:1")).starts_with("a.f:1 main.main:2 +")
+
+  twice = "  a.k()\n      /src/a.go:6 +0x1\n  a.f()\n      /src/a.go:7 +0x1\n  main.main"
+  expect outline(race.replace("  main.main", twice))
+    == "a.f:1 a.k:6 < a.f:7 main.main:2 + a.g:3 a.h:4 < a.k:6 < a.f:7 < main.main:5"
+}
+
+test "a race's only frame isn't trusted if its line number may have been cut short" {
+  expect interruptions("{race.cut_text(" +0x").0}\n") == [true]
 }
 
 fn relayed(stack: Str) -> Text {
