@@ -308,3 +308,78 @@ test "a data race is one trace, and all its stacks are evidence" with scenarios 
     report,
   )
 }
+
+// Both releases have two programs. The till's panic is on line 4 in v1, and on line 6 in v2.
+fn expect_till_report(root: Str, report: Str) {
+  top = "package main\n\nfunc main() \{\n\tprintln(\"a\")\n}\n"
+  till = top.replace("println(\"a\")", "panic(\"till\")")
+  later_till = till.replace("func", "// The till\n// starts here.\nfunc")
+  log = "panic: till\n\n{log_of(["main.main {root}cmd/till/main.go:4"])}"
+  expect_report(
+    "a.log v1 v2",
+    [
+      ("v1/main.go", top),
+      ("v1/cmd/till/main.go", till),
+      ("v2/main.go", top),
+      ("v2/cmd/till/main.go", later_till),
+      ("a.log", log),
+    ],
+    report,
+  )
+}
+
+test "a trimmed path shows which program's main.go it is" with scenarios {
+  report = """
+    1 trace in 1 crash (1 certain, 0 ambiguous, 0 unmatched)
+
+    Crash 1: 1 trace (1 certain, 0 ambiguous, 0 unmatched)
+      in main.main
+      at panic("till")
+      possible releases: v1
+      1 certain: v1
+        a.log:4: main.go:4: panic: till
+          not v2: main.main at main.go:4: that line isn't code of any function
+    """
+
+  expect_till_report("a.io/shop/", report)
+}
+
+test "a path that isn't trimmed may be either program's" with scenarios {
+  report = """
+    1 trace in 1 crash (0 certain, 1 ambiguous, 0 unmatched)
+
+    Crash 1: 1 trace (0 certain, 1 ambiguous, 0 unmatched)
+      in main.main
+      at panic("till")
+      or println("a")
+      possible releases: v1, v2
+      1 ambiguous: v1, v2
+        a.log:4: main.go:4: panic: till
+    """
+
+  expect_till_report("/b/", report)
+}
+
+test "a trimmed path shows that a file of the top package is missing" with scenarios {
+  source = "package core\n\nfunc F() \{\n\tpanic(\"x\")\n}\n"
+  log = ["a.io/core", "a.io/core@v1.3.0"]
+    .map(root => {
+      "panic: x\n\n{log_of(["a.io/core.G {root}/new.go:4", "main.main b.io/host/main.go:9"])}"
+    })
+    .join("")
+
+  report = """
+    2 traces in 1 crash (0 certain, 0 ambiguous, 2 unmatched)
+
+    Crash 1: 2 traces (0 certain, 0 ambiguous, 2 unmatched)
+      in a.io/core.G
+      at a line with no source to go by
+      possible releases: none
+      2 unmatched: none
+        a.log:4: new.go:4: panic: x
+          not v1: a.io/core.G at new.go:4: the release has no such file
+        and 1 more
+    """
+
+  expect_report("a.log v1", [("v1/core.go", source), ("a.log", log)], report, module: "a.io/core")
+}
