@@ -1,4 +1,5 @@
 import ./fixtures { release_of, trace_of }
+import ./go_source { GoSource }
 
 fn shop() -> Release {
   release_of("v1", [
@@ -100,4 +101,60 @@ test "of two module paths, only the frame's has its file, wherever it was built"
 test "a module that's below the app's and isn't required may still be a dependency" {
   folder = each("sdk", "v", "vault")
   expect lookups([shop()], ["a.io/shop/{folder}.Pay /mod/{folder}@v1.0.0/a.go:2"]) == [:unchecked]
+}
+
+const main_paths: List<Text> = ["main.go", "till/main.go", "cmd/till/main.go", "shop/main.go"]
+
+test "under -trimpath, a frame is only ever looked for in the file that it names" (
+  kept: [Bool; 4],
+) {
+  module = each("a.io/shop", "a.io/shop/v2", "shop")
+  var release = release_of("v", [], module)
+  for at, path in main_paths {
+    if kept[at] {
+      release.add_file(path, Frozen.of(GoSource.parse("package main\nfunc main() \{}")))
+    }
+  }
+
+  (root, at) = (each("{module}/", "{module}@v2.0.0/"), each(0..4))
+  path = main_paths[at]
+  package = "{module}/{releases.parent(path)}".trim_suffix("/")
+  function = each("main.main", "main.main.func1", "{package}.Pay")
+  caller = each("main.main b.io/host/main.go:9", "main.main.main.func2 net/http/main.go:9")
+  frames = trace_of(["{function} {root}{path}:2", caller]).frames
+
+  // Only a declared function's package shows that a file which no release has is the app's.
+  absent: Lookup = if function.starts_with("main.") { :unchecked } else { :missing }
+  for reading in readings_of([release], frames) {
+    expect look_up(release, frames[0], reading[0]) == if kept[at] { :found(path) } else { absent }
+    expect look_up(release, frames[1], reading[1]) == :unchecked
+  }
+}
+
+// Returns the files that the first frame may be in, under any reading.
+fn paths_tried(all: [Release], lines: [Str]) -> List<Origin> {
+  readings_of(all, trace_of(lines).frames).map(reading => reading[0])
+}
+
+test "a path that only begins as the module's does, or has it further on, isn't trimmed" {
+  root = each("a.io/shop2/", "a.io/shop.b/", "/go/src/a.io/shop/", "/mod/a.io/shop@v1.0.0/")
+  expect paths_tried([shop()], ["main.main {root}cmd/till/main.go:2"])
+    == [:path("cmd/till/main.go"), :path("main.go")]
+}
+
+test "a trimmed path is the longer module's, unless the shorter one has that file too" {
+  (main, frame) = ("package main", "main.main a.io/shop/v2/main.go:2")
+  later = release_of("v2", [("main.go", main)], module: "a.io/shop/v2")
+  expect paths_tried([shop(), later], [frame]) == [:path("main.go")]
+  expect paths_tried([release_of("v1", [("v2/main.go", main)]), later], [frame])
+    == [:path("v2/main.go"), :path("main.go")]
+}
+
+test "a nested module's trimmed path isn't the release's, and doesn't hide the release's own" {
+  var release = shop()
+  release.skip_folder("tools")
+  tool = "main.main a.io/shop/tools/main.go:9"
+  expect paths_tried([release], [tool]) == [:outside]
+  expect paths_tried([release], ["a.io/shop/cart.Pay.func1 a.io/shop@v1.0.0/cart/cart.go:2", tool])
+    == [:path("cart/cart.go")]
 }
