@@ -60,7 +60,10 @@ Releases
   a nested module, behind a link to a folder, or in a folder named vendor, testdata, `.*` or `_*`.
 - Nor is anything ruled out by a frame that a signal stopped, a function with a //go:linkname or no
   body, or a package that has a //line directive which names a Go file.
-- The folder that the app was built in is worked out from each trace. If it could be several, a
+- A path that begins with the module's path, with or without an @version, shows the folder that the
+  app was built in, and no other is tried for that trace. A closure or a function of package main
+  in a file that no release has is still left unchecked.
+- Otherwise that folder is worked out from the trace's frames. If it could be several, a
   release is ruled out only if it's contradicted under each. So /b/cmd/till/main.go alone may be any
   release's cmd/till/main.go, till/main.go or main.go.
 - A function in the module's top package is checked only if its file is in that folder.

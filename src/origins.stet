@@ -3,7 +3,8 @@
 // A declared function's name gives its package, and so its folder. That isn't so for package main,
 // which can be in any folder, or for a closure, which takes the package of any function that it was
 // inlined into. Those are found by their file's path, below the folder that the app was built in.
-// A trace doesn't say which folder that was, so there's a reading of it for each that it could be.
+// Unless its paths were trimmed, a trace doesn't say which folder that was, so there's a reading of
+// it for each that it could be.
 import ./releases { Release }
 import ./traces { Frame }
 
@@ -158,8 +159,53 @@ fn is_other_version(release: Release, folder: Str) -> Bool {
 }
 
 // Returns the folders that the app may have been built in, each with its last slash, as in
-// "/build/shop/". A frame that's named by its package is the better witness.
+// "/build/shop/".
 fn build_roots(all: [Release], frames: [Frame]) -> List<Text> {
+  var roots = trimmed_roots(all, frames)
+  if roots.is_empty() { roots = roots_by_package(all, frames) }
+  if roots.is_empty() { roots_by_path(all, frames) } else { roots }
+}
+
+// With -trimpath, a path begins with its module's in place of the folder. If the release was built
+// as a dependency it has a version too, and then a path with none is a nested module's.
+fn trimmed_roots(all: [Release], frames: [Frame]) -> List<Text> {
+  var roots = List<Text>()
+  for release in all {
+    var longest: Str = ""
+    for frame in frames {
+      root = module_root(release.module, frame.file) else continue
+      if root.size > longest.size
+          and may_be_in_app(all, frame)
+          and not is_of_longer_module(all, release, frame.file, root) {
+        longest = root
+      }
+    }
+
+    if not longest.is_empty() { roots.push_unique(longest) }
+  }
+
+  roots
+}
+
+// Returns the start of the path, if that's as in "a.io/shop/" or "a.io/shop@v1.2.0/".
+fn module_root(module: Str, file: Str) -> Str? {
+  from file
+
+  (version, some(path)) = (try file.strip_prefix(module)).cut('/') else return none
+  if version.is_empty() or version.starts_with("@") { file.trim_suffix(path) } else { none }
+}
+
+// A path in a.io/shop/v2 begins with a.io/shop too.
+fn is_of_longer_module(all: [Release], release: Release, file: Str, root: Str) -> Bool {
+  path = file.trim_prefix(root)
+  all.any(
+    other => other.module.size > release.module.size and module_root(other.module, file) is not none
+  )
+    and release.file(path) is none
+    and not release.is_skipped(path)
+}
+
+fn roots_by_package(all: [Release], frames: [Frame]) -> List<Text> {
   var roots = Set<Text>()
   for frame in frames {
     if not is_named_by_package(frame) { continue }
@@ -174,7 +220,7 @@ fn build_roots(all: [Release], frames: [Frame]) -> List<Text> {
     }
   }
 
-  if roots.is_empty() { roots_by_path(all, frames) } else { roots.keys() }
+  roots.keys()
 }
 
 fn root_by_package(release: Release, frame: Frame) -> Str? {
