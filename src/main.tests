@@ -383,3 +383,40 @@ test "a trimmed path shows that a file of the top package is missing" with scena
 
   expect_report("a.log v1", [("v1/core.go", source), ("a.log", log)], report, module: "a.io/core")
 }
+
+test "two bugs in a generated parser are two crashes" with scenarios {
+  program = "package main\n\nimport (\n\t\"os\"\n\n\t\"a.io/shop/expr\"\n)\n\n"
+    + "func main() \{\n\texpr.Parse(len(os.Args))\n}\n"
+
+  parser = "package expr\n\n//go:noinline\nfunc Parse(n int) \{\n\tif n == 1 \{\n"
+    + "//line calc.y:20\n\t\tpanic(\"no operand\")\n\t}\n"
+    + "//line calc.y:31\n\tpanic(\"no operator\")\n}\n"
+
+  var log = ""
+  for (lack, line) in [("operand", 20), ("operator", 31), ("operator", 31)] {
+    log += "panic: no {lack}\n\n"
+    log += log_of(["a.io/shop/expr.Parse calc.y:{line}", "main.main /b/shop/main.go:10"])
+  }
+
+  report = """
+    3 traces in 2 crashes (3 certain, 0 ambiguous, 0 unmatched)
+
+    Crash 1: 2 traces (2 certain, 0 ambiguous, 0 unmatched)
+      in a.io/shop/expr.Parse
+      at a line with no source to go by
+      possible releases: v1
+      2 certain: v1
+        a.log:11: calc.y:31: panic: no operator
+        and 1 more
+
+    Crash 2: 1 trace (1 certain, 0 ambiguous, 0 unmatched)
+      in a.io/shop/expr.Parse
+      at a line with no source to go by
+      possible releases: v1
+      1 certain: v1
+        a.log:4: calc.y:20: panic: no operand
+    """
+
+  files: List<(Str, Str)> = [("v1/main.go", program), ("v1/expr/y.go", parser), ("a.log", log)]
+  expect_report("a.log v1", files, report)
+}
