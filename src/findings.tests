@@ -180,3 +180,64 @@ test "wherever the app is built and keeps its mains, a crash is found in its own
   expect finding.statement_texts
     == [if frame.contains("func1") { "f({at})" } else { "run(func() \{})" }]
 }
+
+// Each folder has a function in assembly, and one that's generated from each of three files.
+fn with_generated_code() -> Release {
+  body =
+    "func sum()\n//line calc.y:20\nfunc parse() \{}\n//line gen/page.tmpl:20\nfunc show() \{}\n"
+      + "//line gen/list.go:20\nfunc list() \{}"
+
+  release_of("v", [
+    ("y.go", "package shop\n{body}"),
+    ("expr/y.go", "package expr\n{body}"),
+    ("cmd/y.go", "package main\n{body}"),
+    ("till/a.go", "package till\nfunc Pay() \{\nx.Run()\n}"),
+  ])
+}
+
+fn below_till(frame: Str) -> List<Text> {
+  [frame, "b.io/x.Run /mod/x.go:1", "a.io/shop/till.Pay /b/till/a.go:3"]
+}
+
+test "any of the app's functions is a crash of its own, whatever file it's from" (line: u16) {
+  package = each("a.io/shop", "a.io/shop/expr", "main")
+  (name, file) = each(
+    ("sum", "sum_amd64.s"),
+    ("parse", "calc.y"),
+    ("parse.func1", "calc.y"),
+    ("show", "page.tmpl"),
+    ("list", "list.go"),
+    ("list.func1", "list.go"),
+  )
+
+  frame = "{package}.{name} {each("", "gen/", "/b/gen/", "a.io/shop/gen/")}{file}:{line}"
+  all = [with_generated_code(), with_generated_code()]
+  finding = finding_of(all, below_till(frame))
+  expect finding.sites == [:frame("{package}.{name}", file, line)]
+  expect finding.candidates.releases == [0, 1]
+
+  // It's no evidence for or against a release.
+  expect finding_of(all[..1], [frame]).candidates
+    == Candidates { certainty: :ambiguous, releases: [0] }
+}
+
+test "the compiler's frames, and other people's in such files, are still passed over" {
+  frame = each(
+    "a.io/shop/expr.(*T).parse <autogenerated>:1",
+    "a.io/shop/expr._Cfunc_sum _cgo_gotypes.go:9",
+    "main._Cfunc_sum _cgo_gotypes.go:9",
+    "b.io/x.parse calc.y:20",
+    "b.io/x.sum /mod/x/sum_amd64.s:9",
+    "a.io/shop/expr.show.Wrap.func1 /mod/x/theirs.tmpl:9",
+    "main.hosts /host/host.y:9",
+    "main.hosts /host/host_amd64.s:9",
+  )
+
+  expect finding_of([with_generated_code()], below_till(frame)).statement_texts == ["x.Run()"]
+}
+
+test "so is a host's parser, though the app has a grammar of that name" {
+  source = "package shop\nfunc Pay() \{\nrun()\n//line calc.y:20\n}\nvar run func()"
+  lines: List<Text> = ["main.parse calc.y:20", pay(3)]
+  expect statements_in(source, lines) == ["run()"]
+}

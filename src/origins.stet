@@ -29,19 +29,23 @@ pub fn readings_of(all: [Release], frames: [Frame]) -> List<Reading> {
 }
 
 // A path is always an ending of the one that the frame printed. A declared function in a package
-// below the app's top folder is never passed over as someone else's.
+// below the app's top folder is never passed over as someone else's, and nor is one in any of its
+// packages but main whose file isn't Go, unless the compiler wrote it.
 spec fn is_plausible(all: [Release], frame: Frame, origin: Origin) -> Bool {
   package = frame.symbol.package
-  is_declared_in_app = frame.symbol.kind is :declared
+  is_apps_function = frame.symbol.kind is :declared
     and package != "main"
-    and releases.is_source_file(frame.file)
     and all.any(release => release.owns(package))
+
+  is_declared_in_app = is_apps_function and releases.is_source_file(frame.file)
+  is_other_language = not frame.file.ends_with(".go") and frame.file != "<autogenerated>"
 
   match origin {
     :path(path) => frame.file.ends_with(path) and not is_declared_in_app
     :package => is_declared_in_app
-    :outside => not is_declared_in_app
-      or all.all(release => release.module == package or not release.owns(package))
+    :outside => not (is_apps_function and is_other_language)
+      and (not is_declared_in_app
+        or all.all(release => release.module == package or not release.owns(package)))
   }
 }
 
