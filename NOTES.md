@@ -17,10 +17,6 @@
   If a release replaces the step above one, that looks the same as an edit to the step, so their
   crashes are one group. If it reorders the statements above one, its crashes may be two groups. Is
   that acceptable?
-- Should a frame in the app's assembly, or in a grammar or template that a //line directive names,
-  be a crash of its own? Here it's passed over as a dependency's is, so all the crashes in a
-  generated parser are one group, at the Go statement that called it. Grouping by that file's line
-  would part them, but would also split a crash whose line had moved.
 
 ## Rules that must always hold
 1. The release that really crashed is never ruled out.
@@ -79,6 +75,11 @@ Groups
 - The crash is at the app's innermost frame, passing over those that were handling a panic. The
   callers and the message don't affect the group. Go reports a stack overflow at the function's
   signature, which counts as a statement.
+- A frame of one of the app's functions is the app's even in assembly, or in a file that a //line
+  directive names. It's no evidence for or against a release. Frames that the compiler writes, such
+  as those in `<autogenerated>`, are passed over.
+- For a closure or a function of package main, that takes a release with a //line directive that
+  names the file, or with a declaration for the assembly. Otherwise it may be a library's or a host's.
 - A statement is known by its folder, its function and its text, without spaces or comments. So one
   that's edited, or whose function is renamed, is another crash.
 - Statements that read the same in one function are told apart by counting from the nearest

@@ -21,8 +21,9 @@ pub type Fit =
 pub fn check(release: Release, frames: [Frame], found: [Origin], at: Size) -> Fit {
   require at < frames.size and found.size == frames.size
 
-  // Code that isn't the app's never rules a release out, and nor does a gap in the trace.
-  claim if found[at] is :outside { result is :unchecked }
+  // Code that isn't the app's Go source says nothing about a release, and a gap in the trace never
+  // rules one out.
+  claim if found[at] is :outside | :unindexed { result is :unchecked }
   claim if result is :contradicts(:no_call(_)) { at > 0 and frames[at].calls_previous }
 
   spec lookup = origins.look_up(release, frames[at], found[at])

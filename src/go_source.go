@@ -34,7 +34,7 @@ func Parse(source []byte) (SourceFile, error) {
 	}
 	index.addNames()
 	index.addLinknames()
-	index.result.RenumbersLines = index.renumbersLines()
+	index.addLineDirectives()
 	return index.result, nil
 }
 
@@ -91,17 +91,21 @@ func (index *indexer) wordsIn(node ast.Node) []word {
 
 func (index *indexer) line(pos token.Pos) int { return index.file.PositionFor(pos, false).Line }
 
-// A //line directive that names a grammar or a template doesn't count, since frames in those files
-// aren't checked.
-func (index *indexer) renumbersLines() bool {
+// A //line directive that names a grammar or a template doesn't count as renumbering, since frames
+// in those files aren't checked.
+func (index *indexer) addLineDirectives() {
+	named := map[string]bool{"": true}
 	for _, word := range index.words {
 		reported := index.file.Position(word.pos)
 		if strings.HasSuffix(reported.Filename, ".go") ||
 			reported.Filename == "" && reported.Line != index.line(word.pos) {
-			return true
+			index.result.RenumbersLines = true
+		}
+		if !named[reported.Filename] {
+			named[reported.Filename] = true
+			index.result.LineTargets = append(index.result.LineTargets, path.Base(reported.Filename))
 		}
 	}
-	return false
 }
 
 func (index *indexer) addDeclaration(declaration ast.Decl) {

@@ -25,6 +25,9 @@ pub data SourceFile {
 
   // True if a //line directive has the compiler report some of its code as other lines of Go.
   renumbers_lines: Bool,
+
+  // The files that its //line directives name, without their folders.
+  line_targets: List<Text>,
 } where lines.all(line => line.all(code => code.is_within(functions)))
 
 // A function or a method, with the literals inside it. The initializers of a package's variables

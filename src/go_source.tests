@@ -198,6 +198,14 @@ test "a //line directive is noticed if it names Go source" {
   }
 }
 
+test "the files that //line directives name" {
+  source = "package shop\n//line gen/a.y:7\nfunc f() \{ /*line b.tmpl:1:1*/ g() }\n"
+    + "//line gen/a.y:9\nfunc g() \{}"
+
+  expect GoSource.parse(source).line_targets == ["a.y", "b.tmpl"]
+  expect GoSource.parse("package shop\nfunc f() \{}").line_targets == []
+}
+
 test "what isn't Go is refused" {
   expect GoSource.parse(each("", "package shop\nfunc \{", "func f() \{}")) fails InvalidSource {
     ..,

@@ -9,7 +9,8 @@ import ./releases { Release }
 import ./traces { Frame }
 
 pub type Origin =
-  | outside     // the runtime, a dependency, assembly, or code that the compiler wrote
+  | outside     // the runtime, a dependency, or code that the compiler wrote
+  | unindexed   // the app's, but in assembly or a file that a //line directive names
   | package     // the folder of the function's package
   | path(Text)  // this path in each release
 
@@ -43,6 +44,8 @@ spec fn is_plausible(all: [Release], frame: Frame, origin: Origin) -> Bool {
   match origin {
     :path(path) => frame.file.ends_with(path) and not is_declared_in_app
     :package => is_declared_in_app
+    :unindexed => frame.file != "<autogenerated>"
+      and (package == "main" or all.any(release => release.owns(package)))
     :outside => not (is_apps_function and is_other_language)
       and (not is_declared_in_app
         or all.all(release => release.module == package or not release.owns(package)))
@@ -74,7 +77,7 @@ pub fn look_up(release: Release, frame: Frame, origin: Origin) -> Lookup {
   }
 
   path: Text = match origin {
-    :outside => return :unchecked
+    :outside | :unindexed => return :unchecked
     :path(known) => known
     :package => match release.supplier(frame.symbol.package) {
       :own(folder) => {
@@ -99,7 +102,7 @@ pub fn look_up(release: Release, frame: Frame, origin: Origin) -> Lookup {
 // A package's path is its module's and then its folder's.
 pub spec fn names_file(release: Release, frame: Frame, origin: Origin, path: Str) -> Bool {
   match origin {
-    :outside => false
+    :outside | :unindexed => false
     :path(known) => path == known
     :package => not release.module.is_empty()
       and not frame.symbol.package.ends_with("/")
@@ -119,6 +122,26 @@ spec fn is_checkable(release: Release, frame: Frame, origin: Origin, path: Str) 
 fn origin_of(all: [Release], frame: Frame, root: Str?) -> Origin {
   claim is_plausible(all, frame, result)
 
+  origin = origin_in_source(all, frame, root)
+  if origin is :outside and is_unindexed(all, frame) { :unindexed } else { origin }
+}
+
+fn is_unindexed(all: [Release], frame: Frame) -> Bool {
+  symbol = frame.symbol
+  frame.file != "<autogenerated>" and all.any(release => {
+    // A host has a package main too, so there it takes a declaration with no body.
+    if symbol.package == "main" {
+      return release.is_line_target(frame.file, symbol)
+        or (frame.file.ends_with(".s") and release.is_linked(symbol))
+    }
+
+    is_other_language = symbol.kind is :declared and not frame.file.ends_with(".go")
+    (is_other_language or release.is_line_target(frame.file, symbol))
+      and release.owns(symbol.package)
+  })
+}
+
+fn origin_in_source(all: [Release], frame: Frame, root: Str?) -> Origin {
   if not may_be_in_app(all, frame) { return :outside }
   if is_named_by_package(frame) {
     return if is_astray(all, frame, root) { :outside } else { :package }

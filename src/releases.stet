@@ -18,6 +18,10 @@ pub type Release {
   // The package and the names of each function that the linker may join to other code.
   linked: Set<(Text, List<Text>)> = Set(),
 
+  // The files that //line directives name, in any package and in package main.
+  line_targets: Set<Text> = Set(),
+  main_line_targets: Set<Text> = Set(),
+
   // These are the files' lists of the same names, put together.
   variables: Set<Text> = Set(),
   mentions: Set<Text> = Set(),
@@ -58,6 +62,8 @@ pub fn Release.add_file(edit self, path: Str, take file: Frozen<SourceFile>) {
   @variables.extend(file.variables + joined)
   @mentions.extend(file.mentions + joined)
   @aliases.extend(file.aliases)
+  @line_targets.extend(file.line_targets)
+  if file.package_name == "main" { @main_line_targets.extend(file.line_targets) }
   if file.renumbers_lines { @renumbered.add(parent(path)) }
   if not @files.has(path) { @paths_by_folder.get_or_insert(parent(path), []).push(path) }
   @files[path] = file
@@ -85,6 +91,17 @@ pub fn Release.is_linked(self, symbol: Symbol) -> Bool {
 
   names: List<Text> = if symbol.kind is :declared { symbol.names } else { [symbol.function_name()] }
   @linked.has((symbol.package, names))
+}
+
+// Returns true if a //line directive of the release's may have put the function in this file. A
+// closure may go by any package that it was inlined into.
+pub fn Release.is_line_target(self, file: Str, symbol: Symbol) -> Bool {
+  is_in_main = symbol.package == "main" and symbol.kind is :declared
+  if is_in_main {
+    @main_line_targets.has(file_name(file))
+  } else {
+    @line_targets.has(file_name(file))
+  }
 }
 
 // Where a release gets a package from.
