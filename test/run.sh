@@ -6,6 +6,13 @@ expect_text() {
   grep -qF -- "$2" "$1" || { echo "expected '$2' in $1, but got: $(cat "$1")"; exit 1; }
 }
 
+expect_refusal() {
+  status=0
+  "$PROGRAM" "$1" v1 > out 2> err || status=$?
+  [ "$status" = 2 ] && [ ! -s out ] || { echo "$1 wasn't refused: $(cat out err)"; exit 1; }
+  expect_text err "$2"
+}
+
 # v1's file is a link within the release. v2's leads out of it, so it can't rule v2 out.
 mkdir -p v1/_shared v2
 echo 'module a.io/shop' | tee v1/go.mod > v2/go.mod
@@ -44,6 +51,17 @@ expect_text out "1 trace in 1 crash ("
 ln -s monday days/latest
 "$PROGRAM" days v1 > out
 expect_text out "1 trace in 1 crash ("
+
+# A broken link in a folder is passed over, but one that's given by name is refused.
+ln -s rotated.log days/today.log
+"$PROGRAM" days v1 > out 2> err || { cat err; exit 1; }
+expect_text out "1 trace in 1 crash ("
+expect_text err "warning: days/today.log is a broken link"
+expect_refusal days/today.log "no such file or folder"
+
+# So is a folder with a link that leads out of it.
+ln -s ../logs/monday.log days/outside.log
+expect_refusal days "access is denied"
 
 "$PROGRAM" --help > out
 expect_text out usage
