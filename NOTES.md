@@ -48,8 +48,10 @@ Traces
 - A last frame with no "+0x" offset is dropped if an earlier frame had one, or if the log stops on
   that line, since its line number may have been cut short.
 - A folder of logs is read at every depth, apart from names that begin with a dot. A link to a log
-  or a folder that's read under another name is passed over. One that's broken, or leads out of the
-  folder, stops the run. A log with no trace gets a warning.
+  or a folder that's read under another name is passed over. A log with no trace gets a warning.
+- A broken link in that folder, or a loop of links, gets a warning and is passed over. A link that
+  leads out of the folder stops the run, even if it's broken, since the command may not look there.
+  So does a broken link that's the argument itself.
 
 Releases
 - A release is one module. Nothing is ruled out by a frame in a test, in assembly, in a dependency, in

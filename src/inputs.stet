@@ -83,7 +83,7 @@ pub data LogFile { name: Text, path: Path? }
 // `path` is a log or a folder of them, or none for standard input.
 pub fn find_logs(path: Path?, name: Str) -> List<LogFile> {
   if path is some(folder) and io.stat(folder)?.kind == :folder {
-    logs_in(folder).map(entry => LogFile { name: "{name}/{entry.name}", path: entry.path })
+    logs_in(folder, name).map(entry => LogFile { name: "{name}/{entry.name}", path: entry.path })
   } else {
     [LogFile { name, path }]
   }
@@ -91,7 +91,7 @@ pub fn find_logs(path: Path?, name: Str) -> List<LogFile> {
 
 // Loggers often keep a link to their newest log, or to its folder, beside it. That's left out, or
 // the log's traces would be counted twice.
-fn logs_in(folder: Path) -> List<io.WalkEntry> {
+fn logs_in(folder: Path, name: Str) -> List<io.WalkEntry> {
   entries =
     io.walk(folder, below => not is_hidden(below)).filter(entry => not is_hidden(entry.name))
 
@@ -103,7 +103,14 @@ fn logs_in(folder: Path) -> List<io.WalkEntry> {
   for entry in take entries {
     if entry.stat.kind is not :file | :link { continue }
 
-    target = identity(io.stat(entry.path) else entry.stat)
+    // A loop of links is invalid, and one that leads out of the folder is denied.
+    followed = io.stat(entry.path) catch io.Error { reason: :invalid, .. } { none }
+    if followed is none and entry.stat.kind is :link {
+      warn("{name}/{entry.name} is a broken link, so it's skipped")
+      continue
+    }
+
+    target = identity(followed else entry.stat)
     is_listed_elsewhere =
       entry.stat.kind is :link and target != identity(entry.stat) and listed.has(target)
     if is_listed_elsewhere or chosen.has(target) { continue }
