@@ -10,7 +10,7 @@ pub fn read_traces(log: Str) -> List<Trace> {
   lines = log.split('\n').list()
   for at, text in lines {
     is_last = at == lines.size - 1
-    waiting.push_back(quotes.Line { text, has_end: not is_last })
+    waiting.push_back(quotes.Line.new(text, not is_last))
     while quotes.next_line(edit waiting, is_last) is some(line) {
       if reader.add_line(line.text, line.has_end) is some(trace) { found.push(trace) }
     }

@@ -185,7 +185,7 @@ fn OpenLog.read_line(edit self) {
   start = @input.position()
   if @input.read_until('\n') is some(line) {
     has_end = @input.position() - start > line.size
-    @waiting.push_back(quotes.Line { text: line.utf8_lossy().trim_prefix("\u{feff}"), has_end })
+    @waiting.push_back(quotes.Line.new(line.utf8_lossy().trim_prefix("\u{feff}"), has_end))
   } else {
     @is_read = true
   }

@@ -4,8 +4,23 @@
 // what follows tells the two apart, so such lines wait here until that has been read.
 import ./traces
 
-// `has_end` is false if the log stops in the middle of the line.
-pub data Line { text: Text, has_end: Bool }
+pub type Line {
+  pub readonly text: Text,
+  pub readonly has_end: Bool,  // false if the log stops in the middle of the line
+
+  // A line may be looked at once for each message above it, so these are only worked out once.
+  indent: Int,
+  begins_message: Bool,
+}
+
+// A blank line counts as indented under anything.
+const blank_indent = Int.max_value()
+
+pub fn Line.new(take text: Text, has_end: Bool) -> Line {
+  indent = if text.is_blank() { blank_indent } else { traces.indent_of(text) }
+  begins_message = traces.is_crash_message(text.trim())
+  Line { text, has_end, indent, begins_message }
+}
 
 // Returns the first of the waiting lines, or none if more of the log has to be read first. The
 // later lines of a message are returned blank.
@@ -15,11 +30,11 @@ pub fn next_line(edit waiting: Deque<Line>, is_log_read: Bool) -> Line? {
   claim if is_log_read and result is none { waiting.is_empty() }
 
   first = try waiting.first()
-  if traces.is_crash_message(first.text.trim()) {
-    is_undecided = waiting.size == 1 or is_under(waiting[waiting.size - 1], first)
+  if first.begins_message {
+    is_undecided = waiting.size == 1 or waiting[waiting.size - 1].indent > first.indent
     if is_undecided and not is_log_read { return none }
 
-    for at in 1..message_size(waiting) { waiting[at].text.clear() }
+    for at in 1..message_size(waiting) { waiting[at] = Line.new("", true) }
   }
 
   waiting.pop_front()
@@ -31,19 +46,15 @@ fn message_size(lines: Deque<Line>) -> Size {
   require not lines.is_empty()
   claim 1 <= result <= lines.size
 
-  var size: Size = 1, least_indent = Int.max_value()
+  var size: Size = 1, least_indent = blank_indent
   for at in 1..lines.size {
     line = lines[at]
-    if line.text.is_blank() or traces.indent_of(line.text) >= least_indent { continue }
+    if line.indent >= least_indent { continue }
 
-    least_indent = traces.indent_of(line.text)
+    least_indent = line.indent
     if traces.may_follow_message(line.text.trim(), lines[0].text.trim()) { size = at }
-    if not is_under(line, lines[0]) { break }
+    if line.indent <= lines[0].indent { break }
   }
 
   size
-}
-
-fn is_under(line: Line, above: Line) -> Bool {
-  line.text.is_blank() or traces.indent_of(line.text) > traces.indent_of(above.text)
 }

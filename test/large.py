@@ -1,5 +1,6 @@
 #!/usr/bin/env python3
 # Gives $PROGRAM 100,000 traces from five releases of 100,000 lines, and checks every count.
+# Then it does so again with them all indented, under thousands of messages that have no stack.
 import collections
 import os
 import pathlib
@@ -37,8 +38,13 @@ with open("log", "w") as log:
         log.write(trace(at // file_count % release_count, at % file_count))
 
 releases = [f"v{release}" for release in range(release_count)]
-report = subprocess.check_output([os.environ["PROGRAM"], "log", *releases], text=True)
-heading = "100,000 traces in 100 crashes (100,000 certain, 0 ambiguous, 0 unmatched)"
-assert report.startswith(heading), report[:999]
-rows = collections.Counter(re.findall(r"^  \d.*$", report, re.M))
-assert rows == {f"  200 certain: {release}": file_count for release in releases}, rows
+with open("log") as log, open("indented", "w") as indented:
+    indented.writelines(" " * depth + "panic: oops\n" for depth in range(5000))
+    indented.writelines("\t" + line for line in log)
+
+for log in ["log", "indented"]:
+    report = subprocess.check_output([os.environ["PROGRAM"], log, *releases], text=True)
+    heading = "100,000 traces in 100 crashes (100,000 certain, 0 ambiguous, 0 unmatched)"
+    assert report.startswith(heading), report[:999]
+    rows = collections.Counter(re.findall(r"^  \d.*$", report, re.M))
+    assert rows == {f"  200 certain: {release}": file_count for release in releases}, rows
