@@ -1,34 +1,25 @@
 # Notes
 
-## Open questions
-- SPEC.md doesn't say what language the traces are in. The releases are Go, so they're taken to be
-  the tracebacks that Go 1.21 or later prints. Lines may be indented, but a prefix on each, such as
-  a timestamp, has to be removed first.
-- SPEC.md doesn't say whether "ambiguous" is about the release or the statement. Here it's about the
-  release. A trace whose line is a different statement in each possible release goes in a group of
-  its own, which lists those statements, and isn't added to any of theirs.
-- Rule 1 can't be had from syntax alone without ruling out almost nothing. Are these assumptions
-  acceptable?
-  - Another module's variable or field holds one of the app's named functions only if the app's own
-    source uses that name as a value somewhere. So if the host sets `lib.Hook = shop.Log`, and the
-    app calls `lib.Hook()`, a crash in Log rules out the true release.
-  - A module whose path lies below the app's is required in its go.mod, or is inside its folder.
-- Rule 6 can't always be kept for a statement that's repeated in its function, such as `panic(err)`.
-  If a release replaces the step above one, that looks the same as an edit to the step, so their
-  crashes are one group. If it reorders the statements above one, its crashes may be two groups. Is
-  that acceptable?
-
 ## Rules that must always hold
-1. The release that really crashed is never ruled out.
+1. The release that really crashed is never ruled out, within the limits that README.md gives. The
+   chief of those is that the host's source isn't given, so two things are assumed:
+   - Another module's variable or field holds one of the app's named functions only if the app's own
+     source uses that name as a value somewhere.
+   - A module whose path lies below the app's is required in its go.mod, or is inside its folder.
 2. A release is ruled out only with a named frame that contradicts its source.
 3. Every release that no frame contradicts is listed. None is preferred to another.
-4. Each trace is counted once, in exactly one group.
+4. Each crash or race is one trace, whether it's indented or quotes another stack, within the limits
+   that README.md gives. Each trace is counted once, in exactly one group.
 5. A trace that several releases fit is never counted as certain.
 6. Crashes at the same statement are one group though its line has moved, and crashes at different
-   statements are not.
+   statements are not. That's for a trace whose line is one Go statement in all its possible
+   releases. It's a guess for a statement that's repeated in its function, if what's around it was
+   replaced or reordered. A crash with no statement to go by splits when its line moves.
 
 ## Other rules
 Traces
+- Traces are the tracebacks and race reports of Go 1.21 or later. Lines may be indented, but a prefix
+  on each, such as a timestamp, has to be removed first.
 - A trace begins after a panic, a fatal error or a fatal signal, at a running goroutine, or at
   frames that have no heading. Other goroutines that follow it, with only blank lines between, are
   more evidence for the same trace. A heading with text before it on its line always begins a trace.
@@ -46,12 +37,11 @@ Traces
 - Other text among a goroutine's frames is passed over, until main.main, an init or its creator. So
   frames with no heading that follow a goroutine which was cut short need a blank line before them.
 - A last frame with no "+0x" offset is dropped if an earlier frame had one, or if the log stops on
-  that line, since its line number may have been cut short.
+  that line, since its line number may have been cut short. Any other frame of a race's that has no
+  offset rules nothing out.
 - A folder of logs is read at every depth, apart from names that begin with a dot. A link to a log
   or a folder that's read under another name is passed over. A log with no trace gets a warning.
-- A broken link in that folder, or a loop of links, gets a warning and is passed over. A link that
-  leads out of the folder stops the run, even if it's broken, since the command may not look there.
-  So does a broken link that's the argument itself.
+- A loop of links counts as a broken link. A broken link that's the argument itself is refused.
 
 Releases
 - A release is one module. Nothing is ruled out by a frame in a test, in assembly, in a dependency, in
@@ -89,6 +79,8 @@ Groups
   say in that. Statements that start on one line count as one.
 - Functions of one name in one folder, such as inits or one for each platform, are taken as one
   function. Their repeats are also told apart by their file's name, while that stays the same.
+- "Ambiguous" is about the release. A trace whose line is a different statement in each possible
+  release goes in a group of its own, which lists those statements, and isn't added to any of theirs.
 - A trace with no statement to go by is grouped by its frame's function, file name and line.
 - The commonest crash comes first. Statements and messages are shown up to 160 bytes, with control
   characters replaced.

@@ -14,7 +14,9 @@ beside it, which holds the parser.
     ../out/crash-release crashes.log v1.0 v1.1 v1.2
 
 The first argument is a log, a folder of logs, or `-` for standard input. Each of the others is a
-release's source, with its go.mod at the top and any generated files in place. The report begins:
+release's source, with its go.mod at the top and any generated files in place. Traces are the
+tracebacks of Go 1.21 or later, and each report from its race detector is one trace. The report
+begins:
 
     4 traces in 2 crashes (3 certain, 1 ambiguous, 0 unmatched)
 
@@ -33,10 +35,43 @@ release's source, with its go.mod at the top and any generated files in place. T
 
 A trace is **certain** if one of the given releases fits it, **ambiguous** if several do or there
 was nothing to check, and **unmatched** if all are ruled out. Each kind shows its first trace, and
-`--every-trace` shows them all. `--module PATH` gives the module path of a release that has no go.mod.
+`--every-trace` shows them all. "Ambiguous" is about the release: a trace that may be either of two
+statements has a group of its own. `--module PATH` gives the module path of a release that has no go.mod.
 
 It exits with 0 after a report, with 2 for input that it can't use, and with 3 if output was lost.
 NOTES.md has the finer rules.
+
+## Limits
+**The release that really crashed can be ruled out** in these cases. The first two are because the
+source of the host, the program that uses the app, isn't given.
+- The host puts one of the app's named functions in another module's variable or field, and the app
+  never uses that name as a value. If the host sets `lib.Hook = shop.Log` and the app calls
+  `lib.Hook()`, a crash in Log rules out the true release.
+- Another module's path lies below the app's, as a.io/shop/sdk does below a.io/shop, and it's neither
+  required in the app's go.mod nor inside its folder. Its code is taken for the app's.
+- A path begins with the module's path by chance, and not because of `-trimpath`. That takes relative
+  paths, and a folder of the app's that's named as its module is.
+- A race's stack has a gap that can't be seen. The race detector leaves out the caller of a
+  `//go:norace` function. It also keeps the frames that a recovered panic unwound, which can't be
+  told from real ones in a stack that's too deep to be printed whole.
+
+**Grouping**
+- A statement that's repeated in its function, such as `panic(err)`, is known by what's above it.
+  That's a guess. If a release replaces the step above it, two different crashes may be one group.
+  If it reorders those steps, one crash may be two groups.
+- A crash in the app's assembly, or in a grammar or template that a //line directive names, has no
+  statement to go by. It's grouped by its function, file name and line, so it splits when its line
+  moves. That frame rules nothing out, and never makes a trace certain.
+
+**Counting**
+- Indented lines under "panic:" are its message if the next text that isn't indented is a stack that
+  could be its own. So an indented trace isn't counted if a running goroutine follows it with no
+  message or other text between them. That goroutine is counted, under the first one's message.
+- A stack that's quoted in a message is counted as a trace if the panic's own stack is missing, or if
+  other text comes before that. So is a quote that isn't indented, as Go printed them before 1.23.
+- A crash or a race that's cut off before its first frame isn't counted.
+- A broken link in a folder of logs is passed over with a warning, unless it points outside that
+  folder. The command may not look there, so any such link stops the run.
 
 ## What's proved
 The proofs start from the frames that were parsed from a log, and from the index that Go's parser
@@ -57,9 +92,11 @@ gave for each file. They cover runs that don't panic.
 - So does a caller's line that has no call, or only calls other names of the app's that aren't
   variables. That leaves out calls that the compiler adds, a generic function's wrapper, and deferred
   calls after a recover.
-- A frame that's found to be outside the app never rules a release out, and nor does a call across
-  a gap in the trace. A declared function of the app's is never found to be outside it, unless it's
-  in package main or the module's top package, or its file isn't Go source that goes into a program.
+- A frame that's found to be outside the app, or in its assembly, grammars or templates, neither rules
+  a release out nor counts as found in its source. A call across a gap in the trace rules nothing out.
+- A declared function of the app's is never found to be outside it, unless it's in package main, it's
+  in a Go file of the module's top package, or its file is `<autogenerated>` or a Go file that doesn't
+  go into a program.
 - A trace is certain exactly when one release is left and one of the frames was found in its source.
   It's unmatched exactly when none is left.
 
@@ -87,19 +124,21 @@ gave for each file. They cover runs that don't panic.
   test/real_crashes.py crashes a real program in 27 ways, under three kinds of build.
   test/edited_releases.py does that for five releases whose code was reordered, moved to other files
   and edited, and checks every trace's releases, reasons and group. test/every_form.py crashes
-  through each form of call in each kind of place, with generics, cgo and plugins.
+  and races through each form of call in each kind of place, with generics, cgo and plugins.
   slow/every_call.sh tries every direct call in Go's own compiler, linker and go command. These have
   only been run with Go 1.26 on x86-64.
-- Finding the logs and the source files, where a trace begins and which frames it has, and taking a
-  function's name apart.
-- Which folders the app may have been built in, and so which file a closure or a frame in package
-  main or the top package is in. Which files the index can speak for, which functions are linked,
-  which frames a signal stopped, and whether an import goes by its folder's name.
+- Finding the logs and the source files, passing over broken links, which lines are a message, where
+  a trace or a race begins, which frames and gaps it has, and taking a function's name apart.
+- Which folders the app may have been built in, with or without `-trimpath`, and so which file a
+  closure or a frame in package main or the top package is in, or whether it's in the app's assembly
+  or templates. Which files the index can speak for, which functions are linked, which frames a
+  signal stopped, and whether an import goes by its folder's name.
 - Which other calls rule a release out, such as those through a variable or into another module.
 - Recognizing a repeated statement after the code around it was edited. That's a guess, which can be
-  wrong (see NOTES.md).
+  wrong (see Limits).
 - The rest of the report's wording, such as the statement and the message that are shown. A test
   compares the whole report with that of a plain model, src/model.tests, on generated releases and
   logs.
 - Size. test/large.py has 100,000 traces and five releases of 100,000 lines, which take about 3
-  seconds and about 80 MB.
+  seconds and about 80 MB. Lines that are indented under a message are held in memory until they end,
+  so that's about 320 MB if all those traces are under one.
