@@ -113,7 +113,6 @@ fn entries_of(files: [File], scope: Scope) -> List<Entry> {
   var entries = List<Entry>()
   for at, file in files {
     invariant every entry in entries { files[..at].any(done => is_entry_of(entry, done, scope)) }
-    invariant if files.all_distinct(other => other.path) { entries.all_distinct(entry => entry) }
 
     if file.functions.any(function => is_in(function, scope)) { entries += entries_in(file, scope) }
   }

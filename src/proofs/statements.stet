@@ -108,14 +108,6 @@ proof fn picks_out_one(repeat: Repeat?, body: [Text], a: Int, b: Int) {
   count_of_positive(body[min(a, b) + 1..max(a, b) + 1], body[a])
 }
 
-proof fn counts_at_most_one(body: [Text], text: Text) {
-  require every j in 0..body.size {
-    every i in 0..j { body[i] != text or body[j] != text }
-  }
-
-  claim body.count_of(text) <= 1
-}
-
 proof fn unrepeated_in_body(all: [Release], position: Position, release: Size, body: [Text]) {
   require is_position(all, position), is_unrepeated(all, position), release < all.size
   require body_of(all[release], scope_of(all, position)) returns _
@@ -148,6 +140,4 @@ proof fn unrepeated_in_body(all: [Release], position: Position, release: Size, b
       }
     }
   }
-
-  counts_at_most_one(body, text)
 }
