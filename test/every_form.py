@@ -34,8 +34,14 @@ var shared int
 
 func init() {
 	go func() { shared = 1 }()
-	time.Sleep(20 * time.Millisecond)
+	for !isWritten() {
+		time.Sleep(time.Millisecond)
+	}
 }
+
+//go:norace
+//go:noinline
+func isWritten() bool { return shared == 1 }
 
 func boom() {
 	survive()
