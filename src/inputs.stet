@@ -130,14 +130,14 @@ pub type OpenLog {
   name: Text,
   input: io.Reader,
   waiting: Deque<quotes.Line> = Deque(),  // read from the input, but not yet given to the reader
-  is_read: Bool = false,
+  pub readonly is_read: Bool = false,
   reader: traces.Reader,
   has_trace: Bool = false,
   pub readonly has_ended: Bool = false,
 }
 
 pub fn open(log: LogFile) -> OpenLog {
-  claim if succeeds { not result.has_ended }
+  claim if succeeds { not result.has_ended and not result.is_read }
 
   OpenLog { name: log.name, input: io.reader_or_stdin(log.path), reader: traces.Reader.new() }
 }
