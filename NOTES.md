@@ -1,5 +1,10 @@
 # Notes
 
+## Open questions
+- A stack with a prefix on only its first line can look just like two sources whose lines are mixed.
+  The rules under "Sources" tell them apart, and README.md gives the cases that they get wrong. Such
+  a stack doesn't show the message on that first line, since that's another source's. Should it?
+
 ## Rules that must always hold
 1. The release that really crashed is never ruled out, within the limits that README.md gives. The
    chief of those is that the host's source isn't given, so two things are assumed:
@@ -15,11 +20,32 @@
    statements are not. That's for a trace whose line is one Go statement in all its possible
    releases. It's a guess for a statement that's repeated in its function, if what's around it was
    replaced or reordered. A crash with no statement to go by splits when its line moves.
+7. However a log wraps or mixes its lines, in the forms that README.md lists, the crashes, counts and
+   releases are those of the bare text that each source printed.
+8. No trace has frames or a message from two sources.
+9. A log with none of those forms is read as one source's bare text.
 
 ## Other rules
+Sources
+- A prefix isn't indented. A TIME may have no zone, or one such as +01:00, +0100 or +01.
+- A one-word name, or a host, has letters, digits and any of `-_./@`. A host may be an IPv6 address.
+- If any of a line's prefixes is the journal's, each `#011` in the indent of what's left is a tab.
+- Pieces are joined before any prefix inside them is taken off. A line whose last piece never comes
+  is a log that stops in mid-line.
+- A heading or a message is the first line of the lines below it that lack its prefix, if its own
+  source goes on to another, or ends, with no frame or blank line. So is any other line, if those
+  below begin with a heading that has no blank line above it, or with a frame after a whole stack.
+
+Strings
+- A string is a log in every way, so it may have prefixes and strings of its own. It has no line end
+  at its closing quote. Its escapes are JSON's and Go's, and any other is left as it's written.
+- A crash's own message includes the lines that are indented under it.
+- A field has text if it's a string that isn't blank, or a bare word after `key=`. Blank lines at its
+  start are passed over. JSON that follows `key=` isn't at the top level.
+
 Traces
-- Traces are the tracebacks and race reports of Go 1.21 or later. Lines may be indented, but a prefix
-  on each, such as a timestamp, has to be removed first.
+- Traces are the tracebacks and race reports of Go 1.21 or later. Lines may be indented. The rules
+  below are for the lines of one source, without their prefixes.
 - A trace begins after a panic, a fatal error or a fatal signal, at a running goroutine, or at
   frames that have no heading. Other goroutines that follow it, with only blank lines between, are
   more evidence for the same trace. A heading with text before it on its line always begins a trace.
@@ -82,5 +108,6 @@ Groups
 - "Ambiguous" is about the release. A trace whose line is a different statement in each possible
   release goes in a group of its own, which lists those statements, and isn't added to any of theirs.
 - A trace with no statement to go by is grouped by its frame's function, file name and line.
-- The commonest crash comes first. Statements and messages are shown up to 160 bytes, with control
-  characters replaced.
+- Traces are in the order of the logs, and then of where their first frames begin, even within a line.
+- The commonest crash comes first, and a tie goes to the one with the first trace. Statements and
+  messages are shown up to 160 bytes, with control characters replaced.
