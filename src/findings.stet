@@ -1,5 +1,6 @@
 // Puts together all that's known of one trace: where it crashed, and which releases fit it.
 import ./frames { Mismatch }
+import ./lines { LogPosition }
 import ./origins { Origin, Reading }
 import ./releases { Release }
 import ./statements { Names, Position, Repeat, StatementId }
@@ -17,7 +18,7 @@ pub data Objection { release: Size, frame: Frame, why: Mismatch }
 
 pub data Finding {
   log: Text,
-  log_line: Int,
+  start: LogPosition,
   message: Text,
   crash_frame: Frame,
 
@@ -73,7 +74,7 @@ pub fn examine(all: [Release], log: Str, trace: Trace, edit names: Names) -> Fin
   )
   claim result.crash_frame == trace.frames[crash_at]
   claim are_sites_of(result.sites, all, possible, trace.frames, ways, crash_at)
-  claim result.log == log and result.log_line == trace.log_line and result.message == trace.message
+  claim result.log == log and result.start == trace.start and result.message == trace.message
 
   stack = trace.frames
   readings = origins.readings_of(all, stack)
@@ -84,7 +85,7 @@ pub fn examine(all: [Release], log: Str, trace: Trace, edit names: Names) -> Fin
   (sites, statement_texts) = sites_in(all, candidates, stack, readings, crashed_at, edit names)
   Finding {
     log,
-    log_line: trace.log_line,
+    start: trace.start,
     message: trace.message,
     crash_frame: stack[crashed_at],
     sites,

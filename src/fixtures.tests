@@ -1,6 +1,7 @@
 // Helpers that several modules' tests share.
 import ./go_mod { GoMod }
 import ./go_source { GoSource }
+import ./lines { LogPosition }
 import ./quotes
 import ./releases { Release }
 import ./traces { Trace }
@@ -10,9 +11,9 @@ pub fn read_traces(log: Str) -> List<Trace> {
   lines = log.split('\n').list()
   for at, text in lines {
     is_last = at == lines.size - 1
-    waiting.push_back(quotes.Line.new(text, not is_last))
+    waiting.push_back(quotes.Line.new(text, LogPosition { log: 0, line: at + 1 }, not is_last))
     while quotes.next_line(edit waiting, is_last) is some(line) {
-      if reader.add_line(line.text, line.has_end) is some(trace) { found.push(trace) }
+      if reader.add_line(line.text, line.start, line.has_end) is some(trace) { found.push(trace) }
     }
   }
 

@@ -4,6 +4,7 @@ import sha256
 import system
 import ./go_mod { GoMod }
 import ./go_source { GoSource, InvalidSource, SourceFile }
+import ./lines { LogPosition }
 import ./quotes
 import ./releases { Release }
 import ./traces { Trace }
@@ -129,6 +130,7 @@ fn is_hidden(path: Str) -> Bool { releases.file_name(path).starts_with(".") }
 pub type OpenLog {
   name: Text,
   input: io.Reader,
+  position: LogPosition,                  // of the last line that was read
   waiting: Deque<quotes.Line> = Deque(),  // read from the input, but not yet given to the reader
   pub readonly is_read: Bool = false,
   reader: traces.Reader,
@@ -136,10 +138,16 @@ pub type OpenLog {
   pub readonly has_ended: Bool = false,
 }
 
-pub fn open(log: LogFile) -> OpenLog {
+// `number` is its place among the logs.
+pub fn open(log: LogFile, number: Size) -> OpenLog {
   claim if succeeds { not result.has_ended and not result.is_read }
 
-  OpenLog { name: log.name, input: io.reader_or_stdin(log.path), reader: traces.Reader.new() }
+  OpenLog {
+    name: log.name,
+    input: io.reader_or_stdin(log.path),
+    position: LogPosition { log: number, line: 0 },
+    reader: traces.Reader.new(),
+  }
 }
 
 // Returns none once there are no more.
@@ -166,7 +174,7 @@ pub fn OpenLog.next_trace(edit self) -> Trace? {
     invariant if @is_read and not old @is_read { last io.Reader.read_until returned none }
 
     if quotes.next_line(edit @waiting, @is_read) is some(line) {
-      trace = @reader.add_line(line.text, line.has_end) else continue
+      trace = @reader.add_line(line.text, line.start, line.has_end) else continue
       @has_trace = true
       return trace
     }
@@ -185,7 +193,10 @@ fn OpenLog.read_line(edit self) {
   start = @input.position()
   if @input.read_until('\n') is some(line) {
     has_end = @input.position() - start > line.size
-    @waiting.push_back(quotes.Line.new(line.utf8_lossy().trim_prefix("\u{feff}"), has_end))
+    @position.line += 1
+    @waiting.push_back(
+      quotes.Line.new(line.utf8_lossy().trim_prefix("\u{feff}"), @position, has_end)
+    )
   } else {
     @is_read = true
   }

@@ -65,7 +65,10 @@ fn analyze(options: Options) -> Text {
 
 fn count_traces(all: [Release], logs: [inputs.LogFile], keeps_every_trace: Bool) -> Tally {
   // The logs are opened in turn, and each is read to its end.
-  claim before inputs.open(log) { identical(logs.get(inputs.open.calls.size), some(log)) }
+  claim before inputs.open(log, number) {
+    number == inputs.open.calls.size and identical(logs.get(number), some(log))
+  }
+
   claim if succeeds {
     inputs.open.calls.size == logs.size and logs_ended() == logs.size
   }
@@ -90,7 +93,7 @@ fn count_traces(all: [Release], logs: [inputs.LogFile], keeps_every_trace: Bool)
       and findings.examine.calls.size == counted.trace_count
     invariant inputs.open.calls.size == at and logs_ended() == at
 
-    var input = inputs.open(log)
+    var input = inputs.open(log, at)
     loop {
       invariant statements.is_for(names, all) and counted.trace_count == inputs.traces_found()
       invariant Tally.add.calls.size == counted.trace_count

@@ -2,10 +2,12 @@
 //
 // Go indents a message's later lines, but people also indent a whole trace under its message. Only
 // what follows tells the two apart, so such lines wait here until that has been read.
+import ./lines { LogPosition }
 import ./traces
 
 pub type Line {
   pub readonly text: Text,
+  pub readonly start: LogPosition,
   pub readonly has_end: Bool,  // false if the log stops in the middle of the line
 
   // A line may be looked at once for each message above it, so these are only worked out once.
@@ -16,10 +18,10 @@ pub type Line {
 // A blank line counts as indented under anything.
 const blank_indent = Int.max_value()
 
-pub fn Line.new(take text: Text, has_end: Bool) -> Line {
+pub fn Line.new(take text: Text, start: LogPosition, has_end: Bool) -> Line {
   indent = if text.is_blank() { blank_indent } else { traces.indent_of(text) }
   begins_message = traces.is_crash_message(text.trim())
-  Line { text, has_end, indent, begins_message }
+  Line { text, start, has_end, indent, begins_message }
 }
 
 // Returns the first of the waiting lines, or none if more of the log has to be read first. The
@@ -34,7 +36,7 @@ pub fn next_line(edit waiting: Deque<Line>, is_log_read: Bool) -> Line? {
     is_undecided = waiting.size == 1 or waiting[waiting.size - 1].indent > first.indent
     if is_undecided and not is_log_read { return none }
 
-    for at in 1..message_size(waiting) { waiting[at] = Line.new("", true) }
+    for at in 1..message_size(waiting) { waiting[at] = Line.new("", waiting[at].start, true) }
   }
 
   waiting.pop_front()
@@ -42,18 +44,18 @@ pub fn next_line(edit waiting: Deque<Line>, is_log_read: Bool) -> Line? {
 
 // Returns how many lines the message at the front has. It goes on until its own stack, which is
 // indented less than all its later lines. With no such stack, it's just the one line.
-fn message_size(lines: Deque<Line>) -> Size {
-  require not lines.is_empty()
-  claim 1 <= result <= lines.size
+fn message_size(waiting: Deque<Line>) -> Size {
+  require not waiting.is_empty()
+  claim 1 <= result <= waiting.size
 
   var size: Size = 1, least_indent = blank_indent
-  for at in 1..lines.size {
-    line = lines[at]
+  for at in 1..waiting.size {
+    line = waiting[at]
     if line.indent >= least_indent { continue }
 
     least_indent = line.indent
-    if traces.may_follow_message(line.text.trim(), lines[0].text.trim()) { size = at }
-    if line.indent <= lines[0].indent { break }
+    if traces.may_follow_message(line.text.trim(), waiting[0].text.trim()) { size = at }
+    if line.indent <= waiting[0].indent { break }
   }
 
   size

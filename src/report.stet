@@ -50,12 +50,12 @@ fn describe_crashes(all: [Release], crashes: [Crash]) -> List<Text> {
   lines
 }
 
-// The commonest crash comes first. A tie keeps the order of the logs.
+// The commonest crash comes first. A tie goes to the one whose first trace comes first.
 fn ranked(counted: Tally) -> List<Crash> {
   claim is_permutation(result, counted.crashes.values())
   claim result.sorted((a, b) => tally.traces_in(a) > tally.traces_in(b))
 
-  counted.crashes.values().sorted_by(crash => -crash.count())
+  counted.crashes.values().sorted_by(crash => (-crash.count(), crash.first_trace().start))
 }
 
 fn by_certainty(count_of: fn(Certainty) -> Int) -> Text {
@@ -90,7 +90,7 @@ fn describe_crash(all: [Release], number: Int, crash: Crash) -> List<Text> {
 }
 
 fn describe_site(crash: Crash) -> List<Text> {
-  first = crash.rows.values()[0].examples[0]
+  first = crash.first_trace()
   var lines: List<Text> = ["  in {first.crash_frame.function}"]
   for at, text in first.statement_texts {
     lines.push("  {if at == 0 { "at" } else { "or" }} {shortened(text)}")
@@ -123,15 +123,22 @@ fn describe_row(all: [Release], candidates: Candidates, row: Row) -> List<Text> 
   // It has its own count, certainty and releases, and then its examples.
   spec listed = names(all, candidates.releases)
   claim result[0] == "  {row.count.with_commas()} {word_for(candidates.certainty)}: {listed}"
-  claim row.examples.flat_map(example => describe_trace(all, example)).is_prefix_of(result[1..])
+  claim examples_of(row).flat_map(example => describe_trace(all, example)).is_prefix_of(result[1..])
 
   var lines: List<Text> = [
     "  {row.count.with_commas()} {candidates.certainty.name}: {names(all, candidates.releases)}",
   ]
-  lines += row.examples.flat_map(example => describe_trace(all, example))
+  lines += examples_of(row).flat_map(example => describe_trace(all, example))
   unlisted = row.count - row.examples.size
   if unlisted > 0 { lines.push("    and {unlisted.with_commas()} more") }
   lines
+}
+
+fn examples_of(row: Row) -> List<Finding> {
+  claim is_permutation(result, row.examples)
+  claim result.sorted((a, b) => a.start < b.start)
+
+  row.examples.sorted_by(example => example.start)
 }
 
 fn describe_trace(all: [Release], finding: Finding) -> List<Text> {
@@ -145,7 +152,7 @@ fn describe_trace(all: [Release], finding: Finding) -> List<Text> {
   }
 
   message = if finding.message.is_empty() { "" } else { ": {shortened(finding.message)}" }
-  heading = "    {finding.log}:{finding.log_line}: {location(finding.crash_frame)}{message}"
+  heading = "    {finding.log}:{finding.start.line}: {location(finding.crash_frame)}{message}"
   [heading] + finding.objections.map(objection => {
     frame = "{objection.frame.function} at {location(objection.frame)}"
     "      not {all[objection.release].name}: {frame}: {reason(objection.why)}"

@@ -2,7 +2,8 @@
 import ./findings { Finding, Site }
 import ./verdicts { Candidates, Certainty }
 
-// The traces of one crash that the same releases fit.
+// The traces of one crash that the same releases fit. Traces are added as they end, so the examples
+// aren't in order.
 pub data Row { count: Int, examples: List<Finding> }
 
 pub type Crash { pub readonly rows: Map<Candidates, Row> = Map() }
@@ -22,6 +23,13 @@ pub fn Crash.count_of(self, certainty: Certainty) -> Int {
   claim result == traces_with(self, certainty)
 
   @rows.entry_list().sum(row => if row.key.certainty == certainty { row.value.count } else { 0 })
+}
+
+pub fn Crash.first_trace(self) -> Finding {
+  claim every _, row in @rows { row.examples.all(example => result.start <= example.start) }
+
+  examples = @rows.values().flat_map(row => row.examples)
+  examples.min_by(example => example.start) else panic("a crash has a trace")
 }
 
 pub type Tally {
@@ -91,9 +99,21 @@ fn Crash.add(edit self, finding: Finding, keeps_every_trace: Bool) {
         + if certainty == finding.candidates.certainty { 1 } else { 0 }
   }
 
+  // A row's first trace is always among its examples, whenever it was added.
+  claim @rows[finding.candidates].examples.any(example => example.start <= finding.start)
+  claim every candidates, row in old @rows {
+    every had in row.examples {
+      @rows[candidates].examples.any(example => example.start <= had.start)
+    }
+  }
+
   edit row = @rows.get_or_insert(finding.candidates, Row { count: 0, examples: [] })
   row.count += 1
-  if keeps_every_trace or row.examples.is_empty() { row.examples.push(finding) }
+  if keeps_every_trace or row.examples.is_empty() {
+    row.examples.push(finding)
+  } else if finding.start < row.examples[0].start {
+    row.examples[0] = finding
+  }
 }
 
 spec fn count_in(tally: Tally, sites: List<Site>, candidates: Candidates) -> Int {

@@ -1,4 +1,5 @@
 // Finds Go's tracebacks and race reports in a log, a line at a time.
+import ./lines { LogPosition }
 import ./races
 import ./symbols { Symbol }
 
@@ -22,8 +23,9 @@ pub data Frame {
 
 // Everything that one process printed as it crashed, or one report of a race.
 pub data Trace {
-  log_line: Int,  // where its first frame is in the log
-  message: Text,  // such as "panic: oops", or empty
+  start: LogPosition,  // where its first frame begins
+  own_line: Int,       // which of its reader's lines that is
+  message: Text,       // such as "panic: oops", or empty
 
   // The goroutine that crashed comes first, and each goroutine has its innermost frame first.
   frames: List<Frame>,
@@ -44,7 +46,8 @@ type FunctionLine { name: Text, is_creator: Bool }
 pub type Reader {
   place: Place = :outside,
   line_number: Int = 0,
-  message: Text = "",              // for the next trace
+  last_start: LogPosition = LogPosition { log: 0, line: 0 },  // of the line before this one
+  message: Text = "",  // for the next trace
   function: FunctionLine? = none,  // the line before this one, if it could begin a frame
   trace: Trace? = none,
   can_continue: Bool = false,  // only blank lines have come since the trace's last goroutine
@@ -54,7 +57,7 @@ pub type Reader {
   is_race_counted: Bool = false,  // a race's report has begun a trace, and hasn't been closed
 }
   // The open trace began on an earlier line, so one that begins now is another trace.
-  claim if @trace is some(open) { open.log_line < @line_number }
+  claim if @trace is some(open) { open.own_line < @line_number }
 
 // Whether the trace's frames end in an offset, as in "cart.go:42 +0x1d".
 type Offsets = none_seen | on_last_frame | missing_from_last_frame
@@ -67,14 +70,14 @@ pub fn Reader.new() -> Reader { Reader {} }
 
 // Returns a trace once this line shows that it has ended. `has_line_end` is false if the log stops
 // in the middle of the line. Lines have to come by way of quotes.next_line.
-pub fn Reader.add_line(edit self, raw_line: Str, has_line_end: Bool) -> Trace? {
+pub fn Reader.add_line(edit self, raw_line: Str, start: LogPosition, has_line_end: Bool) -> Trace? {
   claim @line_number == old @line_number + 1
 
   // The open trace is either returned or still open, and never both.
   claim if result is some(ended) {
     old @trace is some(open)
       and is_part_of(ended, with_gaps(open))
-      and (@trace is none or @trace?.log_line == old @line_number)
+      and (@trace is none or @trace?.own_line == old @line_number)
   }
 
   claim if result is none and old @trace is some(open) {
@@ -82,6 +85,7 @@ pub fn Reader.add_line(edit self, raw_line: Str, has_line_end: Bool) -> Trace? {
   }
 
   @line_number += 1
+  function_start = replace(edit @last_start, start)
   line = raw_line.trim()
   if @function.take() is some(printed) {
     if parse_location(line) is some(location) and (location.has_offset or has_line_end) {
@@ -92,7 +96,7 @@ pub fn Reader.add_line(edit self, raw_line: Str, has_line_end: Bool) -> Trace? {
       }
 
       if symbols.parse(function.name) is some(symbol) {
-        return @add_frame(function, symbol, location)
+        return @add_frame(function, function_start, symbol, location)
       }
     }
 
@@ -148,7 +152,8 @@ pub fn Reader.finish(edit self) -> Trace? {
 
 // They're one trace, though `part` may lack its last frames.
 spec fn is_part_of(part: Trace, whole: Trace) -> Bool {
-  part.log_line == whole.log_line
+  part.own_line == whole.own_line
+    and part.start == whole.start
     and part.message == whole.message
     and part.frames.is_prefix_of(whole.frames)
 }
@@ -198,6 +203,7 @@ fn is_outermost(frame: Frame) -> Bool {
 fn Reader.add_frame(
   edit self,
   function: FunctionLine,
+  start: LogPosition,
   take symbol: Symbol,
   at: Location,
 ) -> Trace? {
@@ -233,7 +239,7 @@ fn Reader.add_frame(
     ended = @end_trace()
     if is_race { (@message, @is_race_counted) = (races.warning, true) }
     message = replace(edit @message, "")
-    @trace = Trace { log_line: @line_number - 1, message, frames: [frame], crashed_count: 1 }
+    @trace = Trace { start, own_line: @line_number - 1, message, frames: [frame], crashed_count: 1 }
   }
 
   @can_continue = not is_race

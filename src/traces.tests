@@ -46,7 +46,7 @@ test "a crash among other lines, however it's indented and its lines end" {
   expect outline(log) == "shop/cart.(*Cart).Total:42 < shop/cart.Pay:7 < main.main:9"
 
   trace = read_traces(log)[0]
-  expect trace.log_line == 6 and trace.frames[0].file == "C:/My Code/cart/cart.go"
+  expect trace.start.line == 6 and trace.frames[0].file == "C:/My Code/cart/cart.go"
   expect trace.message == "panic: runtime error: invalid memory address or nil pointer dereference"
 }
 
