@@ -1,24 +1,23 @@
 // Helpers that several modules' tests share.
 import ./go_mod { GoMod }
 import ./go_source { GoSource }
-import ./lines { LogPosition }
-import ./quotes
+import ./lines { Line, LogPosition }
+import ./logs { LogReader }
 import ./releases { Release }
 import ./traces { Trace }
 
-pub fn read_traces(log: Str) -> List<Trace> {
-  var reader = traces.Reader.new(), waiting = Deque<quotes.Line>(), found = List<Trace>()
-  lines = log.split('\n').list()
-  for at, text in lines {
-    is_last = at == lines.size - 1
-    waiting.push_back(quotes.Line.new(text, LogPosition { log: 0, line: at + 1 }, not is_last))
-    while quotes.next_line(edit waiting, is_last) is some(line) {
-      if reader.add_line(line.text, line.start, line.has_end) is some(trace) { found.push(trace) }
-    }
+// Returns them in the order that they begin.
+pub fn read_traces(log: [u8]) -> List<Trace> {
+  var reader = LogReader.new(), found = List<Trace>()
+  for at, bytes in log.split_inclusive('\n') {
+    start = LogPosition { log: 0, line: at + 1 }
+    reader.add_line(Line { bytes: bytes.cut('\n').0, start, has_end: bytes.ends_with("\n") })
+    while reader.next_trace() is some(trace) { found.push(trace) }
   }
 
-  if reader.finish() is some(trace) { found.push(trace) }
-  found
+  reader.end()
+  while reader.next_trace() is some(trace) { found.push(trace) }
+  found.sorted_by(trace => trace.start)
 }
 
 // Writes a trace from lines such as "main.main /build/main.go:7", with the innermost frame first.

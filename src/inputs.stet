@@ -4,9 +4,10 @@ import sha256
 import system
 import ./go_mod { GoMod }
 import ./go_source { GoSource, InvalidSource, SourceFile }
-import ./lines { LogPosition }
-import ./quotes
+import ./lines { Line, LogPosition }
+import ./logs { LogReader }
 import ./releases { Release }
+import ./sources
 import ./traces { Trace }
 
 pub type BadRelease = no_module(name: Text) | no_source(name: Text)
@@ -130,85 +131,61 @@ fn is_hidden(path: Str) -> Bool { releases.file_name(path).starts_with(".") }
 pub type OpenLog {
   name: Text,
   input: io.Reader,
-  position: LogPosition,                  // of the last line that was read
-  waiting: Deque<quotes.Line> = Deque(),  // read from the input, but not yet given to the reader
-  pub readonly is_read: Bool = false,
-  reader: traces.Reader,
+  position: LogPosition,  // of the last line that was read
+  pub readonly reader: LogReader,
   has_trace: Bool = false,
-  pub readonly has_ended: Bool = false,
 }
 
 // `number` is its place among the logs.
 pub fn open(log: LogFile, number: Size) -> OpenLog {
-  claim if succeeds { not result.has_ended and not result.is_read }
+  claim if succeeds { not result.reader.is_read }
 
   OpenLog {
     name: log.name,
     input: io.reader_or_stdin(log.path),
     position: LogPosition { log: number, line: 0 },
-    reader: traces.Reader.new(),
+    reader: LogReader.new(),
   }
 }
 
 // Returns none once there are no more.
 pub fn OpenLog.next_trace(edit self) -> Trace? {
   // It returns each trace that's found, and it doesn't stop before the log does.
-  claim if succeeds { traces_found() == Int(result is not none) }
-  claim if succeeds and result is some(trace) { was_just_found(trace) }
-  claim if succeeds and result is none { @has_ended }
-  claim if succeeds and @has_ended and not old @has_ended {
-    @is_read and @waiting.is_empty() and traces.Reader.finish called
+  claim if succeeds { sources.traces_found() == Int(result is not none) }
+  claim if succeeds and result is some(trace) { sources.was_just_found(trace) }
+  claim if succeeds and result is none { @reader.is_finished() }
+  claim if succeeds and @reader.is_read and not old @reader.is_read {
+    last io.Reader.read_until returned none
   }
-
-  claim if succeeds and @is_read and not old @is_read { last io.Reader.read_until returned none }
 
   // No line is passed over.
-  claim if succeeds {
-    traces.Reader.add_line.calls.size + @waiting.size == lines_read() + old @waiting.size
-  }
+  claim if succeeds { LogReader.add_line.calls.size == lines_read() }
 
-  if @has_ended { return none }
   loop {
-    invariant traces_found() == 0
-      and traces.Reader.add_line.calls.size + @waiting.size == lines_read() + old @waiting.size
-    invariant if @is_read and not old @is_read { last io.Reader.read_until returned none }
+    invariant sources.traces_found() == 0 and LogReader.add_line.calls.size == lines_read()
+    invariant if @reader.is_read and not old @reader.is_read {
+      last io.Reader.read_until returned none
+    }
 
-    if quotes.next_line(edit @waiting, @is_read) is some(line) {
-      trace = @reader.add_line(line.text, line.start, line.has_end) else continue
+    if @reader.next_trace() is some(trace) {
       @has_trace = true
       return trace
     }
 
-    if @is_read { break }
+    if @reader.is_read { break }
     @read_line()
   }
 
-  @has_ended = true
-  last = @reader.finish()
-  if last is none and not @has_trace { warn("{@name} has no trace") }
-  last
+  if not @has_trace { warn("{@name} has no trace") }
+  none
 }
 
 fn OpenLog.read_line(edit self) {
-  start = @input.position()
-  if @input.read_until('\n') is some(line) {
-    has_end = @input.position() - start > line.size
-    @position.line += 1
-    @waiting.push_back(
-      quotes.Line.new(line.utf8_lossy().trim_prefix("\u{feff}"), @position, has_end)
-    )
-  } else {
-    @is_read = true
-  }
-}
-
-pub spec fn traces_found() -> Int {
-  traces.Reader.add_line.calls.count(call => call.result is some(some(_)))
-    + traces.Reader.finish.calls.count(call => call.result is some(some(_)))
-}
-
-pub spec fn was_just_found(trace: Trace) -> Bool {
-  last traces.Reader.add_line returned some(trace) or last traces.Reader.finish returned some(trace)
+  offset = @input.position()
+  bytes = @input.read_until('\n') else return @reader.end()
+  has_end = @input.position() - offset > bytes.size
+  @position.line += 1
+  @reader.add_line(Line { bytes, start: @position, has_end })
 }
 
 spec fn lines_read() -> Int {

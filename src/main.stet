@@ -6,6 +6,7 @@ import ./findings
 import ./inputs { BadRelease }
 import ./releases { Release }
 import ./report
+import ./sources
 import ./statements
 import ./tally { Tally }
 
@@ -80,22 +81,22 @@ fn count_traces(all: [Release], logs: [inputs.LogFile], keeps_every_trace: Bool)
 
   claim before Tally.add(_, finding) {
     last findings.examine returned finding
-      and Tally.add.calls.size + 1 == inputs.traces_found()
-      and findings.examine.calls.size == inputs.traces_found()
+      and Tally.add.calls.size + 1 == sources.traces_found()
+      and findings.examine.calls.size == sources.traces_found()
   }
 
-  claim if succeeds { result.trace_count == inputs.traces_found() }
+  claim if succeeds { result.trace_count == sources.traces_found() }
 
   var counted = Tally.new(keeps_every_trace), names = statements.Names.new()
   for at, log in logs {
-    invariant statements.is_for(names, all) and counted.trace_count == inputs.traces_found()
+    invariant statements.is_for(names, all) and counted.trace_count == sources.traces_found()
     invariant Tally.add.calls.size == counted.trace_count
       and findings.examine.calls.size == counted.trace_count
     invariant inputs.open.calls.size == at and logs_ended() == at
 
     var input = inputs.open(log, at)
     loop {
-      invariant statements.is_for(names, all) and counted.trace_count == inputs.traces_found()
+      invariant statements.is_for(names, all) and counted.trace_count == sources.traces_found()
       invariant Tally.add.calls.size == counted.trace_count
         and findings.examine.calls.size == counted.trace_count
       invariant inputs.open.calls.size == at + 1 and logs_ended() == at

@@ -420,3 +420,145 @@ test "two bugs in a generated parser are two crashes" with scenarios {
   files: List<(Str, Str)> = [("v1/main.go", program), ("v1/expr/y.go", parser), ("a.log", log)]
   expect_report("a.log v1", files, report)
 }
+
+// main.share crashes on line 9 of v1 and line 11 of v2, and main.first on lines 13 and 15.
+fn expect_bill_report(command: Str, logs: [(Str, Str)], report: Str) {
+  source = "package main\n\nfunc main() \{\n\tshare(nil)\n\tfirst(nil)\n}\n\n"
+    + "func share(p []int) int \{\n\treturn 100 / len(p)\n}\n\n"
+    + "func first(p []int) int \{\n\treturn p[0]\n}\n"
+
+  later = source.replace("func share", "// share is each one's part\n// of the bill.\nfunc share")
+  scenarios.run(main, autostart: false, () => {
+    for (release, text) in [("v1", source), ("v2", later)] {
+      write_file("{release}/go.mod", "{go_mod}\ngo 1.23\n")
+      write_file("{release}/main.go", text)
+    }
+
+    for (path, log) in logs { write_file(path, "{log}\n") }
+    expect run_command("{command} v1 v2") == CommandResult { stdout: "{report}\n" }
+  })
+}
+
+test "replicas that crash together" with scenarios {
+  log = """
+    web-1   | panic: runtime error: integer divide by zero
+    web-12  | panic: runtime error: integer divide by zero
+    db      | ready
+    web-1   |
+    web-12  |
+    db      | checkpoint starting
+    web-1   | goroutine 1 [running]:
+    web-12  | goroutine 1 [running]:
+    db      | checkpoint complete
+    web-1   | main.share(\{0x0, 0x0, 0x0})
+    web-12  | main.share(\{0x0, 0x0, 0x0})
+    web-1   | \t/b/shop/main.go:9 +0x1d
+    web-12  | \t/b/shop/main.go:11 +0x1d
+    web-1   | main.main()
+    web-12  | main.main()
+    web-1   | \t/b/shop/main.go:4 +0x25
+    web-12  | \t/b/shop/main.go:4 +0x25
+    """
+
+  report = """
+    2 traces in 1 crash (2 certain, 0 ambiguous, 0 unmatched)
+
+    Crash 1: 2 traces (2 certain, 0 ambiguous, 0 unmatched)
+      in main.share
+      at return 100 / len(p)
+      possible releases: v1, v2
+      1 certain: v1
+        a.log:10: main.go:9: panic: runtime error: integer divide by zero
+          not v2: main.share at main.go:9: that line isn't code of any function
+      1 certain: v2
+        a.log:11: main.go:11: panic: runtime error: integer divide by zero
+          not v1: main.share at main.go:11: that line isn't code of any function
+    """
+
+  expect_bill_report("a.log", [("a.log", log)], report)
+}
+
+test "the journal's traces are in the order that they begin" with scenarios {
+  log = """
+    Jan  8 10:00:01 host1 shop[12]: panic: runtime error: index out of range [0] with length 0
+    Jan  8 10:00:01 host1 shop[12]: goroutine 1 [running]:
+    Jan  8 10:00:01 host1 shop[12]: main.first(\{0x0, 0x0, 0x0})
+    Jan  8 10:00:01 host1 shop[12]: #011/b/shop/main.go:13 +0x1d
+    2027-01-08T10:00:01+01:00 host1 shop[13]: panic: runtime error: integer divide by zero
+    2027-01-08T10:00:01+01:00 host1 shop[13]: goroutine 1 [running]:
+    2027-01-08T10:00:01+01:00 host1 shop[13]: main.share(\{0x0, 0x0, 0x0})
+    2027-01-08T10:00:01+01:00 host1 shop[13]: \t/b/shop/main.go:11 +0x1d
+    2027-01-08T10:00:01+01:00 host1 shop[13]: main.main()
+    2027-01-08T10:00:01+01:00 host1 shop[13]: \t/b/shop/main.go:4 +0x25
+    2027-01-08T10:00:02+01:00 host1 shop[13]: fatal error: out of memory
+    Jan  8 10:00:01 host1 shop[12]: main.main()
+    Jan  8 10:00:01 host1 shop[12]: #011/b/shop/main.go:5 +0x25
+    """
+
+  report = """
+    2 traces in 2 crashes (2 certain, 0 ambiguous, 0 unmatched)
+
+    Crash 1: 1 trace (1 certain, 0 ambiguous, 0 unmatched)
+      in main.first
+      at return p[0]
+      possible releases: v1
+      1 certain: v1
+        a.log:3: main.go:13: panic: runtime error: index out of range [0] with length 0
+          not v2: main.first at main.go:13: that line isn't code of any function
+
+    Crash 2: 1 trace (1 certain, 0 ambiguous, 0 unmatched)
+      in main.share
+      at return 100 / len(p)
+      possible releases: v2
+      1 certain: v2
+        a.log:7: main.go:11: panic: runtime error: integer divide by zero
+          not v1: main.share at main.go:11: that line isn't code of any function
+    """
+
+  expect_bill_report("--every-trace a.log", [("a.log", log)], report)
+}
+
+test "a phone's tags and a cluster's pods keep their own messages" with scenarios {
+  log = """
+    01-08 10:00:01.123  4012  4034 E Go      : panic: runtime error: index out of range [0] with length 0
+    01-08 10:00:01.123  4012  4034 E Go      :
+    01-08 10:00:01.123  4012  4034 E Go      : goroutine 1 [running]:
+    01-08 10:00:01.124  4012  4012 I Shop    : panic: button pressed
+    01-08 10:00:01.123  4012  4034 E Go      : main.first(\{0x0, 0x0, 0x0})
+    01-08 10:00:01.123  4012  4035 E Go      : \t/b/shop/main.go:15 +0x1d
+    01-08 10:00:01.123  4012  4034 E Go      : main.main()
+    01-08 10:00:01.123  4012  4034 E Go      : \t/b/shop/main.go:5 +0x25
+    [pod/web-1/app] 2027-01-08T10:00:01.123456789Z panic: lost
+    [pod/web-2/app] 2027-01-08T10:00:01.123456789Z goroutine 1 [running]:
+    [pod/web-2/app] 2027-01-08T10:00:01.123456789Z main.first(\{0x0, 0x0, 0x0})
+    [pod/web-2/app] 2027-01-08T10:00:01.123456789Z \t/b/shop/main.go:13 +0x1d
+    [pod/web-2/app] 2027-01-08T10:00:01.123456789Z main.main()
+    [pod/web-2/app] 2027-01-08T10:00:01.123456789Z \t/b/shop/main.go:5 +0x25
+    """
+
+  report = """
+    2 traces in 1 crash (2 certain, 0 ambiguous, 0 unmatched)
+
+    Crash 1: 2 traces (2 certain, 0 ambiguous, 0 unmatched)
+      in main.first
+      at return p[0]
+      possible releases: v1, v2
+      1 certain: v1
+        a.log:11: main.go:13
+          not v2: main.first at main.go:13: that line isn't code of any function
+      1 certain: v2
+        a.log:5: main.go:15: panic: runtime error: index out of range [0] with length 0
+          not v1: main.first at main.go:15: that line isn't code of any function
+    """
+
+  expect_bill_report("--every-trace a.log", [("a.log", log)], report)
+}
+
+test "a log has a trace if any of its sources has" with scenarios {
+  with_shop(() => {
+    input = "db | ready\nweb | a.io/shop.Pay()\nweb | \t/b/pay.go:3 +0x1d\nbye\n"
+    expect run_command("- v1", input: input).stderr == ""
+    expect run_command("- v1", input: input.replace("web | \t", "db | \t")).stderr
+      == "crash-release: warning: - has no trace\n"
+  })
+}

@@ -45,11 +45,11 @@ type FunctionLine { name: Text, is_creator: Bool }
 
 pub type Reader {
   place: Place = :outside,
-  line_number: Int = 0,
+  pub readonly line_number: Int = 0,
   last_start: LogPosition = LogPosition { log: 0, line: 0 },  // of the line before this one
   message: Text = "",  // for the next trace
   function: FunctionLine? = none,  // the line before this one, if it could begin a frame
-  trace: Trace? = none,
+  pub readonly trace: Trace? = none,
   can_continue: Bool = false,  // only blank lines have come since the trace's last goroutine
   has_gap: Bool = false,       // something has come since the last frame
   offsets: Offsets = :none_seen,
