@@ -1,4 +1,5 @@
 // Takes the prefixes off a log's lines, and gives each line to the source that they name.
+import ./first_lines { Candidates }
 import ./lines { Line }
 import ./prefixes { Prefix }
 import ./sources { Source }
@@ -10,18 +11,25 @@ type SourceName { outer: Size, kind: prefixes.Kind, name: List<u8> }
 pub type LogReader {
   sources: List<Source>,  // the first is for lines that name none
   indexes: Map<SourceName, Size> = Map(),
+  candidates: Candidates,
   pending: List<Size> = [],  // the sources that may have a trace to return
   pub readonly is_read: Bool = false,
 }
 
-pub fn LogReader.new() -> LogReader { LogReader { sources: [Source.new()] } }
+pub fn LogReader.new() -> LogReader {
+  LogReader { sources: [Source.new(none)], candidates: Candidates.new() }
+}
 
 pub fn LogReader.add_line(edit self, take line: Line) {
   if line.bytes.ends_with("\r") { line.bytes.pop() }
 
-  var at: Size = 0, is_from_journal = false, rest = prefixes.without_mark(line.bytes)
+  var at: Size = 0
+  var prefix_count: Size = 0
+  var is_from_journal = false
+  var rest = prefixes.without_mark(line.bytes)
   while prefixes.parse(rest) is some(prefix) {
     at = @source_of(prefix, at)
+    prefix_count += 1
     if prefix.kind is :journal { is_from_journal = true }
     rest = prefixes.without_mark(prefix.rest)
   }
@@ -32,8 +40,12 @@ pub fn LogReader.add_line(edit self, take line: Line) {
     line.bytes = concat([indent, text])
   }
 
-  @sources[at].add_line(line)
+  candidate = @sources[at].add_line(line, prefix_count, edit @candidates)
   @pending.push(at)
+  while @sources[at].outer is some(outer) {
+    @sources[outer].note_inner_line(candidate)
+    at = outer
+  }
 }
 
 fn LogReader.source_of(edit self, prefix: Prefix, outer: Size) -> Size {
@@ -43,7 +55,7 @@ fn LogReader.source_of(edit self, prefix: Prefix, outer: Size) -> Size {
     SourceName { outer, kind: prefix.kind, name: prefix.name },
     @sources.size,
   )
-  if at == @sources.size { @sources.push(Source.new()) }
+  if at == @sources.size { @sources.push(Source.new(outer)) }
   at
 }
 
@@ -61,7 +73,7 @@ pub fn LogReader.next_trace(edit self) -> Trace? {
 
   loop {
     at = try @pending.last()
-    if @sources[at].next_trace(@is_read) is some(trace) { return trace }
+    if @sources[at].next_trace(@candidates, @is_read) is some(trace) { return trace }
     @pending.pop()
   }
 }

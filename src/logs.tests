@@ -1,6 +1,6 @@
 import random
 import ./fixtures { read_traces }
-import ./printouts { Printout }
+import ./printouts { Printout, frame, running, waiting }
 
 // One way to wrap a source's lines. Each names another source, and so does any stack of them.
 type Wrapper = stderr | stdout | journal | other_process | phone | other_tag | pod | service
@@ -110,4 +110,66 @@ test "sources with one name but different kinds of prefix are apart" {
 test "#011 is only a tab after the journal's prefix" {
   (prefix, file) = each(("web | ", "#011/a.go"), ("Jan  8 10:00:01 host shop[12]: web | ", "/a.go"))
   expect read_traces("{prefix}a.f()\n{prefix}#011/a.go:1 +0x1\n")[0].frames[0].file == file
+}
+
+// Puts the prefix on the first line alone, as a logger does that's given a whole stack.
+fn logged(prefix: Str, text: Str, margin: Str) -> Text {
+  "{prefix}{text.trim_suffix("\n").replace("\n", "\n{margin}")}\n"
+}
+
+// Shows each trace as its frames' line numbers.
+fn frame_lines(log: Str) -> List<List<Int>> {
+  read_traces(log).map(trace => trace.frames.map(found => found.line))
+}
+
+test "stacks that have a prefix on only their first line count once each" {
+  (top, main) = (frame("a.f", 1), frame("main.main", 2))
+  stacks: List<Text> = [
+    "{running}{top}{main}",
+    "{waiting}{top}{main}",
+    "recovered: {running}{top}...96 frames elided...\n{main}",
+    "{waiting}{top}\n{waiting}{main}",
+    "panic: a\n\n{running}{top}{main}",
+    "fatal error: deadlock\n\n{waiting}{top}{main}",
+    "stack:\n{top}{main}",
+    "dump:\n{waiting}{top}{main}",
+  ]
+
+  prefix = each("{time} ", "Jan  8 10:00:01 host shop[12]: ", "[pod/a/b] {time} web | ")
+  margin = each("", "        ")
+  log = logged(prefix, each(stacks), margin)
+    + logged(prefix.replace("12", each("12", "13")), each(stacks), margin)
+
+  outer = each("", "db | ")
+  expect frame_lines(log.lines().map(line => "{outer}{line}\n").join("")) == [[1, 2], [1, 2]]
+}
+
+test "a heading that alone has a prefix begins a trace, even after a stack that was cut short" {
+  log = "{each("panic: a\n\n{running}", "web | {running}")}{frame("a.f", 1)}"
+    + "{each("web | ", "{time} ")}{each(running, waiting)}{each("", "db | ready\n")}{frame("a.g", 2)}"
+
+  expect frame_lines(log) == [[1], [2]]
+}
+
+test "such a stack is read whole, wherever another source's trace is mixed in" {
+  var lines =
+    "web | {running}{frame("a.f", 1)}{frame("a.g", 2)}".repeat(2).lines().map(it => "{it}")
+  (first, second) = (each(0..=lines.size), each(0..=lines.size))
+  lines.insert(max(first, second), "db | a.h()\ndb | \t/a.go:3 +0x1")
+  lines.insert(min(first, second), "db | panic: a\ndb | {running.trim()}")
+  expect frame_lines(lines.join("\n")).sorted() == [[1, 2], [1, 2], [3]]
+}
+
+test "such a stack isn't quoted by a message above it, and doesn't take its first line's" {
+  stack = logged("web | ", "{running}{frame("a.f", 1)}", "    ")
+  expect frame_lines("panic: a\n{stack}{running}{frame("a.g", 2)}") == [[1], [2]]
+  expect read_traces("web | panic: a\n\n{running}{frame("a.f", 1)}")[0].message == ""
+}
+
+test "another source's message that has no stack leaves no gap in a goroutine" {
+  bare = "panic: a\n\n{running}{frame("a.f", 1)}{frame("main.main", 2)}{frame("runtime.main", 3)}"
+  var lines = bare.lines()
+  lines.insert(each(0..=lines.size), each("web | panic: lost", "web | ready"))
+  expect read_traces(lines.join("\n")).map(trace => seen(trace, 0))
+    == [seen(read_traces(bare)[0], 0)]
 }

@@ -562,3 +562,35 @@ test "a log has a trace if any of its sources has" with scenarios {
       == "crash-release: warning: - has no trace\n"
   })
 }
+
+test "stacks that have a prefix on only their first line" with scenarios {
+  log = """
+    Jan  8 10:00:01 host1 shop[12]: goroutine 1 [running]:
+                                    main.share(\{0x0, 0x0, 0x0})
+                                    \t/b/shop/main.go:9 +0x1d
+                                    main.main()
+                                    \t/b/shop/main.go:4 +0x25
+    Jan  8 10:00:01 host1 shop[12]: goroutine 1 [running]:
+                                    main.share(\{0x0, 0x0, 0x0})
+                                    \t/b/shop/main.go:11 +0x1d
+                                    main.main()
+                                    \t/b/shop/main.go:4 +0x25
+    """
+
+  report = """
+    2 traces in 1 crash (2 certain, 0 ambiguous, 0 unmatched)
+
+    Crash 1: 2 traces (2 certain, 0 ambiguous, 0 unmatched)
+      in main.share
+      at return 100 / len(p)
+      possible releases: v1, v2
+      1 certain: v1
+        a.log:2: main.go:9
+          not v2: main.share at main.go:9: that line isn't code of any function
+      1 certain: v2
+        a.log:7: main.go:11
+          not v1: main.share at main.go:11: that line isn't code of any function
+    """
+
+  expect_bill_report("--every-trace a.log", [("a.log", log)], report)
+}

@@ -3,12 +3,13 @@
 // Go indents a message's later lines, but people also indent a whole trace under its message. Only
 // what follows tells the two apart, so such lines wait here until that has been read.
 import ./lines { LogPosition }
-import ./traces
+import ./traces { FirstLine }
 
 pub type Line {
   pub readonly text: Text,
   pub readonly start: LogPosition,
-  pub readonly has_end: Bool,  // false if the log stops in the middle of the line
+  pub readonly has_end: Bool,                  // false if the log stops in the middle of the line
+  pub readonly first_line: FirstLine? = none,  // above it, with a prefix that it lacks
 
   // A line may be looked at once for each message above it, so these are only worked out once.
   indent: Int,
@@ -22,6 +23,13 @@ pub fn Line.new(take text: Text, start: LogPosition, has_end: Bool) -> Line {
   indent = if text.is_blank() { blank_indent } else { traces.indent_of(text) }
   begins_message = traces.is_crash_message(text.trim())
   Line { text, start, has_end, indent, begins_message }
+}
+
+pub fn Line.set_first_line(edit self, first: FirstLine) {
+  @first_line = first
+
+  // The heading's prefix isn't indented, so this stack isn't part of a message.
+  if first is :heading(_) { @indent = 0 }
 }
 
 // Returns the first of the waiting lines, or none if more of the log has to be read first. The

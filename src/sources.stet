@@ -1,37 +1,109 @@
 // Reads the lines of one of a log's sources, such as one container, as a log of their own.
+import ./first_lines { Candidates }
 import ./lines { Line }
 import ./quotes
 import ./traces { Trace }
 
 pub type Source {
+  pub readonly outer: Size?,  // the source whose lines have all but the last of this one's prefixes
   line_count: Int = 0,
-  waiting: Deque<quotes.Line> = Deque(),  // not yet given to the reader
+
+  // Lines pass through these in turn.
+  held: Deque<HeldLine> = Deque(),
+  waiting: Deque<quotes.Line> = Deque(),
   reader: traces.Reader,
+
+  open_candidates: List<Size> = [],
+
+  // If sources within this one have had lines since its last, these are the candidates among them.
+  above: List<Size>? = none,
 }
   // No line is passed over.
-  claim @line_count == @reader.line_number + @waiting.size
+  claim @line_count == @reader.line_number + @waiting.size + @held.size
 
-pub fn Source.new() -> Source { Source { reader: traces.Reader.new() } }
+// It's held until it's known whether a prefix is on only the first line of its stack.
+data HeldLine {
+  line: quotes.Line,
+  above: List<Size>?,
+  prefix_count: Size?,  // if it's a heading that had any, until the next line has come
+}
 
-// The line has lost its prefixes.
-pub fn Source.add_line(edit self, take line: Line) {
-  @waiting.push_back(quotes.Line.new(line.bytes.utf8_lossy(), line.start, line.has_end))
+pub fn Source.new(outer: Size?) -> Source { Source { outer, reader: traces.Reader.new() } }
+
+// The line has lost its prefixes. Returns its index if it's a candidate for a first line.
+pub fn Source.add_line(
+  edit self,
+  take line: Line,
+  prefix_count: Size,
+  edit candidates: Candidates,
+) -> Size? {
+  text = line.bytes.utf8_lossy()
+  candidate = if @outer is none { none } else { candidates.add(text, edit @open_candidates) }
+
+  // A time names no source, so a heading that alone has one is among this source's own lines. With
+  // text before it again, it begins a trace.
+  if edit @held.last() is some(last) and last.prefix_count.take() is some(count) {
+    if count > prefix_count
+        and traces.may_follow_first_line(text, traces.as_first_line(last.line.text)) {
+      last.line = quotes.Line.new("TIME {last.line.text}", last.line.start, last.line.has_end)
+    }
+  }
+
+  is_prefixed_heading = prefix_count > 0 and traces.as_first_line(text) is :heading(_)
+  @held.push_back(HeldLine {
+    line: quotes.Line.new(text, line.start, line.has_end),
+    above: @above.take(),
+    prefix_count: if is_prefixed_heading { prefix_count } else { none },
+  })
+
   @line_count += 1
+  candidate
+}
+
+// Call it for each line of a source that's within this one.
+pub fn Source.note_inner_line(edit self, candidate: Size?) {
+  var above = @above.take() else []
+  if candidate is some(at) { above.push(at) }
+  @above = above
 }
 
 // Returns none if it needs more lines, or has no more traces.
-pub fn Source.next_trace(edit self, is_log_read: Bool) -> Trace? {
+pub fn Source.next_trace(edit self, candidates: Candidates, is_log_read: Bool) -> Trace? {
   claim traces_found() == Int(result is not none)
   claim if result is some(trace) { was_just_found(trace) }
   claim if is_log_read and result is none { @is_finished() }
 
-  while quotes.next_line(edit @waiting, is_log_read) is some(line) {
+  while next_line(edit @held, edit @waiting, candidates, is_log_read) is some(line) {
     invariant traces_found() == 0
 
+    if line.first_line is some(first) { @reader.add_first_line(first, line.text) }
     if @reader.add_line(line.text, line.start, line.has_end) is some(trace) { return trace }
   }
 
   if is_log_read { @reader.finish() } else { none }
+}
+
+fn next_line(
+  edit held: Deque<HeldLine>,
+  edit waiting: Deque<quotes.Line>,
+  candidates: Candidates,
+  is_log_read: Bool,
+) -> quotes.Line? {
+  claim held.size + waiting.size + Int(result is not none) == (old held).size + (old waiting).size
+  claim if is_log_read and result is none { held.is_empty() and waiting.is_empty() }
+
+  loop {
+    if quotes.next_line(edit waiting, is_log_read and held.is_empty()) is some(line) { return line }
+
+    edit next = try held.first()
+    if next.prefix_count is not none and not is_log_read { return none }
+    if edit next.above is some(above) {
+      next.line.set_first_line(try candidates.choose(next.line.text, edit above, is_log_read))
+    }
+
+    HeldLine { line, .. } = held.remove(0)
+    waiting.push_back(line)
+  }
 }
 
 // Its reader has had every line, and has returned every trace that it began.

@@ -51,7 +51,8 @@ pub type Reader {
   function: FunctionLine? = none,  // the line before this one, if it could begin a frame
   pub readonly trace: Trace? = none,
   can_continue: Bool = false,  // only blank lines have come since the trace's last goroutine
-  has_gap: Bool = false,       // something has come since the last frame
+  is_after_blank: Bool = false,
+  has_gap: Bool = false,  // something has come since the last frame
   offsets: Offsets = :none_seen,
   relay: Relay = :unseen,
   is_race_counted: Bool = false,  // a race's report has begun a trace, and hasn't been closed
@@ -87,6 +88,7 @@ pub fn Reader.add_line(edit self, raw_line: Str, start: LogPosition, has_line_en
   @line_number += 1
   function_start = replace(edit @last_start, start)
   line = raw_line.trim()
+  @is_after_blank = line.is_empty()
   if @function.take() is some(printed) {
     if parse_location(line) is some(location) and (location.has_offset or has_line_end) {
       var function = printed
@@ -127,17 +129,67 @@ pub fn Reader.add_line(edit self, raw_line: Str, start: LogPosition, has_line_en
     is_interrupted = @is_race_counted and @trace?.message != races.warning
     @place = if is_interrupted { :skipped } else { :race_stack(indent_of(raw_line), false) }
   } else if parse_heading(line) is some(Heading { state, has_prefix }) {
-    is_running = state.starts_with("running")
-    was_running = state.starts_with("runnable") or state.starts_with("preempted")
-    is_interrupted = was_running or (is_running and (is_relayed or is_signal(@message)))
-    is_crash = not is_relayed and (is_running or has_prefix or not @can_continue)
-    @place = :heading(is_crash, is_interrupted)
+    @add_heading(state, has_prefix, is_relayed)
   } else {
     @function = parse_function(line)
     if @function is none { @skip_other_text() }
   }
 
   none
+}
+
+fn Reader.add_heading(edit self, state: State, has_prefix: Bool, is_relayed: Bool) {
+  is_running = state is :running
+  is_interrupted = state is :stopped or (is_running and (is_relayed or is_signal(@message)))
+  is_crash = not is_relayed and (is_running or has_prefix or not @can_continue)
+  @place = :heading(is_crash, is_interrupted)
+}
+
+// A line with a prefix that the lines below it lack, which may be the first line of their stack.
+pub type FirstLine = heading(State) | message | other_text
+
+pub fn as_first_line(raw_line: Str) -> FirstLine {
+  if is_crash_message(raw_line.trim_end()) { return :message }
+  if parse_heading(raw_line.trim()) is some(heading) {
+    :heading(heading.state)
+  } else {
+    :other_text
+  }
+}
+
+pub fn may_follow_first_line(raw_line: Str, first: FirstLine) -> Bool {
+  line = raw_line.trim()
+  if first is :heading(_) { return parse_function(line) is not none }
+
+  line.is_empty() or parse_heading(line) is not none or may_be_innermost(line)
+}
+
+// With no heading, a creator or a frame of the runtime's is taken to go on from the frames above.
+fn may_be_innermost(line: Str) -> Bool {
+  parse_function(line) is some(function)
+    and not function.is_creator
+    and not function.name.starts_with("runtime.")
+}
+
+// Call it just before `next_line` is added. The first line may be another source's, so all that it
+// does is to part one stack from the next.
+pub fn Reader.add_first_line(edit self, first: FirstLine, next_line: Str) {
+  claim @line_number == old @line_number and @trace == old @trace and @message == old @message
+
+  match first {
+    :heading(state) => @add_heading(state, has_prefix: true, is_relayed: false)
+    :message => @end_stack()
+    :other_text => if @is_out_of_place(next_line.trim()) { @end_stack() }
+  }
+}
+
+// Returns true if Go wouldn't go on with the open trace by printing this line.
+fn Reader.is_out_of_place(self, line: Str) -> Bool {
+  if parse_heading(line) is not none { return not @is_after_blank }
+
+  @trace?.frames.last() is some(last)
+    and last.function is "main.main" | "runtime.goexit"
+    and may_be_innermost(line)
 }
 
 // Returns the trace that's still open. Call it at the end of the log.
@@ -190,6 +242,11 @@ fn Reader.relay_after(self, line: Str) -> Relay {
 
 fn Reader.skip_other_text(edit self) {
   @has_gap = true
+  @end_stack()
+}
+
+// A goroutine that isn't whole goes on.
+fn Reader.end_stack(edit self) {
   is_whole = @place is :goroutine and @trace?.frames.last() is some(last) and is_outermost(last)
   if is_whole or @place is :bare_frames { @place = :outside }
   if @place is :outside { @can_continue = false }
@@ -270,7 +327,7 @@ pub fn may_follow_message(line: Str, message: Str) -> Bool {
   if line.starts_with("[signal ") or line == "runtime stack:" { return true }
 
   Heading { state, has_prefix } = parse_heading(line) else return false
-  not has_prefix and (state.starts_with("running") or not message.starts_with("panic"))
+  not has_prefix and (state is :running or not message.starts_with("panic"))
 }
 
 pub fn is_crash_message(line: Str) -> Bool {
@@ -302,12 +359,24 @@ fn is_irrelevant_stack(line: Str) -> Bool {
 }
 
 // A logger that's given a whole stack puts its own text, such as the time, before the heading.
-type Heading { state: Str, has_prefix: Bool }
+type Heading { state: State, has_prefix: Bool }
+
+// A goroutine is `stopped` if it could run, but had to give way.
+pub type State = running | stopped | waiting
 
 // Reads a line such as "goroutine 7 [chan receive]:".
 fn parse_heading(line: Str) -> Heading? {
   (prefix, rest) = (try line.strip_suffix("]:")).cut_text("goroutine ")
-  Heading { state: try (try rest).cut('[').1, has_prefix: not prefix.is_empty() }
+  words = try (try rest).cut('[').1
+  state: State = if words.starts_with("running") {
+    :running
+  } else if words.starts_with("runnable") or words.starts_with("preempted") {
+    :stopped
+  } else {
+    :waiting
+  }
+
+  Heading { state, has_prefix: not prefix.is_empty() }
 }
 
 // Reads a line such as "cart.(*Cart).Total(0x1, ...)" or "created by cart.Start in goroutine 1".
@@ -321,6 +390,12 @@ fn parse_function(line: Str) -> FunctionLine? {
 }
 
 type Location { file: Str, line: Int, has_offset: Bool }
+
+// This is asked of lines that may not follow a function, so a time such as 12:00 mustn't pass.
+pub fn is_location(raw_line: Str) -> Bool {
+  parse_location(raw_line.trim()) is some(at)
+    and (at.file.ends_with(".go") or at.file.ends_with(".s"))
+}
 
 // Reads a line such as "/build/cart/cart.go:42 +0x1d".
 fn parse_location(line: Str) -> Location? {
