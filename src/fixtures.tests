@@ -1,7 +1,7 @@
 // Helpers that several modules' tests share.
 import ./go_mod { GoMod }
 import ./go_source { GoSource }
-import ./lines { Line, LogPosition }
+import ./lines { Line, LogPosition, Positions }
 import ./logs { LogReader }
 import ./releases { Release }
 import ./traces { Trace }
@@ -10,8 +10,8 @@ import ./traces { Trace }
 pub fn read_traces(log: [u8]) -> List<Trace> {
   var reader = LogReader.new(), found = List<Trace>()
   for at, bytes in log.split_inclusive('\n') {
-    start = LogPosition { log: 0, line: at + 1 }
-    reader.add_line(Line { bytes: bytes.cut('\n').0, start, has_end: bytes.ends_with("\n") })
+    positions = Positions.new(LogPosition { log: 0, line: at + 1 })
+    reader.add_line(Line { bytes: bytes.cut('\n').0, positions, has_end: bytes.ends_with("\n") })
     while reader.next_trace() is some(trace) { found.push(trace) }
   }
 

@@ -8,9 +8,16 @@ import ./traces { Trace }
 // Stacked prefixes name a source within a source. `outer` is the index of the one that it's in.
 type SourceName { outer: Size, kind: prefixes.Kind, name: List<u8> }
 
+// What a line's prefixes have said so far.
+data Route { source: Size = 0, prefix_count: Size = 0, has_journal: Bool = false }
+
+// The pieces that have come of a long line.
+data Unfinished { line: Line, route: Route }
+
 pub type LogReader {
   sources: List<Source>,  // the first is for lines that name none
   indexes: Map<SourceName, Size> = Map(),
+  unfinished: Map<Size, Unfinished> = Map(),  // by source
   candidates: Candidates,
   pending: List<Size> = [],  // the sources that may have a trace to return
   pub readonly is_read: Bool = false,
@@ -20,27 +27,61 @@ pub fn LogReader.new() -> LogReader {
   LogReader { sources: [Source.new(none)], candidates: Candidates.new() }
 }
 
-pub fn LogReader.add_line(edit self, take line: Line) {
+pub fn LogReader.add_line(edit self, take line: Line) { @unwrap(line, Route {}) }
+
+// Takes off the prefixes that are left.
+fn LogReader.unwrap(edit self, take line: Line, outer: Route) {
   if line.bytes.ends_with("\r") { line.bytes.pop() }
 
-  var at: Size = 0
-  var prefix_count: Size = 0
-  var is_from_journal = false
-  var rest = prefixes.without_mark(line.bytes)
-  while prefixes.parse(rest) is some(prefix) {
-    at = @source_of(prefix, at)
-    prefix_count += 1
-    if prefix.kind is :journal { is_from_journal = true }
-    rest = prefixes.without_mark(prefix.rest)
+  var size: Size = 0, route = outer
+  loop {
+    size += prefixes.mark_size(line.bytes[size..])
+    prefix = prefixes.parse(line.bytes[size..]) else break
+    size = line.bytes.size - prefix.rest.size
+    route.source = @source_of(prefix, route.source)
+    route.prefix_count += 1
+    if prefix.kind is :journal { route.has_journal = true }
+
+    // A line's later pieces lack the prefixes that are inside this one.
+    is_partial = prefix.is_partial
+    if prefix.kind is :stream and (is_partial or @unfinished.has(route.source)) {
+      line.drop_front(replace(edit size, 0))
+      line = @join(line, route, is_partial) else return
+    }
   }
 
-  line.drop_front(line.bytes.size - rest.size)
-  if is_from_journal {
-    (indent, text) = prefixes.split_journal_indent(line.bytes)
-    line.bytes = concat([indent, text])
+  line.drop_front(size)
+  if route.has_journal { restore_tabs(edit line) }
+  @deliver(line, route)
+}
+
+// Returns the whole line, once this is its last piece.
+fn LogReader.join(edit self, take piece: Line, route: Route, is_partial: Bool) -> Line? {
+  line = match take @unfinished.swap_remove(route.source) {
+    none => piece
+    some(earlier) => joined(earlier.line, piece)
   }
 
-  candidate = @sources[at].add_line(line, prefix_count, edit @candidates)
+  if not is_partial { return line }
+
+  @unfinished[route.source] = Unfinished { line, route }
+  none
+}
+
+fn joined(take line: Line, next: Line) -> Line {
+  line.append(next)
+  line
+}
+
+fn restore_tabs(edit line: Line) {
+  (indent, text) = prefixes.split_journal_indent(line.bytes)
+  line.drop_front(line.bytes.size - text.size - indent.size)
+  line.bytes[..indent.size].copy_from(indent)
+}
+
+fn LogReader.deliver(edit self, take line: Line, route: Route) {
+  var at = route.source
+  candidate = @sources[at].add_line(line, route.prefix_count, edit @candidates)
   @pending.push(at)
   while @sources[at].outer is some(outer) {
     @sources[outer].note_inner_line(candidate)
@@ -61,8 +102,18 @@ fn LogReader.source_of(edit self, prefix: Prefix, outer: Size) -> Size {
 
 // Call it after the last line.
 pub fn LogReader.end(edit self) {
+  // This may add a piece to a source that's further in, which has a higher index.
+  var at: Size = 0
+  while at < @sources.size {
+    if @unfinished.swap_remove(at) is some(Unfinished { line, route }) {
+      @unwrap(Line { ..line, has_end: false }, route)
+    }
+
+    at += 1
+  }
+
   @is_read = true
-  @pending = List.filled_by(@sources.size, at => at)
+  @pending = List.filled_by(@sources.size, index => index)
 }
 
 // Returns none if it needs more lines, or has no more traces. They come in the order that they end.

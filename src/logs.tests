@@ -7,14 +7,36 @@ type Wrapper = stderr | stdout | journal | other_process | phone | other_tag | p
 
 const time = "2027-01-08T10:00:01.123Z"
 
-// A line of the log, and which line of its source's bare text begins on it.
-data Wrapped { bytes: List<u8>, bare_line: Int? }
+// A line of the log. If one of its source's bare lines has its first word here, `mark` says which.
+data Wrapped { bytes: List<u8>, mark: Mark? }
+
+// `to_end` is how many bytes the wrapped line has from that word on.
+data Mark { process: Int, bare_line: Int, to_end: Int }
 
 fn Wrapper.wrap(self, line: Wrapped, edit rng: random.Rng) -> List<Wrapped> {
+  if self is not :stderr | :stdout or rng.below(3) > 0 {
+    return [@wrap_piece(line, false, edit rng)]
+  }
+
+  (front, back) = split(line, rng.below(line.bytes.size + 1))
+  [@wrap_piece(front, true, edit rng)] + @wrap(back, edit rng)
+}
+
+fn split(line: Wrapped, at: Size) -> (Wrapped, Wrapped) {
+  var front = Wrapped { bytes: line.bytes[..at], mark: none }
+  var back = Wrapped { bytes: line.bytes[at..], mark: line.mark }
+  if line.mark is some(mark) and mark.to_end > back.bytes.size {
+    (front.mark, back.mark) = (Mark { ..mark, to_end: mark.to_end - back.bytes.size }, none)
+  }
+
+  (front, back)
+}
+
+fn Wrapper.wrap_piece(self, line: Wrapped, is_partial: Bool, edit rng: random.Rng) -> Wrapped {
   var text = copy line.bytes
   date = if rng.below(2) == 0 { time } else { "Jan  8 10:00:01" }
   prefix: Text = match self {
-    :stderr | :stdout => "{time} {@name} F "
+    :stderr | :stdout => "{time} {@name} {if is_partial { "P" } else { "F" }} "
     :journal => "{date} host shop[12]: "
     :other_process => "{date} host shop[13]: "
     :phone => "01-08 10:00:01.123  12  3{rng.below(9)} E Go  : "
@@ -25,28 +47,44 @@ fn Wrapper.wrap(self, line: Wrapped, edit rng: random.Rng) -> List<Wrapped> {
 
   if self is :journal and text.starts_with("\t") { text = text.replace_first("\t", "#011") }
   is_trimmed = text.is_empty() and rng.below(2) == 0
-  [Wrapped { ..line, bytes: concat([if is_trimmed { prefix.trim_end() } else { prefix }, text]) }]
+  Wrapped { ..line, bytes: concat([if is_trimmed { prefix.trim_end() } else { prefix }, text]) }
 }
 
 type Printouts = List<Printout> where it.size <= 4
-type Wrappers = List<Wrapper> where it.size <= 3
+type Wrappers = List<Wrapper> where it.size <= 3  // the outermost comes first
 data Process { printouts: Printouts, wrappers: Wrappers, is_timed: Bool }
 type Processes = List<Process> where it.size <= 4
 
 fn Process.bare_text(self) -> Text { @printouts.map(printout => printout.example().0).join("") }
 
-fn Process.lines(self, edit rng: random.Rng) -> List<Wrapped> {
+fn Process.lines(self, number: Int) -> List<Wrapped> {
   var wrapped = List<Wrapped>()
   for at, text in @bare_text().lines() {
     bytes = concat([if @is_timed { "{time} " } else { "" }, text])
-    wrapped.push(Wrapped { bytes, bare_line: at + 1 })
-  }
-
-  for wrapper in @wrappers {
-    wrapped = wrapped.flat_map(line => wrapper.wrap(line, edit rng))
+    mark = Mark { process: number, bare_line: at + 1, to_end: text.trim_start().size }
+    wrapped.push(Wrapped { bytes, mark })
   }
 
   wrapped
+}
+
+// Mixes the lines of the `chosen` processes, which share their first `depth` wrappers. Lines are
+// mixed before they're wrapped, so a stream has nothing between the pieces of one.
+fn mixed(all: [Process], chosen: [Int], depth: Size, edit rng: random.Rng) -> List<Wrapped> {
+  var printed = List<Deque<Wrapped>>(), turns = List<Int>()
+  for next, inside in chosen.group_by(at => all[at].wrappers.get(depth).map(it => it)) {
+    own = match next {
+      none => all[inside[0]].lines(inside[0])
+      some(wrapper) =>
+        mixed(all, inside, depth + 1, edit rng).flat_map(line => wrapper.wrap(line, edit rng))
+    }
+
+    turns.grow_by(own.size, printed.size)
+    printed.push(Deque.of(own))
+  }
+
+  rng.shuffle(edit turns)
+  turns.map(turn => printed[turn].remove(0))
 }
 
 // All that the report takes from a trace.
@@ -57,18 +95,11 @@ fn seen(trace: Trace, line: Int) -> Seen {
 }
 
 fn expect_bare_traces(processes: [Process], seed: u64) {
-  var rng = random.new(seed), turns = List<Int>()
-  printed = processes.map(process => process.lines(edit rng))
-  for at, own in printed { turns.grow_by(own.size, at) }
-  rng.shuffle(edit turns)
-
-  var log = List<u8>(), taken = List.filled(processes.size, 0), numbers = Map<(Int, Int), Int>()
+  var rng = random.new(seed), log = List<u8>(), numbers = Map<(Int, Int), Int>()
   line_end = if rng.below(2) == 0 { "\n" } else { "\r\n" }
-  for at, process in turns {
-    line = printed[process][taken[process]]
-    taken[process] += 1
+  for at, line in mixed(processes, List.filled_by(processes.size, it => it), 0, edit rng) {
     log += concat([line.bytes, line_end])
-    if line.bare_line is some(bare) { numbers[(process, bare)] = at + 1 }
+    if line.mark is some(mark) { numbers[(mark.process, mark.bare_line)] = at + 1 }
   }
 
   var expected = List<Seen>()
@@ -110,6 +141,35 @@ test "sources with one name but different kinds of prefix are apart" {
 test "#011 is only a tab after the journal's prefix" {
   (prefix, file) = each(("web | ", "#011/a.go"), ("Jan  8 10:00:01 host shop[12]: web | ", "/a.go"))
   expect read_traces("{prefix}a.f()\n{prefix}#011/a.go:1 +0x1\n")[0].frames[0].file == file
+}
+
+test "a line may be cut into pieces anywhere, even within a character or a prefix" {
+  line = "web | shop.Café(0x1)".bytes
+  at = each(0..=line.size)
+  rest = "\n{time} stderr F web | \t/a.go:1 +0x1\n"
+  log = concat([
+    "{time} stderr P ",
+    line[..at],
+    "\n{time} stdout F a\n{time} stderr F ",
+    line[at..],
+    rest,
+  ])
+  expect read_traces(log).map(trace => (trace.start.line, trace.frames[0].function))
+    == [(if at > "web | ".size { 1 } else { 3 }, "shop.Café")]
+}
+
+test "a later piece that looks like a prefix is part of its line" {
+  log = ["P panic: a", "F b | c", "F a.f()", "F \t/a.go:1 +0x1"].map(
+    line => "{time} stderr {line}\n"
+  )
+  expect read_traces(log.join("")).map(trace => trace.message) == ["panic: ab | c"]
+}
+
+test "a line whose last piece never comes is read as far as it goes" {
+  prefix = each("{time} stderr P ", "{time} stderr P {time} stdout P ")
+  start = "{prefix.replace(" P ", " F ")}a.f()\n{prefix}\t/a.go:1"
+  expect frame_lines("{start}\n").is_empty()
+  expect frame_lines("{start}2 +0x\n") == [[12]]
 }
 
 // Puts the prefix on the first line alone, as a logger does that's given a whole stack.

@@ -4,13 +4,16 @@ pub type Kind = time | stream | journal | phone | pod | service
 
 pub data Prefix {
   kind: Kind,
-  name: List<u8>,  // of its source. A time alone names none.
-  rest: [u8],      // what follows it
+  name: List<u8>,            // of its source. A time alone names none.
+  rest: [u8],                // what follows it
+  is_partial: Bool = false,  // the source's next line goes on with this one
 }
 
 const byte_order_mark = "\u{feff}"
 
-pub fn without_mark(line: [u8]) -> [u8] { line.strip_prefix(byte_order_mark) else line }
+pub fn mark_size(line: [u8]) -> Size {
+  if line.starts_with(byte_order_mark) { byte_order_mark.size } else { 0 }
+}
 
 // Returns the first of the line's prefixes.
 pub fn parse(line: [u8]) -> Prefix? {
@@ -56,10 +59,17 @@ fn after_journal_date(line: [u8]) -> [u8]? {
   after_fraction(try after_shape(clock, " 00:00:00")).strip_prefix(" ")
 }
 
-// "stderr F "
+// "stderr F ", or "stderr P " for a piece of a line
 fn stream(line: [u8]) -> Prefix? {
-  tail = try (line.strip_prefix("stderr F") else line.strip_prefix("stdout F"))
-  Prefix { kind: :stream, name: line[..6], rest: try after_space(tail) }
+  tagged = try (line.strip_prefix("stderr ") else line.strip_prefix("stdout "))
+  if tagged is not ['F' | 'P', ..] { return none }
+
+  Prefix {
+    kind: :stream,
+    name: line[..6],
+    rest: try after_space(tagged[1..]),
+    is_partial: tagged[0] == 'P',
+  }
 }
 
 // "host app[12]: "

@@ -21,6 +21,7 @@ test outline {
 const examples: List<Text> = [
   "2027-01-08T10:00:01Z ",
   "2027-01-08T10:00:01Z stderr F ",
+  "2027-01-08T10:00:01Z stdout P ",
   "Jan  8 10:00:01 host app[12]: ",
   "01-08 10:00:01.123  12  34 E Go  : ",
   "[pod/web-1/app] ",

@@ -2,12 +2,12 @@
 //
 // Go indents a message's later lines, but people also indent a whole trace under its message. Only
 // what follows tells the two apart, so such lines wait here until that has been read.
-import ./lines { LogPosition }
+import ./lines { LogPosition, Positions }
 import ./traces { FirstLine }
 
 pub type Line {
   pub readonly text: Text,
-  pub readonly start: LogPosition,
+  pub readonly positions: Positions,
   pub readonly has_end: Bool,                  // false if the log stops in the middle of the line
   pub readonly first_line: FirstLine? = none,  // above it, with a prefix that it lacks
 
@@ -19,11 +19,14 @@ pub type Line {
 // A blank line counts as indented under anything.
 const blank_indent = Int.max_value()
 
-pub fn Line.new(take text: Text, start: LogPosition, has_end: Bool) -> Line {
+pub fn Line.new(take text: Text, take positions: Positions, has_end: Bool) -> Line {
   indent = if text.is_blank() { blank_indent } else { traces.indent_of(text) }
   begins_message = traces.is_crash_message(text.trim())
-  Line { text, start, has_end, indent, begins_message }
+  Line { text, positions, has_end, indent, begins_message }
 }
+
+// Returns where its text begins, after any indent.
+pub fn Line.start(self) -> LogPosition { @positions.at(traces.indent_of(@text)) }
 
 pub fn Line.set_first_line(edit self, first: FirstLine) {
   @first_line = first
@@ -44,7 +47,7 @@ pub fn next_line(edit waiting: Deque<Line>, is_log_read: Bool) -> Line? {
     is_undecided = waiting.size == 1 or waiting[waiting.size - 1].indent > first.indent
     if is_undecided and not is_log_read { return none }
 
-    for at in 1..message_size(waiting) { waiting[at] = Line.new("", waiting[at].start, true) }
+    for at in 1..message_size(waiting) { waiting[at] = Line.new("", waiting[at].positions, true) }
   }
 
   waiting.pop_front()

@@ -45,13 +45,13 @@ pub fn Source.add_line(
   if edit @held.last() is some(last) and last.prefix_count.take() is some(count) {
     if count > prefix_count
         and traces.may_follow_first_line(text, traces.as_first_line(last.line.text)) {
-      last.line = quotes.Line.new("TIME {last.line.text}", last.line.start, last.line.has_end)
+      last.line = quotes.Line.new("TIME {last.line.text}", last.line.positions, last.line.has_end)
     }
   }
 
   is_prefixed_heading = prefix_count > 0 and traces.as_first_line(text) is :heading(_)
   @held.push_back(HeldLine {
-    line: quotes.Line.new(text, line.start, line.has_end),
+    line: quotes.Line.new(text, line.positions, line.has_end),
     above: @above.take(),
     prefix_count: if is_prefixed_heading { prefix_count } else { none },
   })
@@ -77,7 +77,7 @@ pub fn Source.next_trace(edit self, candidates: Candidates, is_log_read: Bool) -
     invariant traces_found() == 0
 
     if line.first_line is some(first) { @reader.add_first_line(first, line.text) }
-    if @reader.add_line(line.text, line.start, line.has_end) is some(trace) { return trace }
+    if @reader.add_line(line.text, line.start(), line.has_end) is some(trace) { return trace }
   }
 
   if is_log_read { @reader.finish() } else { none }

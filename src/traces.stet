@@ -320,7 +320,7 @@ fn Reader.add_frame(
   ended
 }
 
-pub fn indent_of(line: Str) -> Int { line.size - line.trim_start().size }
+pub fn indent_of(line: Str) -> Size { line.size - line.trim_start().size }
 
 // Returns true for the lines that Go may begin this crash's own stack with.
 pub fn may_follow_message(line: Str, message: Str) -> Bool {
