@@ -13,8 +13,23 @@ data Piece { offset: Size, start: LogPosition }
 pub fn Positions.new(start: LogPosition) -> Positions { Positions { start } }
 
 pub fn Positions.at(self, offset: Size) -> LogPosition {
-  begun = @later.partition_point(piece => piece.offset <= offset)
+  begun = @begun_by(offset)
   if begun == 0 { @start } else { @later[begun - 1].start }
+}
+
+// Returns where the piece that has this offset ends, unless it's the last.
+pub fn Positions.piece_end(self, offset: Size) -> Size? { @later.get(@begun_by(offset))?.offset }
+
+fn Positions.begun_by(self, offset: Size) -> Size {
+  @later.partition_point(piece => piece.offset <= offset)
+}
+
+pub fn Positions.part(self, from: Size, to: Size) -> Positions {
+  inside = @later[@begun_by(from)..@begun_by(to)]
+  Positions {
+    start: @at(from),
+    later: inside.map(piece => Piece { ..piece, offset: piece.offset - from }),
+  }
 }
 
 // It's bytes, since a piece may end in the middle of a character.
@@ -27,10 +42,15 @@ pub data Line {
 pub fn Line.drop_front(edit self, size: Size) {
   if size == 0 { return }
 
+  @positions = @positions.part(size, @bytes.size)
   @bytes.remove_range(0, size)
-  @positions.start = @positions.at(size)
-  @positions.later.retain(piece => piece.offset > size)
-  for edit piece in @positions.later { piece.offset -= size }
+}
+
+// Says where the bytes that are added next come from.
+pub fn Line.go_on_from(edit self, start: LogPosition) {
+  if start.line != @positions.at(@bytes.size).line {
+    @positions.later.push(Piece { offset: @bytes.size, start })
+  }
 }
 
 pub fn Line.append(edit self, next: Line) {
@@ -41,4 +61,21 @@ pub fn Line.append(edit self, next: Line) {
 
   @bytes.extend(next.bytes)
   @has_end = next.has_end
+}
+
+// Splits it at the line ends that are within it.
+pub fn Line.split(self) -> List<Line> {
+  var parts = List<Line>(), from: Size = 0
+  while from < @bytes.size {
+    to = from + @bytes[from..].find_or_end('\n')
+    parts.push(Line {
+      bytes: @bytes[from..to],
+      positions: @positions.part(from, to),
+      has_end: to < @bytes.size,
+    })
+
+    from = to + 1
+  }
+
+  parts
 }

@@ -1,7 +1,8 @@
 // Takes the prefixes off a log's lines, and gives each line to the source that they name.
 import ./first_lines { Candidates }
 import ./lines { Line }
-import ./prefixes { Prefix }
+import ./prefixes
+import ./records
 import ./sources { Source }
 import ./traces { Trace }
 
@@ -38,9 +39,7 @@ fn LogReader.unwrap(edit self, take line: Line, outer: Route) {
     size += prefixes.mark_size(line.bytes[size..])
     prefix = prefixes.parse(line.bytes[size..]) else break
     size = line.bytes.size - prefix.rest.size
-    route.source = @source_of(prefix, route.source)
-    route.prefix_count += 1
-    if prefix.kind is :journal { route.has_journal = true }
+    @follow(edit route, prefix.kind, prefix.name)
 
     // A line's later pieces lack the prefixes that are inside this one.
     is_partial = prefix.is_partial
@@ -48,6 +47,15 @@ fn LogReader.unwrap(edit self, take line: Line, outer: Route) {
       line.drop_front(replace(edit size, 0))
       line = @join(line, route, is_partial) else return
     }
+  }
+
+  if records.open_envelope(line, size) is some(envelope) {
+    @follow(edit route, :stream, envelope.stream)
+    for piece in envelope.lines {
+      if @join(piece, route, is_partial: not piece.has_end) is some(whole) { @unwrap(whole, route) }
+    }
+
+    return
   }
 
   line.drop_front(size)
@@ -89,15 +97,15 @@ fn LogReader.deliver(edit self, take line: Line, route: Route) {
   }
 }
 
-fn LogReader.source_of(edit self, prefix: Prefix, outer: Size) -> Size {
-  if prefix.kind is :time { return outer }
+// Adds one more prefix to a route.
+fn LogReader.follow(edit self, edit route: Route, kind: prefixes.Kind, name: [u8]) {
+  route.prefix_count += 1
+  if kind is :journal { route.has_journal = true }
+  if kind is :time { return }
 
-  at = @indexes.get_or_insert(
-    SourceName { outer, kind: prefix.kind, name: prefix.name },
-    @sources.size,
-  )
-  if at == @sources.size { @sources.push(Source.new(outer)) }
-  at
+  outer = route.source
+  route.source = @indexes.get_or_insert(SourceName { outer, kind, name }, @sources.size)
+  if route.source == @sources.size { @sources.push(Source.new(outer)) }
 }
 
 // Call it after the last line.

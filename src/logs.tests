@@ -1,9 +1,19 @@
+import json
 import random
 import ./fixtures { read_traces }
 import ./printouts { Printout, frame, running, waiting }
 
 // One way to wrap a source's lines. Each names another source, and so does any stack of them.
-type Wrapper = stderr | stdout | journal | other_process | phone | other_tag | pod | service
+type Wrapper =
+  | stderr
+  | stdout
+  | docker
+  | journal
+  | other_process
+  | phone
+  | other_tag
+  | pod
+  | service
 
 const time = "2027-01-08T10:00:01.123Z"
 
@@ -14,7 +24,7 @@ data Wrapped { bytes: List<u8>, mark: Mark? }
 data Mark { process: Int, bare_line: Int, to_end: Int }
 
 fn Wrapper.wrap(self, line: Wrapped, edit rng: random.Rng) -> List<Wrapped> {
-  if self is not :stderr | :stdout or rng.below(3) > 0 {
+  if self is not :stderr | :stdout | :docker or rng.below(3) > 0 {
     return [@wrap_piece(line, false, edit rng)]
   }
 
@@ -37,6 +47,7 @@ fn Wrapper.wrap_piece(self, line: Wrapped, is_partial: Bool, edit rng: random.Rn
   date = if rng.below(2) == 0 { time } else { "Jan  8 10:00:01" }
   prefix: Text = match self {
     :stderr | :stdout => "{time} {@name} {if is_partial { "P" } else { "F" }} "
+    :docker => return in_envelope(line, is_partial)
     :journal => "{date} host shop[12]: "
     :other_process => "{date} host shop[13]: "
     :phone => "01-08 10:00:01.123  12  3{rng.below(9)} E Go  : "
@@ -49,6 +60,20 @@ fn Wrapper.wrap_piece(self, line: Wrapped, is_partial: Bool, edit rng: random.Rn
   is_trimmed = text.is_empty() and rng.below(2) == 0
   Wrapped { ..line, bytes: concat([if is_trimmed { prefix.trim_end() } else { prefix }, text]) }
 }
+
+// Its stream has a name of its own, to keep it apart from the other wrappers'.
+fn in_envelope(line: Wrapped, is_partial: Bool) -> Wrapped {
+  text = "{line.bytes.utf8_lossy()}{if is_partial { "" } else { "\n" }}"
+  Wrapped {
+    bytes: envelope_of(text).bytes,
+    mark: line.mark.map(mark => {
+      from_word = text[line.bytes.size - mark.to_end..]
+      Mark { ..mark, to_end: envelope_of(from_word).size - `{"log":"`.size }
+    }),
+  }
+}
+
+fn envelope_of(text: Str) -> Text { `{"log":` + json.quote(text) + `,"stream":"tty","time":"t"}` }
 
 type Printouts = List<Printout> where it.size <= 4
 type Wrappers = List<Wrapper> where it.size <= 3  // the outermost comes first

@@ -594,3 +594,51 @@ test "stacks that have a prefix on only their first line" with scenarios {
 
   expect_bill_report("--every-trace a.log", [("a.log", log)], report)
 }
+
+test "containers' logs, with long lines in pieces" with scenarios {
+  first = """
+    2027-01-08T10:00:01.123456789Z stderr F panic: runtime error: index out of range [0] with length 0
+    2027-01-08T10:00:01.123456789Z stderr F
+    2027-01-08T10:00:01.123456789Z stderr F goroutine 1 [running]:
+    2027-01-08T10:00:01.123456789Z stderr F main.first(\{0x0, 0x0, 0x0})
+    2027-01-08T10:00:01.123456789Z stderr P \t/b/shop/main.go:1
+    2027-01-08T10:00:01.123456789Z stdout F GET /cart 200
+    2027-01-08T10:00:01.123456789Z stderr F 3 +0x1d
+    2027-01-08T10:00:01.123456789Z stderr F main.main()
+    2027-01-08T10:00:01.123456789Z stderr F \t/b/shop/main.go:5 +0x25
+    """
+
+  second = """
+    \{"log":"panic: runtime error: integer divide by zero\\n","stream":"stderr","time":"2027-01-08T10:00:01.123456789Z"}
+    \{"log":"\\n","stream":"stderr","time":"2027-01-08T10:00:01.123456789Z"}
+    \{"log":"goroutine 1 [running]:\\n","stream":"stderr","time":"2027-01-08T10:00:01.123456789Z"}
+    \{"log":"main.sha","stream":"stderr","time":"2027-01-08T10:00:01.123456789Z"}
+    \{"log":"GET /cart 200\\n","stream":"stdout","time":"2027-01-08T10:00:01.123456789Z"}
+    \{"log":"re(\{0x0, 0x0, 0x0})\\n","stream":"stderr","time":"2027-01-08T10:00:01.123456789Z"}
+    \{"log":"\\t/b/shop/main.go:9 +0x1d\\n","stream":"stderr","time":"2027-01-08T10:00:01.123456789Z"}
+    \{"log":"main.main()\\n","stream":"stderr","time":"2027-01-08T10:00:01.123456789Z"}
+    \{"log":"\\t/b/shop/main.go:4 +0x25\\n","stream":"stderr","time":"2027-01-08T10:00:01.123456789Z"}
+    """
+
+  report = """
+    2 traces in 2 crashes (2 certain, 0 ambiguous, 0 unmatched)
+
+    Crash 1: 1 trace (1 certain, 0 ambiguous, 0 unmatched)
+      in main.first
+      at return p[0]
+      possible releases: v1
+      1 certain: v1
+        logs/a.log:4: main.go:13: panic: runtime error: index out of range [0] with length 0
+          not v2: main.first at main.go:13: that line isn't code of any function
+
+    Crash 2: 1 trace (1 certain, 0 ambiguous, 0 unmatched)
+      in main.share
+      at return 100 / len(p)
+      possible releases: v1
+      1 certain: v1
+        logs/b.log:4: main.go:9: panic: runtime error: integer divide by zero
+          not v2: main.share at main.go:9: that line isn't code of any function
+    """
+
+  expect_bill_report("--every-trace logs", [("logs/a.log", first), ("logs/b.log", second)], report)
+}

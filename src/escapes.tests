@@ -1,0 +1,22 @@
+import json
+import ./lines { LogPosition }
+
+fn unescaped(text: Str) -> Text {
+  unescape(text, Positions.new(LogPosition { log: 0, line: 1 })).bytes.utf8_lossy()
+}
+
+test unescaped {
+  `a\n\tb\r\\n\"\/`      => "a\n\tb\r\\n\"/"
+  `\u003cnil\u003E`      => "<nil>"
+  `\ud83d\ude00`         => "😀"
+  `\U0001f600`           => "😀"
+  `\a\b\v\f\x1b\xc3\xa9` => "\x07\x08\x0b\x0c\x1bé"
+  `C:\Users\q\xy\ud83d`  => `C:\Users\q\xy\ud83d`
+  `\Uffffffff`           => `\Uffffffff`
+  `cut\`                 => "cut"
+}
+
+test "it undoes what JSON writes" (text: Text) {
+  quoted = json.quote(text)
+  expect unescaped(quoted[1..quoted.size - 1]) == text
+}
