@@ -1,6 +1,6 @@
 // Undoes the escapes in a double-quoted string, as JSON or Go writes them.
 import scan
-import ./lines { Line, Positions }
+import ./lines { Line, LogPosition, Positions }
 
 // `text` has no quotes. The result may have line ends within it, and has none of its own.
 pub fn unescape(text: [u8], positions: Positions) -> Line {
@@ -20,6 +20,11 @@ pub fn unescape(text: [u8], positions: Positions) -> Line {
   }
 
   line
+}
+
+// This is for a string whose place in the log doesn't matter.
+pub fn text_of(text: [u8]) -> Text {
+  unescape(text, Positions.new(LogPosition { log: 0, line: 0 })).bytes.utf8_lossy()
 }
 
 // Adds what the escape at the start of `text` stands for, and returns its size.

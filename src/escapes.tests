@@ -1,9 +1,6 @@
 import json
-import ./lines { LogPosition }
 
-fn unescaped(text: Str) -> Text {
-  unescape(text, Positions.new(LogPosition { log: 0, line: 1 })).bytes.utf8_lossy()
-}
+fn unescaped(text: Str) -> Text { text_of(text) }
 
 test unescaped {
   `a\n\tb\r\\n\"\/`      => "a\n\tb\r\\n\"/"

@@ -151,8 +151,12 @@ pub fn open(log: LogFile, number: Size) -> OpenLog {
 // Returns none once there are no more.
 pub fn OpenLog.next_trace(edit self) -> Trace? {
   // It returns each trace that's found, and it doesn't stop before the log does.
-  claim if succeeds { sources.traces_found() == Int(result is not none) }
-  claim if succeeds and result is some(trace) { sources.was_just_found(trace) }
+  claim if succeeds {
+    sources.traces_found() + old @reader.unreturned()
+      == Int(result is not none) + @reader.unreturned()
+  }
+
+  claim if succeeds and result is some(trace) { last LogReader.next_trace returned some(trace) }
   claim if succeeds and result is none { @reader.is_finished() }
   claim if succeeds and @reader.is_read and not old @reader.is_read {
     last io.Reader.read_until returned none
@@ -162,7 +166,8 @@ pub fn OpenLog.next_trace(edit self) -> Trace? {
   claim if succeeds { LogReader.add_line.calls.size == lines_read() }
 
   loop {
-    invariant sources.traces_found() == 0 and LogReader.add_line.calls.size == lines_read()
+    invariant sources.traces_found() + old @reader.unreturned() == @reader.unreturned()
+      and LogReader.add_line.calls.size == lines_read()
     invariant if @reader.is_read and not old @reader.is_read {
       last io.Reader.read_until returned none
     }

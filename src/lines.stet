@@ -1,7 +1,8 @@
 // Lines of text, and where they are in the logs.
 
-// `log` counts the logs from 0, in the order that they're read.
-pub data LogPosition { log: Size, line: Int }
+// `log` counts the logs from 0, in the order that they're read. `column` only has to put the
+// things on one line in order.
+pub data LogPosition { log: Size, line: Int, column: Int = 0 }
 
 pub LogPosition is Ordered
 
@@ -14,7 +15,8 @@ pub fn Positions.new(start: LogPosition) -> Positions { Positions { start } }
 
 pub fn Positions.at(self, offset: Size) -> LogPosition {
   begun = @begun_by(offset)
-  if begun == 0 { @start } else { @later[begun - 1].start }
+  piece = if begun == 0 { Piece { offset: 0, start: @start } } else { @later[begun - 1] }
+  LogPosition { ..piece.start, column: piece.start.column + offset - piece.offset }
 }
 
 // Returns where the piece that has this offset ends, unless it's the last.

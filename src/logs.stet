@@ -20,7 +20,8 @@ pub type LogReader {
   indexes: Map<SourceName, Size> = Map(),
   unfinished: Map<Size, Unfinished> = Map(),  // by source
   candidates: Candidates,
-  pending: List<Size> = [],  // the sources that may have a trace to return
+  pending: List<Size> = [],        // the sources that may have a trace to return
+  from_strings: List<Trace> = [],  // found, but not yet returned
   pub readonly is_read: Bool = false,
 }
 
@@ -124,19 +125,25 @@ pub fn LogReader.end(edit self) {
   @pending = List.filled_by(@sources.size, index => index)
 }
 
-// Returns none if it needs more lines, or has no more traces. They come in the order that they end.
+// Returns none if it needs more lines, or has no more traces. They come in no set order.
 pub fn LogReader.next_trace(edit self) -> Trace? {
-  claim sources.traces_found() == Int(result is not none)
-  claim if result is some(trace) { sources.was_just_found(trace) }
+  claim sources.traces_found() + old @unreturned() == Int(result is not none) + @unreturned()
   claim if @is_read and result is none { @is_finished() }
 
   loop {
+    if @from_strings.pop() is some(trace) { return trace }
+
     at = try @pending.last()
-    if @sources[at].next_trace(@candidates, @is_read) is some(trace) { return trace }
+    if @sources[at].next_trace(@candidates, @is_read, edit @from_strings) is some(trace) {
+      return trace
+    }
+
     @pending.pop()
   }
 }
 
 pub spec fn LogReader.is_finished(self) -> Bool {
-  @is_read and every source in @sources { source.is_finished() }
+  @is_read and @from_strings.is_empty() and every source in @sources { source.is_finished() }
 }
+
+pub spec fn LogReader.unreturned(self) -> Int { @from_strings.size }

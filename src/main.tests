@@ -642,3 +642,82 @@ test "containers' logs, with long lines in pieces" with scenarios {
 
   expect_bill_report("--every-trace logs", [("logs/a.log", first), ("logs/b.log", second)], report)
 }
+
+test "stacks in strings, with their records' messages" with scenarios {
+  log = """
+    panic: stale
+    \{"time":"2027-01-08T10:00:01.123456789Z","level":"ERROR","msg":"recovered","err":"runtime error: integer divide by zero","stack":"goroutine 1 [running]:\\nmain.share(\{0x0, 0x0, 0x0})\\n\\t/b/shop/main.go:9 +0x1d\\nmain.main()\\n\\t/b/shop/main.go:4 +0x25\\n","copy":"goroutine 1 [running]:\\nmain.share(\{0x0, 0x0, 0x0})\\n\\t/b/shop/main.go:9 +0x1d\\nmain.main()\\n\\t/b/shop/main.go:4 +0x25\\n"}
+    time=2027-01-08T10:00:01.123456789Z level=ERROR msg=recovered stack="goroutine 1 [running]:\\nmain.share(\{0x0, 0x0, 0x0})\\n\\t/b/shop/main.go:11 +0x1d\\nmain.main()\\n\\t/b/shop/main.go:4 +0x25\\n"
+    web-1  | \{"msg":"request failed","panic":"\\u003cnil\\u003e cart","error":"x","detail":\{"stack":"goroutine 1 [running]:\\nmain.first(\{0x0, 0x0, 0x0})\\n\\t/b/shop/main.go:13 +0x1d\\nmain.main()\\n\\t/b/shop/main.go:5 +0x25\\n"}}
+    \{"stack":"goroutine 1 [running]:\\nmain.first(\{0x0, 0x0, 0x0})\\n\\t/b/shop/main.go:15 +0x1d\\nmain.main()\\n\\t/b/shop/main.go:5 +0x25\\n"}
+    \{"level":"INFO","msg":"line one\\nline two"}
+    """
+
+  report = """
+    4 traces in 2 crashes (4 certain, 0 ambiguous, 0 unmatched)
+
+    Crash 1: 2 traces (2 certain, 0 ambiguous, 0 unmatched)
+      in main.share
+      at return 100 / len(p)
+      possible releases: v1, v2
+      1 certain: v1
+        a.log:2: main.go:9: runtime error: integer divide by zero
+          not v2: main.share at main.go:9: that line isn't code of any function
+      1 certain: v2
+        a.log:3: main.go:11: recovered
+          not v1: main.share at main.go:11: that line isn't code of any function
+
+    Crash 2: 2 traces (2 certain, 0 ambiguous, 0 unmatched)
+      in main.first
+      at return p[0]
+      possible releases: v1, v2
+      1 certain: v1
+        a.log:4: main.go:13: <nil> cart
+          not v2: main.first at main.go:13: that line isn't code of any function
+      1 certain: v2
+        a.log:5: main.go:15
+          not v1: main.first at main.go:15: that line isn't code of any function
+    """
+
+  expect_bill_report("--every-trace a.log", [("a.log", log)], report)
+}
+
+test "a string in a message is a quote, and one among a trace's frames isn't part of it"
+    with scenarios {
+  log = """
+    panic: worker failed: "goroutine 1 [running]:\\nmain.first(\{0x0, 0x0, 0x0})\\n\\t/b/shop/main.go:13 +0x1d\\nmain.main()\\n\\t/b/shop/main.go:5 +0x25\\n"
+
+    goroutine 1 [running]:
+    main.share(\{0x0, 0x0, 0x0})
+    \t/b/shop/main.go:9 +0x1d
+    \{"msg":"recovered","stack":"goroutine 1 [running]:\\nmain.first(\{0x0, 0x0, 0x0})\\n\\t/b/shop/main.go:15 +0x1d\\nmain.main()\\n\\t/b/shop/main.go:5 +0x25\\n"}
+    main.main()
+    \t/b/shop/main.go:4 +0x25
+    msg=late stack="goroutine 1 [running]:\\nmain.share(\{0x0, 0x0, 0x0})\\n\\t/b/shop/main.go:11 +0x1d\\nmain.main()\\n\\t/b/shop/ma
+    """
+
+  report = """
+    3 traces in 2 crashes (3 certain, 0 ambiguous, 0 unmatched)
+
+    Crash 1: 2 traces (2 certain, 0 ambiguous, 0 unmatched)
+      in main.share
+      at return 100 / len(p)
+      possible releases: v1, v2
+      1 certain: v1
+        a.log:4: main.go:9: panic: worker failed: "goroutine 1 [running]:\\nmain.first(\{0x0, 0x0, 0x0})\\n\\t/b/shop/main.go:13 +0x1d\\nmain.main()\\n\\t/b/shop/main.go:5 +0x25\\n"
+          not v2: main.share at main.go:9: that line isn't code of any function
+      1 certain: v2
+        a.log:9: main.go:11: late
+          not v1: main.share at main.go:11: that line isn't code of any function
+
+    Crash 2: 1 trace (1 certain, 0 ambiguous, 0 unmatched)
+      in main.first
+      at return p[0]
+      possible releases: v2
+      1 certain: v2
+        a.log:6: main.go:15: recovered
+          not v1: main.first at main.go:15: that line isn't code of any function
+    """
+
+  expect_bill_report("--every-trace a.log", [("a.log", log)], report)
+}

@@ -13,7 +13,7 @@ pub type Line {
 
   // A line may be looked at once for each message above it, so these are only worked out once.
   indent: Int,
-  begins_message: Bool,
+  pub readonly begins_message: Bool,
 }
 
 // A blank line counts as indented under anything.

@@ -51,6 +51,7 @@ pub fn parse(line: [u8]) -> Record {
 }
 
 const quote_or_escape = ascii_set("\"\\")
+const after_string = ascii_set(" \t\",:;)]}")
 const blanks = ascii_set(" \t")
 
 // One that's cut short goes on to the end of the line.
@@ -68,7 +69,7 @@ fn string_at(line: [u8], quote_at: Size) -> Span {
 fn may_open_string(line: [u8], quote_at: Size) -> Bool {
   line[quote_at - 1] is '=' | ':'
     and line.get(quote_at + 1) is some(next)
-    and (next.is_letter() or next == '\\')
+    and not after_string.has(next)
 }
 
 fn value_after_name(line: [u8], name: Span) -> Size? {
@@ -76,6 +77,29 @@ fn value_after_name(line: [u8], name: Span) -> Size? {
 
   colon = line.skip(name.to + 1, blanks)
   if line.get(colon) == ':' { line.skip(colon + 1, blanks) } else { none }
+}
+
+const message_names: List<Text> = ["panic", "error", "err", "msg"]
+
+// Returns the first line of the first of those fields that has text, or else nothing.
+pub fn Record.message(self) -> Text {
+  for name in message_names {
+    for field in @fields {
+      if field.name != name.bytes { continue }
+
+      text = @text_in(field)
+      if not text.is_blank() { return text.trim().cut('\n').0.trim_end() }
+    }
+  }
+
+  ""
+}
+
+fn Record.text_in(self, field: Field) -> Text {
+  if @string_in(field) is some(span) { return escapes.text_of(@line[span.from..span.to]) }
+
+  value = @line[field.value_at..]
+  if field.is_json or value.starts_with("\{\"") { "" } else { value.cut_in(blanks).0.utf8_lossy() }
 }
 
 // A line that Docker wrote: {"log":"text\n","stream":"stderr","time":"..."}

@@ -38,3 +38,20 @@ test envelope_in {
   `{"log":"a\n","stream":"stderr","time":"t"} and more`   => "none"
   `{"log":"a\n","stream":"stderr","time":"t}`             => "none"
 }
+
+fn message_in(line: Str) -> Text { parse(line).message() }
+
+test message_in {
+  `{"msg":"a","err":"b","error":"c","panic":"d"}` => "d"
+  `{"msg":"a","err":"b","error":"c","panic":""}`  => "c"
+  `{"msg":"a","err":"b","error":null,"panic":" \n"}` => "b"
+  `{"error":{"msg":"a"},"errors":[{"err":"b"}],"panic":true,"msg":"c"}` => "c"
+  `{"a":"err","b":["err","c"],"d":"err=e"}`       => ""
+  `12:00:01 ERROR a {"error" : "\n\u003cb\u003e\r\nc"}` => "<b>"
+  `msg=a err=<nil> error= b=c`                    => "<nil>"
+  `msg="a b\nc" my_err=d e.err=f url=/?err=g h="err=i"` => "a b"
+  `a={"err":"b"} error={"c":1} d={e err=f} msg=g` => "g"
+  `a=b{c msg={d}`                                 => "\{d}"
+  `msg="cut sh`                                   => "cut sh"
+  `{"msg":`                                       => ""
+}

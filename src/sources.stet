@@ -2,6 +2,7 @@
 import ./first_lines { Candidates }
 import ./lines { Line }
 import ./quotes
+import ./strings
 import ./traces { Trace }
 
 pub type Source {
@@ -67,17 +68,30 @@ pub fn Source.note_inner_line(edit self, candidate: Size?) {
   @above = above
 }
 
-// Returns none if it needs more lines, or has no more traces.
-pub fn Source.next_trace(edit self, candidates: Candidates, is_log_read: Bool) -> Trace? {
-  claim traces_found() == Int(result is not none)
+// Returns none if it needs more lines, or has no more traces. Those in strings go in
+// `from_strings`.
+pub fn Source.next_trace(
+  edit self,
+  candidates: Candidates,
+  is_log_read: Bool,
+  edit from_strings: List<Trace>,
+) -> Trace? {
+  claim traces_found() + (old from_strings).size == Int(result is not none) + from_strings.size
   claim if result is some(trace) { was_just_found(trace) }
   claim if is_log_read and result is none { @is_finished() }
 
   while next_line(edit @held, edit @waiting, candidates, is_log_read) is some(line) {
-    invariant traces_found() == 0
+    invariant traces_found() + (old from_strings).size == from_strings.size
 
-    if line.first_line is some(first) { @reader.add_first_line(first, line.text) }
-    if @reader.add_line(line.text, line.start(), line.has_end) is some(trace) { return trace }
+    // A message's later lines are blank by now, so no string in any of it is read.
+    found = if line.begins_message { [] } else { strings.traces_in(line.text, line.positions) }
+
+    // If such a line is cut short, it may end just as a heading or a frame does.
+    text = if found.is_empty() { line.text[..] } else { "other text" }
+    from_strings.append(found)
+
+    if line.first_line is some(first) { @reader.add_first_line(first, text) }
+    if @reader.add_line(text, line.start(), line.has_end) is some(trace) { return trace }
   }
 
   if is_log_read { @reader.finish() } else { none }
