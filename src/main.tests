@@ -721,3 +721,31 @@ test "a string in a message is a quote, and one among a trace's frames isn't par
 
   expect_bill_report("--every-trace a.log", [("a.log", log)], report)
 }
+
+test "a server's line about a panic is its message" with scenarios {
+  log = """
+    2027/01/08 10:00:01 http: panic serving 10.0.0.7:50858: runtime error: integer divide by zero
+    goroutine 1 [running]:
+    main.share(\{0x0, 0x0, 0x0})
+    \t/b/shop/main.go:9 +0x1d
+    main.main()
+    \t/b/shop/main.go:4 +0x25
+    \{"time":"2027-01-08T10:00:01.123456789Z","level":"INFO","msg":"http2: panic serving [::1]:443: runtime error: integer divide by zero\\ngoroutine 1 [running]:\\nmain.share(\{0x0, 0x0, 0x0})\\n\\t/b/shop/main.go:9 +0x1d\\nmain.main()\\n\\t/b/shop/main.go:4 +0x25\\n"}
+    """
+
+  report = """
+    2 traces in 1 crash (2 certain, 0 ambiguous, 0 unmatched)
+
+    Crash 1: 2 traces (2 certain, 0 ambiguous, 0 unmatched)
+      in main.share
+      at return 100 / len(p)
+      possible releases: v1
+      2 certain: v1
+        a.log:3: main.go:9: panic: runtime error: integer divide by zero
+          not v2: main.share at main.go:9: that line isn't code of any function
+        a.log:7: main.go:9: panic: runtime error: integer divide by zero
+          not v2: main.share at main.go:9: that line isn't code of any function
+    """
+
+  expect_bill_report("--every-trace a.log", [("a.log", log)], report)
+}

@@ -2,6 +2,7 @@
 import ./first_lines { Candidates }
 import ./lines { Line }
 import ./quotes
+import ./servers
 import ./strings
 import ./traces { Trace }
 
@@ -38,7 +39,9 @@ pub fn Source.add_line(
   prefix_count: Size,
   edit candidates: Candidates,
 ) -> Size? {
-  text = line.bytes.utf8_lossy()
+  var text = line.bytes.utf8_lossy()
+  if servers.as_panic(text) is some(message) { text = message }
+
   candidate = if @outer is none { none } else { candidates.add(text, edit @open_candidates) }
 
   // A time names no source, so a heading that alone has one is among this source's own lines. With
