@@ -158,6 +158,35 @@ test "each printout is read as itself beside each other, in the same or another 
   )
 }
 
+type Scrap = message | server_message | heading | blank | function | location | string | chatter
+type Speaker = Int where 0 <= it <= 3
+
+// Whatever a trace could take from it has the speaker's number.
+fn Scrap.text(self, speaker: Int) -> Text {
+  match self {
+    :message => "panic: {speaker}"
+    :server_message => "http: panic serving a:1: {speaker}"
+    :heading => running.trim()
+    :blank => ""
+    :function => "a.f{speaker}()"
+    :location => "\t/a.go:{speaker} +0x1"
+    :string => "msg={speaker} stack={json.quote(frame("a.f{speaker}", speaker))}"
+    :chatter => "ready"
+  }
+}
+
+test "no trace has frames or a message from two sources, whatever they print" (
+  scraps: List<(Speaker, Scrap)>,
+) {
+  speakers = ["", "web | ", "web | [pod/a/b] ", "{time} stderr F "]
+  log = scraps.map(((speaker, scrap)) => "{speakers[speaker]}{scrap.text(speaker)}\n").join("")
+  for trace in read_traces(log) {
+    speaker = scraps[trace.start.line - 1].0
+    expect trace.frames.all(own => own.function == "a.f{speaker}" and own.line == speaker)
+    expect trace.message.is_empty() or trace.message.ends_with("{speaker}")
+  }
+}
+
 test "sources with one name but different kinds of prefix are apart" {
   log = "stderr | panic: a\n{time} stderr F a.f()\n{time} stderr F \t/a.go:1 +0x1\n"
   expect read_traces(log).map(trace => trace.message) == [""]

@@ -1,4 +1,6 @@
 // These tests run the real main, with the real Go parser, on a simulated machine.
+import json
+import random
 import server/scenarios { CommandResult, main_host, run_command, write_file }
 import ./fixtures { log_of }
 import ./model
@@ -164,13 +166,37 @@ type Edits = List<model.Edit> where it.size <= 3
 type Version = Int where 0 <= it <= 2
 
 // A trace that's `damaged` has its outermost frame a line too low, so it may fit no release.
-data Run { release: Version, function: model.Name, step: u8, is_damaged: Bool }
+data Run { release: Version, function: model.Name, step: u8, is_damaged: Bool, printer: Printer }
 type Runs = List<Run> where it.size <= 10
+
+// A logger puts the whole stack on one line.
+table Printer | prefix: Str {
+  bare        | ""
+  service     | "web | "
+  journal     | "Jan  8 10:00:01 host shop[12]: "
+  logger      | "[pod/web/app] "
+}
+
+// A line of a log, with the frames of the trace that begins on it.
+data Printed { text: Text, frames: List<model.Frame>? }
+
+fn Printer.print(self, frames: [model.Frame]) -> List<Printed> {
+  lines = frames.map(frame => frame.text())
+  stack = log_of(lines)
+  if self is :logger {
+    return [Printed { text: "{@prefix}stack={json.quote(stack)}", frames: frames.list() }]
+  }
+
+  var printed = stack.lines().map(line => Printed { text: "{@prefix}{line}", frames: none })
+  printed[1].frames = frames.list()
+  printed
+}
 
 test "the whole report matches a plain model" (
   history: [Edits; 2],
   logs: [Runs; 2],
   lists_every_trace: Bool,
+  seed: u64,
 ) with scenarios {
   var apps: List<model.App> = [model.App.first()]
   for edits in history {
@@ -187,13 +213,24 @@ test "the whole report matches a plain model" (
 
     var traces = List<model.Trace>()
     for at, runs in logs {
-      var log = ""
+      var printed = List.filled(Printer.all.size, Deque<Printed>()), turns = List<Int>()
       for run in runs {
         var frames = apps[run.release].crash(run.function, run.step)
         if run.is_damaged { frames[frames.size - 1].line += 1 }
-        traces.push(model.Trace { place: "logs/{at}:{log.count("\n") + 2}", frames })
-        lines = frames.map(frame => frame.text())
-        log += log_of(lines)
+        for line in run.printer.print(frames) {
+          printed[Int(run.printer)].push_back(line)
+          turns.push(Int(run.printer))
+        }
+      }
+
+      var log = "", rng = random.new(seed)
+      rng.shuffle(edit turns)
+      for index, turn in turns {
+        line = printed[turn].remove(0)
+        log += "{line.text}\n"
+        if line.frames is some(frames) {
+          traces.push(model.Trace { place: "logs/{at}:{index + 1}", frames })
+        }
       }
 
       write_file("logs/{at}", log)

@@ -138,7 +138,7 @@ fn names(releases: [Int]) -> Text {
   if releases.is_empty() { "none" } else { releases.map(at => "v{at}").join(", ") }
 }
 
-// The releases are named v0, v1 and so on.
+// The releases are named v0, v1 and so on. The traces are in the order that they begin.
 pub fn report(apps: [App], traces: [Trace], lists_every_trace: Bool) -> Text {
   crashes = traces.group_by(trace => crash_key(apps, trace)).values().sorted_by(own => -own.size)
   var text = "{traces.size.with_noun("trace")} in {crashes.size.with_noun("crash", "crashes")}"
