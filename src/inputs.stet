@@ -138,7 +138,9 @@ pub type OpenLog {
 
 // `number` is its place among the logs.
 pub fn open(log: LogFile, number: Size) -> OpenLog {
-  claim if succeeds { not result.reader.is_read }
+  claim if succeeds {
+    not result.reader.is_read and result.reader.unreturned() == 0
+  }
 
   OpenLog {
     name: log.name,
@@ -156,18 +158,18 @@ pub fn OpenLog.next_trace(edit self) -> Trace? {
       == Int(result is not none) + @reader.unreturned()
   }
 
-  claim if succeeds and result is some(trace) { last LogReader.next_trace returned some(trace) }
+  claim if succeeds and result is some(trace) { LogReader.next_trace returned some(trace) }
   claim if succeeds and result is none { @reader.is_finished() }
   claim if succeeds and @reader.is_read and not old @reader.is_read {
     last io.Reader.read_until returned none
   }
 
   // No line is passed over.
-  claim if succeeds { LogReader.add_line.calls.size == lines_read() }
+  claim if succeeds { @reader.line_count == old @reader.line_count + lines_read() }
 
   loop {
     invariant sources.traces_found() + old @reader.unreturned() == @reader.unreturned()
-      and LogReader.add_line.calls.size == lines_read()
+      and @reader.line_count == old @reader.line_count + lines_read()
     invariant if @reader.is_read and not old @reader.is_read {
       last io.Reader.read_until returned none
     }
@@ -186,6 +188,8 @@ pub fn OpenLog.next_trace(edit self) -> Trace? {
 }
 
 fn OpenLog.read_line(edit self) {
+  proved require not @reader.is_read
+
   offset = @input.position()
   bytes = @input.read_until('\n') else return @reader.end()
   has_end = @input.position() - offset > bytes.size

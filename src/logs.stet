@@ -4,6 +4,7 @@ import ./lines { Line }
 import ./prefixes
 import ./records
 import ./sources { Source }
+import ./strings
 import ./traces { Trace }
 
 // Stacked prefixes name a source within a source. `outer` is the index of the one that it's in.
@@ -22,17 +23,37 @@ pub type LogReader {
   candidates: Candidates,
   pending: List<Size> = [],        // the sources that may have a trace to return
   from_strings: List<Trace> = [],  // found, but not yet returned
+  pub readonly line_count: Int = 0,
   pub readonly is_read: Bool = false,
 }
+  // No source is left unfinished at the end of the log.
+  claim if @is_read {
+    every at, source in @sources { source.is_finished() or @pending.has(at) }
+  }
 
 pub fn LogReader.new() -> LogReader {
   LogReader { sources: [Source.new(none)], candidates: Candidates.new() }
 }
 
-pub fn LogReader.add_line(edit self, take line: Line) { @unwrap(line, Route {}) }
+pub fn LogReader.add_line(edit self, take line: Line) {
+  proved require not @is_read
+  claim not @is_read and @line_count == old @line_count + 1
+  claim LogReader.unwrap called
+
+  @line_count += 1
+  @unwrap(line, Route {})
+}
 
 // Takes off the prefixes that are left.
 fn LogReader.unwrap(edit self, take line: Line, outer: Route) {
+  proved require not @is_read
+  claim not @is_read and @line_count == old @line_count and @unreturned() == old @unreturned()
+
+  // It's given to one source, unless it's kept as a piece or is an envelope for other lines.
+  claim Source.add_line.calls.size == 1
+    or LogReader.join returned none
+    or records.open_envelope returned some(_)
+
   if line.bytes.ends_with("\r") { line.bytes.pop() }
 
   var size: Size = 0, route = outer
@@ -89,6 +110,18 @@ fn restore_tabs(edit line: Line) {
 }
 
 fn LogReader.deliver(edit self, take line: Line, route: Route) {
+  proved require not @is_read
+
+  // No other source gets the line, or has its message or its trace changed.
+  claim @sources.size == (old @sources).size
+  claim every index, source in old @sources {
+    if index == route.source {
+      @sources[index].line_count == source.line_count + 1
+    } else {
+      @sources[index].has_same_lines(source)
+    }
+  }
+
   var at = route.source
   candidate = @sources[at].add_line(line, route.prefix_count, edit @candidates)
   @pending.push(at)
@@ -100,6 +133,8 @@ fn LogReader.deliver(edit self, take line: Line, route: Route) {
 
 // Adds one more prefix to a route.
 fn LogReader.follow(edit self, edit route: Route, kind: prefixes.Kind, name: [u8]) {
+  proved require not @is_read
+
   route.prefix_count += 1
   if kind is :journal { route.has_journal = true }
   if kind is :time { return }
@@ -111,6 +146,8 @@ fn LogReader.follow(edit self, edit route: Route, kind: prefixes.Kind, name: [u8
 
 // Call it after the last line.
 pub fn LogReader.end(edit self) {
+  proved require not @is_read
+
   // This may add a piece to a source that's further in, which has a higher index.
   var at: Size = 0
   while at < @sources.size {
@@ -128,7 +165,14 @@ pub fn LogReader.end(edit self) {
 // Returns none if it needs more lines, or has no more traces. They come in no set order.
 pub fn LogReader.next_trace(edit self) -> Trace? {
   claim sources.traces_found() + old @unreturned() == Int(result is not none) + @unreturned()
+  claim if result is some(trace) {
+    Source.next_trace returned some(trace)
+      or (old @from_strings).has(trace)
+      or any strings.traces_in returned found { found.has(trace) }
+  }
+
   claim if @is_read and result is none { @is_finished() }
+  claim @is_read == old @is_read and @line_count == old @line_count
 
   loop {
     if @from_strings.pop() is some(trace) { return trace }

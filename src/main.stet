@@ -81,8 +81,8 @@ fn count_traces(all: [Release], logs: [inputs.LogFile], keeps_every_trace: Bool)
 
   claim before Tally.add(_, finding) {
     last findings.examine returned finding
-      and Tally.add.calls.size + 1 == sources.traces_found()
-      and findings.examine.calls.size == sources.traces_found()
+      and Tally.add.calls.size + 1 == traces_returned()
+      and findings.examine.calls.size == traces_returned()
   }
 
   claim if succeeds { result.trace_count == sources.traces_found() }
@@ -92,13 +92,16 @@ fn count_traces(all: [Release], logs: [inputs.LogFile], keeps_every_trace: Bool)
     invariant statements.is_for(names, all) and counted.trace_count == sources.traces_found()
     invariant Tally.add.calls.size == counted.trace_count
       and findings.examine.calls.size == counted.trace_count
+      and traces_returned() == counted.trace_count
     invariant inputs.open.calls.size == at and logs_ended() == at
 
     var input = inputs.open(log, at)
     loop {
-      invariant statements.is_for(names, all) and counted.trace_count == sources.traces_found()
+      invariant statements.is_for(names, all)
+        and counted.trace_count + input.reader.unreturned() == sources.traces_found()
       invariant Tally.add.calls.size == counted.trace_count
         and findings.examine.calls.size == counted.trace_count
+        and traces_returned() == counted.trace_count
       invariant inputs.open.calls.size == at + 1 and logs_ended() == at
 
       trace = input.next_trace() else break
@@ -107,6 +110,10 @@ fn count_traces(all: [Release], logs: [inputs.LogFile], keeps_every_trace: Bool)
   }
 
   counted
+}
+
+spec fn traces_returned() -> Int {
+  inputs.OpenLog.next_trace.calls.count(call => call.result is some(some(_)))
 }
 
 spec fn logs_ended() -> Int {

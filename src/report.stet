@@ -54,6 +54,11 @@ fn describe_crashes(all: [Release], crashes: [Crash]) -> List<Text> {
 fn ranked(counted: Tally) -> List<Crash> {
   claim is_permutation(result, counted.crashes.values())
   claim result.sorted((a, b) => tally.traces_in(a) > tally.traces_in(b))
+  claim result.sorted((a, b) => {
+    tally.traces_in(a) > tally.traces_in(b)
+      or (tally.traces_in(a) == tally.traces_in(b)
+        and a.first_trace().start < b.first_trace().start)
+  })
 
   counted.crashes.values().sorted_by(crash => (-crash.count(), crash.first_trace().start))
 }

@@ -8,7 +8,7 @@ import ./traces { Trace }
 
 pub type Source {
   pub readonly outer: Size?,  // the source whose lines have all but the last of this one's prefixes
-  line_count: Int = 0,
+  pub readonly line_count: Int = 0,
 
   // Lines pass through these in turn.
   held: Deque<HeldLine> = Deque(),
@@ -81,6 +81,10 @@ pub fn Source.next_trace(
 ) -> Trace? {
   claim traces_found() + (old from_strings).size == Int(result is not none) + from_strings.size
   claim if result is some(trace) { was_just_found(trace) }
+  claim every trace in from_strings {
+    (old from_strings).has(trace) or any strings.traces_in returned found { found.has(trace) }
+  }
+
   claim if is_log_read and result is none { @is_finished() }
 
   while next_line(edit @held, edit @waiting, candidates, is_log_read) is some(line) {
@@ -121,6 +125,10 @@ fn next_line(
     HeldLine { line, .. } = held.remove(0)
     waiting.push_back(line)
   }
+}
+
+pub spec fn Source.has_same_lines(self, other: Source) -> Bool {
+  identical(self, Source { ..other, above: @above })
 }
 
 // Its reader has had every line, and has returned every trace that it began.

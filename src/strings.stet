@@ -39,6 +39,11 @@ fn read_log(take log: List<Line>) -> List<Trace> {
   var reader = LogReader.new(), found = List<Trace>()
   for line in take log { reader.add_line(line) }
   reader.end()
-  while reader.next_trace() is some(trace) { found.push(trace) }
+  while reader.next_trace() is some(trace) {
+    invariant found.size + reader.unreturned() == sources.traces_found() and reader.is_read
+
+    found.push(trace)
+  }
+
   found
 }
