@@ -32,9 +32,11 @@ Sources
 - If any of a line's prefixes is the journal's, each `#011` in the indent of what's left is a tab.
 - Pieces are joined before any prefix inside them is taken off. A line whose last piece never comes
   is a log that stops in mid-line.
-- A heading or a message is the first line of the lines below it that lack its prefix, if its own
-  source goes on to another, or ends, with no frame or blank line. So is any other line, if those
-  below begin with a heading that has no blank line above it, or with a frame after a whole stack.
+- A heading or a message is the first line of a stack below it that lacks its prefix, if its own
+  source goes on to another, or ends, with no frame or blank line. That stack begins a trace, unless
+  the line is a panic and the stack is a goroutine that isn't running.
+- So is any other line, if what's below it can't go on from the stack above: a heading with no blank
+  line before it, or a frame after main.main or runtime.goexit that isn't the runtime's.
 
 Strings
 - A string is a log in every way, so it may have prefixes and strings of its own. It has no line end

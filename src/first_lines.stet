@@ -30,7 +30,7 @@ pub fn Candidates.add(edit self, text: Str, edit open: List<Size>) -> Size? {
   }
 
   // A message shares the fate of the heading that follows it.
-  is_own_heading = line is :heading(_) and open is [last] and @all[last].line is :message
+  is_own_heading = line is :heading(_) and open is [last] and @all[last].line is :message(_)
   if not is_own_heading { @settle(edit open, :abandoned) }
 
   open.push(@all.size)

@@ -280,8 +280,10 @@ test "such a stack isn't quoted by a message above it, and doesn't take its firs
   expect read_traces("web | panic: a\n\n{running}{frame("a.f", 1)}")[0].message == ""
 }
 
-test "another source's message that has no stack leaves no gap in a goroutine" {
+test "another source's message that has no stack leaves a trace as it is" {
   bare = "panic: a\n\n{running}{frame("a.f", 1)}{frame("main.main", 2)}{frame("runtime.main", 3)}"
+    + "\n{waiting}{frame("a.g", 4)}"
+
   var lines = bare.lines()
   lines.insert(each(0..=lines.size), each("web | panic: lost", "web | ready"))
   expect read_traces(lines.join("\n")).map(trace => seen(trace, 0))

@@ -146,10 +146,10 @@ fn Reader.add_heading(edit self, state: State, has_prefix: Bool, is_relayed: Boo
 }
 
 // A line with a prefix that the lines below it lack, which may be the first line of their stack.
-pub type FirstLine = heading(State) | message | other_text
+pub type FirstLine = heading(State) | message(is_panic: Bool) | other_text
 
 pub fn as_first_line(raw_line: Str) -> FirstLine {
-  if is_crash_message(raw_line.trim_end()) { return :message }
+  if is_crash_message(raw_line.trim_end()) { return :message(raw_line.starts_with("panic")) }
   if parse_heading(raw_line.trim()) is some(heading) {
     :heading(heading.state)
   } else {
@@ -161,7 +161,10 @@ pub fn may_follow_first_line(raw_line: Str, first: FirstLine) -> Bool {
   line = raw_line.trim()
   if first is :heading(_) { return parse_function(line) is not none }
 
-  line.is_empty() or parse_heading(line) is not none or may_be_innermost(line)
+  if may_be_innermost(line) { return true }
+
+  // A panic's own goroutine is running, which begins a trace anyway.
+  first is :message(false) and (line.is_empty() or parse_heading(line) is not none)
 }
 
 // With no heading, a creator or a frame of the runtime's is taken to go on from the frames above.
@@ -178,7 +181,7 @@ pub fn Reader.add_first_line(edit self, first: FirstLine, next_line: Str) {
 
   match first {
     :heading(state) => @add_heading(state, has_prefix: true, is_relayed: false)
-    :message => @end_stack()
+    :message(_) => @end_stack()
     :other_text => if @is_out_of_place(next_line.trim()) { @end_stack() }
   }
 }
@@ -393,8 +396,7 @@ type Location { file: Str, line: Int, has_offset: Bool }
 
 // This is asked of lines that may not follow a function, so a time such as 12:00 mustn't pass.
 pub fn is_location(raw_line: Str) -> Bool {
-  parse_location(raw_line.trim()) is some(at)
-    and (at.file.ends_with(".go") or at.file.ends_with(".s"))
+  parse_location(raw_line.trim()) is some(at) and (at.has_offset or at.file.ends_with(".go"))
 }
 
 // Reads a line such as "/build/cart/cart.go:42 +0x1d".
