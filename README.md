@@ -41,7 +41,52 @@ statements has a group of its own. `--module PATH` gives the module path of a re
 It exits with 0 after a report, with 2 for input that it can't use, and with 3 if output was lost.
 NOTES.md has the finer rules.
 
+## The logs that it reads
+Give it a log as it came. Each source in a log is read as a log of its own, however their lines are
+mixed, and lines that name no source are one more. A trace's line number is that of the log's line
+where its first frame begins.
+
+**Prefixes** are taken off the start of a line, and may be stacked. The source is then all that they
+name together. TIME is a time such as 2027-01-08T10:00:01Z, with any fraction or zone.
+
+| Prefix | Its source |
+|-|-|
+| `TIME ` | none |
+| `TIME stderr F `, or stdout | the stream |
+| `Jan  8 10:00:01 host app[12]: `, or with TIME as its date | host, name and number |
+| `01-08 10:00:01.123  12  34 E Go  : ` | process (12) and tag (Go) |
+| `[pod/web-1/app] ` | what's in the brackets, which begins with pod/ |
+| a one-word name, spaces, a bar and a space, as in `web-1  \| ` | the name |
+
+- An empty line may lack its prefix's last space. After the third prefix, a leading `#011` is a tab.
+- A JSON line with just the fields log, stream and time is the text of log, from that stream.
+- With P for F, or a log field with no line end, that stream's next line continues this one.
+- A stack may have a prefix on only its first line.
+
+**A stack in a double-quoted string,** with escapes such as `\n`, `\t` and `\u003c`, is read as a log
+of its own. It may be anywhere on its line, in JSON at any depth or in key="value" text, and may be
+cut short. Only the first string on a line that has a trace counts, and none in a crash's own message
+does. If the string gives a trace no message, it shows the first line of its record's panic, error,
+err or msg field: the first in that list that has text, at the top level.
+
+**A line with `http: panic serving ADDRESS: TEXT`** outside its strings, or the same with http2,
+counts as `panic: TEXT`.
+
 ## Limits
+**Sources**
+- Other forms aren't read. A prefix that isn't listed above has to be removed first, and a stack has
+  to be as Go prints it, with `(...)` after each function.
+- Processes that share one source can't be told apart. If their lines are mixed, so are their traces.
+- A line of the app's own that begins like a prefix, such as `total | 3`, is taken to have one.
+- If a prefix that names a source is on only a stack's first line, that line is another source's. So
+  a message there isn't shown or used, and a frame there is lost. A stack that's quoted under such a
+  message is counted, and so is each thread under GOTRACEBACK=crash.
+- Such stacks can look just like mixed sources. A trace is split in two if another source's line falls
+  inside it and looks like the first line of a stack: a heading or a message that has no frames of its
+  own, or any line just before a caller of main.main or a goroutine with no blank line above it. Two
+  such stacks are joined if the second's first line is other text, and it begins as the first could
+  have gone on.
+
 **The release that really crashed can be ruled out** in these cases. The first two are because the
 source of the host, the program that uses the app, isn't given.
 - The host puts one of the app's named functions in another module's variable or field, and the app
@@ -111,8 +156,11 @@ gave for each file. They cover runs that don't panic.
   in two releases whose folder, function or text differs, apart from spaces.
 
 **Counting and printing**
-- Each log that was found is read to its end, and each trace that the reader begins is examined
-  against all the releases and counted once, under one crash and its own certainty.
+- Each log that was found is read to its end. A line that's given to a source goes to no other, and
+  each source is read to its end. Each trace that's begun in a source, or in a string that's read, is
+  examined against all the releases and counted once, under one crash and its own certainty.
+- The commonest crash comes first, and a tie goes by where their first traces begin. So does the
+  order of a row's traces. A row keeps its first trace to show, whichever ended first.
 - The totals, each crash's counts and possible releases, and each row's count and releases are
   printed as the tally has them. Every crash and row is printed once, and each trace that's shown
   comes with the frame that rules out each other release. Replacing control characters is only
@@ -127,6 +175,11 @@ gave for each file. They cover runs that don't panic.
   and races through each form of call in each kind of place, with generics, cgo and plugins.
   slow/every_call.sh tries every direct call in Go's own compiler, linker and go command. These have
   only been run with Go 1.26 on x86-64.
+- Prefixes, which source a line is from, joining its pieces, and finding and reading strings and
+  their messages. So it's only tested that wrapping and mixing change no trace, and that no trace
+  spans two sources. src/logs.tests compares generated logs with their sources' bare text, and
+  test/real_loggers.py uses Go's own slog and net/http. The prefixes are written by the tests, and
+  not by a real container, journal or phone.
 - Finding the logs and the source files, passing over broken links, which lines are a message, where
   a trace or a race begins, which frames and gaps it has, and taking a function's name apart.
 - Which folders the app may have been built in, with or without `-trimpath`, and so which file a
@@ -140,5 +193,7 @@ gave for each file. They cover runs that don't panic.
   compares the whole report with that of a plain model, src/model.tests, on generated releases and
   logs.
 - Size. test/large.py has 100,000 traces and five releases of 100,000 lines, which take about 3
-  seconds and about 80 MB. Lines that are indented under a message are held in memory until they end,
-  so that's about 320 MB if all those traces are under one.
+  seconds and about 80 MB, or 4 seconds and 125 MB if they're wrapped and from 10,000 sources. Each
+  source takes about 1 KB, and holds its last trace until the log ends. Lines are held too while it
+  isn't known what they are: under a message, or after a heading whose source says no more. That's
+  about 540 MB if all those traces are held.
