@@ -21,7 +21,7 @@
    releases. It's a guess for a statement that's repeated in its function, if what's around it was
    replaced or reordered. A crash with no statement to go by splits when its line moves.
 7. However a log wraps or mixes its lines, in the forms that README.md lists, the crashes, counts and
-   releases are those of the bare text that each source printed.
+   releases are those of the bare text that each source printed, within the limits that it gives.
 8. No trace has frames or a message from two sources.
 9. A log with none of those forms is read as one source's bare text.
 

@@ -99,6 +99,7 @@ source of the host, the program that uses the app, isn't given.
 - A race's stack has a gap that can't be seen. The race detector leaves out the caller of a
   `//go:norace` function. It also keeps the frames that a recovered panic unwound, which can't be
   told from real ones in a stack that's too deep to be printed whole.
+- Two traces are joined, or a fatal signal's message is lost, as described under Sources.
 
 **Grouping**
 - A statement that's repeated in its function, such as `panic(err)`, is known by what's above it.
