@@ -1,9 +1,11 @@
 # Notes
 
 ## Open questions
-- A stack with a prefix on only its first line can look just like two sources whose lines are mixed.
-  The rules under "Sources" tell them apart, and README.md gives the cases that they get wrong. Such
-  a stack doesn't show the message on that first line, since that's another source's. Should it?
+- The ticket for `--by-release` doesn't say where ambiguous traces go. Giving one to a release would
+  break rule 3 or 5, and giving it to each would break rule 10. So they have lines of their own, such
+  as `ambiguous (v1, v2): 3 traces in 1 crash`, and a crash isn't "only here" if one of its ambiguous
+  traces fits another release. So a release with 0 traces on its line may still have crashed, and a
+  crash that it brought may not be listed. Is that what's wanted?
 
 ## Rules that must always hold
 1. The release that really crashed is never ruled out, within the limits that README.md gives. The
@@ -24,6 +26,8 @@
    releases are those of the bare text that each source printed, within the limits that it gives.
 8. No trace has frames or a message from two sources.
 9. A log with none of those forms is read as one source's bare text.
+10. The traces in the table of `--by-release` add up to the number in the report's first line.
+11. Apart from that table and the blank line before it, the report is the same without the option.
 
 ## Other rules
 Sources
@@ -113,3 +117,10 @@ Groups
 - Traces are in the order of the logs, and then of where their first frames begin, even within a line.
 - The commonest crash comes first, and a tie goes to the one with the first trace. Statements and
   messages are shown up to 160 bytes, with control characters replaced.
+
+The table of `--by-release`
+- A release's line counts only the traces that are certain. Ambiguous ones have a line for each set of
+  possible releases, even a set of one. Those come after the releases, in the order of a crash's rows.
+- A crash is counted on each line that has one of its traces, so the crashes needn't add up.
+- A crash is "only here" if it has a trace that's certain for that release, and none that fits
+  another. Its unmatched traces make no difference, and nor does another crash that lists its statement.
