@@ -16,6 +16,7 @@ data Options {
   folders: Folders,        // the source of each release
   module: Text?,           // the module path of any release that has no go.mod
   every_trace: Bool,       // list every trace, and not just the first of each kind
+  by_release: Bool,        // add a table of each release's traces and crashes
 }
 
 type Folders = List<cli.File> where it.size > 0
@@ -56,12 +57,12 @@ fn analyze(options: Options) -> Text {
       and last count_traces(given, read) returned counted
       and identical(given, all)
       and identical(read, logs)
-      and result == report.render(all, counted)
+      and result == report.render(all, counted, options.by_release)
   }
 
   all = read_releases(options)
   logs = inputs.find_logs(options.traces.path(), label(options.traces.text()))
-  report.render(all, count_traces(all, logs, options.every_trace))
+  report.render(all, count_traces(all, logs, options.every_trace), options.by_release)
 }
 
 fn count_traces(all: [Release], logs: [inputs.LogFile], keeps_every_trace: Bool) -> Tally {

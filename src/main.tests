@@ -786,3 +786,45 @@ test "a server's line about a panic is its message" with scenarios {
 
   expect_bill_report("--every-trace a.log", [("a.log", log)], report)
 }
+
+// The rest of the report has to be as it is without the option, and the table the same with
+// --every-trace.
+fn expect_table(arguments: Str, input: Str, rows: Str) {
+  for command in ["{arguments}", "--every-trace {arguments}"] {
+    plain = run_command(command, input: input)
+    (first_line, some(rest)) = plain.stdout.cut('\n') else panic("there's no report")
+    expect run_command("--by-release {command}", input: input)
+      == CommandResult { stdout: "{first_line}\n\nBy release:\n{rows}\n{rest}" }
+  }
+}
+
+test "an ambiguous trace is in the table once, and isn't given to a release" with scenarios {
+  with_shop(() => {
+    unchecked = log_of(["lib.io/db.Open /m/db.go:7"])
+    rows = """
+        v2: 0 traces in 0 crashes
+        v3: 1 trace in 1 crash
+        v1: 0 traces in 0 crashes
+        ambiguous (v2, v3, v1): 1 trace in 1 crash
+        ambiguous (v2, v1): 2 traces in 1 crash
+        no release: 1 trace in 1 crash
+      """
+
+    expect_table("- v2 v3 v1", [9, 3, 6, 3].map(line => crash_at(line)).join("") + unchecked, rows)
+  })
+}
+
+test "nor is one with nothing to check, though only one release is left" with scenarios {
+  with_shop(() => {
+    rows = "  v1: 0 traces in 0 crashes\n  ambiguous (v1): 1 trace in 1 crash"
+    expect_table("- v1", log_of(["lib.io/db.Open /m/db.go:7"]), rows)
+  })
+}
+
+test "the table's counts have commas" with scenarios {
+  with_shop(() => {
+    input = List.filled_by(1200, at => crash_at(9 + at)).join("")
+    rows = "  v1: 0 traces in 0 crashes\n  no release: 1,200 traces in 1,200 crashes"
+    expect_table("- v1", input, rows)
+  })
+}

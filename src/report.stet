@@ -4,16 +4,21 @@ import ./findings { Finding }
 import ./frames { Mismatch }
 import ./releases { Release }
 import ./tally { Crash, Row, Tally }
+import ./totals { Total }
 import ./traces { Frame }
 import ./verdicts { Candidates, Certainty }
 
-pub fn render(all: [Release], counted: Tally) -> Text {
-  // The totals come first, and then each crash, once. No line is left out.
-  spec wanted = [describe_totals(counted)] + describe_crashes(all, ranked(counted))
+pub fn render(all: [Release], counted: Tally, is_by_release: Bool) -> Text {
+  // The totals come first, and then each crash, once. No line is left out, and all that the option
+  // changes is to put the table between them.
+  spec inserted = if is_by_release { describe_table(all, ranked(counted)) } else { [] }
+  spec wanted = [describe_totals(counted)] + inserted + describe_crashes(all, ranked(counted))
   claim result == wanted.map(line => printable(line)).join("")
 
+  crashes = ranked(counted)
   var lines: List<Text> = [describe_totals(counted)]
-  lines += describe_crashes(all, ranked(counted))
+  if is_by_release { lines += describe_table(all, crashes) }
+  lines += describe_crashes(all, crashes)
   lines.map(line => printable(line)).join("")
 }
 
@@ -39,6 +44,28 @@ fn describe_totals(counted: Tally) -> Text {
   prove counts == totals
   trace_count = counted.trace_count.with_noun("trace", "traces")
   "{trace_count} in {counted.crashes.size.with_noun("crash", "crashes")} ({counts})"
+}
+
+fn describe_table(all: [Release], crashes: [Crash]) -> List<Text> {
+  var lines: List<Text> = ["", "By release:"]
+  lines + table_rows(all.size, crashes).map(row => describe_total(all, row.key, row.value))
+}
+
+fn table_rows(release_count: Size, crashes: [Crash]) -> List<MapEntry<Candidates, Total>> {
+  totals.by_candidates(release_count, crashes)
+    .entry_list()
+    .sorted_by(row => (Int(row.key.certainty), row.key.releases[..]))
+}
+
+fn describe_total(all: [Release], candidates: Candidates, total: Total) -> Text {
+  label: Text = match candidates.certainty {
+    :certain => names(all, candidates.releases)
+    :ambiguous => "ambiguous ({names(all, candidates.releases)})"
+    :unmatched => "no release"
+  }
+
+  trace_count = total.traces.with_noun("trace", "traces")
+  "  {label}: {trace_count} in {total.crashes.with_noun("crash", "crashes")}"
 }
 
 fn describe_crashes(all: [Release], crashes: [Crash]) -> List<Text> {

@@ -65,3 +65,4 @@ expect_refusal days "access is denied"
 
 "$PROGRAM" --help > out
 expect_text out usage
+expect_text out --by-release
