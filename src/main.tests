@@ -458,19 +458,26 @@ test "two bugs in a generated parser are two crashes" with scenarios {
   expect_report("a.log v1", files, report)
 }
 
-// main.share crashes on line 9 of v1 and line 11 of v2, and main.first on lines 13 and 15.
-fn expect_bill_report(command: Str, logs: [(Str, Str)], report: Str) {
+// main.share crashes on line 9 of v1, 11 of v2 and 19 of v3, and main.first on lines 13, 15 and 23.
+fn with_bill(scene: fn()) {
   source = "package main\n\nfunc main() \{\n\tshare(nil)\n\tfirst(nil)\n}\n\n"
     + "func share(p []int) int \{\n\treturn 100 / len(p)\n}\n\n"
     + "func first(p []int) int \{\n\treturn p[0]\n}\n"
 
   later = source.replace("func share", "// share is each one's part\n// of the bill.\nfunc share")
+  latest = later.replace("// share", "{"\n".repeat(8)}// share")
   scenarios.run(main, autostart: false, () => {
-    for (release, text) in [("v1", source), ("v2", later)] {
+    for (release, text) in [("v1", source), ("v2", later), ("v3", latest)] {
       write_file("{release}/go.mod", "{go_mod}\ngo 1.23\n")
       write_file("{release}/main.go", text)
     }
 
+    scene()
+  })
+}
+
+fn expect_bill_report(command: Str, logs: [(Str, Str)], report: Str) {
+  with_bill(() => {
     for (path, log) in logs { write_file(path, "{log}\n") }
     expect run_command("{command} v1 v2") == CommandResult { stdout: "{report}\n" }
   })
@@ -825,6 +832,299 @@ test "the table's counts have commas" with scenarios {
   with_shop(() => {
     input = List.filled_by(1200, at => crash_at(9 + at)).join("")
     rows = "  v1: 0 traces in 0 crashes\n  no release: 1,200 traces in 1,200 crashes"
+    expect_table("- v1", input, rows)
+  })
+}
+
+fn share_at(line: Int) -> Text {
+  stack = log_of(["main.share /b/shop/main.go:{line}", "main.main /b/shop/main.go:4"])
+  "panic: runtime error: integer divide by zero\n\n{stack}"
+}
+
+fn first_at(line: Int) -> Text {
+  stack = log_of(["main.first /b/shop/main.go:{line}", "main.main /b/shop/main.go:5"])
+  "panic: runtime error: index out of range [0] with length 0\n\n{stack}"
+}
+
+test "each release's totals, and the crashes that only it has" with scenarios {
+  with_bill(() => {
+    write_file("a.log", share_at(9) + share_at(11) + first_at(15) + share_at(11) + share_at(40))
+    stdout = """
+      5 traces in 3 crashes (4 certain, 0 ambiguous, 1 unmatched)
+
+      By release:
+        v1: 1 trace in 1 crash
+        v2: 3 traces in 2 crashes
+          only here: Crash 2
+        v3: 0 traces in 0 crashes
+        no release: 1 trace in 1 crash
+
+      Crash 1: 3 traces (3 certain, 0 ambiguous, 0 unmatched)
+        in main.share
+        at return 100 / len(p)
+        possible releases: v1, v2
+        1 certain: v1
+          a.log:4: main.go:9: panic: runtime error: integer divide by zero
+            not v2: main.share at main.go:9: that line isn't code of any function
+            not v3: main.share at main.go:9: that line isn't code of any function
+        2 certain: v2
+          a.log:11: main.go:11: panic: runtime error: integer divide by zero
+            not v1: main.share at main.go:11: that line isn't code of any function
+            not v3: main.share at main.go:11: that line isn't code of any function
+          and 1 more
+
+      Crash 2: 1 trace (1 certain, 0 ambiguous, 0 unmatched)
+        in main.first
+        at return p[0]
+        possible releases: v2
+        1 certain: v2
+          a.log:18: main.go:15: panic: runtime error: index out of range [0] with length 0
+            not v1: main.first at main.go:15: that line isn't code of any function
+            not v3: main.first at main.go:15: that line isn't code of any function
+
+      Crash 3: 1 trace (0 certain, 0 ambiguous, 1 unmatched)
+        in main.share
+        at a line with no source to go by
+        possible releases: none
+        1 unmatched: none
+          a.log:32: main.go:40: panic: runtime error: integer divide by zero
+            not v1: main.share at main.go:40: that line isn't code of any function
+            not v2: main.share at main.go:40: that line isn't code of any function
+            not v3: main.share at main.go:40: that line isn't code of any function
+
+      """
+
+    expect run_command("--by-release a.log v1 v2 v3") == CommandResult { stdout }
+  })
+}
+
+test "the table's releases are in the order given" with scenarios {
+  with_bill(() => {
+    write_file("a.log", first_at(13) + share_at(9) + share_at(19) + first_at(23) + share_at(19))
+    stdout = """
+      5 traces in 2 crashes (5 certain, 0 ambiguous, 0 unmatched)
+
+      By release:
+        v3: 3 traces in 2 crashes
+        v1: 2 traces in 2 crashes
+        v2: 0 traces in 0 crashes
+
+      Crash 1: 3 traces (3 certain, 0 ambiguous, 0 unmatched)
+        in main.share
+        at return 100 / len(p)
+        possible releases: v3, v1
+        2 certain: v3
+          a.log:18: main.go:19: panic: runtime error: integer divide by zero
+            not v1: main.share at main.go:19: that line isn't code of any function
+            not v2: main.share at main.go:19: that line isn't code of any function
+          and 1 more
+        1 certain: v1
+          a.log:11: main.go:9: panic: runtime error: integer divide by zero
+            not v3: main.share at main.go:9: that line isn't code of any function
+            not v2: main.share at main.go:9: that line isn't code of any function
+
+      Crash 2: 2 traces (2 certain, 0 ambiguous, 0 unmatched)
+        in main.first
+        at return p[0]
+        possible releases: v3, v1
+        1 certain: v3
+          a.log:25: main.go:23: panic: runtime error: index out of range [0] with length 0
+            not v1: main.first at main.go:23: that line isn't code of any function
+            not v2: main.first at main.go:23: that line isn't code of any function
+        1 certain: v1
+          a.log:4: main.go:13: panic: runtime error: index out of range [0] with length 0
+            not v3: main.first at main.go:13: that line isn't code of any function
+            not v2: main.first at main.go:13: that line isn't code of any function
+
+      """
+
+    expect run_command("a.log v3/ v1 v2 --by-release") == CommandResult { stdout }
+  })
+}
+
+test "a release's own crashes go by their numbers in the report" with scenarios {
+  with_bill(() => {
+    input = share_at(11)
+      + share_at(40)
+      + first_at(15).repeat(2)
+      + share_at(40)
+      + first_at(50)
+      + share_at(40)
+    stdout = """
+      7 traces in 4 crashes (3 certain, 0 ambiguous, 4 unmatched)
+
+      By release:
+        v1: 0 traces in 0 crashes
+        v2: 3 traces in 2 crashes
+          only here: Crash 2, Crash 3
+        no release: 4 traces in 2 crashes
+
+      Crash 1: 3 traces (0 certain, 0 ambiguous, 3 unmatched)
+        in main.share
+        at a line with no source to go by
+        possible releases: none
+        3 unmatched: none
+          -:11: main.go:40: panic: runtime error: integer divide by zero
+            not v1: main.share at main.go:40: that line isn't code of any function
+            not v2: main.share at main.go:40: that line isn't code of any function
+          and 2 more
+
+      Crash 2: 2 traces (2 certain, 0 ambiguous, 0 unmatched)
+        in main.first
+        at return p[0]
+        possible releases: v2
+        2 certain: v2
+          -:18: main.go:15: panic: runtime error: index out of range [0] with length 0
+            not v1: main.first at main.go:15: that line isn't code of any function
+          and 1 more
+
+      Crash 3: 1 trace (1 certain, 0 ambiguous, 0 unmatched)
+        in main.share
+        at return 100 / len(p)
+        possible releases: v2
+        1 certain: v2
+          -:4: main.go:11: panic: runtime error: integer divide by zero
+            not v1: main.share at main.go:11: that line isn't code of any function
+
+      Crash 4: 1 trace (0 certain, 0 ambiguous, 1 unmatched)
+        in main.first
+        at a line with no source to go by
+        possible releases: none
+        1 unmatched: none
+          -:39: main.go:50: panic: runtime error: index out of range [0] with length 0
+            not v1: main.first at main.go:50: that line isn't code of any function
+            not v2: main.first at main.go:50: that line isn't code of any function
+
+      """
+
+    expect run_command("--by-release - v1 v2", input: input) == CommandResult { stdout }
+  })
+}
+
+test "a table for a folder of wrapped logs, with --every-trace" with scenarios {
+  with_bill(() => {
+    var mixed = ""
+    for at, line in first_at(15).lines() {
+      mixed += "web-1  | {line}\nweb-2  | {share_at(9).lines()[at]}\n"
+    }
+
+    write_file("logs/a.log", mixed)
+    stack = json.quote(first_at(15))
+    write_file("logs/b.log", "\{\"level\":\"ERROR\",\"msg\":\"recovered\",\"stack\":{stack}}\n")
+    stdout = """
+      3 traces in 2 crashes (3 certain, 0 ambiguous, 0 unmatched)
+
+      By release:
+        v1: 1 trace in 1 crash
+          only here: Crash 2
+        v2: 2 traces in 1 crash
+          only here: Crash 1
+
+      Crash 1: 2 traces (2 certain, 0 ambiguous, 0 unmatched)
+        in main.first
+        at return p[0]
+        possible releases: v2
+        2 certain: v2
+          logs/a.log:7: main.go:15: panic: runtime error: index out of range [0] with length 0
+            not v1: main.first at main.go:15: that line isn't code of any function
+          logs/b.log:1: main.go:15: panic: runtime error: index out of range [0] with length 0
+            not v1: main.first at main.go:15: that line isn't code of any function
+
+      Crash 2: 1 trace (1 certain, 0 ambiguous, 0 unmatched)
+        in main.share
+        at return 100 / len(p)
+        possible releases: v1
+        1 certain: v1
+          logs/a.log:8: main.go:9: panic: runtime error: integer divide by zero
+            not v2: main.share at main.go:9: that line isn't code of any function
+
+      """
+
+    expect run_command("--by-release --every-trace logs v1 v2") == CommandResult { stdout }
+  })
+}
+
+test "a table with no traces" with scenarios {
+  with_bill(() => {
+    write_file("a.log", "listening on :8080\n")
+    stderr = "crash-release: warning: a.log has no trace\n"
+    stdout = """
+      0 traces in 0 crashes (0 certain, 0 ambiguous, 0 unmatched)
+
+      By release:
+        v1: 0 traces in 0 crashes
+        v2: 0 traces in 0 crashes
+
+      """
+
+    expect run_command("--by-release a.log v1 v2") == CommandResult { stdout, stderr }
+  })
+}
+
+test "a table of one release, with --module" with scenarios {
+  with_bill(() => {
+    main_host().edit_disk((edit disk) => { _ = disk.files.swap_remove("v1/go.mod") })
+    write_file("a.log", share_at(9) + share_at(11))
+    stdout = """
+      2 traces in 2 crashes (1 certain, 0 ambiguous, 1 unmatched)
+
+      By release:
+        v1: 1 trace in 1 crash
+          only here: Crash 1
+        no release: 1 trace in 1 crash
+
+      Crash 1: 1 trace (1 certain, 0 ambiguous, 0 unmatched)
+        in main.share
+        at return 100 / len(p)
+        possible releases: v1
+        1 certain: v1
+          a.log:4: main.go:9: panic: runtime error: integer divide by zero
+
+      Crash 2: 1 trace (0 certain, 0 ambiguous, 1 unmatched)
+        in main.share
+        at a line with no source to go by
+        possible releases: none
+        1 unmatched: none
+          a.log:11: main.go:11: panic: runtime error: integer divide by zero
+            not v1: main.share at main.go:11: that line isn't code of any function
+
+      """
+
+    expect run_command("--by-release --module a.io/shop a.log v1") == CommandResult { stdout }
+  })
+}
+
+test "a crash isn't only here if one of its traces may be another release's" with scenarios {
+  with_shop(() => {
+    // The statement is on line 3 in v1 and v2, but only v1 has this caller.
+    write_file("v1/till.go", "package shop\nfunc Till() \{ Pay(nil) }\n")
+    certain = log_of(["a.io/shop.Pay /b/pay.go:3", "a.io/shop.Till /b/till.go:2"])
+    rows = "  v1: 1 trace in 1 crash\n    only here: Crash 1\n  v2: 0 traces in 0 crashes"
+    expect_table("- v1 v2", certain, rows)
+
+    doubtful = """
+        v1: 1 trace in 1 crash
+        v2: 0 traces in 0 crashes
+        ambiguous (v1, v2): 1 trace in 1 crash
+      """
+
+    expect_table("- v1 v2", "{certain}{crash_at(3)}", doubtful)
+  })
+}
+
+test "it still is if its other traces fit just that release, or none" with scenarios {
+  with_shop(() => {
+    // The crash is in assembly, so it has no statement, and only its caller is evidence.
+    (sum, caller) = ("a.io/shop.Sum /b/sum.s:5", "a.io/shop.Till /b/till.go")
+    write_file("v1/till.go", "package shop\nfunc Till() \{ Sum() }\nfunc Sum()\n")
+    input = log_of([sum, "{caller}:2"]) + log_of([sum]) + log_of([sum, "{caller}:9"])
+    rows = """
+        v1: 1 trace in 1 crash
+          only here: Crash 1
+        ambiguous (v1): 1 trace in 1 crash
+        no release: 1 trace in 1 crash
+      """
+
     expect_table("- v1", input, rows)
   })
 }

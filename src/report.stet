@@ -48,7 +48,9 @@ fn describe_totals(counted: Tally) -> Text {
 
 fn describe_table(all: [Release], crashes: [Crash]) -> List<Text> {
   var lines: List<Text> = ["", "By release:"]
-  lines + table_rows(all.size, crashes).map(row => describe_total(all, row.key, row.value))
+  lines + table_rows(all.size, crashes).flat_map(row => {
+    [describe_total(all, row.key, row.value)] + describe_only_here(row.key, crashes)
+  })
 }
 
 fn table_rows(release_count: Size, crashes: [Crash]) -> List<MapEntry<Candidates, Total>> {
@@ -66,6 +68,14 @@ fn describe_total(all: [Release], candidates: Candidates, total: Total) -> Text 
 
   trace_count = total.traces.with_noun("trace", "traces")
   "  {label}: {trace_count} in {total.crashes.with_noun("crash", "crashes")}"
+}
+
+fn describe_only_here(candidates: Candidates, crashes: [Crash]) -> List<Text> {
+  if candidates.certainty is not :certain { return [] }
+
+  numbers = totals.only_in(candidates.releases[0], crashes)
+  if numbers.is_empty() { return [] }
+  ["    only here: {numbers.map(number => "Crash {number}").join(", ")}"]
 }
 
 fn describe_crashes(all: [Release], crashes: [Crash]) -> List<Text> {
