@@ -236,9 +236,12 @@ test "the whole report matches a plain model" (
       write_file("logs/{at}", log)
     }
 
-    result = run_command("{if lists_every_trace { "--every-trace " } else { "" }}logs v0 v1 v2")
-    expect result.exit_code == 0
-    expect result.stdout == model.report(apps, traces, lists_every_trace)
+    command = "{if lists_every_trace { "--every-trace " } else { "" }}logs v0 v1 v2"
+    for has_table in [false, true] {
+      result = run_command("{if has_table { "--by-release " } else { "" }}{command}")
+      expect result.exit_code == 0
+      expect result.stdout == model.report(apps, traces, lists_every_trace, has_table)
+    }
   })
 }
 

@@ -139,10 +139,11 @@ fn names(releases: [Int]) -> Text {
 }
 
 // The releases are named v0, v1 and so on. The traces are in the order that they begin.
-pub fn report(apps: [App], traces: [Trace], lists_every_trace: Bool) -> Text {
+pub fn report(apps: [App], traces: [Trace], lists_every_trace: Bool, has_table: Bool) -> Text {
   crashes = traces.group_by(trace => crash_key(apps, trace)).values().sorted_by(own => -own.size)
   var text = "{traces.size.with_noun("trace")} in {crashes.size.with_noun("crash", "crashes")}"
   text += " ({totals(apps, traces)})\n"
+  if has_table { text += release_table(apps, traces, crashes) }
   for at, own in crashes {
     text += "\nCrash {at + 1}: {own.size.with_noun("trace")} ({totals(apps, own)})\n"
     text += "  in a.io/shop.{own[0].frames[0].function.name}\n"
@@ -164,6 +165,35 @@ pub fn report(apps: [App], traces: [Trace], lists_every_trace: Bool) -> Text {
   }
 
   text
+}
+
+fn release_table(apps: [App], traces: [Trace], crashes: [List<Trace>]) -> Text {
+  var text = "\nBy release:\n"
+  for app in 0..apps.size {
+    text += "  v{app}: {amount(apps, traces.filter(trace => fitting(apps, trace) == [app]))}\n"
+    var own = List<Text>()
+    for at, crash in crashes {
+      if Set.of(crash.flat_map(trace => fitting(apps, trace))).keys() == [app] {
+        own.push("Crash {at + 1}")
+      }
+    }
+
+    if not own.is_empty() { text += "    only here: {own.join(", ")}\n" }
+  }
+
+  rows = traces.group_by(trace => fitting(apps, trace))
+  for releases in rows.keys().sorted().filter(key => key.size > 1) {
+    text += "  ambiguous ({names(releases)}): {amount(apps, rows[releases])}\n"
+  }
+
+  unmatched = traces.filter(trace => fitting(apps, trace).is_empty())
+  if not unmatched.is_empty() { text += "  no release: {amount(apps, unmatched)}\n" }
+  text
+}
+
+fn amount(apps: [App], traces: [Trace]) -> Text {
+  crash_count = Set.of(traces.map(trace => crash_key(apps, trace))).size
+  "{traces.size.with_noun("trace")} in {crash_count.with_noun("crash", "crashes")}"
 }
 
 fn describe(apps: [App], trace: Trace) -> Text {

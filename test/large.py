@@ -1,7 +1,8 @@
 #!/usr/bin/env python3
 # Gives $PROGRAM 100,000 traces from five releases of 100,000 lines, and checks every count.
 # Then it does so again with them all indented, under thousands of messages that have no stack, and
-# with them wrapped in each way, from 10,000 sources whose lines are mixed.
+# with them wrapped in each way, from 10,000 sources whose lines are mixed. Last, it asks for
+# the table by release.
 import collections
 import itertools
 import json
@@ -88,3 +89,7 @@ for log in ["log", "indented", "wrapped"]:
     assert report.startswith(heading), report[:999]
     rows = collections.Counter(re.findall(r"^  \d.*$", report, re.M))
     assert rows == {f"  200 certain: {release}": file_count for release in releases}, rows
+
+with_table = subprocess.check_output([os.environ["PROGRAM"], "--by-release", log, *releases], text=True)
+table = "".join(f"  {release}: 20,000 traces in 100 crashes\n" for release in releases)
+assert with_table == report.replace("\n", f"\n\nBy release:\n{table}", 1), with_table[:999]
