@@ -15,6 +15,11 @@ pub fn render(all: [Release], counted: Tally, is_by_release: Bool) -> Text {
   spec wanted = [describe_totals(counted)] + inserted + describe_crashes(all, ranked(counted))
   claim result == wanted.map(line => printable(line)).join("")
 
+  // The table's traces add up to the number in the first line.
+  claim if is_by_release {
+    table_rows(all.size, ranked(counted)).sum(row => row.value.traces) == counted.trace_count
+  }
+
   crashes = ranked(counted)
   var lines: List<Text> = [describe_totals(counted)]
   if is_by_release { lines += describe_table(all, crashes) }
@@ -47,6 +52,12 @@ fn describe_totals(counted: Tally) -> Text {
 }
 
 fn describe_table(all: [Release], crashes: [Crash]) -> List<Text> {
+  // Each row is printed once, with its own total.
+  claim result[..2] == ["", "By release:"]
+  claim result[2..] == table_rows(all.size, crashes).flat_map(row => {
+    [describe_total(all, row.key, row.value)] + describe_only_here(row.key, crashes)
+  })
+
   var lines: List<Text> = ["", "By release:"]
   lines + table_rows(all.size, crashes).flat_map(row => {
     [describe_total(all, row.key, row.value)] + describe_only_here(row.key, crashes)
@@ -54,12 +65,26 @@ fn describe_table(all: [Release], crashes: [Crash]) -> List<Text> {
 }
 
 fn table_rows(release_count: Size, crashes: [Crash]) -> List<MapEntry<Candidates, Total>> {
+  claim is_permutation(result, totals.by_candidates(release_count, crashes).entry_list())
+  claim result.sum(row => row.value.traces) == crashes.sum(crash => tally.traces_in(crash))
+
   totals.by_candidates(release_count, crashes)
     .entry_list()
     .sorted_by(row => (Int(row.key.certainty), row.key.releases[..]))
 }
 
 fn describe_total(all: [Release], candidates: Candidates, total: Total) -> Text {
+  // Only traces that are certain are printed under a release's bare name.
+  spec listed = names(all, candidates.releases)
+  spec counts = with_noun(total.traces, "trace", "traces")
+    + " in "
+    + with_noun(total.crashes, "crash", "crashes")
+  claim match candidates.certainty {
+    :certain => result == "  {listed}: " + counts
+    :ambiguous => result == "  ambiguous ({listed}): " + counts
+    :unmatched => result == "  no release: " + counts
+  }
+
   label: Text = match candidates.certainty {
     :certain => names(all, candidates.releases)
     :ambiguous => "ambiguous ({names(all, candidates.releases)})"
@@ -71,6 +96,16 @@ fn describe_total(all: [Release], candidates: Candidates, total: Total) -> Text 
 }
 
 fn describe_only_here(candidates: Candidates, crashes: [Crash]) -> List<Text> {
+  claim if candidates.certainty is not :certain { result.is_empty() }
+  claim if candidates.certainty is :certain and candidates.releases is [release] {
+    listed = totals.only_in(release, crashes).map(number => "Crash {number}")
+    if listed.is_empty() {
+      result.is_empty()
+    } else {
+      result == ["    only here: {listed.join(", ")}"]
+    }
+  }
+
   if candidates.certainty is not :certain { return [] }
 
   numbers = totals.only_in(candidates.releases[0], crashes)
@@ -243,5 +278,12 @@ spec fn word_for(certainty: Certainty) -> Str {
     :certain => "certain"
     :ambiguous => "ambiguous"
     :unmatched => "unmatched"
+  }
+}
+
+// Nobody is told that a release brought a crash for which the report lists another.
+pub proof fn only_here_has_no_other_release(release: Size, crashes: [Crash], other: Size) {
+  claim every number in totals.only_in(release, crashes) {
+    possible_releases(crashes[number - 1]).has(other) == (other == release)
   }
 }

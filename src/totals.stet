@@ -7,23 +7,80 @@ pub data Total { traces: Int = 0, crashes: Int = 0 }
 // Returns a total for each release, and for any other candidates that a trace has. So an ambiguous
 // trace is counted once, and not for any one of the releases that fit it.
 pub fn by_candidates(release_count: Size, crashes: [Crash]) -> Map<Candidates, Total> {
-  var totals = Map<Candidates, Total>()
-  for release in 0..release_count { totals[certainly(release)] = Total {} }
+  // No trace is lost or counted twice.
+  claim result.values().sum(total => total.traces) == crashes.sum(crash => tally.traces_in(crash))
 
-  for crash in crashes {
-    for candidates, row in crash.rows {
-      edit total = totals.get_or_insert(candidates, Total {})
-      total.traces += row.count
-      total.crashes += 1
+  // Each total is of just the traces that have those candidates, and of the crashes that they're
+  // in.
+  claim every candidates: Candidates {
+    (result.get(candidates)?.traces else 0) == crashes.sum(crash => traces_of(crash, candidates))
+      and (result.get(candidates)?.crashes else 0)
+        == crashes.count(crash => crash.rows.has(candidates))
+  }
+
+  // Every release has a total, and nothing else has an empty one.
+  claim every release in 0..release_count { result.has(certainly(release)) }
+  claim every candidates, total in result { candidates.certainty is :certain or total.traces > 0 }
+
+  var totals = Map<Candidates, Total>()
+  for release in 0..release_count {
+    invariant every done in 0..release { totals.has(certainly(done)) }
+    invariant every candidates, total in totals {
+      candidates.certainty is :certain and total == Total {}
     }
+
+    invariant totals.values().sum(total => total.traces) == 0
+
+    totals[certainly(release)] = Total {}
+  }
+
+  for at, crash in crashes {
+    invariant totals.values().sum(total => total.traces)
+      == crashes[..at].sum(done => tally.traces_in(done))
+    invariant every candidates: Candidates {
+      (totals.get(candidates)?.traces else 0)
+          == crashes[..at].sum(done => traces_of(done, candidates))
+        and (totals.get(candidates)?.crashes else 0)
+          == crashes[..at].count(done => done.rows.has(candidates))
+    }
+
+    invariant every release in 0..release_count { totals.has(certainly(release)) }
+
+    add_crash(edit totals, crash)
   }
 
   totals
 }
 
+fn add_crash(edit totals: Map<Candidates, Total>, crash: Crash) {
+  claim totals.values().sum(total => total.traces)
+    == (old totals).values().sum(total => total.traces) + tally.traces_in(crash)
+  claim every candidates: Candidates {
+    (had, has) = ((old totals).get(candidates), totals.get(candidates))
+    (has?.traces else 0) == (had?.traces else 0) + traces_of(crash, candidates)
+      and (has?.crashes else 0) == (had?.crashes else 0) + Int(crash.rows.has(candidates))
+      and (has is not none) == (had is not none or crash.rows.has(candidates))
+  }
+
+  for candidates, row in crash.rows {
+    edit total = totals.get_or_insert(candidates, Total {})
+    total.traces += row.count
+    total.crashes += 1
+  }
+}
+
 // Returns the numbers of the crashes that are known to have happened in this release, and can't
 // have happened in another. The first crash is number 1.
 pub fn only_in(release: Size, crashes: [Crash]) -> List<Int> {
+  claim result.strictly_sorted((a, b) => a < b)
+  claim every number in result { 1 <= number <= crashes.size }
+  claim every at, crash in crashes {
+    result.has(at + 1)
+      == (crash.rows.has(certainly(release)) and every candidates, _ in crash.rows {
+        candidates.releases.all(possible => possible == release)
+      })
+  }
+
   own = certainly(release)
   var numbers = List<Int>()
   for at, crash in crashes {
@@ -38,5 +95,11 @@ fn may_be_elsewhere(crash: Crash, release: Size) -> Bool {
 }
 
 fn certainly(release: Size) -> Candidates {
+  claim result.certainty is :certain and result.releases == [release]
+
   Candidates { certainty: :certain, releases: [release] }
+}
+
+spec fn traces_of(crash: Crash, candidates: Candidates) -> Int {
+  crash.rows.get(candidates)?.count else 0
 }
