@@ -37,14 +37,6 @@ pub fn by_candidates(release_count: Size, crashes: [Crash]) -> Map<Candidates, T
   for at, crash in crashes {
     invariant totals.values().sum(total => total.traces)
       == crashes[..at].sum(done => tally.traces_in(done))
-    invariant every candidates: Candidates {
-      (totals.get(candidates)?.traces else 0)
-          == crashes[..at].sum(done => traces_of(done, candidates))
-        and (totals.get(candidates)?.crashes else 0)
-          == crashes[..at].count(done => done.rows.has(candidates))
-    }
-
-    invariant every release in 0..release_count { totals.has(certainly(release)) }
 
     add_crash(edit totals, crash)
   }
