@@ -1131,3 +1131,19 @@ test "it still is if its other traces fit just that release, or none" with scena
     expect_table("- v1", input, rows)
   })
 }
+
+test "a trace that may be either of two statements has no say in their own crashes" with scenarios {
+  with_shop(() => {
+    write_file("v3/pay.go", "package shop\n{pay.replace("[0]", "[1]")}")
+    write_file("v1/till.go", "package shop\nfunc Till() \{ Pay(nil) }\n")
+    certain = log_of(["a.io/shop.Pay /b/pay.go:3", "a.io/shop.Till /b/till.go:2"])
+    rows = """
+        v1: 1 trace in 1 crash
+          only here: Crash 1
+        v3: 0 traces in 0 crashes
+        ambiguous (v1, v3): 1 trace in 1 crash
+      """
+
+    expect_table("- v1 v3", "{certain}{crash_at(3)}", rows)
+  })
+}
