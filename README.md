@@ -38,6 +38,21 @@ was nothing to check, and **unmatched** if all are ruled out. Each kind shows it
 `--every-trace` shows them all. "Ambiguous" is about the release: a trace that may be either of two
 statements has a group of its own. `--module PATH` gives the module path of a release that has no go.mod.
 
+`--by-release` puts a table after the report's first line, and changes nothing else:
+
+    By release:
+      v1.0: 1 trace in 1 crash
+        only here: Crash 2
+      v1.1: 0 traces in 0 crashes
+      v1.2: 2 traces in 1 crash
+      ambiguous (v1.0, v1.1): 1 trace in 1 crash
+
+Each release has a line, in the order given, with the traces that are certain to be its own and the
+number of crashes that they're in. "only here" lists those crashes that have no other possible
+release. Ambiguous traces are counted apart, under the releases that fit them, so **read those lines
+too before you clear a release:** v1.1 may have crashed here. Any unmatched traces are on a last
+line, "no release". The traces add up to the number in the first line.
+
 It exits with 0 after a report, with 2 for input that it can't use, and with 3 if output was lost.
 NOTES.md has the finer rules.
 
@@ -108,6 +123,8 @@ source of the host, the program that uses the app, isn't given.
 - A crash in the app's assembly, or in a grammar or template that a //line directive names, has no
   statement to go by. It's grouped by its function, file name and line, so it splits when its line
   moves. That frame rules nothing out, and never makes a trace certain.
+- "only here" goes by these groups, and by the logs that were given. Another release may have the same
+  bug with no trace of it, or with its traces in another group, such as one that lists two statements.
 
 **Counting**
 - Indented lines under "panic:" are its message if the next text that isn't indented is a stack that
@@ -166,6 +183,12 @@ gave for each file. They cover runs that don't panic.
   printed as the tally has them. Every crash and row is printed once, and each trace that's shown
   comes with the frame that rules out each other release. Replacing control characters is only
   proved to leave a line of plain ASCII as it is.
+- `--by-release` adds its table and the blank line, and changes no other line that's printed from the
+  tally. The table's traces add up to the number in the first line. Every release has a line, and only
+  certain traces are counted under a release's name. Each line counts just the traces that have its
+  certainty and releases, and the crashes that they're in.
+- A crash is "only here" exactly when it has a trace that's certain for that release, and no other
+  possible release. It has its number in the report, and the lowest comes first.
 - Given a valid command line, it exits with 0 only if it has printed that whole report.
 
 ## What's only tested
@@ -190,9 +213,10 @@ gave for each file. They cover runs that don't panic.
 - Which other calls rule a release out, such as those through a variable or into another module.
 - Recognizing a repeated statement after the code around it was edited. That's a guess, which can be
   wrong (see Limits).
-- The rest of the report's wording, such as the statement and the message that are shown. A test
-  compares the whole report with that of a plain model, src/model.tests, on generated releases and
-  logs.
+- The rest of the report's wording, such as the statement and the message that are shown, and the
+  order of the table's lines. So is that the table is the same with `--every-trace`, and that
+  `--by-release` doesn't affect the tally. A test compares the whole report with that of a plain
+  model, src/model.tests, on generated releases and logs.
 - Size. test/large.py has 100,000 traces and five releases of 100,000 lines, which take about 3
   seconds and about 80 MB, or 4 seconds and 125 MB if they're wrapped and from 10,000 sources. Each
   source takes about 1 KB, and holds its last trace until the log ends. Lines are held too while it
