@@ -123,4 +123,4 @@ The table of `--by-release`
   possible releases, even a set of one. Those come after the releases, in the order of a crash's rows.
 - A crash is counted on each line that has one of its traces, so the crashes needn't add up.
 - A crash is "only here" if it has a trace that's certain for that release, and none that fits
-  another. Its unmatched traces make no difference, and nor does another crash that lists its statement.
+  another. Its unmatched traces make no difference.

@@ -10,8 +10,7 @@ pub fn by_candidates(release_count: Size, crashes: [Crash]) -> Map<Candidates, T
   // No trace is lost or counted twice.
   claim result.values().sum(total => total.traces) == crashes.sum(crash => tally.traces_in(crash))
 
-  // Each total is of just the traces that have those candidates, and of the crashes that they're
-  // in.
+  // Each total counts just the traces that have its candidates, and the crashes that they're in.
   claim every candidates: Candidates {
     (result.get(candidates)?.traces else 0) == crashes.sum(crash => traces_of(crash, candidates))
       and (result.get(candidates)?.crashes else 0)
