@@ -138,34 +138,37 @@ source of the host, the program that uses the app, isn't given.
 
 ## What's proved
 The proofs start from the frames that were parsed from a log, and from the index that Go's parser
-gave for each file. They cover runs that don't panic.
+gave for each file. They cover runs that don't panic. Two things that they rely on are only tested:
+- That each trace that's found is a real one.
+- Which of the app's files a frame is in, if any, for a closure or a frame in package main or the
+  module's top package. One that's placed wrongly can rule out the true release, or change the group.
 
 **Ruling a release out**
-- A release is listed for a trace exactly when the check of each frame finds no contradiction, for
-  one of the folders that the app may have been built in. Every other release comes with a frame
-  that the check does find to contradict it. The rules below are for one such folder.
-- Each reason is true of the release's index. It has no file of that name, or the line has no code,
-  or the line is in the function that's named and not in the frame's. Or else none of the function's
-  calls on that line names the next frame, or goes through a variable that the index says could
-  hold it.
-- A missing file, a line with no code, or a line with only functions of other names always rules the
-  release out, if the frame's path ends in that file's and the index can speak for it. That leaves
-  out a frame that a signal stopped, a linked function, and a line where generic code names a value.
-  A closure's name isn't checked if it has `[...]` in it, or if the closure is in a range loop.
-- So does a caller's line that has no call, or only calls other names of the app's that aren't
-  variables. That leaves out calls that the compiler adds, a generic function's wrapper, and deferred
-  calls after a recover.
+- A release is listed for a trace exactly when no frame is found to contradict it, for at least one
+  of the folders that the app may have been built in. Every other release comes with a frame that
+  contradicts it. The rules below are for one such folder.
+- Each reason is true of the release's index. The file is missing, or the line has no code, or it's
+  in another function, which is named. Or no call on the line names the next frame, or goes through a
+  variable that the index says could hold it.
+- Once a frame is placed in a file that the index covers, it rules out each release where that file
+  is missing, or the line has no code or is in a function of another name. A closure or a frame of
+  package main isn't placed if no release has its file. The rule leaves out a frame that a signal
+  stopped, a linked function, and a line where generic code names a value. A closure's name isn't
+  checked if it has `[...]` in it, or if the closure is in a range loop.
+- Such a frame also rules a release out if it called the next frame, but its line has no call, or
+  only calls the app's functions and unexported methods of other names. That leaves out a name that
+  may be a variable's, calls into Go's runtime or that the compiler adds, a generic function's
+  wrapper, and deferred calls after a recover.
 - A frame that's found to be outside the app, or in its assembly, grammars or templates, neither rules
   a release out nor counts as found in its source. A call across a gap in the trace rules nothing out.
-- A declared function of the app's is never found to be outside it, unless it's in package main, it's
-  in a Go file of the module's top package, or its file is `<autogenerated>` or a Go file that doesn't
-  go into a program.
+- A named function of the app's is never taken for someone else's. That leaves out package main, the
+  top package's Go files, `<autogenerated>`, and Go files that don't go into a program.
 - A trace is certain exactly when one release is left and one of the frames was found in its source.
   It's unmatched exactly when none is left.
 
 **Grouping**
-- The crash is at the app's innermost frame below any panic, if it has one. A trace's group depends
-  only on what that frame points to in its possible releases.
+- The crash is at the innermost frame below any panic that's found to be the app's, if there is one.
+  A trace's group depends only on what that frame points to in its possible releases.
 - Traces that point to one statement in all their possible releases are one group, on whatever line
   and in whatever file of its folder each release has it. That's if no release has it twice in its
   function. A repeated statement is proved to stay the same only when nothing in its folder has
@@ -206,11 +209,11 @@ gave for each file. They cover runs that don't panic.
   not by a real container, journal or phone.
 - Finding the logs and the source files, passing over broken links, which lines are a message, where
   a trace or a race begins, which frames and gaps it has, and taking a function's name apart.
-- Which folders the app may have been built in, with or without `-trimpath`, and so which file a
-  closure or a frame in package main or the top package is in, or whether it's in the app's assembly
-  or templates. Which files the index can speak for, which functions are linked, which frames a
-  signal stopped, and whether an import goes by its folder's name.
-- Which other calls rule a release out, such as those through a variable or into another module.
+- Which folders the app may have been built in, with or without `-trimpath`, and whether a frame is
+  in its assembly or templates. Which files the index covers, which functions are linked, which
+  frames a signal stopped, and whether an import goes by its folder's name.
+- Which other calls rule a release out, such as those of an exported method, through a variable or
+  into another module.
 - Recognizing a repeated statement after the code around it was edited. That's a guess, which can be
   wrong (see Limits).
 - The rest of the report's wording, such as the statement and the message that are shown, and the
