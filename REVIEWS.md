@@ -99,3 +99,117 @@ README.md or NOTES.md names each of these, or implies it. Each was seen, and cou
 - **Lines that begin with a request's id and a bar take about 30 times their size in memory,** since
   each id is a source. A million lines such as `TIME 00000000000f423f | INFO | served /cart` (60 MB)
   took 1.8 GB. README.md says about 1 KB for each source.
+
+## 2027-01-09, of b2e1ffe
+
+The code is as it was for the review above, so that one's bugs are still open. The numbers go on
+from there.
+
+### What was tried
+- Real crashes from a host, a go.work workspace, GOPATH, nested modules and closures inside closures.
+  Panics that were logged, handled or passed on, and goroutines with labels.
+- 22,800 dumps of every goroutine in a busy app made of Go's own parser, printer, regexp and others,
+  built plainly, with PGO, with `-race` and for 386. The true release fitted every one.
+- 200 crashes from concurrent map writes, and 1,300 while other goroutines logged. All were right.
+- 10,000 logs in up to three random layers of prefixes, pieces and strings gave the right totals.
+  Another 10,000, with damaged bytes, caused no panic. Nor did Go's own test files, as a release.
+- 100 releases that each fit 200 different crashes took 3 s.
+
+### Bugs
+**3. A crash in the host's own main.go is blamed on a release that wasn't running.** v1 and v2 are
+`module a.io/shop`, with `func Total() int { return 1 }` in cart/cart.go. v1's main.go is
+`package main`, a blank line and `func main() { println("demo") }`. v2's has three lines of comment
+above that function. The host is `module b.io/host`. It uses v1, and has `panic(cart.Total())` on line
+6 of its own main.go. Built with `go build -trimpath .`, it prints:
+
+    panic: 1
+
+    goroutine 1 [running]:
+    main.main()
+    	b.io/host/main.go:6 +0x25
+
+- Right: ambiguous between v1 and v2, with no source to go by. The path names another module, and v1
+  is never ruled out (NOTES.md, rules 1 and 2). This isn't one of README.md's two limits on hosts.
+- Got: `1 certain: v2`, `at println("demo")`, and `not v1: main.main at main.go:6: that line isn't
+  code of any function`. The table says `v1: 0 traces`, and `only here: Crash 1` under v2.
+
+It's the same without `-trimpath`. That path doesn't show whose file it is, but README.md doesn't
+list that case among those that rule out the true release either.
+
+**4. Inside a closure, a statement with a one-line closure is taken for that closure's body.** So
+different crashes are one group, and one crash is two. v1's main.go is:
+
+    package main
+
+    import "slices"
+
+    var prices, weights []int
+
+    func main() {
+    	go func() {
+    		slices.MinFunc(prices, func(a, b int) int { return a - b })
+    	}()
+    	select {}
+    }
+
+v2 and v3 have two blank lines at the top. v2 has `slices.MaxFunc(weights,` in place of
+`slices.MinFunc(prices,`. v3 has v1's statement, with `return a - b` on a line of its own. Each panics
+on its empty list, and `return a - b` never runs.
+
+a. Give it v1 and v2, with a crash from each.
+
+- Right: 2 crashes, at the calls of MinFunc and MaxFunc, each "only here" (rule 6). It does give 2 if
+  those statements are in main itself.
+- Got: `2 traces in 1 crash`, `at return a - b`. So v2 seems to have brought nothing new.
+
+b. Give it v1 and v3, with a crash from each.
+
+- Right: 1 crash, since only spaces differ (rule 6, and "its text, without spaces or comments").
+- Got: 2 crashes, each "only here". v1's is `at return a - b`.
+
+**5. A call through another module's variable rules out the true release, if that module has no dot
+in its path and isn't in go.mod.** A go.work has `use ./v1` and `use ./common`. The second is
+`module common`, with `var Fail = log.Panicf`. v1 is `module shop`, and needs no `require`:
+
+    package main
+
+    import "common"
+
+    func main() {
+    	common.Fail("no till")
+    }
+
+v0 is the same, but imports "log" and calls `log.Panicf("no till")`. Crash v1, and give both releases.
+
+- Right: v1 fits (rule 1). The variable holds none of the app's functions, and the module isn't below
+  the app's, so neither limit applies. v1 does fit if the module is a.io/common, or if it's required.
+- Got: `1 certain: v0`, `only here` under v0, and `not v1: main.main at main.go:6: that line can't
+  call log.Panicf`. An app that's built in GOPATH and given with `--module shop` is ruled out too.
+
+**6. A crash in package main isn't checked if the app was built in a folder that's named as one of its
+nested modules or links.** v1 and v2 are `module a.io/shop`, with the cmd/till/main.go of bug 1. v2's
+has three blank lines at the top. Each keeps its build script as a module, in build/go.mod and
+build/tasks.go. Check each out into a folder named build, as a Dockerfile might, and run
+`go build ./cmd/till`. The frames' paths end in `/build/cmd/till/main.go:4` and `:7`.
+
+- Right: `2 traces in 1 crash (2 certain, ...)` (rule 6). No release has build/cmd/till/main.go. That
+  is the answer if the folder has another name, or with `-trimpath`.
+- Got: `2 traces in 2 crashes (0 certain, 2 ambiguous, ...)`, each `at a line with no source to go by`.
+  It's the same if it's built in a folder named shop, and has a link named shop to a script.
+
+### Gaps for the owner to decide
+NOTES.md names or implies all but the last of these. Each was seen, and could hurt a user.
+- **A bug in a handler of panics is hidden under the panic that it handled.** A deferred function
+  recovers from `panic("old")`, and then dies writing to a nil map. That's counted `at panic("old")`,
+  with the stacks that were only logged.
+- **Panics that are passed on are all one crash.** A worker recovers, and sends its value and
+  `debug.Stack()` to a goroutine that runs `panic(<-ch)`. A nil map and a bad index are then one crash,
+  `at panic(<-ch)`, though each message quotes its real stack.
+- **A function's deferred calls share one crash.** With `defer close(ch)` and `defer wg.Done()`, a
+  closed channel and a negative counter are one crash, shown at the function's signature.
+- **A panic that's logged and raised again counts twice,** as with `debug.PrintStack()` and `panic(r)`.
+- **A log that drops blank lines gains crashes under GOTRACEBACK=crash.** One `C.abort()`, while another
+  goroutine waits in a system call, is 2 traces in 2 crashes. The second is at that call.
+- **The app's own package named vendor isn't checked.** Go builds internal/vendor like any other. Two
+  different crashes in it are one group, at the statement that called it.
+- **An empty folder of logs gives `0 traces` with no warning,** though a log with no trace gets one.
