@@ -1147,3 +1147,36 @@ test "a trace that may be either of two statements has no say in their own crash
     expect_table("- v1 v3", "{certain}{crash_at(3)}", rows)
   })
 }
+
+test "a crash in the host's main.go isn't looked for in the app's" with scenarios {
+  cart = "package cart\n\nfunc Total() int \{ return 1 }\n"
+  demo = "package main\n\nfunc main() \{ println(\"demo\") }\n"
+  comment = "// This is a demo.\n// Real programs import\n// the cart package.\n"
+  report = """
+    1 trace in 1 crash (0 certain, 1 ambiguous, 0 unmatched)
+
+    By release:
+      v1: 0 traces in 0 crashes
+      v2: 0 traces in 0 crashes
+      ambiguous (v1, v2): 1 trace in 1 crash
+
+    Crash 1: 1 trace (0 certain, 1 ambiguous, 0 unmatched)
+      in main.main
+      at a line with no source to go by
+      possible releases: v1, v2
+      1 ambiguous: v1, v2
+        a.log:4: main.go:6: panic: 1
+    """
+
+  expect_report(
+    "--by-release a.log v1 v2",
+    [
+      ("v1/cart/cart.go", cart),
+      ("v2/cart/cart.go", cart),
+      ("v1/main.go", demo),
+      ("v2/main.go", demo.replace("func", "{comment}func")),
+      ("a.log", "panic: 1\n\n{log_of(["main.main b.io/host/main.go:6"])}"),
+    ],
+    report,
+  )
+}
