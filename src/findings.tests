@@ -241,3 +241,27 @@ test "so is a host's parser, though the app has a grammar of that name" {
   lines: List<Text> = ["main.parse calc.y:20", pay(3)]
   expect statements_in(source, lines) == ["run()"]
 }
+
+test "a host's package main says nothing about a release, whichever files they both have" (
+  kept: [Bool; 3],
+  line: u8,
+) {
+  root = each("b.io/host/", "b.io/host@v1.0.0/", "b.io/", "b.io@v1.0.0/", "a.io/shop2/", "a.io/")
+  (function, path) = each(
+    ("main.main", "main.go"),
+    ("main.main", "cmd/app/main.go"),
+    ("main.main.func1", "app/main.go"),
+    ("main.parse", "cmd/calc.y"),
+    ("main.sum", "cmd/sum_amd64.s"),
+  )
+
+  all = [with_mains(kept, 1), with_mains([true; 3], 100), with_generated_code()]
+  frame = "{function} {root}{path}:{line}"
+  alone = finding_of(all, [frame])
+  expect alone.candidates == Candidates { certainty: :ambiguous, releases: [0, 1, 2] }
+  expect alone.sites == [:frame(function, releases.file_name(path), line)]
+
+  // If the app called it, the crash is at that call.
+  caller = "a.io/shop/till.Pay a.io/shop@v1.0.0/till/a.go:3"
+  expect finding_of(all, [frame, caller]).statement_texts == ["x.Run()"]
+}
