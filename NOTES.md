@@ -9,10 +9,12 @@
 
 ## Rules that must always hold
 1. The release that really crashed is never ruled out, within the limits that README.md gives. The
-   chief of those is that the host's source isn't given, so two things are assumed:
+   chief of those is that the host's source isn't given, so three things are assumed:
    - Another module's variable or field holds one of the app's named functions only if the app's own
      source uses that name as a value somewhere.
    - A module whose path lies below the app's is required in its go.mod, or is inside its folder.
+   - A frame of package main that's in a file of the app's name is the app's, unless the trace's paths
+     show otherwise. One that begins with a domain name, and with no release's module, does.
 2. A release is ruled out only with a named frame that contradicts its source.
 3. Every release that no frame contradicts is listed. None is preferred to another.
 4. Each crash or race is one trace, whether it's indented or quotes another stack, within the limits
@@ -80,6 +82,8 @@ Releases
   a nested module, behind a link to a folder, or in a folder named vendor, testdata, `.*` or `_*`.
 - Nor is anything ruled out by a frame that a signal stopped, a function with a //go:linkname or no
   body, or a package that has a //line directive which names a Go file.
+- A path begins with a domain name if its first folder has a dot, before any @version and not at its
+  start. It begins with a module only if a slash or an @ follows, so a.io/shop2 isn't a.io/shop.
 - A path that begins with the module's path, with or without an @version, shows the folder that the
   app was built in, and no other is tried for that trace. A closure or a function of package main
   in a file that no release has is still left unchecked.

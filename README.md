@@ -102,8 +102,12 @@ counts as `panic: TEXT`.
   such stacks are joined if the second's first line is other text, and it begins as the first could
   have gone on.
 
-**The release that really crashed can be ruled out** in these cases. The first two are because the
-source of the host, the program that uses the app, isn't given.
+**The release that really crashed can be ruled out** in these cases. The first three are because
+the source of the host, the program that uses the app, isn't given.
+- A frame of the host's package main is in a file that's named as one of the app's, and its path is
+  absolute, or its module has no dot, as in `/src/host/main.go` or `host/main.go`. It may be checked
+  against the app's file. A path that begins with a domain name, and not with any release's module,
+  is known not to be the app's, so build the host with `-trimpath`.
 - The host puts one of the app's named functions in another module's variable or field, and the app
   never uses that name as a value. If the host sets `lib.Hook = shop.Log` and the app calls
   `lib.Hook()`, a crash in Log rules out the true release.

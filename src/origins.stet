@@ -9,7 +9,7 @@ import ./releases { Release }
 import ./traces { Frame }
 
 pub type Origin =
-  | outside     // the runtime, a dependency, or code that the compiler wrote
+  | outside     // the runtime, a dependency, a host, or code that the compiler wrote
   | unindexed   // the app's, but in assembly or a file that a //line directive names
   | package     // the folder of the function's package
   | path(Text)  // this path in each release
@@ -128,7 +128,7 @@ fn origin_of(all: [Release], frame: Frame, root: Str?) -> Origin {
 
 fn is_unindexed(all: [Release], frame: Frame) -> Bool {
   symbol = frame.symbol
-  frame.file != "<autogenerated>" and all.any(release => {
+  frame.file != "<autogenerated>" and not is_in_host(all, frame) and all.any(release => {
     // A host has a package main too, so there it takes a declaration with no body.
     if symbol.package == "main" {
       return release.is_line_target(frame.file, symbol)
@@ -156,6 +156,17 @@ fn may_be_in_app(all: [Release], frame: Frame) -> Bool {
   package = frame.symbol.package
   releases.is_source_file(frame.file)
     and (package == "main" or all.any(release => release.owns(package)))
+    and not is_in_host(all, frame)
+}
+
+// Every program's package main has the same name, so only a trimmed path shows that it's another
+// module's. A module with no dot in its first part looks like any folder.
+fn is_in_host(all: [Release], frame: Frame) -> Bool {
+  if frame.symbol.package != "main" { return false }
+
+  (first, some(_)) = frame.file.cut('/') else return false
+  is_domain = first.cut('@').0.has('.') and not first.starts_with(".")
+  is_domain and all.all(release => module_root(release.module, frame.file) is none)
 }
 
 fn is_named_by_package(frame: Frame) -> Bool {

@@ -136,10 +136,20 @@ fn paths_tried(all: [Release], lines: [Str]) -> List<Origin> {
   readings_of(all, trace_of(lines).frames).map(reading => reading[0])
 }
 
-test "a path that only begins as the module's does, or has it further on, isn't trimmed" {
-  root = each("a.io/shop2/", "a.io/shop.b/", "/go/src/a.io/shop/", "/mod/a.io/shop@v1.0.0/")
+test "a path that has the module's further on isn't trimmed" {
+  root = each("/go/src/a.io/shop/", "/mod/a.io/shop@v1.0.0/")
   expect paths_tried([shop()], ["main.main {root}cmd/till/main.go:2"])
     == [:path("cmd/till/main.go"), :path("main.go")]
+}
+
+test "a path that only begins as the module's does is another module's" {
+  root = each("a.io/shop2/", "a.io/shop.b/")
+  expect paths_tried([shop()], ["main.main {root}cmd/till/main.go:2"]) == [:outside]
+}
+
+test "a path with no domain name at its start doesn't show whose file it is" {
+  root = each("/b.io/host/", "C:/b.io/", "host/", "host@v1.0.0/", "host/b.io/", "../", ".work/")
+  expect paths_tried([shop()], ["main.main {root}main.go:2"]) == [:path("main.go")]
 }
 
 test "a trimmed path is the longer module's, unless the shorter one has that file too" {
