@@ -1180,3 +1180,121 @@ test "a crash in the host's main.go isn't looked for in the app's" with scenario
     report,
   )
 }
+
+test "a program that's built from its files may be any of a release's" with scenarios {
+  till = "package main\n\nfunc main() \{\n\tpanic(\"till\")\n}\n"
+  shop = "package main\n\nfunc main() \{ println(\"shop\") }\n"
+  report = """
+    1 trace in 1 crash (0 certain, 1 ambiguous, 0 unmatched)
+
+    Crash 1: 1 trace (0 certain, 1 ambiguous, 0 unmatched)
+      in main.main
+      at panic("till")
+      or println("shop")
+      possible releases: v1, v2
+      1 ambiguous: v1, v2
+        a.log:4: main.go:4: panic: till
+    """
+
+  expect_report(
+    "a.log v1 v2",
+    [
+      ("v1/cmd/till/main.go", till),
+      ("v2/cmd/till/main.go", "// Till takes payments.\n// It isn't written yet.\n\n{till}"),
+      ("v1/main.go", shop),
+      ("v2/main.go", shop.replace("func", "// main opens the shop.\nfunc")),
+      ("a.log", "panic: till\n\n{log_of(["main.main ./main.go:4"])}"),
+    ],
+    report,
+  )
+}
+
+test "its crashes are in its own functions, and not in the package that called them"
+    with scenarios {
+  cart = "package cart\n\nfunc Each(f func(int)) \{ f(0) }\n"
+  till = """
+    package main
+
+    import (
+    \t"os"
+
+    \t"a.io/shop/cart"
+    )
+
+    func divide(n int) \{ println(1 / n) }
+
+    func index(n int) \{ println([]int\{}[n]) }
+
+    func main() \{
+    \tif len(os.Args) > 1 \{
+    \t\tcart.Each(divide)
+    \t}
+    \tcart.Each(index)
+    }
+    """
+
+  log = """
+    panic: runtime error: integer divide by zero
+
+    goroutine 1 [running]:
+    main.divide(...)
+    \t./main.go:9
+    a.io/shop/cart.Each(...)
+    \ta.io/shop/cart/cart.go:3
+    main.main()
+    \t./main.go:15 +0x15
+    panic: runtime error: index out of range [0] with length 0
+
+    goroutine 1 [running]:
+    main.index(...)
+    \t./main.go:11
+    a.io/shop/cart.Each(...)
+    \ta.io/shop/cart/cart.go:3
+    main.main()
+    \t./main.go:17 +0x1c
+    panic: runtime error: integer divide by zero
+
+    goroutine 1 [running]:
+    main.divide(...)
+    \t./main.go:10
+    a.io/shop/cart.Each(...)
+    \ta.io/shop/cart/cart.go:3
+    main.main()
+    \t./main.go:16 +0x15
+    """
+
+  report = """
+    3 traces in 2 crashes (3 certain, 0 ambiguous, 0 unmatched)
+
+    Crash 1: 2 traces (2 certain, 0 ambiguous, 0 unmatched)
+      in main.divide
+      at println(1 / n)
+      possible releases: v1, v2
+      1 certain: v1
+        a.log:4: main.go:9: panic: runtime error: integer divide by zero
+          not v2: main.divide at main.go:9: that line isn't code of any function
+      1 certain: v2
+        a.log:22: main.go:10: panic: runtime error: integer divide by zero
+          not v1: main.divide at main.go:10: that line isn't code of any function
+
+    Crash 2: 1 trace (1 certain, 0 ambiguous, 0 unmatched)
+      in main.index
+      at println([]int\{}[n])
+      possible releases: v1
+      1 certain: v1
+        a.log:13: main.go:11: panic: runtime error: index out of range [0] with length 0
+          not v2: main.index at main.go:11: that line isn't code of any function
+    """
+
+  expect_report(
+    "a.log v1 v2",
+    [
+      ("v1/cmd/till/main.go", till),
+      ("v2/cmd/till/main.go", "// Till takes payments.\n{till}"),
+      ("v1/cart/cart.go", cart),
+      ("v2/cart/cart.go", cart),
+      ("a.log", log),
+    ],
+    report,
+  )
+}
