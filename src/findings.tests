@@ -265,3 +265,44 @@ test "a host's package main says nothing about a release, whichever files they b
   caller = "a.io/shop/till.Pay a.io/shop@v1.0.0/till/a.go:3"
   expect finding_of(all, [frame, caller]).statement_texts == ["x.Run()"]
 }
+
+// How far down each of a release's mains is, if it has that one. They're in the order of their
+// folders' names.
+type Shift = Int where 0 <= it <= 2
+type Shifts = [Shift?; 3]
+
+fn with_shifted_mains(shifts: Shifts) -> Release {
+  var release = release_of("v", [("till/a.go", "package till\nfunc Pay() \{\nx.Run()\n}")])
+  for at, path in main_paths {
+    shift = shifts[at] else continue
+    source = "package main\n{"\n".repeat(shift)}func main() \{\nrun(func() \{\nf({at})\n})\n}"
+    release.add_file(path, Frozen.of(GoSource.parse(source)))
+  }
+
+  release
+}
+
+test "a program that's built from its files fits as it would if built as one of the packages" (
+  shifts: [Shifts; 2],
+  shift: Shift,
+) {
+  all = [with_shifted_mains(shifts[0]), with_shifted_mains(shifts[1]), with_mains([true; 3], 100)]
+  callers: List<Text> = each([], ["a.io/shop/till.Pay a.io/shop/till/a.go:3"])
+  (function, line) = each(("main.main", 3 + shift), ("main.main.func1", 4 + shift))
+
+  var fitting = List<Size>(), texts = List<Text>()
+  for at, release in all {
+    first = main_paths
+        .filter(path => release.file(path) is not none)
+        .map(path => finding_of([release], ["{function} a.io/shop/{path}:{line}"] + callers))
+        .first_where(finding => finding.objections.is_empty())
+      else continue
+
+    fitting.push(at)
+    texts.push_unique(first.statement_texts[0])
+  }
+
+  finding = finding_of(all, ["{function} ./main.go:{line}"] + callers)
+  expect finding.candidates.releases == fitting and finding.statement_texts == texts
+  expect finding.crash_frame.function == function
+}
