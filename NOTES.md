@@ -87,9 +87,12 @@ Releases
 - A path that begins with the module's path, with or without an @version, shows the folder that the
   app was built in, and no other is tried for that trace. A closure or a function of package main
   in a file that no release has is still left unchecked.
-- Otherwise that folder is worked out from the trace's frames. If it could be several, a
-  release is ruled out only if it's contradicted under each. So /b/cmd/till/main.go alone may be any
-  release's cmd/till/main.go, till/main.go or main.go.
+- A trace's files such as ./main.go are all in one folder, which may be any that has one of them in
+  package main, or unparsed. A release is ruled out only if it's contradicted under each, and the reason
+  comes from the first that has the files. If the app's own paths begin with ./ too, that's the top.
+- Otherwise the folder that it was built in is worked out from the trace's frames. If it could be
+  several, a release is ruled out only if it's contradicted under each. So /b/cmd/till/main.go alone
+  may be any release's cmd/till/main.go, till/main.go or main.go.
 - A function in the module's top package is checked only if its file is in that folder.
 - A line on which generic code names a value may be printed under any function's name, and a closure
   in a range loop under any closure's, since Go does that when it inlines them.

@@ -102,12 +102,15 @@ counts as `panic: TEXT`.
   such stacks are joined if the second's first line is other text, and it begins as the first could
   have gone on.
 
-**The release that really crashed can be ruled out** in these cases. The first three are because
+**The release that really crashed can be ruled out** in these cases. The first four are because
 the source of the host, the program that uses the app, isn't given.
 - A frame of the host's package main is in a file that's named as one of the app's, and its path is
   absolute, or its module has no dot, as in `/src/host/main.go` or `host/main.go`. It may be checked
   against the app's file. A path that begins with a domain name, and not with any release's module,
-  is known not to be the app's, so build the host with `-trimpath`.
+  is known not to be the app's, so build the host's package with `-trimpath`.
+- The host is built from its files, as by `go build -trimpath main.go`. Its `./main.go` is taken for
+  one of the app's, unless the trace has a frame of the app's with an @version. So is that of a
+  program in a nested module, or in another folder that isn't read.
 - The host puts one of the app's named functions in another module's variable or field, and the app
   never uses that name as a value. If the host sets `lib.Hook = shop.Log` and the app calls
   `lib.Hook()`, a crash in Log rules out the true release.
@@ -121,6 +124,9 @@ the source of the host, the program that uses the app, isn't given.
 - Two traces are joined, or a fatal signal's message is lost, as described under Sources.
 
 **Grouping**
+- `go build -trimpath cmd/till/main.go` prints `./main.go`, which may be in any folder that has
+  package main. If several of a release's fit, the statement comes from the first of them: the top
+  folder, and then the rest by name. That may be the wrong program's.
 - A statement that's repeated in its function, such as `panic(err)`, is known by what's above it.
   That's a guess. If a release replaces the step above it, two different crashes may be one group.
   If it reorders those steps, one crash may be two groups.

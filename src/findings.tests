@@ -290,7 +290,7 @@ test "a program that's built from its files fits as it would if built as one of 
   callers: List<Text> = each([], ["a.io/shop/till.Pay a.io/shop/till/a.go:3"])
   (function, line) = each(("main.main", 3 + shift), ("main.main.func1", 4 + shift))
 
-  var fitting = List<Size>(), texts = List<Text>()
+  var fitting = List<Size>(), sites = Set<Site>()
   for at, release in all {
     first = main_paths
         .filter(path => release.file(path) is not none)
@@ -299,10 +299,23 @@ test "a program that's built from its files fits as it would if built as one of 
       else continue
 
     fitting.push(at)
-    texts.push_unique(first.statement_texts[0])
+    sites.extend(first.sites)
   }
 
   finding = finding_of(all, ["{function} ./main.go:{line}"] + callers)
-  expect finding.candidates.releases == fitting and finding.statement_texts == texts
-  expect finding.crash_frame.function == function
+  expect finding.candidates.releases == fitting and finding.crash_frame.function == function
+  expect fitting.is_empty() or Set.of(finding.sites) == sites
+}
+
+test "a listed file may be one that couldn't be parsed" {
+  var release = with_mains([true, false, false], 1)
+  release.add_unread_file("cmd/main.go")
+  expect finding_of([release], ["main.main ./main.go:99"]).candidates
+    == Candidates { certainty: :ambiguous, releases: [0] }
+}
+
+test "a release is only said to lack a listed file if none of its programs has it" {
+  all = [[true, false, false], [false, false, true], [false; 3]].map(kept => with_mains(kept, 1))
+  expect finding_of(all, ["main.main ./main.go:99"]).objections.map(objection => objection.why)
+    == [:no_code, :no_code, :no_file]
 }

@@ -5,6 +5,9 @@
 // inlined into. Those are found by their file's path, below the folder that the app was built in.
 // Unless its paths were trimmed, a trace doesn't say which folder that was, so there's a reading of
 // it for each that it could be.
+//
+// `go build -trimpath cmd/till/main.go` prints the files that it's given as ./main.go. Those are
+// called listed files here, and there's a reading for each folder that they could be in.
 import ./releases { Release }
 import ./traces { Frame }
 
@@ -25,13 +28,64 @@ pub fn readings_of(all: [Release], frames: [Frame]) -> List<Reading> {
   }
 
   roots = build_roots(all, frames)
-  if roots.is_empty() { return [frames.map(frame => origin_of(all, frame, none))] }
-  roots.map(root => frames.map(frame => origin_of(all, frame, root)))
+  if roots.is_empty() { return readings_under(all, frames, none) }
+  roots.flat_map(root => readings_under(all, frames, root))
 }
 
-// A path is always an ending of the one that the frame printed. A declared function in a package
-// below the app's top folder is never passed over as someone else's, and nor is one in any of its
-// packages but main whose file isn't Go, unless the compiler wrote it.
+fn readings_under(all: [Release], frames: [Frame], root: Str?) -> List<Reading> {
+  claim not result.is_empty() and result.all(reading => reading.size == frames.size)
+  claim every reading in result {
+    every at, frame in frames { is_plausible(all, frame, reading[at]) }
+  }
+
+  // If the app's paths have a version, it was built as a dependency, and the files are the host's.
+  may_be_listed = root is none or all.any(release => root == "{release.module}/")
+  folders: List<Text> = if may_be_listed { listed_folders(all, frames) } else { [] }
+  if folders.is_empty() { return [frames.map(frame => origin_of(all, frame, root))] }
+
+  folders.map(folder => frames.map(frame => {
+    if is_listed_in_app(all, frame) {
+      :path(path_in(folder, frame))
+    } else {
+      origin_of(all, frame, root)
+    }
+  }))
+}
+
+// Go takes listed files from just one folder. The top one comes first, and then the rest by name.
+fn listed_folders(all: [Release], frames: [Frame]) -> List<Text> {
+  var folders = Set<Text>()
+  for frame in frames {
+    if not is_listed(frame) { continue }
+    for release in all {
+      folders.extend(release.main_folders_with(releases.file_name(frame.file)))
+    }
+  }
+
+  folders.keys().sorted()
+}
+
+fn is_listed(frame: Frame) -> Bool {
+  frame.symbol.package == "main" and releases.parent(frame.file) == "."
+}
+
+fn is_listed_in_app(all: [Release], frame: Frame) -> Bool {
+  is_listed(frame)
+    and all.any(release => not release.main_folders_with(releases.file_name(frame.file)).is_empty())
+}
+
+pub fn lacks_listed_file(release: Release, frames: [Frame], found: [Origin]) -> Bool {
+  for at, frame in frames {
+    if is_listed(frame) and look_up(release, frame, found[at]) is :missing { return true }
+  }
+
+  false
+}
+
+// A path is always an ending of the one that the frame printed, or for a listed file, has its name.
+// A declared function in a package below the app's top folder is never passed over as someone
+// else's, and nor is one in any of its packages but main whose file isn't Go, unless the compiler
+// wrote it.
 spec fn is_plausible(all: [Release], frame: Frame, origin: Origin) -> Bool {
   package = frame.symbol.package
   is_apps_function = frame.symbol.kind is :declared
@@ -42,7 +96,9 @@ spec fn is_plausible(all: [Release], frame: Frame, origin: Origin) -> Bool {
   is_other_language = not frame.file.ends_with(".go") and frame.file != "<autogenerated>"
 
   match origin {
-    :path(path) => frame.file.ends_with(path) and not is_declared_in_app
+    :path(path) => not is_declared_in_app
+      and (frame.file.ends_with(path)
+        or (is_listed(frame) and path.ends_with("/" + releases.file_name(frame.file))))
     :package => is_declared_in_app
     :unindexed => frame.file != "<autogenerated>"
       and (package == "main" or all.any(release => release.owns(package)))
@@ -201,7 +257,10 @@ fn is_other_version(release: Release, folder: Str) -> Bool {
 fn build_roots(all: [Release], frames: [Frame]) -> List<Text> {
   var roots = trimmed_roots(all, frames)
   if roots.is_empty() { roots = roots_by_package(all, frames) }
-  if roots.is_empty() { roots_by_path(all, frames) } else { roots }
+
+  // A listed file shows that the paths are trimmed, so no other is worth a guess.
+  is_unknown = roots.is_empty() and not frames.any(frame => is_listed(frame))
+  if is_unknown { roots_by_path(all, frames) } else { roots }
 }
 
 // With -trimpath, a path begins with its module's in place of the folder. If the release was built

@@ -168,3 +168,26 @@ test "a nested module's trimmed path isn't the release's, and doesn't hide the r
   expect paths_tried([release], ["a.io/shop/cart.Pay.func1 a.io/shop@v1.0.0/cart/cart.go:2", tool])
     == [:path("cart/cart.go")]
 }
+
+test "listed files are all in one folder that has package main" {
+  later = release_of("v2", [("app/main.go", "package main"), ("cart/main.go", "package cart")])
+  expect paths_tried([shop(), later], ["main.main ./main.go:2"])
+    == [:path("main.go"), :path("app/main.go"), :path("cmd/till/main.go")]
+
+  frames =
+    trace_of(["main.walk ./iter.go:2", "main.run ./new.go:2", "main.main ./main.go:2"]).frames
+  expect readings_of([shop()], frames) == [
+    [:path("iter.go"), :outside, :path("main.go")],
+    [:path("cmd/till/iter.go"), :outside, :path("cmd/till/main.go")],
+  ]
+}
+
+test "a listed file is the host's if the app was built as its dependency" {
+  pay = "a.io/shop/cart.Pay a.io/shop@v1.0.0/cart/cart.go:2"
+  expect paths_tried([shop()], ["main.main.func1 ./main.go:2", pay]) == [:outside]
+}
+
+test "./main.go is the top folder's if all the app's paths begin so" {
+  expect paths_tried([shop()], ["main.main ./main.go:2", "a.io/shop/cart.Pay ./cart/cart.go:2"])
+    == [:path("main.go")]
+}

@@ -10,6 +10,7 @@ pub type Release {
   required: Set<Text>,
   files: Map<Text, Frozen<SourceFile>> = Map(),
   paths_by_folder: Map<Text, List<Text>> = Map(),
+  main_folders_by_file_name: Map<Text, List<Text>> = Map(),
 
   skipped: Set<Text> = Set(),     // files and folders that weren't indexed
   renumbered: Set<Text> = Set(),  // folders in which //line directives move code about
@@ -64,6 +65,7 @@ pub fn Release.add_file(edit self, path: Str, take file: Frozen<SourceFile>) {
   @aliases.extend(file.aliases)
   @line_targets.extend(file.line_targets)
   if file.package_name == "main" { @main_line_targets.extend(file.line_targets) }
+  if file.package_name == "main" { note_main_file(edit @main_folders_by_file_name, path) }
   if file.renumbers_lines { @renumbered.add(parent(path)) }
   if not @files.has(path) { @paths_by_folder.get_or_insert(parent(path), []).push(path) }
   @files[path] = file
@@ -76,6 +78,11 @@ pub fn Release.add_unread_file(edit self, path: Str) {
 
   @skipped.add(path)
   @has_unread_file = true
+  note_main_file(edit @main_folders_by_file_name, path)
+}
+
+fn note_main_file(edit folders: Map<Text, List<Text>>, path: Str) {
+  folders.get_or_insert(file_name(path), []).push(parent(path))
 }
 
 // Records a folder whose code is treated as someone else's.
@@ -166,6 +173,11 @@ pub fn Release.paths_in(self, folder: Str) -> [Text] {
   }
 
   if @paths_by_folder.get(folder) is some(paths) { paths[..] } else { [] }
+}
+
+// Returns the folders in which a file of this name is in package main, or may be.
+pub fn Release.main_folders_with(self, name: Str) -> [Text] {
+  if @main_folders_by_file_name.get(name) is some(folders) { folders[..] } else { [] }
 }
 
 // Returns true if a trace may print this package for one of its files. Package main goes by its

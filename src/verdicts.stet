@@ -9,7 +9,7 @@ pub type Verdict =
   | unchecked  // its source has nothing to say about any of the frames
   | ruled_out(frame: Size, why: Mismatch)
 
-// Returns the first reading that doesn't rule the release out, or else the likeliest.
+// Returns the first reading that doesn't rule the release out, or else the likeliest for it.
 pub fn reading_for(release: Release, stack: [Frame], readings: [Reading]) -> [Origin] {
   from readings
   require are_readings_of(readings, stack)
@@ -22,7 +22,11 @@ pub fn reading_for(release: Release, stack: [Frame], readings: [Reading]) -> [Or
 
   if readings.size == 1 { return readings[0] }
   clear = readings.find_where(reading => judge(release, stack, reading) is not :ruled_out(..))
-  readings[clear else 0]
+  if clear is some(at) { return readings[at] }
+
+  // It mustn't be said to have no ./main.go, just because another release keeps one elsewhere.
+  own = readings.find_where(reading => not origins.lacks_listed_file(release, stack, reading))
+  readings[own else 0]
 }
 
 pub fn are_readings_of(readings: [Reading], stack: [Frame]) -> Bool {
