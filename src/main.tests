@@ -1298,3 +1298,115 @@ test "its crashes are in its own functions, and not in the package that called t
     report,
   )
 }
+
+test "a crash isn't only here if a trace in another group may be it in another release"
+    with scenarios {
+  source = """
+    package main
+
+    import "os"
+
+    func main() \{
+    \tpay(os.Args[2:], len(os.Args[1])-1)
+    }
+
+    func pay(items []string, n int) \{
+    \ttotal := 100 / n
+    \tprintln(items[0], total)
+    }
+    """
+
+  later = source.replace("\ttotal :=", "\tprintln(\"paying\")\n\tn += 0\n\ttotal :=")
+  (first, second) = (pay_crash(11, 6), pay_crash(13, 6))
+  log = "{first}{first}paying\n{second}"
+  report = """
+    3 traces in 2 crashes (1 certain, 2 ambiguous, 0 unmatched)
+
+    By release:
+      v1: 0 traces in 0 crashes
+      v2: 1 trace in 1 crash
+      ambiguous (v1, v2): 2 traces in 1 crash
+
+    Crash 1: 2 traces (0 certain, 2 ambiguous, 0 unmatched)
+      in main.pay
+      at println(items[0], total)
+      or n += 0
+      possible releases: v1, v2
+      2 ambiguous: v1, v2
+        a.log:4: main.go:11: panic: runtime error: index out of range [0] with length 0
+        and 1 more
+
+    Crash 2: 1 trace (1 certain, 0 ambiguous, 0 unmatched)
+      in main.pay
+      at println(items[0], total)
+      possible releases: v2
+      1 certain: v2
+        a.log:19: main.go:13: panic: runtime error: index out of range [0] with length 0
+          not v1: main.pay at main.go:13: that line isn't code of any function
+    """
+
+  expect_report(
+    "--by-release a.log v1 v2",
+    [("v1/main.go", source), ("v2/main.go", later), ("a.log", log)],
+    report,
+  )
+}
+
+test "it still is if that trace would be a different statement there" with scenarios {
+  source = """
+    package main
+
+    import "os"
+
+    func pay(p []string) \{
+    \tprintln(100 / len(p))
+    }
+
+    func main() \{
+    \tpay(os.Args[1:])
+    }
+    """
+
+  later = source.replace("100 / len(p)", "p[0]").replace("[1:])", "[1:])\n\tpay(os.Args[2:])")
+  report = """
+    2 traces in 2 crashes (1 certain, 1 ambiguous, 0 unmatched)
+
+    By release:
+      v1: 0 traces in 0 crashes
+      v2: 1 trace in 1 crash
+        only here: Crash 2
+      ambiguous (v1, v2): 1 trace in 1 crash
+
+    Crash 1: 1 trace (0 certain, 1 ambiguous, 0 unmatched)
+      in main.pay
+      at println(100 / len(p))
+      or println(p[0])
+      possible releases: v1, v2
+      1 ambiguous: v1, v2
+        a.log:4: main.go:6: panic: runtime error: index out of range [0] with length 0
+
+    Crash 2: 1 trace (1 certain, 0 ambiguous, 0 unmatched)
+      in main.pay
+      at println(p[0])
+      possible releases: v2
+      1 certain: v2
+        a.log:12: main.go:6: panic: runtime error: index out of range [0] with length 0
+          not v1: main.main at main.go:11: that line can't call main.pay
+    """
+
+  expect_report(
+    "--by-release a.log v1 v2",
+    [
+      ("v1/main.go", source),
+      ("v2/main.go", later),
+      ("a.log", "{pay_crash(6, 10)}a\n{pay_crash(6, 11)}"),
+    ],
+    report,
+  )
+}
+
+fn pay_crash(line: Int, caller_line: Int) -> Text {
+  "panic: runtime error: index out of range [0] with length 0\n\ngoroutine 1 [running]:\n"
+    + "main.pay(...)\n\ta.io/shop/main.go:{line}\n"
+    + "main.main()\n\ta.io/shop/main.go:{caller_line} +0xbd\n"
+}
