@@ -1410,3 +1410,31 @@ fn pay_crash(line: Int, caller_line: Int) -> Text {
     + "main.pay(...)\n\ta.io/shop/main.go:{line}\n"
     + "main.main()\n\ta.io/shop/main.go:{caller_line} +0xbd\n"
 }
+
+// No function has more than five steps.
+fn every_crash(app: model.App) -> List<List<model.Frame>> {
+  model.Name.all.flat_map(name => List.filled_by(5, step => app.crash(name, u8(step))))
+}
+
+test "only here is as in the model when two releases crash at all their statements" (edits: Edits)
+    with scenarios {
+  var later = model.App.first()
+  for change in edits { later.apply(change) }
+  apps: List<model.App> = [model.App.first(), later]
+
+  scenarios.run(main, autostart: false, () => {
+    var log = "", traces = List<model.Trace>()
+    for at, app in apps {
+      write_file("v{at}/go.mod", go_mod)
+      for file in app.files() { write_file("v{at}/{file}", app.source(file)) }
+      for frames in every_crash(app) {
+        traces.push(model.Trace { place: "-:{log.count("\n") + 2}", frames })
+        lines = frames.map(frame => frame.text())
+        log += log_of(lines)
+      }
+    }
+
+    expect run_command("--by-release - v0 v1", input: log).stdout
+      == model.report(apps, traces, lists_every_trace: false, has_table: true)
+  })
+}

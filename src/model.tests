@@ -110,9 +110,19 @@ fn fitting(apps: [App], trace: Trace) -> List<Int> {
   List.filled_by(apps.size, at => at).filter(at => apps[at].objection(trace.frames) is none)
 }
 
+fn App.statement(self, frame: Frame) -> Text { @lines(frame.file)[frame.line - 1].statement }
+
 fn statements(apps: [App], trace: Trace) -> List<Text> {
-  top = trace.frames[0]
-  Set.of(fitting(apps, trace).map(at => apps[at].lines(top.file)[top.line - 1].statement)).keys()
+  Set.of(fitting(apps, trace).map(at => apps[at].statement(trace.frames[0]))).keys()
+}
+
+// Returns the releases in which any of the traces could be this function's statement crashing.
+fn could_have_crashed(apps: [App], traces: [Trace], function: Name, statement: Str) -> Set<Int> {
+  Set.of(traces.flat_map(trace => {
+    top = trace.frames[0]
+    fitting(apps, trace)
+      .filter(at => top.function == function and apps[at].statement(top) == statement)
+  }))
 }
 
 fn crash_key(apps: [App], trace: Trace) -> Text {
@@ -173,7 +183,9 @@ fn release_table(apps: [App], traces: [Trace], crashes: [List<Trace>]) -> Text {
     text += "  v{app}: {amount(apps, traces.filter(trace => fitting(apps, trace) == [app]))}\n"
     var own = List<Text>()
     for at, crash in crashes {
-      if Set.of(crash.flat_map(trace => fitting(apps, trace))).keys() == [app] {
+      certain = crash.first_where(trace => fitting(apps, trace) == [app]) else continue
+      top = certain.frames[0]
+      if could_have_crashed(apps, traces, top.function, apps[app].statement(top)).keys() == [app] {
         own.push("Crash {at + 1}")
       }
     }
