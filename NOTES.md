@@ -1,11 +1,7 @@
 # Notes
 
 ## Open questions
-- The ticket for `--by-release` doesn't say where ambiguous traces go. Giving one to a release would
-  break rule 3 or 5, and giving it to each would break rule 10. So they have lines of their own, such
-  as `ambiguous (v1, v2): 3 traces in 1 crash`, and a crash isn't "only here" if one of its ambiguous
-  traces fits another release. So a release with 0 traces on its line may still have crashed, and a
-  crash that it brought may not be listed. Is that what's wanted?
+None.
 
 ## Rules that must always hold
 1. The release that really crashed is never ruled out, within the limits that README.md gives. The
@@ -30,6 +26,8 @@
 9. A log with none of those forms is read as one source's bare text.
 10. The traces in the table of `--by-release` add up to the number in the report's first line.
 11. Apart from that table and the blank line before it, the report is the same without the option.
+12. A crash is never "only here" if some trace could be that same statement crashing in another
+    release.
 
 ## Other rules
 Sources
@@ -130,4 +128,6 @@ The table of `--by-release`
   possible releases, even a set of one. Those come after the releases, in the order of a crash's rows.
 - A crash is counted on each line that has one of its traces, so the crashes needn't add up.
 - A crash is "only here" if it has a trace that's certain for that release, and none that fits
-  another. Its unmatched traces make no difference.
+  another, unless rule 12 leaves it out. Unmatched traces make no difference.
+- For rule 12, a trace could be any statement that it leaves open, in each folder that fits, and not
+  just the one that it's grouped under. That goes for the crash's own traces too.

@@ -48,10 +48,10 @@ statements has a group of its own. `--module PATH` gives the module path of a re
       ambiguous (v1.0, v1.1): 1 trace in 1 crash
 
 Each release has a line, in the order given, with the traces that are certain to be its own and the
-number of crashes that they're in. "only here" lists those crashes that have no other possible
-release. Ambiguous traces are counted apart, under the releases that fit them, so **read those lines
-too before you clear a release:** v1.1 may have crashed here. Any unmatched traces are on a last
-line, "no release". The traces add up to the number in the first line.
+number of crashes that they're in. "only here" lists those crashes that no trace, in any group,
+could be in another release. Ambiguous traces are counted apart, under the releases that fit them, so
+**read those lines too before you clear a release:** v1.1 may have crashed here. Any unmatched traces
+are on a last line, "no release". The traces add up to the number in the first line.
 
 It exits with 0 after a report, with 2 for input that it can't use, and with 3 if output was lost.
 NOTES.md has the finer rules.
@@ -133,8 +133,9 @@ the source of the host, the program that uses the app, isn't given.
 - A crash in the app's assembly, or in a grammar or template that a //line directive names, has no
   statement to go by. It's grouped by its function, file name and line, so it splits when its line
   moves. That frame rules nothing out, and never makes a trace certain.
-- "only here" goes by these groups, and by the logs that were given. Another release may have the same
-  bug with no trace of it, or with its traces in another group, such as one that lists two statements.
+- "only here" goes by the logs that were given, so another release may have the same bug with no trace
+  of it. It knows a statement as a group does, so one that's edited is another, and a repeated one is
+  a guess.
 
 **Counting**
 - Indented lines under "panic:" are its message if the next text that isn't indented is a stack that

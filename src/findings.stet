@@ -14,6 +14,9 @@ pub type Site =
   | statement(StatementId)
   | frame(function: Text, file_name: Text, line: Int)  // there's no source to go by
 
+// A place in the app where a trace may have crashed, if it's from this release.
+pub data Suspect { release: Size, site: Site }
+
 pub data Objection { release: Size, frame: Frame, why: Mismatch }
 
 pub data Finding {
@@ -26,6 +29,9 @@ pub data Finding {
   // different statement in each of the possible releases.
   sites: List<Site>,
   statement_texts: List<Text>,  // how each of those statements is written
+
+  // A group has to settle on one site for each release. These are all that the trace leaves open.
+  suspects: List<Suspect>,
 
   candidates: Candidates,
   objections: List<Objection>,  // one for each release that's ruled out
@@ -90,6 +96,7 @@ pub fn examine(all: [Release], log: Str, trace: Trace, edit names: Names) -> Fin
     crash_frame: stack[crashed_at],
     sites,
     statement_texts,
+    suspects: suspects_in(all, candidates.releases, trace, readings, edit names),
     candidates,
     objections: objections_in(judged, stack),
   }
@@ -177,6 +184,38 @@ fn sites_in(
   if sites.is_empty() { sites.push(site_of_frame(stack[crashed_at])) }
   sites.sort_by(site => sort_key(site))
   (sites, texts)
+}
+
+fn suspects_in(
+  all: [Release],
+  possible: [Size],
+  trace: Trace,
+  readings: [Reading],
+  edit names: Names,
+) -> List<Suspect> {
+  proved require statements.is_for(names, all)
+  claim statements.is_for(names, all)
+
+  stack = trace.frames
+  var suspects = List<Suspect>()
+  for found in readings {
+    at = crash_frame_index(stack[..trace.crashed_count], found)
+    if found[at] is :outside { continue }
+
+    for release in possible {
+      if readings.size > 1 and verdicts.rules_out(all[release], stack, found) { continue }
+
+      site: Site = match frames.check(all[release], stack, found, at) {
+        :fits(path, function, statement) =>
+          :statement(names.of(all, Position { release, path, function, statement }))
+        else => site_of_frame(stack[at])
+      }
+
+      suspects.push(Suspect { release, site })
+    }
+  }
+
+  suspects
 }
 
 // No two sites have one key, so the same sites always come in the same order.

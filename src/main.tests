@@ -1132,7 +1132,7 @@ test "it still is if its other traces fit just that release, or none" with scena
   })
 }
 
-test "a trace that may be either of two statements has no say in their own crashes" with scenarios {
+test "a trace that would be another statement in the other release has no say" with scenarios {
   with_shop(() => {
     write_file("v3/pay.go", "package shop\n{pay.replace("[0]", "[1]")}")
     write_file("v1/till.go", "package shop\nfunc Till() \{ Pay(nil) }\n")
@@ -1436,5 +1436,24 @@ test "only here is as in the model when two releases crash at all their statemen
 
     expect run_command("--by-release - v0 v1", input: log).stdout
       == model.report(apps, traces, lists_every_trace: false, has_table: true)
+  })
+}
+
+test "a trace has a say for each program that it may be in, and not just the first" with scenarios {
+  with_shop(() => {
+    till = "package main\nfunc main() \{\npanic(1)\n}"
+    write_file("v1/main.go", till.replace("panic", "println"))
+    write_file("v1/till/main.go", till)
+    write_file("v2/till/main.go", "\n\n\n{till}")
+    rows = "  v1: 1 trace in 1 crash\n    only here: Crash 1\n  v2: 1 trace in 1 crash"
+    later = log_of(["main.main ./main.go:6"])
+    expect_table(
+      "- v1 v2",
+      log_of(["main.main a.io/shop/main.go:3"]) + later,
+      "{rows}\n    only here: Crash 2",
+    )
+
+    doubtful = "  v1: 1 trace in 1 crash\n  v2: 1 trace in 1 crash"
+    expect_table("- v1 v2", log_of(["main.main ./main.go:3"]) + later, doubtful)
   })
 }

@@ -1,12 +1,15 @@
 // Groups traces into crashes, and counts them.
-import ./findings { Finding, Site }
+import ./findings { Finding, Site, Suspect }
 import ./verdicts { Candidates, Certainty }
 
 // The traces of one crash that the same releases fit. Traces are added as they end, so the examples
 // aren't in order.
 pub data Row { count: Int, examples: List<Finding> }
 
-pub type Crash { pub readonly rows: Map<Candidates, Row> = Map() }
+pub type Crash {
+  pub readonly rows: Map<Candidates, Row> = Map(),
+  pub readonly suspects: Set<Suspect> = Set(),  // of all its traces, and not just the examples
+}
   // A row is never empty, and its examples are traces that it counts.
   claim every candidates, row in @rows {
     1 <= row.examples.size <= row.count
@@ -107,6 +110,7 @@ fn Crash.add(edit self, finding: Finding, keeps_every_trace: Bool) {
     }
   }
 
+  @suspects.extend(finding.suspects)
   edit row = @rows.get_or_insert(finding.candidates, Row { count: 0, examples: [] })
   row.count += 1
   if keeps_every_trace or row.examples.is_empty() {

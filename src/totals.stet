@@ -1,4 +1,5 @@
 // Adds up the crashes by release.
+import ./findings { Site }
 import ./tally { Crash }
 import ./verdicts { Candidates }
 
@@ -67,18 +68,37 @@ pub fn only_in(release: Size, crashes: [Crash]) -> List<Int> {
   claim every number in result { 1 <= number <= crashes.size }
   claim every at, crash in crashes {
     result.has(at + 1)
-      == (crash.rows.has(certainly(release)) and every candidates, _ in crash.rows {
-        candidates.releases.all(possible => possible == release)
-      })
+        == (crash.rows.has(certainly(release)) and every candidates, _ in crash.rows {
+          candidates.releases.all(possible => possible == release)
+        })
+      and every own in crash.suspects {
+        every other in crashes {
+          every suspect in other.suspects { suspect.release == release or suspect.site != own.site }
+        }
+      }
   }
 
   own = certainly(release)
+  elsewhere = sites_elsewhere(release, crashes)
   var numbers = List<Int>()
   for at, crash in crashes {
-    if crash.rows.has(own) and not may_be_elsewhere(crash, release) { numbers.push(at + 1) }
+    if not crash.rows.has(own) or may_be_elsewhere(crash, release) { continue }
+    if not crash.suspects.any(suspect => elsewhere.has(suspect.site)) { numbers.push(at + 1) }
   }
 
   numbers
+}
+
+// Returns where any trace may have crashed in another release.
+fn sites_elsewhere(release: Size, crashes: [Crash]) -> Set<Site> {
+  var sites = Set<Site>()
+  for crash in crashes {
+    for suspect in crash.suspects {
+      if suspect.release != release { sites.add(suspect.site) }
+    }
+  }
+
+  sites
 }
 
 fn may_be_elsewhere(crash: Crash, release: Size) -> Bool {

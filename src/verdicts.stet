@@ -21,12 +21,18 @@ pub fn reading_for(release: Release, stack: [Frame], readings: [Reading]) -> [Or
   }
 
   if readings.size == 1 { return readings[0] }
-  clear = readings.find_where(reading => judge(release, stack, reading) is not :ruled_out(..))
+  clear = readings.find_where(reading => not rules_out(release, stack, reading))
   if clear is some(at) { return readings[at] }
 
   // It mustn't be said to have no ./main.go, just because another release keeps one elsewhere.
   own = readings.find_where(reading => not origins.lacks_listed_file(release, stack, reading))
   readings[own else 0]
+}
+
+pub fn rules_out(release: Release, stack: [Frame], found: [Origin]) -> Bool {
+  require found.size == stack.size
+
+  judge(release, stack, found) is :ruled_out(..)
 }
 
 pub fn are_readings_of(readings: [Reading], stack: [Frame]) -> Bool {
