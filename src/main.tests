@@ -1457,3 +1457,56 @@ test "a trace has a say for each program that it may be in, and not just the fir
     expect_table("- v1 v2", log_of(["main.main ./main.go:3"]) + later, doubtful)
   })
 }
+
+// Till calls Pay and Tax, from line 2 in v1 and from line 3 in v2, so its frame shows the release.
+fn expect_only_here(pay_files: [Str; 2], frames: [Str; 2], is_listed: Bool) {
+  scenarios.run(main, autostart: false, () => {
+    var log = "", rows = List<Text>()
+    for at in 0..2 {
+      name = "v{at + 1}"
+      write_file("{name}/go.mod", go_mod)
+      write_file("{name}/till.go", "package shop\n{"\n".repeat(at)}func Till() \{ Pay(); Tax() }")
+      write_file("{name}/pay.go", "package shop\n{pay_files[at]}")
+      log += log_of(["a.io/shop.{frames[at]}", "a.io/shop.Till /b/till.go:{at + 2}"])
+      rows.push("  {name}: 1 trace in 1 crash")
+      if is_listed { rows.push("    only here: Crash {at + 1}") }
+    }
+
+    expect run_command("--by-release - v1 v2", input: log).stdout
+      .contains("By release:\n{rows.join("\n")}\n\n")
+  })
+}
+
+test "a trace with no statement to go by could be any in its function, and none in another"
+    with scenarios {
+  kinds: List<(Str, Str)> = [
+    (pay, "/b/pay.go:3"),
+    ("\n\n{pay}?", "/b/pay.go:5"),
+    ("//line pay.y:20\n{pay}", "pay.y:21"),
+    ("//line pay.y:40\n{pay}", "pay.y:41"),
+    ("func Pay()", "/b/pay.s:7"),
+  ]
+
+  (source, place) = each(kinds)
+  (later, later_place) = each(kinds.filter(kind => kind.1 != place))
+  function = each("Pay", "Tax")
+  expect_only_here(
+    [source, later.replace("Pay", function)],
+    ["Pay {place}", "{function} {later_place}"],
+    is_listed: function == "Tax",
+  )
+}
+
+test "a host's crash has no say, though its function is named as the app's" with scenarios {
+  with_bill(() => {
+    input = log_of(["main.share b.io/host/main.go:9"]) + share_at(11)
+    rows = """
+        v1: 0 traces in 0 crashes
+        v2: 1 trace in 1 crash
+          only here: Crash 2
+        ambiguous (v1, v2): 1 trace in 1 crash
+      """
+
+    expect_table("- v1 v2", input, rows)
+  })
+}
