@@ -130,4 +130,5 @@ The table of `--by-release`
 - A crash is "only here" if it has a trace that's certain for that release, and none that fits
   another, unless rule 12 leaves it out. Unmatched traces make no difference.
 - For rule 12, a trace could be any statement that it leaves open, in each folder that fits, and not
-  just the one that it's grouped under. That goes for the crash's own traces too.
+  just the one that it's grouped under. That goes for the crash's own traces too. A frame of the app's with
+  no statement to go by could be any statement in its package's functions of that name.

@@ -135,7 +135,8 @@ the source of the host, the program that uses the app, isn't given.
   moves. That frame rules nothing out, and never makes a trace certain.
 - "only here" goes by the logs that were given, so another release may have the same bug with no trace
   of it. It knows a statement as a group does, so one that's edited is another, and a repeated one is
-  a guess.
+  a guess. A trace with no statement to go by could be any in its function, so an old crash in a
+  grammar keeps a new one in the same parser off the list.
 
 **Counting**
 - Indented lines under "panic:" are its message if the next text that isn't indented is a stack that

@@ -15,7 +15,11 @@ pub type Site =
   | frame(function: Text, file_name: Text, line: Int)  // there's no source to go by
 
 // A place in the app where a trace may have crashed, if it's from this release.
-pub data Suspect { release: Size, site: Site }
+pub data Suspect {
+  release: Size,
+  site: Site,
+  function: Text,  // the package and the name of the declared function that it's in
+}
 
 pub data Objection { release: Size, frame: Frame, why: Mismatch }
 
@@ -202,16 +206,17 @@ fn suspects_in(
     at = crash_frame_index(stack[..trace.crashed_count], found)
     if found[at] is :outside { continue }
 
+    function = "{stack[at].symbol.package}.{stack[at].symbol.function_name()}"
     for release in possible {
       if readings.size > 1 and verdicts.rules_out(all[release], stack, found) { continue }
 
       site: Site = match frames.check(all[release], stack, found, at) {
-        :fits(path, function, statement) =>
-          :statement(names.of(all, Position { release, path, function, statement }))
+        :fits(path, index, statement) =>
+          :statement(names.of(all, Position { release, path, function: index, statement }))
         else => site_of_frame(stack[at])
       }
 
-      suspects.push(Suspect { release, site })
+      suspects.push(Suspect { release, site, function })
     }
   }
 

@@ -1,5 +1,5 @@
 // Adds up the crashes by release.
-import ./findings { Site }
+import ./findings { Site, Suspect }
 import ./tally { Crash }
 import ./verdicts { Candidates }
 
@@ -73,32 +73,57 @@ pub fn only_in(release: Size, crashes: [Crash]) -> List<Int> {
         })
       and every own in crash.suspects {
         every other in crashes {
-          every suspect in other.suspects { suspect.release == release or suspect.site != own.site }
+          every suspect in other.suspects {
+            suspect.release == release or not may_be_same(own, suspect)
+          }
         }
       }
   }
 
   own = certainly(release)
-  elsewhere = sites_elsewhere(release, crashes)
+  elsewhere = Elsewhere.new(release, crashes)
   var numbers = List<Int>()
   for at, crash in crashes {
     if not crash.rows.has(own) or may_be_elsewhere(crash, release) { continue }
-    if not crash.suspects.any(suspect => elsewhere.has(suspect.site)) { numbers.push(at + 1) }
+    if not crash.suspects.any(suspect => elsewhere.may_have(suspect)) { numbers.push(at + 1) }
   }
 
   numbers
 }
 
-// Returns where any trace may have crashed in another release.
-fn sites_elsewhere(release: Size, crashes: [Crash]) -> Set<Site> {
-  var sites = Set<Site>()
+// With no statement to go by, a site may be any of its function's.
+pub spec fn may_be_same(a: Suspect, b: Suspect) -> Bool {
+  a.site == b.site or (a.function == b.function and (a.site is :frame(..) or b.site is :frame(..)))
+}
+
+// Where any trace may have crashed in the other releases.
+data Elsewhere {
+  sites: Set<Site> = Set(),
+  functions: Set<Text> = Set(),
+  functions_with_no_statement: Set<Text> = Set(),
+}
+
+fn Elsewhere.new(release: Size, crashes: [Crash]) -> Elsewhere {
+  var elsewhere = Elsewhere {}
   for crash in crashes {
     for suspect in crash.suspects {
-      if suspect.release != release { sites.add(suspect.site) }
+      if suspect.release != release { elsewhere.add(suspect) }
     }
   }
 
-  sites
+  elsewhere
+}
+
+fn Elsewhere.add(edit self, suspect: Suspect) {
+  @sites.add(suspect.site)
+  @functions.add(suspect.function)
+  if suspect.site is :frame(..) { @functions_with_no_statement.add(suspect.function) }
+}
+
+fn Elsewhere.may_have(self, suspect: Suspect) -> Bool {
+  @sites.has(suspect.site)
+    or @functions_with_no_statement.has(suspect.function)
+    or (suspect.site is :frame(..) and @functions.has(suspect.function))
 }
 
 fn may_be_elsewhere(crash: Crash, release: Size) -> Bool {
