@@ -1510,3 +1510,162 @@ test "a host's crash has no say, though its function is named as the app's" with
     expect_table("- v1 v2", input, rows)
   })
 }
+
+test "in a closure, a call that's given a one-line closure isn't taken for its body"
+    with scenarios {
+  source = """
+    package main
+
+    import "slices"
+
+    var prices, weights []int
+
+    func main() \{
+    \tgo func() \{
+    \t\tslices.MinFunc(prices, func(a, b int) int \{ return a - b })
+    \t}()
+    \tselect \{}
+    }
+    """
+
+  edited = source.replace("MinFunc(prices", "MaxFunc(weights")
+  wrapped = source.replace(" return a - b ", "\n\t\t\treturn a - b\n\t\t")
+  log = """
+    panic: slices.MinFunc: empty list
+
+    goroutine 17 [running]:
+    slices.MinFunc[...](...)
+    \tslices/sort.go:81
+    main.main.func1()
+    \ta.io/shop/main.go:9 +0x65
+    created by main.main in goroutine 1
+    \ta.io/shop/main.go:8 +0x1a
+    panic: slices.MaxFunc: empty list
+
+    goroutine 5 [running]:
+    slices.MaxFunc[...](...)
+    \tslices/sort.go:111
+    main.main.func1()
+    \ta.io/shop/main.go:11 +0x65
+    created by main.main in goroutine 1
+    \ta.io/shop/main.go:10 +0x1a
+    panic: slices.MinFunc: empty list
+
+    goroutine 5 [running]:
+    slices.MinFunc[...](...)
+    \tslices/sort.go:81
+    main.main.func1()
+    \ta.io/shop/main.go:16 +0x65
+    created by main.main in goroutine 1
+    \ta.io/shop/main.go:15 +0x1a
+    """
+
+  report = """
+    3 traces in 2 crashes (3 certain, 0 ambiguous, 0 unmatched)
+
+    By release:
+      v1: 1 trace in 1 crash
+      v2: 1 trace in 1 crash
+        only here: Crash 2
+      v3: 1 trace in 1 crash
+
+    Crash 1: 2 traces (2 certain, 0 ambiguous, 0 unmatched)
+      in main.main.func1
+      at slices.MinFunc(prices, func(a, b int) int \{})
+      possible releases: v1, v3
+      1 certain: v1
+        a.log:4: main.go:9: panic: slices.MinFunc: empty list
+          not v2: main.main.func1 at main.go:9: that line is in main
+          not v3: main.main.func1 at main.go:9: that line isn't code of any function
+      1 certain: v3
+        a.log:22: main.go:16: panic: slices.MinFunc: empty list
+          not v1: main.main.func1 at main.go:16: that line isn't code of any function
+          not v2: main.main.func1 at main.go:16: that line isn't code of any function
+
+    Crash 2: 1 trace (1 certain, 0 ambiguous, 0 unmatched)
+      in main.main.func1
+      at slices.MaxFunc(weights, func(a, b int) int \{})
+      possible releases: v2
+      1 certain: v2
+        a.log:13: main.go:11: panic: slices.MaxFunc: empty list
+          not v1: main.main.func1 at main.go:11: that line is in main
+          not v3: main.main.func1 at main.go:11: that line isn't code of any function
+    """
+
+  expect_report(
+    "--by-release a.log v1 v2 v3",
+    [
+      ("v1/main.go", source),
+      ("v2/main.go", "\n\n{edited}"),
+      ("v3/main.go", "\n\n\n\n\n\n{wrapped}"),
+      ("a.log", log),
+    ],
+    report,
+  )
+}
+
+test "a crash in that body is another crash" with scenarios {
+  source = """
+    package main
+
+    import (
+    \t"os"
+    \t"slices"
+    )
+
+    var prices, weights []int
+
+    func main() \{
+    \tif len(os.Args) > 1 \{
+    \t\tprices = []int\{0, 0}
+    \t}
+    \tgo func() \{
+    \t\tslices.MinFunc(prices, func(a, b int) int \{ return a / b })
+    \t}()
+    \tselect \{}
+    }
+    """
+
+  log = """
+    panic: slices.MinFunc: empty list
+
+    goroutine 6 [running]:
+    slices.MinFunc[...](...)
+    \tslices/sort.go:81
+    main.main.func1()
+    \ta.io/shop/main.go:15 +0x8a
+    created by main.main in goroutine 1
+    \ta.io/shop/main.go:14 +0x25
+    panic: runtime error: integer divide by zero
+
+    goroutine 18 [running]:
+    main.main.func1.1(...)
+    \ta.io/shop/main.go:15
+    slices.MinFunc[...](...)
+    \tslices/sort.go:85
+    main.main.func1()
+    \ta.io/shop/main.go:15 +0x77
+    created by main.main in goroutine 1
+    \ta.io/shop/main.go:14 +0x25
+    """
+
+  report = """
+    2 traces in 2 crashes (2 certain, 0 ambiguous, 0 unmatched)
+
+    Crash 1: 1 trace (1 certain, 0 ambiguous, 0 unmatched)
+      in main.main.func1
+      at slices.MinFunc(prices, func(a, b int) int \{})
+      possible releases: v1
+      1 certain: v1
+        a.log:4: main.go:15: panic: slices.MinFunc: empty list
+
+    Crash 2: 1 trace (1 certain, 0 ambiguous, 0 unmatched)
+      in main.main.func1.1
+      at return a / b
+      possible releases: v1
+      1 certain: v1
+        a.log:13: main.go:15: panic: runtime error: integer divide by zero
+    """
+
+  expect_report("a.log v1", [("v1/main.go", source), ("a.log", log)], report)
+}
