@@ -113,7 +113,7 @@ Groups
   that's edited, or whose function is renamed, is another crash.
 - Statements that read the same in one function are told apart by counting from the nearest
   statement above that each release has just once. A release that has too few of them there has no
-  say in that. Statements that start on one line count as one.
+  say in that.
 - Functions of one name in one folder, such as inits or one for each platform, are taken as one
   function. Their repeats are also told apart by their file's name, while that stays the same.
 - "Ambiguous" is about the release. A trace whose line is a different statement in each possible
@@ -129,6 +129,7 @@ The table of `--by-release`
 - A crash is counted on each line that has one of its traces, so the crashes needn't add up.
 - A crash is "only here" if it has a trace that's certain for that release, and none that fits
   another, unless rule 12 leaves it out. Unmatched traces make no difference.
-- For rule 12, a trace could be any statement that it leaves open, in each folder that fits, and not
-  just the one that it's grouped under. That goes for the crash's own traces too. A frame of the app's with
-  no statement to go by could be any statement in its package's functions of that name.
+- For rule 12, a trace could be any statement that it leaves open, and not just the one that it's
+  grouped under: one in each folder that fits, and each on its line if a range loop puts a closure's
+  name in doubt. That goes for the crash's own traces too. A frame of the app's with no statement to
+  go by could be any statement in its package's functions of that name.

@@ -127,6 +127,11 @@ the source of the host, the program that uses the app, isn't given.
 - `go build -trimpath cmd/till/main.go` prints `./main.go`, which may be in any folder that has
   package main. If several of a release's fit, the statement comes from the first of them: the top
   folder, and then the rest by name. That may be the wrong program's.
+- Statements that start on one line count as one, unless one is in a closure that's inside the other.
+  The crash is then at whichever could have called the next frame. If that doesn't show which, it's
+  the one that's as many closures deep as the frame's name says, or the nearest: Pay.func1 is one
+  deep, and Pay.func1.2 is two. That can be wrong for a closure in a loop over a function, which Go may
+  name for the code that it was inlined into, and for a wrapper that the compiler names as a closure.
 - A statement that's repeated in its function, such as `panic(err)`, is known by what's above it.
   That's a guess. If a release replaces the step above it, two different crashes may be one group.
   If it reorders those steps, one crash may be two groups.

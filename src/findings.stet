@@ -210,13 +210,15 @@ fn suspects_in(
     for release in possible {
       if readings.size > 1 and verdicts.rules_out(all[release], stack, found) { continue }
 
-      site: Site = match frames.check(all[release], stack, found, at) {
-        :fits(path, index, statement) =>
-          :statement(names.of(all, Position { release, path, function: index, statement }))
-        else => site_of_frame(stack[at])
+      :fits(path, index, _) = frames.check(all[release], stack, found, at) else {
+        suspects.push(Suspect { release, site: site_of_frame(stack[at]), function })
+        continue
       }
 
-      suspects.push(Suspect { release, site, function })
+      for statement in frames.possible_statements(all[release], path, index, stack, found, at) {
+        id = names.of(all, Position { release, path, function: index, statement })
+        suspects.push(Suspect { release, site: :statement(id), function })
+      }
     }
   }
 

@@ -3,6 +3,7 @@ import ./calls { Callee }
 import ./go_source { Code, Function, SourceFile }
 import ./origins { Origin }
 import ./releases { Release }
+import ./symbols
 import ./traces { Frame }
 
 // How a frame contradicts a release's source.
@@ -97,7 +98,7 @@ pub fn check(release: Release, frames: [Frame], found: [Origin], at: Size) -> Fi
   }
 
   frame = frames[at]
-  fit = place(release, frame, found[at])
+  fit = place(release, frames, found, at)
 
   // Go can put the line of an inlined function on an instruction of its caller's, such as padding.
   // Those can't fault or call, so it only shows if a signal stops a goroutine there.
@@ -181,11 +182,12 @@ spec fn may_be_in(release: Release, path: Str, code: Code, frame: Frame) -> Bool
   }
 }
 
-// Finds the statement that a frame points to, without looking at any other frame.
-fn place(release: Release, frame: Frame, origin: Origin) -> Fit {
+// Finds the statement that a frame points to. No other frame can make this a contradiction.
+fn place(release: Release, frames: [Frame], found: [Origin], at: Size) -> Fit {
+  frame = frames[at]
   if release.is_linked(frame.symbol) { return :unchecked }
 
-  path = match origins.look_up(release, frame, origin) {
+  path = match origins.look_up(release, frame, found[at]) {
     :unchecked => return :unchecked
     :missing => return :contradicts(:no_file)
     :found(known) => known
@@ -197,7 +199,49 @@ fn place(release: Release, frame: Frame, origin: Origin) -> Fit {
   code = line.first_where(part => is_code_of(release, file, part, frame))
     else return :contradicts(:other_function(owner_name(file.functions[first.function], first)))
 
-  :fits(path, code.function, code.statement)
+  if line.size == 1 { return :fits(path, code.function, code.statement) }
+
+  possible = possible_statements(release, path, code.function, frames, found, at)
+  :fits(path, code.function, possible[0])
+}
+
+// A line with a one-line closure has a statement at each depth. Returns those that a frame which
+// fits this function could be at. The likeliest comes first, and a tie goes to the outermost.
+pub fn possible_statements(
+  release: Release,
+  path: Str,
+  function: Size,
+  frames: [Frame],
+  found: [Origin],
+  at: Size,
+) -> List<Size> {
+  (frame, file) = (frames[at], release.indexed_file(path))
+  var codes = code_on(file, frame.line)
+    .filter(code => code.function == function and is_code_of(release, file, code, frame))
+
+  // A method can be named func1.
+  if frame.symbol.kind is :closure { prefer(edit codes, code => not code.is_closure) }
+  if at > 0 and frame.calls_previous {
+    callee = Callee { frame: frames[at - 1], origin: found[at - 1] }
+    prefer(edit codes, code => calls.could_call(release, path, code.calls, callee))
+  }
+
+  depth = symbols.literal_depth(frame.function)
+  prefer(edit codes, code => code.depth == depth or may_be_misnamed(file, code, frame))
+  codes.sorted_by(code => ((code.depth - depth).abs(), code.depth)).map(code => code.statement)
+}
+
+// Keeps those that pass the test, unless none does.
+fn prefer(edit codes: List<Code>, is_better: fn(Code) -> Bool) {
+  if codes.any(is_better) { codes.retain(is_better) }
+}
+
+// A closure in a loop over a function may be named as if the loop were written in whatever it was
+// inlined into. That's another function, unless the loop is in a closure.
+fn may_be_misnamed(file: SourceFile, code: Code, frame: Frame) -> Bool {
+  frame.symbol.kind is :closure
+    and code.is_in_loop
+    and (code.depth > 1 or frame.symbol.function_name() != file.functions[code.function].name)
 }
 
 fn line_could_call(release: Release, path: Str, frame: Frame, callee: Callee) -> Bool {
@@ -212,7 +256,7 @@ fn line_could_call(release: Release, path: Str, frame: Frame, callee: Callee) ->
 fn may_follow_recover(release: Release, callers: [Frame], found: [Origin], callee: Callee) -> Bool {
   claim if result { is_deferred_somewhere(release, callee) }
   claim if result and not callers[0].is_inlined {
-    place(release, callers[0], found[0]) is :fits(path, function, _)
+    place(release, callers, found, 0) is :fits(path, function, _)
       and calls.could_call(
         release,
         path,
@@ -224,7 +268,7 @@ fn may_follow_recover(release: Release, callers: [Frame], found: [Origin], calle
   for at, frame in callers {
     invariant at == 0 or callers[0].is_inlined
 
-    if place(release, frame, found[at]) is :fits(path, function, _) {
+    if place(release, callers, found, at) is :fits(path, function, _) {
       deferred = release.indexed_file(path).functions[function].after_recover
       if calls.could_call(release, path, deferred, callee) { return true }
     }

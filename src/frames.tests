@@ -103,3 +103,32 @@ test "after a recover, a deferred call is made from any line, even an inlined on
 test "a function that the linker supplies may be on any line" {
   expect fit_of("definedElsewhere", each(1, 11)) == :unchecked
 }
+
+// Returns the statements that the last frame could be at, if its function's body is on line 3.
+fn possible_in(body: Str, lines: [Str]) -> List<Text> {
+  release = release_of("v1", [("a.go", "package shop\nfunc Pay() \{\n{body}\n}")])
+  frames = trace_of(lines).frames
+  found = frames.map(_ => Origin.path("a.go"))
+  possible_statements(release, "a.go", 0, frames, found, frames.size - 1)
+    .map(at => release.indexed_file("a.go").functions[0].statements[at])
+}
+
+const nested = "run(func() \{ lib.Each(xs[0], func() \{ x++ }) })"
+
+test "a closure's name shows which of a line's statements it's at" {
+  expect possible_in(nested, ["a.io/shop.Pay /a.go:3"]) == ["run(func() \{})"]
+  expect possible_in(nested, ["a.io/shop.Pay.func1 /a.go:3"]) == ["lib.Each(xs[0], func() \{})"]
+  expect possible_in(nested, ["a.io/shop.Pay.func1.1 /a.go:3"]) == ["x++"]
+}
+
+test "what it called comes before its name, as for a wrapper in Go 1.21" {
+  lines: List<Text> = ["b.io/lib.Each /lib.go:9", "a.io/shop.Pay.func2 /a.go:3"]
+  expect possible_in("go lib.Each(func() \{ x++ })", lines) == ["go lib.Each(func() \{})"]
+}
+
+test "in a range loop, a name that may be another function's leaves both open" {
+  (body, call) = ("for range all \{ {nested} }", "lib.Each(xs[0], func() \{})")
+  expect possible_in(body, ["a.io/shop.Pay.func1.1 /a.go:3"]) == ["x++"]
+  expect possible_in(body, ["a.io/shop.Pay.func1 /a.go:3"]) == [call, "x++"]
+  expect possible_in(body, ["a.io/shop.Run.func1.1 /a.go:3"]) == ["x++", call]
+}

@@ -61,7 +61,7 @@ type word struct {
 	pos       token.Pos
 	text      string
 	statement int
-	isClosure bool
+	depth     int  // how many function literals it's inside
 	isShown   bool // it's part of the statement's text, which the braces of an if's body aren't
 	isFirst   bool // it begins a statement
 }
@@ -163,7 +163,7 @@ func (index *indexer) addFunction(function Function, node ast.Node) {
 
 	words := index.wordsIn(node)
 	for _, word := range words {
-		index.mark(index.line(word.pos), word.isClosure, word.statement)
+		index.mark(index.line(word.pos), within(word.depth), word.statement)
 	}
 	for _, closure := range index.inLoops {
 		index.markInLoop(closure)
@@ -173,18 +173,31 @@ func (index *indexer) addFunction(function Function, node ast.Node) {
 	index.result.Functions = append(index.result.Functions, function)
 }
 
-// mark records that the current function has code on a line. The line goes to the statement that
-// starts last, which is the innermost.
-func (index *indexer) mark(line int, isClosure bool, statement int) *Code {
+// A level is one of the functions that a line's code is compiled into.
+type level struct {
+	depth     int
+	isClosure bool
+}
+
+func within(depth int) level { return level{depth, depth > 0} }
+
+// The compiler's wrapper is a closure, but its code is that of the statement that it's made for.
+func wrapperAt(depth int) level { return level{depth, true} }
+
+// mark records that the current function has code on a line. At each level, the line goes to the
+// statement that starts last, which is the innermost.
+func (index *indexer) mark(line int, in level, statement int) *Code {
 	function := len(index.result.Functions)
 	codes := &index.result.Lines[line-1]
 	for at := range *codes {
-		if code := &(*codes)[at]; code.Function == function && code.IsClosure == isClosure {
+		code := &(*codes)[at]
+		if code.Function == function && (level{code.Depth, code.IsClosure}) == in {
 			code.Statement = max(code.Statement, statement)
 			return code
 		}
 	}
-	*codes = append(*codes, Code{Function: function, Statement: statement, IsClosure: isClosure})
+	code := Code{Function: function, Statement: statement, Depth: in.depth, IsClosure: in.isClosure}
+	*codes = append(*codes, code)
 	return &(*codes)[len(*codes)-1]
 }
 
@@ -249,7 +262,7 @@ func (s scope) Visit(node ast.Node) ast.Visitor {
 		s.body.exits = append(s.body.exits, node.Pos())
 	case *ast.RangeStmt:
 		// It may range over a function. A return from such a loop is finished after the loop.
-		s.addCall(CallValue{}, s.depth > 0, node.For, node.Range)
+		s.addCall(CallValue{}, within(s.depth), node.For, node.Range)
 		s.body.exits = append(s.body.exits, node.For, node.Body.Rbrace)
 		s.isInLoop = true
 	}
@@ -289,7 +302,7 @@ func (s scope) walkBody(block *ast.BlockStmt) {
 	}
 	calls := append(s.body.deferred, CallClosure{})
 	for _, call := range calls {
-		s.addCall(call, s.depth > 0, s.body.exits...)
+		s.addCall(call, within(s.depth), s.body.exits...)
 	}
 	if len(s.body.deferred) > 1 {
 		s.index.afterRecover = append(s.index.afterRecover, calls...)
@@ -331,11 +344,11 @@ func (s *scope) beginStatement(node ast.Node) {
 
 func (s *scope) beginLiteral(literal *ast.FuncLit) {
 	// The function around the literal has code here too, which makes the closure.
-	s.index.mark(s.index.line(literal.Pos()), s.depth > 0, s.statement)
+	s.index.mark(s.index.line(literal.Pos()), within(s.depth), s.statement)
 	s.depth++
 	words := s.index.wordsIn(literal)
 	for at := range words {
-		words[at].isClosure = true
+		words[at].depth = s.depth
 	}
 }
 
@@ -364,9 +377,9 @@ func headingEnd(node ast.Node) token.Pos {
 	return node.End()
 }
 
-func (s scope) addCall(call Call, isClosure bool, places ...token.Pos) {
+func (s scope) addCall(call Call, in level, places ...token.Pos) {
 	for _, pos := range places {
-		code := s.index.mark(s.index.line(pos), isClosure, s.statement)
+		code := s.index.mark(s.index.line(pos), in, s.statement)
 		if !slices.Contains(code.Calls, call) {
 			code.Calls = append(code.Calls, call)
 		}
@@ -378,7 +391,7 @@ func (s scope) addValue(name *ast.Ident, pos token.Pos) {
 	if !s.isGeneric || !s.index.mayBeFunctionValue(name) {
 		return
 	}
-	code := s.index.mark(s.index.line(pos), s.depth > 0, s.statement)
+	code := s.index.mark(s.index.line(pos), within(s.depth), s.statement)
 	if !slices.Contains(code.Wrapped, name.Name) {
 		code.Wrapped = append(code.Wrapped, name.Name)
 	}
@@ -394,12 +407,12 @@ func (s scope) addCallExpression(expression *ast.CallExpr) {
 	if isIntoC(call) {
 		// cgo rewrites the call, and may move it and its arguments into a closure.
 		for line := s.index.line(expression.Pos()); line <= s.index.line(expression.Rparen); line++ {
-			s.addCall(CallValue{}, s.depth > 0, s.index.file.LineStart(line))
-			s.addCall(CallValue{}, true, s.index.file.LineStart(line))
+			s.addCall(CallValue{}, within(s.depth), s.index.file.LineStart(line))
+			s.addCall(CallValue{}, wrapperAt(s.depth), s.index.file.LineStart(line))
 		}
 		return
 	}
-	s.addCall(call, s.depth > 0, expression.Lparen)
+	s.addCall(call, within(s.depth), expression.Lparen)
 }
 
 // cgo gives the function another name, so it could be any.
@@ -414,9 +427,9 @@ func (s scope) addWrappedCall(keyword token.Pos, expression *ast.CallExpr) Call 
 	if isIntoC(call) {
 		call = CallValue{}
 	}
-	s.addCall(call, s.depth > 0, keyword)
-	s.addCall(CallClosure{}, s.depth > 0, keyword)
-	s.addCall(call, true, keyword, expression.Lparen)
+	s.addCall(call, within(s.depth), keyword)
+	s.addCall(CallClosure{}, within(s.depth), keyword)
+	s.addCall(call, wrapperAt(s.depth), keyword, expression.Lparen)
 	return call
 }
 

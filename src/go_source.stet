@@ -48,11 +48,15 @@ pub fn Function.full_name(self) -> Text {
   if @receiver.is_empty() { @name } else { "{@receiver}.{@name}" }
 }
 
-// The part of a line that belongs to one function's own body, or to the literals inside it.
+// The part of a line that belongs to one function's own body, or to its closures at one depth.
 pub data Code {
   function: Size,   // an index in the file's functions
   statement: Size,  // an index in that function's statements
   is_closure: Bool,
+
+  // How many literals its statement is inside. The wrapper that the compiler makes for a `go`, a
+  // `defer` or a call into C is a closure too, but doesn't add to this.
+  depth: Size,
 
   // True for a closure inside a loop that may range over a function.
   is_in_loop: Bool,

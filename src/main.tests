@@ -1597,7 +1597,7 @@ test "in a closure, a call that's given a one-line closure isn't taken for its b
     [
       ("v1/main.go", source),
       ("v2/main.go", "\n\n{edited}"),
-      ("v3/main.go", "\n\n\n\n\n\n{wrapped}"),
+      ("v3/main.go", "{"\n".repeat(7)}{wrapped}"),
       ("a.log", log),
     ],
     report,
@@ -1668,4 +1668,19 @@ test "a crash in that body is another crash" with scenarios {
     """
 
   expect_report("a.log v1", [("v1/main.go", source), ("a.log", log)], report)
+}
+
+test "a call and its closure are each only here, unless a trace leaves both open" with scenarios {
+  body = "for range all \{\nrun(func() \{\nlib.Each(xs[0], func() \{ x++ })\n})\n}"
+  (name, listed) = each(("Pay.func1.1", 2), ("Run.func1.1", 0))
+  with_shop(() => {
+    write_file("v1/pay.go", "package shop\nfunc Pay() \{\n{body}\n}")
+    write_file("v2/pay.go", "package shop\nfunc Pay() \{\n{"\n".repeat(10)}{body}\n}")
+    input = log_of(["b.io/lib.Each b.io/lib/lib.go:9", "a.io/shop.Pay.func1 a.io/shop/pay.go:5"])
+      + log_of(["a.io/shop.{name} a.io/shop/pay.go:15"])
+
+    stdout = run_command("--by-release - v1 v2", input: input).stdout
+    expect stdout.starts_with("2 traces in 2 crashes (2 certain, ")
+    expect stdout.count("only here") == listed
+  })
 }

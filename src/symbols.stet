@@ -42,6 +42,28 @@ pub fn Symbol.function_name(self) -> Str {
   @names.last_where(name => @kind is :declared or not is_closure_name(name)) else ""
 }
 
+// Returns how many literals deep a name puts its code. Go adds a part such as .func1 or .2 for
+// each, after the name of the function that they're written in. So Pay.func1.2 is two deep, and so
+// is main.func1.Pay.3.4, where Pay was inlined. A wrapper such as Pay.gowrap1 isn't a literal.
+pub fn literal_depth(printed: Str) -> Int {
+  (_, some(rest)) = (printed.cut_last('/').1 else printed).cut('.') else return 0
+  parts = rest.split('.').map(part => part.cut('-').0)
+  var depth = 0
+  for at in reverse 1..parts.size {
+    part = parts[at]
+    if is_number(part) {
+      // A package's inits are numbered, as in init.0.
+      if parts[at - 1] == "init" and parts[0] is "init" | "map" { break }
+    } else if not is_closure_name(part) {
+      break
+    }
+
+    if not part.contains("wrap") { depth += 1 }
+  }
+
+  depth
+}
+
 // Whatever runs as a package starts, in an init function or in a variable's initializer, is "init".
 fn split_names(text: Str) -> List<Text> {
   var names = List<Text>()

@@ -50,3 +50,24 @@ test "the programmer's names are kept, however like the compiler's they are" {
 
   expect reads_as("{printed}{suffix}", "shop", "{receiver} {method}{added}", kind)
 }
+
+test "how many literals deep a name is" {
+  (printed, depth) = each(
+    ("a.io/shop.(*Cart).Pay", 0),
+    ("shop.func1", 0),
+    ("shop.Pay-range1", 0),
+    ("shop.Pay.gowrap1", 0),
+    ("shop.init.0", 0),
+    ("shop.init.0.func1", 1),
+    ("shop.glob..func1", 1),
+    ("shop.Pay.func1-range1", 1),
+    ("shop.Pay.func1.deferwrap2", 1),
+    ("main.main.func1.Pay.2", 1),
+    ("main.main.func1.(*Cart).init.2", 1),
+    ("a.io/shop.Pay[...].func1.2", 2),
+    ("main.init.0.init.0.func1.func2", 2),
+    ("main.main.main.func1-range1.func3", 2),
+  )
+
+  expect literal_depth(printed) == depth
+}
