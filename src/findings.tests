@@ -59,6 +59,11 @@ test "a closure in a loop over a function, whatever name inlining has given it" 
     == ["f()"]
 }
 
+test "a generic function's closure, when that was inlined into another's" {
+  source = "package shop\nfunc add[T any]() \{\nrun(func() \{\nf()\n})\n}"
+  expect statements_in(source, ["a.io/shop.Pay[...].1 a.io/shop/a.go:4"]) == ["f()"]
+}
+
 test "a function that a generic one uses as a value is called from the line that names it" {
   source =
     "package shop\nfunc Pay[T any](v T) \{\nf := add[T]\nf(v)\n}\nfunc add[T any](T) \{ g() }"
