@@ -107,6 +107,8 @@ places = [
     "func run@[T doer](v T) {\n$\n}",
     "func run@[T doer](v T) {\nlib.Wrap(func() {\n$\n})()\n}",
     "func run@(v T) { t@[T](0).pay(v) }\ntype t@[T doer] int\nfunc (t@[T]) pay(v T) {\n$\n}",
+    "//go:noinline\nfunc run@[T doer](v T) {\nlib.Keep(func() { pay@(v) })\n}\n"
+    "func pay@[T doer](v T) {\nlib.Keep(func() {\n$\n})\n}",
     "var run@ = func(v T) {\n$\n}",
 ]
 
@@ -131,6 +133,9 @@ func Reflected(f func()) func() {
 	call := func([]reflect.Value) []reflect.Value { f(); return nil }
 	return reflect.MakeFunc(reflect.TypeOf(f), call).Interface().(func())
 }
+
+//go:noinline
+func Keep(f func()) { f() }
 
 func Apply[T any](f func(T), v T) { f(v) }
 func Wrap(f func()) func()        { return func() { f() } }
