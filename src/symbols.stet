@@ -23,10 +23,13 @@ pub fn parse(printed: Str) -> Symbol? {
   rest = text[dot + 1..]
   if package.is_empty() or package.has(' ') or rest.is_empty() { return none }
 
+  // The [...] may have swallowed a closure's func1, and left only a number, as in Pay[...].1.
+  is_numbered = printed.contains("[...]") and literal_depth(printed) > 0
   names = split_names(rest)
   kind: Kind = if (rest.cut_last('.').1 else rest).contains("-range") {
     :loop_body
   } else if rest.contains("-range")
+      or is_numbered
       or (names.find_last_where(name => is_closure_name(name)) is some(at) and at > 0) {
     :closure
   } else {

@@ -17,6 +17,7 @@ test "closures and loop bodies" {
   expect reads_as("shop.Run.gowrap1", "shop", "Run gowrap1", :closure)
   expect reads_as("main.main.(*Cart).All.func3", "main", "main Cart All func3", :closure)
   expect reads_as("shop.Sum[...]-range1", "shop", "Sum", :loop_body)
+  expect reads_as("shop.(*Set[...]).Add.1", "shop", "Set Add", :closure)
   expect reads_as("shop.Sum-range1.3", "shop", "Sum", :closure)
 }
 
