@@ -1684,3 +1684,51 @@ test "a call and its closure are each only here, unless a trace leaves both open
     expect stdout.count("only here") == listed
   })
 }
+
+test "ordinary lines of a log aren't a trace" with scenarios {
+  source = "package main\n\nfunc main() \{\n\tpanic(\"till\")\n}\n"
+  log = """
+    main.go:7: starting shop (build 7)
+    main.go:8: listening on :8080
+
+    10:00:01.123 INFO starting shop (build 7)
+    10:00:01.124 INFO listening on :8080
+
+    2027-01-08T10:00:01.123Z\tINFO\tretrying (2 of 5)
+    2027-01-08T10:00:01.124Z\tINFO\tconnected to db:5432
+
+    panic: till
+
+    goroutine 1 [running]:
+    main.main()
+    \t/b/my shop/main.go:4 +0x25
+
+    main.main()
+    \t/b/my shop/main.go:4 +0x25
+
+    """
+
+  report = """
+    2 traces in 1 crash (2 certain, 0 ambiguous, 0 unmatched)
+
+    Crash 1: 2 traces (2 certain, 0 ambiguous, 0 unmatched)
+      in main.main
+      at panic("till")
+      possible releases: v1
+      2 certain: v1
+        a.log:13: main.go:4: panic: till
+        a.log:16: main.go:4
+    """
+
+  expect_report("--every-trace a.log v1", [("v1/main.go", source), ("a.log", log)], report)
+}
+
+test "a log with nothing else gets the warning" with scenarios {
+  with_shop(() => {
+    write_file("a.log", "main.go:7: starting shop (build 7)\nmain.go:8: listening on :8080\n")
+    expect run_command("a.log v1") == CommandResult {
+      stdout: "0 traces in 0 crashes (0 certain, 0 ambiguous, 0 unmatched)\n",
+      stderr: "crash-release: warning: a.log has no trace\n",
+    }
+  })
+}
