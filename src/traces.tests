@@ -251,3 +251,91 @@ test "each signal that Go dies of with a trace is that trace's message" {
   name = each("ABRT", "BUS", "EMT", "FPE", "ILL", "QUIT", "SEGV", "STKFLT", "SYS", "TRAP")
   expect read_traces("SIG{name}: why\n{running}{frame("a.f", 1)}")[0].message == "SIG{name}: why"
 }
+
+const log_prefixes: List<Text> = [
+  "", "main.go:7: ", "main.go:7:", "10:00:01.123 INFO ", "2027-01-08T10:00:01.123Z\tINFO\t",
+  "ts=1.5,msg=", "  ",
+]
+
+const like_functions: List<Text> = [
+  "starting shop (build 7)",
+  "retrying (2 of 5)",
+  "calling db.Open()",
+  "db.Open(primary)",
+  "cache.Get(7)",
+  "db.Open()",
+  "v1.2 (0x1f)",
+  "created by admin.bob",
+  "created by a.b at noon",
+]
+
+const like_locations: List<Text> = [
+  "listening on :8080",
+  "connected to db:5432",
+  "db:5432",
+  "http://10.0.0.1:80",
+  "next run at 12:00",
+  "at 12:00 +0100",
+  "retries:3 +1",
+]
+
+test "no pair of ordinary lines is a trace, or changes the one that follows" {
+  (first, second) = (each(log_prefixes), each("", "main.go:8: ", "\t"))
+  pair = "{first}{each(like_functions)}\n{second}{each(like_locations)}\n"
+  expect read_traces(pair).is_empty()
+  expect_traces("panic: a\n{pair}\n{running}{frame("a.f", 1)}", [("panic: a", "a.f:1")])
+}
+
+test "nor is a line that isn't a bare call, though the next one names a Go file" {
+  line = each(
+    "main.go:7: db.Open()",
+    "ts=1.5,msg=db.Open()",
+    "db.Open(primary)",
+    "created by a.b at noon",
+  )
+  expect read_traces("{line}\n{each("see ", "\t")}cart.go:12\n").is_empty()
+}
+
+test "an ordinary line inside a frame isn't taken for its function" {
+  log = "{running}{frame("a.f", 1)}a.g()\nmain.go:7: starting (build 7)\n\t/a.go:2 +0x1\n"
+  expect outline("{log}{frame("a.h", 3)}") == "a.f:1 a.h:3"
+}
+
+test "each form of frame that Go prints is a trace, even alone and with no heading" {
+  name = each(
+    "main.main",
+    "panic",
+    "gopkg.in/yaml%2ev3.(*Set[...]).Add-fm",
+    "a.io/~shop/c++.Größe_1.func1.2-range1",
+  )
+
+  folder = each("", "./", "/b/my shop (old)/", "C:/My Code/")
+  (arguments, place) = each(
+    ("", "a.go:7 +0x1d"),
+    ("", "a.go:7"),
+    ("", "a_amd64.s:7"),
+    ("", "calc.y:7 +0x1d"),
+    ("...", "a.go:7"),
+    ("...", "yaccpar:7"),
+    ("\{0xc0?, 0x3}, \{_, \{...}}, ...", "a.go:7"),
+    ("0x1", "calc.y:7 fp=0xc0 sp=0xc0 pc=0x47"),
+  )
+
+  log = "{each("", running)}{name}({arguments})\n{each("\t", "")}{folder}{place}\n"
+  expect outline(log) == "{name}:7"
+}
+
+test "so are the compiler's, whose names may have spaces" {
+  name = "type:.eq.struct \{ main.key interface \{} }"
+  frames = each("{name}(0x1, 0x2)\n\t<autogenerated>:1 +0x1d", "{name}(...)\n\t<autogenerated>:1")
+  expect outline("{frames}\n{frame("a.f", 2)}") == "{name}:1 < a.f:2"
+}
+
+test "a goroutine that hasn't started has no offset, in whatever file it is" {
+  expect outline("goroutine 7 [runnable]:\na.f()\n\tcalc.y:20\n") == "a.f:20"
+}
+
+test "a stack is still counted if all its lines have a prefix that isn't known" {
+  log = "\n{running}{frame("a.f", 1)}".replace("\n", "\n10:00:01.123 INFO ")
+  expect read_traces(log).size == 1
+}
