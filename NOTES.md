@@ -55,6 +55,9 @@ Traces
 - A trace begins after a panic, a fatal error or a fatal signal, at a running goroutine, or at
   frames that have no heading. Other goroutines that follow it, with only blank lines between, are
   more evidence for the same trace. A heading with text before it on its line always begins a trace.
+- Two lines are a frame if the second has Go's "+0x" offset or is in `<autogenerated>`, and the first
+  has a name or arguments as Go prints them. Otherwise it takes both, and to begin a trace with no
+  heading, a .go or .s file too. Any file whose name has no space will do if there are arguments.
 - A trace's message is the last panic, fatal error or fatal signal since the trace before it.
 - Indented lines under a message are part of it only if the next text that's indented less is its own
   stack, or Go's "[signal" line. Otherwise they're read like any others. Its own stack begins with

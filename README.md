@@ -149,6 +149,8 @@ the source of the host, the program that uses the app, isn't given.
   message or other text between them. That goroutine is counted, under the first one's message.
 - A stack that's quoted in a message is counted as a trace if the panic's own stack is missing, or if
   other text comes before that. So is a quote that isn't indented, as Go printed them before 1.23.
+- Two ordinary lines are counted if they're just as Go could print a frame, such as `db.Open()` and
+  then `see cart.go:12`.
 - A crash or a race that's cut off before its first frame isn't counted.
 - A broken link in a folder of logs is passed over with a warning, unless it points outside that
   folder. The command may not look there, so any such link stops the run.

@@ -1,6 +1,7 @@
 // Finds Go's tracebacks and race reports in a log, a line at a time.
 import ./lines { LogPosition }
 import ./races
+import ./releases
 import ./symbols { Symbol }
 
 pub data Frame {
@@ -41,7 +42,10 @@ type Place =
   | race_stack(indent: Int, has_frames: Bool)  // below a heading in a race's report
   | skipped                                    // a stack that says nothing about the app
 
-type FunctionLine { name: Text, is_creator: Bool }
+type FunctionLine { name: Text, is_creator: Bool, arguments: Arguments }
+
+// What follows a function's name. Go prints `values` as in (0x1, {0x0?, _}) or (...).
+type Arguments = empty | values | other_text
 
 pub type Reader {
   place: Place = :outside,
@@ -97,7 +101,7 @@ pub fn Reader.add_line(edit self, raw_line: Str, start: LogPosition, has_line_en
         if not races.is_location_indent(indent_of(raw_line), indent) { @place = :outside }
       }
 
-      if symbols.parse(function.name) is some(symbol) {
+      if @is_frame(function, location) and symbols.parse(function.name) is some(symbol) {
         return @add_frame(function, function_start, symbol, location)
       }
     }
@@ -137,6 +141,26 @@ pub fn Reader.add_line(edit self, raw_line: Str, start: LogPosition, has_line_en
 
   none
 }
+
+// A log's ordinary lines may end in a parenthesis, and then in a port or a time.
+fn Reader.is_frame(self, function: FunctionLine, at: Location) -> Bool {
+  is_plain_name = function.name.bytes.all(byte => byte >= 0x80 or name_bytes.has(byte))
+  has_go_arguments = function.arguments is not :other_text
+
+  // Only Go prints such a line, and the names of its own wrappers may have spaces.
+  if at.has_hex or at.file == "<autogenerated>" { return is_plain_name or has_go_arguments }
+
+  // A //line directive may name any file, and yaccpar:7 looks just like db:5432.
+  is_plain_name
+    and has_go_arguments
+    and (at.file.ends_with(".go")
+      or at.file.ends_with(".s")
+      or @place is not :outside
+      or (function.arguments is :values and not releases.file_name(at.file).has(' ')))
+}
+
+const name_bytes =
+  ascii_set_where(c => c is 'a'..='z' | 'A'..='Z' | '0'..='9' or "_./-~+%(*)[]".has(c))
 
 fn Reader.add_heading(edit self, state: State, has_prefix: Bool, is_relayed: Bool) {
   is_running = state is :running
@@ -385,14 +409,34 @@ fn parse_heading(line: Str) -> Heading? {
 // Reads a line such as "cart.(*Cart).Total(0x1, ...)" or "created by cart.Start in goroutine 1".
 fn parse_function(line: Str) -> FunctionLine? {
   if line.strip_prefix("created by ") is some(rest) {
-    return FunctionLine { name: rest.cut(' ').0, is_creator: true }
+    (creator, after) = rest.cut(' ')
+    is_bare = after is none or rest.contains(" in goroutine ")
+    return FunctionLine {
+      name: creator,
+      is_creator: true,
+      arguments: if is_bare { :empty } else { :other_text },
+    }
   }
 
-  (name, some(_)) = (try line.strip_suffix(")")).cut_last('(') else return none
-  FunctionLine { name, is_creator: false }
+  (name, some(inside)) = (try line.strip_suffix(")")).cut_last('(') else return none
+  FunctionLine { name, is_creator: false, arguments: parse_arguments(inside) }
 }
 
-type Location { file: Str, line: Int, has_offset: Bool }
+fn parse_arguments(text: Str) -> Arguments {
+  if text.is_empty() { return :empty }
+
+  are_values = text.split(',').all(part => {
+    value = part.trim_chars(around_value)
+    value is "" | "_" | "..." or value.starts_with("0x")
+  })
+
+  if are_values { :values } else { :other_text }
+}
+
+const around_value = ascii_set(" \{}")
+
+// `has_hex` is true if the offset is whole enough to be told from a time zone's.
+type Location { file: Str, line: Int, has_offset: Bool, has_hex: Bool }
 
 // This is asked of lines that may not follow a function, so a time such as 12:00 mustn't pass.
 pub fn is_location(raw_line: Str) -> Bool {
@@ -407,5 +451,10 @@ fn parse_location(line: Str) -> Location? {
     return none
   }
 
-  Location { file, line: try Int.of(try digits.parse_digits(10)), has_offset: offset is not none }
+  Location {
+    file,
+    line: try Int.of(try digits.parse_digits(10)),
+    has_offset: offset is not none,
+    has_hex: rest.contains("0x"),
+  }
 }
