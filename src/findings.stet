@@ -84,6 +84,12 @@ pub fn examine(all: [Release], log: Str, trace: Trace, edit names: Names) -> Fin
   )
   claim result.crash_frame == trace.frames[crash_at]
   claim are_sites_of(result.sites, all, possible, trace.frames, ways, crash_at)
+
+  // No statement that it may have crashed at is left out of its suspects.
+  claim every release in possible {
+    every found in ways { covers(result.suspects, all, release, trace, found) }
+  }
+
   claim result.log == log and result.start == trace.start and result.message == trace.message
 
   stack = trace.frames
@@ -198,31 +204,79 @@ fn suspects_in(
   edit names: Names,
 ) -> List<Suspect> {
   proved require statements.is_for(names, all)
+  proved require every release in possible { release < all.size }
+  proved require verdicts.are_readings_of(readings, trace.frames)
   claim statements.is_for(names, all)
+  claim every release in possible {
+    every found in readings { covers(result, all, release, trace, found) }
+  }
 
-  stack = trace.frames
   var suspects = List<Suspect>()
-  for found in readings {
-    at = crash_frame_index(stack[..trace.crashed_count], found)
-    if found[at] is :outside { continue }
-
-    function = "{stack[at].symbol.package}.{stack[at].symbol.function_name()}"
-    for release in possible {
-      if readings.size > 1 and verdicts.rules_out(all[release], stack, found) { continue }
-
-      :fits(path, index, _) = frames.check(all[release], stack, found, at) else {
-        suspects.push(Suspect { release, site: site_of_frame(stack[at]), function })
-        continue
-      }
-
-      for statement in frames.possible_statements(all[release], path, index, stack, found, at) {
-        id = names.of(all, Position { release, path, function: index, statement })
-        suspects.push(Suspect { release, site: :statement(id), function })
+  for release in possible {
+    for found in readings {
+      // If there's just one reading, it's the one that left the release possible.
+      if readings.size == 1 or not verdicts.rules_out(all[release], trace.frames, found) {
+        suspects += suspects_under(all, release, trace, found, edit names)
       }
     }
   }
 
   suspects
+}
+
+fn suspects_under(
+  all: [Release],
+  release: Size,
+  trace: Trace,
+  found: [Origin],
+  edit names: Names,
+) -> List<Suspect> {
+  proved require statements.is_for(names, all)
+  proved require release < all.size and found.size == trace.frames.size
+  claim statements.is_for(names, all) and covers(result, all, release, trace, found)
+
+  stack = trace.frames
+  at = crash_frame_index(stack[..trace.crashed_count], found)
+  if found[at] is :outside { return [] }
+
+  name = "{stack[at].symbol.package}.{stack[at].symbol.function_name()}"
+  :fits(path, function, _) = frames.check(all[release], stack, found, at)
+    else return [Suspect { release, site: site_of_frame(stack[at]), function: name }]
+
+  var suspects = List<Suspect>()
+  for statement in frames.possible_statements(all[release], path, function, stack, found, at) {
+    id = names.of(all, Position { release, path, function, statement })
+    suspects.push(Suspect { release, site: :statement(id), function: name })
+  }
+
+  suspects
+}
+
+// If this reading fits the release, each statement that it leaves open there is a suspect.
+spec fn covers(
+  suspects: [Suspect],
+  all: [Release],
+  release: Size,
+  trace: Trace,
+  found: [Origin],
+) -> Bool {
+  stack = trace.frames
+  at = crash_frame_index(stack[..trace.crashed_count], found)
+  :fits(path, function, _) = frames.check(all[release], stack, found, at) else return true
+  verdicts.rules_out(all[release], stack, found)
+    or every statement in frames.possible_statements(
+      all[release],
+      path,
+      function,
+      stack,
+      found,
+      at,
+    ) {
+      id = statements.identify(all, Position { release, path, function, statement })
+      any suspect in suspects {
+        suspect.release == release and suspect.site == :statement(id)
+      }
+    }
 }
 
 // No two sites have one key, so the same sites always come in the same order.

@@ -215,6 +215,17 @@ pub fn possible_statements(
   found: [Origin],
   at: Size,
 ) -> List<Size> {
+  require at < frames.size and found.size == frames.size
+
+  // Each is on the frame's line, in code that may be the frame's own.
+  claim every statement in result {
+    any code in code_on(release.indexed_file(path), frames[at].line) {
+      code.function == function
+        and code.statement == statement
+        and is_code_of(release, release.indexed_file(path), code, frames[at])
+    }
+  }
+
   (frame, file) = (frames[at], release.indexed_file(path))
   var codes = code_on(file, frame.line)
     .filter(code => code.function == function and is_code_of(release, file, code, frame))
@@ -228,11 +239,20 @@ pub fn possible_statements(
 
   depth = symbols.literal_depth(frame.function)
   prefer(edit codes, code => code.depth == depth or may_be_misnamed(file, code, frame))
-  codes.sorted_by(code => ((code.depth - depth).abs(), code.depth)).map(code => code.statement)
+  codes.sort_by(code => ((code.depth - depth).abs(), code.depth))
+  prove every code in codes {
+    code_on(file, frame.line).has(code)
+      and code.function == function
+      and is_code_of(release, file, code, frame)
+  }
+
+  codes.map(code => code.statement)
 }
 
 // Keeps those that pass the test, unless none does.
 fn prefer(edit codes: List<Code>, is_better: fn(Code) -> Bool) {
+  claim every code in codes { (old codes).has(code) }
+
   if codes.any(is_better) { codes.retain(is_better) }
 }
 

@@ -83,6 +83,10 @@ pub fn Tally.add(edit self, finding: Finding) {
     }
   }
 
+  // Its crash keeps all its suspects, whether or not it's an example, and none is ever lost.
+  claim every suspect in finding.suspects { @crashes[finding.sites].suspects.has(suspect) }
+  claim every sites, had in old @crashes { @crashes[sites].suspects.has_all(had.suspects) }
+
   edit crash = @crashes.get_or_insert(finding.sites, Crash {})
   crash.add(finding, @keeps_every_trace)
   @trace_count += 1
@@ -108,6 +112,10 @@ fn Crash.add(edit self, finding: Finding, keeps_every_trace: Bool) {
     every had in row.examples {
       @rows[candidates].examples.any(example => example.start <= had.start)
     }
+  }
+
+  claim every suspect: Suspect {
+    @suspects.has(suspect) == ((old @suspects).has(suspect) or finding.suspects.has(suspect))
   }
 
   @suspects.extend(finding.suspects)

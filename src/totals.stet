@@ -67,17 +67,14 @@ pub fn only_in(release: Size, crashes: [Crash]) -> List<Int> {
   claim result.strictly_sorted((a, b) => a < b)
   claim every number in result { 1 <= number <= crashes.size }
   claim every at, crash in crashes {
+    has_no_other = every candidates, _ in crash.rows {
+      candidates.releases.all(possible => possible == release)
+    }
+
     result.has(at + 1)
-        == (crash.rows.has(certainly(release)) and every candidates, _ in crash.rows {
-          candidates.releases.all(possible => possible == release)
-        })
-      and every own in crash.suspects {
-        every other in crashes {
-          every suspect in other.suspects {
-            suspect.release == release or not may_be_same(own, suspect)
-          }
-        }
-      }
+      == (crash.rows.has(certainly(release))
+        and has_no_other
+        and every own in crash.suspects { not may_have_crashed_elsewhere(own, release, crashes) })
   }
 
   own = certainly(release)
@@ -91,8 +88,14 @@ pub fn only_in(release: Size, crashes: [Crash]) -> List<Int> {
   numbers
 }
 
+spec fn may_have_crashed_elsewhere(own: Suspect, release: Size, crashes: [Crash]) -> Bool {
+  any crash in crashes {
+    any other in crash.suspects { other.release != release and may_be_same(own, other) }
+  }
+}
+
 // With no statement to go by, a site may be any of its function's.
-pub spec fn may_be_same(a: Suspect, b: Suspect) -> Bool {
+spec fn may_be_same(a: Suspect, b: Suspect) -> Bool {
   a.site == b.site or (a.function == b.function and (a.site is :frame(..) or b.site is :frame(..)))
 }
 
@@ -104,17 +107,46 @@ data Elsewhere {
 }
 
 fn Elsewhere.new(release: Size, crashes: [Crash]) -> Elsewhere {
+  claim every own: Suspect {
+    result.may_have(own) == may_have_crashed_elsewhere(own, release, crashes)
+  }
+
   var elsewhere = Elsewhere {}
-  for crash in crashes {
-    for suspect in crash.suspects {
-      if suspect.release != release { elsewhere.add(suspect) }
+  for at, crash in crashes {
+    invariant every own: Suspect {
+      elsewhere.may_have(own) == may_have_crashed_elsewhere(own, release, crashes[..at])
     }
+
+    elsewhere.add_crash(crash, release)
   }
 
   elsewhere
 }
 
+fn Elsewhere.add_crash(edit self, crash: Crash, release: Size) {
+  claim every own: Suspect {
+    @may_have(own)
+      == ((old self).may_have(own)
+        or any other in crash.suspects { other.release != release and may_be_same(own, other) })
+  }
+
+  for suspect in crash.suspects {
+    invariant every own: Suspect {
+      @may_have(own)
+        == ((old self).may_have(own) or any other in crash.suspects {
+          not _rest.has(other) and other.release != release and may_be_same(own, other)
+        })
+    }
+
+    if suspect.release != release { @add(suspect) }
+  }
+}
+
 fn Elsewhere.add(edit self, suspect: Suspect) {
+  claim every own: Suspect {
+    @may_have(own) == ((old self).may_have(own) or may_be_same(own, suspect))
+  }
+
   @sites.add(suspect.site)
   @functions.add(suspect.function)
   if suspect.site is :frame(..) { @functions_with_no_statement.add(suspect.function) }
