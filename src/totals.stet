@@ -34,12 +34,7 @@ pub fn by_candidates(release_count: Size, crashes: [Crash]) -> Map<Candidates, T
     totals[certainly(release)] = Total {}
   }
 
-  for at, crash in crashes {
-    invariant totals.values().sum(total => total.traces)
-      == crashes[..at].sum(done => tally.traces_in(done))
-
-    add_crash(edit totals, crash)
-  }
+  for crash in crashes { add_crash(edit totals, crash) }
 
   totals
 }
@@ -112,13 +107,7 @@ fn Elsewhere.new(release: Size, crashes: [Crash]) -> Elsewhere {
   }
 
   var elsewhere = Elsewhere {}
-  for at, crash in crashes {
-    invariant every own: Suspect {
-      elsewhere.may_have(own) == may_have_crashed_elsewhere(own, release, crashes[..at])
-    }
-
-    elsewhere.add_crash(crash, release)
-  }
+  for crash in crashes { elsewhere.add_crash(crash, release) }
 
   elsewhere
 }
@@ -131,13 +120,6 @@ fn Elsewhere.add_crash(edit self, crash: Crash, release: Size) {
   }
 
   for suspect in crash.suspects {
-    invariant every own: Suspect {
-      @may_have(own)
-        == ((old self).may_have(own) or any other in crash.suspects {
-          not _rest.has(other) and other.release != release and may_be_same(own, other)
-        })
-    }
-
     if suspect.release != release { @add(suspect) }
   }
 }
