@@ -1,7 +1,10 @@
 # Notes
 
 ## Open questions
-None.
+- Rule 12 says "never", so a trace with no statement to go by, as in a grammar, is taken to be any
+  statement of its function. An old crash in a generated parser then keeps a new one in that parser
+  out of "only here". Going by lines would list it, but would also blame a release for an old crash
+  whose line had moved. Is this the right way round?
 
 ## Rules that must always hold
 1. The release that really crashed is never ruled out, within the limits that README.md gives. The
@@ -9,17 +12,18 @@ None.
    - Another module's variable or field holds one of the app's named functions only if the app's own
      source uses that name as a value somewhere.
    - A module whose path lies below the app's is required in its go.mod, or is inside its folder.
-   - A frame of package main that's in a file of the app's name is the app's, unless the trace's paths
-     show otherwise. One that begins with a domain name, and with no release's module, does.
+   - A frame of package main that's in a file of the app's name is the app's, unless the trace
+     shows otherwise, as by a path that begins with a domain name and with no release's module.
 2. A release is ruled out only with a named frame that contradicts its source.
 3. Every release that no frame contradicts is listed. None is preferred to another.
 4. Each crash or race is one trace, whether it's indented or quotes another stack, within the limits
    that README.md gives. Each trace is counted once, in exactly one group.
 5. A trace that several releases fit is never counted as certain.
 6. Crashes at the same statement are one group though its line has moved, and crashes at different
-   statements are not. That's for a trace whose line is one Go statement in all its possible
-   releases. It's a guess for a statement that's repeated in its function, if what's around it was
-   replaced or reordered. A crash with no statement to go by splits when its line moves.
+   statements are not, also inside closures. That's for a trace whose line is one Go statement in all
+   its possible releases, within the limits that README.md gives. It's a guess for a statement that's
+   repeated in its function, if what's around it was replaced or reordered. A crash with no statement
+   to go by splits when its line moves.
 7. However a log wraps or mixes its lines, in the forms that README.md lists, the crashes, counts and
    releases are those of the bare text that each source printed, within the limits that it gives.
 8. No trace has frames or a message from two sources.

@@ -118,6 +118,13 @@ the source of the host, the program that uses the app, isn't given.
   required in the app's go.mod nor inside its folder. Its code is taken for the app's.
 - A path begins with the module's path by chance, and not because of `-trimpath`. That takes relative
   paths, and a folder of the app's that's named as its module is.
+- The app's module is named as a folder of Go's library is, such as `database`, and the trace has
+  frames from there.
+- The app calls through a variable of a module that has no dot in its path and isn't required in
+  go.mod, as with go.work or GOPATH. That module is taken for Go's library.
+- One loop over a function is inside another, and their function was inlined, which a build that's
+  guided by a profile may do. Go may then leave that function out of the inner loop's name.
+- A log is cut in the middle of a line number, a line end follows, and no earlier frame has an offset.
 - A race's stack has a gap that can't be seen. The race detector leaves out the caller of a
   `//go:norace` function. It also keeps the frames that a recovered panic unwound, which can't be
   told from real ones in a stack that's too deep to be printed whole.
@@ -127,7 +134,7 @@ the source of the host, the program that uses the app, isn't given.
 - `go build -trimpath cmd/till/main.go` prints `./main.go`, which may be in any folder that has
   package main. If several of a release's fit, the statement comes from the first of them: the top
   folder, and then the rest by name. That may be the wrong program's.
-- Statements that start on one line count as one, unless one is in a closure that's inside the other.
+- Statements that start on one line count as one, unless one is in a closure within the other.
   The crash is then at whichever could have called the next frame. If that doesn't show which, it's
   the one that's as many closures deep as the frame's name says, or the nearest: Pay.func1 is one
   deep, and Pay.func1.2 is two. That can be wrong for a closure in a loop over a function, which Go may
@@ -137,7 +144,8 @@ the source of the host, the program that uses the app, isn't given.
   If it reorders those steps, one crash may be two groups.
 - A crash in the app's assembly, or in a grammar or template that a //line directive names, has no
   statement to go by. It's grouped by its function, file name and line, so it splits when its line
-  moves. That frame rules nothing out, and never makes a trace certain.
+  moves. That frame rules nothing out, and never makes a trace certain. So it is for a crash in package
+  main, if it was built without `-trimpath` in a folder named as one of its nested modules or links.
 - "only here" goes by the logs that were given, so another release may have the same bug with no trace
   of it. It knows a statement as a group does, so one that's edited is another, and a repeated one is
   a guess. A trace with no statement to go by could be any in its function, so an old crash in a
@@ -209,8 +217,10 @@ gave for each file. They cover runs that don't panic. Two things that they rely 
   tally. The table's traces add up to the number in the first line. Every release has a line, and only
   certain traces are counted under a release's name. Each line counts just the traces that have its
   certainty and releases, and the crashes that they're in.
-- A crash is "only here" exactly when it has a trace that's certain for that release, and no other
-  possible release. It has its number in the report, and the lowest comes first.
+- A crash is "only here" exactly when it has a trace that's certain for that release, it has no other
+  possible release, and no place where it may have crashed could be one where any trace may have in
+  another. Those places include each statement that's found for a trace's crash frame, in each folder
+  that fits. It has its number in the report, and the lowest comes first.
 - Given a valid command line, it exits with 0 only if it has printed that whole report.
 
 ## What's only tested
@@ -219,6 +229,7 @@ gave for each file. They cover runs that don't panic. Two things that they rely 
   test/edited_releases.py does that for five releases whose code was reordered, moved to other files
   and edited, and checks every trace's releases, reasons and group. test/every_form.py crashes
   and races through each form of call in each kind of place, with generics, cgo and plugins.
+  test/one_line_closures.py crashes in such closures and in the statements around them.
   slow/every_call.sh tries every direct call in Go's own compiler, linker and go command. These have
   only been run with Go 1.26 on x86-64.
 - Prefixes, which source a line is from, joining its pieces, and finding and reading strings and
@@ -227,10 +238,15 @@ gave for each file. They cover runs that don't panic. Two things that they rely 
   test/real_loggers.py uses Go's own slog and net/http. The prefixes are written by the tests, and
   not by a real container, journal or phone.
 - Finding the logs and the source files, passing over broken links, which lines are a message, where
-  a trace or a race begins, which frames and gaps it has, and taking a function's name apart.
-- Which folders the app may have been built in, with or without `-trimpath`, and whether a frame is
-  in its assembly or templates. Which files the index covers, which functions are linked, which
-  frames a signal stopped, and whether an import goes by its folder's name.
+  a trace or a race begins, which lines are frames, where its gaps are, and taking a function's name
+  apart.
+- Which folders the app may have been built in, with or without `-trimpath`, which one has a
+  `./main.go`, and whether a frame is the host's, or is in the app's assembly or templates. Which files
+  the index covers, which functions are linked, which frames a signal stopped, and whether an import
+  goes by its folder's name.
+- Which of a line's statements a frame is at, or could be, if the line has a closure on it. For "only
+  here", that a trace with no statement to go by has a say, and that no trace has more of a say than it
+  should.
 - Which other calls rule a release out, such as those of an exported method, through a variable or
   into another module.
 - Recognizing a repeated statement after the code around it was edited. That's a guess, which can be

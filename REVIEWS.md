@@ -1,4 +1,5 @@
 # Reviews
+Bugs 1 to 4 have since been mended. Bugs 5 and 6 are open, and are among README.md's limits.
 
 ## 2027-01-09, of 42107cf
 
