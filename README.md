@@ -101,6 +101,10 @@ counts as `panic: TEXT`.
   own, or any line just before a caller of main.main or a goroutine with no blank line above it. Two
   such stacks are joined if the second's first line is other text, and it begins as the first could
   have gone on.
+- Traces behind an unlisted prefix are lost with no warning if the log has another trace. An empty
+  folder of logs gets no warning.
+- Lines that each begin with a request's id and a bar are each a source, so a million of them take
+  about 1.8 GB.
 
 **The release that really crashed can be ruled out** in these cases. The first four are because
 the source of the host, the program that uses the app, isn't given.
@@ -131,6 +135,8 @@ the source of the host, the program that uses the app, isn't given.
 - Two traces are joined, or a fatal signal's message is lost, as described under Sources.
 
 **Grouping**
+- One group can hide several bugs: a bug in a handler of panics, panics that are passed on, a
+  function's deferred calls, or crashes in the app's own package named vendor.
 - `go build -trimpath cmd/till/main.go` prints `./main.go`, which may be in any folder that has
   package main. If several of a release's fit, the statement comes from the first of them: the top
   folder, and then the rest by name. That may be the wrong program's.
@@ -152,6 +158,8 @@ the source of the host, the program that uses the app, isn't given.
   grammar keeps a new one in the same parser off the list.
 
 **Counting**
+- A crash can count twice if log rotation splits it, if it's logged and raised again, or if blank
+  lines are dropped under GOTRACEBACK=crash.
 - Indented lines under "panic:" are its message if the next text that isn't indented is a stack that
   could be its own. So an indented trace isn't counted if a running goroutine follows it with no
   message or other text between them. That goroutine is counted, under the first one's message.
