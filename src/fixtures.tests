@@ -20,10 +20,16 @@ pub fn read_traces(log: [u8]) -> List<Trace> {
   found.sorted_by(trace => trace.start)
 }
 
-// Writes a trace from lines such as "main.main /build/main.go:7", with the innermost frame first.
+// Writes a trace from lines such as "main.main /build/main.go:7", with the innermost frame first. A
+// frame that was inlined is written as "main.pay(...) /build/main.go:9".
 pub fn log_of(frames: [Str]) -> Text {
   var log = "goroutine 1 [running]:\n"
-  for frame in frames { log.add("{frame.replace(" ", "()\n\t")} +0x1d\n") }
+  for frame in frames {
+    is_inlined = frame.contains("(...) ")
+    log.add(if is_inlined { frame.replace(" ", "\n\t") } else { frame.replace(" ", "()\n\t") })
+    log.add(if is_inlined { "\n" } else { " +0x1d\n" })
+  }
+
   log
 }
 

@@ -2,35 +2,19 @@
 import json
 import random
 import server/scenarios { CommandResult, main_host, run_command, write_file }
+import ./command/scenes {
+  File, bill, crash_at, expect_report, expect_table, out_of_range, panic_of, pay, shop, with_files,
+}
 import ./fixtures { log_of }
 import ./model
-
-const go_mod = "module a.io/shop\n"
-const pay = "func Pay(prices []int) int \{\n\treturn prices[0]\n}\n"
-
-// The statement is on line 3 in v1 and v2, and on line 6 in v3.
-fn with_shop(scene: fn()) {
-  scenarios.run(main, autostart: false, () => {
-    for (name, comment) in [("v1", ""), ("v2", ""), ("v3", "\n\n// Pay pays.\n")] {
-      write_file("{name}/go.mod", go_mod)
-      write_file("{name}/pay.go", "package shop\n{comment}{pay}")
-    }
-
-    scene()
-  })
-}
-
-fn crash_at(line: Int) -> Text {
-  "panic: oops\n\n{log_of(["a.io/shop.Pay /b/pay.go:{line}"])}"
-}
 
 fn refusal(message: Str) -> CommandResult {
   CommandResult { exit_code: 2, stderr: "crash-release: {message}\n" }
 }
 
 test "each crash, with its counts and its possible releases" with scenarios {
-  with_shop(() => {
-    input = [9, 3, 6, 6].map(line => crash_at(line)).join("")
+  with_files(shop(), () => {
+    input = [9, 3, 6, 6].map(line => crash_at(:pay, line)).join("")
     stdout = """
       4 traces in 2 crashes (2 certain, 1 ambiguous, 1 unmatched)
 
@@ -64,42 +48,42 @@ test "each crash, with its counts and its possible releases" with scenarios {
 }
 
 test "--every-trace lists them all" with scenarios {
-  with_shop(() => {
-    expect run_command("--every-trace - v1", input: crash_at(3).repeat(2)).stdout
+  with_files(shop(), () => {
+    expect run_command("--every-trace - v1", input: crash_at(:pay, 3).repeat(2)).stdout
       .ends_with("2 certain: v1\n    -:4: pay.go:3: panic: oops\n    -:9: pay.go:3: panic: oops\n")
   })
 }
 
 test "a line that's a different statement in each release shows both" with scenarios {
-  with_shop(() => {
+  with_files(shop(), () => {
     write_file("v2/pay.go", "package shop\n{pay.replace("[0]", "[1]")}")
-    expect run_command("- v1 v2", input: crash_at(3)).stdout
+    expect run_command("- v1 v2", input: crash_at(:pay, 3)).stdout
       .contains("  at return prices[0]\n  or return prices[1]\n  possible releases: v1, v2\n")
   })
 }
 
 test "a message can't control the terminal, or fill it" with scenarios {
-  with_shop(() => {
-    input = crash_at(3).replace("oops", "\x1b[2J{"é".repeat(999)}")
+  with_files(shop(), () => {
+    input = crash_at(:pay, 3).replace("oops", "\x1b[2J{"é".repeat(999)}")
     expect run_command("- v1", input: input).stdout
       .ends_with("panic: \u{fffd}[2J{"é".repeat(74)}...\n")
   })
 }
 
 test "a last line number is only used if its line is whole" with scenarios {
-  with_shop(() => {
-    input = "{crash_at(3)}\npanic: oops\n\na.io/shop.Pay(...)\n\t/b/pay.go:3"
+  with_files(shop(), () => {
+    input = "{crash_at(:pay, 3)}\npanic: oops\n\na.io/shop.Pay(...)\n\t/b/pay.go:3"
     expect run_command("- v1", input: input).stdout.starts_with("1 trace in 1 crash ")
     expect run_command("- v1", input: "{input}\n").stdout.starts_with("2 traces in 1 crash ")
   })
 }
 
 test "a folder of logs" with scenarios {
-  with_shop(() => {
-    write_file("logs/a/1.txt", "\u{feff}{crash_at(3)}")
+  with_files(shop(), () => {
+    write_file("logs/a/1.txt", "\u{feff}{crash_at(:pay, 3)}")
     write_file("logs/2.txt", concat([[0xff], " nothing here\n"]))
-    write_file("logs/.hidden", crash_at(3))
-    write_file("logs/.old/3.txt", crash_at(3))
+    write_file("logs/.hidden", crash_at(:pay, 3))
+    write_file("logs/.old/3.txt", crash_at(:pay, 3))
     result = run_command("logs v1")
     expect result.stdout.starts_with("1 trace in 1 crash ")
     expect result.stdout.ends_with("  1 certain: v1\n    logs/a/1.txt:4: pay.go:3: panic: oops\n")
@@ -108,9 +92,9 @@ test "a folder of logs" with scenarios {
 }
 
 test "a file that isn't Go rules nothing out" with scenarios {
-  with_shop(() => {
+  with_files(shop(), () => {
     write_file("v2/pay.go", "package shop\n\{\{.Body}}")
-    result = run_command("- v1 v2", input: crash_at(3))
+    result = run_command("- v1 v2", input: crash_at(:pay, 3))
     expect result.stdout.contains("ambiguous: v1, v2")
     expect result.stdout.contains("  at return prices[0]\n  or a line with no source to go by\n")
     expect result.stderr.starts_with("crash-release: warning: v2/pay.go is skipped")
@@ -118,7 +102,7 @@ test "a file that isn't Go rules nothing out" with scenarios {
 }
 
 test "other modules, vendored code and tests aren't read" with scenarios {
-  with_shop(() => {
+  with_files(shop(), () => {
     for path in ["tools/a.go", "vendor/a.go", "_old/a.go", "a_test.go"] {
       write_file("v1/{path}", "?")
     }
@@ -131,20 +115,20 @@ test "other modules, vendored code and tests aren't read" with scenarios {
 }
 
 test "a release with no go.mod needs --module" with scenarios {
-  with_shop(() => {
+  with_files(shop(), () => {
     write_file("bare/pay.go", "package shop\n{pay}")
     expect run_command("- bare")
       == refusal("bare has no go.mod that names its module. If it has none at all, use --module")
 
-    expect run_command("--module a.io/shop - bare", input: crash_at(3)).stdout
+    expect run_command("--module a.io/shop - bare", input: crash_at(:pay, 3)).stdout
       .contains("certain: bare")
   })
 }
 
 test "a release or a folder of logs that can't all be listed stops the run, with no report"
     with scenarios {
-  with_shop(() => {
-    for name in ["a", "b"] { write_file("logs/{name}", crash_at(3)) }
+  with_files(shop(), () => {
+    for name in ["a", "b"] { write_file("logs/{name}", crash_at(:pay, 3)) }
     (folder, file) = each(("v2", "pay.go"), ("logs", "b"))
     main_host().edit_disk((edit disk) => disk.denied = ["{folder}/{file}"])
     expect run_command("logs v1 v2") == refusal("\"{folder}\": access is denied")
@@ -152,14 +136,23 @@ test "a release or a folder of logs that can't all be listed stops the run, with
 }
 
 test "input that can't be used" with scenarios {
-  with_shop(() => {
-    write_file("empty/go.mod", go_mod)
+  with_files(shop(), () => {
+    write_file("empty/go.mod", "module a.io/shop\n")
     expect run_command("- empty") == refusal("empty has no Go source")
     expect run_command("- v1 ./v1") == refusal("./v1 is given twice")
     expect run_command("- v9") == refusal("\"v9\": no such file or folder")
     expect run_command("log v1") == refusal("\"log\": no such file or folder")
     expect run_command("-").exit_code == 2
   })
+}
+
+fn files_of(apps: [model.App]) -> List<File> {
+  var files = List<File>()
+  for at, app in apps {
+    files += app.files().map(file => ("v{at}/{file}", app.source(file)))
+  }
+
+  files
 }
 
 type Edits = List<model.Edit> where it.size <= 3
@@ -205,12 +198,7 @@ test "the whole report matches a plain model" (
     apps.push(app)
   }
 
-  scenarios.run(main, autostart: false, () => {
-    for at, app in apps {
-      write_file("v{at}/go.mod", go_mod)
-      for file in app.files() { write_file("v{at}/{file}", app.source(file)) }
-    }
-
+  with_files(files_of(apps), () => {
     var traces = List<model.Trace>()
     for at, runs in logs {
       var printed = List.filled(Printer.all.size, Deque<Printed>()), turns = List<Int>()
@@ -242,18 +230,6 @@ test "the whole report matches a plain model" (
       expect result.exit_code == 0
       expect result.stdout == model.report(apps, traces, lists_every_trace, has_table)
     }
-  })
-}
-
-// Each file is a path and its text. Every release is of the one module.
-fn expect_report(command: Str, files: [(Str, Str)], stdout: Str, module: Str = "a.io/shop") {
-  scenarios.run(main, autostart: false, () => {
-    for (path, text) in files {
-      if path.cut('/') is (release, some(_)) { write_file("{release}/go.mod", "module {module}\n") }
-      write_file(path, text)
-    }
-
-    expect run_command(command) == CommandResult { stdout: "{stdout}\n" }
   })
 }
 
@@ -354,7 +330,7 @@ fn expect_till_report(root: Str, report: Str) {
   top = "package main\n\nfunc main() \{\n\tprintln(\"a\")\n}\n"
   till = top.replace("println(\"a\")", "panic(\"till\")")
   later_till = till.replace("func", "// The till\n// starts here.\nfunc")
-  log = "panic: till\n\n{log_of(["main.main {root}cmd/till/main.go:4"])}"
+  log = panic_of("till", ["main.main {root}cmd/till/main.go:4"])
   expect_report(
     "a.log v1 v2",
     [
@@ -403,9 +379,7 @@ test "a path that isn't trimmed may be either program's" with scenarios {
 test "a trimmed path shows that a file of the top package is missing" with scenarios {
   source = "package core\n\nfunc F() \{\n\tpanic(\"x\")\n}\n"
   log = ["a.io/core", "a.io/core@v1.3.0"]
-    .map(root => {
-      "panic: x\n\n{log_of(["a.io/core.G {root}/new.go:4", "main.main b.io/host/main.go:9"])}"
-    })
+    .map(root => panic_of("x", ["a.io/core.G {root}/new.go:4", "main.main b.io/host/main.go:9"]))
     .join("")
 
   report = """
@@ -434,8 +408,10 @@ test "two bugs in a generated parser are two crashes" with scenarios {
 
   var log = ""
   for (lack, line) in [("operand", 20), ("operator", 31), ("operator", 31)] {
-    log += "panic: no {lack}\n\n"
-    log += log_of(["a.io/shop/expr.Parse calc.y:{line}", "main.main /b/shop/main.go:10"])
+    log += panic_of("no {lack}", [
+      "a.io/shop/expr.Parse calc.y:{line}",
+      "main.main /b/shop/main.go:10",
+    ])
   }
 
   report = """
@@ -457,33 +433,8 @@ test "two bugs in a generated parser are two crashes" with scenarios {
         a.log:4: calc.y:20: panic: no operand
     """
 
-  files: List<(Str, Str)> = [("v1/main.go", program), ("v1/expr/y.go", parser), ("a.log", log)]
+  files: List<File> = [("v1/main.go", program), ("v1/expr/y.go", parser), ("a.log", log)]
   expect_report("a.log v1", files, report)
-}
-
-// main.share crashes on line 9 of v1, 11 of v2 and 19 of v3, and main.first on lines 13, 15 and 23.
-fn with_bill(scene: fn()) {
-  source = "package main\n\nfunc main() \{\n\tshare(nil)\n\tfirst(nil)\n}\n\n"
-    + "func share(p []int) int \{\n\treturn 100 / len(p)\n}\n\n"
-    + "func first(p []int) int \{\n\treturn p[0]\n}\n"
-
-  later = source.replace("func share", "// share is each one's part\n// of the bill.\nfunc share")
-  latest = later.replace("// share", "{"\n".repeat(8)}// share")
-  scenarios.run(main, autostart: false, () => {
-    for (release, text) in [("v1", source), ("v2", later), ("v3", latest)] {
-      write_file("{release}/go.mod", "{go_mod}\ngo 1.23\n")
-      write_file("{release}/main.go", text)
-    }
-
-    scene()
-  })
-}
-
-fn expect_bill_report(command: Str, logs: [(Str, Str)], report: Str) {
-  with_bill(() => {
-    for (path, log) in logs { write_file(path, "{log}\n") }
-    expect run_command("{command} v1 v2") == CommandResult { stdout: "{report}\n" }
-  })
 }
 
 test "replicas that crash together" with scenarios {
@@ -522,7 +473,7 @@ test "replicas that crash together" with scenarios {
           not v1: main.share at main.go:11: that line isn't code of any function
     """
 
-  expect_bill_report("a.log", [("a.log", log)], report)
+  expect_report("a.log v1 v2", bill() + [("a.log", "{log}\n")], report)
 }
 
 test "the journal's traces are in the order that they begin" with scenarios {
@@ -562,7 +513,7 @@ test "the journal's traces are in the order that they begin" with scenarios {
           not v1: main.share at main.go:11: that line isn't code of any function
     """
 
-  expect_bill_report("--every-trace a.log", [("a.log", log)], report)
+  expect_report("--every-trace a.log v1 v2", bill() + [("a.log", "{log}\n")], report)
 }
 
 test "a phone's tags and a cluster's pods keep their own messages" with scenarios {
@@ -598,11 +549,11 @@ test "a phone's tags and a cluster's pods keep their own messages" with scenario
           not v1: main.first at main.go:15: that line isn't code of any function
     """
 
-  expect_bill_report("--every-trace a.log", [("a.log", log)], report)
+  expect_report("--every-trace a.log v1 v2", bill() + [("a.log", "{log}\n")], report)
 }
 
 test "a log has a trace if any of its sources has" with scenarios {
-  with_shop(() => {
+  with_files(shop(), () => {
     input = "db | ready\nweb | a.io/shop.Pay()\nweb | \t/b/pay.go:3 +0x1d\nbye\n"
     expect run_command("- v1", input: input).stderr == ""
     expect run_command("- v1", input: input.replace("web | \t", "db | \t")).stderr
@@ -639,7 +590,7 @@ test "stacks that have a prefix on only their first line" with scenarios {
           not v1: main.share at main.go:11: that line isn't code of any function
     """
 
-  expect_bill_report("--every-trace a.log", [("a.log", log)], report)
+  expect_report("--every-trace a.log v1 v2", bill() + [("a.log", "{log}\n")], report)
 }
 
 test "containers' logs, with long lines in pieces" with scenarios {
@@ -687,7 +638,8 @@ test "containers' logs, with long lines in pieces" with scenarios {
           not v2: main.share at main.go:9: that line isn't code of any function
     """
 
-  expect_bill_report("--every-trace logs", [("logs/a.log", first), ("logs/b.log", second)], report)
+  logs: List<File> = [("logs/a.log", "{first}\n"), ("logs/b.log", "{second}\n")]
+  expect_report("--every-trace logs v1 v2", bill() + logs, report)
 }
 
 test "stacks in strings, with their records' messages" with scenarios {
@@ -726,7 +678,7 @@ test "stacks in strings, with their records' messages" with scenarios {
           not v1: main.first at main.go:15: that line isn't code of any function
     """
 
-  expect_bill_report("--every-trace a.log", [("a.log", log)], report)
+  expect_report("--every-trace a.log v1 v2", bill() + [("a.log", "{log}\n")], report)
 }
 
 test "a string in a message is a quote, and one among a trace's frames isn't part of it"
@@ -766,7 +718,7 @@ test "a string in a message is a quote, and one among a trace's frames isn't par
           not v1: main.first at main.go:15: that line isn't code of any function
     """
 
-  expect_bill_report("--every-trace a.log", [("a.log", log)], report)
+  expect_report("--every-trace a.log v1 v2", bill() + [("a.log", "{log}\n")], report)
 }
 
 test "a server's line about a panic is its message" with scenarios {
@@ -794,22 +746,11 @@ test "a server's line about a panic is its message" with scenarios {
           not v2: main.share at main.go:9: that line isn't code of any function
     """
 
-  expect_bill_report("--every-trace a.log", [("a.log", log)], report)
-}
-
-// The rest of the report has to be as it is without the option, and the table the same with
-// --every-trace.
-fn expect_table(arguments: Str, input: Str, rows: Str) {
-  for command in ["{arguments}", "--every-trace {arguments}"] {
-    plain = run_command(command, input: input)
-    (first_line, some(rest)) = plain.stdout.cut('\n') else panic("there's no report")
-    expect run_command("--by-release {command}", input: input)
-      == CommandResult { stdout: "{first_line}\n\nBy release:\n{rows}\n{rest}" }
-  }
+  expect_report("--every-trace a.log v1 v2", bill() + [("a.log", "{log}\n")], report)
 }
 
 test "an ambiguous trace is in the table once, and isn't given to a release" with scenarios {
-  with_shop(() => {
+  with_files(shop(), () => {
     unchecked = log_of(["lib.io/db.Open /m/db.go:7"])
     rows = """
         v2: 0 traces in 0 crashes
@@ -820,38 +761,39 @@ test "an ambiguous trace is in the table once, and isn't given to a release" wit
         no release: 1 trace in 1 crash
       """
 
-    expect_table("- v2 v3 v1", [9, 3, 6, 3].map(line => crash_at(line)).join("") + unchecked, rows)
+    expect_table(
+      "- v2 v3 v1",
+      [9, 3, 6, 3].map(line => crash_at(:pay, line)).join("") + unchecked,
+      rows,
+    )
   })
 }
 
 test "nor is one with nothing to check, though only one release is left" with scenarios {
-  with_shop(() => {
+  with_files(shop(), () => {
     rows = "  v1: 0 traces in 0 crashes\n  ambiguous (v1): 1 trace in 1 crash"
     expect_table("- v1", log_of(["lib.io/db.Open /m/db.go:7"]), rows)
   })
 }
 
 test "the table's counts have commas" with scenarios {
-  with_shop(() => {
-    input = List.filled_by(1200, at => crash_at(9 + at)).join("")
+  with_files(shop(), () => {
+    input = List.filled_by(1200, at => crash_at(:pay, 9 + at)).join("")
     rows = "  v1: 0 traces in 0 crashes\n  no release: 1,200 traces in 1,200 crashes"
     expect_table("- v1", input, rows)
   })
 }
 
-fn share_at(line: Int) -> Text {
-  stack = log_of(["main.share /b/shop/main.go:{line}", "main.main /b/shop/main.go:4"])
-  "panic: runtime error: integer divide by zero\n\n{stack}"
-}
-
-fn first_at(line: Int) -> Text {
-  stack = log_of(["main.first /b/shop/main.go:{line}", "main.main /b/shop/main.go:5"])
-  "panic: runtime error: index out of range [0] with length 0\n\n{stack}"
-}
-
 test "each release's totals, and the crashes that only it has" with scenarios {
-  with_bill(() => {
-    write_file("a.log", share_at(9) + share_at(11) + first_at(15) + share_at(11) + share_at(40))
+  with_files(bill(), () => {
+    write_file(
+      "a.log",
+      crash_at(:share, 9)
+        + crash_at(:share, 11)
+        + crash_at(:first, 15)
+        + crash_at(:share, 11)
+        + crash_at(:share, 40),
+    )
     stdout = """
       5 traces in 3 crashes (4 certain, 0 ambiguous, 1 unmatched)
 
@@ -902,8 +844,15 @@ test "each release's totals, and the crashes that only it has" with scenarios {
 }
 
 test "the table's releases are in the order given" with scenarios {
-  with_bill(() => {
-    write_file("a.log", first_at(13) + share_at(9) + share_at(19) + first_at(23) + share_at(19))
+  with_files(bill(), () => {
+    write_file(
+      "a.log",
+      crash_at(:first, 13)
+        + crash_at(:share, 9)
+        + crash_at(:share, 19)
+        + crash_at(:first, 23)
+        + crash_at(:share, 19),
+    )
     stdout = """
       5 traces in 2 crashes (5 certain, 0 ambiguous, 0 unmatched)
 
@@ -946,13 +895,13 @@ test "the table's releases are in the order given" with scenarios {
 }
 
 test "a release's own crashes go by their numbers in the report" with scenarios {
-  with_bill(() => {
-    input = share_at(11)
-      + share_at(40)
-      + first_at(15).repeat(2)
-      + share_at(40)
-      + first_at(50)
-      + share_at(40)
+  with_files(bill(), () => {
+    input = crash_at(:share, 11)
+      + crash_at(:share, 40)
+      + crash_at(:first, 15).repeat(2)
+      + crash_at(:share, 40)
+      + crash_at(:first, 50)
+      + crash_at(:share, 40)
     stdout = """
       7 traces in 4 crashes (3 certain, 0 ambiguous, 4 unmatched)
 
@@ -1005,14 +954,14 @@ test "a release's own crashes go by their numbers in the report" with scenarios 
 }
 
 test "a table for a folder of wrapped logs, with --every-trace" with scenarios {
-  with_bill(() => {
+  with_files(bill(), () => {
     var mixed = ""
-    for at, line in first_at(15).lines() {
-      mixed += "web-1  | {line}\nweb-2  | {share_at(9).lines()[at]}\n"
+    for at, line in crash_at(:first, 15).lines() {
+      mixed += "web-1  | {line}\nweb-2  | {crash_at(:share, 9).lines()[at]}\n"
     }
 
     write_file("logs/a.log", mixed)
-    stack = json.quote(first_at(15))
+    stack = json.quote(crash_at(:first, 15))
     write_file("logs/b.log", "\{\"level\":\"ERROR\",\"msg\":\"recovered\",\"stack\":{stack}}\n")
     stdout = """
       3 traces in 2 crashes (3 certain, 0 ambiguous, 0 unmatched)
@@ -1048,7 +997,7 @@ test "a table for a folder of wrapped logs, with --every-trace" with scenarios {
 }
 
 test "a table with no traces" with scenarios {
-  with_bill(() => {
+  with_files(bill(), () => {
     write_file("a.log", "listening on :8080\n")
     stderr = "crash-release: warning: a.log has no trace\n"
     stdout = """
@@ -1065,9 +1014,9 @@ test "a table with no traces" with scenarios {
 }
 
 test "a table of one release, with --module" with scenarios {
-  with_bill(() => {
+  with_files(bill(), () => {
     main_host().edit_disk((edit disk) => { _ = disk.files.swap_remove("v1/go.mod") })
-    write_file("a.log", share_at(9) + share_at(11))
+    write_file("a.log", crash_at(:share, 9) + crash_at(:share, 11))
     stdout = """
       2 traces in 2 crashes (1 certain, 0 ambiguous, 1 unmatched)
 
@@ -1098,7 +1047,7 @@ test "a table of one release, with --module" with scenarios {
 }
 
 test "a crash isn't only here if one of its traces may be another release's" with scenarios {
-  with_shop(() => {
+  with_files(shop(), () => {
     // The statement is on line 3 in v1 and v2, but only v1 has this caller.
     write_file("v1/till.go", "package shop\nfunc Till() \{ Pay(nil) }\n")
     certain = log_of(["a.io/shop.Pay /b/pay.go:3", "a.io/shop.Till /b/till.go:2"])
@@ -1111,12 +1060,12 @@ test "a crash isn't only here if one of its traces may be another release's" wit
         ambiguous (v1, v2): 1 trace in 1 crash
       """
 
-    expect_table("- v1 v2", "{certain}{crash_at(3)}", doubtful)
+    expect_table("- v1 v2", "{certain}{crash_at(:pay, 3)}", doubtful)
   })
 }
 
 test "it still is if its other traces fit just that release, or none" with scenarios {
-  with_shop(() => {
+  with_files(shop(), () => {
     // The crash is in assembly, so it has no statement, and only its caller is evidence.
     (sum, caller) = ("a.io/shop.Sum /b/sum.s:5", "a.io/shop.Till /b/till.go")
     write_file("v1/till.go", "package shop\nfunc Till() \{ Sum() }\nfunc Sum()\n")
@@ -1133,7 +1082,7 @@ test "it still is if its other traces fit just that release, or none" with scena
 }
 
 test "a trace that would be another statement in the other release has no say" with scenarios {
-  with_shop(() => {
+  with_files(shop(), () => {
     write_file("v3/pay.go", "package shop\n{pay.replace("[0]", "[1]")}")
     write_file("v1/till.go", "package shop\nfunc Till() \{ Pay(nil) }\n")
     certain = log_of(["a.io/shop.Pay /b/pay.go:3", "a.io/shop.Till /b/till.go:2"])
@@ -1144,7 +1093,7 @@ test "a trace that would be another statement in the other release has no say" w
         ambiguous (v1, v3): 1 trace in 1 crash
       """
 
-    expect_table("- v1 v3", "{certain}{crash_at(3)}", rows)
+    expect_table("- v1 v3", "{certain}{crash_at(:pay, 3)}", rows)
   })
 }
 
@@ -1175,7 +1124,7 @@ test "a crash in the host's main.go isn't looked for in the app's" with scenario
       ("v2/cart/cart.go", cart),
       ("v1/main.go", demo),
       ("v2/main.go", demo.replace("func", "{comment}func")),
-      ("a.log", "panic: 1\n\n{log_of(["main.main b.io/host/main.go:6"])}"),
+      ("a.log", panic_of("1", ["main.main b.io/host/main.go:6"])),
     ],
     report,
   )
@@ -1203,7 +1152,7 @@ test "a program that's built from its files may be any of a release's" with scen
       ("v2/cmd/till/main.go", "// Till takes payments.\n// It isn't written yet.\n\n{till}"),
       ("v1/main.go", shop),
       ("v2/main.go", shop.replace("func", "// main opens the shop.\nfunc")),
-      ("a.log", "panic: till\n\n{log_of(["main.main ./main.go:4"])}"),
+      ("a.log", panic_of("till", ["main.main ./main.go:4"])),
     ],
     report,
   )
@@ -1317,8 +1266,9 @@ test "a crash isn't only here if a trace in another group may be it in another r
     """
 
   later = source.replace("\ttotal :=", "\tprintln(\"paying\")\n\tn += 0\n\ttotal :=")
-  (first, second) = (pay_crash(11, 6), pay_crash(13, 6))
-  log = "{first}{first}paying\n{second}"
+  crash =
+    panic_of(out_of_range, ["main.pay(...) a.io/shop/main.go:11", "main.main a.io/shop/main.go:6"])
+  log = "{crash}{crash}paying\n{crash.replace("main.go:11", "main.go:13")}"
   report = """
     3 traces in 2 crashes (1 certain, 2 ambiguous, 0 unmatched)
 
@@ -1368,6 +1318,9 @@ test "it still is if that trace would be a different statement there" with scena
     """
 
   later = source.replace("100 / len(p)", "p[0]").replace("[1:])", "[1:])\n\tpay(os.Args[2:])")
+  crash =
+    panic_of(out_of_range, ["main.pay(...) a.io/shop/main.go:6", "main.main a.io/shop/main.go:10"])
+  log = "{crash}a\n{crash.replace("main.go:10", "main.go:11")}"
   report = """
     2 traces in 2 crashes (1 certain, 1 ambiguous, 0 unmatched)
 
@@ -1396,19 +1349,9 @@ test "it still is if that trace would be a different statement there" with scena
 
   expect_report(
     "--by-release a.log v1 v2",
-    [
-      ("v1/main.go", source),
-      ("v2/main.go", later),
-      ("a.log", "{pay_crash(6, 10)}a\n{pay_crash(6, 11)}"),
-    ],
+    [("v1/main.go", source), ("v2/main.go", later), ("a.log", log)],
     report,
   )
-}
-
-fn pay_crash(line: Int, caller_line: Int) -> Text {
-  "panic: runtime error: index out of range [0] with length 0\n\ngoroutine 1 [running]:\n"
-    + "main.pay(...)\n\ta.io/shop/main.go:{line}\n"
-    + "main.main()\n\ta.io/shop/main.go:{caller_line} +0xbd\n"
 }
 
 // No function has more than five steps.
@@ -1422,11 +1365,9 @@ test "only here is as in the model when two releases crash at all their statemen
   for change in edits { later.apply(change) }
   apps: List<model.App> = [model.App.first(), later]
 
-  scenarios.run(main, autostart: false, () => {
+  with_files(files_of(apps), () => {
     var log = "", traces = List<model.Trace>()
-    for at, app in apps {
-      write_file("v{at}/go.mod", go_mod)
-      for file in app.files() { write_file("v{at}/{file}", app.source(file)) }
+    for app in apps {
       for frames in every_crash(app) {
         traces.push(model.Trace { place: "-:{log.count("\n") + 2}", frames })
         lines = frames.map(frame => frame.text())
@@ -1440,7 +1381,7 @@ test "only here is as in the model when two releases crash at all their statemen
 }
 
 test "a trace has a say for each program that it may be in, and not just the first" with scenarios {
-  with_shop(() => {
+  with_files(shop(), () => {
     till = "package main\nfunc main() \{\npanic(1)\n}"
     write_file("v1/main.go", till.replace("panic", "println"))
     write_file("v1/till/main.go", till)
@@ -1460,18 +1401,17 @@ test "a trace has a say for each program that it may be in, and not just the fir
 
 // Till calls Pay and Tax, from line 2 in v1 and from line 3 in v2, so its frame shows the release.
 fn expect_only_here(pay_files: [Str; 2], frames: [Str; 2], is_listed: Bool) {
-  scenarios.run(main, autostart: false, () => {
-    var log = "", rows = List<Text>()
-    for at in 0..2 {
-      name = "v{at + 1}"
-      write_file("{name}/go.mod", go_mod)
-      write_file("{name}/till.go", "package shop\n{"\n".repeat(at)}func Till() \{ Pay(); Tax() }")
-      write_file("{name}/pay.go", "package shop\n{pay_files[at]}")
-      log += log_of(["a.io/shop.{frames[at]}", "a.io/shop.Till /b/till.go:{at + 2}"])
-      rows.push("  {name}: 1 trace in 1 crash")
-      if is_listed { rows.push("    only here: Crash {at + 1}") }
-    }
+  var files = List<File>(), log = "", rows = List<Text>()
+  for at in 0..2 {
+    name = "v{at + 1}"
+    files.push(("{name}/till.go", "package shop\n{"\n".repeat(at)}func Till() \{ Pay(); Tax() }"))
+    files.push(("{name}/pay.go", "package shop\n{pay_files[at]}"))
+    log += log_of(["a.io/shop.{frames[at]}", "a.io/shop.Till /b/till.go:{at + 2}"])
+    rows.push("  {name}: 1 trace in 1 crash")
+    if is_listed { rows.push("    only here: Crash {at + 1}") }
+  }
 
+  with_files(files, () => {
     expect run_command("--by-release - v1 v2", input: log).stdout
       .contains("By release:\n{rows.join("\n")}\n\n")
   })
@@ -1498,8 +1438,8 @@ test "a trace with no statement to go by could be any in its function, and none 
 }
 
 test "a host's crash has no say, though its function is named as the app's" with scenarios {
-  with_bill(() => {
-    input = log_of(["main.share b.io/host/main.go:9"]) + share_at(11)
+  with_files(bill(), () => {
+    input = log_of(["main.share b.io/host/main.go:9"]) + crash_at(:share, 11)
     rows = """
         v1: 0 traces in 0 crashes
         v2: 1 trace in 1 crash
@@ -1673,7 +1613,7 @@ test "a crash in that body is another crash" with scenarios {
 test "a call and its closure are each only here, unless a trace leaves both open" with scenarios {
   body = "for range all \{\nrun(func() \{\nlib.Each(xs[0], func() \{ x++ })\n})\n}"
   (name, listed) = each(("Pay.func1.1", 2), ("Run.func1.1", 0))
-  with_shop(() => {
+  with_files(shop(), () => {
     write_file("v1/pay.go", "package shop\nfunc Pay() \{\n{body}\n}")
     write_file("v2/pay.go", "package shop\nfunc Pay() \{\n{"\n".repeat(10)}{body}\n}")
     input = log_of(["b.io/lib.Each b.io/lib/lib.go:9", "a.io/shop.Pay.func1 a.io/shop/pay.go:5"])
@@ -1724,7 +1664,7 @@ test "ordinary lines of a log aren't a trace" with scenarios {
 }
 
 test "a log with nothing else gets the warning" with scenarios {
-  with_shop(() => {
+  with_files(shop(), () => {
     write_file("a.log", "main.go:7: starting shop (build 7)\nmain.go:8: listening on :8080\n")
     expect run_command("a.log v1") == CommandResult {
       stdout: "0 traces in 0 crashes (0 certain, 0 ambiguous, 0 unmatched)\n",
