@@ -87,7 +87,7 @@ test "the runtime can be entered from any line" {
   expect reaches(:plain("sum"), each("panic", "runtime.mapassign", "internal/runtime/maps.fatal"))
 }
 
-test "so can the runtime's inner packages, wherever Go has kept them, but not its public ones" {
+test "any line can enter the runtime's inner packages, wherever they are, but not its public ones" {
   inner = each("internal/runtime", "runtime/internal")
   expect reaches(:plain("sum"), "{inner}/{each("atomic", "math", "sys", "syscall")}.Run")
   expect not reaches(:plain("sum"), "runtime/{each("debug", "pprof", "internals")}.Run")

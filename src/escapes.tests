@@ -13,7 +13,7 @@ test unescaped {
   `cut\`                 => "cut"
 }
 
-test "it undoes what JSON writes" (text: Text) {
+test "unescaping undoes what JSON writes" (text: Text) {
   quoted = json.quote(text)
   expect unescaped(quoted[1..quoted.size - 1]) == text
 }

@@ -71,7 +71,7 @@ test "a function that a generic one uses as a value is called from the line that
   expect statements_in(source, ["a.io/shop.add[...] /b/a.go:6", caller]) == ["g()"]
 }
 
-test "that line can't stand for a call of any other function" {
+test "a line where generic code names a value can't stand for a call of any other function" {
   source = "package shop\nfunc Pay[T any]() \{\nf := add[T]\n}\nfunc sum() \{ g() }"
   caller = "a.io/shop.{each("Pay[...].func1", "Pay[...]", "Run")} /b/a.go:3"
   expect statements_in(source, ["a.io/shop.sum /b/a.go:5", caller]) == []
@@ -241,7 +241,7 @@ test "the compiler's frames, and other people's in such files, are still passed 
   expect finding_of([with_generated_code()], below_till(frame)).statement_texts == ["x.Run()"]
 }
 
-test "so is a host's parser, though the app has a grammar of that name" {
+test "a host's parser is passed over, though the app has a grammar of that name" {
   source = "package shop\nfunc Pay() \{\nrun()\n//line calc.y:20\n}\nvar run func()"
   lines: List<Text> = ["main.parse calc.y:20", pay(3)]
   expect statements_in(source, lines) == ["run()"]

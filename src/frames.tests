@@ -51,12 +51,12 @@ test "a frame fits the lines of its own function" {
   expect fit_of("init", 16) is :fits(..)
 }
 
-test "a line with no code contradicts it" {
+test "a line with no code contradicts a frame" {
   expect fit_of("(*Cart).Total", each(0, 1, 2, 4, 13, 23, Int.max_value()))
     == :contradicts(:no_code)
 }
 
-test "so does a line of another function" {
+test "a line of another function contradicts a frame" {
   expect fit_of("(*Cart).Total", 6) == :contradicts(:other_function("a closure in Cart.Total"))
   expect fit_of("(*Cart).Total.func1", 3) == :contradicts(:other_function("Cart.Total"))
   expect fit_of(each("(*Cart).Total", "Total"), 10) == :contradicts(:other_function("Order.Total"))
@@ -121,7 +121,7 @@ test "a closure's name shows which of a line's statements it's at" {
   expect possible_in(nested, ["a.io/shop.Pay.func1.1 /a.go:3"]) == ["x++"]
 }
 
-test "what it called comes before its name, as for a wrapper in Go 1.21" {
+test "what a closure called counts for more than its name, as for a wrapper in Go 1.21" {
   lines: List<Text> = ["b.io/lib.Each /lib.go:9", "a.io/shop.Pay.func2 /a.go:3"]
   expect possible_in("go lib.Each(func() \{ x++ })", lines) == ["go lib.Each(func() \{})"]
 }

@@ -265,7 +265,7 @@ test "a heading that alone has a prefix begins a trace, even after a stack that 
   expect frame_lines(log) == [[1], [2]]
 }
 
-test "such a stack is read whole, wherever another source's trace is mixed in" {
+test "a stack under a prefixed first line is read whole, wherever another trace is mixed in" {
   var lines =
     "web | {running}{frame("a.f", 1)}{frame("a.g", 2)}".repeat(2).lines().map(it => "{it}")
   (first, second) = (each(0..=lines.size), each(0..=lines.size))
@@ -274,7 +274,7 @@ test "such a stack is read whole, wherever another source's trace is mixed in" {
   expect frame_lines(lines.join("\n")).sorted() == [[1, 2], [1, 2], [3]]
 }
 
-test "such a stack isn't quoted by a message above it, and doesn't take its first line's" {
+test "a stack under a prefixed first line isn't a quote, and doesn't take that line's message" {
   stack = logged("web | ", "{running}{frame("a.f", 1)}", "    ")
   expect frame_lines("panic: a\n{stack}{running}{frame("a.g", 2)}") == [[1], [2]]
   expect read_traces("web | panic: a\n\n{running}{frame("a.f", 1)}")[0].message == ""

@@ -12,7 +12,7 @@ fn refusal(message: Str) -> CommandResult {
   CommandResult { exit_code: 2, stderr: "crash-release: {message}\n" }
 }
 
-test "each crash, with its counts and its possible releases" with scenarios {
+test "the report gives each crash with its counts and its possible releases" with scenarios {
   with_files(shop(), () => {
     input = [9, 3, 6, 6].map(line => crash_at(:pay, line)).join("")
     stdout = """
@@ -47,7 +47,7 @@ test "each crash, with its counts and its possible releases" with scenarios {
   })
 }
 
-test "--every-trace lists them all" with scenarios {
+test "--every-trace lists each trace of a row" with scenarios {
   with_files(shop(), () => {
     expect run_command("--every-trace - v1", input: crash_at(:pay, 3).repeat(2)).stdout
       .ends_with("2 certain: v1\n    -:4: pay.go:3: panic: oops\n    -:9: pay.go:3: panic: oops\n")
@@ -78,7 +78,8 @@ test "a last line number is only used if its line is whole" with scenarios {
   })
 }
 
-test "a folder of logs" with scenarios {
+test "a folder of logs is read at every depth, apart from names that begin with a dot"
+    with scenarios {
   with_files(shop(), () => {
     write_file("logs/a/1.txt", "\u{feff}{crash_at(:pay, 3)}")
     write_file("logs/2.txt", concat([[0xff], " nothing here\n"]))
@@ -135,7 +136,7 @@ test "a release or a folder of logs that can't all be listed stops the run, with
   })
 }
 
-test "input that can't be used" with scenarios {
+test "a log or a release that can't be used is refused" with scenarios {
   with_files(shop(), () => {
     write_file("empty/go.mod", "module a.io/shop\n")
     expect run_command("- empty") == refusal("empty has no Go source")
@@ -254,7 +255,7 @@ test "a trace that's indented under its message is counted" with scenarios {
   expect_report("--every-trace a.log v1", [("v1/main.go", source), ("a.log", log)], report)
 }
 
-test "a stack that's quoted in a message isn't" with scenarios {
+test "a stack that's quoted in a message isn't counted" with scenarios {
   source = "package main\n\nimport \"runtime/debug\"\n\n"
     + "func main() \{\n\ts := string(debug.Stack())\n\tpanic(\"wrapped\\n\" + s)\n}\n"
 
@@ -360,7 +361,7 @@ test "a trimmed path shows which program's main.go it is" with scenarios {
   expect_till_report("a.io/shop/", report)
 }
 
-test "a path that isn't trimmed may be either program's" with scenarios {
+test "a path that isn't trimmed may be either program's main.go" with scenarios {
   report = """
     1 trace in 1 crash (0 certain, 1 ambiguous, 0 unmatched)
 
@@ -437,7 +438,7 @@ test "two bugs in a generated parser are two crashes" with scenarios {
   expect_report("a.log v1", files, report)
 }
 
-test "replicas that crash together" with scenarios {
+test "replicas that crash together have a trace each" with scenarios {
   log = """
     web-1   | panic: runtime error: integer divide by zero
     web-12  | panic: runtime error: integer divide by zero
@@ -561,7 +562,7 @@ test "a log has a trace if any of its sources has" with scenarios {
   })
 }
 
-test "stacks that have a prefix on only their first line" with scenarios {
+test "stacks that have a prefix on only their first line are a trace each" with scenarios {
   log = """
     Jan  8 10:00:01 host1 shop[12]: goroutine 1 [running]:
                                     main.share(\{0x0, 0x0, 0x0})
@@ -593,7 +594,7 @@ test "stacks that have a prefix on only their first line" with scenarios {
   expect_report("--every-trace a.log v1 v2", bill() + [("a.log", "{log}\n")], report)
 }
 
-test "containers' logs, with long lines in pieces" with scenarios {
+test "a container's long lines are joined from their pieces" with scenarios {
   first = """
     2027-01-08T10:00:01.123456789Z stderr F panic: runtime error: index out of range [0] with length 0
     2027-01-08T10:00:01.123456789Z stderr F
@@ -642,7 +643,7 @@ test "containers' logs, with long lines in pieces" with scenarios {
   expect_report("--every-trace logs v1 v2", bill() + logs, report)
 }
 
-test "stacks in strings, with their records' messages" with scenarios {
+test "a stack in a string is a trace, and shows its record's message" with scenarios {
   log = """
     panic: stale
     \{"time":"2027-01-08T10:00:01.123456789Z","level":"ERROR","msg":"recovered","err":"runtime error: integer divide by zero","stack":"goroutine 1 [running]:\\nmain.share(\{0x0, 0x0, 0x0})\\n\\t/b/shop/main.go:9 +0x1d\\nmain.main()\\n\\t/b/shop/main.go:4 +0x25\\n","copy":"goroutine 1 [running]:\\nmain.share(\{0x0, 0x0, 0x0})\\n\\t/b/shop/main.go:9 +0x1d\\nmain.main()\\n\\t/b/shop/main.go:4 +0x25\\n"}
@@ -769,7 +770,8 @@ test "an ambiguous trace is in the table once, and isn't given to a release" wit
   })
 }
 
-test "nor is one with nothing to check, though only one release is left" with scenarios {
+test "a trace with nothing to check is ambiguous in the table, though one release is left"
+    with scenarios {
   with_files(shop(), () => {
     rows = "  v1: 0 traces in 0 crashes\n  ambiguous (v1): 1 trace in 1 crash"
     expect_table("- v1", log_of(["lib.io/db.Open /m/db.go:7"]), rows)
@@ -784,7 +786,7 @@ test "the table's counts have commas" with scenarios {
   })
 }
 
-test "each release's totals, and the crashes that only it has" with scenarios {
+test "the table gives each release's totals, and the crashes that only it has" with scenarios {
   with_files(bill(), () => {
     write_file(
       "a.log",
@@ -894,7 +896,7 @@ test "the table's releases are in the order given" with scenarios {
   })
 }
 
-test "a release's own crashes go by their numbers in the report" with scenarios {
+test "the crashes that are only here go by their numbers in the report" with scenarios {
   with_files(bill(), () => {
     input = crash_at(:share, 11)
       + crash_at(:share, 40)
@@ -953,7 +955,7 @@ test "a release's own crashes go by their numbers in the report" with scenarios 
   })
 }
 
-test "a table for a folder of wrapped logs, with --every-trace" with scenarios {
+test "the table counts a folder of wrapped logs, with --every-trace" with scenarios {
   with_files(bill(), () => {
     var mixed = ""
     for at, line in crash_at(:first, 15).lines() {
@@ -996,7 +998,7 @@ test "a table for a folder of wrapped logs, with --every-trace" with scenarios {
   })
 }
 
-test "a table with no traces" with scenarios {
+test "the table has every release, even if there are no traces" with scenarios {
   with_files(bill(), () => {
     write_file("a.log", "listening on :8080\n")
     stderr = "crash-release: warning: a.log has no trace\n"
@@ -1013,7 +1015,7 @@ test "a table with no traces" with scenarios {
   })
 }
 
-test "a table of one release, with --module" with scenarios {
+test "the table counts a release that's given with --module" with scenarios {
   with_files(bill(), () => {
     main_host().edit_disk((edit disk) => { _ = disk.files.swap_remove("v1/go.mod") })
     write_file("a.log", crash_at(:share, 9) + crash_at(:share, 11))
@@ -1064,7 +1066,7 @@ test "a crash isn't only here if one of its traces may be another release's" wit
   })
 }
 
-test "it still is if its other traces fit just that release, or none" with scenarios {
+test "a crash is only here if its other traces fit just that release, or none" with scenarios {
   with_files(shop(), () => {
     // The crash is in assembly, so it has no statement, and only its caller is evidence.
     (sum, caller) = ("a.io/shop.Sum /b/sum.s:5", "a.io/shop.Till /b/till.go")
@@ -1081,7 +1083,8 @@ test "it still is if its other traces fit just that release, or none" with scena
   })
 }
 
-test "a trace that would be another statement in the other release has no say" with scenarios {
+test "a crash is only here if a trace on its line is another statement in the other release"
+    with scenarios {
   with_files(shop(), () => {
     write_file("v3/pay.go", "package shop\n{pay.replace("[0]", "[1]")}")
     write_file("v1/till.go", "package shop\nfunc Till() \{ Pay(nil) }\n")
@@ -1158,7 +1161,7 @@ test "a program that's built from its files may be any of a release's" with scen
   )
 }
 
-test "its crashes are in its own functions, and not in the package that called them"
+test "a crash in ./main.go is in its own function, and not in the package that called it"
     with scenarios {
   cart = "package cart\n\nfunc Each(f func(int)) \{ f(0) }\n"
   till = """
@@ -1302,7 +1305,8 @@ test "a crash isn't only here if a trace in another group may be it in another r
   )
 }
 
-test "it still is if that trace would be a different statement there" with scenarios {
+test "a crash is only here if a trace in another group is a different statement elsewhere"
+    with scenarios {
   source = """
     package main
 
@@ -1380,7 +1384,8 @@ test "only here is as in the model when two releases crash at all their statemen
   })
 }
 
-test "a trace has a say for each program that it may be in, and not just the first" with scenarios {
+test "a crash isn't only here if another release's ./main.go may be it, in any program"
+    with scenarios {
   with_files(shop(), () => {
     till = "package main\nfunc main() \{\npanic(1)\n}"
     write_file("v1/main.go", till.replace("panic", "println"))
@@ -1417,7 +1422,7 @@ fn expect_only_here(pay_files: [Str; 2], frames: [Str; 2], is_listed: Bool) {
   })
 }
 
-test "a trace with no statement to go by could be any in its function, and none in another"
+test "a crash isn't only here if a trace with no statement to go by is in its function"
     with scenarios {
   kinds: List<(Str, Str)> = [
     (pay, "/b/pay.go:3"),
@@ -1437,7 +1442,7 @@ test "a trace with no statement to go by could be any in its function, and none 
   )
 }
 
-test "a host's crash has no say, though its function is named as the app's" with scenarios {
+test "a crash is only here though a host crashed in a function of the same name" with scenarios {
   with_files(bill(), () => {
     input = log_of(["main.share b.io/host/main.go:9"]) + crash_at(:share, 11)
     rows = """
@@ -1544,7 +1549,7 @@ test "in a closure, a call that's given a one-line closure isn't taken for its b
   )
 }
 
-test "a crash in that body is another crash" with scenarios {
+test "a one-line closure's body and the call that it's given to are two crashes" with scenarios {
   source = """
     package main
 
@@ -1663,7 +1668,7 @@ test "ordinary lines of a log aren't a trace" with scenarios {
   expect_report("--every-trace a.log v1", [("v1/main.go", source), ("a.log", log)], report)
 }
 
-test "a log with nothing else gets the warning" with scenarios {
+test "a log that has only lines that look like a frame gets the warning" with scenarios {
   with_files(shop(), () => {
     write_file("a.log", "main.go:7: starting shop (build 7)\nmain.go:8: listening on :8080\n")
     expect run_command("a.log v1") == CommandResult {

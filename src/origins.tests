@@ -49,11 +49,11 @@ test "other people's code isn't taken for the app's" {
   expect lookups([shop()], [frame]) == [:unchecked]
 }
 
-test "nor is code in a folder whose name only ends as the package's does" {
+test "code in a folder whose name only ends as the package's does isn't the app's" {
   expect lookups([shop()], ["a.io/shop/cart.Pay /b/gocart/cart.go:2"]) == [:unchecked]
 }
 
-test "nor is a library's closure that was inlined, though the library is below the app's folder" {
+test "a library's inlined closure isn't the app's, though the library is below the app's folder" {
   expect lookups(
     [shop()],
     ["a.io/shop/cart.Pay.Values.func1 /go/slices/iter.go:2", "a.io/shop/cart.Pay /cart/cart.go:2"],

@@ -15,7 +15,7 @@ test as_panic {
   "http: panic serving a:1"                                      => none
 }
 
-test "it's a message like any other, so what it quotes doesn't count" {
+test "what a server's line about a panic quotes doesn't count, as in any other message" {
   quote = each(`"a.h()\n\t/a.go:3 +0x1\n"`, "a\n{running}{frame("a.h", 3)}".replace("\n", "\n\t"))
   log = "panic: {quote}\n{running}{frame("a.f", 1)}"
   expect read_traces(log).size == 1

@@ -30,7 +30,7 @@ test "what runs at the start is init" {
 
 expect parse(each("shop.Pay", "shop.Cart.Pay", "main.main.Pay.func1"))?.function_name() == "Pay"
 
-test "other text isn't a name" {
+test "ordinary text isn't a function's name" {
   expect parse(each("", "exit", "shop.", ".Total", "a.io/shop", "called shop.Total")) is none
 }
 

@@ -286,7 +286,7 @@ test "no pair of ordinary lines is a trace, or changes the one that follows" {
   expect_traces("panic: a\n{pair}\n{running}{frame("a.f", 1)}", [("panic: a", "a.f:1")])
 }
 
-test "nor is a line that isn't a bare call, though the next one names a Go file" {
+test "a line that isn't a bare call begins no trace, though the next one names a Go file" {
   line = each(
     "main.go:7: db.Open()",
     "ts=1.5,msg=db.Open()",
@@ -325,7 +325,7 @@ test "each form of frame that Go prints is a trace, even alone and with no headi
   expect outline(log) == "{name}:7"
 }
 
-test "so are the compiler's, whose names may have spaces" {
+test "the compiler's frames are read, though their names may have spaces" {
   name = "type:.eq.struct \{ main.key interface \{} }"
   frames = each("{name}(0x1, 0x2)\n\t<autogenerated>:1 +0x1d", "{name}(...)\n\t<autogenerated>:1")
   expect outline("{frames}\n{frame("a.f", 2)}") == "{name}:1 < a.f:2"
