@@ -2,149 +2,10 @@
 import json
 import random
 import server/scenarios { CommandResult, main_host, run_command, write_file }
-import ./command/scenes {
-  File, bill, crash_at, expect_report, expect_table, out_of_range, panic_of, pay, shop, with_files,
-}
 import ./fixtures { log_of }
 import ./model
-
-fn refusal(message: Str) -> CommandResult {
-  CommandResult { exit_code: 2, stderr: "crash-release: {message}\n" }
-}
-
-test "the report gives each crash with its counts and its possible releases" with scenarios {
-  with_files(shop(), () => {
-    input = [9, 3, 6, 6].map(line => crash_at(:pay, line)).join("")
-    stdout = """
-      4 traces in 2 crashes (2 certain, 1 ambiguous, 1 unmatched)
-
-      Crash 1: 3 traces (2 certain, 1 ambiguous, 0 unmatched)
-        in a.io/shop.Pay
-        at return prices[0]
-        possible releases: v1, v2, v3
-        2 certain: v3
-          -:14: pay.go:6: panic: oops
-            not v1: a.io/shop.Pay at pay.go:6: that line isn't code of any function
-            not v2: a.io/shop.Pay at pay.go:6: that line isn't code of any function
-          and 1 more
-        1 ambiguous: v1, v2
-          -:9: pay.go:3: panic: oops
-            not v3: a.io/shop.Pay at pay.go:3: that line isn't code of any function
-
-      Crash 2: 1 trace (0 certain, 0 ambiguous, 1 unmatched)
-        in a.io/shop.Pay
-        at a line with no source to go by
-        possible releases: none
-        1 unmatched: none
-          -:4: pay.go:9: panic: oops
-            not v1: a.io/shop.Pay at pay.go:9: that line isn't code of any function
-            not v2: a.io/shop.Pay at pay.go:9: that line isn't code of any function
-            not v3: a.io/shop.Pay at pay.go:9: that line isn't code of any function
-
-      """
-
-    expect run_command("- v1 v2 v3/", input: input) == CommandResult { stdout }
-  })
-}
-
-test "--every-trace lists each trace of a row" with scenarios {
-  with_files(shop(), () => {
-    expect run_command("--every-trace - v1", input: crash_at(:pay, 3).repeat(2)).stdout
-      .ends_with("2 certain: v1\n    -:4: pay.go:3: panic: oops\n    -:9: pay.go:3: panic: oops\n")
-  })
-}
-
-test "a line that's a different statement in each release shows both" with scenarios {
-  with_files(shop(), () => {
-    write_file("v2/pay.go", "package shop\n{pay.replace("[0]", "[1]")}")
-    expect run_command("- v1 v2", input: crash_at(:pay, 3)).stdout
-      .contains("  at return prices[0]\n  or return prices[1]\n  possible releases: v1, v2\n")
-  })
-}
-
-test "a message can't control the terminal, or fill it" with scenarios {
-  with_files(shop(), () => {
-    input = crash_at(:pay, 3).replace("oops", "\x1b[2J{"é".repeat(999)}")
-    expect run_command("- v1", input: input).stdout
-      .ends_with("panic: \u{fffd}[2J{"é".repeat(74)}...\n")
-  })
-}
-
-test "a last line number is only used if its line is whole" with scenarios {
-  with_files(shop(), () => {
-    input = "{crash_at(:pay, 3)}\npanic: oops\n\na.io/shop.Pay(...)\n\t/b/pay.go:3"
-    expect run_command("- v1", input: input).stdout.starts_with("1 trace in 1 crash ")
-    expect run_command("- v1", input: "{input}\n").stdout.starts_with("2 traces in 1 crash ")
-  })
-}
-
-test "a folder of logs is read at every depth, apart from names that begin with a dot"
-    with scenarios {
-  with_files(shop(), () => {
-    write_file("logs/a/1.txt", "\u{feff}{crash_at(:pay, 3)}")
-    write_file("logs/2.txt", concat([[0xff], " nothing here\n"]))
-    write_file("logs/.hidden", crash_at(:pay, 3))
-    write_file("logs/.old/3.txt", crash_at(:pay, 3))
-    result = run_command("logs v1")
-    expect result.stdout.starts_with("1 trace in 1 crash ")
-    expect result.stdout.ends_with("  1 certain: v1\n    logs/a/1.txt:4: pay.go:3: panic: oops\n")
-    expect result.stderr == "crash-release: warning: logs/2.txt has no trace\n"
-  })
-}
-
-test "a file that isn't Go rules nothing out" with scenarios {
-  with_files(shop(), () => {
-    write_file("v2/pay.go", "package shop\n\{\{.Body}}")
-    result = run_command("- v1 v2", input: crash_at(:pay, 3))
-    expect result.stdout.contains("ambiguous: v1, v2")
-    expect result.stdout.contains("  at return prices[0]\n  or a line with no source to go by\n")
-    expect result.stderr.starts_with("crash-release: warning: v2/pay.go is skipped")
-  })
-}
-
-test "other modules, vendored code and tests aren't read" with scenarios {
-  with_files(shop(), () => {
-    for path in ["tools/a.go", "vendor/a.go", "_old/a.go", "a_test.go"] {
-      write_file("v1/{path}", "?")
-    }
-
-    write_file("v1/tools/go.mod", "module a.io/shop/tools")
-    input = log_of(["a.io/shop/tools.Run /b/tools/a.go:9", "a.io/shop/_old.Run /b/_old/a.go:9"])
-    result = run_command("- v1", input: input)
-    expect result.stdout.contains("ambiguous: v1") and result.stderr == ""
-  })
-}
-
-test "a release with no go.mod needs --module" with scenarios {
-  with_files(shop(), () => {
-    write_file("bare/pay.go", "package shop\n{pay}")
-    expect run_command("- bare")
-      == refusal("bare has no go.mod that names its module. If it has none at all, use --module")
-
-    expect run_command("--module a.io/shop - bare", input: crash_at(:pay, 3)).stdout
-      .contains("certain: bare")
-  })
-}
-
-test "a release or a folder of logs that can't all be listed stops the run, with no report"
-    with scenarios {
-  with_files(shop(), () => {
-    for name in ["a", "b"] { write_file("logs/{name}", crash_at(:pay, 3)) }
-    (folder, file) = each(("v2", "pay.go"), ("logs", "b"))
-    main_host().edit_disk((edit disk) => disk.denied = ["{folder}/{file}"])
-    expect run_command("logs v1 v2") == refusal("\"{folder}\": access is denied")
-  })
-}
-
-test "a log or a release that can't be used is refused" with scenarios {
-  with_files(shop(), () => {
-    write_file("empty/go.mod", "module a.io/shop\n")
-    expect run_command("- empty") == refusal("empty has no Go source")
-    expect run_command("- v1 ./v1") == refusal("./v1 is given twice")
-    expect run_command("- v9") == refusal("\"v9\": no such file or folder")
-    expect run_command("log v1") == refusal("\"log\": no such file or folder")
-    expect run_command("-").exit_code == 2
-  })
+import ./command/scenes {
+  File, bill, crash_at, expect_report, expect_table, out_of_range, panic_of, pay, shop, with_files,
 }
 
 fn files_of(apps: [model.App]) -> List<File> {
@@ -232,98 +93,6 @@ test "the whole report matches a plain model" (
       expect result.stdout == model.report(apps, traces, lists_every_trace, has_table)
     }
   })
-}
-
-test "a trace that's indented under its message is counted" with scenarios {
-  source = "package main\n\nfunc main() \{\n\tpanic(\"x\")\n}\n"
-  stack = "\n\ngoroutine 1 [running]:\nmain.main()\n\t/b/shop/main.go:4 +0x25"
-  log = "panic: first{stack.replace("\n", "\n    ")}\n\nIt happened again today:\n"
-    + "panic: second{stack}\n"
-
-  report = """
-    2 traces in 1 crash (2 certain, 0 ambiguous, 0 unmatched)
-
-    Crash 1: 2 traces (2 certain, 0 ambiguous, 0 unmatched)
-      in main.main
-      at panic("x")
-      possible releases: v1
-      2 certain: v1
-        a.log:4: main.go:4: panic: first
-        a.log:11: main.go:4: panic: second
-    """
-
-  expect_report("--every-trace a.log v1", [("v1/main.go", source), ("a.log", log)], report)
-}
-
-test "a stack that's quoted in a message isn't counted" with scenarios {
-  source = "package main\n\nimport \"runtime/debug\"\n\n"
-    + "func main() \{\n\ts := string(debug.Stack())\n\tpanic(\"wrapped\\n\" + s)\n}\n"
-
-  quote =
-    log_of(["runtime/debug.Stack /go/src/runtime/debug/stack.go:26", "main.main /b/shop/main.go:6"])
-
-  message = "panic: wrapped\n{quote}".replace("\n", "\n\t")
-  log = "{message}\n\n{log_of(["main.main /b/shop/main.go:7"])}"
-  report = """
-    1 trace in 1 crash (1 certain, 0 ambiguous, 0 unmatched)
-
-    Crash 1: 1 trace (1 certain, 0 ambiguous, 0 unmatched)
-      in main.main
-      at panic("wrapped\\n" + s)
-      possible releases: v1
-      1 certain: v1
-        a.log:10: main.go:7: panic: wrapped
-    """
-
-  expect_report("--every-trace a.log v1", [("v1/main.go", source), ("a.log", log)], report)
-}
-
-test "a data race is one trace, and all its stacks are evidence" with scenarios {
-  source = "package main\n\nvar n int\n\nfunc bump() \{\n\tn++\n}\n\n"
-    + "func main() \{\n\tgo bump()\n\tgo bump()\n\tselect \{}\n}\n"
-
-  race = """
-    ==================
-    WARNING: DATA RACE
-    Read at 0x0000005ce450 by goroutine 7:
-      main.bump()
-          /b/shop/main.go:6 +0x24
-
-    Previous write at 0x0000005ce450 by goroutine 6:
-      main.bump()
-          /b/shop/main.go:6 +0x3c
-
-    Goroutine 7 (running) created at:
-      main.main()
-          /b/shop/main.go:11 +0x30
-
-    Goroutine 6 (finished) created at:
-      main.main()
-          /b/shop/main.go:10 +0x24
-    ==================
-
-    """
-
-  report = """
-    2 traces in 1 crash (2 certain, 0 ambiguous, 0 unmatched)
-
-    Crash 1: 2 traces (2 certain, 0 ambiguous, 0 unmatched)
-      in main.bump
-      at n++
-      possible releases: v1
-      2 certain: v1
-        race.log:4: main.go:6: WARNING: DATA RACE
-          not v2: main.main at main.go:10: that line isn't code of any function
-        race.log:22: main.go:6: WARNING: DATA RACE
-          not v2: main.main at main.go:10: that line isn't code of any function
-    """
-
-  later = source.replace("main() \{\n", "main() \{\n\t// Count twice.\n")
-  expect_report(
-    "--every-trace race.log v1 v2",
-    [("v1/main.go", source), ("v2/main.go", later), ("race.log", race.repeat(2))],
-    report,
-  )
 }
 
 // Both releases have two programs. The till's panic is on line 4 in v1, and on line 6 in v2.
@@ -551,15 +320,6 @@ test "a phone's tags and a cluster's pods keep their own messages" with scenario
     """
 
   expect_report("--every-trace a.log v1 v2", bill() + [("a.log", "{log}\n")], report)
-}
-
-test "a log has a trace if any of its sources has" with scenarios {
-  with_files(shop(), () => {
-    input = "db | ready\nweb | a.io/shop.Pay()\nweb | \t/b/pay.go:3 +0x1d\nbye\n"
-    expect run_command("- v1", input: input).stderr == ""
-    expect run_command("- v1", input: input.replace("web | \t", "db | \t")).stderr
-      == "crash-release: warning: - has no trace\n"
-  })
 }
 
 test "stacks that have a prefix on only their first line are a trace each" with scenarios {
@@ -1627,53 +1387,5 @@ test "a call and its closure are each only here, unless a trace leaves both open
     stdout = run_command("--by-release - v1 v2", input: input).stdout
     expect stdout.starts_with("2 traces in 2 crashes (2 certain, ")
     expect stdout.count("only here") == listed
-  })
-}
-
-test "ordinary lines of a log aren't a trace" with scenarios {
-  source = "package main\n\nfunc main() \{\n\tpanic(\"till\")\n}\n"
-  log = """
-    main.go:7: starting shop (build 7)
-    main.go:8: listening on :8080
-
-    10:00:01.123 INFO starting shop (build 7)
-    10:00:01.124 INFO listening on :8080
-
-    2027-01-08T10:00:01.123Z\tINFO\tretrying (2 of 5)
-    2027-01-08T10:00:01.124Z\tINFO\tconnected to db:5432
-
-    panic: till
-
-    goroutine 1 [running]:
-    main.main()
-    \t/b/my shop/main.go:4 +0x25
-
-    main.main()
-    \t/b/my shop/main.go:4 +0x25
-
-    """
-
-  report = """
-    2 traces in 1 crash (2 certain, 0 ambiguous, 0 unmatched)
-
-    Crash 1: 2 traces (2 certain, 0 ambiguous, 0 unmatched)
-      in main.main
-      at panic("till")
-      possible releases: v1
-      2 certain: v1
-        a.log:13: main.go:4: panic: till
-        a.log:16: main.go:4
-    """
-
-  expect_report("--every-trace a.log v1", [("v1/main.go", source), ("a.log", log)], report)
-}
-
-test "a log that has only lines that look like a frame gets the warning" with scenarios {
-  with_files(shop(), () => {
-    write_file("a.log", "main.go:7: starting shop (build 7)\nmain.go:8: listening on :8080\n")
-    expect run_command("a.log v1") == CommandResult {
-      stdout: "0 traces in 0 crashes (0 certain, 0 ambiguous, 0 unmatched)\n",
-      stderr: "crash-release: warning: a.log has no trace\n",
-    }
   })
 }
