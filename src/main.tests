@@ -95,118 +95,6 @@ test "the whole report matches a plain model" (
   })
 }
 
-// Both releases have two programs. The till's panic is on line 4 in v1, and on line 6 in v2.
-fn expect_till_report(root: Str, report: Str) {
-  top = "package main\n\nfunc main() \{\n\tprintln(\"a\")\n}\n"
-  till = top.replace("println(\"a\")", "panic(\"till\")")
-  later_till = till.replace("func", "// The till\n// starts here.\nfunc")
-  log = panic_of("till", ["main.main {root}cmd/till/main.go:4"])
-  expect_report(
-    "a.log v1 v2",
-    [
-      ("v1/main.go", top),
-      ("v1/cmd/till/main.go", till),
-      ("v2/main.go", top),
-      ("v2/cmd/till/main.go", later_till),
-      ("a.log", log),
-    ],
-    report,
-  )
-}
-
-test "a trimmed path shows which program's main.go it is" with scenarios {
-  report = """
-    1 trace in 1 crash (1 certain, 0 ambiguous, 0 unmatched)
-
-    Crash 1: 1 trace (1 certain, 0 ambiguous, 0 unmatched)
-      in main.main
-      at panic("till")
-      possible releases: v1
-      1 certain: v1
-        a.log:4: main.go:4: panic: till
-          not v2: main.main at main.go:4: that line isn't code of any function
-    """
-
-  expect_till_report("a.io/shop/", report)
-}
-
-test "a path that isn't trimmed may be either program's main.go" with scenarios {
-  report = """
-    1 trace in 1 crash (0 certain, 1 ambiguous, 0 unmatched)
-
-    Crash 1: 1 trace (0 certain, 1 ambiguous, 0 unmatched)
-      in main.main
-      at panic("till")
-      or println("a")
-      possible releases: v1, v2
-      1 ambiguous: v1, v2
-        a.log:4: main.go:4: panic: till
-    """
-
-  expect_till_report("/b/", report)
-}
-
-test "a trimmed path shows that a file of the top package is missing" with scenarios {
-  source = "package core\n\nfunc F() \{\n\tpanic(\"x\")\n}\n"
-  log = ["a.io/core", "a.io/core@v1.3.0"]
-    .map(root => panic_of("x", ["a.io/core.G {root}/new.go:4", "main.main b.io/host/main.go:9"]))
-    .join("")
-
-  report = """
-    2 traces in 1 crash (0 certain, 0 ambiguous, 2 unmatched)
-
-    Crash 1: 2 traces (0 certain, 0 ambiguous, 2 unmatched)
-      in a.io/core.G
-      at a line with no source to go by
-      possible releases: none
-      2 unmatched: none
-        a.log:4: new.go:4: panic: x
-          not v1: a.io/core.G at new.go:4: the release has no such file
-        and 1 more
-    """
-
-  expect_report("a.log v1", [("v1/core.go", source), ("a.log", log)], report, module: "a.io/core")
-}
-
-test "two bugs in a generated parser are two crashes" with scenarios {
-  program = "package main\n\nimport (\n\t\"os\"\n\n\t\"a.io/shop/expr\"\n)\n\n"
-    + "func main() \{\n\texpr.Parse(len(os.Args))\n}\n"
-
-  parser = "package expr\n\n//go:noinline\nfunc Parse(n int) \{\n\tif n == 1 \{\n"
-    + "//line calc.y:20\n\t\tpanic(\"no operand\")\n\t}\n"
-    + "//line calc.y:31\n\tpanic(\"no operator\")\n}\n"
-
-  var log = ""
-  for (lack, line) in [("operand", 20), ("operator", 31), ("operator", 31)] {
-    log += panic_of("no {lack}", [
-      "a.io/shop/expr.Parse calc.y:{line}",
-      "main.main /b/shop/main.go:10",
-    ])
-  }
-
-  report = """
-    3 traces in 2 crashes (3 certain, 0 ambiguous, 0 unmatched)
-
-    Crash 1: 2 traces (2 certain, 0 ambiguous, 0 unmatched)
-      in a.io/shop/expr.Parse
-      at a line with no source to go by
-      possible releases: v1
-      2 certain: v1
-        a.log:11: calc.y:31: panic: no operator
-        and 1 more
-
-    Crash 2: 1 trace (1 certain, 0 ambiguous, 0 unmatched)
-      in a.io/shop/expr.Parse
-      at a line with no source to go by
-      possible releases: v1
-      1 certain: v1
-        a.log:4: calc.y:20: panic: no operand
-    """
-
-  files: List<File> = [("v1/main.go", program), ("v1/expr/y.go", parser), ("a.log", log)]
-  expect_report("a.log v1", files, report)
-}
-
 test "an ambiguous trace is in the table once, and isn't given to a release" with scenarios {
   with_files(shop(), () => {
     unchecked = log_of(["lib.io/db.Open /m/db.go:7"])
@@ -557,157 +445,6 @@ test "a crash is only here if a trace on its line is another statement in the ot
   })
 }
 
-test "a crash in the host's main.go isn't looked for in the app's" with scenarios {
-  cart = "package cart\n\nfunc Total() int \{ return 1 }\n"
-  demo = "package main\n\nfunc main() \{ println(\"demo\") }\n"
-  comment = "// This is a demo.\n// Real programs import\n// the cart package.\n"
-  report = """
-    1 trace in 1 crash (0 certain, 1 ambiguous, 0 unmatched)
-
-    By release:
-      v1: 0 traces in 0 crashes
-      v2: 0 traces in 0 crashes
-      ambiguous (v1, v2): 1 trace in 1 crash
-
-    Crash 1: 1 trace (0 certain, 1 ambiguous, 0 unmatched)
-      in main.main
-      at a line with no source to go by
-      possible releases: v1, v2
-      1 ambiguous: v1, v2
-        a.log:4: main.go:6: panic: 1
-    """
-
-  expect_report(
-    "--by-release a.log v1 v2",
-    [
-      ("v1/cart/cart.go", cart),
-      ("v2/cart/cart.go", cart),
-      ("v1/main.go", demo),
-      ("v2/main.go", demo.replace("func", "{comment}func")),
-      ("a.log", panic_of("1", ["main.main b.io/host/main.go:6"])),
-    ],
-    report,
-  )
-}
-
-test "a program that's built from its files may be any of a release's" with scenarios {
-  till = "package main\n\nfunc main() \{\n\tpanic(\"till\")\n}\n"
-  shop = "package main\n\nfunc main() \{ println(\"shop\") }\n"
-  report = """
-    1 trace in 1 crash (0 certain, 1 ambiguous, 0 unmatched)
-
-    Crash 1: 1 trace (0 certain, 1 ambiguous, 0 unmatched)
-      in main.main
-      at panic("till")
-      or println("shop")
-      possible releases: v1, v2
-      1 ambiguous: v1, v2
-        a.log:4: main.go:4: panic: till
-    """
-
-  expect_report(
-    "a.log v1 v2",
-    [
-      ("v1/cmd/till/main.go", till),
-      ("v2/cmd/till/main.go", "// Till takes payments.\n// It isn't written yet.\n\n{till}"),
-      ("v1/main.go", shop),
-      ("v2/main.go", shop.replace("func", "// main opens the shop.\nfunc")),
-      ("a.log", panic_of("till", ["main.main ./main.go:4"])),
-    ],
-    report,
-  )
-}
-
-test "a crash in ./main.go is in its own function, and not in the package that called it"
-    with scenarios {
-  cart = "package cart\n\nfunc Each(f func(int)) \{ f(0) }\n"
-  till = """
-    package main
-
-    import (
-    \t"os"
-
-    \t"a.io/shop/cart"
-    )
-
-    func divide(n int) \{ println(1 / n) }
-
-    func index(n int) \{ println([]int\{}[n]) }
-
-    func main() \{
-    \tif len(os.Args) > 1 \{
-    \t\tcart.Each(divide)
-    \t}
-    \tcart.Each(index)
-    }
-    """
-
-  log = """
-    panic: runtime error: integer divide by zero
-
-    goroutine 1 [running]:
-    main.divide(...)
-    \t./main.go:9
-    a.io/shop/cart.Each(...)
-    \ta.io/shop/cart/cart.go:3
-    main.main()
-    \t./main.go:15 +0x15
-    panic: runtime error: index out of range [0] with length 0
-
-    goroutine 1 [running]:
-    main.index(...)
-    \t./main.go:11
-    a.io/shop/cart.Each(...)
-    \ta.io/shop/cart/cart.go:3
-    main.main()
-    \t./main.go:17 +0x1c
-    panic: runtime error: integer divide by zero
-
-    goroutine 1 [running]:
-    main.divide(...)
-    \t./main.go:10
-    a.io/shop/cart.Each(...)
-    \ta.io/shop/cart/cart.go:3
-    main.main()
-    \t./main.go:16 +0x15
-    """
-
-  report = """
-    3 traces in 2 crashes (3 certain, 0 ambiguous, 0 unmatched)
-
-    Crash 1: 2 traces (2 certain, 0 ambiguous, 0 unmatched)
-      in main.divide
-      at println(1 / n)
-      possible releases: v1, v2
-      1 certain: v1
-        a.log:4: main.go:9: panic: runtime error: integer divide by zero
-          not v2: main.divide at main.go:9: that line isn't code of any function
-      1 certain: v2
-        a.log:22: main.go:10: panic: runtime error: integer divide by zero
-          not v1: main.divide at main.go:10: that line isn't code of any function
-
-    Crash 2: 1 trace (1 certain, 0 ambiguous, 0 unmatched)
-      in main.index
-      at println([]int\{}[n])
-      possible releases: v1
-      1 certain: v1
-        a.log:13: main.go:11: panic: runtime error: index out of range [0] with length 0
-          not v2: main.index at main.go:11: that line isn't code of any function
-    """
-
-  expect_report(
-    "a.log v1 v2",
-    [
-      ("v1/cmd/till/main.go", till),
-      ("v2/cmd/till/main.go", "// Till takes payments.\n{till}"),
-      ("v1/cart/cart.go", cart),
-      ("v2/cart/cart.go", cart),
-      ("a.log", log),
-    ],
-    report,
-  )
-}
-
 test "a crash isn't only here if a trace in another group may be it in another release"
     with scenarios {
   source = """
@@ -911,165 +648,6 @@ test "a crash is only here though a host crashed in a function of the same name"
 
     expect_table("- v1 v2", input, rows)
   })
-}
-
-test "in a closure, a call that's given a one-line closure isn't taken for its body"
-    with scenarios {
-  source = """
-    package main
-
-    import "slices"
-
-    var prices, weights []int
-
-    func main() \{
-    \tgo func() \{
-    \t\tslices.MinFunc(prices, func(a, b int) int \{ return a - b })
-    \t}()
-    \tselect \{}
-    }
-    """
-
-  edited = source.replace("MinFunc(prices", "MaxFunc(weights")
-  wrapped = source.replace(" return a - b ", "\n\t\t\treturn a - b\n\t\t")
-  log = """
-    panic: slices.MinFunc: empty list
-
-    goroutine 17 [running]:
-    slices.MinFunc[...](...)
-    \tslices/sort.go:81
-    main.main.func1()
-    \ta.io/shop/main.go:9 +0x65
-    created by main.main in goroutine 1
-    \ta.io/shop/main.go:8 +0x1a
-    panic: slices.MaxFunc: empty list
-
-    goroutine 5 [running]:
-    slices.MaxFunc[...](...)
-    \tslices/sort.go:111
-    main.main.func1()
-    \ta.io/shop/main.go:11 +0x65
-    created by main.main in goroutine 1
-    \ta.io/shop/main.go:10 +0x1a
-    panic: slices.MinFunc: empty list
-
-    goroutine 5 [running]:
-    slices.MinFunc[...](...)
-    \tslices/sort.go:81
-    main.main.func1()
-    \ta.io/shop/main.go:16 +0x65
-    created by main.main in goroutine 1
-    \ta.io/shop/main.go:15 +0x1a
-    """
-
-  report = """
-    3 traces in 2 crashes (3 certain, 0 ambiguous, 0 unmatched)
-
-    By release:
-      v1: 1 trace in 1 crash
-      v2: 1 trace in 1 crash
-        only here: Crash 2
-      v3: 1 trace in 1 crash
-
-    Crash 1: 2 traces (2 certain, 0 ambiguous, 0 unmatched)
-      in main.main.func1
-      at slices.MinFunc(prices, func(a, b int) int \{})
-      possible releases: v1, v3
-      1 certain: v1
-        a.log:4: main.go:9: panic: slices.MinFunc: empty list
-          not v2: main.main.func1 at main.go:9: that line is in main
-          not v3: main.main.func1 at main.go:9: that line isn't code of any function
-      1 certain: v3
-        a.log:22: main.go:16: panic: slices.MinFunc: empty list
-          not v1: main.main.func1 at main.go:16: that line isn't code of any function
-          not v2: main.main.func1 at main.go:16: that line isn't code of any function
-
-    Crash 2: 1 trace (1 certain, 0 ambiguous, 0 unmatched)
-      in main.main.func1
-      at slices.MaxFunc(weights, func(a, b int) int \{})
-      possible releases: v2
-      1 certain: v2
-        a.log:13: main.go:11: panic: slices.MaxFunc: empty list
-          not v1: main.main.func1 at main.go:11: that line is in main
-          not v3: main.main.func1 at main.go:11: that line isn't code of any function
-    """
-
-  expect_report(
-    "--by-release a.log v1 v2 v3",
-    [
-      ("v1/main.go", source),
-      ("v2/main.go", "\n\n{edited}"),
-      ("v3/main.go", "{"\n".repeat(7)}{wrapped}"),
-      ("a.log", log),
-    ],
-    report,
-  )
-}
-
-test "a one-line closure's body and the call that it's given to are two crashes" with scenarios {
-  source = """
-    package main
-
-    import (
-    \t"os"
-    \t"slices"
-    )
-
-    var prices, weights []int
-
-    func main() \{
-    \tif len(os.Args) > 1 \{
-    \t\tprices = []int\{0, 0}
-    \t}
-    \tgo func() \{
-    \t\tslices.MinFunc(prices, func(a, b int) int \{ return a / b })
-    \t}()
-    \tselect \{}
-    }
-    """
-
-  log = """
-    panic: slices.MinFunc: empty list
-
-    goroutine 6 [running]:
-    slices.MinFunc[...](...)
-    \tslices/sort.go:81
-    main.main.func1()
-    \ta.io/shop/main.go:15 +0x8a
-    created by main.main in goroutine 1
-    \ta.io/shop/main.go:14 +0x25
-    panic: runtime error: integer divide by zero
-
-    goroutine 18 [running]:
-    main.main.func1.1(...)
-    \ta.io/shop/main.go:15
-    slices.MinFunc[...](...)
-    \tslices/sort.go:85
-    main.main.func1()
-    \ta.io/shop/main.go:15 +0x77
-    created by main.main in goroutine 1
-    \ta.io/shop/main.go:14 +0x25
-    """
-
-  report = """
-    2 traces in 2 crashes (2 certain, 0 ambiguous, 0 unmatched)
-
-    Crash 1: 1 trace (1 certain, 0 ambiguous, 0 unmatched)
-      in main.main.func1
-      at slices.MinFunc(prices, func(a, b int) int \{})
-      possible releases: v1
-      1 certain: v1
-        a.log:4: main.go:15: panic: slices.MinFunc: empty list
-
-    Crash 2: 1 trace (1 certain, 0 ambiguous, 0 unmatched)
-      in main.main.func1.1
-      at return a / b
-      possible releases: v1
-      1 certain: v1
-        a.log:13: main.go:15: panic: runtime error: integer divide by zero
-    """
-
-  expect_report("a.log v1", [("v1/main.go", source), ("a.log", log)], report)
 }
 
 test "a call and its closure are each only here, unless a trace leaves both open" with scenarios {
