@@ -1,10 +1,10 @@
-// These tests run the real main, with the real Go parser, on a simulated machine.
+// Compares the whole report with that of model.tests, on generated releases and logs.
 import json
 import random
 import server/scenarios { run_command, write_file }
-import ./fixtures { log_of }
+import ../fixtures { log_of }
 import ./model
-import ./command/scenes { File, with_files }
+import ./scenes { File, with_files }
 
 fn files_of(apps: [model.App]) -> List<File> {
   var files = List<File>()
