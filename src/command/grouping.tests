@@ -199,3 +199,184 @@ test "a one-line closure's body and the call that it's given to are two crashes"
 
   expect_report("a.log v1", [("v1/main.go", source), ("a.log", log)], report)
 }
+
+test "a repeated statement is known by the step above it, though it moved to another file"
+    with scenarios {
+  top = "package main\n\nfunc main() \{\n\tpay()\n}\n"
+  steps = "package main\n\nvar open, tax, charge func() error\n"
+  check = "\tif err != nil \{\n\t\tpanic(err)\n\t}\n"
+  pay = "func pay() \{\n\terr := open()\n{check}\terr = charge()\n{check}}\n"
+  taxed = pay.replace("\terr = charge", "\terr = tax()\n{check}\terr = charge")
+
+  var log = ""
+  for (message, place) in [
+    ("declined", "main.go:14"),
+    ("no rate", "pay.go:10"),
+    ("declined", "pay.go:14"),
+  ] {
+    log += panic_of(message, ["main.pay a.io/shop/{place}", "main.main a.io/shop/main.go:4"])
+  }
+
+  report = """
+    3 traces in 2 crashes (3 certain, 0 ambiguous, 0 unmatched)
+
+    By release:
+      v1: 1 trace in 1 crash
+      v2: 2 traces in 2 crashes
+        only here: Crash 2
+
+    Crash 1: 2 traces (2 certain, 0 ambiguous, 0 unmatched)
+      in main.pay
+      at panic(err)
+      possible releases: v1, v2
+      1 certain: v1
+        a.log:4: main.go:14: panic: declined
+          not v2: main.pay at main.go:14: that line isn't code of any function
+      1 certain: v2
+        a.log:18: pay.go:14: panic: declined
+          not v1: main.pay at pay.go:14: the release has no such file
+
+    Crash 2: 1 trace (1 certain, 0 ambiguous, 0 unmatched)
+      in main.pay
+      at panic(err)
+      possible releases: v2
+      1 certain: v2
+        a.log:11: pay.go:10: panic: no rate
+          not v1: main.pay at pay.go:10: the release has no such file
+    """
+
+  files: List<File> = [
+    ("v1/main.go", "{top}\n{pay}"),
+    ("v1/steps.go", steps),
+    ("v2/main.go", top),
+    ("v2/pay.go", "package main\n\n{taxed}"),
+    ("v2/steps.go", steps),
+    ("a.log", log),
+  ]
+
+  expect_report("--by-release a.log v1 v2", files, report)
+}
+
+test "a panic that's raised again is at its first statement, and any goroutine is evidence"
+    with scenarios {
+  source = """
+    package main
+
+    func main() \{
+    \tgo wait()
+    \tpay(nil)
+    }
+
+    func pay(p []int) \{
+    \tdefer rescue()
+    \tprintln(p[0])
+    }
+
+    func rescue() \{ panic(recover()) }
+
+    func wait() \{ select \{} }
+    """
+
+  log = """
+    panic: runtime error: index out of range [0] with length 0 [recovered, repanicked]
+
+    goroutine 1 [running]:
+    main.rescue()
+    \t/b/shop/main.go:13 +0x1d
+    panic(\{0x47a0e0?, 0xc000012018?})
+    \t/usr/local/go/src/runtime/panic.go:783 +0x132
+    main.pay(\{0x0?, 0x0?, 0x0?})
+    \t/b/shop/main.go:10 +0x65
+    main.main()
+    \t/b/shop/main.go:5 +0x25
+
+    goroutine 6 [select (no cases)]:
+    main.wait()
+    \t/b/shop/main.go:15 +0xf
+    created by main.main in goroutine 1
+    \t/b/shop/main.go:4 +0x1a
+
+    """
+
+  report = """
+    1 trace in 1 crash (1 certain, 0 ambiguous, 0 unmatched)
+
+    Crash 1: 1 trace (1 certain, 0 ambiguous, 0 unmatched)
+      in main.pay
+      at println(p[0])
+      possible releases: v1
+      1 certain: v1
+        a.log:4: main.go:10: panic: runtime error: index out of range [0] with length 0 [recovered, repanicked]
+          not v2: main.wait at main.go:15: that line isn't code of any function
+    """
+
+  later = source.replace("func wait", "// wait never returns.\nfunc wait")
+  expect_report(
+    "a.log v1 v2",
+    [("v1/main.go", source), ("v2/main.go", later), ("a.log", log)],
+    report,
+  )
+}
+
+test "a closure whose name is left as pay[...].1 is at its own statement" with scenarios {
+  source = """
+    package main
+
+    func main() \{ pay[int](nil) }
+
+    //go:noinline
+    func pay[T any](p []T) \{
+    \trun(func() \{ add(p) })
+    }
+
+    func add[T any](p []T) \{
+    \trun(func() \{
+    \t\t_ = p[0]
+    \t})
+    }
+
+    //go:noinline
+    func run(f func()) \{ f() }
+    """
+
+  log = """
+    panic: runtime error: index out of range [0] with length 0
+
+    goroutine 1 [running]:
+    main.pay[...].1()
+    \ta.io/shop/main.go:12 +0x12
+    main.run(0x2000000000013?)
+    \ta.io/shop/main.go:17 +0x12
+    main.add[...](...)
+    \ta.io/shop/main.go:11
+    main.pay[...].func1()
+    \ta.io/shop/main.go:7 +0x4b
+    main.run(0x8bc82e50738?)
+    \ta.io/shop/main.go:17 +0x12
+    main.pay[...](\{0x0?, 0x481620?, 0x8bc82e101e0?})
+    \ta.io/shop/main.go:7 +0x3d
+    main.main()
+    \ta.io/shop/main.go:3 +0x25
+
+    """
+
+  report = """
+    1 trace in 1 crash (1 certain, 0 ambiguous, 0 unmatched)
+
+    Crash 1: 1 trace (1 certain, 0 ambiguous, 0 unmatched)
+      in main.pay[...].1
+      at _ = p[0]
+      possible releases: v1
+      1 certain: v1
+        a.log:4: main.go:12: panic: runtime error: index out of range [0] with length 0
+          not v2: main.pay[...].1 at main.go:12: that line isn't code of any function
+    """
+
+  later =
+    source.replace("func add", "// add reads the\n// first price,\n// if there is one.\nfunc add")
+  expect_report(
+    "a.log v1 v2",
+    [("v1/main.go", source), ("v2/main.go", later), ("a.log", log)],
+    report,
+  )
+}

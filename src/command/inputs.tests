@@ -1,7 +1,7 @@
 // Which logs and which of a release's files are read, and what's refused or warned of.
 import server/scenarios { CommandResult, main_host, run_command, write_file }
 import ../fixtures { log_of }
-import ./scenes { crash_at, pay, shop, with_files }
+import ./scenes { File, crash_at, panic_of, pay, shop, with_files }
 
 fn refusal(message: Str) -> CommandResult {
   CommandResult { exit_code: 2, stderr: "crash-release: {message}\n" }
@@ -82,5 +82,31 @@ test "other modules, vendored code and tests aren't read" with scenarios {
     input = log_of(["a.io/shop/tools.Run /b/tools/a.go:9", "a.io/shop/_old.Run /b/_old/a.go:9"])
     result = run_command("- v1", input: input)
     expect result.stdout.contains("ambiguous: v1") and result.stderr == ""
+  })
+}
+
+test "a release whose file can't be parsed stays possible, with no source to go by" with scenarios {
+  files: List<File> = [
+    ("v1/main.go", "package main\n\nfunc main() \{\n\tpanic(\"till\")\n}\n"),
+    ("v2/main.go", "package main\n\n\{\{.Body}}\n"),
+    ("a.log", panic_of("till", ["main.main a.io/shop/main.go:4"])),
+  ]
+
+  report = """
+    1 trace in 1 crash (0 certain, 1 ambiguous, 0 unmatched)
+
+    Crash 1: 1 trace (0 certain, 1 ambiguous, 0 unmatched)
+      in main.main
+      at panic("till")
+      or a line with no source to go by
+      possible releases: v1, v2
+      1 ambiguous: v1, v2
+        a.log:4: main.go:4: panic: till
+    """
+
+  with_files(files, () => {
+    result = run_command("a.log v1 v2")
+    expect result.exit_code == 0 and result.stdout == "{report}\n"
+    expect result.stderr.starts_with("crash-release: warning: v2/main.go is skipped")
   })
 }

@@ -304,3 +304,59 @@ test "a server's line about a panic is its message" with scenarios {
 
   expect_report("--every-trace a.log v1 v2", bill() + [("a.log", "{log}\n")], report)
 }
+
+test "a waiting goroutine begins a trace if only its heading has a time" with scenarios {
+  source = """
+    package main
+
+    func main() \{
+    \tgo wait(nil)
+    \tselect \{}
+    }
+
+    func wait(c chan int) \{
+    \t<-c
+    }
+    """
+
+  log = """
+    2027-01-08T10:00:01Z goroutine 7 [chan receive]:
+    main.wait(0x0)
+    \t/b/shop/main.go:9 +0x1d
+    created by main.main in goroutine 1
+    \t/b/shop/main.go:4 +0x1a
+
+    2027-01-08T10:00:02Z goroutine 7 [chan receive]:
+    main.wait(0x0)
+    \t/b/shop/main.go:11 +0x1d
+    created by main.main in goroutine 1
+    \t/b/shop/main.go:4 +0x1a
+
+    goroutine 1 [select (no cases)]:
+    main.main()
+    \t/b/shop/main.go:5 +0x25
+
+    """
+
+  report = """
+    2 traces in 1 crash (2 certain, 0 ambiguous, 0 unmatched)
+
+    Crash 1: 2 traces (2 certain, 0 ambiguous, 0 unmatched)
+      in main.wait
+      at <-c
+      possible releases: v1, v2
+      1 certain: v1
+        a.log:2: main.go:9
+          not v2: main.wait at main.go:9: that line isn't code of any function
+      1 certain: v2
+        a.log:8: main.go:11
+          not v1: main.wait at main.go:11: that line isn't code of any function
+    """
+
+  later = source.replace("func wait", "// wait blocks until\n// there is work.\nfunc wait")
+  expect_report(
+    "a.log v1 v2",
+    [("v1/main.go", source), ("v2/main.go", later), ("a.log", log)],
+    report,
+  )
+}

@@ -309,3 +309,71 @@ test "a call and its closure are each only here, unless a trace leaves both open
     expect stdout.count("only here") == listed
   })
 }
+
+test "an old crash in a generated parser keeps a new one there from being only here"
+    with scenarios {
+  program = """
+    package main
+
+    import (
+    \t"os"
+
+    \t"a.io/shop/expr"
+    )
+
+    func main() \{
+    \texpr.Parse(len(os.Args))
+    }
+    """
+
+  parser = """
+    package expr
+
+    //go:noinline
+    func Parse(n int) \{
+    \tif n == 1 \{
+    //line calc.y:20
+    \t\tpanic("no operand")
+    \t}
+    //line calc.y:31
+    \tpanic("no operator")
+    }
+    """
+
+  log = panic_of("no operand", ["a.io/shop/expr.Parse calc.y:20", "main.main /b/shop/main.go:10"])
+    + panic_of("no operator", ["a.io/shop/expr.Parse calc.y:31", "main.main /b/shop/main.go:12"])
+
+  report = """
+    2 traces in 2 crashes (2 certain, 0 ambiguous, 0 unmatched)
+
+    By release:
+      v1: 1 trace in 1 crash
+      v2: 1 trace in 1 crash
+
+    Crash 1: 1 trace (1 certain, 0 ambiguous, 0 unmatched)
+      in a.io/shop/expr.Parse
+      at a line with no source to go by
+      possible releases: v1
+      1 certain: v1
+        a.log:4: calc.y:20: panic: no operand
+          not v2: main.main at main.go:10: that line isn't code of any function
+
+    Crash 2: 1 trace (1 certain, 0 ambiguous, 0 unmatched)
+      in a.io/shop/expr.Parse
+      at a line with no source to go by
+      possible releases: v2
+      1 certain: v2
+        a.log:11: calc.y:31: panic: no operator
+          not v1: main.main at main.go:12: that line isn't code of any function
+    """
+
+  files: List<File> = [
+    ("v1/main.go", program),
+    ("v1/expr/y.go", parser),
+    ("v2/main.go", program.replace("func main", "// main parses\n// its arguments.\nfunc main")),
+    ("v2/expr/y.go", parser),
+    ("a.log", log),
+  ]
+
+  expect_report("--by-release a.log v1 v2", files, report)
+}

@@ -1,6 +1,6 @@
 // Which of a release's files a frame's path names, for each way of building the app.
 import server/scenarios
-import ./scenes { expect_report, panic_of }
+import ./scenes { File, expect_report, panic_of }
 
 // Both releases have two programs. The till's panic is on line 4 in v1, and on line 6 in v2.
 fn expect_till_report(root: Str, report: Str) {
@@ -224,4 +224,45 @@ test "a crash in ./main.go is in its own function, and not in the package that c
     ],
     report,
   )
+}
+
+test "a ./main.go that fits two programs is the top one's, and a release with none is ruled out"
+    with scenarios {
+  till = "package main\n\nfunc main() \{\n\tpanic(\"till\")\n}\n"
+  files: List<File> = [
+    ("v1/main.go", till.replace("panic(\"till\")", "println(\"shop\")")),
+    ("v1/cmd/till/main.go", till),
+    ("v2/cmd/till/main.go", "// Till takes payments.\n// It isn't written yet.\n\n{till}"),
+    ("v3/cart/cart.go", "package cart\n\nfunc Total() int \{ return 1 }\n"),
+    ("a.log", [4, 7].map(line => panic_of("till", ["main.main ./main.go:{line}"])).join("")),
+  ]
+
+  report = """
+    2 traces in 2 crashes (2 certain, 0 ambiguous, 0 unmatched)
+
+    By release:
+      v1: 1 trace in 1 crash
+      v2: 1 trace in 1 crash
+      v3: 0 traces in 0 crashes
+
+    Crash 1: 1 trace (1 certain, 0 ambiguous, 0 unmatched)
+      in main.main
+      at println("shop")
+      possible releases: v1
+      1 certain: v1
+        a.log:4: main.go:4: panic: till
+          not v2: main.main at main.go:4: that line isn't code of any function
+          not v3: main.main at main.go:4: the release has no such file
+
+    Crash 2: 1 trace (1 certain, 0 ambiguous, 0 unmatched)
+      in main.main
+      at panic("till")
+      possible releases: v2
+      1 certain: v2
+        a.log:9: main.go:7: panic: till
+          not v1: main.main at main.go:7: that line isn't code of any function
+          not v3: main.main at main.go:7: the release has no such file
+    """
+
+  expect_report("--by-release a.log v1 v2 v3", files, report)
 }
