@@ -156,18 +156,24 @@ test "a library's wrapper that's inlined into the module's top package isn't a m
   expect finding_of([shop("x.Run()")], lines).statement_texts == ["panic(1)"]
 }
 
+// These are in the order of their folders' names.
 const main_paths: List<Text> = ["main.go", "app/main.go", "cmd/app/main.go"]
 
-// Each of the files that's kept has its statement on a line that no other has code on.
-fn with_mains(kept: [Bool; 3], shift: Int) -> Release {
-  var release = release_of("v", [])
+// `starts` has the line of each file's `func main`, or none if the release lacks that file.
+fn with_mains(starts: [Int?]) -> Release {
+  var release = release_of("v", [("till/a.go", "package till\nfunc Pay() \{\nx.Run()\n}")])
   for at, path in main_paths {
-    source =
-      "package main{"\n".repeat(shift + at * 10)}func main() \{\nrun(func() \{\nf({at})\n})\n}"
-    if kept[at] { release.add_file(path, Frozen.of(GoSource.parse(source))) }
+    start = starts[at] else continue
+    source = "package main{"\n".repeat(start - 1)}func main() \{\nrun(func() \{\nf({at})\n})\n}"
+    release.add_file(path, Frozen.of(GoSource.parse(source)))
   }
 
   release
+}
+
+// Starts the mains that are kept ten lines apart, so that no two have code on the same line.
+fn apart(kept: [Bool; 3], first: Int) -> List<Int?> {
+  List.filled_by(3, at => if kept[at] { some(first + at * 10) } else { none })
 }
 
 test "wherever the app is built and keeps its mains, a crash is found in its own release" (
@@ -180,7 +186,7 @@ test "wherever the app is built and keeps its mains, a crash is found in its own
 
   (file, line) = ("{root}{main_paths[at]}", 3 + at * 10)
   frame = each("main.main {file}:{line}", "main.main.func1 {file}:{line + 1}")
-  finding = finding_of([with_mains(other, 100), with_mains(kept, 1)], [frame])
+  finding = finding_of([with_mains(apart(other, 101)), with_mains(apart(kept, 2))], [frame])
   expect finding.candidates == Candidates { certainty: :certain, releases: [1] }
   expect finding.statement_texts
     == [if frame.contains("func1") { "f({at})" } else { "run(func() \{})" }]
@@ -260,7 +266,7 @@ test "a host's package main says nothing about a release, whichever files they b
     ("main.sum", "cmd/sum_amd64.s"),
   )
 
-  all = [with_mains(kept, 1), with_mains([true; 3], 100), with_generated_code()]
+  all = [with_mains(apart(kept, 2)), with_mains(apart([true; 3], 101)), with_generated_code()]
   frame = "{function} {root}{path}:{line}"
   alone = finding_of(all, [frame])
   expect alone.candidates == Candidates { certainty: :ambiguous, releases: [0, 1, 2] }
@@ -271,29 +277,18 @@ test "a host's package main says nothing about a release, whichever files they b
   expect finding_of(all, [frame, caller]).statement_texts == ["x.Run()"]
 }
 
-// How far down each of a release's mains is, if it has that one. They're in the order of their
-// folders' names.
-type Shift = Int where 0 <= it <= 2
-type Shifts = [Shift?; 3]
-
-fn with_shifted_mains(shifts: Shifts) -> Release {
-  var release = release_of("v", [("till/a.go", "package till\nfunc Pay() \{\nx.Run()\n}")])
-  for at, path in main_paths {
-    shift = shifts[at] else continue
-    source = "package main\n{"\n".repeat(shift)}func main() \{\nrun(func() \{\nf({at})\n})\n}"
-    release.add_file(path, Frozen.of(GoSource.parse(source)))
-  }
-
-  release
-}
+// Mains that start on these lines overlap.
+type Start = Int where 2 <= it <= 4
+type Starts = [Start?; 3]
 
 test "a program that's built from its files fits as it would if built as one of the packages" (
-  shifts: [Shifts; 2],
-  shift: Shift,
+  starts: [Starts; 2],
+  start: Start,
 ) {
-  all = [with_shifted_mains(shifts[0]), with_shifted_mains(shifts[1]), with_mains([true; 3], 100)]
+  var all = starts.map(own => with_mains(own.map(line => line.map(it => Int(it)))))
+  all.push(with_mains(apart([true; 3], 101)))
   callers: List<Text> = each([], ["a.io/shop/till.Pay a.io/shop/till/a.go:3"])
-  (function, line) = each(("main.main", 3 + shift), ("main.main.func1", 4 + shift))
+  (function, line) = each(("main.main", start + 1), ("main.main.func1", start + 2))
 
   var fitting = List<Size>(), sites = Set<Site>()
   for at, release in all {
@@ -313,14 +308,16 @@ test "a program that's built from its files fits as it would if built as one of 
 }
 
 test "a listed file may be one that couldn't be parsed" {
-  var release = with_mains([true, false, false], 1)
+  var release = with_mains(apart([true, false, false], 2))
   release.add_unread_file("cmd/main.go")
   expect finding_of([release], ["main.main ./main.go:99"]).candidates
     == Candidates { certainty: :ambiguous, releases: [0] }
 }
 
 test "a release is only said to lack a listed file if none of its programs has it" {
-  all = [[true, false, false], [false, false, true], [false; 3]].map(kept => with_mains(kept, 1))
+  all = [[true, false, false], [false, false, true], [false; 3]].map(
+    kept => with_mains(apart(kept, 2))
+  )
   expect finding_of(all, ["main.main ./main.go:99"]).objections.map(objection => objection.why)
     == [:no_code, :no_code, :no_file]
 }
