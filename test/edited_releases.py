@@ -6,10 +6,9 @@ import collections
 import os
 import pathlib
 import re
-import shutil
-import subprocess
 
 from crashing import crash_every_way, runs, source
+from go_programs import identify, write, write_release
 
 function_pattern = re.compile(r"^func .*\}\n|^func (?:.*\n)+?\}\n", re.M)
 
@@ -97,21 +96,17 @@ def write_releases():
     for name, edit in edits.items():
         files = {str(file.relative_to(source)): file.read_text() for file in source.rglob("*.go")}
         edit(files)
-        for path, text in files.items():
-            pathlib.Path(name, path).parent.mkdir(parents=True, exist_ok=True)
-            pathlib.Path(name, path).write_text(text)
-        shutil.copy(source / "go.mod", name)
+        write_release(name, {**files, "go.mod": (source / "go.mod").read_text()})
         releases[name] = {os.path.basename(path): text.splitlines() for path, text in files.items()}
     return releases
 
 
 def write_logs():
-    os.mkdir("logs")
     logs = []
     for release in edits:
         for number, (way, printed) in enumerate(crash_every_way(release)):
             logs.append(f"{release},{way},{number}")
-            pathlib.Path("logs", logs[-1]).write_bytes(printed)
+            write(f"logs/{logs[-1]}", printed)
     return logs
 
 
@@ -159,8 +154,7 @@ def confirm(files, function, file, number, reason):
 
 releases = write_releases()
 logs = write_logs()
-command = [os.environ["PROGRAM"], "--every-trace", "logs", *edits]
-listed = read_report(subprocess.check_output(command, text=True))
+listed = read_report(identify("--every-trace", "logs", *edits))
 assert sorted(trace.log for trace in listed) == sorted(logs)
 assert len(logs) == len(edits) * 27 * runs
 

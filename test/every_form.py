@@ -3,13 +3,10 @@
 # It races through them all too. Every trace came from that source, so $PROGRAM has to find it
 # there, at the one statement.
 import itertools
-import os
-import pathlib
 import re
-import subprocess
 import tempfile
 
-from crashing import go_env
+from go_programs import build, identify, run, write, write_release
 
 helpers = """
 //export back
@@ -165,36 +162,21 @@ func main() {
 cases = [place.replace("$", form) for place, form in itertools.product(places, forms)]
 
 
-def write(path, text):
-    pathlib.Path(path).parent.mkdir(parents=True, exist_ok=True)
-    pathlib.Path(path).write_text(text)
-
-
-def write_release(name, package, main, boom=panicking):
+def write_cases(release, package, main, boom=panicking):
     core = f"package {package}\n{imports}\ntype T = cart\n{helpers}{boom}"
     core += "".join(case.replace("@", str(at)) + "\n" for at, case in enumerate(cases))
     core += "var Ways = map[string]func(){\n"
     core += "".join(f'"{at}": func() {{ run{at}(cart{{}}) }},\n' for at in range(len(cases)))
-    write(f"{name}/core/core.go", core + "}\n")
-    write(f"{name}/core/run.c", c_source)
-    write(f"{name}/lib/lib.go", lib)
-    write(f"{name}/main.go", main)
-    write(f"{name}/go.mod", "module a.io/shop\ngo 1.23\n")
-
-
-def build(release, *arguments):
-    subprocess.run(["go", "build", *arguments], cwd=release, env=go_env, check=True)
+    files = {"core/core.go": core + "}\n", "core/run.c": c_source, "lib/lib.go": lib, "main.go": main}
+    write_release(release, files)
 
 
 def check_every_case(release, levels=("single", "system")):
     logs = tempfile.mkdtemp(dir=".")
     for at, level in itertools.product(range(len(cases)), levels):
-        env = {"GOTRACEBACK": level, "GORACE": "halt_on_error=1"}
-        run = subprocess.run(["./shop", str(at)], env=env, capture_output=True, text=True)
-        write(f"{logs}/{at},{level}", run.stderr)
+        write(f"{logs}/{at},{level}", run(str(at), GOTRACEBACK=level, GORACE="halt_on_error=1").stderr)
 
-    command = [os.environ["PROGRAM"], "--every-trace", logs, release]
-    report = subprocess.check_output(command, text=True)
+    report = identify("--every-trace", logs, release)
     wrong = re.findall(r"^    \S+/(\d+),.*\n      (not .*)", report, re.M)
     examples = "".join(f"\n{cases[int(at)]!r}\n  {why}" for at, why in wrong[:5])
     assert not wrong, f"{len(wrong)} traces rule out their own release:{examples}"
@@ -204,17 +186,17 @@ def check_every_case(release, levels=("single", "system")):
 
 
 # -l=4 inlines about as much as a build that's guided by a profile may.
-write_release("program", "core", main)
+write_cases("program", "core", main)
 for flags in ["", "-N -l", "-l=4"]:
-    build("program", f"-gcflags=a.io/...={flags}", "-o", "../shop")
+    build("program", f"-gcflags=a.io/...={flags}")
     check_every_case("program")
 
-write_release("racer", "core", main, racing)
+write_cases("racer", "core", main, racing)
 for flags in ["", "-l=4"]:
-    build("racer", "-race", f"-gcflags=a.io/...={flags}", "-o", "../shop")
+    build("racer", "-race", f"-gcflags=a.io/...={flags}")
     check_every_case("racer", levels=["single"])
 
-write_release("plugin", "main", plugin_host)
-build("plugin", "-o", "../shop")
-build("plugin", "-buildmode=plugin", "-o", "../core.so", "./core")
+write_cases("plugin", "main", plugin_host)
+build("plugin")
+build("plugin", "-buildmode=plugin", "./core", output="core.so")
 check_every_case("plugin")

@@ -2,12 +2,9 @@
 # Ends a Go program that has busy threads in several ways, under each setting of GOTRACEBACK.
 # However much that prints, $PROGRAM has to count one death as one trace.
 import itertools
-import os
-import pathlib
 import resource
-import subprocess
 
-from crashing import go_env
+from go_programs import build, identify, run, write_release
 
 source = """package main
 
@@ -40,14 +37,12 @@ func main() {
 }
 """
 
-os.mkdir("v1")
-pathlib.Path("v1/go.mod").write_text("module a.io/shop\ngo 1.23\n")
-pathlib.Path("v1/main.go").write_text(source)
-subprocess.run(["go", "build", "-o", "../shop"], cwd="v1", env=go_env, check=True)
+write_release("v1", {"main.go": source})
+build("v1")
 
 resource.setrlimit(resource.RLIMIT_CORE, (0, 0))
 ways, levels = ["panic", "fault", "quit"], ["single", "all", "system", "crash"]
 for way, level in itertools.product(ways, levels):
-    log = subprocess.run(["./shop", way], env={"GOTRACEBACK": level}, capture_output=True).stderr
-    report = subprocess.check_output([os.environ["PROGRAM"], "-", "v1"], input=log * 2).decode()
+    log = run(way, GOTRACEBACK=level).stderr
+    report = identify("-", "v1", log=log * 2)
     assert report.startswith("2 traces in 1 crash (2 certain, "), (way, level, report, log)

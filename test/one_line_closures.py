@@ -3,11 +3,9 @@
 # it both in each statement and in its closure. $PROGRAM has to show the one that crashed.
 import itertools
 import os
-import pathlib
 import re
-import subprocess
 
-from crashing import go_env
+from go_programs import build, identify, run, write, write_release
 
 # Each has the statement that crashes if there are no prices, and the one that does if they're 0.
 forms = [
@@ -82,20 +80,15 @@ source = header + "".join(case[0].replace("@", str(at)) + "\n" for at, case in e
 source += "var ways = map[string]func(){\n"
 source += "".join(f'"{at}": func() {{ run{at}() }},\n' for at in range(len(cases))) + "}\n"
 
-os.makedirs("v1/cmd/till")
-os.mkdir("logs")
-pathlib.Path("v1/go.mod").write_text("module a.io/shop\ngo 1.23\n")
-pathlib.Path("v1/cmd/till/main.go").write_text(source)
+write_release("v1", {"cmd/till/main.go": source})
 
 # -l=4 inlines about as much as a build that's guided by a profile may.
 for flags in ["", "-N -l", "-l=4"]:
-    build = ["go", "build", "-trimpath", f"-gcflags={flags}", "-o", "../till", "cmd/till/main.go"]
-    subprocess.run(build, cwd="v1", env=go_env, check=True)
+    build("v1", "-trimpath", f"-gcflags={flags}", "cmd/till/main.go")
     for at, which, level in itertools.product(range(len(cases)), "12", ["single", "system"]):
-        run = subprocess.run(["./till", str(at), which], env={"GOTRACEBACK": level}, capture_output=True)
-        pathlib.Path(f"logs/{at},{which},{level},{flags}").write_bytes(run.stderr)
+        write(f"logs/{at},{which},{level},{flags}", run(str(at), which, GOTRACEBACK=level).stderr)
 
-report = subprocess.check_output([os.environ["PROGRAM"], "--every-trace", "logs", "v1"], text=True)
+report = identify("--every-trace", "logs", "v1")
 wrong = []
 for crash in report.split("\n\n")[1:]:
     shown = re.search(r"^  at (.*)", crash, re.M)[1]

@@ -1,11 +1,8 @@
 #!/usr/bin/env python3
 # Has Go's own loggers and its HTTP server log a real panic, and gives $PROGRAM what they wrote.
-import os
-import pathlib
 import re
-import subprocess
 
-from crashing import go_env
+from go_programs import build, identify, run, write_release
 
 source = r"""package main
 
@@ -47,12 +44,12 @@ func main() {
 }
 """
 
-for release, text in [("v1", source), ("v2", "\n\n" + source)]:
-    os.mkdir(release)
-    pathlib.Path(f"{release}/go.mod").write_text("module a.io/shop\ngo 1.23\n")
-    pathlib.Path(f"{release}/main.go").write_text(text)
-subprocess.run(["go", "build", "-o", "../shop"], cwd="v1", env=go_env, check=True)
-bare = subprocess.run(["./shop"], capture_output=True, check=True, timeout=60).stderr
+write_release("v1", {"main.go": source})
+write_release("v2", {"main.go": "\n\n" + source})
+build("v1")
+logged = run()
+logged.check_returncode()
+bare = logged.stderr
 
 # A container's runtime cuts long lines at a fixed number of bytes.
 in_pieces = b""
@@ -62,8 +59,7 @@ for line in bare.splitlines():
         in_pieces += b"2027-01-08T10:00:01Z stderr " + tag + line[at : at + 50] + b"\n"
 
 for log in [bare, in_pieces]:
-    command = [os.environ["PROGRAM"], "--every-trace", "-", "v1", "v2"]
-    report = subprocess.check_output(command, input=log).decode()
+    report = identify("--every-trace", "-", "v1", "v2", log=log)
     assert report.startswith("6 traces in 1 crash (6 certain, "), (report, log)
     assert "  6 certain: v1\n" in report, report
     messages = re.findall(r"^    -:\d+: main.go:13: (.*)$", report, re.M)
