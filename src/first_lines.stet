@@ -3,6 +3,7 @@
 // That line is another source's, so it looks just like one of a trace that's mixed in with these
 // lines. The difference is that its own source never goes on with it, which may not be known until
 // the log ends.
+import ./line_kinds
 import ./traces { FirstLine }
 
 type Fate =
@@ -22,7 +23,7 @@ pub fn Candidates.new() -> Candidates { Candidates {} }
 pub fn Candidates.add(edit self, text: Str, edit open: List<Size>) -> Size? {
   line = traces.as_first_line(text)
   if line is :other_text {
-    if not open.is_empty() and (text.is_blank() or traces.is_location(text)) {
+    if not open.is_empty() and (text.is_blank() or line_kinds.is_location(text)) {
       @settle(edit open, :continued)
     }
 

@@ -2,6 +2,7 @@
 //
 // Go indents a message's later lines, but people also indent a whole trace under its message. Only
 // what follows tells the two apart, so such lines wait here until that has been read.
+import ./line_kinds
 import ./lines { LogPosition, Positions }
 import ./traces { FirstLine }
 
@@ -20,13 +21,13 @@ pub type Line {
 const blank_indent = Int.max_value()
 
 pub fn Line.new(take text: Text, take positions: Positions, has_end: Bool) -> Line {
-  indent = if text.is_blank() { blank_indent } else { traces.indent_of(text) }
-  begins_message = traces.is_crash_message(text.trim())
+  indent = if text.is_blank() { blank_indent } else { line_kinds.indent_of(text) }
+  begins_message = line_kinds.is_crash_message(text.trim())
   Line { text, positions, has_end, indent, begins_message }
 }
 
 // Returns where its text begins, after any indent.
-pub fn Line.start(self) -> LogPosition { @positions.at(traces.indent_of(@text)) }
+pub fn Line.start(self) -> LogPosition { @positions.at(line_kinds.indent_of(@text)) }
 
 pub fn Line.set_first_line(edit self, first: FirstLine) {
   @first_line = first
@@ -65,7 +66,7 @@ fn message_size(waiting: Deque<Line>) -> Size {
     if line.indent >= least_indent { continue }
 
     least_indent = line.indent
-    if traces.may_follow_message(line.text.trim(), waiting[0].text.trim()) { size = at }
+    if line_kinds.may_follow_message(line.text.trim(), waiting[0].text.trim()) { size = at }
     if line.indent <= waiting[0].indent { break }
   }
 

@@ -1,7 +1,7 @@
 // Finds Go's tracebacks and race reports in a log, a line at a time.
+import ./line_kinds { FunctionLine, Location, State }
 import ./lines { LogPosition }
 import ./races
-import ./releases
 import ./symbols { Symbol }
 
 pub data Frame {
@@ -41,11 +41,6 @@ type Place =
   | bare_frames                                // frames that have no such heading
   | race_stack(indent: Int, has_frames: Bool)  // below a heading in a race's report
   | skipped                                    // a stack that says nothing about the app
-
-type FunctionLine { name: Text, is_creator: Bool, arguments: Arguments }
-
-// What follows a function's name. Go prints `values` as in (0x1, {0x0?, _}) or (...).
-type Arguments = empty | values | other_text
 
 pub type Reader {
   place: Place = :outside,
@@ -94,14 +89,17 @@ pub fn Reader.add_line(edit self, raw_line: Str, start: LogPosition, has_line_en
   line = raw_line.trim()
   @is_after_blank = line.is_empty()
   if @function.take() is some(printed) {
-    if parse_location(line) is some(location) and (location.has_offset or has_line_end) {
+    if line_kinds.parse_location(line) is some(location) and (location.has_offset or has_line_end) {
       var function = printed
       if @place is :race_stack(indent, _) {
         function.name = races.traceback_name(function.name)
-        if not races.is_location_indent(indent_of(raw_line), indent) { @place = :outside }
+        if not races.is_location_indent(line_kinds.indent_of(raw_line), indent) {
+          @place = :outside
+        }
       }
 
-      if @is_frame(function, location) and symbols.parse(function.name) is some(symbol) {
+      if line_kinds.is_frame(function, location, is_expected: @place is not :outside)
+          and symbols.parse(function.name) is some(symbol) {
         return @add_frame(function, function_start, symbol, location)
       }
     }
@@ -111,60 +109,45 @@ pub fn Reader.add_line(edit self, raw_line: Str, start: LogPosition, has_line_en
 
   is_relayed = @relay is :signal
   @relay = @relay_after(line)
-  if is_crash_message(line) and @relay is not :signal {
-    @place = :outside
-    @message = line
-    return @end_trace()
-  }
-
-  if line.is_empty() {
-    @place = :outside
-  } else if is_register(line) {
-    @place = :outside
-    @skip_other_text()
-  } else if is_irrelevant_stack(line) {
-    @place = :skipped
-  } else if races.begins_or_ends_report(line) {
-    @is_race_counted = false
-    if @place is :race_stack(..) | :skipped { @place = :outside }
-    @skip_other_text()
-  } else if races.is_heading(line) {
-    // If a crash was printed in the middle of the report, the rest isn't another trace.
-    is_interrupted = @is_race_counted and @trace?.message != races.warning
-    @place = if is_interrupted { :skipped } else { :race_stack(indent_of(raw_line), false) }
-  } else if parse_heading(line) is some(Heading { state, has_prefix }) {
-    @add_heading(state, has_prefix, is_relayed)
-  } else {
-    @function = parse_function(line)
-    if @function is none { @skip_other_text() }
+  match line_kinds.kind_of(line) {
+    :message if @relay is :signal => @skip_other_text()
+    :message => {
+      @place = :outside
+      @message = line
+      return @end_trace()
+    }
+    :blank => @place = :outside
+    :register => {
+      @place = :outside
+      @skip_other_text()
+    }
+    :irrelevant_stack => @place = :skipped
+    :race_boundary => @add_race_boundary()
+    :race_heading => @add_race_heading(line_kinds.indent_of(raw_line))
+    :heading(heading) => @add_heading(heading.state, heading.has_prefix, is_relayed)
+    :function(function) => @function = function
+    :other_text => @skip_other_text()
   }
 
   none
 }
 
-// A log's ordinary lines may end in a parenthesis, and then in a port or a time.
-fn Reader.is_frame(self, function: FunctionLine, at: Location) -> Bool {
-  is_plain_name = function.name.bytes.all(byte => byte >= 0x80 or name_bytes.has(byte))
-  has_go_arguments = function.arguments is not :other_text
-
-  // Only Go prints such a line, and the names of its own wrappers may have spaces.
-  if at.has_hex or at.file == "<autogenerated>" { return is_plain_name or has_go_arguments }
-
-  // A //line directive may name any file, and yaccpar:7 looks just like db:5432.
-  is_plain_name
-    and has_go_arguments
-    and (at.file.ends_with(".go")
-      or at.file.ends_with(".s")
-      or @place is not :outside
-      or (function.arguments is :values and not releases.file_name(at.file).has(' ')))
+fn Reader.add_race_boundary(edit self) {
+  @is_race_counted = false
+  if @place is :race_stack(..) | :skipped { @place = :outside }
+  @skip_other_text()
 }
 
-const name_bytes =
-  ascii_set_where(c => c is 'a'..='z' | 'A'..='Z' | '0'..='9' or "_./-~+%(*)[]".has(c))
+fn Reader.add_race_heading(edit self, indent: Int) {
+  // If a crash was printed in the middle of the report, the rest isn't another trace.
+  has_crash_broken_in = @is_race_counted and @trace?.message != races.warning
+  @place = if has_crash_broken_in { :skipped } else { :race_stack(indent, false) }
+}
 
 fn Reader.add_heading(edit self, state: State, has_prefix: Bool, is_relayed: Bool) {
   is_running = state is :running
-  is_interrupted = state is :stopped or (is_running and (is_relayed or is_signal(@message)))
+  is_interrupted =
+    state is :stopped or (is_running and (is_relayed or line_kinds.is_signal(@message)))
   is_crash = not is_relayed and (is_running or has_prefix or not @can_continue)
   @place = :heading(is_crash, is_interrupted)
 }
@@ -173,8 +156,11 @@ fn Reader.add_heading(edit self, state: State, has_prefix: Bool, is_relayed: Boo
 pub type FirstLine = heading(State) | message(is_panic: Bool) | other_text
 
 pub fn as_first_line(raw_line: Str) -> FirstLine {
-  if is_crash_message(raw_line.trim_end()) { return :message(raw_line.starts_with("panic")) }
-  if parse_heading(raw_line.trim()) is some(heading) {
+  if line_kinds.is_crash_message(raw_line.trim_end()) {
+    return :message(raw_line.starts_with("panic"))
+  }
+
+  if line_kinds.parse_heading(raw_line.trim()) is some(heading) {
     :heading(heading.state)
   } else {
     :other_text
@@ -183,17 +169,17 @@ pub fn as_first_line(raw_line: Str) -> FirstLine {
 
 pub fn may_follow_first_line(raw_line: Str, first: FirstLine) -> Bool {
   line = raw_line.trim()
-  if first is :heading(_) { return parse_function(line) is not none }
+  if first is :heading(_) { return line_kinds.parse_function(line) is not none }
 
   if may_be_innermost(line) { return true }
 
   // A panic's own goroutine is running, which begins a trace anyway.
-  first is :message(false) and (line.is_empty() or parse_heading(line) is not none)
+  first is :message(false) and (line.is_empty() or line_kinds.parse_heading(line) is not none)
 }
 
 // With no heading, a creator or a frame of the runtime's is taken to go on from the frames above.
 fn may_be_innermost(line: Str) -> Bool {
-  parse_function(line) is some(function)
+  line_kinds.parse_function(line) is some(function)
     and not function.is_creator
     and not function.name.starts_with("runtime.")
 }
@@ -212,7 +198,7 @@ pub fn Reader.add_first_line(edit self, first: FirstLine, next_line: Str) {
 
 // Returns true if Go wouldn't go on with the open trace by printing this line.
 fn Reader.is_out_of_place(self, line: Str) -> Bool {
-  if parse_heading(line) is not none { return not @is_after_blank }
+  if line_kinds.parse_heading(line) is not none { return not @is_after_blank }
 
   @trace?.frames.last() is some(last)
     and last.function is "main.main" | "runtime.goexit"
@@ -253,9 +239,10 @@ fn with_gaps(take trace: Trace) -> Trace {
 }
 
 fn Reader.relay_after(self, line: Str) -> Relay {
-  if not (@trace is some(open) and is_signal(open.message)) { return :unseen }
+  if not (@trace is some(open) and line_kinds.is_signal(open.message)) { return :unseen }
 
-  is_skipped_stack = is_irrelevant_stack(line) or (@place is :skipped and line.ends_with(")"))
+  is_skipped_stack =
+    line_kinds.is_irrelevant_stack(line) or (@place is :skipped and line.ends_with(")"))
   match (@relay, line) {
     (:blank_line, "-----") => :dashes
     (:dashes, "") => :divider
@@ -345,116 +332,4 @@ fn Reader.add_frame(
   }
 
   ended
-}
-
-pub fn indent_of(line: Str) -> Size { line.size - line.trim_start().size }
-
-// Returns true for the lines that Go may begin this crash's own stack with.
-pub fn may_follow_message(line: Str, message: Str) -> Bool {
-  if line.starts_with("[signal ") or line == "runtime stack:" { return true }
-
-  Heading { state, has_prefix } = parse_heading(line) else return false
-  not has_prefix and (state is :running or not message.starts_with("panic"))
-}
-
-pub fn is_crash_message(line: Str) -> Bool {
-  (label, some(_)) = line.cut_text(": ") else return false
-  label == "panic" or label == "fatal error" or fatal_signals.has(label)
-}
-
-// Go prints a trace for no others, so a line such as "SIGHUP: reloading" is the app's own.
-const fatal_signals: List<Text> = [
-  "SIGABRT", "SIGBUS", "SIGEMT", "SIGFPE", "SIGILL", "SIGQUIT", "SIGSEGV", "SIGSTKFLT", "SIGSYS",
-  "SIGTRAP",
-]
-
-fn is_signal(message: Str) -> Bool { message.starts_with("SIG") }
-
-// A signal's last stack is followed by lines such as "rax    0x0".
-fn is_register(line: Str) -> Bool {
-  line.cut(' ').1 is some(value)
-    and value.trim_start().strip_prefix("0x") is some(digits)
-    and digits.bytes.all(byte => byte.to_digit(16) is not none)
-}
-
-// These are the runtime's own stack, a goroutine whose frames weren't printed, and an ancestor.
-fn is_irrelevant_stack(line: Str) -> Bool {
-  line == "runtime stack:"
-    or line.starts_with("goroutine 0 ")
-    or line.starts_with("goroutine running on other thread")
-    or line.starts_with("[originating from goroutine ")
-}
-
-// A logger that's given a whole stack puts its own text, such as the time, before the heading.
-type Heading { state: State, has_prefix: Bool }
-
-// A goroutine is `stopped` if it could run, but had to give way.
-pub type State = running | stopped | waiting
-
-// Reads a line such as "goroutine 7 [chan receive]:".
-fn parse_heading(line: Str) -> Heading? {
-  (prefix, rest) = (try line.strip_suffix("]:")).cut_text("goroutine ")
-  words = try (try rest).cut('[').1
-  state: State = if words.starts_with("running") {
-    :running
-  } else if words.starts_with("runnable") or words.starts_with("preempted") {
-    :stopped
-  } else {
-    :waiting
-  }
-
-  Heading { state, has_prefix: not prefix.is_empty() }
-}
-
-// Reads a line such as "cart.(*Cart).Total(0x1, ...)" or "created by cart.Start in goroutine 1".
-fn parse_function(line: Str) -> FunctionLine? {
-  if line.strip_prefix("created by ") is some(rest) {
-    (creator, after) = rest.cut(' ')
-    is_bare = after is none or rest.contains(" in goroutine ")
-    return FunctionLine {
-      name: creator,
-      is_creator: true,
-      arguments: if is_bare { :empty } else { :other_text },
-    }
-  }
-
-  (name, some(inside)) = (try line.strip_suffix(")")).cut_last('(') else return none
-  FunctionLine { name, is_creator: false, arguments: parse_arguments(inside) }
-}
-
-fn parse_arguments(text: Str) -> Arguments {
-  if text.is_empty() { return :empty }
-
-  are_values = text.split(',').all(part => {
-    value = part.trim_chars(around_value)
-    value is "" | "_" | "..." or value.starts_with("0x")
-  })
-
-  if are_values { :values } else { :other_text }
-}
-
-const around_value = ascii_set(" \{}")
-
-// `has_hex` is true if the offset is whole enough to be told from a time zone's.
-type Location { file: Str, line: Int, has_offset: Bool, has_hex: Bool }
-
-// This is asked of lines that may not follow a function, so a time such as 12:00 mustn't pass.
-pub fn is_location(raw_line: Str) -> Bool {
-  parse_location(raw_line.trim()) is some(at) and (at.has_offset or at.file.ends_with(".go"))
-}
-
-// Reads a line such as "/build/cart/cart.go:42 +0x1d".
-fn parse_location(line: Str) -> Location? {
-  (file, some(rest)) = line.cut_last(':') else return none
-  (digits, offset) = rest.cut(' ')
-  if offset is some(text) and not text.starts_with("+") and not text.starts_with("fp=") {
-    return none
-  }
-
-  Location {
-    file,
-    line: try Int.of(try digits.parse_digits(10)),
-    has_offset: offset is not none,
-    has_hex: rest.contains("0x"),
-  }
 }

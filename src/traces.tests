@@ -170,7 +170,7 @@ test "each printout is read as itself, however it's indented" {
 
   // This is just how Go prints a stack that's quoted in a message.
   if not is_whole and second is :plain_stack and trace is some((message, _)) {
-    if is_crash_message(message) {
+    if line_kinds.is_crash_message(message) {
       return expect_traces(log, [(message, "a.f:1 < main.main:2")])
     }
   }
