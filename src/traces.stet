@@ -2,6 +2,7 @@
 import ./line_kinds { FunctionLine, Location, State }
 import ./lines { LogPosition }
 import ./races
+import ./relays { Relay }
 import ./symbols { Symbol }
 
 pub data Frame {
@@ -61,10 +62,6 @@ pub type Reader {
 
 // Whether the trace's frames end in an offset, as in "cart.go:42 +0x1d".
 type Offsets = none_seen | on_last_frame | missing_from_last_frame
-
-// Under GOTRACEBACK=crash, a fatal signal is relayed to each of the other threads, which prints a
-// divider and then a SIGQUIT with its own stack. This is how much of that has just been read.
-type Relay = unseen | blank_line | dashes | divider | signal
 
 pub fn Reader.new() -> Reader { Reader {} }
 
@@ -239,19 +236,8 @@ fn with_gaps(take trace: Trace) -> Trace {
 }
 
 fn Reader.relay_after(self, line: Str) -> Relay {
-  if not (@trace is some(open) and line_kinds.is_signal(open.message)) { return :unseen }
-
-  is_skipped_stack =
-    line_kinds.is_irrelevant_stack(line) or (@place is :skipped and line.ends_with(")"))
-  match (@relay, line) {
-    (:blank_line, "-----") => :dashes
-    (:dashes, "") => :divider
-    (:divider, "SIGQUIT: quit") => :signal
-    (:signal, "" | "signal arrived during cgo execution") => :signal
-    (:signal, _) if line.starts_with("PC=") or is_skipped_stack => :signal
-    (_, "") => :blank_line
-    else => :unseen
-  }
+  is_fatal_signal = @trace is some(open) and line_kinds.is_signal(open.message)
+  if is_fatal_signal { @relay.after(line, is_skipping: @place is :skipped) } else { :unseen }
 }
 
 fn Reader.skip_other_text(edit self) {
