@@ -29,12 +29,12 @@ pub fn check(release: Release, frames: [Frame], found: [Origin], at: Size) -> Fi
 
   spec lookup = origins.look_up(release, frames[at], found[at])
   spec codes = codes_at(release, lookup, frames[at].line)
-  spec is_trusted = not frames[at].is_interrupted
+  spec is_trusted = frames[at].doubt is none
     and not release.is_linked(frames[at].symbol)
     and not could_be_wrapper(codes, frames, at)
 
-  // Any other frame is checked, unless a signal stopped it, the linker may have renamed it, or it
-  // may be the wrapper of a function value.
+  // Any other frame is checked, unless its line number is in doubt, the linker may have renamed it,
+  // or it may be the wrapper of a function value.
   claim if is_trusted { (result is :unchecked) == (lookup is :unchecked) }
   claim if not is_trusted { result is not :contradicts(_) }
 
@@ -86,7 +86,7 @@ pub fn check(release: Release, frames: [Frame], found: [Origin], at: Size) -> Fi
   claim if result is :fits(path, function, _) and at > 0 and frames[at].calls_previous {
     callee = Callee { frame: frames[at - 1], origin: found[at - 1] }
     deferred = release.indexed_file(path).functions[function].after_recover
-    frames[at].is_interrupted
+    frames[at].doubt is not none
       or could_be_wrapper(codes, frames, at)
       or (frames[at].is_inlined and is_deferred_somewhere(release, callee))
       or (frames[at].function == callee.frame.function and frames[at].function.contains("[...]"))
@@ -102,7 +102,7 @@ pub fn check(release: Release, frames: [Frame], found: [Origin], at: Size) -> Fi
 
   // Go can put the line of an inlined function on an instruction of its caller's, such as padding.
   // Those can't fault or call, so it only shows if a signal stops a goroutine there.
-  if frame.is_interrupted or may_be_value_wrapper(release, frames, found[at], at) {
+  if frame.doubt is not none or may_be_value_wrapper(release, frames, found[at], at) {
     return if fit is :contradicts(_) { :unchecked } else { fit }
   }
 

@@ -83,9 +83,9 @@ test "only a generic function can call itself from a line with no call" {
   expect check_last(trace_of([plain, plain]).frames) is :contradicts(:no_call(_))
 }
 
-test "a frame that a signal stopped contradicts nothing" {
+test "a frame that a signal stopped, or that may be cut short, contradicts nothing" {
   var frames = trace_of([frame_at("(*Cart).Total", 11)]).frames
-  frames[0].is_interrupted = true
+  frames[0].doubt = each(traces.Doubt.all)
   expect check_last(frames) == :unchecked
 }
 

@@ -18,16 +18,20 @@ pub data Frame {
   // True if it has no offset, and so may have been inlined into the frame after it.
   is_inlined: Bool,
 
-  // True if a signal may have stopped it at any instruction, and not at a call or a fault. A race's
-  // frame that has lost its offset, and perhaps some of its line number, is trusted as little.
-  is_interrupted: Bool,
+  doubt: Doubt?,
 }
+
+// Why a frame's line number can't be held against a release.
+pub type Doubt =
+  | stopped_by_signal  // it may be at any instruction, and not at a call or a fault
+  | cut_short          // it's a race's and has lost its offset, and so perhaps some digits too
 
 // Everything that one process printed as it crashed, or one report of a race.
 pub data Trace {
   start: LogPosition,  // where its first frame begins
   own_line: Int,       // which of its reader's lines that is
   message: Text,       // such as "panic: oops", or empty
+  is_race: Bool,
 
   // The goroutine that crashed comes first, and each goroutine has its innermost frame first.
   frames: List<Frame>,
@@ -37,7 +41,7 @@ pub data Trace {
 // What the reader is in the middle of.
 type Place =
   | outside
-  | heading(is_crash: Bool, is_interrupted: Bool)  // just after "goroutine 7 [running]:"
+  | heading(is_crash: Bool, is_stopped: Bool)  // just after "goroutine 7 [running]:"
   | goroutine
   | bare_frames                                // frames that have no such heading
   | race_stack(indent: Int, has_frames: Bool)  // below a heading in a race's report
@@ -137,16 +141,15 @@ fn Reader.add_race_boundary(edit self) {
 
 fn Reader.add_race_heading(edit self, indent: Int) {
   // If a crash was printed in the middle of the report, the rest isn't another trace.
-  has_crash_broken_in = @is_race_counted and @trace?.message != races.warning
+  has_crash_broken_in = @is_race_counted and @trace?.is_race != true
   @place = if has_crash_broken_in { :skipped } else { :race_stack(indent, false) }
 }
 
 fn Reader.add_heading(edit self, state: State, has_prefix: Bool, is_relayed: Bool) {
   is_running = state is :running
-  is_interrupted =
-    state is :stopped or (is_running and (is_relayed or line_kinds.is_signal(@message)))
+  is_stopped = state is :stopped or (is_running and (is_relayed or line_kinds.is_signal(@message)))
   is_crash = not is_relayed and (is_running or has_prefix or not @can_continue)
-  @place = :heading(is_crash, is_interrupted)
+  @place = :heading(is_crash, is_stopped)
 }
 
 // A line with a prefix that the lines below it lack, which may be the first line of their stack.
@@ -217,6 +220,7 @@ spec fn is_part_of(part: Trace, whole: Trace) -> Bool {
   part.own_line == whole.own_line
     and part.start == whole.start
     and part.message == whole.message
+    and part.is_race == whole.is_race
     and part.frames.is_prefix_of(whole.frames)
 }
 
@@ -231,7 +235,7 @@ fn Reader.end_trace(edit self) -> Trace? {
 }
 
 fn with_gaps(take trace: Trace) -> Trace {
-  if trace.message == races.warning { races.mark_gaps(edit trace.frames) }
+  if trace.is_race { races.mark_gaps(edit trace.frames) }
   trace
 }
 
@@ -272,10 +276,6 @@ fn Reader.add_frame(
   is_race = @place is :race_stack(..)
   is_in_stack = @place is :goroutine | :bare_frames | :race_stack(_, true)
   calls_previous = is_in_stack and not @has_gap
-  is_interrupted = @place is :heading(_, true)
-    or (calls_previous and @trace?.frames.last()?.function == "runtime.asyncPreempt")
-    or (is_race and not at.has_offset)
-
   frame = Frame {
     function: function.name,
     symbol,
@@ -283,7 +283,7 @@ fn Reader.add_frame(
     line: at.line,
     calls_previous,
     is_inlined: not at.has_offset,
-    is_interrupted,
+    doubt: @doubt_about(at, calls_previous),
   }
 
   var ended: Trace? = none
@@ -295,27 +295,44 @@ fn Reader.add_frame(
   } else {
     ended = @end_trace()
     if is_race { (@message, @is_race_counted) = (races.warning, true) }
-    message = replace(edit @message, "")
-    @trace = Trace { start, own_line: @line_number - 1, message, frames: [frame], crashed_count: 1 }
+    @trace = Trace {
+      start,
+      own_line: @line_number - 1,
+      message: replace(edit @message, ""),
+      is_race,
+      frames: [frame],
+      crashed_count: 1,
+    }
   }
 
   @can_continue = not is_race
   @has_gap = false
-  if at.has_offset {
-    @offsets = :on_last_frame
-  } else if @offsets is :on_last_frame {
-    @offsets = :missing_from_last_frame
-  }
-
-  @place = if function.is_creator {
-    :outside
-  } else if @place is :race_stack(indent, _) {
-    :race_stack(indent, true)
-  } else if @place is :heading(..) | :goroutine {
-    :goroutine
-  } else {
-    :bare_frames
-  }
-
+  @offsets = @offsets.after_frame(at.has_offset)
+  @place = if function.is_creator { :outside } else { @place.after_frame() }
   ended
+}
+
+fn Reader.doubt_about(self, at: Location, calls_previous: Bool) -> Doubt? {
+  was_preempted = calls_previous and @trace?.frames.last()?.function == "runtime.asyncPreempt"
+  if @place is :heading(_, true) or was_preempted { return :stopped_by_signal }
+  if @place is :race_stack(..) and not at.has_offset { :cut_short } else { none }
+}
+
+fn Offsets.after_frame(self, has_offset: Bool) -> Offsets {
+  if has_offset {
+    :on_last_frame
+  } else if self is :none_seen {
+    :none_seen
+  } else {
+    :missing_from_last_frame
+  }
+}
+
+fn Place.after_frame(self) -> Place {
+  match self {
+    :race_stack(indent, _) => :race_stack(indent, true)
+    :heading(..) | :goroutine => :goroutine
+    :outside | :bare_frames => :bare_frames
+    :skipped => :skipped
+  }
 }

@@ -77,8 +77,8 @@ test "a goroutine's ancestors aren't more traces, or its callers" {
 
 test "a message belongs only to the trace that follows it" {
   traces = read_traces("SIGQUIT: quit\n{running}{frame("a.f", 1)}\n{running}{frame("a.g", 2)}")
-  expect traces.map(trace => (trace.message, trace.frames[0].is_interrupted))
-    == [("SIGQUIT: quit", true), ("", false)]
+  expect traces.map(trace => (trace.message, trace.frames[0].doubt))
+    == [("SIGQUIT: quit", some(Doubt.stopped_by_signal)), ("", none)]
 }
 
 test "only a frame with nothing after its line number may have been inlined" {
@@ -103,18 +103,17 @@ test "the runtime's own stack is passed over" {
     == [("fatal error: stack overflow", 1)]
 }
 
-fn interruptions(log: Str) -> List<Bool> {
-  read_traces(log)[0].frames.map(each_frame => each_frame.is_interrupted)
-}
+fn doubts(log: Str) -> List<Doubt?> { read_traces(log)[0].frames.map(found => found.doubt) }
 
 test "the frames that a signal stopped" {
+  stopped = Doubt.stopped_by_signal
   two = frame("a.f", 1) + frame("a.g", 2)
-  expect interruptions("panic: a\n{running}{two}\n{waiting}{two}") == [false, false, false, false]
-  expect interruptions("SIGQUIT: quit\n{running}{two}") == [true, false]
-  expect interruptions("SIGQUIT: quit\n{waiting}{two}{relayed("\n{running}{two}")}")
-    == [false, false, true, false]
-  expect interruptions("goroutine 3 [{each("runnable", "preempted")}]:\n{two}") == [true, false]
-  expect interruptions("{waiting}{frame("runtime.asyncPreempt", 1)}{two}") == [false, true, false]
+  expect doubts("panic: a\n{running}{two}\n{waiting}{two}") == [none, none, none, none]
+  expect doubts("SIGQUIT: quit\n{running}{two}") == [stopped, none]
+  expect doubts("SIGQUIT: quit\n{waiting}{two}{relayed("\n{running}{two}")}")
+    == [none, none, stopped, none]
+  expect doubts("goroutine 3 [{each("runnable", "preempted")}]:\n{two}") == [stopped, none]
+  expect doubts("{waiting}{frame("runtime.asyncPreempt", 1)}{two}") == [none, stopped, none]
 }
 
 test "a trace that's quoted in a message isn't another crash" {
@@ -200,7 +199,7 @@ test "a race that's cut off anywhere is one trace, and takes in nothing that fol
 
   // It's counted once it has a frame.
   expect own.size == Int(race[..size].contains(".go:1"))
-  expect own.all(trace => trace.message == warning)
+  expect own.all(trace => trace.is_race and trace.message == warning)
   expect own.is_empty() or outline(race).starts_with(outline(log).cut('\n').0)
   expect traces[own.size..].map(trace => (trace.message, trace.frames))
     == read_traces(text).map(trace => (trace.message, trace.frames))
@@ -233,7 +232,7 @@ test "a race's stack has a gap after assembly, and after a function that's in it
 }
 
 test "a race's only frame isn't trusted if its line number may have been cut short" {
-  expect interruptions("{race.cut_text(" +0x").0}\n") == [true]
+  expect doubts("{race.cut_text(" +0x").0}\n") == [:cut_short]
 }
 
 test "the threads that GOTRACEBACK=crash prints in turn are one trace" {
@@ -244,7 +243,7 @@ test "the threads that GOTRACEBACK=crash prints in turn are one trace" {
 
 test "the app's own line about a signal isn't the message of a later trace" {
   traces = read_traces("SIGHUP: reloading\n12:00:01 serving\n{running}{frame("a.f", 1)}")
-  expect traces[0].message == "" and not traces[0].frames[0].is_interrupted
+  expect traces[0].message == "" and traces[0].frames[0].doubt is none
 }
 
 test "each signal that Go dies of with a trace is that trace's message" {
