@@ -1,10 +1,10 @@
 // Undoes the escapes in a double-quoted string, as JSON or Go writes them.
 import scan
-import ./lines { Line, LogPosition, Positions }
+import ./lines { RawLine, LogPosition, Positions }
 
 // `text` has no quotes. The result may have line ends within it, and has none of its own.
-pub fn unescape(text: [u8], positions: Positions) -> Line {
-  var line = Line { bytes: [], positions: Positions.new(positions.at(0)), has_end: false }
+pub fn unescape(text: [u8], positions: Positions) -> RawLine {
+  var line = RawLine { bytes: [], positions: Positions.new(positions.at(0)), has_end: false }
   line.bytes.reserve(text.size)
 
   var at: Size = 0

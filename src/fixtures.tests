@@ -1,7 +1,7 @@
 // Helpers that several modules' tests share.
 import ./go_mod { GoMod }
 import ./go_source { GoSource }
-import ./lines { Line, LogPosition, Positions }
+import ./lines { RawLine, LogPosition, Positions }
 import ./logs { LogReader }
 import ./releases { Release }
 import ./traces { Trace }
@@ -11,7 +11,7 @@ pub fn read_traces(log: [u8]) -> List<Trace> {
   var reader = LogReader.new(), found = List<Trace>()
   for at, bytes in log.split_inclusive('\n') {
     positions = Positions.new(LogPosition { log: 0, line: at + 1 })
-    reader.add_line(Line { bytes: bytes.cut('\n').0, positions, has_end: bytes.ends_with("\n") })
+    reader.add_line(RawLine { bytes: bytes.cut('\n').0, positions, has_end: bytes.ends_with("\n") })
     while reader.next_trace() is some(trace) { found.push(trace) }
   }
 

@@ -4,7 +4,7 @@ import sha256
 import system
 import ./go_mod { GoMod }
 import ./go_source { GoSource, InvalidSource, SourceFile }
-import ./lines { Line, LogPosition, Positions }
+import ./lines { RawLine, LogPosition, Positions }
 import ./logs { LogReader }
 import ./releases { Release }
 import ./sources
@@ -194,7 +194,7 @@ fn OpenLog.read_line(edit self) {
   bytes = @input.read_until('\n') else return @reader.end()
   has_end = @input.position() - offset > bytes.size
   @position.line += 1
-  @reader.add_line(Line { bytes, positions: Positions.new(@position), has_end })
+  @reader.add_line(RawLine { bytes, positions: Positions.new(@position), has_end })
 }
 
 spec fn lines_read() -> Int {

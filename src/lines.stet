@@ -34,14 +34,15 @@ pub fn Positions.part(self, from: Size, to: Size) -> Positions {
   }
 }
 
-// It's bytes, since a piece may end in the middle of a character.
-pub data Line {
+// A line as the log has it, or what's left once some of its prefixes are taken off. It's bytes,
+// since a piece may end in the middle of a character.
+pub data RawLine {
   bytes: List<u8>,
   positions: Positions,
   has_end: Bool,  // false if the log stops in the middle of the line
 }
 
-pub fn Line.drop_front(edit self, size: Size) {
+pub fn RawLine.drop_front(edit self, size: Size) {
   if size == 0 { return }
 
   @positions = @positions.part(size, @bytes.size)
@@ -49,13 +50,13 @@ pub fn Line.drop_front(edit self, size: Size) {
 }
 
 // Says where the bytes that are added next come from.
-pub fn Line.go_on_from(edit self, start: LogPosition) {
+pub fn RawLine.go_on_from(edit self, start: LogPosition) {
   if start.line != @positions.at(@bytes.size).line {
     @positions.later.push(Piece { offset: @bytes.size, start })
   }
 }
 
-pub fn Line.append(edit self, next: Line) {
+pub fn RawLine.append(edit self, next: RawLine) {
   @positions.later.push(Piece { offset: @bytes.size, start: next.positions.start })
   for piece in next.positions.later {
     @positions.later.push(Piece { ..piece, offset: @bytes.size + piece.offset })
@@ -66,11 +67,11 @@ pub fn Line.append(edit self, next: Line) {
 }
 
 // Splits it at the line ends that are within it.
-pub fn Line.split(self) -> List<Line> {
-  var parts = List<Line>(), from: Size = 0
+pub fn RawLine.split(self) -> List<RawLine> {
+  var parts = List<RawLine>(), from: Size = 0
   while from < @bytes.size {
     to = from + @bytes[from..].find_or_end('\n')
-    parts.push(Line {
+    parts.push(RawLine {
       bytes: @bytes[from..to],
       positions: @positions.part(from, to),
       has_end: to < @bytes.size,

@@ -1,6 +1,6 @@
 // Takes the prefixes off a log's lines, and gives each line to the source that they name.
-import ./first_lines { Candidates }
-import ./lines { Line }
+import ./first_lines { Openers }
+import ./lines { RawLine }
 import ./prefixes
 import ./records
 import ./sources { Source }
@@ -14,13 +14,13 @@ type SourceName { outer: Size, kind: prefixes.Kind, name: List<u8> }
 data Route { source: Size = 0, prefix_count: Size = 0, has_journal: Bool = false }
 
 // The pieces that have come of a long line.
-data Unfinished { line: Line, route: Route }
+data Unfinished { line: RawLine, route: Route }
 
 pub type LogReader {
   sources: List<Source>,  // the first is for lines that name none
   indexes: Map<SourceName, Size> = Map(),
   unfinished: Map<Size, Unfinished> = Map(),  // by source
-  candidates: Candidates,
+  openers: Openers,
   pending: List<Size> = [],        // the sources that may have a trace to return
   from_strings: List<Trace> = [],  // found, but not yet returned
   pub readonly line_count: Int = 0,
@@ -32,10 +32,10 @@ pub type LogReader {
   }
 
 pub fn LogReader.new() -> LogReader {
-  LogReader { sources: [Source.new(none)], candidates: Candidates.new() }
+  LogReader { sources: [Source.new(none)], openers: Openers.new() }
 }
 
-pub fn LogReader.add_line(edit self, take line: Line) {
+pub fn LogReader.add_line(edit self, take line: RawLine) {
   proved require not @is_read
   claim not @is_read and @line_count == old @line_count + 1
   claim LogReader.unwrap called
@@ -45,7 +45,7 @@ pub fn LogReader.add_line(edit self, take line: Line) {
 }
 
 // Takes off the prefixes that are left.
-fn LogReader.unwrap(edit self, take line: Line, outer: Route) {
+fn LogReader.unwrap(edit self, take line: RawLine, outer: Route) {
   proved require not @is_read
   claim not @is_read and @line_count == old @line_count and @unreturned() == old @unreturned()
 
@@ -86,7 +86,7 @@ fn LogReader.unwrap(edit self, take line: Line, outer: Route) {
 }
 
 // Returns the whole line, once this is its last piece.
-fn LogReader.join(edit self, take piece: Line, route: Route, is_partial: Bool) -> Line? {
+fn LogReader.join(edit self, take piece: RawLine, route: Route, is_partial: Bool) -> RawLine? {
   line = match take @unfinished.swap_remove(route.source) {
     none => piece
     some(earlier) => joined(earlier.line, piece)
@@ -98,18 +98,18 @@ fn LogReader.join(edit self, take piece: Line, route: Route, is_partial: Bool) -
   none
 }
 
-fn joined(take line: Line, next: Line) -> Line {
+fn joined(take line: RawLine, next: RawLine) -> RawLine {
   line.append(next)
   line
 }
 
-fn restore_tabs(edit line: Line) {
+fn restore_tabs(edit line: RawLine) {
   (indent, text) = prefixes.split_journal_indent(line.bytes)
   line.drop_front(line.bytes.size - text.size - indent.size)
   line.bytes[..indent.size].copy_from(indent)
 }
 
-fn LogReader.deliver(edit self, take line: Line, route: Route) {
+fn LogReader.deliver(edit self, take line: RawLine, route: Route) {
   proved require not @is_read
 
   // No other source gets the line, or has its message or its trace changed.
@@ -123,10 +123,10 @@ fn LogReader.deliver(edit self, take line: Line, route: Route) {
   }
 
   var at = route.source
-  candidate = @sources[at].add_line(line, route.prefix_count, edit @candidates)
+  opener = @sources[at].add_line(line, route.prefix_count, edit @openers)
   @pending.push(at)
   while @sources[at].outer is some(outer) {
-    @sources[outer].note_inner_line(candidate)
+    @sources[outer].note_inner_line(opener)
     at = outer
   }
 }
@@ -152,7 +152,7 @@ pub fn LogReader.end(edit self) {
   var at: Size = 0
   while at < @sources.size {
     if @unfinished.swap_remove(at) is some(Unfinished { line, route }) {
-      @unwrap(Line { ..line, has_end: false }, route)
+      @unwrap(RawLine { ..line, has_end: false }, route)
     }
 
     at += 1
@@ -178,7 +178,7 @@ pub fn LogReader.next_trace(edit self) -> Trace? {
     if @from_strings.pop() is some(trace) { return trace }
 
     at = try @pending.last()
-    if @sources[at].next_trace(@candidates, @is_read, edit @from_strings) is some(trace) {
+    if @sources[at].next_trace(@openers, @is_read, edit @from_strings) is some(trace) {
       return trace
     }
 

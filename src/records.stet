@@ -2,7 +2,7 @@
 //
 // The line may have other text around its record, or be cut short, so nothing is refused.
 import ./escapes
-import ./lines { Line }
+import ./lines { RawLine }
 
 // Where a string's text is in the line, without its quotes.
 pub data Span { from: Size, to: Size } where from <= to
@@ -103,10 +103,10 @@ fn Record.text_in(self, field: Field) -> Text {
 }
 
 // A line that Docker wrote: {"log":"text\n","stream":"stderr","time":"..."}
-pub data Envelope { stream: List<u8>, lines: List<Line> }
+pub data Envelope { stream: List<u8>, lines: List<RawLine> }
 
 // Reads the part of the line that begins at `from`.
-pub fn open_envelope(line: Line, from: Size) -> Envelope? {
+pub fn open_envelope(line: RawLine, from: Size) -> Envelope? {
   text = line.bytes[from..]
   if not text.starts_with("\{") or not text.contains(`"stream"`) { return none }
 

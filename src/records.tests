@@ -15,7 +15,7 @@ test strings_in {
 
 // Shows the stream, and each line with a $ for its end.
 fn envelope_in(text: Str) -> Text {
-  line = Line {
+  line = RawLine {
     bytes: text.bytes,
     positions: Positions.new(LogPosition { log: 0, line: 1 }),
     has_end: true,

@@ -1,6 +1,7 @@
 // Reads the lines of one of a log's sources, such as one container, as a log of their own.
-import ./first_lines { Candidates }
-import ./lines { Line }
+import ./bare_lines { BareLine }
+import ./first_lines { Openers }
+import ./lines { RawLine }
 import ./quotes
 import ./servers
 import ./strings
@@ -12,12 +13,12 @@ pub type Source {
 
   // Lines pass through these in turn.
   held: Deque<HeldLine> = Deque(),
-  waiting: Deque<quotes.Line> = Deque(),
+  waiting: Deque<BareLine> = Deque(),
   reader: traces.Reader,
 
-  open_candidates: List<Size> = [],
+  open_openers: List<Size> = [],
 
-  // If sources within this one have had lines since its last, these are the candidates among them.
+  // If sources within this one have had lines since its last, these are the openers among them.
   above: List<Size>? = none,
 }
   // No line is passed over.
@@ -25,49 +26,49 @@ pub type Source {
 
 // It's held until it's known whether a prefix is on only the first line of its stack.
 data HeldLine {
-  line: quotes.Line,
+  line: BareLine,
   above: List<Size>?,
   prefix_count: Size?,  // if it's a heading that had any, until the next line has come
 }
 
 pub fn Source.new(outer: Size?) -> Source { Source { outer, reader: traces.Reader.new() } }
 
-// The line has lost its prefixes. Returns its index if it's a candidate for a first line.
+// The line has lost its prefixes. Returns its index if it's an opener for a first line.
 pub fn Source.add_line(
   edit self,
-  take line: Line,
+  take line: RawLine,
   prefix_count: Size,
-  edit candidates: Candidates,
+  edit openers: Openers,
 ) -> Size? {
   var text = line.bytes.utf8_lossy()
   if servers.as_panic(text) is some(message) { text = message }
 
-  candidate = if @outer is none { none } else { candidates.add(text, edit @open_candidates) }
+  opener = if @outer is none { none } else { openers.add(text, edit @open_openers) }
 
   // A time names no source, so a heading that alone has one is among this source's own lines. With
   // text before it again, it begins a trace.
   if edit @held.last() is some(last) and last.prefix_count.take() is some(count) {
     if count > prefix_count
         and traces.may_follow_first_line(text, traces.as_first_line(last.line.text)) {
-      last.line = quotes.Line.new("TIME {last.line.text}", last.line.positions, last.line.has_end)
+      last.line = BareLine.new("TIME {last.line.text}", last.line.positions, last.line.has_end)
     }
   }
 
   is_prefixed_heading = prefix_count > 0 and traces.as_first_line(text) is :heading(_)
   @held.push_back(HeldLine {
-    line: quotes.Line.new(text, line.positions, line.has_end),
+    line: BareLine.new(text, line.positions, line.has_end),
     above: @above.take(),
     prefix_count: if is_prefixed_heading { prefix_count } else { none },
   })
 
   @line_count += 1
-  candidate
+  opener
 }
 
 // Call it for each line of a source that's within this one.
-pub fn Source.note_inner_line(edit self, candidate: Size?) {
+pub fn Source.note_inner_line(edit self, opener: Size?) {
   var above = @above.take() else []
-  if candidate is some(at) { above.push(at) }
+  if opener is some(at) { above.push(at) }
   @above = above
 }
 
@@ -75,7 +76,7 @@ pub fn Source.note_inner_line(edit self, candidate: Size?) {
 // `from_strings`.
 pub fn Source.next_trace(
   edit self,
-  candidates: Candidates,
+  openers: Openers,
   is_log_read: Bool,
   edit from_strings: List<Trace>,
 ) -> Trace? {
@@ -87,7 +88,7 @@ pub fn Source.next_trace(
 
   claim if is_log_read and result is none { @is_finished() }
 
-  while next_line(edit @held, edit @waiting, candidates, is_log_read) is some(line) {
+  while next_line(edit @held, edit @waiting, openers, is_log_read) is some(line) {
     invariant traces_found() + (old from_strings).size == from_strings.size
 
     // A message's later lines are blank by now, so no string in any of it is read.
@@ -106,10 +107,10 @@ pub fn Source.next_trace(
 
 fn next_line(
   edit held: Deque<HeldLine>,
-  edit waiting: Deque<quotes.Line>,
-  candidates: Candidates,
+  edit waiting: Deque<BareLine>,
+  openers: Openers,
   is_log_read: Bool,
-) -> quotes.Line? {
+) -> BareLine? {
   claim held.size + waiting.size + Int(result is not none) == (old held).size + (old waiting).size
   claim if is_log_read and result is none { held.is_empty() and waiting.is_empty() }
 
@@ -119,7 +120,7 @@ fn next_line(
     edit next = try held.first()
     if next.prefix_count is not none and not is_log_read { return none }
     if edit next.above is some(above) {
-      next.line.set_first_line(try candidates.choose(next.line.text, edit above, is_log_read))
+      next.line.set_first_line(try openers.choose(next.line.text, edit above, is_log_read))
     }
 
     HeldLine { line, .. } = held.remove(0)

@@ -1,6 +1,6 @@
 // Reads the stacks that structured loggers put in strings.
 import ./escapes
-import ./lines { Line, Positions }
+import ./lines { RawLine, Positions }
 import ./logs { LogReader }
 import ./records
 import ./sources
@@ -33,7 +33,7 @@ pub fn traces_in(text: Str, positions: Positions) -> List<Trace> {
   []
 }
 
-fn read_log(take log: List<Line>) -> List<Trace> {
+fn read_log(take log: List<RawLine>) -> List<Trace> {
   claim result.size == sources.traces_found()
 
   var reader = LogReader.new(), found = List<Trace>()
