@@ -289,3 +289,20 @@ test "another source's message that has no stack leaves a trace as it is" {
   expect read_traces(lines.join("\n")).map(trace => seen(trace, 0))
     == [seen(read_traces(bare)[0], 0)]
 }
+
+test "a relayed thread's heading begins a trace only if its prefix names another source" {
+  (prefix, expected): (Str, List<List<Int>>) = each(("{time} ", [[1, 2]]), ("web | ", [[1], [2]]))
+  thread = "\n-----\n\nSIGQUIT: quit\n\n{prefix}{running}{frame("a.g", 2)}"
+  expect frame_lines("SIGABRT: abort\n\n{running}{frame("a.f", 1)}{thread}") == expected
+}
+
+test "a heading that alone has a prefix isn't the own stack of a message above it" {
+  indented = logged("", "panic: a\n{running}{frame("a.f", 1)}", "    ")
+  log = "{indented}{each("web | ", "{time} ")}{running}{frame("a.g", 2)}"
+  expect frame_lines(log) == [[1], [2]]
+}
+
+test "goroutine 0 is a trace if a logger has put a prefix on its heading alone" {
+  log = logged(each("web | ", "{time} "), "goroutine 0 [idle]:\n{frame("a.f", 1)}", "")
+  expect frame_lines(log) == [[1]]
+}
