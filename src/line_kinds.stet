@@ -106,6 +106,13 @@ pub fn parse_function(line: Str) -> FunctionLine? {
   FunctionLine { name, is_creator: false, arguments: parse_arguments(inside) }
 }
 
+// With no heading, a creator or a frame of the runtime's is taken to go on from the frames above.
+pub fn may_be_innermost(line: Str) -> Bool {
+  parse_function(line) is some(function)
+    and not function.is_creator
+    and not function.name.starts_with("runtime.")
+}
+
 fn parse_arguments(text: Str) -> Arguments {
   if text.is_empty() { return :empty }
 

@@ -37,7 +37,11 @@ fn message_size(waiting: Deque<BareLine>) -> Size {
     if line.indent >= least_indent { continue }
 
     least_indent = line.indent
-    if line_kinds.may_follow_message(line.text.trim(), waiting[0].text.trim()) { size = at }
+    if line.role is :as_written
+        and line_kinds.may_follow_message(line.text.trim(), waiting[0].text.trim()) {
+      size = at
+    }
+
     if line.indent <= waiting[0].indent { break }
   }
 

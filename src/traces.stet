@@ -1,5 +1,6 @@
 // Finds Go's tracebacks and race reports in a log, a line at a time.
-import ./line_kinds { FunctionLine, Location, State }
+import ./bare_lines { BareLine, FirstLine }
+import ./line_kinds { FunctionLine, Heading, Location }
 import ./lines { LogPosition }
 import ./races
 import ./relays { Relay }
@@ -50,9 +51,8 @@ type Place =
 pub type Reader {
   place: Place = :outside,
   pub readonly line_number: Int = 0,
-  last_start: LogPosition = LogPosition { log: 0, line: 0 },  // of the line before this one
   message: Text = "",  // for the next trace
-  function: FunctionLine? = none,  // the line before this one, if it could begin a frame
+  half_frame: HalfFrame? = none,
   pub readonly trace: Trace? = none,
   can_continue: Bool = false,  // only blank lines have come since the trace's last goroutine
   is_after_blank: Bool = false,
@@ -64,14 +64,20 @@ pub type Reader {
   // The open trace began on an earlier line, so one that begins now is another trace.
   claim if @trace is some(open) { open.own_line < @line_number }
 
+// The line before this one, if it could begin a frame.
+data HalfFrame { function: FunctionLine, start: LogPosition }
+
+// Both of a frame's lines.
+data WholeFrame { function: FunctionLine, start: LogPosition, symbol: Symbol, at: Location }
+
 // Whether the trace's frames end in an offset, as in "cart.go:42 +0x1d".
 type Offsets = none_seen | on_last_frame | missing_from_last_frame
 
 pub fn Reader.new() -> Reader { Reader {} }
 
-// Returns a trace once this line shows that it has ended. `has_line_end` is false if the log stops
-// in the middle of the line. Lines have to come by way of quotes.next_line.
-pub fn Reader.add_line(edit self, raw_line: Str, start: LogPosition, has_line_end: Bool) -> Trace? {
+// Returns a trace once this line shows that it has ended. Lines have to come by way of
+// quotes.next_line.
+pub fn Reader.add_line(edit self, line: BareLine) -> Trace? {
   claim @line_number == old @line_number + 1
 
   // The open trace is either returned or still open, and never both.
@@ -85,36 +91,22 @@ pub fn Reader.add_line(edit self, raw_line: Str, start: LogPosition, has_line_en
     @trace is some(grown) and is_part_of(open, grown)
   }
 
+  if line.first_line is some(first) { @add_first_line(first, line.text.trim()) }
+
   @line_number += 1
-  function_start = replace(edit @last_start, start)
-  line = raw_line.trim()
-  @is_after_blank = line.is_empty()
-  if @function.take() is some(printed) {
-    if line_kinds.parse_location(line) is some(location) and (location.has_offset or has_line_end) {
-      var function = printed
-      if @place is :race_stack(indent, _) {
-        function.name = races.traceback_name(function.name)
-        if not races.is_location_indent(line_kinds.indent_of(raw_line), indent) {
-          @place = :outside
-        }
-      }
-
-      if line_kinds.is_frame(function, location, is_expected: @place is not :outside)
-          and symbols.parse(function.name) is some(symbol) {
-        return @add_frame(function, function_start, symbol, location)
-      }
-    }
-
+  @is_after_blank = line.text.is_blank()
+  if @half_frame.take() is some(half) {
+    if @complete_frame(half, line) is some(whole) { return @add_frame(whole) }
     @skip_other_text()
   }
 
   is_relayed = @relay is :signal
   @relay = @relay_after(line)
-  match line_kinds.kind_of(line) {
+  match line.kind() {
     :message if @relay is :signal => @skip_other_text()
     :message => {
       @place = :outside
-      @message = line
+      @message = line.text.trim()
       return @end_trace()
     }
     :blank => @place = :outside
@@ -124,13 +116,31 @@ pub fn Reader.add_line(edit self, raw_line: Str, start: LogPosition, has_line_en
     }
     :irrelevant_stack => @place = :skipped
     :race_boundary => @add_race_boundary()
-    :race_heading => @add_race_heading(line_kinds.indent_of(raw_line))
-    :heading(heading) => @add_heading(heading.state, heading.has_prefix, is_relayed)
-    :function(function) => @function = function
+    :race_heading => @add_race_heading(line.indent)
+    :heading(heading) => @add_heading(heading, is_relayed)
+    :function(function) => @half_frame = HalfFrame { function, start: line.start() }
     :other_text => @skip_other_text()
   }
 
   none
+}
+
+// Returns none if the line isn't that frame's location. One that isn't indented as a race's are
+// ends the race's stack.
+fn Reader.complete_frame(edit self, take half: HalfFrame, line: BareLine) -> WholeFrame? {
+  from line
+
+  at = try line.location()
+  var function = half.function
+  if @place is :race_stack(indent, _) {
+    function.name = races.traceback_name(function.name)
+    if not races.is_location_indent(line.indent, indent) { @place = :outside }
+  }
+
+  if not line_kinds.is_frame(function, at, is_expected: @place is not :outside) { return none }
+
+  symbol = try symbols.parse(function.name)
+  WholeFrame { function, start: half.start, symbol, at }
 }
 
 fn Reader.add_race_boundary(edit self) {
@@ -145,54 +155,22 @@ fn Reader.add_race_heading(edit self, indent: Int) {
   @place = if has_crash_broken_in { :skipped } else { :race_stack(indent, false) }
 }
 
-fn Reader.add_heading(edit self, state: State, has_prefix: Bool, is_relayed: Bool) {
+fn Reader.add_heading(edit self, heading: Heading, is_relayed: Bool) {
+  Heading { state, has_prefix } = heading
   is_running = state is :running
   is_stopped = state is :stopped or (is_running and (is_relayed or line_kinds.is_signal(@message)))
   is_crash = not is_relayed and (is_running or has_prefix or not @can_continue)
   @place = :heading(is_crash, is_stopped)
 }
 
-// A line with a prefix that the lines below it lack, which may be the first line of their stack.
-pub type FirstLine = heading(State) | message(is_panic: Bool) | other_text
-
-pub fn as_first_line(raw_line: Str) -> FirstLine {
-  if line_kinds.is_crash_message(raw_line.trim_end()) {
-    return :message(raw_line.starts_with("panic"))
-  }
-
-  if line_kinds.parse_heading(raw_line.trim()) is some(heading) {
-    :heading(heading.state)
-  } else {
-    :other_text
-  }
-}
-
-pub fn may_follow_first_line(raw_line: Str, first: FirstLine) -> Bool {
-  line = raw_line.trim()
-  if first is :heading(_) { return line_kinds.parse_function(line) is not none }
-
-  if may_be_innermost(line) { return true }
-
-  // A panic's own goroutine is running, which begins a trace anyway.
-  first is :message(false) and (line.is_empty() or line_kinds.parse_heading(line) is not none)
-}
-
-// With no heading, a creator or a frame of the runtime's is taken to go on from the frames above.
-fn may_be_innermost(line: Str) -> Bool {
-  line_kinds.parse_function(line) is some(function)
-    and not function.is_creator
-    and not function.name.starts_with("runtime.")
-}
-
-// Call it just before `next_line` is added. The first line may be another source's, so all that it
-// does is to part one stack from the next.
-pub fn Reader.add_first_line(edit self, first: FirstLine, next_line: Str) {
+// The first line is another source's, so all that it does is to part one stack from the next.
+fn Reader.add_first_line(edit self, first: FirstLine, next_line: Str) {
   claim @line_number == old @line_number and @trace == old @trace and @message == old @message
 
   match first {
-    :heading(state) => @add_heading(state, has_prefix: true, is_relayed: false)
+    :heading(state) => @add_heading(Heading { state, has_prefix: true }, is_relayed: false)
     :message(_) => @end_stack()
-    :other_text => if @is_out_of_place(next_line.trim()) { @end_stack() }
+    :other_text => if @is_out_of_place(next_line) { @end_stack() }
   }
 }
 
@@ -202,7 +180,7 @@ fn Reader.is_out_of_place(self, line: Str) -> Bool {
 
   @trace?.frames.last() is some(last)
     and last.function is "main.main" | "runtime.goexit"
-    and may_be_innermost(line)
+    and line_kinds.may_be_innermost(line)
 }
 
 // Returns the trace that's still open. Call it at the end of the log.
@@ -239,9 +217,11 @@ fn with_gaps(take trace: Trace) -> Trace {
   trace
 }
 
-fn Reader.relay_after(self, line: Str) -> Relay {
+fn Reader.relay_after(self, line: BareLine) -> Relay {
   is_fatal_signal = @trace is some(open) and line_kinds.is_signal(open.message)
-  if is_fatal_signal { @relay.after(line, is_skipping: @place is :skipped) } else { :unseen }
+  if not is_fatal_signal or line.role is not :as_written { return :unseen }
+
+  @relay.after(line.text.trim(), is_skipping: @place is :skipped)
 }
 
 fn Reader.skip_other_text(edit self) {
@@ -261,13 +241,8 @@ fn is_outermost(frame: Frame) -> Bool {
   frame.function is "main.main" | "runtime.goexit" or frame.symbol.names is ["init"]
 }
 
-fn Reader.add_frame(
-  edit self,
-  function: FunctionLine,
-  start: LogPosition,
-  take symbol: Symbol,
-  at: Location,
-) -> Trace? {
+fn Reader.add_frame(edit self, take whole: WholeFrame) -> Trace? {
+  WholeFrame { function, start, symbol, at } = take whole
   if @place is :skipped {
     if function.is_creator { @place = :outside }
     return none
