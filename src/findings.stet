@@ -21,6 +21,12 @@ pub data Suspect {
   function: Text,  // the package and the name of the declared function that it's in
 }
 
+// What the report says of a trace's sites.
+pub data Wording {
+  statements: List<Text> = [],  // as they're written, in the order of the releases that have them
+  has_line_with_no_source: Bool = false,
+}
+
 pub data Objection { release: Size, frame: Frame, why: Mismatch }
 
 pub data Finding {
@@ -32,7 +38,7 @@ pub data Finding {
   // Traces are the same crash when these are equal. There are several if the frame's line is a
   // different statement in each of the possible releases.
   sites: List<Site>,
-  statement_texts: List<Text>,  // how each of those statements is written
+  wording: Wording,
 
   // A group has to settle on one site for each release. These are all that the trace leaves open.
   suspects: List<Suspect>,
@@ -98,14 +104,14 @@ pub fn examine(all: [Release], log: Str, trace: Trace, edit names: Names) -> Fin
   candidates = verdicts.candidates(judged)
   found = leading_reading(all, candidates.releases, stack, readings)
   crashed_at = crash_frame_index(stack[..trace.crashed_count], found)
-  (sites, statement_texts) = sites_in(all, candidates, stack, readings, crashed_at, edit names)
+  (sites, wording) = sites_in(all, candidates, stack, readings, crashed_at, edit names)
   Finding {
     log,
     start: trace.start,
     message: trace.message,
     crash_frame: stack[crashed_at],
     sites,
-    statement_texts,
+    wording,
     suspects: suspects_in(all, candidates.releases, trace, readings, edit names),
     candidates,
     objections: objections_in(judged, stack),
@@ -148,8 +154,7 @@ fn objections_in(judged: [Verdict], stack: [Frame]) -> List<Objection> {
   objections
 }
 
-// Returns what the frame at `crashed_at` points to in the possible releases, and how each of those
-// statements is written.
+// Returns what the frame at `crashed_at` points to in the possible releases.
 fn sites_in(
   all: [Release],
   candidates: Candidates,
@@ -157,14 +162,14 @@ fn sites_in(
   readings: [Reading],
   crashed_at: Size,
   edit names: Names,
-) -> (List<Site>, List<Text>) {
+) -> (List<Site>, Wording) {
   proved require statements.is_for(names, all)
   proved require every release in candidates.releases { release < all.size }
   proved require crashed_at < stack.size and verdicts.are_readings_of(readings, stack)
   claim statements.is_for(names, all)
   claim are_sites_of(result.0, all, candidates.releases, stack, readings, crashed_at)
 
-  var sites = List<Site>(), texts = List<Text>()
+  var sites = List<Site>(), wording = Wording {}
   for at, release in candidates.releases {
     invariant statements.is_for(names, all)
     invariant sites.all_distinct(site => site)
@@ -187,13 +192,16 @@ fn sites_in(
     site = Site.statement(names.of(all, Position { release, path, function, statement }))
     if not sites.has(site) {
       sites.push(site)
-      texts.push(all[release].indexed_file(path).functions[function].statements[statement])
+      wording.statements.push(
+        all[release].indexed_file(path).functions[function].statements[statement]
+      )
     }
   }
 
   if sites.is_empty() { sites.push(site_of_frame(stack[crashed_at])) }
   sites.sort_by(site => sort_key(site))
-  (sites, texts)
+  wording.has_line_with_no_source = sites.any(site => site is :frame(..))
+  (sites, wording)
 }
 
 fn suspects_in(

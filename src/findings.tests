@@ -16,14 +16,14 @@ test "traces of one statement have one site, whichever releases fit them" {
   all = [shop("f()"), shop("f()"), shop("\n\n\nf()")]
   (ambiguous, certain) = (finding_of(all, [pay(3)]), finding_of(all, [pay(6)]))
   expect ambiguous.candidates.releases == [0, 1] and certain.candidates.releases == [2]
-  expect ambiguous.sites == certain.sites and certain.statement_texts == ["f()"]
+  expect ambiguous.sites == certain.sites and certain.wording.statements == ["f()"]
   expect certain.objections.map(objection => objection.release) == [0, 1]
 }
 
 test "a line that's a different statement in each release has both sites" {
   all = [shop("f()\ng()"), shop("g()\nf()")]
   finding = finding_of(all, [pay(3)])
-  expect finding.statement_texts == ["f()", "g()"]
+  expect finding.wording.statements == ["f()", "g()"]
   expect finding.sites.size == 2 and finding.sites == finding_of(all, [pay(4)]).sites
 }
 
@@ -33,7 +33,7 @@ test "the crash is at the app's innermost frame below any panic" {
     ["a.io/shop.rescue /b/a.go:5", "panic /go/panic.go:9"],
   )
 
-  expect finding_of([shop("strings.Repeat()")], above + [pay(3)]).statement_texts
+  expect finding_of([shop("strings.Repeat()")], above + [pay(3)]).wording.statements
     == ["strings.Repeat()"]
 }
 
@@ -49,7 +49,7 @@ test "with no source to go by, the site is the frame, wherever it was built" {
 // Returns the statements that real frames point to in their own source, which is the file at
 // `path`. There are none if they rule it out.
 fn statements_in(source: Str, lines: [Str], path: Str = "a.go") -> List<Text> {
-  finding_of([release_of("v", [(path, source)])], lines).statement_texts
+  finding_of([release_of("v", [(path, source)])], lines).wording.statements
 }
 
 test "a closure in a loop over a function, whatever name inlining has given it" {
@@ -132,7 +132,7 @@ test "main.go that's built in /app isn't taken for another release's app/main.go
   ]
 
   finding = finding_of(all, ["main.main /app/main.go:3"])
-  expect finding.candidates.releases == [0] and finding.statement_texts == ["f()"]
+  expect finding.candidates.releases == [0] and finding.wording.statements == ["f()"]
 }
 
 test "a nested module's main.go isn't taken for the release's" {
@@ -153,7 +153,7 @@ test "a library's closure isn't taken for the app's, though its file and functio
 
 test "a library's wrapper that's inlined into the module's top package isn't a missing file" {
   lines: List<Text> = ["a.io/shop.rescue /b/a.go:5", "a.io/shop.Pay /mod/b.io/x/x.go:48"]
-  expect finding_of([shop("x.Run()")], lines).statement_texts == ["panic(1)"]
+  expect finding_of([shop("x.Run()")], lines).wording.statements == ["panic(1)"]
 }
 
 // These are in the order of their folders' names.
@@ -188,7 +188,7 @@ test "wherever the app is built and keeps its mains, a crash is found in its own
   frame = each("main.main {file}:{line}", "main.main.func1 {file}:{line + 1}")
   finding = finding_of([with_mains(apart(other, 101)), with_mains(apart(kept, 2))], [frame])
   expect finding.candidates == Candidates { certainty: :certain, releases: [1] }
-  expect finding.statement_texts
+  expect finding.wording.statements
     == [if frame.contains("func1") { "f({at})" } else { "run(func() \{})" }]
 }
 
@@ -244,7 +244,7 @@ test "the compiler's frames, and other people's in such files, are still passed 
     "main.hosts /host/host_amd64.s:9",
   )
 
-  expect finding_of([with_generated_code()], below_till(frame)).statement_texts == ["x.Run()"]
+  expect finding_of([with_generated_code()], below_till(frame)).wording.statements == ["x.Run()"]
 }
 
 test "a host's parser is passed over, though the app has a grammar of that name" {
@@ -274,7 +274,7 @@ test "a host's package main says nothing about a release, whichever files they b
 
   // If the app called it, the crash is at that call.
   caller = "a.io/shop/till.Pay a.io/shop@v1.0.0/till/a.go:3"
-  expect finding_of(all, [frame, caller]).statement_texts == ["x.Run()"]
+  expect finding_of(all, [frame, caller]).wording.statements == ["x.Run()"]
 }
 
 // Mains that start on these lines overlap.

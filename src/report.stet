@@ -168,15 +168,11 @@ fn describe_crash(all: [Release], number: Int, crash: Crash) -> List<Text> {
 
 fn describe_site(crash: Crash) -> List<Text> {
   first = crash.first_trace()
+  var places = first.wording.statements.map(text => shortened(text))
+  if first.wording.has_line_with_no_source { places.push("a line with no source to go by") }
+
   var lines: List<Text> = ["  in {first.crash_frame.function}"]
-  for at, text in first.statement_texts {
-    lines.push("  {if at == 0 { "at" } else { "or" }} {shortened(text)}")
-  }
-
-  if first.statement_texts.size < first.sites.size {
-    lines.push("  {if first.sites.size == 1 { "at" } else { "or" }} a line with no source to go by")
-  }
-
+  for at, place in places { lines.push("  {if at == 0 { "at" } else { "or" }} {place}") }
   lines
 }
 
