@@ -154,7 +154,58 @@ fn objections_in(judged: [Verdict], stack: [Frame]) -> List<Objection> {
   objections
 }
 
-// Returns what the frame at `crashed_at` points to in the possible releases.
+// A site that a frame points to in one release, and how that release writes its statement.
+data Spot { site: Site, statement: Str? }
+
+// Returns each spot that the frame at index `at` may be at in one release, the likeliest first.
+fn spots_of(
+  all: [Release],
+  release: Size,
+  stack: [Frame],
+  found: [Origin],
+  at: Size,
+  edit names: Names,
+) -> List<Spot> {
+  from all
+  proved require statements.is_for(names, all)
+  proved require release < all.size and at < stack.size and found.size == stack.size
+  claim statements.is_for(names, all) and not result.is_empty()
+  claim match frames.check(all[release], stack, found, at) {
+    :fits(path, function, likeliest) => result[0].site
+        == :statement(statements.identify(all, Position {
+          release,
+          path,
+          function,
+          statement: likeliest,
+        }))
+      and every statement in frames.possible_statements(
+        all[release],
+        path,
+        function,
+        stack,
+        found,
+        at,
+      ) {
+        id = statements.identify(all, Position { release, path, function, statement })
+        any spot in result { spot.site == :statement(id) }
+      }
+    else => result[0].site == frame_site(stack[at])
+  }
+
+  :fits(path, function, _) = frames.check(all[release], stack, found, at)
+    else return [Spot { site: site_of_frame(stack[at]), statement: none }]
+
+  written = all[release].indexed_file(path).functions[function].statements[..]
+  var spots = List<Spot>()
+  for statement in frames.possible_statements(all[release], path, function, stack, found, at) {
+    id = names.of(all, Position { release, path, function, statement })
+    spots.push(Spot { site: :statement(id), statement: written[statement] })
+  }
+
+  spots
+}
+
+// A group takes one frame of the trace's, and the likeliest spot for it in each possible release.
 fn sites_in(
   all: [Release],
   candidates: Candidates,
@@ -184,17 +235,10 @@ fn sites_in(
     }
 
     found = verdicts.reading_for(all[release], stack, readings)
-    :fits(path, function, statement) = frames.check(all[release], stack, found, crashed_at) else {
-      sites.push_unique(site_of_frame(stack[crashed_at]))
-      continue
-    }
-
-    site = Site.statement(names.of(all, Position { release, path, function, statement }))
-    if not sites.has(site) {
-      sites.push(site)
-      wording.statements.push(
-        all[release].indexed_file(path).functions[function].statements[statement]
-      )
+    spots = spots_of(all, release, stack, found, crashed_at, edit names)
+    if not sites.has(spots[0].site) {
+      sites.push(spots[0].site)
+      if spots[0].statement is some(text) { wording.statements.push(text) }
     }
   }
 
@@ -204,6 +248,8 @@ fn sites_in(
   (sites, wording)
 }
 
+// "Only here" takes every spot, under each reading that fits. Those may differ on which frame
+// crashed.
 fn suspects_in(
   all: [Release],
   possible: [Size],
@@ -247,17 +293,9 @@ fn suspects_under(
   at = crash_frame_index(stack[..trace.crashed_count], found)
   if found[at] is :outside { return [] }
 
-  name = "{stack[at].symbol.package}.{stack[at].symbol.function_name()}"
-  :fits(path, function, _) = frames.check(all[release], stack, found, at)
-    else return [Suspect { release, site: site_of_frame(stack[at]), function: name }]
-
-  var suspects = List<Suspect>()
-  for statement in frames.possible_statements(all[release], path, function, stack, found, at) {
-    id = names.of(all, Position { release, path, function, statement })
-    suspects.push(Suspect { release, site: :statement(id), function: name })
-  }
-
-  suspects
+  function = "{stack[at].symbol.package}.{stack[at].symbol.function_name()}"
+  spots_of(all, release, stack, found, at, edit names)
+    .map(spot => Suspect { release, site: spot.site, function })
 }
 
 // If this reading fits the release, each statement that it leaves open there is a suspect.

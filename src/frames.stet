@@ -67,6 +67,11 @@ pub fn check(release: Release, frames: [Frame], found: [Origin], at: Size) -> Fi
       and statement < declared.statements.size
   }
 
+  // The statement is the likeliest of those that the frame could be at.
+  claim if result is :fits(path, function, statement) {
+    possible_statements(release, path, function, frames, found, at).first() == statement
+  }
+
   // "Can't call X" names the next frame, which none of the function's calls on the line leads to.
   claim if result is :contradicts(:no_call(name)) {
     next = frames[at - 1]
@@ -227,8 +232,13 @@ pub fn possible_statements(
   }
 
   (frame, file) = (frames[at], release.indexed_file(path))
-  var codes = code_on(file, frame.line)
-    .filter(code => code.function == function and is_code_of(release, file, code, frame))
+  line = code_on(file, frame.line)
+  if line is [only] and only.function == function and is_code_of(release, file, only, frame) {
+    return [only.statement]
+  }
+
+  var codes =
+    line.filter(code => code.function == function and is_code_of(release, file, code, frame))
 
   // A method can be named func1.
   if frame.symbol.kind is :closure { prefer(edit codes, code => not code.is_closure) }
