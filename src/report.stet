@@ -2,6 +2,7 @@
 import printf
 import ./findings { Finding }
 import ./frames { Mismatch }
+import ./only_here
 import ./releases { Release }
 import ./tally { Crash, Row, Tally }
 import ./totals { Total }
@@ -98,7 +99,7 @@ fn describe_total(all: [Release], candidates: Candidates, total: Total) -> Text 
 fn describe_only_here(candidates: Candidates, crashes: [Crash]) -> List<Text> {
   claim if candidates.certainty is not :certain { result.is_empty() }
   claim if candidates.certainty is :certain and candidates.releases is [release] {
-    listed = totals.only_in(release, crashes).map(number => "Crash {number}")
+    listed = only_here.crash_numbers(release, crashes).map(number => "Crash {number}")
     if listed.is_empty() {
       result.is_empty()
     } else {
@@ -108,7 +109,7 @@ fn describe_only_here(candidates: Candidates, crashes: [Crash]) -> List<Text> {
 
   if candidates.certainty is not :certain { return [] }
 
-  numbers = totals.only_in(candidates.releases[0], crashes)
+  numbers = only_here.crash_numbers(candidates.releases[0], crashes)
   if numbers.is_empty() { return [] }
   ["    only here: {numbers.map(number => "Crash {number}").join(", ")}"]
 }
@@ -279,7 +280,7 @@ spec fn word_for(certainty: Certainty) -> Str {
 
 // Nobody is told that a release brought a crash for which the report lists another.
 pub proof fn only_here_has_no_other_release(release: Size, crashes: [Crash], other: Size) {
-  claim every number in totals.only_in(release, crashes) {
+  claim every number in only_here.crash_numbers(release, crashes) {
     possible_releases(crashes[number - 1]).has(other) == (other == release)
   }
 }

@@ -114,6 +114,13 @@ pub type Certainty = certain | ambiguous | unmatched
 // The releases that could have produced a trace, as indexes in the list of releases.
 pub data Candidates { certainty: Certainty, releases: List<Size> }
 
+// The candidates of a trace that's certain to be this release's.
+pub fn certainly(release: Size) -> Candidates {
+  claim result.certainty is :certain and result.releases == [release]
+
+  Candidates { certainty: :certain, releases: [release] }
+}
+
 pub fn candidates(verdicts: [Verdict]) -> Candidates {
   // Every release that isn't ruled out is listed, and no other.
   claim every index in 0..verdicts.size {
