@@ -1,5 +1,6 @@
 // Decides whether a call in the source could have led to the next frame. There are no types to go
 // by, so the answer is yes unless the names make it impossible.
+import ./file_paths
 import ./go_source { Call }
 import ./origins { Origin }
 import ./releases { Release }
@@ -139,7 +140,7 @@ fn member_could_reach(release: Release, name: Str, callee: Callee) -> Bool {
 // The index takes log.Print() for a call into the import whose path ends in /log. If that package
 // has another name, log is something else, such as a variable in another file.
 fn is_named_as_its_folder(release: Release, package: Str) -> Bool {
-  name = releases.file_name(package)
+  name = file_paths.file_name(package)
   :own(folder) = release.supplier(package) else {
     return is_standard(release, package) and name != "v2"  // as in math/rand/v2
   }

@@ -1,4 +1,5 @@
 // Puts together all that's known of one trace: where it crashed, and which releases fit it.
+import ./file_paths
 import ./frames { Mismatch }
 import ./lines { LogPosition }
 import ./origins { Origin, Reading }
@@ -378,11 +379,11 @@ spec fn site_in(
 }
 
 spec fn frame_site(frame: Frame) -> Site {
-  :frame(frame.function, releases.file_name(frame.file), frame.line)
+  :frame(frame.function, file_paths.file_name(frame.file), frame.line)
 }
 
 fn site_of_frame(frame: Frame) -> Site {
-  :frame(frame.function, releases.file_name(frame.file), frame.line)
+  :frame(frame.function, file_paths.file_name(frame.file), frame.line)
 }
 
 // Returns the app's innermost frame. What's above a panic was only called to handle it, so that

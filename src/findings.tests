@@ -270,7 +270,7 @@ test "a host's package main says nothing about a release, whichever files they b
   frame = "{function} {root}{path}:{line}"
   alone = finding_of(all, [frame])
   expect alone.candidates == Candidates { certainty: :ambiguous, releases: [0, 1, 2] }
-  expect alone.sites == [:frame(function, releases.file_name(path), line)]
+  expect alone.sites == [:frame(function, file_paths.file_name(path), line)]
 
   // If the app called it, the crash is at that call.
   caller = "a.io/shop/till.Pay a.io/shop@v1.0.0/till/a.go:3"

@@ -2,6 +2,7 @@
 import io
 import sha256
 import system
+import ./file_paths
 import ./go_mod { GoMod }
 import ./go_source { GoSource, InvalidSource, SourceFile }
 import ./lines { RawLine, LogPosition, Positions }
@@ -95,7 +96,7 @@ pub fn find_logs(path: Path?, name: Str) -> List<LogFile> {
 // the log's traces would be counted twice.
 fn logs_in(folder: Path, name: Str) -> List<io.WalkEntry> {
   entries =
-    io.walk(folder, below => not is_hidden(below)).filter(entry => not is_hidden(entry.name))
+    io.walk(folder, below => not is_dot_name(below)).filter(entry => not is_dot_name(entry.name))
 
   // These are read under their own names, so no symbolic link has to stand for them.
   var listed = Set.of(entries.map(entry => identity(entry.stat)))
@@ -126,7 +127,7 @@ fn logs_in(folder: Path, name: Str) -> List<io.WalkEntry> {
 
 fn identity(stat: io.Stat) -> (Int, Int) { (stat.device, stat.inode) }
 
-fn is_hidden(path: Str) -> Bool { releases.file_name(path).starts_with(".") }
+fn is_dot_name(path: Str) -> Bool { file_paths.file_name(path).starts_with(".") }
 
 pub type OpenLog {
   name: Text,

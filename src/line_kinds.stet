@@ -1,7 +1,7 @@
 // Says what one line of a traceback is, going by its text alone. Lines come here without their
 // indent, unless they're called raw.
+import ./file_paths
 import ./races
-import ./releases
 
 pub type Kind =
   | blank
@@ -165,7 +165,7 @@ pub fn is_frame(function: FunctionLine, at: Location, is_expected: Bool) -> Bool
     and (at.file.ends_with(".go")
       or at.file.ends_with(".s")
       or is_expected
-      or (function.arguments is :values and not releases.file_name(at.file).has(' ')))
+      or (function.arguments is :values and not file_paths.file_name(at.file).has(' ')))
 }
 
 const name_bytes =

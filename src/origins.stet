@@ -8,6 +8,7 @@
 //
 // `go build -trimpath cmd/till/main.go` prints the files that it's given as ./main.go. Those are
 // called listed files here, and there's a reading for each folder that they could be in.
+import ./file_paths
 import ./releases { Release }
 import ./traces { Frame }
 
@@ -45,7 +46,7 @@ fn readings_under(all: [Release], frames: [Frame], root: Str?) -> List<Reading> 
 
   folders.map(folder => frames.map(frame => {
     if is_listed_in_app(all, frame) {
-      :path(path_in(folder, frame))
+      :path(file_paths.joined(folder, file_paths.file_name(frame.file)))
     } else {
       origin_of(all, frame, root)
     }
@@ -58,7 +59,7 @@ fn listed_folders(all: [Release], frames: [Frame]) -> List<Text> {
   for frame in frames {
     if not is_listed(frame) { continue }
     for release in all {
-      folders.extend(release.main_folders_with(releases.file_name(frame.file)))
+      folders.extend(release.main_folders_with(file_paths.file_name(frame.file)))
     }
   }
 
@@ -66,12 +67,14 @@ fn listed_folders(all: [Release], frames: [Frame]) -> List<Text> {
 }
 
 fn is_listed(frame: Frame) -> Bool {
-  frame.symbol.package == "main" and releases.parent(frame.file) == "."
+  frame.symbol.package == "main" and file_paths.parent(frame.file) == "."
 }
 
 fn is_listed_in_app(all: [Release], frame: Frame) -> Bool {
   is_listed(frame)
-    and all.any(release => not release.main_folders_with(releases.file_name(frame.file)).is_empty())
+    and all.any(
+      release => not release.main_folders_with(file_paths.file_name(frame.file)).is_empty()
+    )
 }
 
 pub fn lacks_listed_file(release: Release, frames: [Frame], found: [Origin]) -> Bool {
@@ -98,7 +101,7 @@ spec fn is_plausible(all: [Release], frame: Frame, origin: Origin) -> Bool {
   match origin {
     :path(path) => not is_declared_in_app
       and (frame.file.ends_with(path)
-        or (is_listed(frame) and path.ends_with("/" + releases.file_name(frame.file))))
+        or (is_listed(frame) and path.ends_with("/" + file_paths.file_name(frame.file))))
     :package => is_declared_in_app
     :unindexed => frame.file != "<autogenerated>"
       and (package == "main" or all.any(release => release.owns(package)))
@@ -137,10 +140,10 @@ pub fn look_up(release: Release, frame: Frame, origin: Origin) -> Lookup {
     :path(known) => known
     :package => match release.supplier(frame.symbol.package) {
       :own(folder) => {
-        own = path_in(folder, frame)
+        own = file_paths.joined(folder, file_paths.file_name(frame.file))
 
         // Generated code may not be in a folder of its package's name.
-        if not has_ending(frame.file, own) and not is_other_version(release, folder) {
+        if not file_paths.has_ending(frame.file, own) and not is_other_version(release, folder) {
           return :unchecked
         }
 
@@ -162,7 +165,8 @@ pub spec fn names_file(release: Release, frame: Frame, origin: Origin, path: Str
     :path(known) => path == known
     :package => not release.module.is_empty()
       and not frame.symbol.package.ends_with("/")
-      and release.module + "/" + path == frame.symbol.package + "/" + releases.file_name(frame.file)
+      and release.module + "/" + path
+        == frame.symbol.package + "/" + file_paths.file_name(frame.file)
   }
 }
 
@@ -233,17 +237,8 @@ fn is_named_by_package(frame: Frame) -> Bool {
 // file's folder shows that. The top one's folder has no name of its own, so it takes the root.
 fn is_astray(all: [Release], frame: Frame, root: Str?) -> Bool {
   package = frame.symbol.package
-  root != frame.file.trim_suffix(releases.file_name(frame.file))
+  root != frame.file.trim_suffix(file_paths.file_name(frame.file))
     and all.all(release => release.module == package or not release.owns(package))
-}
-
-fn path_in(folder: Str, frame: Frame) -> Text {
-  name = releases.file_name(frame.file)
-  if folder.is_empty() { name } else { "{folder}/{name}" }
-}
-
-fn has_ending(file: Str, path: Str) -> Bool {
-  file.strip_suffix(path) is some(above) and (above.is_empty() or above.ends_with("/"))
 }
 
 // The module a.io/shop/v2 looks like a folder of a.io/shop, but its files needn't be in one.
@@ -324,10 +319,14 @@ fn root_by_package(release: Release, frame: Frame) -> Str? {
   from frame
 
   :own(folder) = release.supplier(frame.symbol.package) else return none
-  path = path_in(folder, frame)
+  path = file_paths.joined(folder, file_paths.file_name(frame.file))
   may_have =
     release.file(path) is not none or (release.has_place_for(path) and not release.can_check(path))
-  if may_have and has_ending(frame.file, path) { frame.file.trim_suffix(path) } else { none }
+  if may_have and file_paths.has_ending(frame.file, path) {
+    frame.file.trim_suffix(path)
+  } else {
+    none
+  }
 }
 
 // Tries each ending of each frame's path, the longest first.

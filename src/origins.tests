@@ -118,7 +118,7 @@ test "under -trimpath, a frame is only ever looked for in the file that it names
 
   (root, at) = (each("{module}/", "{module}@v2.0.0/"), each(0..4))
   path = main_paths[at]
-  package = "{module}/{releases.parent(path)}".trim_suffix("/")
+  package = "{module}/{file_paths.parent(path)}".trim_suffix("/")
   function = each("main.main", "main.main.func1", "{package}.Pay")
   caller = each("main.main b.io/host/main.go:9", "main.main.main.func2 net/http/main.go:9")
   frames = trace_of(["{function} {root}{path}:2", caller]).frames

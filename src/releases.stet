@@ -1,5 +1,6 @@
 // The index of one release's source. A path is relative to the release's folder, as in
 // "cart/cart.go", and the folder itself is "".
+import ./file_paths { file_name, parent }
 import ./go_mod { GoMod }
 import ./go_source { SourceFile }
 import ./symbols { Symbol }
@@ -220,27 +221,16 @@ pub fn Release.is_skipped(self, path: Str) -> Bool {
   false
 }
 
-pub fn parent(path: Str) -> Str {
-  if path.find_last('/') is some(slash) { path[..slash] } else { "" }
-}
-
-pub fn file_name(path: Str) -> Str {
-  claim not result.has('/')
-  claim path == result or path == parent(path) + "/" + result
-
-  path.cut_last('/').1 else path
-}
-
 // Returns true for the Go files that go into a program. cgo's own files begin with an underscore.
 pub fn is_source_file(path: Str) -> Bool {
   name = file_name(path)
-  name.ends_with(".go") and not name.ends_with("_test.go") and not is_hidden(name)
+  name.ends_with(".go") and not name.ends_with("_test.go") and not is_ignored_by_go(name)
 }
 
 // Returns true for the folders that Go leaves out of "./...".
 pub fn is_ignored_folder(path: Str) -> Bool {
   name = file_name(path)
-  name == "vendor" or name == "testdata" or is_hidden(name)
+  name == "vendor" or name == "testdata" or is_ignored_by_go(name)
 }
 
-fn is_hidden(name: Str) -> Bool { name.starts_with(".") or name.starts_with("_") }
+fn is_ignored_by_go(name: Str) -> Bool { name.starts_with(".") or name.starts_with("_") }

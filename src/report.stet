@@ -1,5 +1,6 @@
 // Words the results.
 import printf
+import ./file_paths
 import ./findings { Finding }
 import ./frames { Mismatch }
 import ./only_here
@@ -220,7 +221,7 @@ fn describe_trace(all: [Release], finding: Finding) -> List<Text> {
   claim result.size == finding.objections.size + 1
   claim every at, objection in finding.objections {
     Frame { function, file, line, .. } = objection.frame
-    (release, file_name) = (all[objection.release].name, releases.file_name(file))
+    (release, file_name) = (all[objection.release].name, file_paths.file_name(file))
     result[at + 1]
       == "      not {release}: {function} at {file_name}:{line}: {reason(objection.why)}"
   }
@@ -239,7 +240,7 @@ fn names(all: [Release], indexes: [Size]) -> Text {
   if indexes.is_empty() { "none" } else { indexes.map(index => "{all[index].name}").join(", ") }
 }
 
-fn location(frame: Frame) -> Text { "{releases.file_name(frame.file)}:{frame.line}" }
+fn location(frame: Frame) -> Text { "{file_paths.file_name(frame.file)}:{frame.line}" }
 
 fn reason(why: Mismatch) -> Text {
   match why {

@@ -1,5 +1,6 @@
 // Names a statement in a way that's the same in every release that has it, wherever it has moved to
 // within its package.
+import ./file_paths
 import ./go_source { Function }
 import ./releases { Release }
 
@@ -68,7 +69,7 @@ pub fn identify(all: [Release], position: Position) -> StatementId {
 fn scope_of(all: [Release], position: Position) -> Scope {
   declared = all[position.release].indexed_file(position.path).functions[position.function]
   Scope {
-    folder: releases.parent(position.path),
+    folder: file_paths.parent(position.path),
     receiver: declared.receiver,
     function: declared.name,
   }

@@ -32,7 +32,7 @@ pub proof fn a_moved_statement_is_the_same(all: [Release], a: Position, b: Posit
 // code is on.
 pub proof fn lines_are_ignored(all: [Release], a: Position, b: Position) {
   require is_position(all, a), is_position(all, b), b == Position { ..a, release: b.release }
-  require have_same_functions(all[a.release], all[b.release], releases.parent(a.path))
+  require have_same_functions(all[a.release], all[b.release], file_paths.parent(a.path))
   claim if identify(all, a) returns first and identify(all, b) returns second { first == second }
 
   if identify(all, a) returns first and identify(all, b) returns second {
@@ -75,7 +75,7 @@ pub spec fn is_position(all: [Release], position: Position) -> Bool {
 // Both are in one folder and in functions of one name, and their text differs only in its spaces.
 pub spec fn read_the_same(all: [Release], a: Position, b: Position) -> Bool {
   (first, second) = (function_at(all, a), function_at(all, b))
-  releases.parent(a.path) == releases.parent(b.path)
+  file_paths.parent(a.path) == file_paths.parent(b.path)
     and first.receiver == second.receiver
     and first.name == second.name
     and text_at(all, a) == text_at(all, b)
