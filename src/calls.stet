@@ -2,6 +2,7 @@
 // by, so the answer is yes unless the names make it impossible.
 import ./file_paths
 import ./go_source { Call }
+import ./lookups
 import ./origins { Origin }
 import ./releases { Release }
 import ./symbols { Symbol }
@@ -70,7 +71,7 @@ pub spec fn is_only_called_by_name(release: Release, callee: Callee) -> Bool {
     and callee.frame.symbol.names.last() is some(name)
     and not is_exported(name)
     and not release.may_mention(name)
-    and origins.look_up(release, callee.frame, callee.origin) is :found(_)
+    and lookups.look_up(release, callee.frame, callee.origin) is :found(_)
 }
 
 // Code that runs with no call of it in the source.
@@ -183,7 +184,7 @@ fn may_be_handed_out(release: Release, callee: Callee) -> Bool {
   symbol = callee.frame.symbol
   symbol.kind is not :declared
     or release.may_mention(symbol.function_name())
-    or origins.look_up(release, callee.frame, callee.origin) is :unchecked
+    or lookups.look_up(release, callee.frame, callee.origin) is :unchecked
 }
 
 fn may_be_exported(name: Str) -> Bool { name.get(0) is not some('a'..='z' | '_') }

@@ -1,6 +1,7 @@
 // Checks one frame of a trace against one release's source.
 import ./calls { Callee }
 import ./go_source { Code, Function, SourceFile }
+import ./lookups
 import ./origins { Origin }
 import ./releases { Release }
 import ./symbols
@@ -27,7 +28,7 @@ pub fn check(release: Release, frames: [Frame], found: [Origin], at: Size) -> Fi
   claim if found[at] is :outside | :unindexed { result is :unchecked }
   claim if result is :contradicts(:no_call(_)) { at > 0 and frames[at].calls_previous }
 
-  spec lookup = origins.look_up(release, frames[at], found[at])
+  spec lookup = lookups.look_up(release, frames[at], found[at])
   spec codes = codes_at(release, lookup, frames[at].line)
   spec is_trusted = frames[at].doubt is none
     and not release.is_linked(frames[at].symbol)
@@ -122,7 +123,7 @@ pub fn check(release: Release, frames: [Frame], found: [Origin], at: Size) -> Fi
   if could_call { fit } else { :contradicts(:no_call(callee.frame.function)) }
 }
 
-spec fn codes_at(release: Release, lookup: origins.Lookup, line: Int) -> [Code] {
+spec fn codes_at(release: Release, lookup: lookups.Lookup, line: Int) -> [Code] {
   :found(path) = lookup else return []
   file = release.file(path) else return []
   if line < 1 or line > file.lines.size { [] } else { file.lines[line - 1][..] }
@@ -192,7 +193,7 @@ fn place(release: Release, frames: [Frame], found: [Origin], at: Size) -> Fit {
   frame = frames[at]
   if release.is_linked(frame.symbol) { return :unchecked }
 
-  path = match origins.look_up(release, frame, found[at]) {
+  path = match lookups.look_up(release, frame, found[at]) {
     :unchecked => return :unchecked
     :missing => return :contradicts(:no_file)
     :found(known) => known
@@ -313,7 +314,7 @@ fn may_follow_recover(release: Release, callers: [Frame], found: [Origin], calle
 // prints that line with the name of any function that it has ended up in.
 fn may_be_value_wrapper(release: Release, frames: [Frame], origin: Origin, at: Size) -> Bool {
   frame = frames[at]
-  :found(path) = origins.look_up(release, frame, origin) else return false
+  :found(path) = lookups.look_up(release, frame, origin) else return false
   line = code_on(release.indexed_file(path), frame.line)
 
   // The wrapper itself can fault, on a nil receiver.

@@ -1,4 +1,4 @@
-// Works out which frames are the app's, and which of a release's files each one names.
+// Works out which frames are the app's, and where in it each one is from.
 //
 // A declared function's name gives its package, and so its folder. That isn't so for package main,
 // which can be in any folder, or for a closure, which takes the package of any function that it was
@@ -66,7 +66,7 @@ fn listed_folders(all: [Release], frames: [Frame]) -> List<Text> {
   folders.keys().sorted()
 }
 
-fn is_listed(frame: Frame) -> Bool {
+pub fn is_listed(frame: Frame) -> Bool {
   frame.symbol.package == "main" and file_paths.parent(frame.file) == "."
 }
 
@@ -75,14 +75,6 @@ fn is_listed_in_app(all: [Release], frame: Frame) -> Bool {
     and all.any(
       release => not release.main_folders_with(file_paths.file_name(frame.file)).is_empty()
     )
-}
-
-pub fn lacks_listed_file(release: Release, frames: [Frame], found: [Origin]) -> Bool {
-  for at, frame in frames {
-    if is_listed(frame) and look_up(release, frame, found[at]) is :missing { return true }
-  }
-
-  false
 }
 
 // A path is always an ending of the one that the frame printed, or for a listed file, has its name.
@@ -109,74 +101,6 @@ spec fn is_plausible(all: [Release], frame: Frame, origin: Origin) -> Bool {
       and (not is_declared_in_app
         or all.all(release => release.module == package or not release.owns(package)))
   }
-}
-
-// What one release has for a frame's file.
-pub type Lookup = unchecked | missing | found(path: Text)
-
-pub fn look_up(release: Release, frame: Frame, origin: Origin) -> Lookup {
-  claim if result is :found(path) {
-    names_file(release, frame, origin, path) and release.file(path) is not none
-  }
-
-  // A file is only said to be missing if the release has none of that name, read or unread.
-  claim if result is :missing {
-    every path: Text {
-      if names_file(release, frame, origin, path) {
-        release.can_check(path) and release.file(path) is none
-      }
-    }
-  }
-
-  // A file that the frame names, and that the index can speak for, is looked up.
-  claim every path: Text {
-    if names_file(release, frame, origin, path) and is_checkable(release, frame, origin, path) {
-      if release.file(path) is none { result is :missing } else { result == :found(path) }
-    }
-  }
-
-  path: Text = match origin {
-    :outside | :unindexed => return :unchecked
-    :path(known) => known
-    :package => match release.supplier(frame.symbol.package) {
-      :own(folder) => {
-        own = file_paths.joined(folder, file_paths.file_name(frame.file))
-
-        // Generated code may not be in a folder of its package's name.
-        if not file_paths.has_ending(frame.file, own) and not is_other_version(release, folder) {
-          return :unchecked
-        }
-
-        own
-      }
-      :other => return :unchecked
-      :unknown => return :missing  // Another release has this package, under another module path.
-    }
-  }
-
-  if not release.can_check(path) { return :unchecked }
-  if release.file(path) is none { :missing } else { :found(path) }
-}
-
-// A package's path is its module's and then its folder's.
-pub spec fn names_file(release: Release, frame: Frame, origin: Origin, path: Str) -> Bool {
-  match origin {
-    :outside | :unindexed => false
-    :path(known) => path == known
-    :package => not release.module.is_empty()
-      and not frame.symbol.package.ends_with("/")
-      and release.module + "/" + path
-        == frame.symbol.package + "/" + file_paths.file_name(frame.file)
-  }
-}
-
-spec fn is_checkable(release: Release, frame: Frame, origin: Origin, path: Str) -> Bool {
-  release.can_check(path)
-    and if origin is :package {
-      release.owns(frame.symbol.package) and frame.file.ends_with("/" + path)
-    } else {
-      true
-    }
 }
 
 fn origin_of(all: [Release], frame: Frame, root: Str?) -> Origin {
@@ -239,12 +163,6 @@ fn is_astray(all: [Release], frame: Frame, root: Str?) -> Bool {
   package = frame.symbol.package
   root != frame.file.trim_suffix(file_paths.file_name(frame.file))
     and all.all(release => release.module == package or not release.owns(package))
-}
-
-// The module a.io/shop/v2 looks like a folder of a.io/shop, but its files needn't be in one.
-fn is_other_version(release: Release, folder: Str) -> Bool {
-  folder.cut('/').0.strip_prefix("v")?.parse_digits(10) is not none
-    and release.paths_in(folder).is_empty()
 }
 
 // Returns the folders that the app may have been built in, each with its last slash, as in

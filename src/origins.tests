@@ -1,5 +1,6 @@
 import ./fixtures { release_of, trace_of }
 import ./go_source { GoSource }
+import ./lookups { Lookup, look_up }
 
 fn shop() -> Release {
   release_of("v1", [
@@ -11,7 +12,7 @@ fn shop() -> Release {
 }
 
 // Returns what the first release has for each frame, under the likeliest reading.
-fn lookups(all: [Release], lines: [Str]) -> List<Lookup> {
+fn looked_up(all: [Release], lines: [Str]) -> List<Lookup> {
   frames = trace_of(lines).frames
   origins = readings_of(all, frames)[0]
   List.filled_by(frames.size, at => look_up(all[0], frames[at], origins[at]))
@@ -19,7 +20,7 @@ fn lookups(all: [Release], lines: [Str]) -> List<Lookup> {
 
 test "files are found wherever the app was built" {
   root = each("/build/", "/", "", "C:/work/shop/", "a.io/shop@v1.2.0/")
-  expect lookups(
+  expect looked_up(
     [shop()],
     [
       "a.io/shop/cart.Pay {root}cart/cart.go:2",
@@ -30,9 +31,9 @@ test "files are found wherever the app was built" {
 }
 
 test "main and closures are found with no other frame to go by" {
-  expect lookups([shop()], ["main.main /b/cmd/till/main.go:2"]) == [:found("cmd/till/main.go")]
-  expect lookups([shop()], ["main.main /b/main.go:2"]) == [:found("main.go")]
-  expect lookups([shop()], ["a.io/shop/cart.Pay.func1 /b/cart/cart.go:2"])
+  expect looked_up([shop()], ["main.main /b/cmd/till/main.go:2"]) == [:found("cmd/till/main.go")]
+  expect looked_up([shop()], ["main.main /b/main.go:2"]) == [:found("main.go")]
+  expect looked_up([shop()], ["a.io/shop/cart.Pay.func1 /b/cart/cart.go:2"])
     == [:found("cart/cart.go")]
 }
 
@@ -46,26 +47,26 @@ test "other people's code isn't taken for the app's" {
     "a.io/shop/cart._Cfunc_sum _cgo_gotypes.go:9",
   )
 
-  expect lookups([shop()], [frame]) == [:unchecked]
+  expect looked_up([shop()], [frame]) == [:unchecked]
 }
 
 test "code in a folder whose name only ends as the package's does isn't the app's" {
-  expect lookups([shop()], ["a.io/shop/cart.Pay /b/gocart/cart.go:2"]) == [:unchecked]
+  expect looked_up([shop()], ["a.io/shop/cart.Pay /b/gocart/cart.go:2"]) == [:unchecked]
 }
 
 test "a library's inlined closure isn't the app's, though the library is below the app's folder" {
-  expect lookups(
+  expect looked_up(
     [shop()],
     ["a.io/shop/cart.Pay.Values.func1 /go/slices/iter.go:2", "a.io/shop/cart.Pay /cart/cart.go:2"],
   ) == [:unchecked, :found("cart/cart.go")]
 }
 
 test "package main isn't looked for in another package's file" {
-  expect lookups([shop()], ["main.main /host/cart/cart.go:2"]) == [:unchecked]
+  expect looked_up([shop()], ["main.main /host/cart/cart.go:2"]) == [:unchecked]
 }
 
 test "the main of a program that embeds the app isn't the app's" {
-  expect lookups([shop()], ["a.io/shop/cart.Pay /b/cart/cart.go:2", "main.main /host/main.go:9"])
+  expect looked_up([shop()], ["a.io/shop/cart.Pay /b/cart/cart.go:2", "main.main /host/main.go:9"])
     == [:found("cart/cart.go"), :unchecked]
 }
 
@@ -78,7 +79,7 @@ test "a file or a package that the release lacks is missing" {
     "main.extra /b/extra.go:2",
   )
 
-  expect lookups([shop(), later], [frame]) == [:missing]
+  expect looked_up([shop(), later], [frame]) == [:missing]
 }
 
 fn version(module: Str) -> Release {
@@ -87,20 +88,20 @@ fn version(module: Str) -> Release {
 
 test "a release lacks the packages of its next major version" {
   all = [version("a.io/shop"), version("a.io/shop/v2")]
-  expect lookups(all, ["a.io/shop/v2/cart.Pay /b/cart/cart.go:2"]) == [:missing]
+  expect looked_up(all, ["a.io/shop/v2/cart.Pay /b/cart/cart.go:2"]) == [:missing]
 }
 
 test "of two module paths, only the frame's has its file, wherever it was built" {
   modules: List<Text> = ["a.io/shop", "a.io/shop/v2", "a.io/shop/v10", "a.io/shop2", "shop"]
   (own, other) = (each(modules), each(modules))
   root = each("/b/", "", "{own}/", "{own}@v2.0.0/")
-  expect lookups([version(other), version(own)], ["{own}/cart.Pay {root}cart/cart.go:2"])
+  expect looked_up([version(other), version(own)], ["{own}/cart.Pay {root}cart/cart.go:2"])
     == [if own == other { :found("cart/cart.go") } else { :missing }]
 }
 
 test "a module that's below the app's and isn't required may still be a dependency" {
   folder = each("sdk", "v", "vault")
-  expect lookups([shop()], ["a.io/shop/{folder}.Pay /mod/{folder}@v1.0.0/a.go:2"]) == [:unchecked]
+  expect looked_up([shop()], ["a.io/shop/{folder}.Pay /mod/{folder}@v1.0.0/a.go:2"]) == [:unchecked]
 }
 
 const main_paths: List<Text> = ["main.go", "till/main.go", "cmd/till/main.go", "shop/main.go"]

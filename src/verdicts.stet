@@ -1,5 +1,6 @@
 // Decides which releases could have produced a trace.
 import ./frames { Mismatch }
+import ./lookups
 import ./origins { Origin, Reading }
 import ./releases { Release }
 import ./traces { Frame }
@@ -22,11 +23,7 @@ pub fn reading_for(release: Release, stack: [Frame], readings: [Reading]) -> [Or
 
   if readings.size == 1 { return readings[0] }
   clear = readings.find_where(reading => not rules_out(release, stack, reading))
-  if clear is some(at) { return readings[at] }
-
-  // It mustn't be said to have no ./main.go, just because another release keeps one elsewhere.
-  own = readings.find_where(reading => not origins.lacks_listed_file(release, stack, reading))
-  readings[own else 0]
+  readings[clear else lookups.likeliest_for(release, stack, readings)]
 }
 
 pub fn rules_out(release: Release, stack: [Frame], found: [Origin]) -> Bool {
