@@ -9,6 +9,7 @@
 // `go build -trimpath cmd/till/main.go` prints the files that it's given as ./main.go. Those are
 // called listed files here, and there's a reading for each folder that they could be in.
 import ./file_paths
+import ./owners
 import ./releases { Release }
 import ./traces { Frame }
 
@@ -106,13 +107,14 @@ spec fn is_plausible(all: [Release], frame: Frame, origin: Origin) -> Bool {
 fn origin_of(all: [Release], frame: Frame, root: Str?) -> Origin {
   claim is_plausible(all, frame, result)
 
-  origin = origin_in_source(all, frame, root)
-  if origin is :outside and is_unindexed(all, frame) { :unindexed } else { origin }
+  if not owners.may_be_apps(all, frame) { return :outside }
+  if origin_in_source(all, frame, root) is some(origin) { return origin }
+  if is_unindexed(all, frame) { :unindexed } else { :outside }
 }
 
 fn is_unindexed(all: [Release], frame: Frame) -> Bool {
   symbol = frame.symbol
-  frame.file != "<autogenerated>" and not is_in_host(all, frame) and all.any(release => {
+  frame.file != "<autogenerated>" and all.any(release => {
     // A host has a package main too, so there it takes a declaration with no body.
     if symbol.package == "main" {
       return release.is_line_target(frame.file, symbol)
@@ -125,36 +127,15 @@ fn is_unindexed(all: [Release], frame: Frame) -> Bool {
   })
 }
 
-fn origin_in_source(all: [Release], frame: Frame, root: Str?) -> Origin {
-  if not may_be_in_app(all, frame) { return :outside }
-  if is_named_by_package(frame) {
-    return if is_astray(all, frame, root) { :outside } else { :package }
+fn origin_in_source(all: [Release], frame: Frame, root: Str?) -> Origin? {
+  if not releases.is_source_file(frame.file) { return none }
+  if owners.is_named_by_package(frame) {
+    return if is_astray(all, frame, root) { none } else { :package }
   }
 
   // Go itself, or its dependencies, may be below the root too.
-  path = frame.file.strip_prefix(root else return :outside) else return :outside
-  if all.any(release => release.file(path) is not none) { :path(path) } else { :outside }
-}
-
-fn may_be_in_app(all: [Release], frame: Frame) -> Bool {
-  package = frame.symbol.package
-  releases.is_source_file(frame.file)
-    and (package == "main" or all.any(release => release.owns(package)))
-    and not is_in_host(all, frame)
-}
-
-// Every program's package main has the same name, so only a trimmed path shows that it's another
-// module's. A module with no dot in its first part looks like any folder.
-fn is_in_host(all: [Release], frame: Frame) -> Bool {
-  if frame.symbol.package != "main" { return false }
-
-  (first, some(_)) = frame.file.cut('/') else return false
-  is_domain = first.cut('@').0.has('.') and not first.starts_with(".")
-  is_domain and all.all(release => module_root(release.module, frame.file) is none)
-}
-
-fn is_named_by_package(frame: Frame) -> Bool {
-  frame.symbol.kind is :declared and frame.symbol.package != "main"
+  path = try frame.file.strip_prefix(try root)
+  if all.any(release => release.file(path) is not none) { :path(path) } else { none }
 }
 
 // An inlined wrapper can give a function a line of another package's file. In most packages, the
@@ -183,9 +164,9 @@ fn trimmed_roots(all: [Release], frames: [Frame]) -> List<Text> {
   for release in all {
     var longest: Str = ""
     for frame in frames {
-      root = module_root(release.module, frame.file) else continue
+      root = owners.module_root(release.module, frame.file) else continue
       if root.size > longest.size
-          and may_be_in_app(all, frame)
+          and may_be_in_source(all, frame)
           and not is_of_longer_module(all, release, frame.file, root) {
         longest = root
       }
@@ -197,19 +178,12 @@ fn trimmed_roots(all: [Release], frames: [Frame]) -> List<Text> {
   roots
 }
 
-// Returns the start of the path, if that's as in "a.io/shop/" or "a.io/shop@v1.2.0/".
-fn module_root(module: Str, file: Str) -> Str? {
-  from file
-
-  (version, some(path)) = (try file.strip_prefix(module)).cut('/') else return none
-  if version.is_empty() or version.starts_with("@") { file.trim_suffix(path) } else { none }
-}
-
 // A path in a.io/shop/v2 begins with a.io/shop too.
 fn is_of_longer_module(all: [Release], release: Release, file: Str, root: Str) -> Bool {
   path = file.trim_prefix(root)
   all.any(
-    other => other.module.size > release.module.size and module_root(other.module, file) is not none
+    other => other.module.size > release.module.size
+      and owners.module_root(other.module, file) is not none
   )
     and release.file(path) is none
     and not release.is_skipped(path)
@@ -218,7 +192,7 @@ fn is_of_longer_module(all: [Release], release: Release, file: Str, root: Str) -
 fn roots_by_package(all: [Release], frames: [Frame]) -> List<Text> {
   var roots = Set<Text>()
   for frame in frames {
-    if not is_named_by_package(frame) { continue }
+    if not owners.is_named_by_package(frame) { continue }
 
     // Releases of one module all give the same root, if they give any.
     var answered = ""
@@ -253,7 +227,7 @@ fn roots_by_path(all: [Release], frames: [Frame]) -> List<Text> {
   has_declared = frames.any(frame => is_declared_in_main(frame))
   var roots = Set<Text>()
   for frame in frames {
-    if is_named_by_package(frame) or not may_be_in_app(all, frame) { continue }
+    if owners.is_named_by_package(frame) or not may_be_in_source(all, frame) { continue }
 
     may_be_skipped = is_declared_in_main(frame) or not has_declared
     var path: Str = frame.file
@@ -268,6 +242,10 @@ fn roots_by_path(all: [Release], frames: [Frame]) -> List<Text> {
   }
 
   roots.keys()
+}
+
+fn may_be_in_source(all: [Release], frame: Frame) -> Bool {
+  releases.is_source_file(frame.file) and owners.may_be_apps(all, frame)
 }
 
 fn is_declared_in_main(frame: Frame) -> Bool {
