@@ -307,14 +307,14 @@ test "a program that's built from its files fits as it would if built as one of 
   expect fitting.is_empty() or Set.of(finding.sites) == sites
 }
 
-test "a listed file may be one that couldn't be parsed" {
+test "a ./main.go may be one that couldn't be parsed" {
   var release = with_mains(apart([true, false, false], 2))
   release.add_unread_file("cmd/main.go")
   expect finding_of([release], ["main.main ./main.go:99"]).candidates
     == Candidates { certainty: :ambiguous, releases: [0] }
 }
 
-test "a release is only said to lack a listed file if none of its programs has it" {
+test "a release is only said to lack a ./main.go if none of its programs has it" {
   all = [[true, false, false], [false, false, true], [false; 3]].map(
     kept => with_mains(apart(kept, 2))
   )

@@ -1,4 +1,5 @@
 // Finds the file that a frame names in one release, once its origin is known.
+import ./builds
 import ./file_paths
 import ./origins { Origin, Reading }
 import ./releases { Release }
@@ -89,7 +90,9 @@ pub fn likeliest_for(release: Release, frames: [Frame], readings: [Reading]) -> 
 
 fn lacks_program(release: Release, frames: [Frame], found: [Origin]) -> Bool {
   for at, frame in frames {
-    if origins.is_listed(frame) and look_up(release, frame, found[at]) is :missing { return true }
+    if builds.is_built_from_files(frame) and look_up(release, frame, found[at]) is :missing {
+      return true
+    }
   }
 
   false

@@ -170,7 +170,7 @@ test "a nested module's trimmed path isn't the release's, and doesn't hide the r
     == [:path("cart/cart.go")]
 }
 
-test "listed files are all in one folder that has package main" {
+test "files such as ./main.go are all in one folder that has package main" {
   later = release_of("v2", [("app/main.go", "package main"), ("cart/main.go", "package cart")])
   expect paths_tried([shop(), later], ["main.main ./main.go:2"])
     == [:path("main.go"), :path("app/main.go"), :path("cmd/till/main.go")]
@@ -183,7 +183,7 @@ test "listed files are all in one folder that has package main" {
   ]
 }
 
-test "a listed file is the host's if the app was built as its dependency" {
+test "a ./main.go is the host's if the app was built as its dependency" {
   pay = "a.io/shop/cart.Pay a.io/shop@v1.0.0/cart/cart.go:2"
   expect paths_tried([shop()], ["main.main.func1 ./main.go:2", pay]) == [:outside]
 }
