@@ -4,7 +4,6 @@ import ./go_source { Code, Function, SourceFile }
 import ./lookups
 import ./origins { Origin }
 import ./releases { Release }
-import ./symbols
 import ./traces { Frame }
 
 // How a frame contradicts a release's source.
@@ -248,7 +247,7 @@ pub fn possible_statements(
     prefer(edit codes, code => calls.could_call(release, path, code.calls, callee))
   }
 
-  depth = symbols.literal_depth(frame.function)
+  depth = frame.symbol.literal_depth
   prefer(edit codes, code => code.depth == depth or may_be_misnamed(file, code, frame))
   codes.sort_by(code => ((code.depth - depth).abs(), code.depth))
   prove every code in codes {
@@ -327,10 +326,8 @@ fn may_be_value_wrapper(release: Release, frames: [Frame], origin: Origin, at: S
 
 // The compiler gives a generic function a wrapper that has the same name, and calls the real one.
 fn may_be_generic_wrapper(frame: Frame, callee: Frame) -> Bool {
-  frame.function == callee.function and is_generic(frame)
+  frame.function == callee.function and frame.symbol.is_generic
 }
-
-fn is_generic(frame: Frame) -> Bool { frame.function.contains("[...]") }
 
 fn code_on(file: SourceFile, line: Int) -> [Code] {
   if 1 <= line <= file.lines.size { file.lines[line - 1][..] } else { [] }
@@ -350,7 +347,7 @@ fn is_code_of(release: Release, file: SourceFile, code: Code, frame: Frame) -> B
   // Go prints [...] for all from the first bracket to the last. If a closure's function was inlined
   // into a generic one, that can swallow its name. A closure in a loop over a function is named
   // only for whatever the loop was inlined into.
-  may_hide_names = symbol.kind is not :declared and (is_generic(frame) or code.is_in_loop)
+  may_hide_names = symbol.kind is not :declared and (frame.symbol.is_generic or code.is_in_loop)
 
   (has_names or may_hide_names) and match symbol.kind {
     :declared => is_whole_name and not code.is_closure

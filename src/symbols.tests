@@ -1,5 +1,8 @@
 fn reads_as(printed: Str, package: Str, names: Str, kind: Kind) -> Bool {
-  parse(printed) == Symbol { package, names: names.words().map(name => "{name}"), kind }
+  symbol = parse(printed) else return false
+  symbol.package == package
+    and symbol.names == names.words().map(name => "{name}")
+    and symbol.kind == kind
 }
 
 test "functions and methods" {
@@ -56,6 +59,7 @@ test "how many literals deep a name is" {
   (printed, depth) = each(
     ("a.io/shop.(*Cart).Pay", 0),
     ("shop.func1", 0),
+    ("shop.Run.func1[...]", 0),
     ("shop.Pay-range1", 0),
     ("shop.Pay.gowrap1", 0),
     ("shop.init.0", 0),
@@ -70,5 +74,5 @@ test "how many literals deep a name is" {
     ("main.main.main.func1-range1.func3", 2),
   )
 
-  expect literal_depth(printed) == depth
+  expect parse(printed)?.literal_depth == depth
 }

@@ -20,7 +20,7 @@ pub data Frame {
   is_inlined: Bool,
 
   doubt: Doubt?,
-}
+} where symbol.is_generic == function.contains("[...]")
 
 // Why a frame's line number can't be held against a release.
 pub type Doubt =
