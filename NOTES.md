@@ -88,9 +88,9 @@ Releases
   could `log.Total()`, unless the import that ends in /log is known to be named log.
 
 Groups
-- Frames that the compiler writes, such as those in `<autogenerated>`, are never where a trace
-  crashed if the app has another. The callers and the message don't affect the group. Go reports a
-  stack overflow at the function's signature, which counts as a statement.
+- Frames that the compiler writes, such as those in `<autogenerated>`, are passed over in finding
+  where a trace crashed. The callers and the message don't affect the group. Go reports a stack
+  overflow at the function's signature, which counts as a statement.
 - A closure or a function of package main that's in assembly, a grammar or a template is the app's
   only if a release has a //line directive that names the file, or a declaration for the assembly.
   Otherwise it may be a library's or a host's.
